@@ -1,0 +1,60 @@
+"""Collects the steps, loops and variables of python.stet's Script."""
+import itertools
+from contextlib import contextmanager
+
+from scopes import Scope
+from stet import Action, Origin, Span, Step, Unreadable
+
+
+class Builder:
+    def __init__(self, text, table):
+        self.text = text
+        self.source = text.encode()
+        self.line_starts = [0, *itertools.accumulate(len(line) + 1 for line in self.source.split(b"\n"))]
+        self.steps, self.loops, self.slots = [], [], []
+        self.scope = Scope(table, self.slots)
+        self.loop, self.loop_depth = None, 0
+        self.has_generators = False
+
+    def span(self, node, last=None):
+        last = last or node
+        start = self.line_starts[node.lineno - 1] + node.col_offset
+        return Span(node.lineno, start, self.line_starts[last.end_lineno - 1] + last.end_col_offset)
+
+    def emit(self, action, node, *operands):
+        number = len(self.steps)
+        first = min((self.steps[operand].first for operand in operands), default=number)
+        self.steps.append(Step(action, list(operands), first, self.span(node), self.loop))
+        return number
+
+    def read(self, slot, node):
+        return self.emit(Action.read(slot.number), node)
+
+    def bind(self, slot, node, value, origin=Origin.assigned, action=Action.bind):
+        slot.note_binding(origin, may_repeat=self.loop_depth > 0)
+        return self.emit(action(slot.number), node, value)
+
+    def hold(self, node, value):
+        """Puts a value that's needed more than once in a variable of its own."""
+        slot = self.scope.new_slot("")
+        self.bind(slot, node, value)
+        return slot
+
+    @contextmanager
+    def block(self, node, closer=Action.end):
+        self.emit(Action.begin, node)
+        yield
+        self.emit(closer, node)
+
+    @contextmanager
+    def unrepeated(self):
+        """Steps made here still count as changes in their loops, but aren't offered as moves."""
+        loop, self.loop = self.loop, None
+        yield
+        self.loop = loop
+
+    def dispatch(self, node):
+        method = getattr(self, "lower_" + type(node).__name__, None)
+        if method is None:
+            raise Unreadable(node.lineno, f"{type(node).__name__} isn't supported")
+        return method(node)

@@ -1,0 +1,91 @@
+"""Lowers expressions. Each method returns the number of the step that has the value."""
+import ast
+
+from builder import Builder
+from stet import Action, Call
+
+
+def is_single_item_list(node):
+    return isinstance(node, ast.List) and len(node.elts) == 1 and not isinstance(node.elts[0], ast.Starred)
+
+
+class Expressions(Builder):
+    def values(self, *nodes):
+        return [self.dispatch(node) for node in nodes if node is not None]
+
+    def apply(self, action, node, *operands):
+        return self.emit(action, node, *self.values(*operands))
+
+    def operator(self, action, node, *operands):
+        values = self.values(*operands)
+        is_folded = all(self.steps[value].action == Action.constant for value in values)
+        return self.emit(Action.constant if is_folded else action, node, *values)
+
+    def lower_Constant(self, node):
+        return self.emit(Action.constant, node)
+
+    def lower_Name(self, node):
+        return self.read(self.scope.resolve(node.id), node)
+
+    def lower_Attribute(self, node):
+        return self.apply(Action.attribute(node.attr), node, node.value)
+
+    def lower_Subscript(self, node):
+        return self.apply(Action.item, node, node.value, node.slice)
+
+    def lower_Slice(self, node):
+        return self.apply(Action.collection, node, node.lower, node.upper, node.step)
+
+    def lower_Starred(self, node):
+        return self.apply(Action.next, node, node.value)
+
+    def lower_UnaryOp(self, node):
+        action = Action.scalar if isinstance(node.op, ast.Not) else Action.arithmetic
+        return self.operator(action, node, node.operand)
+
+    def lower_BinOp(self, node):
+        is_repetition = isinstance(node.op, ast.Mult) and is_single_item_list(node.left)
+        action = Action.repetition if is_repetition else Action.arithmetic
+        return self.operator(action, node, node.left, node.right)
+
+    def lower_Compare(self, node):
+        is_scalar = all(isinstance(op, (ast.Is, ast.IsNot, ast.In, ast.NotIn)) for op in node.ops)
+        return self.apply(Action.scalar if is_scalar else Action.arithmetic, node, node.left, *node.comparators)
+
+    def lower_BoolOp(self, node):
+        return self.apply(Action.choice, node, *node.values)
+
+    def lower_IfExp(self, node):
+        test = self.apply(Action.discard, node.test, node.test)
+        return self.emit(Action.choice, node, test, *self.values(node.body, node.orelse))
+
+    def lower_JoinedStr(self, node):
+        # Python 3.11 has no reliable positions inside an f-string, so its fields aren't offered alone.
+        with self.unrepeated():
+            values = self.values(*node.values)
+        return self.emit(Action.scalar, node, *values)
+
+    def lower_FormattedValue(self, node):
+        return self.apply(Action.discard, node, node.value, node.format_spec)
+
+    def lower_List(self, node):
+        return self.apply(Action.collection, node, *node.elts)
+
+    lower_Tuple = lower_Set = lower_List
+
+    def lower_Dict(self, node):
+        values = []
+        for key, value in zip(node.keys, node.values):
+            values += self.values(key, value) if key else [self.apply(Action.next, value, value)]
+        return self.emit(Action.collection, node, *values)
+
+    def lower_Call(self, node):
+        method = node.func.attr if isinstance(node.func, ast.Attribute) else None
+        values = self.values(node.func.value if method else node.func, *node.args)
+        values += self.values(*(keyword.value for keyword in node.keywords))
+        keywords = [keyword.arg or "**" for keyword in node.keywords]
+        return self.emit(Action.call(Call(method, keywords)), node, *values)
+
+    def lower_NamedExpr(self, node):
+        value = self.dispatch(node.value)
+        return self.bind(self.scope.resolve(node.target.id), node, value, action=Action.may_bind)

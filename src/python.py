@@ -1,0 +1,36 @@
+"""The Python side of python.stet. It parses a script, and never runs it."""
+import ast
+import importlib.util
+import symtable
+import sys
+import warnings
+
+from statements import Statements
+from stet import Unreadable
+
+# Python's own parser sets the limit on nesting. Lowering takes a few frames for each level.
+PARSER_DEPTH = sys.getrecursionlimit()
+LOWERING_DEPTH = 30 * PARSER_DEPTH
+
+
+def lower(source):
+    text, tree, table = parse(source)
+    sys.setrecursionlimit(LOWERING_DEPTH)
+    try:
+        return Statements(text, table).script(tree)
+    finally:
+        sys.setrecursionlimit(PARSER_DEPTH)
+
+
+def parse(source):
+    try:
+        with warnings.catch_warnings():
+            warnings.simplefilter("ignore")
+            text = importlib.util.decode_source(source)
+            return text, ast.parse(text), symtable.symtable(text, "script", "exec")
+    except SyntaxError as error:
+        raise Unreadable(error.lineno, error.msg)
+    except (ValueError, LookupError) as error:
+        raise Unreadable(None, str(error))
+    except (RecursionError, MemoryError):
+        raise Unreadable(None, "it's nested too deeply for Python's parser")

@@ -1,0 +1,89 @@
+// A Python script as a flat list of steps, in the order that Python takes them. python.py makes it
+// with the ast and symtable modules. It only translates: what a step can change is decided in Stet.
+import ./savings { LoopSize }
+
+// Steps, loops and variables are named by their positions in these lists. The module's steps come
+// first, and each function's come after those of the code that defines it.
+pub data Script {
+  text: Text,
+  steps: List<Step>,
+  loops: List<Loop>,
+  variables: List<Variable>,
+  has_generators: Bool,
+}
+
+// A range of bytes in the script's text, and the line where it starts.
+pub data Span { line: Size, start: Size, end: Size }
+
+pub data Step {
+  action: Action,
+
+  // The earlier steps whose values it takes. Each value is taken once.
+  operands: List<Size>,
+
+  // An expression is made of all the steps from `first` to its own.
+  first: Size,
+  span: Span,
+
+  // The innermost loop that repeats it.
+  repeated_by: Size?,
+}
+
+pub type Action =
+  | constant         // a literal, or arithmetic on literals
+  | read(Size)       // a variable
+  | attribute(Text)  // a.name
+  | item             // a[b]
+  | arithmetic       // an operator that may make a new list or array
+  | scalar           // not, is, in or an f-string, whose result can't be changed
+  | choice           // and, or, or a conditional, whose result is one of its operands
+  | collection       // a list, tuple, set, dict or slice that holds its operands
+  | repetition       // [a] * n
+  | next             // the next item of its operand
+  | call(Call)       // its operands are the function or the receiver, and then the arguments
+  | foreign          // a value from elsewhere, such as a module
+  | unknown          // runs code that could do anything with its operands
+  | bind(Size)       // assigns to a variable
+  | may_bind(Size)   // the same, but it may be skipped, and gives the value back
+  | store            // a.name = b, or with a third operand a[c] = b
+  | update           // a += b, which may change a in place
+  | discard          // drops its operands
+  | begin            // opens a block, which may be skipped or left at any step
+  | end              // closes a block
+  | again            // closes a block that may run again
+
+pub data Call { method: Text?, keywords: List<Text> }
+
+// A loop's steps include all that runs after the place where a moved calculation would go, such as
+// the expression that it loops over.
+pub data Loop {
+  first: Size,
+  end: Size,
+  parent: Size?,
+  header: Span,
+  literal_size: LoopSize?,
+  names: List<Text>,  // the keys that the settings may give its size by, best first
+}
+
+pub data Variable { name: Text, origin: Origin, sharing: Sharing }
+
+pub type Origin =
+  | assigned
+  | builtin
+  | imported(Text)  // only ever this import, or a global that the script never sets
+
+pub type Sharing =
+  | local     // only its own function can see it
+  | fixed     // other functions see it, but it's assigned just once
+  | changing  // other code may assign to it, or see it change
+
+pub data Unreadable { line: Int?, reason: Text }
+
+pub port Python {
+  lower(source: [u8]) readonly -> Script fails Unreadable
+}
+
+// A step's or a loop's source, on one line.
+pub fn Script.quote(self, span: Span) -> Text {
+  @text[span.start..span.end].lines().map(line => line.trim()).join(" ")
+}
