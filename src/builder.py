@@ -3,7 +3,7 @@ import itertools
 from contextlib import contextmanager
 
 from scopes import Scope
-from stet import Action, Origin, Span, Step, Unreadable
+from stet import Action, Loop, Origin, Span, Step, Unreadable
 
 
 class Builder:
@@ -45,6 +45,18 @@ class Builder:
         self.emit(Action.begin, node)
         yield
         self.emit(closer, node)
+
+    @contextmanager
+    def repeating(self, first, header_start, header_end, keyword, literal_size, names):
+        """Makes a loop of the steps that are emitted inside. Those since `first` count as its changes too."""
+        number, parent = len(self.loops), self.loop
+        self.loops.append(None)
+        self.loop, self.loop_depth = number, self.loop_depth + 1
+        with self.block(header_start, Action.again):
+            yield
+        self.loop, self.loop_depth = parent, self.loop_depth - 1
+        header = self.span(header_start, header_end)
+        self.loops[number] = Loop(first, len(self.steps), parent, keyword, header, literal_size, names)
 
     @contextmanager
     def unrepeated(self):

@@ -1,6 +1,8 @@
 """Lowers expressions. Each method returns the number of the step that has the value."""
 import ast
+from contextlib import contextmanager
 
+import loop_sizes
 from builder import Builder
 from stet import Action, Call
 
@@ -20,6 +22,29 @@ class Expressions(Builder):
         values = self.values(*operands)
         is_folded = all(self.steps[value].action == Action.constant for value in values)
         return self.emit(Action.constant if is_folded else action, node, *values)
+
+    def assign(self, target, value):
+        if isinstance(target, ast.Name):
+            self.bind(self.scope.resolve(target.id), target, value)
+        elif isinstance(target, ast.Attribute):
+            self.emit(Action.store, target, self.dispatch(target.value), value)
+        elif isinstance(target, ast.Subscript):
+            self.emit(Action.store, target, self.dispatch(target.value), value, self.dispatch(target.slice))
+        elif isinstance(target, ast.Starred):
+            self.assign(target.value, self.emit(Action.collection, target, value))
+        else:
+            held = self.hold(target, value)
+            for part in target.elts:
+                self.assign(part, self.emit(Action.next, target, self.read(held, target)))
+
+    @contextmanager
+    def for_loop(self, node, first, is_async):
+        held = self.hold(node.iter, self.dispatch(node.iter))
+        size, names = loop_sizes.literal_size(node.iter), loop_sizes.names(node.target, node.iter)
+        with self.repeating(first, node.target, node.iter, "for", size, names):
+            advance = Action.unknown if is_async else Action.next
+            self.assign(node.target, self.emit(advance, node.iter, self.read(held, node.iter)))
+            yield
 
     def lower_Constant(self, node):
         return self.emit(Action.constant, node)

@@ -47,6 +47,7 @@ pub type Action =
   | may_bind(Size)   // the same, but it may be skipped, and gives the value back
   | store            // a.name = b, or with a third operand a[c] = b
   | update           // a += b, which may change a in place
+  | release          // puts its operands where other code can reach them
   | discard          // drops its operands
   | begin            // opens a block, which may be skipped or left at any step
   | end              // closes a block
@@ -60,7 +61,8 @@ pub data Loop {
   first: Size,
   end: Size,
   parent: Size?,
-  header: Span,
+  keyword: Text,
+  header: Span,  // what follows the keyword
   literal_size: LoopSize?,
   names: List<Text>,  // the keys that the settings may give its size by, best first
 }

@@ -40,3 +40,43 @@ test "what Python can't parse is refused" {
 test "a long sum that Python can parse is read" {
   expect Python.lower("a" + " + a".repeat(2000)).steps.size == 4002
 }
+
+test "statements are lowered in the order that Python runs them" {
+  expect outline("a, b = b, a") == "b a a= b="
+  expect outline("a[i] = b") == "b a i store"
+  expect outline("a += b") == "a b update a="
+  expect outline("del a") == "constant a="
+  expect outline("if a: b\nelse: c") == "a discard begin b discard end begin c discard end"
+  expect outline("while a: b") == "begin a discard b discard again"
+  expect outline("for a in b: c") == "b = begin next a= c discard again"
+  expect outline("with a as b: c") == "begin a unknown b= c discard end unknown discard"
+  expect outline("match a:\n case [b, *c]: pass") == "a release begin foreign b= foreign c= end"
+  expect outline("try: a\nexcept b as c: raise")
+    == "begin a discard end begin b discard foreign c= release end"
+}
+
+test "a loop's header gives its size, or the names to look it up by" {
+  loops = Python.lower("""
+    for i, frame in enumerate(frames):
+      for y in range(2, 12, 5):
+        for x in range(len(frame[y])): pass
+    """).loops
+
+  expect loops.map(each_loop => each_loop.parent) == [none, 0, 1]
+  expect loops.map(each_loop => each_loop.literal_size) == [none, 2, none]
+  expect loops[0].names == ["enumerate(frames)", "frames", "i", "frame"]
+  expect loops[2].names == ["range(len(frame[y]))", "len(frame[y])", "frame[y]", "x"]
+}
+
+fn origin(source: Str, name: Str) -> Origin? {
+  Python.lower(source).variables.first_where(variable => variable.name == name)?.origin
+}
+
+test "a name stands for an import only if nothing else assigns to it" {
+  expect origin("import numpy as np", "np") == :imported("numpy")
+  expect origin("from a.b import c as d", "d") == :imported("a.b.c")
+  expect origin("import os.path\nimport os", "os") == :imported("os")
+  expect origin("import math\nmath = 1", "math") == :assigned
+  expect origin("len(a)", "len") == :builtin
+  expect origin("len = a", "len") == :assigned
+}

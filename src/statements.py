@@ -1,6 +1,17 @@
 """Lowers statements."""
+import ast
+
 from expressions import Expressions
-from stet import Action, Script
+from stet import Action, Origin, Script
+
+
+def is_plain_tuple(node):
+    return isinstance(node, (ast.Tuple, ast.List)) and not any(isinstance(e, ast.Starred) for e in node.elts)
+
+
+def captured_names(pattern):
+    names = (getattr(node, "name", None) or getattr(node, "rest", None) for node in ast.walk(pattern))
+    return [name for name in names if name]
 
 
 class Statements(Expressions):
@@ -13,5 +24,144 @@ class Statements(Expressions):
         for statement in statements:
             self.dispatch(statement)
 
+    def maybe_run(self, node, statements):
+        if statements:
+            with self.block(node):
+                self.run(statements)
+
+    def evaluate(self, node):
+        return self.apply(Action.discard, node, node)
+
+    def bind_foreign(self, name, node, origin=Origin.assigned):
+        self.bind(self.scope.resolve(name), node, self.emit(Action.foreign, node), origin)
+
     def lower_Expr(self, node):
-        self.apply(Action.discard, node, node.value)
+        self.evaluate(node.value)
+
+    def lower_Pass(self, node):
+        pass
+
+    # A block may be left at any step, so a jump needs no step of its own.
+    lower_Break = lower_Continue = lower_Global = lower_Nonlocal = lower_Pass
+
+    def lower_Assign(self, node):
+        target, value = node.targets[0], node.value
+        if len(node.targets) > 1:
+            held = self.hold(node, self.dispatch(value))
+            for target in node.targets:
+                self.assign(target, self.read(held, node))
+        elif is_plain_tuple(target) and is_plain_tuple(value) and len(target.elts) == len(value.elts):
+            for part, part_value in zip(target.elts, self.values(*value.elts)):
+                self.assign(part, part_value)
+        else:
+            self.assign(target, self.dispatch(value))
+
+    def lower_AnnAssign(self, node):
+        if node.value:
+            self.assign(node.target, self.dispatch(node.value))
+        with self.unrepeated():
+            self.evaluate(node.annotation)
+
+    def lower_AugAssign(self, node):
+        target = node.target
+        if isinstance(target, ast.Name):
+            self.assign(target, self.apply(Action.update, node, target, node.value))
+            return
+        is_item = isinstance(target, ast.Subscript)
+        held = [self.hold(node, value) for value in self.values(target.value, target.slice if is_item else None)]
+        lookup = Action.item if is_item else Action.attribute(target.attr)
+        current = self.emit(lookup, target, *(self.read(slot, node) for slot in held))
+        updated = self.emit(Action.update, node, current, self.dispatch(node.value))
+        base, *index = (self.read(slot, node) for slot in held)
+        self.emit(Action.store, target, base, updated, *index)
+
+    def lower_Delete(self, node):
+        for target in node.targets:
+            self.assign(target, self.emit(Action.constant, node))
+
+    def lower_If(self, node):
+        self.evaluate(node.test)
+        self.maybe_run(node, node.body)
+        self.maybe_run(node, node.orelse)
+
+    def lower_For(self, node):
+        with self.for_loop(node, len(self.steps), isinstance(node, ast.AsyncFor)):
+            self.run(node.body)
+        self.maybe_run(node, node.orelse)
+
+    lower_AsyncFor = lower_For
+
+    def lower_While(self, node):
+        with self.repeating(len(self.steps), node.test, node.test, "while", None, [ast.unparse(node.test)]):
+            self.evaluate(node.test)
+            self.run(node.body)
+        self.maybe_run(node, node.orelse)
+
+    def lower_Try(self, node):
+        self.maybe_run(node, node.body + node.orelse)
+        for handler in node.handlers:
+            with self.block(handler):
+                if handler.type:
+                    self.evaluate(handler.type)
+                if handler.name:
+                    self.bind_foreign(handler.name, handler)
+                self.run(handler.body)
+        self.run(node.finalbody)
+
+    lower_TryStar = lower_Try
+
+    def lower_With(self, node):
+        # Entering and leaving both run the manager's code, which may also swallow an exception.
+        with self.block(node):
+            for item in node.items:
+                entered = self.apply(Action.unknown, item.context_expr, item.context_expr)
+                if item.optional_vars:
+                    self.assign(item.optional_vars, entered)
+                else:
+                    self.emit(Action.discard, node, entered)
+            self.run(node.body)
+        self.emit(Action.discard, node, self.emit(Action.unknown, node.items[0].context_expr))
+
+    lower_AsyncWith = lower_With
+
+    def lower_Match(self, node):
+        # A pattern may name any part of the subject, so the subject is no longer followed.
+        self.apply(Action.release, node.subject, node.subject)
+        for case in node.cases:
+            with self.block(case.pattern):
+                for name in captured_names(case.pattern):
+                    self.bind_foreign(name, case.pattern)
+                if case.guard:
+                    self.evaluate(case.guard)
+                self.run(case.body)
+
+    def lower_Raise(self, node):
+        with self.unrepeated():
+            self.apply(Action.release, node, node.exc, node.cause)
+
+    def lower_Assert(self, node):
+        self.evaluate(node.test)
+        with self.unrepeated():
+            self.apply(Action.release, node, node.msg)
+
+    def lower_Import(self, node):
+        self.emit(Action.discard, node, self.emit(Action.unknown, node))
+        for alias in node.names:
+            module = alias.name if alias.asname else alias.name.partition(".")[0]
+            self.bind_foreign(alias.asname or module, node, Origin.imported(module))
+
+    def lower_ImportFrom(self, node):
+        self.emit(Action.discard, node, self.emit(Action.unknown, node))
+        prefix = "." * node.level + (node.module + "." if node.module else "")
+        for alias in node.names:
+            if alias.name == "*":
+                self.import_everything(node)
+            else:
+                self.bind_foreign(alias.asname or alias.name, node, Origin.imported(prefix + alias.name))
+
+    def import_everything(self, node):
+        for symbol in self.scope.table.get_symbols():
+            if symbol.is_assigned():
+                slot = self.scope.resolve(symbol.get_name())
+                value = self.emit(Action.may_bind(slot.number), node, self.emit(Action.foreign, node))
+                self.emit(Action.discard, node, value)
