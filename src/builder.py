@@ -1,5 +1,6 @@
 """Collects the steps, loops and variables of python.stet's Script."""
 import itertools
+from collections import deque
 from contextlib import contextmanager
 
 from scopes import Scope
@@ -11,8 +12,9 @@ class Builder:
         self.text = text
         self.source = text.encode()
         self.line_starts = [0, *itertools.accumulate(len(line) + 1 for line in self.source.split(b"\n"))]
-        self.steps, self.loops, self.slots = [], [], []
-        self.scope = Scope(table, self.slots)
+        self.steps, self.loops = [], []
+        self.scope = Scope(None, [], table)
+        self.deferred = deque()  # bodies that run later, each with its scope
         self.loop, self.loop_depth = None, 0
         self.has_generators = False
 
@@ -31,7 +33,7 @@ class Builder:
         return self.emit(Action.read(slot.number), node)
 
     def bind(self, slot, node, value, origin=Origin.assigned, action=Action.bind):
-        slot.note_binding(origin, may_repeat=self.loop_depth > 0)
+        slot.note_binding(origin, may_repeat=self.loop_depth > 0 or slot.scope is not self.scope)
         return self.emit(action(slot.number), node, value)
 
     def hold(self, node, value):
@@ -39,6 +41,15 @@ class Builder:
         slot = self.scope.new_slot("")
         self.bind(slot, node, value)
         return slot
+
+    def defer(self, node, scope, lower_body):
+        self.deferred.append((node, scope, lower_body))
+
+    def lower_deferred(self):
+        while self.deferred:
+            node, self.scope, lower_body = self.deferred.popleft()
+            self.emit(Action.enter, node)
+            lower_body()
 
     @contextmanager
     def block(self, node, closer=Action.end):

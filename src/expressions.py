@@ -11,7 +11,26 @@ def is_single_item_list(node):
     return isinstance(node, ast.List) and len(node.elts) == 1 and not isinstance(node.elts[0], ast.Starred)
 
 
+def parameters(arguments):
+    every = [*arguments.posonlyargs, *arguments.args, arguments.vararg, *arguments.kwonlyargs, arguments.kwarg]
+    return [parameter for parameter in every if parameter]
+
+
+def reaches_variables(node):
+    """Says whether this name, attribute or call can get at variables without naming them."""
+    if isinstance(node, ast.Name):
+        return node.id in ("globals", "locals", "exec", "eval", "__main__")
+    if isinstance(node, ast.Attribute):
+        return node.attr in ("modules", "f_globals", "f_locals", "__globals__")
+    return loop_sizes.called_name(node) == "vars" and not node.args
+
+
 class Expressions(Builder):
+    def dispatch(self, node):
+        if reaches_variables(node):
+            self.scope.expose()
+        return super().dispatch(node)
+
     def values(self, *nodes):
         return [self.dispatch(node) for node in nodes if node is not None]
 
@@ -114,3 +133,27 @@ class Expressions(Builder):
     def lower_NamedExpr(self, node):
         value = self.dispatch(node.value)
         return self.bind(self.scope.resolve(node.target.id), node, value, action=Action.may_bind)
+
+    def lower_Yield(self, node):
+        # Any code may run before the function is resumed.
+        self.has_generators = True
+        return self.apply(Action.unknown, node, node.value)
+
+    lower_YieldFrom = lower_Yield
+
+    def lower_Await(self, node):
+        return self.apply(Action.unknown, node, node.value)
+
+    def lower_Lambda(self, node):
+        return self.function(node, self.scope.of_lambda(node), lambda: self.apply(Action.discard, node, node.body))
+
+    def function(self, node, scope, lower_body):
+        def bind_and_lower():
+            for parameter in parameters(node.args):
+                value = self.emit(Action.parameter(scope.qualify(parameter.arg)), parameter)
+                self.bind(scope.resolve(parameter.arg), parameter, value)
+            lower_body()
+
+        self.defer(node, scope, bind_and_lower)
+        defaults = self.apply(Action.release, node, *node.args.defaults, *node.args.kw_defaults)
+        return self.emit(Action.foreign, node, defaults)

@@ -42,6 +42,7 @@ pub type Action =
   | next             // the next item of its operand
   | call(Call)       // its operands are the function or the receiver, and then the arguments
   | foreign          // a value from elsewhere, such as a module
+  | parameter(Text)  // what a caller passes for FUNCTION.PARAMETER
   | unknown          // runs code that could do anything with its operands
   | bind(Size)       // assigns to a variable
   | may_bind(Size)   // the same, but it may be skipped, and gives the value back
@@ -49,6 +50,7 @@ pub type Action =
   | update           // a += b, which may change a in place
   | release          // puts its operands where other code can reach them
   | discard          // drops its operands
+  | enter            // starts the body of a function or a class
   | begin            // opens a block, which may be skipped or left at any step
   | end              // closes a block
   | again            // closes a block that may run again
@@ -72,7 +74,11 @@ pub data Variable { name: Text, origin: Origin, sharing: Sharing }
 pub type Origin =
   | assigned
   | builtin
-  | imported(Text)  // only ever this import, or a global that the script never sets
+  | imported(Text)     // only ever this import, or a global that the script never sets
+  | defined(Function)  // only ever this def or class
+
+// `path` includes the functions and classes around it, as in Camera.gain.
+pub data Function { path: Text, is_generator: Bool }
 
 pub type Sharing =
   | local     // only its own function can see it

@@ -80,3 +80,34 @@ test "a name stands for an import only if nothing else assigns to it" {
   expect origin("len(a)", "len") == :builtin
   expect origin("len = a", "len") == :assigned
 }
+
+// Every variable that has this name, from the outermost.
+fn sharing(source: Str, name: Str) -> List<Sharing> {
+  Python.lower(source).variables
+    .filter(each_one => each_one.name == name)
+    .map(found => found.sharing)
+}
+
+test "a variable is shared only if another function can see it" {
+  expect sharing("k = 1\ndef f(k): return k", "k") == [:local, :local]
+  expect sharing("k = 1\ndef f(): return k", "k") == [:fixed]
+  expect sharing("for k in a: f = lambda: k", "k") == [:changing]
+  expect sharing("k = 1; f = lambda k: k; g = lambda: (k := 2)", "k") == [:local, :local, :local]
+  expect sharing("def f():\n global k\n k = 1", "k") == [:changing]
+  expect sharing("def f():\n k = 1\n def g():\n  nonlocal k\n  k = 2", "k") == [:changing]
+  expect sharing("k = 1\nglobals()", "k") == [:changing]
+  expect sharing("k = 1\nvars(a)", "k") == [:local]
+}
+
+test "a method doesn't see its class's variables, and private names are mangled" {
+  expect sharing("k = 1\nclass C:\n k = 2\n def f(self): return k", "k") == [:fixed, :changing]
+  expect sharing("_C__k = 1\nclass C:\n def f(self): return __k", "_C__k") == [:fixed]
+}
+
+test "a function's body comes after the code that defines it" {
+  expect outline("def f(a=b): return a\nc")
+    == "discard b release foreign f= c discard enter parameter(\"f.a\") a= a discard"
+
+  expect origin("def f():\n def g(): yield", "g")
+    == :defined(Function { path: "f.g", is_generator: true })
+}

@@ -1,5 +1,7 @@
 """Works out which variable each name in a script means, from Python's symbol tables."""
+import ast
 import builtins
+import symtable
 
 from stet import Origin, Sharing, Variable
 
@@ -24,6 +26,8 @@ class Slot:
         return first if all(origin == first for origin in self.origins) else Origin.assigned
 
     def sharing(self):
+        if self.name and self.scope.is_exposed:
+            return Sharing.changing
         if not self.is_captured:
             return Sharing.local
         return Sharing.changing if self.is_reassigned else Sharing.fixed
@@ -33,16 +37,71 @@ class Slot:
 
 
 class Scope:
-    def __init__(self, table, all_slots):
-        self.table, self.all_slots = table, all_slots
+    """A module, class, function or lambda. `bound` has the names that are its own, and `table` is its symbol table."""
+
+    def __init__(self, parent, bound, table=None, name=""):
+        self.parent, self.table = parent, table
+        self.all_slots = parent.all_slots if parent else []
+        self.module = parent.module if parent else self
+        self.path = parent.qualify(name) if parent else ""
+        self.is_class = table is not None and table.get_type() == "class"
+        self.class_name = name if self.is_class else parent and parent.class_name
+        self.bound = {self.mangle(each) for each in bound}
+        symbols = table.get_symbols() if table else []
+        self.globals = {symbol.get_name() for symbol in symbols if symbol.is_declared_global()}
+        self.children = {(child.get_name(), child.get_lineno()): child for child in table.get_children()} if table else {}
         self.slots = {}
+
+        # A class's variables are attributes that any code can set.
+        self.is_exposed = self.is_class
+
+    def of_definition(self, node):
+        table = self.children[node.name, node.lineno]
+        bound = [symbol.get_name() for symbol in table.get_symbols() if symbol.is_local()]
+        return Scope(self, bound, table, node.name)
+
+    def of_lambda(self, node):
+        # Lambdas on one line can't be told apart in the enclosing table, so each gets its own.
+        table = symtable.symtable(ast.unparse(node), "script", "eval").get_children()[-1]
+        return Scope(self, table.get_locals(), name="<lambda>")
+
+    def qualify(self, name):
+        return f"{self.path}.{name}" if self.path else name
+
+    def mangle(self, name):
+        prefix = (self.class_name or "").lstrip("_")
+        return f"_{prefix}{name}" if prefix and name.startswith("__") and not name.endswith("__") else name
 
     def new_slot(self, name):
         slot = Slot(len(self.all_slots), name, self)
         self.all_slots.append(slot)
         return slot
 
-    def resolve(self, name):
+    def owner(self, name):
+        scope = self
+        while scope.parent:
+            if scope is self or not scope.is_class:
+                if name in scope.globals:
+                    break
+                if name in scope.bound:
+                    return scope
+            scope = scope.parent
+        return self.module
+
+    def slot(self, name):
         if name not in self.slots:
             self.slots[name] = self.new_slot(name)
         return self.slots[name]
+
+    def resolve(self, name):
+        name = self.mangle(name)
+        owner = self.owner(name)
+        if owner.is_class:
+            self.module.slot(name).is_captured = True  # Until the class assigns to it, it's the global.
+        slot = owner.slot(name)
+        slot.is_captured |= owner is not self
+        return slot
+
+    def expose(self):
+        """Notes that the script reaches variables without naming them, as globals() and exec do."""
+        self.is_exposed = self.module.is_exposed = True

@@ -1,8 +1,8 @@
 """Lowers statements."""
 import ast
 
-from expressions import Expressions
-from stet import Action, Origin, Script
+from expressions import Expressions, parameters
+from stet import Action, Function, Origin, Script
 
 
 def is_plain_tuple(node):
@@ -17,7 +17,8 @@ def captured_names(pattern):
 class Statements(Expressions):
     def script(self, tree):
         self.run(tree.body)
-        variables = [slot.finish() for slot in self.slots]
+        self.lower_deferred()
+        variables = [slot.finish() for slot in self.scope.all_slots]
         return Script(self.text, self.steps, self.loops, variables, self.has_generators)
 
     def run(self, statements):
@@ -134,6 +135,31 @@ class Statements(Expressions):
                 if case.guard:
                     self.evaluate(case.guard)
                 self.run(case.body)
+
+    def lower_FunctionDef(self, node):
+        for decorator in node.decorator_list:
+            self.emit(Action.discard, node, self.apply(Action.unknown, decorator, decorator))
+        with self.unrepeated():
+            self.apply(Action.discard, node, node.returns, *(each.annotation for each in parameters(node.args)))
+        scope = self.scope.of_definition(node)
+        is_lazy = isinstance(node, ast.AsyncFunctionDef) or any(
+            isinstance(each, (ast.Yield, ast.YieldFrom)) for each in ast.walk(node)
+        )
+        value = self.function(node, scope, lambda: self.run(node.body))
+        self.bind(self.scope.resolve(node.name), node, value, Origin.defined(Function(scope.path, is_lazy)))
+
+    lower_AsyncFunctionDef = lower_FunctionDef
+
+    def lower_ClassDef(self, node):
+        keywords = (keyword.value for keyword in node.keywords)
+        value = self.apply(Action.unknown, node, *node.decorator_list, *node.bases, *keywords)
+        scope = self.scope.of_definition(node)
+        self.defer(node, scope, lambda: self.run(node.body))
+        self.bind(self.scope.resolve(node.name), node, value, Origin.defined(Function(scope.path, False)))
+
+    def lower_Return(self, node):
+        with self.unrepeated():
+            self.apply(Action.discard, node, node.value)
 
     def lower_Raise(self, node):
         with self.unrepeated():
