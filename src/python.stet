@@ -69,7 +69,12 @@ pub data Loop {
   names: List<Text>,  // the keys that the settings may give its size by, best first
 }
 
-pub data Variable { name: Text, origin: Origin, sharing: Sharing }
+pub data Variable {
+  name: Text,
+  origin: Origin,
+  sharing: Sharing,
+  is_misleading: Bool,  // it has the name of a builtin or a standard module, but isn't that
+}
 
 pub type Origin =
   | assigned

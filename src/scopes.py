@@ -2,6 +2,7 @@
 import ast
 import builtins
 import symtable
+import sys
 
 from stet import Origin, Sharing, Variable
 
@@ -32,8 +33,15 @@ class Slot:
             return Sharing.local
         return Sharing.changing if self.is_reassigned else Sharing.fixed
 
+    def is_misleading(self):
+        origin = self.origin()
+        if hasattr(builtins, self.name):
+            return origin != Origin.builtin
+        is_import = isinstance(origin, Origin.imported)
+        return is_import and self.name in sys.stdlib_module_names and origin != Origin.imported(self.name)
+
     def finish(self):
-        return Variable(self.name, self.origin(), self.sharing())
+        return Variable(self.name, self.origin(), self.sharing(), self.is_misleading())
 
 
 class Scope:

@@ -1,0 +1,143 @@
+// Works out which function each call means, and whether it was declared free of side effects.
+import ./config { Config, Pure }
+import ./library { Result }
+import ./python { Call, Script, Variable }
+import ./savings { Cost }
+
+pub data Callee {
+  // The name to declare it by, if it has one.
+  name: Text?,
+
+  // Only a call that's declared pure has a cost.
+  cost: Cost?,
+
+  // This is none if the call may change something.
+  result: Result?,
+  is_lazy: Bool,
+}
+
+// A dotted name, in full and as the script writes it, such as numpy.median and np.median.
+type Name { full: Text, written: Text }
+
+pub type Calls {
+  names: List<Name?>,  // for each step
+
+  // The steps that only lead to a longer name or a call, as `np` does in np.median(a), each with
+  // the name that comes next.
+  prefixes: Map<Size, Text?>,
+
+  // The modules that the script passes around or assigns into, as in math.pi = 3.
+  patched: Set<Text>,
+  callees: Map<Size, Callee>,
+}
+
+pub fn Calls.new(script: Script, config: Config) -> Calls {
+  var calls = Calls { names: [], prefixes: Map(), patched: Set(), callees: Map() }
+  for step in script.steps {
+    calls.names.push(match step.action {
+      :read(id) => name_of(script.variables[id])
+      :attribute(attribute) => calls.names[step.operands[0]]?.dot(attribute)
+      else => none
+    })
+
+    match step.action {
+      :attribute(attribute) => calls.prefixes[step.operands[0]] = attribute
+      :call(call) => calls.prefixes[step.operands[0]] = call.method
+      else => {}
+    }
+  }
+
+  for id, step in script.steps {
+    if calls.names[id] is some(name) and not calls.prefixes.has(id) { calls.patched.add(name.full) }
+    if step.action is :call(call) {
+      calls.callees[id] = calls.identify(script, config, call, step.operands)
+    }
+  }
+
+  calls
+}
+
+pub fn Calls.callee(self, step: Size) -> read Callee { @callees[step] }
+
+// Whether the step is an import, a function or a class, or something in one.
+pub fn Calls.is_named(self, step: Size) -> Bool { @names[step] is not none }
+
+// Whether the step names a constant or leads to a function that nothing can alter, as math.pi does.
+pub fn Calls.is_unalterable(self, step: Size) -> Bool {
+  name = @names[step] else return false
+  if @patched.has(name.full.cut('.').0) { return false }
+  next = @prefixes.get(step) else return library.is_constant(name.full)
+  library.is_stateless(if next is some(last) { name.dot(last).full } else { name.full })
+}
+
+fn Name.dot(self, attribute: Str) -> Name {
+  Name { full: "{@full}.{attribute}", written: "{@written}.{attribute}" }
+}
+
+fn name_of(variable: Variable) -> Name? {
+  (full, written) = match variable.origin {
+    :assigned => return none
+    :builtin => ("builtins.{variable.name}", variable.name)
+    :imported(module) => (module, variable.name)
+    :defined(function) => ("__main__.{function.path}", function.path)
+  }
+
+  Name { full, written: if variable.is_misleading { full } else { written } }
+}
+
+fn declaration(config: Config, name: Name) -> Pure? {
+  config.pure.get(name.full) else config.pure.get(name.written)
+}
+
+fn Calls.identify(self, script: Script, config: Config, call: Call, operands: [Size]) -> Callee {
+  // A declaration of ".copy" is for objects, so it doesn't match a module's shutil.copy.
+  name = match (@names[operands[0]], call.method) {
+    (some(base), some(method)) => base.dot(method)
+    (some(base), none) => base
+    (none, some(method)) => Name { full: ".{method}", written: ".{method}" }
+    (none, none) => return Callee { name: none, cost: none, result: none, is_lazy: false }
+  }
+
+  is_generator = call.method is none and defined_by(script, operands[0])?.is_generator == true
+  is_lazy = is_generator or library.is_lazy(name.full)
+  if library.is_lazy(name.full)
+      or call.keywords.any(keyword => library.is_unsafe_keyword(keyword))
+      or operands[1..].any(operand => @is_undeclared_callback(script, config, operand)) {
+    return Callee { name: none, cost: none, result: none, is_lazy }
+  }
+
+  pure = declaration(config, name)
+  known = if is_generator and pure is not none {
+    Result.iterator
+  } else {
+    library.result_of(name.full)
+  }
+
+  holds_objects = operands.any(operand => @names[operand]?.full == "builtins.object")
+  result = match (known, pure?.returns) {
+    (some(:iterator), _) => known
+    (_, some(:number)) => Result.number
+    (some(:array), _) | (_, some(:array)) => if holds_objects {
+      Result.anything
+    } else {
+      Result.array
+    }
+    (some(_), none) => known
+    (none, none) => pure.map(_ => Result.anything)
+  }
+
+  Callee { name: name.written, cost: pure?.cost, result, is_lazy }
+}
+
+fn defined_by(script: Script, step: Size) -> python.Function? {
+  :read(id) = script.steps[step].action else return none
+  :defined(function) = script.variables[id].origin else return none
+  function
+}
+
+// A function that's passed as an argument will probably be called.
+fn Calls.is_undeclared_callback(self, script: Script, config: Config, step: Size) -> Bool {
+  is_lambda = script.steps[step].action is :foreign
+  name = @names[step] else return is_lambda
+  defined_by(script, step) is not none and declaration(config, name) is none
+}

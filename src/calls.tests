@@ -1,0 +1,49 @@
+import ./python { Python }
+
+// The last call in the script, if just one name is declared pure.
+fn last_callee(source: Str, declared: Str) -> Callee {
+  script = Python.lower(source)
+  calls = Calls.new(script, Config { pure: Map.of_pairs([(copy declared, Pure { cost: 5 })]) })
+  step = script.steps.find_last_where(step => step.action is :call(_)) else panic("no call")
+  calls.callee(step)
+}
+
+fn is_declared(source: Str, declared: Str) -> Bool { last_callee(source, declared).cost == 5 }
+
+test is_declared {
+  "import numpy as np\nnp.median(a)", "numpy.median"    => true
+  "import numpy as np\nnp.median(a)", "np.median"       => true
+  "from numpy import median as m\nm(a)", "numpy.median" => true
+  "import numpy as np\nnp.mean(a)", "numpy.median"      => false
+  "def gain(): pass\ngain()", "gain"                    => true
+  "len(a)", "len"                                       => true
+  "def f(a): a.mean()", ".mean"                         => true
+  "def f(): pass\ndef g(): pass\nf(g)", "f"             => false
+  "def f(): pass\nf(lambda: 1)", "f"                    => false
+}
+
+test "a declaration doesn't cover something else of the same name" {
+  expect not is_declared("def gain(): pass\ndef f(gain): gain()", "gain")
+  expect not is_declared("def gain(): pass\ngain = other\ngain()", "gain")
+  expect not is_declared("def gain(): pass\ndef f():\n def gain(): pass\n gain()", "gain")
+  expect not is_declared("import shutil\nshutil.copy(a, b)", ".copy")
+  expect not is_declared("import noisy as math\nmath.sqrt(a)", "math.sqrt")
+  expect not is_declared("def len(a): pass\nlen(a)", "len")
+  expect is_declared("def len(a): pass\nlen(a)", "__main__.len")
+}
+
+test "a pure function isn't pure when it's told to write to an argument" {
+  arguments = each("a, out=b", "a, overwrite_input=True", "a, **b")
+  callee = last_callee("import numpy\nnumpy.median({arguments})", "numpy.median")
+  expect callee.cost is none and callee.result is none
+}
+
+test "a well-known function changes nothing, but isn't declared by that" {
+  expect last_callee("range(n)", "")
+    == Callee { name: "range", cost: none, result: :number, is_lazy: false }
+
+  expect last_callee("print(a, file=b)", "").result is none
+  expect last_callee("import numpy\nnumpy.empty(3)", "").result == :array
+  expect last_callee("import numpy\nnumpy.empty(3, dtype=object)", "").result == :anything
+  expect last_callee("def f(): yield\nf()", "f").result == :iterator
+}

@@ -1,0 +1,97 @@
+// What's known about Python's and NumPy's own functions. It never lets a call move, which takes a
+// declaration. It only keeps a call such as range(n) from holding back everything around it.
+
+// What a call that changes nothing gives back.
+pub type Result =
+  | number     // or anything else that can't be changed
+  | array      // a new array of numbers
+  | container  // a new list, tuple, set or dict of parts of the arguments
+  | total      // a new object that may hold parts of the arguments
+  | iterator   // reads from the arguments later
+  | anything   // a new object, or any part of the arguments
+
+// Returns none if the function may change something.
+pub fn result_of(name: Str) -> Result? {
+  (module, some(function)) = name.cut('.') else return none
+  match module {
+    "builtins" => builtin_result(function)
+    "math" | "cmath" => if function == "prod" { :total } else { :number }
+    "numpy" => numpy_result(function)
+    "itertools" => itertools_result(function)
+    else => none
+  }
+}
+
+fn builtin_result(function: Str) -> Result? {
+  match function {
+    "range" | "len" | "int" | "float" | "complex" | "bool" | "str" | "repr" | "format" => :number
+    "print" | "isinstance" | "any" | "all" | "ord" | "chr" => :number
+    "list" | "tuple" | "set" | "frozenset" | "dict" | "sorted" | "slice" => :container
+    "abs" | "round" | "pow" | "divmod" => :total
+    "enumerate" | "zip" | "reversed" => :iterator
+    "sum" | "min" | "max" | "Exception" => :anything
+    else => if function.ends_with("Error") { :anything } else { none }
+  }
+}
+
+fn numpy_result(function: Str) -> Result? {
+  match function {
+    "zeros" | "ones" | "empty" | "full" | "arange" | "linspace" | "eye" | "array" | "copy" => :array
+    "zeros_like" | "ones_like" | "empty_like" | "full_like" => :array
+    "ndindex" | "ndenumerate" => :iterator
+    else => none
+  }
+}
+
+fn itertools_result(function: Str) -> Result? {
+  match function {
+    "product" | "combinations" | "permutations" | "chain" | "count" | "islice" => :iterator
+    else => none
+  }
+}
+
+// Whether the function returns something that does its work later, as it's read from.
+pub fn is_lazy(name: Str) -> Bool {
+  name is "builtins.map" | "builtins.filter" | "builtins.iter" | "builtins.open"
+    or (name.starts_with("itertools.") and result_of(name) is none)
+}
+
+// With one of these keywords, even a pure function may write to an argument, share one or call one.
+pub fn is_unsafe_keyword(keyword: Str) -> Bool {
+  keyword is "out" | "output" | "inplace" | "copy" | "file" | "key" | "**"
+    or keyword.starts_with("overwrite")
+}
+
+const stateless_modules: List<Text> = [
+  "builtins", "math", "cmath", "statistics", "itertools", "numpy", "scipy",
+]
+
+const stateful_prefixes: List<Text> = [
+  "builtins.open", "builtins.input", "numpy.random", "numpy.load", "numpy.genfromtxt",
+  "numpy.fromfile", "numpy.memmap", "scipy.io",
+]
+
+// Whether a function's answer depends on its arguments alone. Any other may read its module's state
+// or a file, which makes those its inputs.
+pub fn is_stateless(name: Str) -> Bool {
+  stateless_modules.has(name.cut('.').0)
+    and not stateful_prefixes.any(prefix => name.starts_with(prefix))
+}
+
+pub fn is_constant(name: Str) -> Bool {
+  name.starts_with("math.")
+    or name is "numpy.pi" | "numpy.e" | "numpy.inf" | "numpy.nan" | "numpy.newaxis"
+}
+
+// What a method of a list, tuple, set or dict does.
+pub type Method = reads | rearranges | adds_arguments | adds_their_parts
+
+pub fn container_method(name: Str) -> Method? {
+  match name {
+    "get" | "keys" | "values" | "items" | "index" | "count" | "copy" => :reads
+    "pop" | "popitem" | "remove" | "discard" | "clear" | "sort" | "reverse" => :rearranges
+    "append" | "insert" | "add" | "setdefault" => :adds_arguments
+    "extend" | "update" => :adds_their_parts
+    else => none
+  }
+}
