@@ -1,0 +1,341 @@
+// Follows each function's steps to find what every one of them may read and change.
+import ./calls { Callee, Calls }
+import ./config { Config }
+import ./library { Method, Result }
+import ./memory { Memory, Object, Objects, Shape }
+import ./python { Call, Script, Step }
+
+// An input of a calculation: which object a variable refers to, or what an object holds.
+pub type Thing = variable(Size) | object(Object)
+
+// What a step may do, over all the times that it runs.
+pub data Effect {
+  reads: Set<Thing> = Set(),
+  changes: Set<Thing> = Set(),
+
+  // What its value may be, and that with all that it holds.
+  value: Objects = Set(),
+  value_reach: Objects = Set(),
+
+  // The objects that it alters in place.
+  alters: Objects = Set(),
+
+  // The objects that it hands to other functions, which may alter them at any time.
+  exports: Objects = Set(),
+}
+
+type Tracer {
+  script: read Script,
+  config: read Config,
+  calls: read Calls,
+  effects: List<Effect>,
+  memory: Memory,
+
+  // What has been assigned to the variables that several functions can see.
+  shared_values: Map<Size, Objects>,
+  at: Size,  // the step that's being followed
+}
+
+pub fn trace(script: Script, config: Config, calls: Calls) -> List<Effect> {
+  var tracer = Tracer {
+    script,
+    config,
+    calls,
+    effects: List.filled(script.steps.size, Effect {}),
+    memory: Memory.new(),
+    shared_values: Map(),
+    at: 0,
+  }
+
+  var open_blocks = List<Size>()
+  while tracer.at < script.steps.size {
+    match script.steps[tracer.at].action {
+      :begin => {
+        open_blocks.push(tracer.at)
+        tracer.memory.begin_block()
+      }
+      :end | :again => {
+        start = open_blocks.pop() else panic("each block is closed once")
+
+        // Memory only grows from one pass to the next, so this comes to an end.
+        if tracer.memory.end_block() and script.steps[tracer.at].action is :again {
+          tracer.at = start
+          continue
+        }
+      }
+      else => tracer.follow(script.steps[tracer.at])
+    }
+
+    tracer.at += 1
+  }
+
+  take tracer.effects
+}
+
+const nothing: Objects = Set()
+const outside: Objects = Set.of([Object.outside])
+const unknown_result: Objects = Set.of([Object.outside, Object.maybe_generator])
+
+fn Tracer.follow(edit self, step: Step) {
+  // These may release operands, so they come before anything looks at one.
+  if step.action is :arithmetic | :scalar | :update | :store | :call(_) { @use_up_iterators() }
+
+  value = @evaluate(step)
+  for operand in step.operands { @memory.forget(:value(operand)) }
+  @memory.set(:value(@at), value)
+  if step.repeated_by is none { return }
+
+  reach = @memory.reach(value)
+  edit effect = @effects[@at]
+  effect.value.add_all(value)
+  effect.value_reach.add_all(reach)
+}
+
+fn Tracer.evaluate(edit self, step: Step) -> Objects {
+  match step.action {
+    :constant | :scalar | :discard | :begin | :end | :again => {}
+    :enter => @memory = Memory.new()
+    :foreign => return outside
+    :parameter(name) => return if @config.separate_arrays.has(name) {
+      @make(:array, nothing)
+    } else {
+      outside
+    }
+    :read(id) => return @read_variable(id)
+    :attribute(name) => return @attribute(name)
+    :item => return @item()
+    :arithmetic => return @total()
+    :choice => return @operands()
+    :collection => return @make(:container, @operands())
+    :repetition => return @make(:container, @memory.contents(@operand(0)))
+    :next => {
+      @advance(@operand(0))
+      return @memory.items(@operand(0))
+    }
+    :call(call) => return @call(call, @calls.callee(@at))
+    :unknown => return @run_unknown_code(@operands())
+    :bind(id) => @bind(id, is_certain: true)
+    :may_bind(id) => {
+      @bind(id, is_certain: false)
+      return @operand(0)
+    }
+    :store => @store(step)
+    :update => return @update()
+    :release => @export(@memory.release(@operands()))
+  }
+
+  nothing
+}
+
+fn Tracer.operand(self, position: Size) -> Objects {
+  @memory.get(:value(@script.steps[@at].operands[position]))
+}
+
+fn Tracer.operands(self, from: Size = 0) -> Objects {
+  var objects = Objects()
+  for operand in @script.steps[@at].operands[from..] {
+    objects.add_all(@memory.get(:value(operand)))
+  }
+
+  objects
+}
+
+fn Tracer.make(edit self, shape: Shape, contents: Objects) -> Objects {
+  made = Set.of([Object.made(@at, shape)])
+  _ = @memory.put(made, contents)
+  made
+}
+
+fn Tracer.note_read(edit self, objects: Objects) {
+  for object in @memory.reach(objects) { @effects[@at].reads.add(:object(object)) }
+}
+
+fn Tracer.note_change(edit self, objects: Objects) {
+  for object in objects { @effects[@at].changes.add(:object(object)) }
+}
+
+fn Tracer.alter(edit self, objects: Objects) {
+  @note_change(objects)
+  @effects[@at].alters.add_all(objects)
+}
+
+// Later changes to these objects will be known only as changes to `outside`, so this counts as one.
+fn Tracer.export(edit self, objects: Objects) {
+  @note_change(objects)
+  @effects[@at].exports.add_all(objects)
+}
+
+fn Tracer.read_variable(edit self, id: Size) -> Objects {
+  @effects[@at].reads.add(:variable(id))
+  if @calls.is_named(@at) { return @read_named() }
+
+  value = match @script.variables[id].sharing {
+    :local => @memory.get(:variable(id))
+    :fixed => @shared_values.get(id) else nothing
+    :changing => (@shared_values.get(id) else nothing).union(unknown_result)
+  }
+
+  @note_read(value)
+  value
+}
+
+fn Tracer.read_named(edit self) -> Objects {
+  if @calls.is_unalterable(@at) { return nothing }
+  @note_read(outside)
+  outside
+}
+
+fn Tracer.bind(edit self, id: Size, is_certain: Bool) {
+  @effects[@at].changes.add(:variable(id))
+  if @script.variables[id].sharing is :local {
+    if is_certain {
+      @memory.set(:variable(id), @operand(0))
+    } else {
+      @memory.add(:variable(id), @operand(0))
+    }
+
+    return
+  }
+
+  // Any of the script's functions may have this variable as a hidden input, even a pure one.
+  @note_change(outside)
+  @export(@memory.release(@operand(0)))
+  value = @operand(0)
+  @shared_values.get_or_insert(id, Set()).add_all(value)
+}
+
+fn Tracer.attribute(edit self, name: Str) -> Objects {
+  if @calls.is_named(@at) { return @read_named() }
+  base = @operand(0)
+  if name is "shape" | "size" | "ndim" and are_all(base, :array) { return nothing }
+
+  // It may be a view or a bound method, through which the whole can be changed.
+  base.filter(object => object is :made(_, _)).union(@memory.contents(base))
+}
+
+fn Tracer.item(edit self) -> Objects {
+  base = @operand(0)
+  items = @memory.items(base)
+
+  // An index that isn't a number may be a slice or a mask, which makes a copy.
+  if base.is_empty() or @operand(1).is_empty() { return items }
+  items.union(@make(shape_like(base), @memory.contents(base)))
+}
+
+// An operator's result is new, but joining two lists copies their items into it.
+fn Tracer.total(edit self) -> Objects {
+  operands = @operands()
+  if operands.is_empty() { return nothing }
+  @make(if are_all(operands, :array) { :array } else { :other }, @memory.contents(operands))
+}
+
+fn Tracer.store(edit self, step: Step) {
+  var stored = @operands(from: 1)
+
+  // Assigning to a slice stores the value's items.
+  if step.operands.size > 2 and not @operand(2).is_empty() {
+    stored.add_all(@memory.items(@operand(1)))
+  }
+
+  @add_to(@operand(0), stored)
+}
+
+fn Tracer.add_to(edit self, targets: Objects, objects: Objects) {
+  @alter(targets)
+  @export(@memory.put(targets, objects))
+}
+
+// The result is the same object after a change, or a new one if the object can't be changed.
+fn Tracer.update(edit self) -> Objects {
+  if @operands().is_empty() { return nothing }
+  @add_to(@operand(0), @memory.reach(@operand(1)))
+
+  target = @operand(0)
+  target.union(
+    @make(shape_like(target), @memory.contents(target).union(@memory.reach(@operand(1))))
+  )
+}
+
+// The shape of a copy of one of these objects. With none, it's a number that may become an array.
+fn shape_like(objects: Objects) -> Shape {
+  if are_all(objects, :array) {
+    :array
+  } else if are_all(objects, :container) {
+    :container
+  } else {
+    :other
+  }
+}
+
+fn are_all(objects: Objects, shape: Shape) -> Bool {
+  objects.all(object => object is :made(_, its_shape) and its_shape == shape)
+}
+
+fn Tracer.run_unknown_code(edit self, given: Objects) -> Objects {
+  @note_change(outside)
+  @export(@memory.release(given))
+  unknown_result
+}
+
+// Takes an item from these objects. That changes an iterator, and runs a generator's code.
+fn Tracer.advance(edit self, objects: Objects) {
+  var sources = copy objects, at = 0
+  while at < sources.size {
+    source = sources.key_at(at)
+    if source is :made(_, :iterator) { sources.add_all(@memory.get(:inside(source))) }
+    at += 1
+  }
+
+  @alter(sources.filter(source => source is :made(_, :iterator)))
+  may_run_code = sources.has(:generator)
+    or sources.has(:maybe_generator)
+    or (sources.has(:outside) and @script.has_generators)
+  if may_run_code { _ = @run_unknown_code(nothing) }
+}
+
+// Even a pure function, or `in`, empties an iterator that it's given.
+fn Tracer.use_up_iterators(edit self) {
+  @advance(@memory.reach(@operands()).filter(object => object is :generator | :made(_, :iterator)))
+}
+
+fn Tracer.call(edit self, call: Call, callee: Callee) -> Objects {
+  if callee.result is some(result) { return @harmless_call(result) }
+
+  // A receiver that has no objects is a string or a number, whose methods change nothing.
+  if call.method is some(name) and are_all(@operand(0), :container) and callee.name is not none {
+    if @operand(0).is_empty() and not @calls.is_named(@script.steps[@at].operands[0]) {
+      return @harmless_call(:anything)
+    }
+
+    if not @operand(0).is_empty() and library.container_method(name) is some(method) {
+      return @container_call(method)
+    }
+  }
+
+  value = @run_unknown_code(@operands())
+  if callee.is_lazy { value.union(Set.of([Object.generator])) } else { value }
+}
+
+fn Tracer.harmless_call(edit self, result: Result) -> Objects {
+  parts = @memory.reach(@operands())
+    .filter(object => object is not :generator | :maybe_generator | :made(_, :iterator))
+  match result {
+    :number => nothing
+    :array => @make(:array, nothing)
+    :container => @make(:container, parts)
+    :total => @total()
+    :iterator => @make(:iterator, @operands())
+    :anything => @make(:other, parts).union(parts)
+  }
+}
+
+fn Tracer.container_call(edit self, method: Method) -> Objects {
+  match method {
+    :reads => {}
+    :rearranges => @alter(@operand(0))
+    :adds_arguments => @add_to(@operand(0), @operands(from: 1))
+    :adds_their_parts => @add_to(@operand(0), @memory.reach(@operands(from: 1)))
+  }
+
+  @harmless_call(:anything)
+}

@@ -1,0 +1,87 @@
+import ./config { Pure }
+import ./python { Python }
+
+// Whether running `change` in a loop may alter what the variable `a` holds. `p` and `q` are
+// parameters, and `pure` is declared pure.
+fn changes_a(setup: Str, change: Str) -> Bool {
+  body = "{setup}\nfor i in range(9):\n {change.replace("\n", "\n ")}\n a"
+  script = Python.lower("import numpy as np\ndef f(p, q):\n {body.replace("\n", "\n ")}")
+  config = Config { pure: Map.of_pairs([("pure", Pure { cost: 1 })]) }
+  effects = trace(script, config, Calls.new(script, config))
+  steps = script.loops.last() else panic("there's a loop")
+  reads = effects[steps.end - 3].reads
+  effects[steps.first..steps.end].any(effect => effect.changes.has_any(reads))
+}
+
+test "a change is seen through another name" {
+  (setup, change) = each(
+    ("a = [0]", "a = [i]"),
+    ("a = [0]", "del a[0]"),
+    ("a = [0]; b = a", "b[0] = i"),
+    ("a = [0]; b = a", "b += [i]"),
+    ("a = [0]; b = a", "b.append(i)"),
+    ("a = b = [0]", "b.sort()"),
+    ("a = [0]; b = [a]", "b[0][0] = i"),
+    ("b = [0]; a = \{'k': b}", "b[0] = i"),
+    ("a = [[0]]; b = a[:]", "b[0][0] = i"),
+    ("a = [[0]]; b = a + []", "b[0][0] = i"),
+    ("a = [[0]]; b = list(a)", "b[0][0] = i"),
+    ("a = [[0]]; *b, = a", "b[0][0] = i"),
+    ("a = [0]; b = [0]; b[:] = [a]", "b[0][0] = i"),
+    ("a = [0]; b = []; b.extend([a])", "b.pop()[0] = i"),
+    ("a = [0]; b = \{}; b |= [(1, a)]", "b[1][0] = i"),
+    ("a = [0]; b = a if p else [1]", "b[0] = i"),
+    ("a = [0]; b = pure(a)", "b[0] = i"),
+    ("a = [0]; add = a.append", "add(i)"),
+    ("a = np.zeros(9); b = a[2:].T", "b[0] = i"),
+    ("a = [[0]]\nfor k, b in enumerate(a): pass", "b[0] = i"),
+  )
+  expect changes_a(setup, change)
+}
+
+test "a name that only becomes another later in the loop, or on some paths, is seen" {
+  (setup, change) = each(
+    ("a = [0]; b = [1]; c = [2]", "b[0] = i\nb = c\nc = a"),
+    ("a = [0]; b = a\nif p: b = [1]", "b[0] = i"),
+    ("a = [0]; b = a; p and (b := [1])", "b[0] = i"),
+    ("a = [0]\ntry:\n b = a\n b = [1 / p]\nexcept: pass", "b[0] = i"),
+    ("a = [0]\nwhile p:\n b = a\n if q: break\n b = [1]", "b[0] = i"),
+  )
+  expect changes_a(setup, change)
+}
+
+test "other code may change whatever it can reach" {
+  (setup, change) = each(
+    ("a = p", "q[0] = i"),
+    ("a = p.x", "unknown()"),
+    ("a = [0]", "unknown([a])"),
+    ("a = [0]; unknown(a)", "unknown()"),
+    ("a = [0]; p.x = a", "q.x[0] = i"),
+    ("a = [0]; g = lambda: a.pop()", "g()"),
+    ("a = 0\ndef g():\n nonlocal a\n a += 1", "g()"),
+    ("a = p", "yield"),
+    ("a = p", "with q: pass"),
+    ("a = p", "np.seterr()"),
+    ("a = p; b = unknown()", "[*b]"),
+    ("a = zip(p, q)", "pure(a)"),
+    ("a = iter(p)", "1 in a"),
+  )
+  expect changes_a(setup, change)
+}
+
+test "a change to something separate isn't a change to it" {
+  (setup, change) = each(
+    ("a = [0]; b = [0]", "b[0] = i"),
+    ("a = [0]; b = a; b = [1]", "b[0] = i"),
+    ("a = [0]; b = list(a)", "b[0] = i"),
+    ("a = p; b = []", "b.append(a)"),
+    ("a = p; b = np.zeros(9)", "b[i] += a[i]"),
+    ("a = p; b = [0] * q", "b[i] += a[i] * 2"),
+    ("a = p; b = 0", "b += a[i]"),
+    ("a = p", "print('\{}'.format(len(a)))"),
+    ("a = [0]", "unknown(p)"),
+    ("a = 2.5; b = a", "b *= 2; unknown(a)"),
+    ("a = p", "b = np.zeros(9); b[0] = a[i]"),
+  )
+  expect not changes_a(setup, change)
+}
