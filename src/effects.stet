@@ -121,6 +121,10 @@ fn Tracer.evaluate(edit self, step: Step) -> Objects {
     }
     :store => @store(step)
     :update => return @update()
+    :give_back => {
+      returned = @memory.reach(@operands())
+      @effects[@at].exports.add_all(returned)
+    }
     :release => @export(@memory.release(@operands()))
   }
 

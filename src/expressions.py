@@ -145,7 +145,7 @@ class Expressions(Builder):
         return self.apply(Action.unknown, node, node.value)
 
     def lower_Lambda(self, node):
-        return self.function(node, self.scope.of_lambda(node), lambda: self.apply(Action.discard, node, node.body))
+        return self.function(node, self.scope.of_lambda(node), lambda: self.apply(Action.give_back, node, node.body))
 
     def function(self, node, scope, lower_body):
         def bind_and_lower():

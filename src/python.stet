@@ -49,6 +49,7 @@ pub type Action =
   | store            // a.name = b, or with a third operand a[c] = b
   | update           // a += b, which may change a in place
   | release          // puts its operands where other code can reach them
+  | give_back        // returns its operand to the caller
   | discard          // drops its operands
   | enter            // starts the body of a function or a class
   | begin            // opens a block, which may be skipped or left at any step

@@ -106,7 +106,7 @@ test "a method doesn't see its class's variables, and private names are mangled"
 
 test "a function's body comes after the code that defines it" {
   expect outline("def f(a=b): return a\nc")
-    == "discard b release foreign f= c discard enter parameter(\"f.a\") a= a discard"
+    == "discard b release foreign f= c discard enter parameter(\"f.a\") a= a give_back"
 
   expect origin("def f():\n def g(): yield", "g")
     == :defined(Function { path: "f.g", is_generator: true })

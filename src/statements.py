@@ -159,7 +159,7 @@ class Statements(Expressions):
 
     def lower_Return(self, node):
         with self.unrepeated():
-            self.apply(Action.discard, node, node.value)
+            self.apply(Action.give_back, node, node.value)
 
     def lower_Raise(self, node):
         with self.unrepeated():

@@ -1,0 +1,137 @@
+// Says how far out one expression can go, and what stops it there.
+import ./calls { Calls }
+import ./config { Config }
+import ./effects { Effect, Thing }
+import ./memory { Object }
+import ./placement { Changes, Steps }
+import ./python { Script }
+
+// Each case holds the step that's responsible.
+pub type Obstacle =
+  | undeclared_call(Size)
+  | side_effect(Size)  // such as := or yield
+  | changed_input(by: Size, input: Thing)  // an input, or the result
+  | altered_result(Size)  // each pass needs a result of its own
+  | exported_result(Size)  // the same, since other functions get the new list or array
+  | iterator_result  // only the first pass could use it
+
+// The expression can leave its `left` innermost loops. There's an obstacle unless that's all of
+// them.
+pub data Move { left: Size, obstacle: Obstacle? }
+
+pub type Analysis {
+  pub readonly script: Script,
+  pub readonly calls: Calls,
+  pub readonly effects: List<Effect>,
+  changes: Changes<Thing>,
+
+  // The first step that alters each object, and the first that hands it to other functions.
+  altered_by: Map<Object, Size>,
+  exported_by: Map<Object, Size>,
+}
+
+pub fn Analysis.new(take script: Script, config: Config) -> Analysis {
+  found_calls = Calls.new(script, config)
+  traced = effects.trace(script, config, found_calls)
+  changes = Changes.new(
+    traced.map(effect => effect.changes),
+    script.loops.map(each_loop => Steps { first: each_loop.first, end: each_loop.end }),
+  )
+
+  var altered_by = Map<Object, Size>(), exported_by = Map<Object, Size>()
+  for id, effect in reverse traced {
+    for object in effect.alters { altered_by[object] = id }
+    for object in effect.exports { exported_by[object] = id }
+  }
+
+  Analysis { script, calls: found_calls, effects: traced, changes, altered_by, exported_by }
+}
+
+// The loops that repeat a step, innermost first.
+pub fn Analysis.nest(self, step: Size) -> List<Size> {
+  var nest = List<Size>(), next = @script.steps[step].repeated_by
+  while next is some(id) {
+    nest.push(id)
+    next = @script.loops[id].parent
+  }
+
+  nest
+}
+
+pub fn Analysis.move(self, root: Size) -> Move {
+  if (@impure_step(root) else @unshareable_result(root)) is some(obstacle) {
+    return Move { left: 0, obstacle }
+  }
+
+  // Every pass will share one result, so a loop mustn't change that either.
+  inputs = @inputs(root) + @new_objects(root).map(object => Thing.object(object))
+  place = @changes.place(inputs, @nest(root))
+  Move {
+    left: place.left,
+    obstacle: place.conflict.map(conflict => Obstacle.changed_input(conflict.step, conflict.input)),
+  }
+}
+
+fn Analysis.impure_step(self, root: Size) -> Obstacle? {
+  for id in @script.steps[root].first..root + 1 {
+    match @script.steps[id].action {
+      :call(_) => if @calls.callee(id).cost is none { return :undeclared_call(id) }
+      :foreign
+          | :parameter(_)
+          | :unknown
+          | :bind(_)
+          | :may_bind(_)
+          | :store
+          | :update
+          | :release
+          | :give_back
+          | :enter => {
+        return :side_effect(id)
+      }
+      :constant | :read(_) | :attribute(_) | :item | :arithmetic | :scalar | :choice => {}
+      :collection | :repetition | :next | :discard | :begin | :end | :again => {}
+    }
+  }
+
+  none
+}
+
+// Variables come first, since an assignment is the plainest reason to give for staying.
+fn Analysis.inputs(self, root: Size) -> List<Thing> {
+  var inputs = Set<Thing>()
+  for id in @script.steps[root].first..root + 1 { inputs.add_all(@effects[id].reads) }
+  inputs.keys().sorted_by(input => input is :object(_))
+}
+
+// The objects in an expression's result that it makes itself.
+fn Analysis.new_objects(self, root: Size) -> List<Object> {
+  @effects[root].value_reach.keys().filter(object => @is_made_by(object, root))
+}
+
+fn Analysis.is_made_by(self, object: Object, root: Size) -> Bool {
+  object is :made(step, _) and @script.steps[root].first <= step <= root
+}
+
+fn Analysis.unshareable_result(self, root: Size) -> Obstacle? {
+  for object in @new_objects(root) {
+    if object is :made(_, :iterator) { return :iterator_result }
+    if @altered_by.get(object) is some(step) { return :altered_result(step) }
+    if @effects[root].value.has(object) and @is_surely_collection(object) {
+      if @exported_by.get(object) is some(step) { return :exported_result(step) }
+    }
+  }
+
+  none
+}
+
+// Indexing an array, or arithmetic on one of its items, is more likely to give a number.
+fn Analysis.is_surely_collection(self, object: Object) -> Bool {
+  :made(id, shape) = object else return false
+  maker = @script.steps[id]
+  match shape {
+    :container =>
+      maker.action is not :item or @script.steps[maker.operands[1]].action is :collection
+    :array => maker.action is :call(_)
+    :iterator | :other => false
+  }
+}

@@ -1,0 +1,114 @@
+import ./config { Pure }
+import ./python { Python }
+
+const declared: Config = Config {
+  pure: Map.of_pairs([
+    ("pure", Pure { cost: 1 }),
+    ("calib.gain", Pure { cost: 1, returns: :number }),
+    ("math.sqrt", Pure { cost: 1 }),
+    ("numpy.zeros", Pure { cost: 1 }),
+    ("numpy.load", Pure { cost: 1 }),
+    ("zip", Pure { cost: 1 }),
+  ]),
+  separate_arrays: ["f.out"],
+}
+
+fn move_in(source: Str, expression: Str) -> Move {
+  analysis = Analysis.new(Python.lower(source), declared)
+  root = analysis.script.steps.find_where(step => analysis.script.quote(step.span) == expression)
+  analysis.move(root else panic("the script has no {expression}"))
+}
+
+// Puts `body` in a loop over x, in one over y, in a function.
+fn move_of(expression: Str, body: Str, before: Str = "pass", after: Str = "pass") -> Move {
+  source = """
+    import calib, math, numpy
+    def f(p, q, out):
+      k = 3; rows = []; {before}
+      for y in range(9):
+        for x in range(9):
+          {body}
+      {after}
+    """
+  move_in(source, expression)
+}
+
+test "an expression leaves the loops that don't assign to its variables" {
+  expect move_of("p * q", "v = p * q * y * x") == Move { left: 2, obstacle: none }
+  expect move_of("p * q * y", "v = p * q * y * x").left == 1
+  expect move_of("p * q * y * x", "v = p * q * y * x").left == 0
+  expect move_of("k * 2", "v = k * 2; k = v").left == 0
+}
+
+test "parameters may be the same object, unless the settings say that one is separate" {
+  expect move_of("pure(p)", "q[x] = pure(p)").obstacle is some(:changed_input(_, :object(:outside)))
+  expect move_of("pure(p)", "out[x] = pure(p)").left == 2
+  expect move_of("pure(out)", "out[x] = pure(out)").left == 0
+}
+
+test "an undeclared call stays put, with whatever contains it" {
+  expect move_of("other(k)", "v = other(k)").obstacle is some(:undeclared_call(_))
+  expect move_of("pure(len(p)) + 1", "v = pure(len(p)) + 1").obstacle is some(:undeclared_call(_))
+  expect move_of("k * 2", "v = other(k * 2)").left == 2
+  expect move_of("(j := k) * 2", "v = (j := k) * 2").obstacle is some(:side_effect(_))
+}
+
+test "a pure function's module and files are its inputs too" {
+  expect move_of("calib.gain()", "v = calib.gain()").left == 2
+  expect move_of("calib.gain()", "v = calib.gain(); calib.warm_up()").left == 0
+  expect move_of("calib.gain()", "v = calib.gain(); calib.scale = x").left == 0
+  expect move_of("numpy.load('a')", "v = numpy.load('a'); numpy.save('a', x)").left == 0
+  expect move_of("math.sqrt(math.pi)", "v = math.sqrt(math.pi); other()").left == 2
+  expect move_of("math.sqrt(math.pi)", "v = math.sqrt(math.pi); math.pi = x").left == 0
+}
+
+test "so are the globals that it reads" {
+  source = "def pure(): return scale\nfor scale in a:\n for x in b: v = pure()"
+  expect move_in(source, "pure()").left == 1
+}
+
+test "a global number is safe from other code only if it's assigned once" {
+  source = "K = 2\ndef f():\n for x in range(9): other(K * 3)\n"
+  expect move_in(source, "K * 3").left == 1
+  expect move_in(source + "def g():\n global K\n K = 4", "K * 3").left == 0
+  expect move_in("K = 2\nfor x in range(9): v = K * 3; globals()['K'] = x", "K * 3").left == 0
+}
+
+test "a loop's header runs after the place where a calculation would go" {
+  expect move_in("a = [1]\nfor x in [a.pop()]: v = pure(a)", "pure(a)").left == 0
+}
+
+test "a generator may change things each time it's resumed" {
+  expect move_in("s = camera.stream()\nfor x in s: v = camera.gain * 2", "camera.gain * 2").left
+    == 0
+
+  source = "def f(s, p):\n for x in s: v = p * 2\n"
+  expect move_in(source, "p * 2").left == 1
+  expect move_in(source + "def g(p):\n yield p.pop()", "p * 2").left == 0
+}
+
+test "an array that's saved after the inner loops is still private inside them" {
+  source = """
+    import numpy
+    dark = load()
+    for name in names:
+      out = numpy.zeros(9)
+      for x in range(9): out[x] = pure(dark)
+      save(out)
+    """
+  expect move_in(source, "pure(dark)").left == 1
+}
+
+test "a result that's filled in isn't shared between passes" {
+  expect move_of("[0] * k", "r = [0] * k; r[0] += x").obstacle is some(:altered_result(_))
+  expect move_of("p * 2", "v = p * 2; v += x").obstacle is some(:altered_result(_))
+  expect move_of("numpy.zeros(k)", "other(numpy.zeros(k))").left == 0
+  expect move_of("pure(k)", "other(pure(k))").left == 0
+  expect move_of("zip(p, q)", "v = zip(p, q)").obstacle is some(:iterator_result)
+
+  expect move_of("t[:]", "rows.append(t[:])", before: "t = [0]", after: "return rows").left == 0
+  expect move_of("[0] * k", "rows.append([0] * k)").left == 2
+  expect move_of("[0] * k", "rows.append([0] * k)", after: "rows[0][0] = 1").left == 0
+  expect move_of("[0] * k", "rows.append([0] * k)", after: "return rows").obstacle
+    is some(:exported_result(_))
+}
