@@ -1,0 +1,90 @@
+// Chooses the expressions to suggest, and works out what each would save.
+import big { Integer }
+import ./config { Config, Estimate }
+import ./moves { Analysis, Move }
+import ./python { Action }
+import ./savings { Cost, Level, Operation }
+
+pub data Suggestion {
+  root: Size,  // the expression's own step
+  move: Move,
+  saving: Integer,
+
+  // The suggestion for a larger expression that this one is a part of, by its root.
+  part_of: Size?,
+}
+
+pub data Advice { suggestions: List<Suggestion>, loop_sizes: List<Estimate> }
+
+// `file_name` is what the settings call the script, in a key such as calibrate.py:12.
+pub fn advise(analysis: Analysis, config: Config, file_name: Str) -> Advice {
+  loop_sizes = analysis.script.loops.map(each_loop => {
+    config.loop_size("{file_name}:{each_loop.header.line}", each_loop.literal_size, each_loop.names)
+  })
+
+  var suggestions = List<Suggestion>(), operations = List<Operation>()
+
+  // The suggestions that contain the current step, from the outermost. Going backward meets an
+  // expression before its parts.
+  var around = List<Size>()
+  for id, step in reverse analysis.script.steps {
+    cost = own_cost(analysis, id) else continue
+    around.retain(index => analysis.script.steps[suggestions[index].root].first <= id)
+    nest = analysis.nest(id)
+
+    // A part is worth naming only if it leaves a loop that its expression doesn't.
+    move = analysis.move(id)
+    if nest[..move.left].any(loop_id => left_by(analysis, suggestions, around, loop_id) is none) {
+      part_of = around.last().map(index => suggestions[index].root)
+      around.push(suggestions.size)
+      suggestions.push(Suggestion { root: id, move, saving: Integer.from_int(0), part_of })
+    }
+
+    levels = nest.reversed().map(loop_id => Level {
+      size: loop_sizes[loop_id].size,
+      left_by: left_by(analysis, suggestions, around, loop_id),
+    })
+
+    operations.push(Operation { cost, levels })
+  }
+
+  for index, saving in savings.share(operations, suggestions.size) {
+    suggestions[index].saving = saving
+  }
+
+  suggestions.retain(suggestion => not suggestion.saving.is_zero())
+  Advice { suggestions: suggestions.reversed(), loop_sizes }
+}
+
+// What a step costs apart from its operands. It's none unless the step is a calculation in a loop.
+fn own_cost(analysis: Analysis, id: Size) -> Cost? {
+  step = analysis.script.steps[id]
+  if step.repeated_by is none { return none }
+  match step.action {
+    :item | :arithmetic | :scalar | :choice | :repetition => 1
+    :call(_) => analysis.calls.callee(id).cost
+    else => none
+  }
+}
+
+// The smallest of the expressions `around` a step that leaves this loop.
+fn left_by(analysis: Analysis, suggestions: [Suggestion], around: [Size], loop_id: Size) -> Size? {
+  around.last_where(index => {
+    suggestion = suggestions[index]
+    analysis.nest(suggestion.root)[..suggestion.move.left].has(loop_id)
+  })
+}
+
+// A suggestion, and which script it's for.
+pub data Ranked { script: Size, suggestion: Suggestion }
+
+// Puts the largest saving first. Equal ones stay in the order of the scripts and their code.
+pub fn rank(take all: List<Ranked>) -> List<Ranked> {
+  claim is_permutation(result, old all)
+  claim every at in 1..result.size {
+    result[at - 1].suggestion.saving.value() >= result[at].suggestion.saving.value()
+  }
+
+  all.sort_with((a, b) => a.suggestion.saving.compare(b.suggestion.saving) > 0)
+  all
+}

@@ -1,0 +1,55 @@
+import ./python { Python }
+
+// Each suggestion, as its expression, the number of loops that it leaves and its saving.
+fn advice_for(body: Str) -> List<(Text, Int, Text)> {
+  settings = config.parse(`
+    {
+      "loops": {"frames": 5, "rows": 10, "x": 20},
+      "pure": {"slow": {"cost": 1000, "returns": "number"}, "free": {"cost": 0}}
+    }
+    `)
+  source = "for f in frames:\n for y in rows:\n  for x in range(w):\n   {body}"
+  analysis = Analysis.new(Python.lower(source), settings)
+  advise(analysis, settings, "a.py").suggestions.map(
+    suggestion => (
+      analysis.script.quote(analysis.script.steps[suggestion.root].span),
+      suggestion.move.left,
+      suggestion.saving.decimal(),
+    )
+  )
+}
+
+test "an expression that moves as a whole is suggested once, for all of its parts" {
+  expect advice_for("v = x * (slow(a) + slow(b))") == [("slow(a) + slow(b)", 3, "{2001 * 999}")]
+}
+
+test "a part that goes farther is suggested too, and its cost isn't counted again" {
+  expect advice_for("v = slow(a) * f * y * x")
+    == [("slow(a)", 3, "{1000 * 999}"), ("slow(a) * f", 2, "995"), ("slow(a) * f * y", 1, "950")]
+}
+
+test "neighbors don't share savings" {
+  expect advice_for("v = slow(f) * x + slow(y)")
+    == [("slow(f)", 2, "995000"), ("slow(y)", 1, "950000")]
+}
+
+test "the arguments of an undeclared call can move without it" {
+  expect advice_for("print(slow(a), x)") == [("slow(a)", 3, "999000")]
+}
+
+test "what saves nothing isn't suggested" {
+  body = each("v = 2 * 3", "v = a.b", "v = free(a)", "v = a * x", "raise ValueError(slow(a))")
+  expect advice_for(body).is_empty()
+}
+
+test "ranking is by saving, and keeps ties in order" {
+  ranked = [5, 70, 5, 600].map(saving => Suggestion {
+    root: 0,
+    move: Move { left: 1, obstacle: none },
+    saving: Integer.from_int(saving),
+    part_of: none,
+  })
+
+  order = rank([0, 1, 2, 3].map(script => Ranked { script, suggestion: ranked[script] }))
+  expect order.map(entry => entry.script) == [3, 1, 0, 2]
+}
