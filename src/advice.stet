@@ -27,7 +27,7 @@ pub fn advise(analysis: Analysis, config: Config, file_name: Str) -> Advice {
   // The suggestions that contain the current step, from the outermost. Going backward meets an
   // expression before its parts.
   var around = List<Size>()
-  for id, step in reverse analysis.script.steps {
+  for id in reverse 0..analysis.script.steps.size {
     cost = own_cost(analysis, id) else continue
     around.retain(index => analysis.script.steps[suggestions[index].root].first <= id)
     nest = analysis.nest(id)

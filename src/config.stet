@@ -22,7 +22,7 @@ pub Config is Json
 // A misspelled key is an error, since ignoring it would quietly change the advice.
 pub fn parse(source: [u8]) -> Config { json.decode_strict<Config>(source) }
 
-const guessed_size = 10
+pub const guessed_size = 10
 
 pub data Estimate { size: LoopSize, is_guess: Bool }
 

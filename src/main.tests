@@ -1,0 +1,91 @@
+// These tests run the real main, and the real Python, on a simulated disk.
+import server/scenarios { CommandResult, run_command, write_file }
+
+const example_script: [u8] = embed "../example/calibrate.py"
+const example_settings: [u8] = embed "../example/settings.json"
+const example_report: [u8] = embed "../example/report.txt"
+
+fn with_tool(scene: fn()) {
+  scenarios.run(
+    main,
+    autostart: false,
+    files: [
+      ("example/calibrate.py", example_script),
+      ("example/settings.json", example_settings),
+      ("small.py", "for i in range(2):\n  v = 'µ' and a\n"),
+      ("large.py", "for i in items:\n  v = a * b\n"),
+    ],
+    scene,
+  )
+}
+
+test "the example in the README" with scenarios {
+  with_tool(() => {
+    result = run_command("--settings example/settings.json example/calibrate.py")
+    expect result.exit_code == 0 and result.stdout.bytes == example_report
+  })
+}
+
+test "several scripts are ranked together, each once, and guesses are listed" with scenarios {
+  with_tool(() => {
+    expect run_command("small.py large.py small.py").stdout == """
+      #1 large.py:2:7: a * b
+         Saves about 9 operations.
+         Move it out of 1 loop, to just before `for i in items` on line 1.
+
+      #2 small.py:2:7: 'µ' and a
+         Saves about 1 operation.
+         Move it out of 1 loop, to just before `for i in range(2)` on line 1.
+
+      The settings give no size for these loops, so 10 passes were assumed:
+         large.py:1: for i in items
+
+      """
+  })
+}
+
+test "a loop is sized by its file's name and its line" with scenarios {
+  with_tool(() => {
+    write_file("example/large.py", "for i in items:\n  'µ'; v = a * b\n")
+    write_file("s.json", `{"loops": {"large.py:1": 1001}}`)
+    expect run_command("-s s.json example/large.py").stdout
+      .starts_with("#1 example/large.py:2:12: a * b\n   Saves about 1,000 operations.")
+  })
+}
+
+test "a script with nothing to move says so" with scenarios {
+  with_tool(() => {
+    write_file("empty.py", "")
+    expect run_command("empty.py")
+      == CommandResult { stdout: "No repeated work was found that's safe to move.\n" }
+  })
+}
+
+test "a script's text can't send codes to the terminal" with scenarios {
+  with_tool(() => {
+    write_file("codes.py", concat(["for i in b: v = a + '", [27], "[2J'"]))
+    output = run_command("codes.py").stdout
+    expect output.contains("[2J") and not output.has(27)
+  })
+}
+
+test "a script that can't be read is named, and the others are still examined" with scenarios {
+  with_tool(() => {
+    write_file("bad.py", "\nprint 'old'")
+    result = run_command("bad.py large.py")
+    expect result.exit_code == 1 and result.stdout.starts_with("#1 large.py")
+    expect result.stderr.starts_with("hoist: bad.py:2: Missing parentheses")
+    expect run_command("lost.py")
+      == CommandResult { exit_code: 1, stderr: "hoist: lost.py: no such file or folder\n" }
+  })
+}
+
+test "wrong settings or options stop it before any advice" with scenarios {
+  with_tool(() => {
+    write_file("s.json", `{"loops": {"x": 0}}`)
+    result = run_command("-s s.json large.py")
+    expect result.exit_code == 2 and result.stdout == "" and result.stderr.contains("loops.x")
+    expect run_command("-s lost.json large.py").exit_code == 2
+    expect run_command("").exit_code == 2
+  })
+}

@@ -1,0 +1,143 @@
+// Words the advice for an astronomer.
+import printf
+import ./advice { Advice, Ranked, Suggestion }
+import ./effects { Thing }
+import ./moves { Analysis, Obstacle }
+import ./config
+
+// One script, and all that was found in it.
+pub data Findings { path: Text, analysis: Analysis, advice: Advice }
+
+pub fn text(scripts: [Findings]) -> Text {
+  var all = List<Ranked>()
+  for script, findings in scripts {
+    for suggestion in findings.advice.suggestions { all.push(Ranked { script, suggestion }) }
+  }
+
+  ranked = advice.rank(all)
+
+  // For each expression, the ranks of its parts that are suggested on their own.
+  var parts = Map<(Size, Size), List<Int>>()
+  for at, entry in ranked {
+    if entry.suggestion.part_of is some(whole) {
+      parts.get_or_insert((entry.script, whole), []).push(at + 1)
+    }
+  }
+
+  var paragraphs = List<List<Text>>()
+  for at, entry in ranked {
+    part_ranks = parts.get((entry.script, entry.suggestion.root)) else List()
+    paragraphs.push(scripts[entry.script].describe(at + 1, entry.suggestion, part_ranks))
+  }
+
+  if ranked.is_empty() {
+    paragraphs.push(["No repeated work was found that's safe to move."])
+  }
+
+  guessed = scripts.flat_map(findings => findings.guessed_loops())
+  if not guessed.is_empty() {
+    heading =
+      "The settings give no size for these loops, so {config.guessed_size} passes were assumed:"
+    paragraphs.push([heading] + guessed)
+  }
+
+  // A script's strings and comments could hold codes that a terminal would obey.
+  paragraphs
+    .map(lines => lines.map(line => "{printf.replace_control_chars(line)}\n").join(""))
+    .join("\n")
+}
+
+fn Findings.describe(self, rank: Int, suggestion: Suggestion, part_ranks: [Int]) -> List<Text> {
+  nest = @analysis.nest(suggestion.root)
+  left = suggestion.move.left
+  unit = if suggestion.saving.to_int() == 1 { "operation" } else { "operations" }
+  others = if part_ranks.is_empty() {
+    ""
+  } else {
+    ", on top of {part_ranks.map(part => "#{part}").join(" and ")}"
+  }
+
+  var lines: List<Text> = [
+    "#{rank} {@heading(suggestion.root)}",
+    "   Saves about {suggestion.saving.decimal().with_commas()} {unit}{others}.",
+    "   Move it out of {left.with_noun("loop", "loops")}, to just before {@loop_name(nest[left - 1])}.",
+  ]
+
+  if suggestion.move.obstacle is some(obstacle) {
+    lines.push(
+      "   It stays inside {@loop_name(nest[left])}, because {@reason(suggestion.root, obstacle)}."
+    )
+  }
+
+  lines
+}
+
+// The expression, after its place as FILE:LINE:COLUMN.
+fn Findings.heading(self, root: Size) -> Text {
+  script = @analysis.script
+  span = script.steps[root].span
+  column = script.text[..span.start].cut_last('\n').1 else script.text[..span.start]
+  "{@path}:{span.line}:{column.char_count() + 1}: {script.quote(span)}"
+}
+
+fn Findings.loop_header(self, id: Size) -> Text {
+  found = @analysis.script.loops[id]
+  "{found.keyword} {shorten(@analysis.script.quote(found.header))}"
+}
+
+fn Findings.loop_name(self, id: Size) -> Text {
+  "`{@loop_header(id)}` on line {@analysis.script.loops[id].header.line}"
+}
+
+fn Findings.code(self, step: Size) -> Text {
+  "`{shorten(@analysis.script.quote(@analysis.script.steps[step].span))}`"
+}
+
+fn Findings.line(self, step: Size) -> Text { "line {@analysis.script.steps[step].span.line}" }
+
+const longest_quote = 60
+
+fn shorten(code: Str) -> Text {
+  if code.size <= longest_quote { code } else { "{code.first_bytes(longest_quote - 3)}..." }
+}
+
+fn Findings.reason(self, root: Size, obstacle: Obstacle) -> Text {
+  match obstacle {
+    :undeclared_call(step) => match @analysis.calls.callee(step).name {
+      some(name) => "`{name}` isn't declared pure"
+      none => "{@code(step)} may have side effects"
+    }
+    :side_effect(step) => "{@code(step)} may have side effects"
+    :changed_input(step, :variable(id)) => {
+      "{@line(step)} assigns to `{@analysis.script.variables[id].name}`"
+    }
+    :changed_input(step, input) =>
+      "{@code(step)} on {@line(step)} may change {@input_name(root, input)}"
+    :altered_result(step) => "{@code(step)} on {@line(step)} may change its result"
+    :exported_result(step) =>
+      "it makes a new list or array, which {@line(step)} hands to other code"
+    :iterator_result => "it makes an iterator, which only one pass could use"
+  }
+}
+
+// Names an object by a variable that the expression reaches it through, preferring data to
+// functions.
+fn Findings.input_name(self, root: Size, input: Thing) -> Text {
+  var name: Text = "its result"
+  for step in @analysis.script.steps[root].first..root + 1 {
+    if not @analysis.effects[step].reads.has(input) { continue }
+    if not @analysis.calls.is_named(step) { return @code(step) }
+    name = "what {@code(step)} depends on"
+  }
+
+  name
+}
+
+// The loops whose guessed size went into a saving.
+fn Findings.guessed_loops(self) -> List<Text> {
+  used = Set.of(@advice.suggestions.flat_map(suggestion => @analysis.nest(suggestion.root)))
+  used.keys()
+    .sorted()
+    .filter(id => @advice.loop_sizes[id].is_guess)
+    .map(id => "   {@path}:{@analysis.script.loops[id].header.line}: {@loop_header(id)}")
+}
