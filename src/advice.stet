@@ -61,7 +61,8 @@ fn own_cost(analysis: Analysis, id: Size) -> Cost? {
   step = analysis.script.steps[id]
   if step.repeated_by is none { return none }
   match step.action {
-    :item | :arithmetic | :scalar | :choice | :repetition => 1
+    :item | :arithmetic | :scalar | :choice | :repetition | :collect => 1
+    :comprehension => 0
     :call(_) => analysis.calls.callee(id).cost
     else => none
   }

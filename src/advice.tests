@@ -53,3 +53,17 @@ test "ranking is by saving, and keeps ties in order" {
   order = rank([0, 1, 2, 3].map(script => Ranked { script, suggestion: ranked[script] }))
   expect order.map(entry => entry.script) == [3, 1, 0, 2]
 }
+
+test "a comprehension is a loop too" {
+  expect advice_for("v = [slow(x) * row for row in rows]") == [("slow(x)", 1, "9000000")]
+}
+
+test "a comprehension moves as a whole, with the work of all its passes" {
+  whole = "[slow(row) for row in rows]"
+  expect advice_for("v = {whole}[x]") == [(whole, 3, "{1001 * 10 * 999}")]
+}
+
+test "a part of a comprehension that moves isn't counted again with the comprehension" {
+  whole = "[slow(a) * row * f for row in rows]"
+  expect advice_for("v = {whole}[x]") == [("slow(a)", 4, "9999000"), (whole, 2, "{3 * 10 * 995}")]
+}

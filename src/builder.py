@@ -16,6 +16,7 @@ class Builder:
         self.scope = Scope(None, [], table)
         self.deferred = deque()  # bodies that run later, each with its scope
         self.loop, self.loop_depth = None, 0
+        self.statement_start = 0  # the nearest step that a moved calculation could be put before
         self.has_generators = False
 
     def span(self, node, last=None):
@@ -33,7 +34,7 @@ class Builder:
         return self.emit(Action.read(slot.number), node)
 
     def bind(self, slot, node, value, origin=Origin.assigned, action=Action.bind):
-        slot.note_binding(origin, may_repeat=self.loop_depth > 0 or slot.scope is not self.scope)
+        slot.note_binding(origin, may_repeat=self.loop_depth > 0 or slot.scope.frame is not self.scope.frame)
         return self.emit(action(slot.number), node, value)
 
     def hold(self, node, value):
@@ -48,7 +49,7 @@ class Builder:
     def lower_deferred(self):
         while self.deferred:
             node, self.scope, lower_body = self.deferred.popleft()
-            self.emit(Action.enter, node)
+            self.statement_start = self.emit(Action.enter, node)
             lower_body()
 
     @contextmanager

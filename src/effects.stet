@@ -105,7 +105,9 @@ fn Tracer.evaluate(edit self, step: Step) -> Objects {
     :attribute(name) => return @attribute(name)
     :item => return @item()
     :arithmetic => return @total()
-    :choice => return @operands()
+    :generator => return Set.of([Object.outside, Object.generator])
+    :collect => _ = @memory.put(@operand(0), @operands(from: 1))
+    :choice | :comprehension | :collected => return @operands()
     :collection => return @make(:container, @operands())
     :repetition => return @make(:container, @memory.contents(@operand(0)))
     :next => {

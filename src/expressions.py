@@ -57,8 +57,8 @@ class Expressions(Builder):
                 self.assign(part, self.emit(Action.next, target, self.read(held, target)))
 
     @contextmanager
-    def for_loop(self, node, first, is_async):
-        held = self.hold(node.iter, self.dispatch(node.iter))
+    def for_loop(self, node, first, iterable, is_async):
+        held = self.hold(node.iter, iterable)
         size, names = loop_sizes.literal_size(node.iter), loop_sizes.names(node.target, node.iter)
         with self.repeating(first, node.target, node.iter, "for", size, names):
             advance = Action.unknown if is_async else Action.next
@@ -125,10 +125,13 @@ class Expressions(Builder):
 
     def lower_Call(self, node):
         method = node.func.attr if isinstance(node.func, ast.Attribute) else None
-        values = self.values(node.func.value if method else node.func, *node.args)
+        values = self.values(node.func.value if method else node.func) + self.arguments(node)
         values += self.values(*(keyword.value for keyword in node.keywords))
         keywords = [keyword.arg or "**" for keyword in node.keywords]
         return self.emit(Action.call(Call(method, keywords)), node, *values)
+
+    def arguments(self, call):
+        return self.values(*call.args)
 
     def lower_NamedExpr(self, node):
         value = self.dispatch(node.value)

@@ -76,20 +76,13 @@ fn Analysis.impure_step(self, root: Size) -> Obstacle? {
   for id in @script.steps[root].first..root + 1 {
     match @script.steps[id].action {
       :call(_) => if @calls.callee(id).cost is none { return :undeclared_call(id) }
-      :foreign
-          | :parameter(_)
-          | :unknown
-          | :bind(_)
-          | :may_bind(_)
-          | :store
-          | :update
-          | :release
-          | :give_back
-          | :enter => {
-        return :side_effect(id)
-      }
+      :foreign | :generator | :parameter(_) | :unknown | :may_bind(_) => return :side_effect(id)
+      :store | :update | :release | :give_back | :enter => return :side_effect(id)
       :constant | :read(_) | :attribute(_) | :item | :arithmetic | :scalar | :choice => {}
       :collection | :repetition | :next | :discard | :begin | :end | :again => {}
+
+      // Inside an expression, these only touch a comprehension's own variables and result.
+      :comprehension | :collected | :collect | :bind(_) => {}
     }
   }
 
@@ -98,8 +91,15 @@ fn Analysis.impure_step(self, root: Size) -> Obstacle? {
 
 // Variables come first, since an assignment is the plainest reason to give for staying.
 fn Analysis.inputs(self, root: Size) -> List<Thing> {
-  var inputs = Set<Thing>()
-  for id in @script.steps[root].first..root + 1 { inputs.add_all(@effects[id].reads) }
+  var inputs = Set<Thing>(), own_variables = Set<Size>()
+  for id in @script.steps[root].first..root + 1 {
+    match @script.steps[id].action {
+      :bind(variable) => own_variables.add(variable)
+      :read(variable) if own_variables.has(variable) => {}
+      else => inputs.add_all(@effects[id].reads)
+    }
+  }
+
   inputs.keys().sorted_by(input => input is :object(_))
 }
 

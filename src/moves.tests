@@ -15,7 +15,10 @@ const declared: Config = Config {
 
 fn move_in(source: Str, expression: Str) -> Move {
   analysis = Analysis.new(Python.lower(source), declared)
-  root = analysis.script.steps.find_where(step => analysis.script.quote(step.span) == expression)
+  root = analysis.script.steps.find_last_where(step => {
+    step.action is not :discard and analysis.script.quote(step.span) == expression
+  })
+
   analysis.move(root else panic("the script has no {expression}"))
 }
 
@@ -111,4 +114,30 @@ test "a result that's filled in isn't shared between passes" {
   expect move_of("[0] * k", "rows.append([0] * k)", after: "rows[0][0] = 1").left == 0
   expect move_of("[0] * k", "rows.append([0] * k)", after: "return rows").obstacle
     is some(:exported_result(_))
+}
+
+test "a comprehension's variables are its own, but what it loops over is an input" {
+  expect move_of("[x * 2 for x in p]", "v = [x * 2 for x in p]").left == 2
+  expect move_of("[x * 2 for x in x]", "v = [x * 2 for x in x]").left == 0
+  expect move_of("[v for v in rows]", "w = [v for v in rows]; rows.append(x)").left == 0
+  expect move_of("[other(v) for v in p]", "w = [other(v) for v in p]").left == 0
+  expect move_of("[(j := v) for v in p]", "w = [(j := v) for v in p]").left == 0
+}
+
+test "a calculation isn't taken past an earlier part of its comprehension's statement" {
+  expect move_of("pure(rows)", "v = rows.pop() + sum(pure(rows) * j for j in p)").left == 0
+  expect move_of("pure(rows)", "v = sum(pure(rows) * j for j in p) + rows.pop()").left == 1
+}
+
+test "the rows of a grid stay separate" {
+  grid = "g = [[0] * k for j in range(k)]"
+  expect move_of("[0] * k", "g[x][y] = 1", before: grid).obstacle is some(:altered_result(_))
+  expect move_of("[0] * k", "pass", before: grid, after: "return g").left == 0
+  expect move_of("pure(p)", "g[x][y] += q[x] * pure(p)", before: grid).left == 2
+}
+
+test "a generator expression that's kept runs its code later" {
+  setup = "g = (rows.pop() for j in p)"
+  expect move_of("pure(rows)", "v = pure(rows); 1 in g", before: setup).left == 0
+  expect move_of("pure(g)", "v = pure(g)", before: setup).left == 0
 }

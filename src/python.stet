@@ -30,31 +30,35 @@ pub data Step {
 }
 
 pub type Action =
-  | constant         // a literal, or arithmetic on literals
-  | read(Size)       // a variable
+  | constant  // a literal, or arithmetic on literals
+  | read(Size)  // a variable
   | attribute(Text)  // a.name
-  | item             // a[b]
-  | arithmetic       // an operator that may make a new list or array
-  | scalar           // not, is, in or an f-string, whose result can't be changed
-  | choice           // and, or, or a conditional, whose result is one of its operands
-  | collection       // a list, tuple, set, dict or slice that holds its operands
-  | repetition       // [a] * n
-  | next             // the next item of its operand
-  | call(Call)       // its operands are the function or the receiver, and then the arguments
-  | foreign          // a value from elsewhere, such as a module
+  | item  // a[b]
+  | arithmetic  // an operator that may make a new list or array
+  | scalar  // not, is, in or an f-string, whose result can't be changed
+  | choice  // and, or, or a conditional, whose result is one of its operands
+  | collection  // a list, tuple, set, dict or slice that holds its operands
+  | repetition  // [a] * n
+  | comprehension  // its operand is the collection that its steps have filled
+  | collected  // the same for a generator expression that's used at once, and can't move alone
+  | collect  // adds its other operands to a comprehension's collection
+  | generator  // a generator expression that runs later
+  | next  // the next item of its operand
+  | call(Call)  // its operands are the function or the receiver, and then the arguments
+  | foreign  // a value from elsewhere, such as a module
   | parameter(Text)  // what a caller passes for FUNCTION.PARAMETER
-  | unknown          // runs code that could do anything with its operands
-  | bind(Size)       // assigns to a variable
-  | may_bind(Size)   // the same, but it may be skipped, and gives the value back
-  | store            // a.name = b, or with a third operand a[c] = b
-  | update           // a += b, which may change a in place
-  | release          // puts its operands where other code can reach them
-  | give_back        // returns its operand to the caller
-  | discard          // drops its operands
-  | enter            // starts the body of a function or a class
-  | begin            // opens a block, which may be skipped or left at any step
-  | end              // closes a block
-  | again            // closes a block that may run again
+  | unknown  // runs code that could do anything with its operands
+  | bind(Size)  // assigns to a variable
+  | may_bind(Size)  // the same, but it may be skipped, and gives the value back
+  | store  // a.name = b, or with a third operand a[c] = b
+  | update  // a += b, which may change a in place
+  | release  // puts its operands where other code can reach them
+  | give_back  // returns its operand to the caller
+  | discard  // drops its operands
+  | enter  // starts the body of a function or a class
+  | begin  // opens a block, which may be skipped or left at any step
+  | end  // closes a block
+  | again  // closes a block that may run again
 
 pub data Call { method: Text?, keywords: List<Text> }
 

@@ -45,11 +45,12 @@ class Slot:
 
 
 class Scope:
-    """A module, class, function or lambda. `bound` has the names that are its own, and `table` is its symbol table."""
+    """A module, class, function, lambda or comprehension. `bound` has the names that are its own."""
 
     def __init__(self, parent, bound, table=None, name=""):
         self.parent, self.table = parent, table
         self.all_slots = parent.all_slots if parent else []
+        self.frame = self  # the scope whose steps run this one's code
         self.module = parent.module if parent else self
         self.path = parent.qualify(name) if parent else ""
         self.is_class = table is not None and table.get_type() == "class"
@@ -72,6 +73,14 @@ class Scope:
         # Lambdas on one line can't be told apart in the enclosing table, so each gets its own.
         table = symtable.symtable(ast.unparse(node), "script", "eval").get_children()[-1]
         return Scope(self, table.get_locals(), name="<lambda>")
+
+    def of_comprehension(self, node, is_lazy):
+        targets = [each for generator in node.generators for each in ast.walk(generator.target)]
+        bound = [each.id for each in targets if isinstance(each, ast.Name) and isinstance(each.ctx, ast.Store)]
+        scope = Scope(self, bound, name="<comprehension>")
+        if not is_lazy:
+            scope.frame = self.frame
+        return scope
 
     def qualify(self, name):
         return f"{self.path}.{name}" if self.path else name
@@ -107,9 +116,9 @@ class Scope:
         if owner.is_class:
             self.module.slot(name).is_captured = True  # Until the class assigns to it, it's the global.
         slot = owner.slot(name)
-        slot.is_captured |= owner is not self
+        slot.is_captured |= owner.frame is not self.frame
         return slot
 
     def expose(self):
         """Notes that the script reaches variables without naming them, as globals() and exec do."""
-        self.is_exposed = self.module.is_exposed = True
+        self.is_exposed = self.frame.is_exposed = self.module.is_exposed = True

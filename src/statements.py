@@ -1,7 +1,8 @@
 """Lowers statements."""
 import ast
 
-from expressions import Expressions, parameters
+from comprehensions import Comprehensions
+from expressions import parameters
 from stet import Action, Function, Origin, Script
 
 
@@ -14,7 +15,7 @@ def captured_names(pattern):
     return [name for name in names if name]
 
 
-class Statements(Expressions):
+class Statements(Comprehensions):
     def script(self, tree):
         self.run(tree.body)
         self.lower_deferred()
@@ -23,6 +24,7 @@ class Statements(Expressions):
 
     def run(self, statements):
         for statement in statements:
+            self.statement_start = len(self.steps)
             self.dispatch(statement)
 
     def maybe_run(self, node, statements):
@@ -86,7 +88,7 @@ class Statements(Expressions):
         self.maybe_run(node, node.orelse)
 
     def lower_For(self, node):
-        with self.for_loop(node, len(self.steps), isinstance(node, ast.AsyncFor)):
+        with self.for_loop(node, len(self.steps), self.dispatch(node.iter), isinstance(node, ast.AsyncFor)):
             self.run(node.body)
         self.maybe_run(node, node.orelse)
 
