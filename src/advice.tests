@@ -67,3 +67,17 @@ test "a part of a comprehension that moves isn't counted again with the comprehe
   whole = "[slow(a) * row * f for row in rows]"
   expect advice_for("v = {whole}[x]") == [("slow(a)", 4, "9999000"), (whole, 2, "{3 * 10 * 995}")]
 }
+
+test "an f-string or one of its fields can move" {
+  expect advice_for("v = f'\{slow(a):\{b}}'") == [("f'\{slow(a):\{b}}'", 3, "{1001 * 999}")]
+  expect advice_for("v = f'µ \{slow(a)} \{x}'") == [("slow(a)", 3, "999000")]
+}
+
+test "a field that Python misplaces is never misquoted" {
+  body = each(
+    "v = f'''µ\n\{x}\{slow(a)}'''",
+    "v = f'''µµµ\nµ\{x}µ\{slow(\na)}\n'''",
+    "v = f'\{x}\{slow(a), 1}'",
+  )
+  expect advice_for(body).all(found => found.0.replace(" ", "") == "slow(a)")
+}

@@ -27,7 +27,8 @@ class Builder:
     def emit(self, action, node, *operands):
         number = len(self.steps)
         first = min((self.steps[operand].first for operand in operands), default=number)
-        self.steps.append(Step(action, list(operands), first, self.span(node), self.loop))
+        loop = None if hasattr(node, "is_misplaced") else self.loop
+        self.steps.append(Step(action, list(operands), first, self.span(node), loop))
         return number
 
     def read(self, slot, node):
