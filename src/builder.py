@@ -17,6 +17,8 @@ class Builder:
         self.deferred = deque()  # bodies that run later, each with its scope
         self.loop, self.loop_depth = None, 0
         self.statement_start = 0  # the nearest step that a moved calculation could be put before
+        self.guard = None
+        self.loop_exits = self.function_exits = 0  # how many break, continue, return and raise were seen
         self.has_generators = False
 
     def span(self, node, last=None):
@@ -28,7 +30,7 @@ class Builder:
         number = len(self.steps)
         first = min((self.steps[operand].first for operand in operands), default=number)
         loop = None if hasattr(node, "is_misplaced") else self.loop
-        self.steps.append(Step(action, list(operands), first, self.span(node), loop))
+        self.steps.append(Step(action, list(operands), first, self.span(node), loop, self.guard))
         return number
 
     def read(self, slot, node):
@@ -50,14 +52,28 @@ class Builder:
     def lower_deferred(self):
         while self.deferred:
             node, self.scope, lower_body = self.deferred.popleft()
+            self.guard = None
             self.statement_start = self.emit(Action.enter, node)
             lower_body()
 
     @contextmanager
     def block(self, node, closer=Action.end):
-        self.emit(Action.begin, node)
-        yield
+        yield self.emit(Action.begin, node)
         self.emit(closer, node)
+
+    @contextmanager
+    def guarded_by(self, step):
+        """If the guarded code can jump, the guard also decides whether the code after it runs."""
+        outer, exits = self.guard, self.loop_exits + self.function_exits
+        self.guard = step
+        yield
+        if self.loop_exits + self.function_exits == exits:
+            self.guard = outer
+
+    @contextmanager
+    def guarded_block(self, node):
+        with self.block(node) as begin, self.guarded_by(begin):
+            yield
 
     @contextmanager
     def repeating(self, first, header_start, header_end, keyword, literal_size, names):
@@ -65,8 +81,12 @@ class Builder:
         number, parent = len(self.loops), self.loop
         self.loops.append(None)
         self.loop, self.loop_depth = number, self.loop_depth + 1
+        guard, loop_exits, function_exits = self.guard, self.loop_exits, self.function_exits
         with self.block(header_start, Action.again):
             yield
+        self.loop_exits = loop_exits
+        if self.function_exits == function_exits:
+            self.guard = guard
         self.loop, self.loop_depth = parent, self.loop_depth - 1
         header = self.span(header_start, header_end)
         self.loops[number] = Loop(first, len(self.steps), parent, keyword, header, literal_size, names)

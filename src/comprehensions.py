@@ -52,7 +52,7 @@ class Comprehensions(Expressions):
         with self.for_loop(generator, self.statement_start, iterable, generator.is_async):
             self.statement_start = len(self.steps)
             for condition in generator.ifs:
-                self.apply(Action.discard, condition, condition)
+                self.guard = self.test(condition)
             if inner:
                 self.nest(inner, self.dispatch(inner[0].iter), lower_element)
             else:

@@ -22,6 +22,9 @@ pub data Effect {
 
   // The objects that it hands to other functions, which may alter them at any time.
   exports: Objects = Set(),
+
+  // The objects that it takes an item from.
+  loops_over: Objects = Set(),
 }
 
 type Tracer {
@@ -93,7 +96,7 @@ fn Tracer.follow(edit self, step: Step) {
 
 fn Tracer.evaluate(edit self, step: Step) -> Objects {
   match step.action {
-    :constant | :scalar | :discard | :begin | :end | :again => {}
+    :constant | :scalar | :test | :discard | :begin | :end | :again => {}
     :enter => @memory = Memory.new()
     :foreign => return outside
     :parameter(name) => return if @config.separate_arrays.has(name) {
@@ -292,6 +295,7 @@ fn Tracer.advance(edit self, objects: Objects) {
     at += 1
   }
 
+  @effects[@at].loops_over.add_all(sources)
   @alter(sources.filter(source => source is :made(_, :iterator)))
   may_run_code = sources.has(:generator)
     or sources.has(:maybe_generator)

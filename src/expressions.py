@@ -37,6 +37,9 @@ class Expressions(Builder):
     def apply(self, action, node, *operands):
         return self.emit(action, node, *self.values(*operands))
 
+    def test(self, node):
+        return self.apply(Action.test, node, node)
+
     def operator(self, action, node, *operands):
         values = self.values(*operands)
         is_folded = all(self.steps[value].action == Action.constant for value in values)
@@ -94,14 +97,22 @@ class Expressions(Builder):
 
     def lower_Compare(self, node):
         is_scalar = all(isinstance(op, (ast.Is, ast.IsNot, ast.In, ast.NotIn)) for op in node.ops)
-        return self.apply(Action.scalar if is_scalar else Action.arithmetic, node, node.left, *node.comparators)
+        values = self.values(node.left, node.comparators[0])
+        with self.guarded_by(values[-1]):
+            values += self.values(*node.comparators[1:])
+        return self.emit(Action.scalar if is_scalar else Action.arithmetic, node, *values)
 
     def lower_BoolOp(self, node):
-        return self.apply(Action.choice, node, *node.values)
+        first = self.dispatch(node.values[0])
+        with self.guarded_by(first):
+            rest = self.values(*node.values[1:])
+        return self.emit(Action.choice, node, first, *rest)
 
     def lower_IfExp(self, node):
-        test = self.apply(Action.discard, node.test, node.test)
-        return self.emit(Action.choice, node, test, *self.values(node.body, node.orelse))
+        test = self.test(node.test)
+        with self.guarded_by(test):
+            branches = self.values(node.body, node.orelse)
+        return self.emit(Action.choice, node, test, *branches)
 
     def lower_JoinedStr(self, node):
         # Python 3.11 may misplace an f-string's fields. Those take the string's position instead, and

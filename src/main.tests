@@ -89,3 +89,20 @@ test "wrong settings or options stop it before any advice" with scenarios {
     expect run_command("").exit_code == 2
   })
 }
+
+test "cautions are printed with their suggestion" with scenarios {
+  with_tool(() => {
+    write_file(
+      "a.py",
+      "def f(n):\n r = []\n for i in range(3):\n  if n: r.append(1 / n)\n return r",
+    )
+    expect run_command("a.py").stdout == """
+      #1 a.py:4:18: 1 / n
+         Saves about 2 operations.
+         Move it out of 1 loop, to just before `for i in range(3)` on line 3.
+         Careful: line 4 guards it now. Once moved, it always runs, and could raise an error.
+         Careful: line 5 hands its result to other code. If that's a list or array, copy it on each pass.
+
+      """
+  })
+}

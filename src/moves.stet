@@ -2,7 +2,7 @@
 import ./calls { Calls }
 import ./config { Config }
 import ./effects { Effect, Thing }
-import ./memory { Object }
+import ./memory { Object, Objects }
 import ./placement { Changes, Steps }
 import ./python { Script }
 
@@ -25,9 +25,10 @@ pub type Analysis {
   pub readonly effects: List<Effect>,
   changes: Changes<Thing>,
 
-  // The first step that alters each object, and the first that hands it to other functions.
+  // The first step that does each of these to an object.
   altered_by: Map<Object, Size>,
   exported_by: Map<Object, Size>,
+  looped_over_by: Map<Object, Size>,
 }
 
 pub fn Analysis.new(take script: Script, config: Config) -> Analysis {
@@ -38,13 +39,24 @@ pub fn Analysis.new(take script: Script, config: Config) -> Analysis {
     script.loops.map(each_loop => Steps { first: each_loop.first, end: each_loop.end }),
   )
 
-  var altered_by = Map<Object, Size>(), exported_by = Map<Object, Size>()
+  Analysis {
+    script,
+    calls: found_calls,
+    changes,
+    altered_by: first_steps(traced, effect => effect.alters),
+    exported_by: first_steps(traced, effect => effect.exports),
+    looped_over_by: first_steps(traced, effect => effect.loops_over),
+    effects: traced,
+  }
+}
+
+fn first_steps(traced: [Effect], objects: fn(Effect) -> Objects) -> Map<Object, Size> {
+  var first = Map<Object, Size>()
   for id, effect in reverse traced {
-    for object in effect.alters { altered_by[object] = id }
-    for object in effect.exports { exported_by[object] = id }
+    for object in objects(effect) { first[object] = id }
   }
 
-  Analysis { script, calls: found_calls, effects: traced, changes, altered_by, exported_by }
+  first
 }
 
 // The loops that repeat a step, innermost first.
@@ -79,7 +91,7 @@ fn Analysis.impure_step(self, root: Size) -> Obstacle? {
       :foreign | :generator | :parameter(_) | :unknown | :may_bind(_) => return :side_effect(id)
       :store | :update | :release | :give_back | :enter => return :side_effect(id)
       :constant | :read(_) | :attribute(_) | :item | :arithmetic | :scalar | :choice => {}
-      :collection | :repetition | :next | :discard | :begin | :end | :again => {}
+      :collection | :repetition | :next | :test | :discard | :begin | :end | :again => {}
 
       // Inside an expression, these only touch a comprehension's own variables and result.
       :comprehension | :collected | :collect | :bind(_) => {}
@@ -134,4 +146,32 @@ fn Analysis.is_surely_collection(self, object: Object) -> Bool {
     :array => maker.action is :call(_)
     :iterator | :other => false
   }
+}
+
+// Something to check before making a move, with the step that's the reason.
+pub type Caution =
+  | guarded(Size)      // it would no longer be under this condition or handler
+  | shared(Size)       // other functions get its result, which may be a list or an array
+  | looped_over(Size)  // its result may be an iterator
+
+// `destination` is the outermost loop that the expression leaves.
+pub fn Analysis.cautions(self, root: Size, destination: Size) -> List<Caution> {
+  var cautions = List<Caution>()
+  if @script.steps[root].guard is some(guard) and guard >= @script.loops[destination].first {
+    cautions.push(:guarded(guard))
+  }
+
+  objects = @new_objects(root)
+  if objects.filter_map(object => @exported_by.get(object)).min() is some(step) {
+    cautions.push(:shared(step))
+  }
+
+  untyped = objects.filter(
+    object => object is :made(step, :other) and @script.steps[step].action is :call(_)
+  )
+  if untyped.filter_map(object => @looped_over_by.get(object)).max() is some(step) and step > root {
+    cautions.push(:looped_over(step))
+  }
+
+  cautions
 }

@@ -141,3 +141,48 @@ test "a generator expression that's kept runs its code later" {
   expect move_of("pure(rows)", "v = pure(rows); 1 in g", before: setup).left == 0
   expect move_of("pure(g)", "v = pure(g)", before: setup).left == 0
 }
+
+// The cautions about taking `pure(p)` out of the first loop, as their names and lines.
+fn cautions_in(body: Str) -> List<(Text, Int)> {
+  analysis = Analysis.new(Python.lower("def f(p, q):\n rows = []\n {body}"), declared)
+  root = analysis.script.steps.find_where(step => analysis.script.quote(step.span) == "pure(p)")
+  analysis.cautions(root else panic("no call"), 0).map(caution => {
+    (name, step) = match caution {
+      :guarded(step) => ("guarded", step)
+      :shared(step) => ("shared", step)
+      :looped_over(step) => ("looped over", step)
+    }
+
+    (copy name, Int(analysis.script.steps[step].span.line))
+  })
+}
+
+test "leaving a condition or a handler gets a caution" {
+  body = each(
+    "if q: v = pure(p)",
+    "v = q and pure(p)",
+    "v = pure(p) if q else 0",
+    "v = 0 < q < pure(p)",
+    "v = [pure(p) for j in q if j]",
+    "if not q: continue\n  v = pure(p)",
+    "assert q\n  v = pure(p)",
+    "try: v = pure(p)\n  except ValueError: pass",
+  )
+  expect cautions_in("for x in range(9):\n  {body}") == [("guarded", 4)]
+}
+
+test "a condition that's finished with, or that it stays under, gets none" {
+  body = each(
+    "for x in range(9):\n  if q: v = 0\n  v = pure(p)",
+    "for x in range(9):\n  if pure(p): break",
+    "for x in range(9):\n  for y in q:\n   if y: break\n  v = pure(p)",
+    "if q:\n  for x in range(9): v = pure(p)",
+    "for x in range(9): rows.append(pure(p) * x)\n return rows",
+  )
+  expect cautions_in(body).is_empty()
+}
+
+test "a result of unknown type gets a caution if it's handed on or looped over" {
+  expect cautions_in("for x in range(9): rows.append(pure(p))\n return rows") == [("shared", 4)]
+  expect cautions_in("for x in range(9):\n  for y in pure(p): pass") == [("looped over", 4)]
+}

@@ -27,6 +27,9 @@ pub data Step {
 
   // The innermost loop that repeats it.
   repeated_by: Size?,
+
+  // The latest condition, try or with that decides whether it runs, or handles its errors.
+  guard: Size?,
 }
 
 pub type Action =
@@ -54,6 +57,7 @@ pub type Action =
   | update  // a += b, which may change a in place
   | release  // puts its operands where other code can reach them
   | give_back  // returns its operand to the caller
+  | test  // takes its operand as a condition
   | discard  // drops its operands
   | enter  // starts the body of a function or a class
   | begin  // opens a block, which may be skipped or left at any step

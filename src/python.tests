@@ -19,7 +19,7 @@ test outline {
   "[0] * n"       => "constant collection n repetition discard"
   "a.mean(*b)"    => "a b next call.mean discard"
   "f(out=a)"      => "f a callout discard"
-  "a if b else c" => "b discard a c choice discard"
+  "a if b else c" => "b test a c choice discard"
   "not (a := b)"  => "b a:= scalar discard"
 }
 
@@ -46,8 +46,8 @@ test "statements are lowered in the order that Python runs them" {
   expect outline("a[i] = b") == "b a i store"
   expect outline("a += b") == "a b update a="
   expect outline("del a") == "constant a="
-  expect outline("if a: b\nelse: c") == "a discard begin b discard end begin c discard end"
-  expect outline("while a: b") == "begin a discard b discard again"
+  expect outline("if a: b\nelse: c") == "a test begin b discard end begin c discard end"
+  expect outline("while a: b") == "begin a test b discard again"
   expect outline("for a in b: c") == "b = begin next a= c discard again"
   expect outline("with a as b: c") == "begin a unknown b= c discard end unknown discard"
   expect outline("match a:\n case [b, *c]: pass") == "a release begin foreign b= foreign c= end"

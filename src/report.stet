@@ -2,7 +2,7 @@
 import printf
 import ./advice { Advice, Ranked, Suggestion }
 import ./effects { Thing }
-import ./moves { Analysis, Obstacle }
+import ./moves { Analysis, Caution, Obstacle }
 import ./config
 
 // One script, and all that was found in it.
@@ -69,7 +69,21 @@ fn Findings.describe(self, rank: Int, suggestion: Suggestion, part_ranks: [Int])
     )
   }
 
+  for caution in @analysis.cautions(suggestion.root, nest[left - 1]) {
+    lines.push("   Careful: {@warning(caution)}.")
+  }
+
   lines
+}
+
+fn Findings.warning(self, caution: Caution) -> Text {
+  match caution {
+    :guarded(step) =>
+      "{@line(step)} guards it now. Once moved, it always runs, and could raise an error"
+    :shared(step) => "{@line(step)} hands its result to other code. If that's a list or array, copy it on each pass"
+    :looped_over(step) =>
+      "{@line(step)} loops over its result. If that's an iterator, make it a list"
+  }
 }
 
 // The expression, after its place as FILE:LINE:COLUMN.

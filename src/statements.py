@@ -29,7 +29,7 @@ class Statements(Comprehensions):
 
     def maybe_run(self, node, statements):
         if statements:
-            with self.block(node):
+            with self.guarded_block(node):
                 self.run(statements)
 
     def evaluate(self, node):
@@ -44,8 +44,13 @@ class Statements(Comprehensions):
     def lower_Pass(self, node):
         pass
 
-    # A block may be left at any step, so a jump needs no step of its own.
-    lower_Break = lower_Continue = lower_Global = lower_Nonlocal = lower_Pass
+    lower_Global = lower_Nonlocal = lower_Pass
+
+    def lower_Break(self, node):
+        # A block may be left at any step, so a jump needs no step of its own.
+        self.loop_exits += 1
+
+    lower_Continue = lower_Break
 
     def lower_Assign(self, node):
         target, value = node.targets[0], node.value
@@ -83,7 +88,7 @@ class Statements(Comprehensions):
             self.assign(target, self.emit(Action.constant, node))
 
     def lower_If(self, node):
-        self.evaluate(node.test)
+        self.test(node.test)
         self.maybe_run(node, node.body)
         self.maybe_run(node, node.orelse)
 
@@ -96,14 +101,14 @@ class Statements(Comprehensions):
 
     def lower_While(self, node):
         with self.repeating(len(self.steps), node.test, node.test, "while", None, [ast.unparse(node.test)]):
-            self.evaluate(node.test)
+            self.test(node.test)
             self.run(node.body)
         self.maybe_run(node, node.orelse)
 
     def lower_Try(self, node):
         self.maybe_run(node, node.body + node.orelse)
         for handler in node.handlers:
-            with self.block(handler):
+            with self.guarded_block(handler):
                 if handler.type:
                     self.evaluate(handler.type)
                 if handler.name:
@@ -115,7 +120,7 @@ class Statements(Comprehensions):
 
     def lower_With(self, node):
         # Entering and leaving both run the manager's code, which may also swallow an exception.
-        with self.block(node):
+        with self.guarded_block(node):
             for item in node.items:
                 entered = self.apply(Action.unknown, item.context_expr, item.context_expr)
                 if item.optional_vars:
@@ -131,11 +136,11 @@ class Statements(Comprehensions):
         # A pattern may name any part of the subject, so the subject is no longer followed.
         self.apply(Action.release, node.subject, node.subject)
         for case in node.cases:
-            with self.block(case.pattern):
+            with self.guarded_block(case.pattern):
                 for name in captured_names(case.pattern):
                     self.bind_foreign(name, case.pattern)
                 if case.guard:
-                    self.evaluate(case.guard)
+                    self.test(case.guard)
                 self.run(case.body)
 
     def lower_FunctionDef(self, node):
@@ -160,15 +165,18 @@ class Statements(Comprehensions):
         self.bind(self.scope.resolve(node.name), node, value, Origin.defined(Function(scope.path, False)))
 
     def lower_Return(self, node):
+        self.function_exits += 1
         with self.unrepeated():
             self.apply(Action.give_back, node, node.value)
 
     def lower_Raise(self, node):
+        self.function_exits += 1
         with self.unrepeated():
             self.apply(Action.release, node, node.exc, node.cause)
 
     def lower_Assert(self, node):
-        self.evaluate(node.test)
+        self.guard = self.test(node.test)
+        self.function_exits += 1
         with self.unrepeated():
             self.apply(Action.release, node, node.msg)
 
