@@ -15,3 +15,5 @@
    Saves about 419,430,000 operations, on top of #1.
    Move it out of 2 loops, to just before `for y in range(height)` on line 14.
    It stays inside `for f, frame in enumerate(frames)` on line 13, because line 13 assigns to `f`.
+
+2 calculations look repeated but can't move. Add --explain to see why.

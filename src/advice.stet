@@ -1,8 +1,8 @@
 // Chooses the expressions to suggest, and works out what each would save.
 import big { Integer }
 import ./config { Config, Estimate }
-import ./moves { Analysis, Move }
-import ./python { Action }
+import ./moves { Analysis, Move, Obstacle }
+import ./python { Script }
 import ./savings { Cost, Level, Operation }
 
 pub data Suggestion {
@@ -74,6 +74,35 @@ fn left_by(analysis: Analysis, suggestions: [Suggestion], around: [Size], loop_i
     suggestion = suggestions[index]
     analysis.nest(suggestion.root)[..suggestion.move.left].has(loop_id)
   })
+}
+
+pub data HeldBack { root: Size, obstacle: Obstacle }
+
+// The largest expressions that look repeated, but can't leave even their innermost loop.
+pub fn held_back(analysis: Analysis) -> List<HeldBack> {
+  var found = List<HeldBack>(), covered_from = analysis.script.steps.size
+  skipped = not_calculations(analysis.script)
+  for id, step in reverse analysis.script.steps {
+    if id >= covered_from or skipped.has(id) { continue }
+    if own_cost(analysis, id) is none and step.action is not :call(_) { continue }
+    if not analysis.looks_repeated(id) { continue }
+
+    covered_from = step.first
+    if analysis.move(id) is Move { left: 0, obstacle: some(obstacle) } {
+      found.push(HeldBack { root: id, obstacle })
+    }
+  }
+
+  found.reversed()
+}
+
+// Nobody expects to move a call that's a statement, a loop's range, or the a[y] of a[y][x] = 0.
+fn not_calculations(script: Script) -> Set<Size> {
+  Set.of(script.steps.filter_map(step => match step.action {
+    :discard | :store => step.operands.first()
+    :bind(id) if script.variables[id].name.is_empty() => step.operands.first()
+    else => none
+  }))
 }
 
 // A suggestion, and which script it's for.

@@ -12,6 +12,7 @@ import ./report { Findings }
 data Options {
   scripts: Scripts,
   settings: cli.File?,  // a JSON file of loop sizes and pure functions
+  explain: Bool,        // also say why other calculations have to stay
 }
 
 type Scripts = List<cli.File> where it.size > 0
@@ -69,6 +70,9 @@ fn main() -> u8 {
   }
 
   if found.is_empty() { return code }
-  io.write_stdout(report.text(found)) catch e { return io.report(1, "hoist: output was lost: {e}") }
+  io.write_stdout(report.text(found, options.explain)) catch e {
+    return io.report(1, "hoist: output was lost: {e}")
+  }
+
   code
 }

@@ -106,3 +106,36 @@ test "cautions are printed with their suggestion" with scenarios {
       """
   })
 }
+
+test "--explain says what holds each of the other calculations back" with scenarios {
+  with_tool(() => {
+    write_file(
+      "a.py",
+      """
+        def f(dark, out):
+          for x in range(9):
+            out[0][x] = dark * 2 + 1
+            print("done")
+            row = [0] * 3
+            row[0] = len(dark)
+        """,
+    )
+    expect run_command("a.py").stdout
+      .ends_with("3 calculations look repeated but can't move. Add --explain to see why.\n")
+    expect run_command("--explain a.py").stdout == """
+      No repeated work was found that's safe to move.
+
+      These look repeated, but have to stay:
+
+      a.py:3:17: dark * 2 + 1
+         It stays inside `for x in range(9)` on line 2, because `out[0][x]` on line 3 may change `dark`.
+
+      a.py:5:11: [0] * 3
+         It stays inside `for x in range(9)` on line 2, because `row[0]` on line 6 may change its result.
+
+      a.py:6:14: len(dark)
+         It stays inside `for x in range(9)` on line 2, because `len` isn't declared pure.
+
+      """
+  })
+}

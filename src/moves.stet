@@ -84,6 +84,12 @@ pub fn Analysis.move(self, root: Size) -> Move {
   }
 }
 
+// Whether the innermost loop leaves an expression's variables alone, so that it looks repeated.
+pub fn Analysis.looks_repeated(self, root: Size) -> Bool {
+  variables = @inputs(root).filter(input => input is :variable(_))
+  @changes.place(variables, @nest(root)).left > 0
+}
+
 fn Analysis.impure_step(self, root: Size) -> Obstacle? {
   for id in @script.steps[root].first..root + 1 {
     match @script.steps[id].action {

@@ -8,7 +8,7 @@ import ./config
 // One script, and all that was found in it.
 pub data Findings { path: Text, analysis: Analysis, advice: Advice }
 
-pub fn text(scripts: [Findings]) -> Text {
+pub fn text(scripts: [Findings], explains: Bool) -> Text {
   var all = List<Ranked>()
   for script, findings in scripts {
     for suggestion in findings.advice.suggestions { all.push(Ranked { script, suggestion }) }
@@ -32,6 +32,15 @@ pub fn text(scripts: [Findings]) -> Text {
 
   if ranked.is_empty() {
     paragraphs.push(["No repeated work was found that's safe to move."])
+  }
+
+  held_back = scripts.flat_map(findings => findings.explanations())
+  if explains and not held_back.is_empty() {
+    paragraphs.push(["These look repeated, but have to stay:"])
+    paragraphs.extend(held_back)
+  } else if not held_back.is_empty() {
+    count = held_back.size.with_noun("calculation looks", "calculations look")
+    paragraphs.push(["{count} repeated but can't move. Add --explain to see why."])
   }
 
   guessed = scripts.flat_map(findings => findings.guessed_loops())
@@ -64,9 +73,7 @@ fn Findings.describe(self, rank: Int, suggestion: Suggestion, part_ranks: [Int])
   ]
 
   if suggestion.move.obstacle is some(obstacle) {
-    lines.push(
-      "   It stays inside {@loop_name(nest[left])}, because {@reason(suggestion.root, obstacle)}."
-    )
+    lines.push(@stays(suggestion.root, nest[left], obstacle))
   }
 
   for caution in @analysis.cautions(suggestion.root, nest[left - 1]) {
@@ -74,6 +81,17 @@ fn Findings.describe(self, rank: Int, suggestion: Suggestion, part_ranks: [Int])
   }
 
   lines
+}
+
+fn Findings.explanations(self) -> List<List<Text>> {
+  advice.held_back(@analysis).map(held => [
+    @heading(held.root),
+    @stays(held.root, @analysis.nest(held.root)[0], held.obstacle),
+  ])
+}
+
+fn Findings.stays(self, root: Size, loop_id: Size, obstacle: Obstacle) -> Text {
+  "   It stays inside {@loop_name(loop_id)}, because {@reason(root, obstacle)}."
 }
 
 fn Findings.warning(self, caution: Caution) -> Text {
