@@ -1,0 +1,127 @@
+"""Makes up scripts that change things through other names. moves_are_safe.py runs them."""
+import random
+
+SETTINGS = {
+    "pure": {
+        "sum": {"cost": 9},
+        "len": {"cost": 1},
+        "list": {"cost": 3},
+        "zip": {"cost": 3},
+        "same": {"cost": 2},
+        "scaled": {"cost": 2, "returns": "number"},
+        "numpy.zeros": {"cost": 5},
+        ".total": {"cost": 5, "returns": "number"},
+    }
+}
+
+HELPERS = """\
+import numpy
+K = 1
+G = [1, 2]
+kept = [[0]]
+def same(x): return x
+def scaled(): return K * G[0]
+def bump(x): x[0] += 1
+def keep(x): kept.append(x)
+def poke(): kept[-1][0] += 1
+def set_k():
+    global K
+    K += 1
+class Box: pass
+"""
+
+GENERATOR = """\
+def ticks(x):
+    for _ in range(2):
+        x[0] += 1
+        yield 1
+"""
+
+# N is a number, L a list of numbers, M a list of lists, V an array and I an iterator of pairs.
+# In lower case, each is a variable of that type.
+VARIABLES = {"n": "nm", "l": "abc", "m": "gh", "v": "uv"}
+EXPRESSIONS = {
+    "N": ["<n>", "2", "K", "i", "j", "(<N> + <N>)", "(<N> * 2)", "<L>[0]", "sum(<L>)", "len(<L>)", "scaled()",
+          "<V>[0]", "<V>.total()", "sum(e * <N> for e in <L>)", "len(list(<I>))", "(n := <N>)"],
+    "L": ["<l>", "<l>", "<l>", "G", "[<N>, 1]", "([0] * 2)", "<L>[:]", "(<L> + <L>)", "<M>[0]", "<M>[-1]", "same(<L>)",
+          "list(<L>)", "(<L> if <N> % 2 else <L>)", "[e + <N> for e in <L>]", "box.x", "d['k']"],
+    "M": ["<m>", "<m>", "[<L>, <L>]", "<M>[:]", "(<M> + <M>)", "list(<M>)", "([<L>] * 2)", "[<L> for _ in 'ab']"],
+    "V": ["<v>", "<v>", "numpy.zeros(2)", "<V>[:]", "same(<V>)"],
+    "I": ["it", "zip(<L>, <L>)"],
+}
+CALCULATIONS = ["r = <N>", "r = sum(<l>) + <N>", "r = <L>", "r = <M>", "r = <v>.total()"]
+RENAMES = ["<l> = <L>", "<m> = <M>", "<v> = <V>", "<n> = <N>", "<l> = <l> = <L>", "a, b = b, a", "<l>, *_ = <M>",
+           "it = zip(<L>, <L>)", "box.x = <L>", "d['k'] = <L>", "<m>.append(<L>)", "<m>[0] = <L>", "keep(<L>)",
+           "<m>[:1] = <M>", "<m> += <M>", "<m>.extend(<M>)", "d.update({'k': <L>})"]
+CHANGES = ["<L>[0] += 1", "<l>[0] = <N> + 1", "<l> += [1]", "<l>.append(<N>)", "<l>.reverse()", "<V>[0] += 1", "<n> += 1",
+           "bump(<L>)", "poke()", "set_k()", "(lambda: bump(<l>))()", "r = 1 / (<N> % 2)"]
+LOOPS = ["for i in range(2):", "for j in range(3):", "for <l> in <m>:", "for j, <l> in enumerate(<m>):", "for j, _ in it:"]
+
+
+class Writer:
+    def __init__(self, seed):
+        self.random = random.Random(seed)
+        self.has_generator = self.random.random() < 0.2
+        self.lines = []
+
+    def fill(self, template, depth=0):
+        before, found, after = template.partition("<")
+        if not found:
+            return template
+        kind, _, after = after.partition(">")
+        if kind in VARIABLES:
+            text = self.random.choice(VARIABLES[kind])
+        else:
+            choices = EXPRESSIONS[kind][: 1 if depth > 2 else None]
+            # Python doesn't allow := in what a comprehension loops over.
+            choices = [choice for choice in choices if depth == 0 or ":=" not in choice]
+            text = self.fill(self.random.choice(choices), depth + 1)
+        return before + text + self.fill(after, depth)
+
+    def add(self, indent, *templates):
+        self.lines.append("    " * indent + self.fill(self.random.choice(templates)))
+
+    def block(self, indent, loops):
+        for _ in range(self.random.randint(1, 3)):
+            roll = self.random.random() if indent < 5 else 1
+            if roll < 0.25:
+                self.loop(indent, loops)
+            elif roll < 0.35:
+                self.add(indent, "if (i + j) % 2:", "if <n> > 2:")
+                self.block(indent + 1, loops)
+                if loops:
+                    self.add(indent + 1, "break", "continue", "pass")
+            elif roll < 0.4:
+                self.add(indent, "try:")
+                self.block(indent + 1, loops)
+                self.add(indent, "except ZeroDivisionError:", "finally:")
+                self.add(indent + 1, *RENAMES)
+            else:
+                self.add(indent, *self.random.choice([CALCULATIONS, CALCULATIONS, RENAMES, CHANGES]))
+
+    def loop(self, indent, loops):
+        generated = ["for _ in stream:", "for _ in ticks(<L>):"] if self.has_generator else []
+        self.add(indent, *LOOPS, *generated)
+        self.block(indent + 1, loops + 1)
+        self.add(indent + 1, *CALCULATIONS)
+
+    def script(self):
+        indent = self.random.randint(0, 1)
+        self.add(0, "def main(p, q):" if indent else "p = [5, 6]; q = p")
+        self.add(indent, "i = j = r = 0; n = 1; m = 2; a = [1, 2]; b = [3, 4]; g = [[5], [6]]; h = [[7]]")
+        self.add(indent, "c = p", "c = [8]", "c = [8]")
+        self.add(indent, "u = numpy.zeros(2); v = numpy.zeros(2); it = zip([1, 2], [3, 4])")
+        self.add(indent, "box = Box(); box.x = q; d = {'k': [9]}")
+        if self.has_generator:
+            self.add(indent, "stream = ticks(<l>)")
+        for _ in range(self.random.randint(0, 4)):
+            self.add(indent, *RENAMES)
+        self.loop(indent, 0)
+        self.block(indent, 0)
+        if indent:
+            self.add(0, "main(G, G)", "main([1], G)", "main(kept[0], [2])")
+        return HELPERS + (GENERATOR if self.has_generator else "") + "\n".join(self.lines) + "\n"
+
+
+def script(seed):
+    return Writer(seed).script()
