@@ -32,8 +32,10 @@ pub fn advise(analysis: Analysis, config: Config, file_name: Str) -> Advice {
     around.retain(index => analysis.script.steps[suggestions[index].root].first <= id)
     nest = analysis.nest(id)
 
-    // A part is worth naming only if it leaves a loop that its expression doesn't.
-    move = analysis.move(id)
+    // A part is worth naming only if it leaves a loop that its expression doesn't. Adding an item
+    // to a comprehension has a cost, but isn't an expression.
+    is_expression = analysis.script.steps[id].action is not :collect
+    move = if is_expression { analysis.move(id) } else { Move { left: 0, obstacle: none } }
     if nest[..move.left].any(loop_id => left_by(analysis, suggestions, around, loop_id) is none) {
       part_of = around.last().map(index => suggestions[index].root)
       around.push(suggestions.size)
@@ -83,7 +85,7 @@ pub fn held_back(analysis: Analysis) -> List<HeldBack> {
   var found = List<HeldBack>(), covered_from = analysis.script.steps.size
   skipped = not_calculations(analysis.script)
   for id, step in reverse analysis.script.steps {
-    if id >= covered_from or skipped.has(id) { continue }
+    if id >= covered_from or skipped.has(id) or step.action is :collect { continue }
     if own_cost(analysis, id) is none and step.action is not :call(_) { continue }
     if not analysis.looks_repeated(id) { continue }
 

@@ -81,3 +81,9 @@ test "a field that Python misplaces is never misquoted" {
   )
   expect advice_for(body).all(found => found.0.replace(" ", "") == "slow(a)")
 }
+
+test "a comprehension isn't moved out of its own inner loop" {
+  expect advice_for("v = [a for b in x for c in x]").is_empty()
+  expect advice_for("v = [slow(b) for b in x for c in rows]")
+    == [("slow(b)", 1, "{1000 * 20 * 9 * 1000}")]
+}
