@@ -16,6 +16,7 @@ sys.dont_write_bytecode = True
 import random_scripts
 
 SUGGESTION = re.compile(r"#\d+ (\S+):(\d+):(\d+): (.*)\n.*\n.* to just before `(.*)` on line (\d+)\.\n((?:   .*\n)*)")
+RECORD = ast.parse("_record(globals() | locals())").body[0]
 WATCHED = "r n m a b c g h u v d G K kept".split()
 
 
@@ -57,11 +58,13 @@ class Rewriter(ast.NodeTransformer):
             if node.end_col_offset - node.col_offset == len(self.text):
                 self.replaced += 1
                 return ast.parse(self.use.format(self.text), mode="eval").body
-        node = self.generic_visit(node)
-        if not isinstance(node, ast.stmt) or node.lineno <= random_scripts.HELPERS.count("\n"):
+        if isinstance(node, ast.stmt) and node.lineno <= random_scripts.HELPERS.count("\n"):
             return node
-        before = f"_moved = {self.text}; _was = repr(_moved)" if node.lineno == self.destination else ""
-        return [*ast.parse(before).body, node, *ast.parse("_record(globals() | locals())").body]
+        node = self.generic_visit(node)
+        if not isinstance(node, ast.stmt):
+            return node
+        before = ast.parse(f"_moved = {self.text}; _was = repr(_moved)").body if node.lineno == self.destination else []
+        return [*before, node, RECORD]
 
 
 def run(source, rewriter):
@@ -78,9 +81,9 @@ def run(source, rewriter):
             history.append(f"it was {was} before the loop, and is now {value!r}")
         return value
 
-    tree = ast.fix_missing_locations(rewriter.visit(ast.parse(source)))
+    tree = rewriter.visit(ast.parse(source))
     try:
-        exec(compile(ast.unparse(tree), "script", "exec"), {"_record": record, "_check": check})
+        exec(compile(tree, "script", "exec"), {"_record": record, "_check": check})
     except (TooLarge, ZeroDivisionError) as error:
         history.append(type(error).__name__)
     return history
@@ -108,7 +111,7 @@ def judge(source, line, column, text, header, destination, notes):
     return True
 
 
-def main(first=0, count=250):
+def main(first=0, count=800):
     sources = {f"s{seed}.py": random_scripts.script(seed) for seed in range(first, first + count)}
     for name, source in [*sources.items(), ("settings.json", json.dumps(random_scripts.SETTINGS))]:
         with open(name, "w") as file:

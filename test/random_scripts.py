@@ -52,7 +52,7 @@ EXPRESSIONS = {
 CALCULATIONS = ["r = <N>", "r = sum(<l>) + <N>", "r = <L>", "r = <M>", "r = <v>.total()"]
 RENAMES = ["<l> = <L>", "<m> = <M>", "<v> = <V>", "<n> = <N>", "<l> = <l> = <L>", "a, b = b, a", "<l>, *_ = <M>",
            "it = zip(<L>, <L>)", "box.x = <L>", "d['k'] = <L>", "<m>.append(<L>)", "<m>[0] = <L>", "keep(<L>)",
-           "<m>[:1] = <M>", "<m> += <M>", "<m>.extend(<M>)", "d.update({'k': <L>})"]
+           "<l> = same(<l>)", "<l> = (<m> + <m>)[0]", "<v> = <v>[:]", "<m>[:1] = <M>", "<m> += <M>", "<m>.extend(<M>)", "d.update({'k': <L>})"]
 CHANGES = ["<L>[0] += 1", "<l>[0] = <N> + 1", "<l> += [1]", "<l>.append(<N>)", "<l>.reverse()", "<V>[0] += 1", "<n> += 1",
            "bump(<L>)", "poke()", "set_k()", "(lambda: bump(<l>))()", "r = 1 / (<N> % 2)"]
 LOOPS = ["for i in range(2):", "for j in range(3):", "for <l> in <m>:", "for j, <l> in enumerate(<m>):", "for j, _ in it:"]
@@ -62,6 +62,7 @@ class Writer:
     def __init__(self, seed):
         self.random = random.Random(seed)
         self.has_generator = self.random.random() < 0.2
+        self.is_probe = seed % 4 != 0
         self.lines = []
 
     def fill(self, template, depth=0):
@@ -105,6 +106,15 @@ class Writer:
         self.block(indent + 1, loops + 1)
         self.add(indent + 1, *CALCULATIONS)
 
+    def probe(self, indent):
+        """A loop with one change, and a calculation for each thing that it might reach."""
+        self.add(indent, "for j in range(3):")
+        body = [self.random.choice(CHANGES[:4] + CHANGES), *self.random.choices(RENAMES, k=self.random.randint(0, 2))]
+        body += [f"r = sum({name})" for name in ("a", "b", "c", "g[0]", "h[-1]")] + ["r = u.total()"]
+        self.random.shuffle(body)
+        for statement in body:
+            self.add(indent + 1, statement)
+
     def script(self):
         indent = self.random.randint(0, 1)
         self.add(0, "def main(p, q):" if indent else "p = [5, 6]; q = p")
@@ -116,8 +126,12 @@ class Writer:
             self.add(indent, "stream = ticks(<l>)")
         for _ in range(self.random.randint(0, 4)):
             self.add(indent, *RENAMES)
-        self.loop(indent, 0)
-        self.block(indent, 0)
+        if self.is_probe:
+            self.probe(indent)
+            self.add(indent, "g[0][0] += 1; h[-1][0] += 2", "pass")
+        else:
+            self.loop(indent, 0)
+            self.block(indent, 0)
         if indent:
             self.add(0, "main(G, G)", "main([1], G)", "main(kept[0], [2])")
         return HELPERS + (GENERATOR if self.has_generator else "") + "\n".join(self.lines) + "\n"
