@@ -40,6 +40,8 @@ type Tracer {
 }
 
 pub fn trace(script: Script, config: Config, calls: Calls) -> List<Effect> {
+  claim result.size == script.steps.size
+
   var tracer = Tracer {
     script,
     config,

@@ -30,6 +30,12 @@ pub type Analysis {
   exported_by: Map<Object, Size>,
   looped_over_by: Map<Object, Size>,
 }
+  claim @changes.by_step.size == @effects.size and @changes.loops.size == @script.loops.size
+  claim @effects.size == @script.steps.size
+  claim every id, effect in @effects { identical(@changes.by_step[id], effect.changes) }
+  claim every id, found in @script.loops {
+    @changes.loops[id].first == found.first and @changes.loops[id].end == found.end
+  }
 
 pub fn Analysis.new(take script: Script, config: Config) -> Analysis {
   found_calls = Calls.new(script, config)
@@ -70,7 +76,32 @@ pub fn Analysis.nest(self, step: Size) -> List<Size> {
   nest
 }
 
+// A read of a variable that the expression itself has assigned, as a comprehension does.
+spec fn is_own_read(script: Script, first: Size, id: Size) -> Bool {
+  script.steps[id].action is :read(variable)
+    and any earlier in first..id { script.steps[earlier].action == :bind(variable) }
+}
+
 pub fn Analysis.move(self, root: Size) -> Move {
+  spec first = @script.steps[root].first
+  claim result.left <= @nest(root).size
+
+  // **Inputs.** No step of a loop that it leaves may change anything that any part of it reads.
+  claim every loop_id in @nest(root)[..result.left] {
+    every step in @script.loops[loop_id].first..min(@script.loops[loop_id].end, @effects.size) {
+      every id in first..root + 1 {
+        is_own_read(@script, first, id) or not @effects[step].changes.has_any(@effects[id].reads)
+      }
+    }
+  }
+
+  // **Calls.** If it moves at all, every call in it was declared pure.
+  claim if result.left > 0 {
+    every id in first..root + 1 {
+      if @script.steps[id].action is :call(_) { @calls.callee(id).cost is not none }
+    }
+  }
+
   if (@impure_step(root) else @unshareable_result(root)) is some(obstacle) {
     return Move { left: 0, obstacle }
   }
@@ -109,13 +140,25 @@ fn Analysis.impure_step(self, root: Size) -> Obstacle? {
 
 // Variables come first, since an assignment is the plainest reason to give for staying.
 fn Analysis.inputs(self, root: Size) -> List<Thing> {
+  spec first = @script.steps[root].first
+  claim every id in first..root + 1 {
+    is_own_read(@script, first, id) or every thing in @effects[id].reads { result.has(thing) }
+  }
+
   var inputs = Set<Thing>(), own_variables = Set<Size>()
   for id in @script.steps[root].first..root + 1 {
-    match @script.steps[id].action {
-      :bind(variable) => own_variables.add(variable)
-      :read(variable) if own_variables.has(variable) => {}
-      else => inputs.add_all(@effects[id].reads)
+    invariant every variable in own_variables {
+      any earlier in first..id { @script.steps[earlier].action == :bind(variable) }
     }
+
+    invariant every done in first..id {
+      is_own_read(@script, first, done) or inputs.has_all(@effects[done].reads)
+    }
+
+    action = @script.steps[id].action
+    if action is :read(variable) and own_variables.has(variable) { continue }
+    if action is :bind(variable) { own_variables.add(variable) }
+    inputs.add_all(@effects[id].reads)
   }
 
   inputs.keys().sorted_by(input => input is :object(_))
