@@ -256,18 +256,15 @@ fn Tracer.add_to(edit self, targets: Objects, objects: Objects) {
   @export(@memory.put(targets, objects))
 }
 
-// The result is the same object after a change, or a new one if the object can't be changed.
+// The result is the same object after a change, or a new one like it, which can go by the same
+// name. That keeps a long run of += from piling up objects. A number may become an array.
 fn Tracer.update(edit self) -> Objects {
   if @operands().is_empty() { return nothing }
   @add_to(@operand(0), @memory.reach(@operand(1)))
-
-  target = @operand(0)
-  target.union(
-    @make(shape_like(target), @memory.contents(target).union(@memory.reach(@operand(1))))
-  )
+  if @operand(0).is_empty() { @make(:array, nothing) } else { @operand(0) }
 }
 
-// The shape of a copy of one of these objects. With none, it's a number that may become an array.
+// The shape of a copy of one of these objects.
 fn shape_like(objects: Objects) -> Shape {
   if are_all(objects, :array) {
     :array
@@ -345,9 +342,9 @@ fn Tracer.container_call(edit self, method: Method) -> Objects {
   match method {
     :reads => {}
     :rearranges => @alter(@operand(0))
-    :adds_arguments => @add_to(@operand(0), @operands(from: 1))
+    :adds_arguments | :adds_default => @add_to(@operand(0), @operands(from: 1))
     :adds_their_parts => @add_to(@operand(0), @memory.reach(@operands(from: 1)))
   }
 
-  @harmless_call(:anything)
+  if method is :adds_arguments | :adds_their_parts { nothing } else { @harmless_call(:anything) }
 }

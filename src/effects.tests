@@ -30,6 +30,9 @@ test "a change is seen through another name" {
     ("a = [0]; b = [0]; b[:] = [a]", "b[0][0] = i"),
     ("a = [0]; b = []; b.extend([a])", "b.pop()[0] = i"),
     ("a = [0]; b = \{}; b |= [(1, a)]", "b[1][0] = i"),
+    ("a = [0]; b = \{}", "b.setdefault(1, a)[0] = i"),
+    ("a = [0]; b = (); b += (a,)", "b[0][0] = i"),
+    ("a = 0; a += p; b = a", "b += p"),
     ("a = [0]; b = a if p else [1]", "b[0] = i"),
     ("a = [0]; b = pure(a)", "b[0] = i"),
     ("a = [0]; add = a.append", "add(i)"),

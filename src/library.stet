@@ -84,13 +84,14 @@ pub fn is_constant(name: Str) -> Bool {
 }
 
 // What a method of a list, tuple, set or dict does.
-pub type Method = reads | rearranges | adds_arguments | adds_their_parts
+pub type Method = reads | rearranges | adds_arguments | adds_their_parts | adds_default
 
 pub fn container_method(name: Str) -> Method? {
   match name {
     "get" | "keys" | "values" | "items" | "index" | "count" | "copy" => :reads
     "pop" | "popitem" | "remove" | "discard" | "clear" | "sort" | "reverse" => :rearranges
-    "append" | "insert" | "add" | "setdefault" => :adds_arguments
+    "append" | "insert" | "add" => :adds_arguments
+    "setdefault" => :adds_default
     "extend" | "update" => :adds_their_parts
     else => none
   }

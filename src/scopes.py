@@ -56,7 +56,7 @@ class Scope:
         self.is_class = table is not None and table.get_type() == "class"
         self.class_name = name if self.is_class else parent and parent.class_name
         self.bound = {self.mangle(each) for each in bound}
-        symbols = table.get_symbols() if table else []
+        symbols = table.get_symbols() if table and parent else []
         self.globals = {symbol.get_name() for symbol in symbols if symbol.is_declared_global()}
         self.children = {(child.get_name(), child.get_lineno()): child for child in table.get_children()} if table else {}
         self.slots = {}
