@@ -6,7 +6,6 @@ from stet import Action
 
 # These use up a generator expression at once, so it can be treated as a list.
 EAGER_BUILTINS = {"sum", "min", "max", "any", "all", "list", "tuple", "set", "frozenset", "dict", "sorted"}
-EAGER_METHODS = {"join", "extend", "fsum", "prod"}
 
 
 class Comprehensions(Expressions):
@@ -17,7 +16,9 @@ class Comprehensions(Expressions):
 
     def is_eager(self, function):
         if isinstance(function, ast.Attribute):
-            return function.attr in EAGER_METHODS
+            # Not extend, which changes its list between one item and the next.
+            is_join = function.attr == "join" and isinstance(function.value, ast.Constant)
+            return is_join or ast.unparse(function) in ("math.fsum", "math.prod")
         if not isinstance(function, ast.Name) or function.id not in EAGER_BUILTINS:
             return False
         slot = self.scope.resolve(function.id)

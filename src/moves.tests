@@ -186,3 +186,8 @@ test "a result of unknown type gets a caution if it's handed on or looped over" 
   expect cautions_in("for x in range(9): rows.append(pure(p))\n return rows") == [("shared", 4)]
   expect cautions_in("for x in range(9):\n  for y in pure(p): pass") == [("looped over", 4)]
 }
+
+test "a list that's extended from a generator expression changes while that runs" {
+  expect move_of("pure(rows)", "rows.extend(pure(rows) for j in p)").left == 0
+  expect move_of("pure(rows)", "v = ''.join(pure(rows) + j for j in p)").left == 3
+}
