@@ -1,5 +1,6 @@
 """The Python side of python.stet. It parses a script, and never runs it."""
 import ast
+import gc
 import importlib.util
 import symtable
 import sys
@@ -14,7 +15,15 @@ LOWERING_DEPTH = 30 * PARSER_DEPTH
 
 
 def lower(source):
-    text, tree, table = parse(source)
+    # Nearly all that's made here stays in use, so searching for garbage meanwhile only takes time.
+    gc.disable()
+    try:
+        return lower_parsed(*parse(source))
+    finally:
+        gc.enable()
+
+
+def lower_parsed(text, tree, table):
     sys.setrecursionlimit(LOWERING_DEPTH)
     try:
         return Statements(text, table).script(tree)
