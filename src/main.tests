@@ -139,3 +139,15 @@ test "--explain says what holds each of the other calculations back" with scenar
       """
   })
 }
+
+test "a possible generator is given as the reason" with scenarios {
+  with_tool(() => {
+    write_file(
+      "a.py",
+      "frames = load(); dark = load()\nfor f in frames:\n for x in range(9): v = dark * 2",
+    )
+    expect run_command("a.py").stdout.contains(
+      "because `frames` on line 2 may be an iterator or a generator, whose next item changes `dark`."
+    )
+  })
+}

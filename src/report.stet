@@ -143,6 +143,9 @@ fn Findings.reason(self, root: Size, obstacle: Obstacle) -> Text {
     :changed_input(step, :variable(id)) => {
       "{@line(step)} assigns to `{@analysis.script.variables[id].name}`"
     }
+    :changed_input(step, input) if @analysis.script.steps[step].action is :next => {
+      "{@code(step)} on {@line(step)} may be an iterator or a generator, whose next item changes {@input_name(root, input)}"
+    }
     :changed_input(step, input) =>
       "{@code(step)} on {@line(step)} may change {@input_name(root, input)}"
     :altered_result(step) => "{@code(step)} on {@line(step)} may change its result"
