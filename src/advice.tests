@@ -87,3 +87,45 @@ test "a comprehension isn't moved out of its own inner loop" {
   expect advice_for("v = [slow(b) for b in x for c in rows]")
     == [("slow(b)", 1, "{1000 * 20 * 9 * 1000}")]
 }
+
+// `a` is the same everywhere, and the others belong to the three loops, from the outermost.
+table Leaf | runs_needed: Int {
+  a        | 1
+  f        | 5
+  y        | 50
+  x        | 1000
+}
+
+type Formula = leaf(Leaf) | slow(Formula) | product(Formula, Formula)
+
+fn Formula.code(self) -> Text {
+  match self {
+    :leaf(leaf) => leaf.name
+    :slow(inner) => "slow({inner.code()})"
+    :product(left, right) => "({left.code()} * {right.code()})"
+  }
+}
+
+fn Formula.runs_needed(self) -> Int {
+  match self {
+    :leaf(leaf) => leaf.runs_needed
+    :slow(inner) => inner.runs_needed()
+    :product(left, right) => max(left.runs_needed(), right.runs_needed())
+  }
+}
+
+// Each operation runs 1,000 times now, and only needs to run when one of its variables changes.
+fn Formula.wasted_work(self) -> Int {
+  needless_runs = 1000 - @runs_needed()
+  match self {
+    :leaf(_) => 0
+    :slow(inner) => 1000 * needless_runs + inner.wasted_work()
+    :product(left, right) => needless_runs + left.wasted_work() + right.wasted_work()
+  }
+}
+
+test "the savings add up to exactly the work that's wasted" (formula: Formula) {
+  savings =
+    advice_for("v = {formula.code()}").map(found => found.2.to_int() else panic("too large"))
+  expect savings.sum() == formula.wasted_work()
+}
