@@ -27,6 +27,9 @@ def lower_parsed(text, tree, table):
     sys.setrecursionlimit(LOWERING_DEPTH)
     try:
         return Statements(text, table).script(tree)
+    except ValueError as error:
+        # ast.unparse can't write back some code that parses, such as an integer of thousands of digits.
+        raise Unreadable(None, str(error))
     finally:
         sys.setrecursionlimit(PARSER_DEPTH)
 

@@ -32,6 +32,7 @@ test "a step's source is found by bytes, whatever the file's encoding and line e
 test "what Python can't parse is refused" {
   expect Python.lower("a\nb +") fails Unreadable { line: 2, reason: "invalid syntax" }
   expect Python.lower([0xff, 0xfe]) fails Unreadable { .. }
+  expect Python.lower("for i in 0x{"f".repeat(5000)}: pass") fails Unreadable { .. }
   expect Python.lower([0]) fails Unreadable { .. }
   expect Python.lower("# coding: rot13\na") fails Unreadable { .. }
   expect Python.lower("a" + " + a".repeat(100_000)) fails Unreadable { .. }
