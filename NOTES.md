@@ -1,13 +1,27 @@
 # Notes
 
 ## Open questions about the spec
-- **May two parameters be the same object?** The spec doesn't say who calls a script's functions, so they may. A loop that writes into one parameter keeps whatever reads another, until the astronomer promises that it's separate.
-- **May a calculation leave an `if` or a `try`?** Its inputs allow it, but it could then raise an error that the condition used to prevent. It's suggested, with a caution that names the line.
+- **May two parameters be the same object?** The spec doesn't say who calls a script's functions, so they may. A loop that writes into one parameter keeps whatever reads another, until the settings promise that it's separate.
+- **May a calculation leave an `if`, a `try` or a `with`?** Its inputs allow it, but it could then raise an error that used to be prevented. It's suggested, with a caution that names the line, and its saving assumes that it ran on every pass.
+- **Should `len` or `math.sqrt` move without being declared?** They don't, since the spec says that undeclared calls stay put. But well-known functions (src/library.stet) are known to change nothing, or `range` would hold back everything around it.
 
 ## Rules that must always hold
 1. A calculation is never moved out of a loop that may change one of its inputs, under any name.
 2. A call that I haven't declared free of side effects stays put, and so does whatever contains it.
 3. Savings from an expression and its own parts are never counted twice.
-4. A calculation goes as far out as those rules allow, and the largest saving comes first.
-5. A list or an array that my script fills in afresh on each pass is never shared between passes.
+4. A calculation goes as far out as these rules allow, and the largest saving comes first.
+5. A list or an array that my script fills in afresh on each pass is never shared between passes without a warning.
 6. My scripts are only read. They're never run or changed.
+
+## Other rules
+- Any other undeclared call, and a `yield`, `await`, `with` or `import`, may change everything that the function didn't make and keep to itself.
+- A pure function's inputs include the globals that it can see and its module's state. Those of the builtins, math, cmath, statistics, itertools, NumPy and SciPy have only their arguments, unless they read files or draw random numbers.
+- A declared call counts as undeclared if it's given a lambda, an undeclared function of the script's, `**`, or a keyword such as `out`, `inplace` or `key`. `map`, `filter`, `iter` and `open` can't be declared.
+- Looping over the result of an undeclared call may run a generator, so it counts as an undeclared call on each pass.
+- A script's function that has a builtin's name is declared as `__main__.NAME`. A method's declaration, such as `.copy`, doesn't cover a module's function of that name.
+- A calculation stays if its result may be changed in place, or is an iterator. If the result is handed to other code after the loop, it stays when it's surely a new list or array, and otherwise gets a caution.
+- A single loop counts, as do `while` loops and comprehensions. A calculation never leaves its function.
+- A `while` loop's key in the settings is its condition. Code in a key is spaced in the standard way, as in `range(n - 1)`.
+- Arithmetic on literals, a bare attribute, a value in a `return` or a `raise`, and a move that saves nothing aren't suggested.
+- Equal savings keep the order of the scripts and their code.
+- A script that can't be read doesn't stop the advice for the others.
