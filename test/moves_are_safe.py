@@ -5,69 +5,70 @@ To search further, pass the first seed and a count.
 """
 import ast
 import functools
-import json
-import os
-import re
-import subprocess
 import sys
-import types
 
 sys.dont_write_bytecode = True
+import hoist
+import numpy_stand_in
 import random_scripts
+import rewriting
 
-SUGGESTION = re.compile(r"#\d+ (\S+):(\d+):(\d+): (.*)\n.*\n.* to just before `(.*)` on line (\d+)\.\n((?:   .*\n)*)")
+sys.modules["numpy"] = numpy_stand_in
+
+HELPERS = compile(random_scripts.HELPERS, "helpers", "exec")
 RECORD = ast.parse("_record(globals() | locals())").body[0]
 WATCHED = "r n m a b c g h u v d G K kept".split()
-
-
-class Array:
-    """Stands in for NumPy's array, whose slices are views."""
-
-    def __init__(self, cells):
-        self.cells = cells
-
-    def __getitem__(self, index):
-        return Array(self.cells) if isinstance(index, slice) else self.cells[index]
-
-    def __setitem__(self, index, value):
-        self.cells[index] = value
-
-    def __repr__(self):
-        return f"Array({self.cells})"
-
-    def total(self):
-        return sum(self.cells)
-
-
-sys.modules["numpy"] = types.SimpleNamespace(zeros=lambda size: Array([0] * size))
 
 
 class TooLarge(BaseException):
     pass
 
 
-class Rewriter(ast.NodeTransformer):
-    """Records the variables after each statement, and may put one expression before its loop."""
+class Moved:
+    """A calculation that's been done before its loop. If it raised an error, that waits until its old place."""
 
-    def __init__(self, line=None, column=None, text=None, destination=None, use=None):
-        self.place, self.destination, self.use, self.text = (line, column), destination, use, text
-        self.replaced = 0
+    def __init__(self, history, calculate, is_sure_to_run):
+        self.history, self.is_sure_to_run = history, is_sure_to_run
+        self.error = self.was = None
+        try:
+            self.value = calculate()
+            self.was = repr(self.value)
+        except ArithmeticError as error:
+            self.error = error
 
-    def visit(self, node):
-        if isinstance(node, ast.expr) and (node.lineno, node.col_offset + 1) == self.place:
-            if node.end_col_offset - node.col_offset == len(self.text):
-                self.replaced += 1
-                return ast.parse(self.use.format(self.text), mode="eval").body
-        if isinstance(node, ast.stmt) and node.lineno <= random_scripts.HELPERS.count("\n"):
-            return node
-        node = self.generic_visit(node)
-        if not isinstance(node, ast.stmt):
-            return node
-        before = ast.parse(f"_moved = {self.text}; _was = repr(_moved)").body if node.lineno == self.destination else []
-        return [*before, node, RECORD]
+    def shared(self):
+        if self.error:
+            raise self.error
+        return self.value
+
+    def check(self, value):
+        if repr(value) != self.was:
+            self.history.append(f"it was {self.was} before the loop, and is now {value!r}")
+        return value
+
+    def __enter__(self):
+        return self
+
+    def __exit__(self, error_type, error, traceback):
+        if self.error and self.is_sure_to_run and not error:
+            self.history.append("it raises an error that the loop avoided, and had no caution")
 
 
-def run(source, rewriter):
+def parse(source):
+    """Leaves out the helpers, which every script begins with."""
+    return ast.parse("\n" * random_scripts.HELPERS.count("\n") + source.removeprefix(random_scripts.HELPERS))
+
+
+def add_records(node):
+    for field in ("body", "orelse", "finalbody", "handlers"):
+        parts = getattr(node, field, [])
+        for part in parts:
+            add_records(part)
+        if field != "handlers":
+            parts[:] = [each for statement in parts for each in (statement, RECORD)]
+
+
+def run(tree):
     """Returns all that the script's variables held along the way, and how it ended."""
     history = []
 
@@ -76,57 +77,61 @@ def run(source, rewriter):
         if len(history[-1]) > 3000 or len(history) > 500:
             raise TooLarge
 
-    def check(value, was):
-        if repr(value) != was:
-            history.append(f"it was {was} before the loop, and is now {value!r}")
-        return value
-
-    tree = rewriter.visit(ast.parse(source))
+    variables = {"_record": record, "_move": functools.partial(Moved, history)}
+    exec(HELPERS, variables)
     try:
-        exec(compile(tree, "script", "exec"), {"_record": record, "_check": check})
-    except (TooLarge, ZeroDivisionError) as error:
+        exec(compile(tree, "script", "exec"), variables)
+    except (TooLarge, ArithmeticError) as error:
         history.append(type(error).__name__)
     return history
 
 
 @functools.cache
 def run_unchanged(source):
-    return run(source, Rewriter())
+    tree = parse(source)
+    add_records(tree)
+    return run(tree)
 
 
-def judge(source, line, column, text, header, destination, notes):
-    """Returns false if the suggestion can't be carried out by putting a statement before a line."""
-    statement = source.splitlines()[destination - 1].strip()
-    if not statement.startswith("for ") and len(re.findall(r"\bfor ", statement)) > 1:
-        return False
-    if "/" in text:
-        return False  # It may raise, which only a caution covers.
+def is_declared(call):
+    is_method = isinstance(call.func, ast.Attribute) and ast.unparse(call.func.value) != "numpy"
+    return (f".{call.func.attr}" if is_method else ast.unparse(call.func)) in random_scripts.SETTINGS["pure"]
+
+
+def fault_in(suggestion, source):
+    """Says what's wrong with a suggestion, if anything is."""
+    tree = parse(source)
+    add_records(tree)
+    path = rewriting.path_to(tree, suggestion)
+    if not path:
+        return "it isn't at that place"
+    if not all(is_declared(node) for node in ast.walk(path[-1]) if isinstance(node, ast.Call)):
+        return "it has a call that isn't declared"
+
+    loops, left = rewriting.loops_around(path), suggestion.left
+    if not 1 <= left <= len(loops) or not rewriting.is_named_by(loops[left - 1], suggestion, source):
+        return "that isn't the loop that it would come out of"
+    if ("It stays inside" in suggestion.notes) != (left < len(loops)):
+        return "it has the wrong loops around it"
 
     # With a caution about the result, only the value has to stay the same. Otherwise it's shared too.
-    use = "_check({}, _was)" if "its result" in "".join(re.findall("Careful.*", notes)) else "_moved"
-    rewriter = Rewriter(line, column, text, destination, use)
-    if run(source, rewriter) != run_unchanged(source) or rewriter.replaced != 1:
-        numbered = "\n".join(f"{number:3} {each}" for number, each in enumerate(source.splitlines(), 1))
-        sys.exit(f"{numbered}\nMoving {text} from line {line} to before `{header}` on line {destination} is wrong.")
-    return True
+    use = f"_moved.check({suggestion.text})" if "its result" in suggestion.cautions() else "_moved.shared()"
+    is_sure_to_run = "guards it" not in suggestion.cautions() and not any(map(rewriting.may_have_no_passes, loops[:left]))
+    rewriting.carry_out(path, left, f"_move(lambda: ({suggestion.text}), {is_sure_to_run})", use)
+    return None if run(tree) == run_unchanged(source) else "the script behaves differently"
 
 
 def main(first=0, count=800):
     sources = {f"s{seed}.py": random_scripts.script(seed) for seed in range(first, first + count)}
-    for name, source in [*sources.items(), ("settings.json", json.dumps(random_scripts.SETTINGS))]:
-        with open(name, "w") as file:
-            file.write(source)
-    command = [os.environ["PROGRAM"], "--settings", "settings.json", *sources]
-    report = subprocess.run(command, check=True, stdout=subprocess.PIPE, text=True).stdout
+    found = hoist.suggestions(sources, random_scripts.SETTINGS)
+    for suggestion in found:
+        source = sources[suggestion.script]
+        if fault := fault_in(suggestion, source):
+            sys.exit(f"{hoist.numbered(source)}\n{suggestion} is wrong: {fault}.")
 
-    found = SUGGESTION.findall(report)
-    assert len(found) == len(re.findall(r"^#\d", report, re.MULTILINE))
-    judged = sum(
-        judge(sources[name], int(line), int(column), text, header, int(destination), notes)
-        for name, line, column, text, header, destination, notes in found
-    )
-    print(f"{judged} of {len(found)} suggestions were carried out")
-    assert judged > count, "advice that moves nothing would pass"
+    print(f"{len(found)} suggestions were carried out")
+    assert len(found) > count, "advice that moves nothing would pass"
+    assert sum("/" in suggestion.text for suggestion in found) > count / 20, "too few of them could raise an error"
 
 
 main(*map(int, sys.argv[1:]))

@@ -42,14 +42,16 @@ def ticks(x):
 VARIABLES = {"n": "nm", "l": "abc", "m": "gh", "v": "uv"}
 EXPRESSIONS = {
     "N": ["<n>", "2", "K", "i", "j", "(<N> + <N>)", "(<N> * 2)", "<L>[0]", "sum(<L>)", "len(<L>)", "scaled()",
-          "<V>[0]", "<V>.total()", "sum(e * <N> for e in <L>)", "len(list(<I>))", "(n := <N>)"],
+          "<V>[0]", "<V>.total()", "sum(e * <N> for e in <L>)", "len(list(<I>))", "(n := <N>)",
+          "(<N> / <N>)", "max(<L>)", "sum(e * <N> for f in <M> if f[0] % 2 for e in f)"],
     "L": ["<l>", "<l>", "<l>", "G", "[<N>, 1]", "([0] * 2)", "<L>[:]", "(<L> + <L>)", "<M>[0]", "<M>[-1]", "same(<L>)",
           "list(<L>)", "(<L> if <N> % 2 else <L>)", "[e + <N> for e in <L>]", "box.x", "d['k']"],
     "M": ["<m>", "<m>", "[<L>, <L>]", "<M>[:]", "(<M> + <M>)", "list(<M>)", "([<L>] * 2)", "[<L> for _ in 'ab']"],
     "V": ["<v>", "<v>", "numpy.zeros(2)", "<V>[:]", "same(<V>)"],
     "I": ["it", "zip(<L>, <L>)"],
 }
-CALCULATIONS = ["r = <N>", "r = sum(<l>) + <N>", "r = <L>", "r = <M>", "r = <v>.total()"]
+CALCULATIONS = ["r = <N>", "r = sum(<l>) + <N>", "r = <L>", "r = <M>", "r = <v>.total()",
+                "r = 1 / (<n> - 1)", "r = <n> != 1 and 1 / (<n> - 1)"]
 RENAMES = ["<l> = <L>", "<m> = <M>", "<v> = <V>", "<n> = <N>", "<l> = <l> = <L>", "a, b = b, a", "<l>, *_ = <M>",
            "it = zip(<L>, <L>)", "box.x = <L>", "d['k'] = <L>", "<m>.append(<L>)", "<m>[0] = <L>", "keep(<L>)",
            "<l> = same(<l>)", "<l> = (<m> + <m>)[0]", "<v> = <v>[:]", "<m>[:1] = <M>", "<m> += <M>", "<m>.extend(<M>)", "d.update({'k': <L>})"]
@@ -88,7 +90,7 @@ class Writer:
             if roll < 0.25:
                 self.loop(indent, loops)
             elif roll < 0.35:
-                self.add(indent, "if (i + j) % 2:", "if <n> > 2:")
+                self.add(indent, "if (i + j) % 2:", "if <n> > 2:", "if <n> == 1:")
                 self.block(indent + 1, loops)
                 if loops:
                     self.add(indent + 1, "break", "continue", "pass")
