@@ -17,7 +17,7 @@ sys.modules["numpy"] = numpy_stand_in
 
 HELPERS = compile(random_scripts.HELPERS, "helpers", "exec")
 RECORD = ast.parse("_record(globals() | locals())").body[0]
-WATCHED = "r n m a b c g h u v d G K kept".split()
+WATCHED = "r n m a b c g h u v d G K kept box self".split()
 
 
 class TooLarge(BaseException):
@@ -64,7 +64,7 @@ def add_records(node):
         parts = getattr(node, field, [])
         for part in parts:
             add_records(part)
-        if field != "handlers":
+        if field != "handlers" and not isinstance(node, ast.ClassDef):
             parts[:] = [each for statement in parts for each in (statement, RECORD)]
 
 
@@ -131,7 +131,9 @@ def main(first=0, count=800):
 
     print(f"{len(found)} suggestions were carried out")
     assert len(found) > count, "advice that moves nothing would pass"
-    assert sum("/" in suggestion.text for suggestion in found) > count / 20, "too few of them could raise an error"
+    for code in ("/", ".level()"):
+        assert sum(code in suggestion.text for suggestion in found) > count / 40, f"too few of them have {code}"
+    assert sum(suggestion.header.startswith("while") for suggestion in found) > count / 4, "too few leave a while loop"
 
 
 main(*map(int, sys.argv[1:]))

@@ -11,6 +11,8 @@ SETTINGS = {
         "scaled": {"cost": 2, "returns": "number"},
         "numpy.zeros": {"cost": 5},
         ".total": {"cost": 5, "returns": "number"},
+        ".level": {"cost": 2, "returns": "number"},
+        ".get": {"cost": 1},
     }
 }
 
@@ -27,7 +29,16 @@ def poke(): kept[-1][0] += 1
 def set_k():
     global K
     K += 1
-class Box: pass
+class Box:
+    def __init__(self, x): self.x, self.k = x, 1
+    def __repr__(self): return f"Box({self.x}, {self.k})"
+    def level(self): return self.k * self.x[0]
+    def get(self): return self.x
+    def add(self, x): self.x[0] += x[0]
+    def update(self, x): self.x = x
+    def clear(self): self.k += 1
+    def __enter__(self): self.k += 1; return self.x
+    def __exit__(self, kind, *_): self.x[0] += 1; return kind is ZeroDivisionError
 """
 
 GENERATOR = """\
@@ -37,15 +48,27 @@ def ticks(x):
         yield 1
 """
 
-# N is a number, L a list of numbers, M a list of lists, V an array and I an iterator of pairs.
+# Each is defined beside the script's own variables, and comes with a statement that runs it.
+CLOSURES = [
+    ("def step(): {outer} n; n += 1", "step()"),
+    ("def step(): {outer} a; a = [a[0] + 1]", "step()"),
+    ("def step(): {outer} a, b; a, b = b, a", "step()"),
+    ("def step(): b[0] += 1", "step()"),
+    ("def step(x=c): x[0] += 1", "step()"),
+    ("step = a.append", "step(1)"),
+    ("step = Box(<l>).add", "step([1])"),
+]
+
+# N is a number, L a list of numbers, M a list of lists, V an array, B a Box and I an iterator of pairs.
 # In lower case, each is a variable of that type.
-VARIABLES = {"n": "nm", "l": "abc", "m": "gh", "v": "uv"}
+VARIABLES = {"n": "nm", "l": "abc", "m": "gh", "v": "uv", "b": ["box", "self"]}
 EXPRESSIONS = {
     "N": ["<n>", "2", "K", "i", "j", "(<N> + <N>)", "(<N> * 2)", "<L>[0]", "sum(<L>)", "len(<L>)", "scaled()",
           "<V>[0]", "<V>.total()", "sum(e * <N> for e in <L>)", "len(list(<I>))", "(n := <N>)",
-          "(<N> / <N>)", "max(<L>)", "sum(e * <N> for f in <M> if f[0] % 2 for e in f)"],
+          "(<N> / <N>)", "max(<L>)", "sum(e * <N> for f in <M> if f[0] % 2 for e in f)", "<b>.k", "<b>.level()"],
     "L": ["<l>", "<l>", "<l>", "G", "[<N>, 1]", "([0] * 2)", "<L>[:]", "(<L> + <L>)", "<M>[0]", "<M>[-1]", "same(<L>)",
-          "list(<L>)", "(<L> if <N> % 2 else <L>)", "[e + <N> for e in <L>]", "box.x", "d['k']"],
+          "list(<L>)", "(<L> if <N> % 2 else <L>)", "[e + <N> for e in <L>]", "<b>.x", "d['k']",
+          "<b>.get()", "d.get('k')"],
     "M": ["<m>", "<m>", "[<L>, <L>]", "<M>[:]", "(<M> + <M>)", "list(<M>)", "([<L>] * 2)", "[<L> for _ in 'ab']"],
     "V": ["<v>", "<v>", "numpy.zeros(2)", "<V>[:]", "same(<V>)"],
     "I": ["it", "zip(<L>, <L>)"],
@@ -53,10 +76,12 @@ EXPRESSIONS = {
 CALCULATIONS = ["r = <N>", "r = sum(<l>) + <N>", "r = <L>", "r = <M>", "r = <v>.total()",
                 "r = 1 / (<n> - 1)", "r = <n> != 1 and 1 / (<n> - 1)"]
 RENAMES = ["<l> = <L>", "<m> = <M>", "<v> = <V>", "<n> = <N>", "<l> = <l> = <L>", "a, b = b, a", "<l>, *_ = <M>",
-           "it = zip(<L>, <L>)", "box.x = <L>", "d['k'] = <L>", "<m>.append(<L>)", "<m>[0] = <L>", "keep(<L>)",
-           "<l> = same(<l>)", "<l> = (<m> + <m>)[0]", "<v> = <v>[:]", "<m>[:1] = <M>", "<m> += <M>", "<m>.extend(<M>)", "d.update({'k': <L>})"]
+           "it = zip(<L>, <L>)", "<b>.x = <L>", "d['k'] = <L>", "<m>.append(<L>)", "<m>[0] = <L>", "keep(<L>)",
+           "<l> = same(<l>)", "<l> = (<m> + <m>)[0]", "<v> = <v>[:]", "<m>[:1] = <M>", "<m> += <M>", "<m>.extend(<M>)", "d.update({'k': <L>})",
+           "box = Box(<L>)", "box = self", "<b>.update(<L>)", "with <b> as <l>: pass"]
 CHANGES = ["<L>[0] += 1", "<l>[0] = <N> + 1", "<l> += [1]", "<l>.append(<N>)", "<l>.reverse()", "<V>[0] += 1", "<n> += 1",
-           "bump(<L>)", "poke()", "set_k()", "(lambda: bump(<l>))()", "r = 1 / (<N> % 2)"]
+           "bump(<L>)", "poke()", "set_k()", "(lambda: bump(<l>))()", "r = 1 / (<N> % 2)",
+           "<b>.add(<L>)", "<b>.clear()", "<b>.k += 1", "<b>.x[0] += 1", "with <b>: pass", "with Box(<L>): pass"]
 LOOPS = ["for i in range(2):", "for j in range(3):", "for <l> in <m>:", "for j, <l> in enumerate(<m>):", "for j, _ in it:"]
 
 
@@ -65,6 +90,7 @@ class Writer:
         self.random = random.Random(seed)
         self.has_generator = self.random.random() < 0.2
         self.is_probe = seed % 4 != 0
+        self.changes = CHANGES
         self.lines = []
 
     def fill(self, template, depth=0):
@@ -99,31 +125,58 @@ class Writer:
                 self.block(indent + 1, loops)
                 self.add(indent, "except ZeroDivisionError:", "finally:")
                 self.add(indent + 1, *RENAMES)
+            elif roll < 0.45:
+                self.add(indent, "with <b>:", "with <b> as <l>:", "with Box(<L>) as <l>:")
+                self.block(indent + 1, loops)
             else:
-                self.add(indent, *self.random.choice([CALCULATIONS, CALCULATIONS, RENAMES, CHANGES]))
+                self.add(indent, *self.random.choice([CALCULATIONS, CALCULATIONS, RENAMES, self.changes]))
+
+    def open_loop(self, indent, *headers):
+        """One loop in four is a while loop. It counts its passes, so that it ends."""
+        if self.random.random() < 0.75:
+            return self.add(indent, *headers)
+        counter = f"w{indent}"
+        limit = self.random.choice(["3", "2 + 0 * len(<L>)", "2 + 0 * len([e + <n> * 2 for e in <l>])"])
+        self.add(indent, f"{counter} = 0")
+        self.add(indent, f"while {limit} > {counter}:")
+        self.add(indent + 1, f"{counter} += 1")
 
     def loop(self, indent, loops):
         generated = ["for _ in stream:", "for _ in ticks(<L>):"] if self.has_generator else []
-        self.add(indent, *LOOPS, *generated)
+        self.open_loop(indent, *LOOPS, *generated)
         self.block(indent + 1, loops + 1)
         self.add(indent + 1, *CALCULATIONS)
 
     def probe(self, indent):
         """A loop with one change, and a calculation for each thing that it might reach."""
-        self.add(indent, "for j in range(3):")
-        body = [self.random.choice(CHANGES[:4] + CHANGES), *self.random.choices(RENAMES, k=self.random.randint(0, 2))]
-        body += [f"r = sum({name})" for name in ("a", "b", "c", "g[0]", "h[-1]")] + ["r = u.total()"]
+        self.open_loop(indent, "for j in range(3):")
+        body = [self.random.choice(CHANGES[:4] + self.changes), *self.random.choices(RENAMES, k=self.random.randint(0, 2))]
+        body += [f"r = sum({name})" for name in ("a", "b", "c", "g[0]", "h[-1]")] + ["r = u.total()", "r = n * 2", "r = self.level()"]
         self.random.shuffle(body)
         for statement in body:
             self.add(indent + 1, statement)
 
     def script(self):
-        indent = self.random.randint(0, 1)
-        self.add(0, "def main(p, q):" if indent else "p = [5, 6]; q = p")
+        """The code is a module's, a function's or a method's."""
+        indent = self.random.randint(0, 2)
+        if indent == 2:
+            self.add(0, "class Camera(Box):")
+        self.add(max(indent - 1, 0), "def main(self, p, q):" if indent else "p = [5, 6]; q = p; self = Box(G)")
+        self.body(indent)
+        if indent:
+            call = "Camera({}).main({})" if indent == 2 else "main(Box({}), {})"
+            self.add(0, call.format(self.random.choice(["G", "[3]"]), self.random.choice(["G, G", "[1], G", "kept[0], [2]"])))
+        return HELPERS + (GENERATOR if self.has_generator else "") + "\n".join(self.lines) + "\n"
+
+    def body(self, indent):
         self.add(indent, "i = j = r = 0; n = 1; m = 2; a = [1, 2]; b = [3, 4]; g = [[5], [6]]; h = [[7]]")
         self.add(indent, "c = p", "c = [8]", "c = [8]")
         self.add(indent, "u = numpy.zeros(2); v = numpy.zeros(2); it = zip([1, 2], [3, 4])")
-        self.add(indent, "box = Box(); box.x = q; d = {'k': [9]}")
+        self.add(indent, "box = Box(q); d = {'k': [9]}")
+        if self.random.random() < 0.2:
+            definition, call = self.random.choice(CLOSURES)
+            self.add(indent, definition.format(outer="nonlocal" if indent else "global"))
+            self.changes = CHANGES + [call] * len(CHANGES)
         if self.has_generator:
             self.add(indent, "stream = ticks(<l>)")
         for _ in range(self.random.randint(0, 4)):
@@ -134,9 +187,6 @@ class Writer:
         else:
             self.loop(indent, 0)
             self.block(indent, 0)
-        if indent:
-            self.add(0, "main(G, G)", "main([1], G)", "main(kept[0], [2])")
-        return HELPERS + (GENERATOR if self.has_generator else "") + "\n".join(self.lines) + "\n"
 
 
 def script(seed):
