@@ -6,6 +6,7 @@ To search further, pass the first seed and a count.
 import ast
 import functools
 import sys
+from concurrent.futures import ProcessPoolExecutor
 
 sys.dont_write_bytecode = True
 import hoist
@@ -17,7 +18,7 @@ sys.modules["numpy"] = numpy_stand_in
 
 HELPERS = compile(random_scripts.HELPERS, "helpers", "exec")
 RECORD = ast.parse("_record(globals() | locals())").body[0]
-WATCHED = "r n m a b c g h u v d G K kept box self".split()
+WATCHED = "r n m a b c g h u v d G K kept box self s t z frames FLAT".split()
 
 
 class TooLarge(BaseException):
@@ -121,19 +122,21 @@ def fault_in(suggestion, source):
     return None if run(tree) == run_unchanged(source) else "the script behaves differently"
 
 
-def main(first=0, count=800):
+def main(first=0, count=1200):
     sources = {f"s{seed}.py": random_scripts.script(seed) for seed in range(first, first + count)}
-    found = hoist.suggestions(sources, random_scripts.SETTINGS)
-    for suggestion in found:
-        source = sources[suggestion.script]
-        if fault := fault_in(suggestion, source):
-            sys.exit(f"{hoist.numbered(source)}\n{suggestion} is wrong: {fault}.")
+    found = sorted(hoist.suggestions(sources, random_scripts.SETTINGS))
+    with ProcessPoolExecutor(4) as pool:
+        faults = list(pool.map(fault_in, found, [sources[suggestion.script] for suggestion in found], chunksize=200))
+    for suggestion, fault in zip(found, faults):
+        if fault:
+            sys.exit(f"{hoist.numbered(sources[suggestion.script])}\n{suggestion} is wrong: {fault}.")
 
     print(f"{len(found)} suggestions were carried out")
     assert len(found) > count, "advice that moves nothing would pass"
-    for code in ("/", ".level()"):
+    for code in ("/", ".level()", "corrected(", "v * 2", "s.total()"):
         assert sum(code in suggestion.text for suggestion in found) > count / 40, f"too few of them have {code}"
     assert sum(suggestion.header.startswith("while") for suggestion in found) > count / 4, "too few leave a while loop"
 
 
-main(*map(int, sys.argv[1:]))
+if __name__ == "__main__":
+    main(*map(int, sys.argv[1:]))

@@ -13,7 +13,10 @@ SETTINGS = {
         ".total": {"cost": 5, "returns": "number"},
         ".level": {"cost": 2, "returns": "number"},
         ".get": {"cost": 1},
-    }
+        "corrected": {"cost": 7, "returns": "array"},
+        ".copy": {"cost": 4, "returns": "array"},
+    },
+    "separate_arrays": ["main.s", "Camera.main.s"],
 }
 
 HELPERS = """\
@@ -21,6 +24,8 @@ import numpy
 K = 1
 G = [1, 2]
 kept = [[0]]
+FLAT = numpy.array([1, 2])
+def corrected(x): return x * FLAT
 def same(x): return x
 def scaled(): return K * G[0]
 def bump(x): x[0] += 1
@@ -59,9 +64,9 @@ CLOSURES = [
     ("step = Box(<l>).add", "step([1])"),
 ]
 
-# N is a number, L a list of numbers, M a list of lists, V an array, B a Box and I an iterator of pairs.
-# In lower case, each is a variable of that type.
-VARIABLES = {"n": "nm", "l": "abc", "m": "gh", "v": "uv", "b": ["box", "self"]}
+# N is a number, L a list of numbers, M a list of lists, V an array of two numbers, W an array of two such rows, B a Box
+# and I an iterator of pairs. In lower case, each is a variable of that type. The parameter s is separate, and t isn't.
+VARIABLES = {"n": "nm", "l": "abc", "m": "gh", "v": "uvst", "w": "z", "b": ["box", "self"]}
 EXPRESSIONS = {
     "N": ["<n>", "2", "K", "i", "j", "(<N> + <N>)", "(<N> * 2)", "<L>[0]", "sum(<L>)", "len(<L>)", "scaled()",
           "<V>[0]", "<V>.total()", "sum(e * <N> for e in <L>)", "len(list(<I>))", "(n := <N>)",
@@ -70,10 +75,12 @@ EXPRESSIONS = {
           "list(<L>)", "(<L> if <N> % 2 else <L>)", "[e + <N> for e in <L>]", "<b>.x", "d['k']",
           "<b>.get()", "d.get('k')"],
     "M": ["<m>", "<m>", "[<L>, <L>]", "<M>[:]", "(<M> + <M>)", "list(<M>)", "([<L>] * 2)", "[<L> for _ in 'ab']"],
-    "V": ["<v>", "<v>", "numpy.zeros(2)", "<V>[:]", "same(<V>)"],
+    "V": ["<v>", "<v>", "numpy.zeros(2)", "<V>[:]", "same(<V>)", "FLAT", "(<V> + <V>)", "(<V> * <N>)", "(2 * <V>)",
+          "corrected(<V>)", "<V>.copy()", "<V>[::-1]", "<V>[[1, 0]]", "<W>[0]", "<W>[-1]", "numpy.array([<N>, 1])"],
+    "W": ["<w>", "<w>", "<W>.T", "(<W> + <V>)", "<W>.copy()", "numpy.array([<V>, <V>])"],
     "I": ["it", "zip(<L>, <L>)"],
 }
-CALCULATIONS = ["r = <N>", "r = sum(<l>) + <N>", "r = <L>", "r = <M>", "r = <v>.total()",
+CALCULATIONS = ["r = <N>", "r = sum(<l>) + <N>", "r = <L>", "r = <M>", "r = <v>.total()", "r = <V>",
                 "r = 1 / (<n> - 1)", "r = <n> != 1 and 1 / (<n> - 1)"]
 RENAMES = ["<l> = <L>", "<m> = <M>", "<v> = <V>", "<n> = <N>", "<l> = <l> = <L>", "a, b = b, a", "<l>, *_ = <M>",
            "it = zip(<L>, <L>)", "<b>.x = <L>", "d['k'] = <L>", "<m>.append(<L>)", "<m>[0] = <L>", "keep(<L>)",
@@ -82,6 +89,14 @@ RENAMES = ["<l> = <L>", "<m> = <M>", "<v> = <V>", "<n> = <N>", "<l> = <l> = <L>"
 CHANGES = ["<L>[0] += 1", "<l>[0] = <N> + 1", "<l> += [1]", "<l>.append(<N>)", "<l>.reverse()", "<V>[0] += 1", "<n> += 1",
            "bump(<L>)", "poke()", "set_k()", "(lambda: bump(<l>))()", "r = 1 / (<N> % 2)",
            "<b>.add(<L>)", "<b>.clear()", "<b>.k += 1", "<b>.x[0] += 1", "with <b>: pass", "with Box(<L>): pass"]
+
+# Nearly half of the scripts mostly use these. An @ is the variable that the statement begins with.
+ARRAY_RENAMES = ["<v> = <V>", "<v> = <V>", "<v> = <v>", "<v> = <v>[::-1]", "<v> = <w>[0]", "<v>, <v> = <W>", "<w> = <W>",
+                 "total = 0; @ += <V>; <v> = @", "<v> = <V>; @ += j", "<v> = <V>; @[0] = j", "keep(<V>)", "frames.append(<V>)",
+                 "<v> = frames[-1]", "frames = [<V>, <V>]"]
+ARRAY_CHANGES = ["<v> += 1", "<v> += <V>", "<v> *= 2", "<v>[0] = j + 5", "<v>[:] = <V> + 1", "<v>[1:] += 1", "<w> += <V>",
+                 "<w>[0] += 1", "<W>[1][0] += 1", "<v>.fill(j + 5)", "bump(<V>)", "FLAT[0] += 1", "frames[-1] += 1",
+                 "for row in <W>: row += 1"]
 LOOPS = ["for i in range(2):", "for j in range(3):", "for <l> in <m>:", "for j, <l> in enumerate(<m>):", "for j, _ in it:"]
 
 
@@ -90,7 +105,9 @@ class Writer:
         self.random = random.Random(seed)
         self.has_generator = self.random.random() < 0.2
         self.is_probe = seed % 4 != 0
-        self.changes = CHANGES
+        self.uses_arrays = self.random.random() < 0.4
+        self.changes = ARRAY_CHANGES * 4 + CHANGES if self.uses_arrays else CHANGES[:4] + CHANGES
+        self.renames = ARRAY_RENAMES * 4 + RENAMES if self.uses_arrays else RENAMES
         self.lines = []
 
     def fill(self, template, depth=0):
@@ -108,7 +125,8 @@ class Writer:
         return before + text + self.fill(after, depth)
 
     def add(self, indent, *templates):
-        self.lines.append("    " * indent + self.fill(self.random.choice(templates)))
+        line = self.fill(self.random.choice(templates))
+        self.lines.append("    " * indent + line.replace("@", line.split()[0]))
 
     def block(self, indent, loops):
         for _ in range(self.random.randint(1, 3)):
@@ -124,12 +142,12 @@ class Writer:
                 self.add(indent, "try:")
                 self.block(indent + 1, loops)
                 self.add(indent, "except ZeroDivisionError:", "finally:")
-                self.add(indent + 1, *RENAMES)
+                self.add(indent + 1, *self.renames)
             elif roll < 0.45:
                 self.add(indent, "with <b>:", "with <b> as <l>:", "with Box(<L>) as <l>:")
                 self.block(indent + 1, loops)
             else:
-                self.add(indent, *self.random.choice([CALCULATIONS, CALCULATIONS, RENAMES, self.changes]))
+                self.add(indent, *self.random.choice([CALCULATIONS, CALCULATIONS, self.renames, self.changes]))
 
     def open_loop(self, indent, *headers):
         """One loop in four is a while loop. It counts its passes, so that it ends."""
@@ -150,8 +168,12 @@ class Writer:
     def probe(self, indent):
         """A loop with one change, and a calculation for each thing that it might reach."""
         self.open_loop(indent, "for j in range(3):")
-        body = [self.random.choice(CHANGES[:4] + self.changes), *self.random.choices(RENAMES, k=self.random.randint(0, 2))]
-        body += [f"r = sum({name})" for name in ("a", "b", "c", "g[0]", "h[-1]")] + ["r = u.total()", "r = n * 2", "r = self.level()"]
+        body = [self.random.choice(self.changes), *self.random.choices(self.renames, k=self.random.randint(0, 2))]
+        body += ["r = u.total()", "r = n * 2", "r = self.level()"]
+        if self.uses_arrays:
+            body += ["r = v * 2", "r = s.total()", "r = corrected(t)", "r = z.total()", "r = frames[0].total()"]
+        else:
+            body += [f"r = sum({name})" for name in ("a", "b", "c", "g[0]", "h[-1]")]
         self.random.shuffle(body)
         for statement in body:
             self.add(indent + 1, statement)
@@ -161,10 +183,10 @@ class Writer:
         indent = self.random.randint(0, 2)
         if indent == 2:
             self.add(0, "class Camera(Box):")
-        self.add(max(indent - 1, 0), "def main(self, p, q):" if indent else "p = [5, 6]; q = p; self = Box(G)")
+        self.add(max(indent - 1, 0), "def main(self, p, q, s, t):" if indent else "p = q = [5, 6]; s = t = FLAT; self = Box(G)")
         self.body(indent)
         if indent:
-            call = "Camera({}).main({})" if indent == 2 else "main(Box({}), {})"
+            call = "Camera({}).main({}, FLAT + 2, FLAT)" if indent == 2 else "main(Box({}), {}, FLAT + 2, FLAT)"
             self.add(0, call.format(self.random.choice(["G", "[3]"]), self.random.choice(["G, G", "[1], G", "kept[0], [2]"])))
         return HELPERS + (GENERATOR if self.has_generator else "") + "\n".join(self.lines) + "\n"
 
@@ -172,18 +194,18 @@ class Writer:
         self.add(indent, "i = j = r = 0; n = 1; m = 2; a = [1, 2]; b = [3, 4]; g = [[5], [6]]; h = [[7]]")
         self.add(indent, "c = p", "c = [8]", "c = [8]")
         self.add(indent, "u = numpy.zeros(2); v = numpy.zeros(2); it = zip([1, 2], [3, 4])")
-        self.add(indent, "box = Box(q); d = {'k': [9]}")
+        self.add(indent, "box = Box(q); d = {'k': [9]}; z = numpy.array([[1, 2], [3, 4]]); frames = [numpy.zeros(2)]")
         if self.random.random() < 0.2:
             definition, call = self.random.choice(CLOSURES)
             self.add(indent, definition.format(outer="nonlocal" if indent else "global"))
-            self.changes = CHANGES + [call] * len(CHANGES)
+            self.changes = self.changes + [call] * len(self.changes)
         if self.has_generator:
             self.add(indent, "stream = ticks(<l>)")
         for _ in range(self.random.randint(0, 4)):
-            self.add(indent, *RENAMES)
+            self.add(indent, *self.renames)
         if self.is_probe:
             self.probe(indent)
-            self.add(indent, "g[0][0] += 1; h[-1][0] += 2", "pass")
+            self.add(indent, "frames[-1] += 1" if self.uses_arrays else "g[0][0] += 1; h[-1][0] += 2", "pass")
         else:
             self.loop(indent, 0)
             self.block(indent, 0)
