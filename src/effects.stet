@@ -36,6 +36,9 @@ type Tracer {
 
   // What has been assigned to the variables that several functions can see.
   shared_values: Map<Size, Objects>,
+
+  // The function's separate arrays. Nothing that it calls can reach them, but its caller can.
+  separate_arrays: Objects,
   at: Size,  // the step that's being followed
 }
 
@@ -49,6 +52,7 @@ pub fn trace(script: Script, config: Config, calls: Calls) -> List<Effect> {
     effects: List.filled(script.steps.size, Effect {}),
     memory: Memory.new(),
     shared_values: Map(),
+    separate_arrays: Set(),
     at: 0,
   }
 
@@ -99,13 +103,12 @@ fn Tracer.follow(edit self, step: Step) {
 fn Tracer.evaluate(edit self, step: Step) -> Objects {
   match step.action {
     :constant | :scalar | :test | :discard | :begin | :end | :again => {}
-    :enter => @memory = Memory.new()
-    :foreign => return outside
-    :parameter(name) => return if @config.separate_arrays.has(name) {
-      @make(:array, nothing)
-    } else {
-      outside
+    :enter => {
+      @memory = Memory.new()
+      @separate_arrays = Set()
     }
+    :foreign => return outside
+    :parameter(name) => return @parameter(name)
     :read(id) => return @read_variable(id)
     :attribute(name) => return @attribute(name)
     :item => return @item()
@@ -121,6 +124,10 @@ fn Tracer.evaluate(edit self, step: Step) -> Objects {
     }
     :call(call) => return @call(call, @calls.callee(@at))
     :unknown => return @run_unknown_code(@operands())
+    :pause => {
+      @note_change(@separate_arrays)
+      return @run_unknown_code(@operands())
+    }
     :bind(id) => @bind(id, is_certain: true)
     :may_bind(id) => {
       @bind(id, is_certain: false)
@@ -174,6 +181,13 @@ fn Tracer.alter(edit self, objects: Objects) {
 fn Tracer.export(edit self, objects: Objects) {
   @note_change(objects)
   @effects[@at].exports.add_all(objects)
+}
+
+fn Tracer.parameter(edit self, name: Str) -> Objects {
+  if not @config.separate_arrays.has(name) { return outside }
+  array = @make(:array, nothing)
+  @separate_arrays.add_all(array)
+  array
 }
 
 fn Tracer.read_variable(edit self, id: Size) -> Objects {

@@ -64,7 +64,7 @@ class Expressions(Builder):
         held = self.hold(node.iter, iterable)
         size, names = loop_sizes.literal_size(node.iter), loop_sizes.names(node.target, node.iter)
         with self.repeating(first, node.target, node.iter, "for", size, names):
-            advance = Action.unknown if is_async else Action.next
+            advance = Action.pause if is_async else Action.next
             self.assign(node.target, self.emit(advance, node.iter, self.read(held, node.iter)))
             yield
 
@@ -163,12 +163,12 @@ class Expressions(Builder):
     def lower_Yield(self, node):
         # Any code may run before the function is resumed.
         self.has_generators = True
-        return self.apply(Action.unknown, node, node.value)
+        return self.apply(Action.pause, node, node.value)
 
     lower_YieldFrom = lower_Yield
 
     def lower_Await(self, node):
-        return self.apply(Action.unknown, node, node.value)
+        return self.apply(Action.pause, node, node.value)
 
     def lower_Lambda(self, node):
         return self.function(node, self.scope.of_lambda(node), lambda: self.apply(Action.give_back, node, node.body))

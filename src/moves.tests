@@ -49,6 +49,13 @@ test "parameters may be the same object, unless the settings say that one is sep
   expect move_of("pure(out)", "out[x] = pure(out)").left == 0
 }
 
+test "a separate array may be changed by the caller while its function is paused" {
+  pause = each("yield", "yield from q", "await q", "async with q: pass", "async for y in q: pass")
+  source = "async def f(q, out):\n for x in range(9):\n  v = out * 2\n  "
+  expect move_in(source + pause, "out * 2").left == 0
+  expect move_in(source + "with q: other()", "out * 2").left == 1
+}
+
 test "an undeclared call stays put, with whatever contains it" {
   expect move_of("other(k)", "v = other(k)").obstacle is some(:undeclared_call(_))
   expect move_of("pure(len(p)) + 1", "v = pure(len(p)) + 1").obstacle is some(:undeclared_call(_))

@@ -51,6 +51,7 @@ pub type Action =
   | foreign  // a value from elsewhere, such as a module
   | parameter(Text)  // what a caller passes for FUNCTION.PARAMETER
   | unknown  // runs code that could do anything with its operands
+  | pause  // the same, and lets the function's caller run, as yield and await do
   | bind(Size)  // assigns to a variable
   | may_bind(Size)  // the same, but it may be skipped, and gives the value back
   | store  // a.name = b, or with a third operand a[c] = b

@@ -120,15 +120,16 @@ class Statements(Comprehensions):
 
     def lower_With(self, node):
         # Entering and leaving both run the manager's code, which may also swallow an exception.
+        run_manager = Action.pause if isinstance(node, ast.AsyncWith) else Action.unknown
         with self.guarded_block(node):
             for item in node.items:
-                entered = self.apply(Action.unknown, item.context_expr, item.context_expr)
+                entered = self.apply(run_manager, item.context_expr, item.context_expr)
                 if item.optional_vars:
                     self.assign(item.optional_vars, entered)
                 else:
                     self.emit(Action.discard, node, entered)
             self.run(node.body)
-        self.emit(Action.discard, node, self.emit(Action.unknown, node.items[0].context_expr))
+        self.emit(Action.discard, node, self.emit(run_manager, node.items[0].context_expr))
 
     lower_AsyncWith = lower_With
 

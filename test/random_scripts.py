@@ -184,10 +184,17 @@ class Writer:
         if indent == 2:
             self.add(0, "class Camera(Box):")
         self.add(max(indent - 1, 0), "def main(self, p, q, s, t):" if indent else "p = q = [5, 6]; s = t = FLAT; self = Box(G)")
+        is_paused = indent and self.random.random() < 0.15
+        if is_paused:
+            self.changes = self.changes + ["yield", "yield <V>", "yield <L>"] * (len(self.changes) // 3)
         self.body(indent)
         if indent:
-            call = "Camera({}).main({}, FLAT + 2, FLAT)" if indent == 2 else "main(Box({}), {}, FLAT + 2, FLAT)"
-            self.add(0, call.format(self.random.choice(["G", "[3]"]), self.random.choice(["G, G", "[1], G", "kept[0], [2]"])))
+            call = "Camera({}).main({}, image, FLAT)" if indent == 2 else "main(Box({}), {}, image, FLAT)"
+            call = call.format(self.random.choice(["G", "[3]"]), self.random.choice(["G, G", "[1], G", "kept[0], [2]"]))
+            self.add(0, "image = FLAT + 2")
+
+            # Between a generator's passes, its caller changes what it gave and what it got.
+            self.add(0, f"for got in {call} or []: image += 1; bump(got or G)" if is_paused else call)
         return HELPERS + (GENERATOR if self.has_generator else "") + "\n".join(self.lines) + "\n"
 
     def body(self, indent):
