@@ -87,7 +87,9 @@ const unknown_result: Objects = Set.of([Object.outside, Object.maybe_generator])
 
 fn Tracer.follow(edit self, step: Step) {
   // These may release operands, so they come before anything looks at one.
-  if step.action is :arithmetic | :scalar | :update | :store | :call(_) { @use_up_iterators() }
+  if step.action is :arithmetic | :scalar | :update | :scale | :store | :call(_) {
+    @use_up_iterators()
+  }
 
   value = @evaluate(step)
   for operand in step.operands { @memory.forget(:value(operand)) }
@@ -134,7 +136,8 @@ fn Tracer.evaluate(edit self, step: Step) -> Objects {
       return @operand(0)
     }
     :store => @store(step)
-    :update => return @update()
+    :update => return @update(may_repeat: false)
+    :scale => return @update(may_repeat: true)
     :give_back => {
       returned = @memory.reach(@operands())
       @effects[@at].exports.add_all(returned)
@@ -271,11 +274,15 @@ fn Tracer.add_to(edit self, targets: Objects, objects: Objects) {
 }
 
 // The result is the same object after a change, or a new one like it, which can go by the same
-// name. That keeps a long run of += from piling up objects. A number may become an array.
-fn Tracer.update(edit self) -> Objects {
+// name. That keeps a long run of += from piling up objects.
+fn Tracer.update(edit self, may_repeat: Bool) -> Objects {
   if @operands().is_empty() { return nothing }
   @add_to(@operand(0), @memory.reach(@operand(1)))
-  if @operand(0).is_empty() { @make(:array, nothing) } else { @operand(0) }
+  if not @operand(0).is_empty() { return @operand(0) }
+
+  // A number may become an array. But it may repeat a list, and a shape may be joined to a tuple.
+  may_hold_items = may_repeat or @operand(1).any(object => object is :made(_, :container))
+  if may_hold_items { @total() } else { @make(:array, nothing) }
 }
 
 // The shape of a copy of one of these objects.

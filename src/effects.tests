@@ -33,6 +33,9 @@ test "a change is seen through another name" {
     ("a = [0]; b = \{}", "b.setdefault(1, a)[0] = i"),
     ("a = [0]; b = (); b += (a,)", "b[0][0] = i"),
     ("a = 0; a += p; b = a", "b += p"),
+    ("a = [0]; b = 2; b *= [a]", "b[0][0] = i"),
+    ("a = p[0]; b = 2; b *= p", "b[0][0] = i"),
+    ("a = [0]; b = np.zeros(9).shape; b += (a,)", "b[1][0] = i"),
     ("a = [0]; b = a if p else [1]", "b[0] = i"),
     ("a = [0]; b = pure(a)", "b[0] = i"),
     ("a = [0]; add = a.append", "add(i)"),
@@ -81,6 +84,7 @@ test "a change to something separate isn't a change to it" {
     ("a = p; b = np.zeros(9)", "b[i] += a[i]"),
     ("a = p; b = [0] * q", "b[i] += a[i] * 2"),
     ("a = p; b = 0", "b += a[i]"),
+    ("a = p; b = 1", "b *= a[i]"),
     ("a = p", "print('\{}'.format(len(a)))"),
     ("a = [0]", "unknown(p)"),
     ("a = 2.5; b = a", "b *= 2; unknown(a)"),

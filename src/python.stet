@@ -56,6 +56,7 @@ pub type Action =
   | may_bind(Size)  // the same, but it may be skipped, and gives the value back
   | store  // a.name = b, or with a third operand a[c] = b
   | update  // a += b, which may change a in place
+  | scale  // the same for a *= b, which repeats b if that's a list and a is a number
   | release  // puts its operands where other code can reach them
   | give_back  // returns its operand to the caller
   | test  // takes its operand as a condition

@@ -71,15 +71,15 @@ class Statements(Comprehensions):
             self.evaluate(node.annotation)
 
     def lower_AugAssign(self, node):
-        target = node.target
+        target, action = node.target, Action.scale if isinstance(node.op, ast.Mult) else Action.update
         if isinstance(target, ast.Name):
-            self.assign(target, self.apply(Action.update, node, target, node.value))
+            self.assign(target, self.apply(action, node, target, node.value))
             return
         is_item = isinstance(target, ast.Subscript)
         held = [self.hold(node, value) for value in self.values(target.value, target.slice if is_item else None)]
         lookup = Action.item if is_item else Action.attribute(target.attr)
         current = self.emit(lookup, target, *(self.read(slot, node) for slot in held))
-        updated = self.emit(Action.update, node, current, self.dispatch(node.value))
+        updated = self.emit(action, node, current, self.dispatch(node.value))
         base, *index = (self.read(slot, node) for slot in held)
         self.emit(Action.store, target, base, updated, *index)
 

@@ -85,7 +85,7 @@ CALCULATIONS = ["r = <N>", "r = sum(<l>) + <N>", "r = <L>", "r = <M>", "r = <v>.
 RENAMES = ["<l> = <L>", "<m> = <M>", "<v> = <V>", "<n> = <N>", "<l> = <l> = <L>", "a, b = b, a", "<l>, *_ = <M>",
            "it = zip(<L>, <L>)", "<b>.x = <L>", "d['k'] = <L>", "<m>.append(<L>)", "<m>[0] = <L>", "keep(<L>)",
            "<l> = same(<l>)", "<l> = (<m> + <m>)[0]", "<v> = <v>[:]", "<m>[:1] = <M>", "<m> += <M>", "<m>.extend(<M>)", "d.update({'k': <L>})",
-           "box = Box(<L>)", "box = self", "<b>.update(<L>)", "with <b> as <l>: pass"]
+           "copies = 2; @ *= <M>; <m> = @", "box = Box(<L>)", "box = self", "<b>.update(<L>)", "with <b> as <l>: pass"]
 CHANGES = ["<L>[0] += 1", "<l>[0] = <N> + 1", "<l> += [1]", "<l>.append(<N>)", "<l>.reverse()", "<V>[0] += 1", "<n> += 1",
            "bump(<L>)", "poke()", "set_k()", "(lambda: bump(<l>))()", "r = 1 / (<N> % 2)",
            "<b>.add(<L>)", "<b>.clear()", "<b>.k += 1", "<b>.x[0] += 1", "with <b>: pass", "with Box(<L>): pass"]
