@@ -102,6 +102,7 @@ fn Calls.identify(self, script: Script, config: Config, call: Call, operands: [S
   is_lazy = is_generator or library.is_lazy(name.full)
   if library.is_lazy(name.full)
       or call.keywords.any(keyword => library.is_unsafe_keyword(keyword))
+      or library.is_given_output(name.full, operands.size - 1 - call.keywords.size)
       or operands[1..].any(operand => @is_undeclared_callback(script, config, operand)) {
     return Callee { name: none, cost: none, result: none, is_lazy }
   }

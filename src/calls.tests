@@ -38,6 +38,21 @@ test "a pure function isn't pure when it's told to write to an argument" {
   expect callee.cost is none and callee.result is none
 }
 
+test "nor is it when NumPy is given `out` by position" {
+  (function, inputs) = each(
+    ("sqrt", "a"),
+    ("multiply", "a, b"),
+    ("median", "a, 0"),
+    ("clip", "a, 0, 1"),
+    ("mean", "a, 0, float"),
+  )
+  call = "import numpy as np\nnp.{function}({inputs}"
+  expect is_declared("{call})", "numpy.{function}")
+  expect is_declared("{call}, order=c)", "numpy.{function}")
+  expect last_callee("{call}, c)", "numpy.{function}").result is none
+  expect not is_declared("{call}, c)", "numpy.{function}")
+}
+
 test "a well-known function changes nothing, but isn't declared by that" {
   expect last_callee("range(n)", "")
     == Callee { name: "range", cost: none, result: :number, is_lazy: false }

@@ -62,6 +62,26 @@ pub fn is_unsafe_keyword(keyword: Str) -> Bool {
     or keyword.starts_with("overwrite")
 }
 
+// NumPy's common functions also take `out` by position, as in np.multiply(a, gain, a).
+pub fn is_given_output(name: Str, positional_count: Int) -> Bool {
+  function = name.strip_prefix("numpy.") else return false
+  before_output = match function {
+    "sqrt" | "square" | "exp" | "log" | "log2" | "log10" | "abs" | "absolute" | "fabs" => 1
+    "sin" | "cos" | "tan" | "arcsin" | "arccos" | "arctan" | "sinh" | "cosh" | "tanh" => 1
+    "negative" | "reciprocal" | "sign" | "floor" | "ceil" | "rint" | "conj" | "conjugate" => 1
+    "radians" | "degrees" | "deg2rad" | "rad2deg" | "isnan" | "isfinite" | "logical_not" => 1
+    "add" | "subtract" | "multiply" | "divide" | "true_divide" | "floor_divide" | "mod" => 2
+    "power" | "hypot" | "arctan2" | "minimum" | "maximum" | "fmin" | "fmax" => 2
+    "less" | "greater" | "equal" | "logical_and" | "logical_or" | "dot" | "matmul" | "outer" => 2
+    "min" | "max" | "nanmin" | "nanmax" | "median" | "nanmedian" | "round" | "around" => 2
+    "sum" | "prod" | "mean" | "std" | "var" | "nansum" | "nanmean" | "nanstd" | "cumsum" => 3
+    "clip" | "take" | "percentile" | "quantile" => 3
+    else => return false
+  }
+
+  positional_count > before_output
+}
+
 const stateless_modules: List<Text> = [
   "builtins", "math", "cmath", "statistics", "itertools", "numpy", "scipy",
 ]
