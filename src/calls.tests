@@ -55,7 +55,7 @@ test "nor is it when NumPy is given `out` by position" {
 
 test "a well-known function changes nothing, but isn't declared by that" {
   expect last_callee("range(n)", "")
-    == Callee { name: "range", cost: none, result: :number, is_lazy: false }
+    == Callee { name: "range", cost: none, result: :positions, is_lazy: false }
 
   expect last_callee("print(a, file=b)", "").result is none
   expect last_callee("import numpy\nnumpy.empty(3)", "").result == :array

@@ -351,6 +351,7 @@ fn Tracer.harmless_call(edit self, result: Result) -> Objects {
     .filter(object => object is not :generator | :maybe_generator | :made(_, :iterator))
   match result {
     :number => nothing
+    :positions => @make(:container, nothing)
     :array => @make(:array, nothing)
     :container => @make(:container, parts)
     :total => @total()

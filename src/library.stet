@@ -4,6 +4,7 @@
 // What a call that changes nothing gives back.
 pub type Result =
   | number     // or anything else that can't be changed
+  | positions  // a range, which isn't a number when it's an index
   | array      // a new array of numbers
   | container  // a new list, tuple, set or dict of parts of the arguments
   | total      // a new object that may hold parts of the arguments
@@ -24,7 +25,8 @@ pub fn result_of(name: Str) -> Result? {
 
 fn builtin_result(function: Str) -> Result? {
   match function {
-    "range" | "len" | "int" | "float" | "complex" | "bool" | "str" | "repr" | "format" => :number
+    "range" => :positions
+    "len" | "int" | "float" | "complex" | "bool" | "str" | "repr" | "format" => :number
     "print" | "isinstance" | "any" | "all" | "ord" | "chr" => :number
     "list" | "tuple" | "set" | "frozenset" | "dict" | "sorted" | "slice" => :container
     "abs" | "round" | "pow" | "divmod" => :total

@@ -123,6 +123,13 @@ test "a result that's filled in isn't shared between passes" {
     is some(:exported_result(_))
 }
 
+test "a range as an index makes a new array, as a list of positions does" {
+  index = each("[0, 1]", "range(2)")
+  before = "r = {index}"
+  expect move_of("out[r]", "rows.append(out[r])", before).left == 2
+  expect move_of("out[r]", "rows.append(out[r])", before, after: "rows[0][0] = 1").left == 0
+}
+
 test "a comprehension's variables are its own, but what it loops over is an input" {
   expect move_of("[x * 2 for x in p]", "v = [x * 2 for x in p]").left == 2
   expect move_of("[x * 2 for x in x]", "v = [x * 2 for x in x]").left == 0

@@ -76,7 +76,7 @@ EXPRESSIONS = {
           "<b>.get()", "d.get('k')"],
     "M": ["<m>", "<m>", "[<L>, <L>]", "<M>[:]", "(<M> + <M>)", "list(<M>)", "([<L>] * 2)", "[<L> for _ in 'ab']"],
     "V": ["<v>", "<v>", "numpy.zeros(2)", "<V>[:]", "same(<V>)", "FLAT", "(<V> + <V>)", "(<V> * <N>)", "(2 * <V>)",
-          "corrected(<V>)", "<V>.copy()", "<V>[::-1]", "<V>[[1, 0]]", "<W>[0]", "<W>[-1]", "numpy.array([<N>, 1])"],
+          "corrected(<V>)", "<V>.copy()", "<V>[::-1]", "<V>[[1, 0]]", "<V>[both]", "<W>[0]", "<W>[-1]", "numpy.array([<N>, 1])"],
     "W": ["<w>", "<w>", "<W>.T", "(<W> + <V>)", "<W>.copy()", "numpy.array([<V>, <V>])"],
     "I": ["it", "zip(<L>, <L>)"],
 }
@@ -201,7 +201,7 @@ class Writer:
         self.add(indent, "i = j = r = 0; n = 1; m = 2; a = [1, 2]; b = [3, 4]; g = [[5], [6]]; h = [[7]]")
         self.add(indent, "c = p", "c = [8]", "c = [8]")
         self.add(indent, "u = numpy.zeros(2); v = numpy.zeros(2); it = zip([1, 2], [3, 4])")
-        self.add(indent, "box = Box(q); d = {'k': [9]}; z = numpy.array([[1, 2], [3, 4]]); frames = [numpy.zeros(2)]")
+        self.add(indent, "box = Box(q); d = {'k': [9]}; z = numpy.array([[1, 2], [3, 4]]); frames = [numpy.zeros(2)]; both = range(2)")
         if self.random.random() < 0.2:
             definition, call = self.random.choice(CLOSURES)
             self.add(indent, definition.format(outer="nonlocal" if indent else "global"))
