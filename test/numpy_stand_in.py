@@ -62,6 +62,10 @@ class Array:
             self[at] = item
 
     @property
+    def size(self):
+        return len(self) * (1 if depth(self) == 1 else len(self[0]))
+
+    @property
     def T(self):
         return self[:] if depth(self) == 1 else Array([Array(list(cells)) for cells in zip(*(row.parts for row in self))])
 

@@ -1,5 +1,5 @@
 """Makes up scripts that change things through other names. moves_are_safe.py runs them."""
-import random
+from templates import Templates
 
 SETTINGS = {
     "pure": {
@@ -90,7 +90,7 @@ CHANGES = ["<L>[0] += 1", "<l>[0] = <N> + 1", "<l> += [1]", "<l>.append(<N>)", "
            "bump(<L>)", "poke()", "set_k()", "(lambda: bump(<l>))()", "r = 1 / (<N> % 2)",
            "<b>.add(<L>)", "<b>.clear()", "<b>.k += 1", "<b>.x[0] += 1", "with <b>: pass", "with Box(<L>): pass"]
 
-# Nearly half of the scripts mostly use these. An @ is the variable that the statement begins with.
+# Nearly half of the scripts mostly use these.
 ARRAY_RENAMES = ["<v> = <V>", "<v> = <V>", "<v> = <v>", "<v> = <v>[::-1]", "<v> = <w>[0]", "<v>, <v> = <W>", "<w> = <W>",
                  "total = 0; @ += <V>; <v> = @", "<v> = <V>; @ += j", "<v> = <V>; @[0] = j", "keep(<V>)", "frames.append(<V>)",
                  "<v> = frames[-1]", "frames = [<V>, <V>]"]
@@ -100,33 +100,14 @@ ARRAY_CHANGES = ["<v> += 1", "<v> += <V>", "<v> *= 2", "<v>[0] = j + 5", "<v>[:]
 LOOPS = ["for i in range(2):", "for j in range(3):", "for <l> in <m>:", "for j, <l> in enumerate(<m>):", "for j, _ in it:"]
 
 
-class Writer:
+class Writer(Templates):
     def __init__(self, seed):
-        self.random = random.Random(seed)
+        super().__init__(seed, VARIABLES, EXPRESSIONS)
         self.has_generator = self.random.random() < 0.2
         self.is_probe = seed % 4 != 0
         self.uses_arrays = self.random.random() < 0.4
         self.changes = ARRAY_CHANGES * 4 + CHANGES if self.uses_arrays else CHANGES[:4] + CHANGES
         self.renames = ARRAY_RENAMES * 4 + RENAMES if self.uses_arrays else RENAMES
-        self.lines = []
-
-    def fill(self, template, depth=0):
-        before, found, after = template.partition("<")
-        if not found:
-            return template
-        kind, _, after = after.partition(">")
-        if kind in VARIABLES:
-            text = self.random.choice(VARIABLES[kind])
-        else:
-            choices = EXPRESSIONS[kind][: 1 if depth > 2 else None]
-            # Python doesn't allow := in what a comprehension loops over.
-            choices = [choice for choice in choices if depth == 0 or ":=" not in choice]
-            text = self.fill(self.random.choice(choices), depth + 1)
-        return before + text + self.fill(after, depth)
-
-    def add(self, indent, *templates):
-        line = self.fill(self.random.choice(templates))
-        self.lines.append("    " * indent + line.replace("@", line.split()[0]))
 
     def block(self, indent, loops):
         for _ in range(self.random.randint(1, 3)):
