@@ -22,40 +22,67 @@ pub fn advise(analysis: Analysis, config: Config, file_name: Str) -> Advice {
     config.loop_size("{file_name}:{each_loop.header.line}", each_loop.literal_size, each_loop.names)
   })
 
-  var suggestions = List<Suggestion>(), operations = List<Operation>()
+  plan = choose(analysis, loop_sizes)
+  shares = savings.share(plan.operations, plan.choices.size)
+  Advice { suggestions: worthwhile(analysis.script, plan.choices, shares), loop_sizes }
+}
 
-  // The suggestions that contain the current step, from the outermost. Going backward meets an
+// An expression to move, before it's known what that saves.
+data Choice { root: Size, move: Move }
+
+// The choices run from the end of the script to its start. There's an operation for each step.
+data Plan { choices: List<Choice>, operations: List<Operation> }
+
+fn choose(analysis: Analysis, loop_sizes: [Estimate]) -> Plan {
+  var choices = List<Choice>()
+  var operations = List.filled(analysis.script.steps.size, Operation { cost: 0, levels: [] })
+
+  // The choices that contain the current step, from the outermost. Going backward meets an
   // expression before its parts.
   var around = List<Size>()
   for id in reverse 0..analysis.script.steps.size {
     cost = own_cost(analysis, id) else continue
-    around.retain(index => analysis.script.steps[suggestions[index].root].first <= id)
+    around.retain(index => analysis.script.steps[choices[index].root].first <= id)
     nest = analysis.nest(id)
 
     // A part is worth naming only if it leaves a loop that its expression doesn't. Adding an item
     // to a comprehension has a cost, but isn't an expression.
-    is_expression = analysis.script.steps[id].action is not :collect
-    move = if is_expression { analysis.move(id) } else { Move { left: 0, obstacle: none } }
-    if nest[..move.left].any(loop_id => left_by(analysis, suggestions, around, loop_id) is none) {
-      part_of = around.last().map(index => suggestions[index].root)
-      around.push(suggestions.size)
-      suggestions.push(Suggestion { root: id, move, saving: Integer.from_int(0), part_of })
+    if analysis.script.steps[id].action is not :collect {
+      move = analysis.move(id)
+      if nest[..move.left].any(loop_id => left_by(analysis, choices, around, loop_id) is none) {
+        around.push(choices.size)
+        choices.push(Choice { root: id, move })
+      }
     }
 
     levels = nest.reversed().map(loop_id => Level {
       size: loop_sizes[loop_id].size,
-      left_by: left_by(analysis, suggestions, around, loop_id),
+      left_by: left_by(analysis, choices, around, loop_id),
     })
 
-    operations.push(Operation { cost, levels })
+    operations[id] = Operation { cost, levels }
   }
 
-  for index, saving in savings.share(operations, suggestions.size) {
-    suggestions[index].saving = saving
+  Plan { choices, operations }
+}
+
+// The choices that save something, in the order of the script.
+fn worthwhile(script: Script, choices: [Choice], shares: [Integer]) -> List<Suggestion> {
+  var suggestions = List<Suggestion>(), around = List<Size>()
+  for at, choice in choices {
+    if shares[at].is_zero() { continue }
+    around.retain(whole => script.steps[whole].first <= choice.root)
+    suggestions.push(Suggestion {
+      root: choice.root,
+      move: choice.move,
+      saving: shares[at],
+      part_of: around.last(),
+    })
+
+    around.push(choice.root)
   }
 
-  suggestions.retain(suggestion => not suggestion.saving.is_zero())
-  Advice { suggestions: suggestions.reversed(), loop_sizes }
+  suggestions.reversed()
 }
 
 // What a step costs apart from its operands. It's none unless the step is a calculation in a loop.
@@ -71,10 +98,10 @@ fn own_cost(analysis: Analysis, id: Size) -> Cost? {
 }
 
 // The smallest of the expressions `around` a step that leaves this loop.
-fn left_by(analysis: Analysis, suggestions: [Suggestion], around: [Size], loop_id: Size) -> Size? {
+fn left_by(analysis: Analysis, choices: [Choice], around: [Size], loop_id: Size) -> Size? {
   around.last_where(index => {
-    suggestion = suggestions[index]
-    analysis.nest(suggestion.root)[..suggestion.move.left].has(loop_id)
+    choice = choices[index]
+    analysis.nest(choice.root)[..choice.move.left].has(loop_id)
   })
 }
 

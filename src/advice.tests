@@ -1,3 +1,4 @@
+import ./advice_model { Expected, Line, Model, Passes }
 import ./python { Python }
 
 // Each suggestion, as its expression, the number of loops that it leaves and its saving.
@@ -128,4 +129,45 @@ test "the savings add up to exactly the work that's wasted" (formula: Formula) {
   savings =
     advice_for("v = {formula.code()}").map(found => found.2.to_int() else panic("too large"))
   expect savings.sum() == formula.wasted_work()
+}
+
+fn expect_as_modeled(lines: [Line]) {
+  model = Model.new(lines)
+  settings = config.parse(advice_model.settings)
+  analysis = Analysis.new(Python.lower(model.source), settings)
+  script = analysis.script
+  found = advise(analysis, settings, "a.py").suggestions.map(suggestion => Expected {
+    code: script.quote(script.steps[suggestion.root].span),
+    left: suggestion.move.left,
+    saving: suggestion.saving.to_int() else panic("too large"),
+    whole: suggestion.part_of.map(root => script.quote(script.steps[root].span)),
+  })
+
+  expect found == model.suggestions()
+  expect found.sum(suggestion => suggestion.saving) == model.wasted_work()
+}
+
+type Lines = List<Line> where it.size <= 12
+
+test "in any nest, each suggestion is credited with what it saves on top of its parts" (
+  outer: [Passes; 2],
+  lines: Lines,
+) {
+  expect_as_modeled(outer.map(passes => Line.open_loop(passes)) + lines)
+}
+
+// Drawn formulas are seldom this deep with each part in a loop of its own.
+test "so is each of a chain of parts, whatever the loops' sizes and the parts' costs" {
+  passes: List<Passes> = [each(1, 2), each(1, 3), each(1, 4), 5]
+  var formula = advice_model.Formula.variable(4)
+  for reach in reverse 1..4 {
+    formula = match each(0..4) {
+      0 => :slow(:product(formula, :variable(reach)))
+      1 => :free(formula)
+      2 => :product(:free(:variable(reach)), :slow(formula))
+      else => :comprehension(:product(formula, :variable(reach)), 2)
+    }
+  }
+
+  expect_as_modeled(passes.map(size => Line.open_loop(size)) + [Line.calculate(formula)])
 }

@@ -53,6 +53,16 @@ test "a loop is sized by its file's name and its line" with scenarios {
   })
 }
 
+test "a part is named by its expression, even if what lies between them saves nothing"
+    with scenarios {
+  with_tool(() => {
+    write_file("s.json", `{"pure": {"free": {"cost": 0, "returns": "number"}}}`)
+    write_file("a.py", "for f in a:\n for y in b:\n  for x in c: v = free(k * 2, f) * y")
+    expect run_command("-s s.json a.py").stdout
+      .contains("free(k * 2, f) * y\n   Saves about 900 operations, on top of #1.")
+  })
+}
+
 test "a script with nothing to move says so" with scenarios {
   with_tool(() => {
     write_file("empty.py", "")
