@@ -59,6 +59,9 @@ pub fn Calls.new(script: Script, config: Config) -> Calls {
 
 pub fn Calls.callee(self, step: Size) -> read Callee { @callees[step] }
 
+// The cost that the step's call was declared with.
+pub spec fn Calls.declared_cost(self, step: Size) -> Cost? { @callees.get(step)?.cost }
+
 // Whether the step is an import, a function or a class, or something in one.
 pub fn Calls.is_named(self, step: Size) -> Bool { @names[step] is not none }
 

@@ -1,10 +1,12 @@
 // Says how far out one expression can go, and what stops it there.
+part move_rules
+
 import ./calls { Calls }
 import ./config { Config }
 import ./effects { Effect, Thing }
 import ./memory { Object, Objects }
 import ./placement { Changes, Steps }
-import ./python { Script }
+import ./python { Action, Loop, Script }
 
 // Each case holds the step that's responsible.
 pub type Obstacle =
@@ -37,6 +39,9 @@ pub type Analysis {
     @changes.loops[id].first == found.first and @changes.loops[id].end == found.end
   }
 
+  claim indexes(@altered_by, @effects.map(effect => effect.alters))
+  claim indexes(@exported_by, @effects.map(effect => effect.exports))
+
 pub fn Analysis.new(take script: Script, config: Config) -> Analysis {
   found_calls = Calls.new(script, config)
   traced = effects.trace(script, config, found_calls)
@@ -56,7 +61,17 @@ pub fn Analysis.new(take script: Script, config: Config) -> Analysis {
   }
 }
 
+// Whether `index` has all the objects of all the steps and no others, each with a step that has it.
+spec fn indexes(index: Map<Object, Size>, by_step: [Objects]) -> Bool {
+  (every object, step in index { step < by_step.size and by_step[step].has(object) })
+    and every objects in by_step {
+      every object in objects { index.has(object) }
+    }
+}
+
 fn first_steps(traced: [Effect], objects: fn(Effect) -> Objects) -> Map<Object, Size> {
+  claim indexes(result, traced.map(objects))
+
   var first = Map<Object, Size>()
   for id, effect in reverse traced {
     for object in objects(effect) { first[object] = id }
@@ -67,40 +82,23 @@ fn first_steps(traced: [Effect], objects: fn(Effect) -> Objects) -> Map<Object, 
 
 // The loops that repeat a step, innermost first.
 pub fn Analysis.nest(self, step: Size) -> List<Size> {
+  claim result == @loops_around(step)
+
   var nest = List<Size>(), next = @script.steps[step].repeated_by
   while next is some(id) {
+    invariant nest + loops_from(@script.loops, next) == @loops_around(step)
+
     nest.push(id)
     next = @script.loops[id].parent
+    if next is some(parent) and parent >= id { panic("a loop comes after the one around it") }
   }
 
   nest
 }
 
-// A read of a variable that the expression itself has assigned, as a comprehension does.
-spec fn is_own_read(script: Script, first: Size, id: Size) -> Bool {
-  script.steps[id].action is :read(variable)
-    and any earlier in first..id { script.steps[earlier].action == :bind(variable) }
-}
-
 pub fn Analysis.move(self, root: Size) -> Move {
-  spec first = @script.steps[root].first
-  claim result.left <= @nest(root).size
-
-  // **Inputs.** No step of a loop that it leaves may change anything that any part of it reads.
-  claim every loop_id in @nest(root)[..result.left] {
-    every step in @script.loops[loop_id].first..min(@script.loops[loop_id].end, @effects.size) {
-      every id in first..root + 1 {
-        is_own_read(@script, first, id) or not @effects[step].changes.has_any(@effects[id].reads)
-      }
-    }
-  }
-
-  // **Calls.** If it moves at all, every call in it was declared pure.
-  claim if result.left > 0 {
-    every id in first..root + 1 {
-      if @script.steps[id].action is :call(_) { @calls.callee(id).cost is not none }
-    }
-  }
+  claim @is_safe(root, result.left)
+  claim @is_outermost(root, result)
 
   if (@impure_step(root) else @unshareable_result(root)) is some(obstacle) {
     return Move { left: 0, obstacle }
@@ -122,6 +120,8 @@ pub fn Analysis.looks_repeated(self, root: Size) -> Bool {
 }
 
 fn Analysis.impure_step(self, root: Size) -> Obstacle? {
+  claim if result is some(obstacle) { @rules_out(root, obstacle) } else { @has_no_effects(root) }
+
   for id in @script.steps[root].first..root + 1 {
     match @script.steps[id].action {
       :call(_) => if @calls.callee(id).cost is none { return :undeclared_call(id) }
@@ -145,11 +145,19 @@ fn Analysis.inputs(self, root: Size) -> List<Thing> {
     is_own_read(@script, first, id) or every thing in @effects[id].reads { result.has(thing) }
   }
 
+  claim every thing in result { @is_input(root, thing) }
+
   var inputs = Set<Thing>(), own_variables = Set<Size>()
   for id in @script.steps[root].first..root + 1 {
     invariant every variable in own_variables {
       any earlier in first..id { @script.steps[earlier].action == :bind(variable) }
     }
+
+    invariant every earlier in first..id {
+      if @script.steps[earlier].action is :bind(variable) { own_variables.has(variable) }
+    }
+
+    invariant every thing in inputs { @is_input(root, thing) }
 
     invariant every done in first..id {
       is_own_read(@script, first, done) or inputs.has_all(@effects[done].reads)
@@ -166,6 +174,8 @@ fn Analysis.inputs(self, root: Size) -> List<Thing> {
 
 // The objects in an expression's result that it makes itself.
 fn Analysis.new_objects(self, root: Size) -> List<Object> {
+  claim every object: Object { result.has(object) == @is_new_in_result(root, object) }
+
   @effects[root].value_reach.keys().filter(object => @is_made_by(object, root))
 }
 
@@ -174,6 +184,8 @@ fn Analysis.is_made_by(self, object: Object, root: Size) -> Bool {
 }
 
 fn Analysis.unshareable_result(self, root: Size) -> Obstacle? {
+  claim if result is some(obstacle) { @rules_out(root, obstacle) } else { @is_shareable(root) }
+
   for object in @new_objects(root) {
     if object is :made(_, :iterator) { return :iterator_result }
     if @altered_by.get(object) is some(step) { return :altered_result(step) }

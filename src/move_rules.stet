@@ -1,0 +1,128 @@
+// What makes a move safe, and what may stop it. The claims about moves, about the advice and about
+// the report are all in these terms. An expression is named by `root`, the last of its steps.
+part of moves
+
+// The loops that repeat a step, innermost first.
+pub spec fn Analysis.loops_around(self, step: Size) -> [Size] {
+  loops_from(@script.loops, @script.steps.get(step)?.repeated_by)
+}
+
+spec fn loops_from(loops: [Loop], innermost: Size?) -> [Size] {
+  decreases innermost.map(id => id + 1) else 0
+
+  id = innermost else return []
+  parent = loops.get(id)?.parent
+  if parent is some(outer) and outer < id { [id] + loops_from(loops, parent) } else { [id] }
+}
+
+// Whether an expression may be taken out of its `left` innermost loops.
+pub spec fn Analysis.is_safe(self, root: Size, left: Size) -> Bool {
+  loops = @loops_around(root)
+  root < @script.steps.size
+    and left <= loops.size
+    and (every loop_id in loops[..left] { @leaves_alone(loop_id, root) })
+    and (left == 0 or (@has_no_effects(root) and @is_shareable(root)))
+}
+
+// **Inputs.** No step of the loop may change anything that any part of the expression reads, or
+// its result, which every pass will share.
+pub spec fn Analysis.leaves_alone(self, loop_id: Size, root: Size) -> Bool {
+  every step, effect in @effects {
+    if @is_in_loop(step, loop_id) {
+      every thing in effect.changes { not @depends_on(root, thing) }
+    }
+  }
+}
+
+spec fn Analysis.is_in_loop(self, step: Int, loop_id: Size) -> Bool {
+  @script.loops.get(loop_id) is some(found) and found.first <= step < found.end
+}
+
+spec fn Analysis.is_part(self, step: Int, root: Size) -> Bool {
+  root < @script.steps.size and @script.steps[root].first <= step <= root
+}
+
+spec fn Analysis.depends_on(self, root: Size, thing: Thing) -> Bool {
+  @is_input(root, thing) or (thing is :object(object) and @is_new_in_result(root, object))
+}
+
+spec fn Analysis.is_input(self, root: Size, thing: Thing) -> Bool {
+  any id, effect in @effects {
+    @is_part(id, root)
+      and effect.reads.has(thing)
+      and not is_own_read(@script, @script.steps[root].first, id)
+  }
+}
+
+// A read of a variable that the expression itself has assigned, as a comprehension does.
+spec fn is_own_read(script: Script, first: Size, id: Size) -> Bool {
+  script.steps[id].action is :read(variable)
+    and any earlier in first..id { script.steps[earlier].action == :bind(variable) }
+}
+
+// An object that the expression makes, and that its result is or holds.
+spec fn Analysis.is_new_in_result(self, root: Size, object: Object) -> Bool {
+  object is :made(step, _) and @is_part(step, root) and @effects[root].value_reach.has(object)
+}
+
+// **Calls.** Every call in it was declared pure, and it has no other side effect.
+pub spec fn Analysis.has_no_effects(self, root: Size) -> Bool {
+  every id, step in @script.steps {
+    if @is_part(id, root) {
+      not @is_undeclared_call(id) and not has_side_effect(step.action)
+    }
+  }
+}
+
+spec fn Analysis.is_undeclared_call(self, id: Size) -> Bool {
+  @script.steps.get(id)?.action is some(:call(_)) and @calls.declared_cost(id) is none
+}
+
+spec fn has_side_effect(action: Action) -> Bool {
+  action is :unknown | :pause | :may_bind(_) | :store | :update | :scale | :release | :give_back
+    or action is :foreign | :generator | :parameter(_) | :enter
+}
+
+// **Results.** Nothing new in its result is an iterator, or is changed in place by any step.
+pub spec fn Analysis.is_shareable(self, root: Size) -> Bool {
+  every object: Object {
+    if @is_new_in_result(root, object) {
+      object is not :made(_, :iterator)
+        and every effect in @effects { not effect.alters.has(object) }
+    }
+  }
+}
+
+// **Outermost.** It leaves every loop, or else it names an obstacle that's really there.
+pub spec fn Analysis.is_outermost(self, root: Size, move: Move) -> Bool {
+  loops = @loops_around(root)
+  match move.obstacle {
+    none => move.left == loops.size
+    some(:changed_input(step, input)) => move.left < loops.size
+      and @is_in_loop(step, loops[move.left])
+      and step < @effects.size
+      and @effects[step].changes.has(input)
+      and @depends_on(root, input)
+    some(obstacle) => move.left == 0 and @rules_out(root, obstacle)
+  }
+}
+
+// Whether the expression has this obstacle, which keeps it from leaving any loop.
+spec fn Analysis.rules_out(self, root: Size, obstacle: Obstacle) -> Bool {
+  match obstacle {
+    :undeclared_call(id) => @is_part(id, root) and @is_undeclared_call(id)
+    :side_effect(id) => @is_part(id, root) and has_side_effect(@script.steps[id].action)
+    :altered_result(step) => step < @effects.size
+      and any object in @effects[step].alters { @is_new_in_result(root, object) }
+    :exported_result(step) => @hands_on_result(step, root)
+    :iterator_result => any object: Object {
+      object is :made(_, :iterator) and @is_new_in_result(root, object)
+    }
+    :changed_input(_, _) => false
+  }
+}
+
+// Whether the step gives other code something new in the expression's result.
+pub spec fn Analysis.hands_on_result(self, step: Size, root: Size) -> Bool {
+  step < @effects.size and any object in @effects[step].exports { @is_new_in_result(root, object) }
+}
