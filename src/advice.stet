@@ -14,17 +14,34 @@ pub data Suggestion {
   part_of: Size?,
 }
 
+// It leaves at least one loop, safely, goes as far as it can, and saves something.
+pub spec fn Suggestion.is_sound(self, analysis: Analysis) -> Bool {
+  is_sound_move(analysis, @root, @move) and @saving.value() > 0
+}
+
+spec fn is_sound_move(analysis: Analysis, root: Size, move: Move) -> Bool {
+  opaque
+  move.left > 0 and analysis.is_safe(root, move.left) and analysis.is_outermost(root, move)
+}
+
 pub data Advice { suggestions: List<Suggestion>, loop_sizes: List<Estimate> }
 
 // `file_name` is what the settings call the script, in a key such as calibrate.py:12.
 pub fn advise(analysis: Analysis, config: Config, file_name: Str) -> Advice {
+  claim every suggestion in result.suggestions { suggestion.is_sound(analysis) }
+
+  // No expression is suggested twice.
+  claim every at in 1..result.suggestions.size {
+    result.suggestions[at - 1].root < result.suggestions[at].root
+  }
+
   loop_sizes = analysis.script.loops.map(each_loop => {
     config.loop_size("{file_name}:{each_loop.header.line}", each_loop.literal_size, each_loop.names)
   })
 
   plan = choose(analysis, loop_sizes)
   shares = savings.share(plan.operations, plan.choices.size)
-  Advice { suggestions: worthwhile(analysis.script, plan.choices, shares), loop_sizes }
+  Advice { suggestions: worthwhile(analysis, plan.choices, shares), loop_sizes }
 }
 
 // An expression to move, before it's known what that saves.
@@ -33,7 +50,14 @@ data Choice { root: Size, move: Move }
 // The choices run from the end of the script to its start. There's an operation for each step.
 data Plan { choices: List<Choice>, operations: List<Operation> }
 
+spec fn are_sound(analysis: Analysis, choices: [Choice]) -> Bool {
+  (every choice in choices { is_sound_move(analysis, choice.root, choice.move) })
+    and every at in 1..choices.size { choices[at - 1].root > choices[at].root }
+}
+
 fn choose(analysis: Analysis, loop_sizes: [Estimate]) -> Plan {
+  claim are_sound(analysis, result.choices)
+
   var choices = List<Choice>()
   var operations = List.filled(analysis.script.steps.size, Operation { cost: 0, levels: [] })
 
@@ -41,6 +65,8 @@ fn choose(analysis: Analysis, loop_sizes: [Estimate]) -> Plan {
   // expression before its parts.
   var around = List<Size>()
   for id in reverse 0..analysis.script.steps.size {
+    invariant are_sound(analysis, choices) and every choice in choices { choice.root >= id }
+
     cost = own_cost(analysis, id) else continue
     around.retain(index => analysis.script.steps[choices[index].root].first <= id)
     nest = analysis.nest(id)
@@ -67,11 +93,22 @@ fn choose(analysis: Analysis, loop_sizes: [Estimate]) -> Plan {
 }
 
 // The choices that save something, in the order of the script.
-fn worthwhile(script: Script, choices: [Choice], shares: [Integer]) -> List<Suggestion> {
+fn worthwhile(analysis: Analysis, choices: [Choice], shares: [Integer]) -> List<Suggestion> {
+  proved require are_sound(analysis, choices) and every share in shares { share.value() >= 0 }
+  claim every suggestion in result { suggestion.is_sound(analysis) }
+  claim every at in 1..result.size { result[at - 1].root < result[at].root }
+
   var suggestions = List<Suggestion>(), around = List<Size>()
   for at, choice in choices {
+    invariant every suggestion in suggestions { suggestion.is_sound(analysis) }
+    invariant every done in 1..suggestions.size {
+      suggestions[done - 1].root > suggestions[done].root
+    }
+
+    invariant if suggestions.last() is some(last) { at > 0 and last.root >= choices[at - 1].root }
+
     if shares[at].is_zero() { continue }
-    around.retain(whole => script.steps[whole].first <= choice.root)
+    around.retain(whole => analysis.script.steps[whole].first <= choice.root)
     suggestions.push(Suggestion {
       root: choice.root,
       move: choice.move,

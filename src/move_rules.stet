@@ -126,3 +126,12 @@ spec fn Analysis.rules_out(self, root: Size, obstacle: Obstacle) -> Bool {
 pub spec fn Analysis.hands_on_result(self, step: Size, root: Size) -> Bool {
   step < @effects.size and any object in @effects[step].exports { @is_new_in_result(root, object) }
 }
+
+// If any step hands on something new in the expression's result, a caution names a step that does.
+pub spec fn Analysis.warns_of_sharing(self, root: Size, cautions: [Caution]) -> Bool {
+  every step in 0..@effects.size {
+    if @hands_on_result(step, root) {
+      any caution in cautions { caution is :shared(named) and @hands_on_result(named, root) }
+    }
+  }
+}

@@ -217,6 +217,8 @@ pub type Caution =
 
 // `destination` is the outermost loop that the expression leaves.
 pub fn Analysis.cautions(self, root: Size, destination: Size) -> List<Caution> {
+  claim @warns_of_sharing(root, result)
+
   var cautions = List<Caution>()
   if @script.steps[root].guard is some(guard) and guard >= @script.loops[destination].first {
     cautions.push(:guarded(guard))
