@@ -1,9 +1,7 @@
 import cli
 import io
 import system
-import ./advice
 import ./config { Config }
-import ./moves { Analysis }
 import ./python { Python }
 import ./report { Findings }
 
@@ -43,9 +41,7 @@ fn examine(file: cli.File, settings: Config) -> Findings {
     fail Problem { message: "{path}{e.line.map(line => ":{line}") else ""}: {e.reason}" }
   }
 
-  file_name = path.cut_last('/').1 else path
-  analysis = Analysis.new(script, settings)
-  Findings { path, advice: advice.advise(analysis, settings, file_name), analysis }
+  Findings.new(path, script, settings)
 }
 
 fn complain(code: u8, problem: Problem) -> u8 {

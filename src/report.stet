@@ -3,33 +3,22 @@ import printf
 import ./advice { Advice, Ranked, Suggestion }
 import ./effects { Thing }
 import ./moves { Analysis, Caution, Obstacle }
-import ./config
+import ./config { Config }
+import ./python { Script }
 
 // One script, and all that was found in it.
-pub data Findings { path: Text, analysis: Analysis, advice: Advice }
+pub type Findings { path: Text, analysis: Analysis, advice: Advice }
+  claim every suggestion in @advice.suggestions { suggestion.is_sound(@analysis) }
+
+pub fn Findings.new(path: Str, take script: Script, settings: Config) -> Findings {
+  file_name = path.cut_last('/').1 else path
+  analysis = Analysis.new(script, settings)
+  Findings { path, advice: advice.advise(analysis, settings, file_name), analysis }
+}
 
 pub fn text(scripts: [Findings], explains: Bool) -> Text {
-  var all = List<Ranked>()
-  for script, findings in scripts {
-    for suggestion in findings.advice.suggestions { all.push(Ranked { script, suggestion }) }
-  }
-
-  ranked = advice.rank(all)
-
-  // For each expression, the ranks of its parts that are suggested on their own.
-  var parts = Map<(Size, Size), List<Int>>()
-  for at, entry in ranked {
-    if entry.suggestion.part_of is some(whole) {
-      parts.get_or_insert((entry.script, whole), []).push(at + 1)
-    }
-  }
-
-  var paragraphs = List<List<Text>>()
-  for at, entry in ranked {
-    part_ranks = parts.get((entry.script, entry.suggestion.root)) else List()
-    paragraphs.push(scripts[entry.script].describe(at + 1, entry.suggestion, part_ranks))
-  }
-
+  ranked = rank_all(scripts)
+  var paragraphs = describe_all(scripts, ranked)
   if ranked.is_empty() {
     paragraphs.push(["No repeated work was found that's safe to move."])
   }
@@ -56,7 +45,81 @@ pub fn text(scripts: [Findings], explains: Bool) -> Text {
     .join("\n")
 }
 
+// Whether these are all of the scripts' suggestions and no others, with the largest saving first.
+spec fn is_ranking(ranked: [Ranked], scripts: [Findings]) -> Bool {
+  ranked.size == scripts.sum(findings => findings.advice.suggestions.size)
+    and (every entry in ranked { is_from(entry, scripts) })
+    and (every script, findings in scripts {
+      every suggestion in findings.advice.suggestions { ranked.has(Ranked { script, suggestion }) }
+    })
+    and every at in 1..ranked.size {
+      ranked[at - 1].suggestion.saving.value() >= ranked[at].suggestion.saving.value()
+    }
+}
+
+spec fn is_from(entry: Ranked, scripts: [Findings]) -> Bool {
+  entry.script < scripts.size and scripts[entry.script].advice.suggestions.has(entry.suggestion)
+}
+
+fn rank_all(scripts: [Findings]) -> List<Ranked> {
+  claim is_ranking(result, scripts)
+
+  var all = List<Ranked>()
+  for script, findings in scripts {
+    invariant all.size == scripts[..script].sum(done => done.advice.suggestions.size)
+    invariant every entry in all { is_from(entry, scripts) }
+    invariant every done in 0..script {
+      every suggestion in scripts[done].advice.suggestions {
+        all.has(Ranked { script: done, suggestion })
+      }
+    }
+
+    all.append(findings.advice.suggestions.map(suggestion => Ranked { script, suggestion }))
+  }
+
+  advice.rank(all)
+}
+
+// A paragraph for each suggestion, in order.
+fn describe_all(scripts: [Findings], ranked: [Ranked]) -> List<List<Text>> {
+  proved require is_ranking(ranked, scripts)
+  claim result.size == ranked.size
+  claim every at, entry in ranked {
+    scripts[entry.script].presents(result[at], at + 1, entry.suggestion)
+  }
+
+  // For each expression, the ranks of its parts that are suggested on their own.
+  var parts = Map<(Size, Size), List<Int>>()
+  for at, entry in ranked {
+    if entry.suggestion.part_of is some(whole) {
+      parts.get_or_insert((entry.script, whole), []).push(at + 1)
+    }
+  }
+
+  var paragraphs = List<List<Text>>()
+  for at, entry in ranked {
+    part_ranks = parts.get((entry.script, entry.suggestion.root)) else List()
+    paragraphs.push(scripts[entry.script].describe(at + 1, entry.suggestion, part_ranks))
+  }
+
+  paragraphs
+}
+
+// Whether the lines name the suggestion's own expression, and the last loop that it may leave.
+spec fn Findings.presents(self, lines: [Text], rank: Int, suggestion: Suggestion) -> Bool {
+  loops = @analysis.loops_around(suggestion.root)
+  left = suggestion.move.left
+  lines.size >= 3
+    and 1 <= left <= loops.size
+    and lines[0] == @title(rank, suggestion.root)
+    and lines[2] == @instruction(left, loops[left - 1])
+}
+
 fn Findings.describe(self, rank: Int, suggestion: Suggestion, part_ranks: [Int]) -> List<Text> {
+  // **Printed.** No suggestion is put into words unless it's safe, and goes as far as it can.
+  proved require suggestion.is_sound(@analysis)
+  claim @presents(result, rank, suggestion)
+
   nest = @analysis.nest(suggestion.root)
   left = suggestion.move.left
   unit = if suggestion.saving.to_int() == 1 { "operation" } else { "operations" }
@@ -67,9 +130,9 @@ fn Findings.describe(self, rank: Int, suggestion: Suggestion, part_ranks: [Int])
   }
 
   var lines: List<Text> = [
-    "#{rank} {@heading(suggestion.root)}",
+    @title(rank, suggestion.root),
     "   Saves about {suggestion.saving.decimal().with_commas()} {unit}{others}.",
-    "   Move it out of {left.with_noun("loop", "loops")}, to just before {@loop_name(nest[left - 1])}.",
+    @instruction(left, nest[left - 1]),
   ]
 
   if suggestion.move.obstacle is some(obstacle) {
@@ -81,6 +144,12 @@ fn Findings.describe(self, rank: Int, suggestion: Suggestion, part_ranks: [Int])
   }
 
   lines
+}
+
+fn Findings.title(self, rank: Int, root: Size) -> Text { "#{rank} {@heading(root)}" }
+
+fn Findings.instruction(self, left: Size, destination: Size) -> Text {
+  "   Move it out of {left.with_noun("loop", "loops")}, to just before {@loop_name(destination)}."
 }
 
 fn Findings.explanations(self) -> List<List<Text>> {
