@@ -1,4 +1,6 @@
 // Chooses the expressions to suggest, and works out what each would save.
+part advice_proofs
+
 import big { Integer }
 import ./config { Config, Estimate }
 import ./moves { Analysis, Move, Obstacle }
@@ -30,6 +32,11 @@ pub data Advice { suggestions: List<Suggestion>, loop_sizes: List<Estimate> }
 pub fn advise(analysis: Analysis, config: Config, file_name: Str) -> Advice {
   claim every suggestion in result.suggestions { suggestion.is_sound(analysis) }
 
+  // **Counted once.** The savings add up to exactly the work that the script would no longer do.
+  claim result.suggestions.sum(suggestion => suggestion.saving.value())
+    == range_list(0, analysis.script.steps.size)
+      .sum(id => work_saved(analysis, result.loop_sizes, result.suggestions, id))
+
   // No expression is suggested twice.
   claim every at in 1..result.suggestions.size {
     result.suggestions[at - 1].root < result.suggestions[at].root
@@ -41,7 +48,58 @@ pub fn advise(analysis: Analysis, config: Config, file_name: Str) -> Advice {
 
   plan = choose(analysis, loop_sizes)
   shares = savings.share(plan.operations, plan.choices.size)
-  Advice { suggestions: worthwhile(analysis, plan.choices, shares), loop_sizes }
+  suggestions = worthwhile(analysis, plan.choices, shares)
+  proof saves_the_same(analysis, loop_sizes, plan, shares, suggestions)
+  Advice { suggestions, loop_sizes }
+}
+
+// What one step does as the script stands, less what it does once these suggestions are followed.
+spec fn work_saved(analysis: Analysis, sizes: [Estimate], followed: [Suggestion], id: Int) -> Int {
+  if not 0 <= id < analysis.script.steps.size { return 0 }
+  loops = analysis.loops_around(id).reversed()
+  work(analysis, sizes, [], id, loops) - work(analysis, sizes, followed, id, loops)
+}
+
+// The step's cost, times the size of each loop that it's still in. `loops` starts at the outermost.
+spec fn work(
+  analysis: Analysis,
+  sizes: [Estimate],
+  followed: [Suggestion],
+  id: Size,
+  loops: [Size],
+) -> Int {
+  claim if cost_of(analysis, id) == 0 { result == 0 }
+
+  loop_id = loops.last() else return cost_of(analysis, id)
+  outer = work(analysis, sizes, followed, id, loops[..loops.size - 1])
+  if is_taken_out(analysis, followed, id, loop_id) {
+    outer
+  } else {
+    outer * size_of(sizes, loop_id)
+  }
+}
+
+spec fn cost_of(analysis: Analysis, id: Size) -> Cost {
+  match analysis.script.steps.get(id)?.action {
+    some(:item | :arithmetic | :scalar | :choice | :repetition | :collect) => 1
+    some(:call(_)) => analysis.calls.declared_cost(id) else 0
+    else => 0
+  }
+}
+
+spec fn size_of(sizes: [Estimate], loop_id: Size) -> Int { sizes.get(loop_id)?.size else 1 }
+
+spec fn is_taken_out(analysis: Analysis, followed: [Suggestion], id: Size, loop_id: Size) -> Bool {
+  any suggestion in followed {
+    analysis.is_part(id, suggestion.root)
+      and leaves(analysis, suggestion.root, suggestion.move, loop_id)
+  }
+}
+
+spec fn leaves(analysis: Analysis, root: Size, move: Move, loop_id: Size) -> Bool {
+  opaque
+  loops = analysis.loops_around(root)
+  loops[..min(move.left, loops.size)].has(loop_id)
 }
 
 // An expression to move, before it's known what that saves.
@@ -57,6 +115,10 @@ spec fn are_sound(analysis: Analysis, choices: [Choice]) -> Bool {
 
 fn choose(analysis: Analysis, loop_sizes: [Estimate]) -> Plan {
   claim are_sound(analysis, result.choices)
+  claim result.operations.size == analysis.script.steps.size
+  claim every id, operation in result.operations {
+    describes(analysis, loop_sizes, result.choices, id, operation)
+  }
 
   var choices = List<Choice>()
   var operations = List.filled(analysis.script.steps.size, Operation { cost: 0, levels: [] })
@@ -66,6 +128,19 @@ fn choose(analysis: Analysis, loop_sizes: [Estimate]) -> Plan {
   var around = List<Size>()
   for id in reverse 0..analysis.script.steps.size {
     invariant are_sound(analysis, choices) and every choice in choices { choice.root >= id }
+    invariant operations.size == analysis.script.steps.size
+    invariant every later in 0..id {
+      operations[later].cost == 0 and operations[later].levels.is_empty()
+    }
+
+    invariant every done in id..operations.size {
+      describes(analysis, loop_sizes, choices, done, operations[done])
+    }
+
+    invariant every index in around { index < choices.size }
+    invariant every index, choice in choices {
+      if analysis.script.steps[choice.root].first < id { around.has(index) }
+    }
 
     cost = own_cost(analysis, id) else continue
     around.retain(index => analysis.script.steps[choices[index].root].first <= id)
@@ -94,9 +169,12 @@ fn choose(analysis: Analysis, loop_sizes: [Estimate]) -> Plan {
 
 // The choices that save something, in the order of the script.
 fn worthwhile(analysis: Analysis, choices: [Choice], shares: [Integer]) -> List<Suggestion> {
+  proved require shares.size == choices.size
   proved require are_sound(analysis, choices) and every share in shares { share.value() >= 0 }
   claim every suggestion in result { suggestion.is_sound(analysis) }
   claim every at in 1..result.size { result[at - 1].root < result[at].root }
+  claim result.sum(suggestion => suggestion.saving.value()) == savings.total(shares)
+  claim lists_what_saves(result, choices, shares)
 
   var suggestions = List<Suggestion>(), around = List<Size>()
   for at, choice in choices {
@@ -106,6 +184,9 @@ fn worthwhile(analysis: Analysis, choices: [Choice], shares: [Integer]) -> List<
     }
 
     invariant if suggestions.last() is some(last) { at > 0 and last.root >= choices[at - 1].root }
+    invariant suggestions.sum(suggestion => suggestion.saving.value())
+      == savings.total(shares[..at])
+    invariant lists_what_saves(suggestions, choices[..at], shares[..at])
 
     if shares[at].is_zero() { continue }
     around.retain(whole => analysis.script.steps[whole].first <= choice.root)
@@ -124,6 +205,12 @@ fn worthwhile(analysis: Analysis, choices: [Choice], shares: [Integer]) -> List<
 
 // What a step costs apart from its operands. It's none unless the step is a calculation in a loop.
 fn own_cost(analysis: Analysis, id: Size) -> Cost? {
+  claim if result is some(cost) {
+    cost == cost_of(analysis, id)
+  } else {
+    cost_of(analysis, id) == 0 or analysis.loops_around(id).is_empty()
+  }
+
   step = analysis.script.steps[id]
   if step.repeated_by is none { return none }
   match step.action {
@@ -136,6 +223,15 @@ fn own_cost(analysis: Analysis, id: Size) -> Cost? {
 
 // The smallest of the expressions `around` a step that leaves this loop.
 fn left_by(analysis: Analysis, choices: [Choice], around: [Size], loop_id: Size) -> Size? {
+  proved require every index in around { index < choices.size }
+  claim if result is some(index) {
+    around.has(index) and leaves(analysis, choices[index].root, choices[index].move, loop_id)
+  } else {
+    every index in around {
+      not leaves(analysis, choices[index].root, choices[index].move, loop_id)
+    }
+  }
+
   around.last_where(index => {
     choice = choices[index]
     analysis.nest(choice.root)[..choice.move.left].has(loop_id)

@@ -38,7 +38,7 @@ spec fn Analysis.is_in_loop(self, step: Int, loop_id: Size) -> Bool {
   @script.loops.get(loop_id) is some(found) and found.first <= step < found.end
 }
 
-spec fn Analysis.is_part(self, step: Int, root: Size) -> Bool {
+pub spec fn Analysis.is_part(self, step: Int, root: Size) -> Bool {
   root < @script.steps.size and @script.steps[root].first <= step <= root
 }
 

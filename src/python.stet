@@ -10,6 +10,17 @@ pub data Script {
   loops: List<Loop>,
   variables: List<Variable>,
   has_generators: Bool,
+} where are_in_order(steps)
+
+// No expression starts after its own step.
+fn are_in_order(steps: [Step]) -> Bool {
+  claim result == every id, step in steps { step.first <= id }
+
+  for id, step in steps {
+    if step.first > id { return false }
+  }
+
+  true
 }
 
 // A range of bytes in the script's text, and the line where it starts.
