@@ -37,6 +37,13 @@ pub fn advise(analysis: Analysis, config: Config, file_name: Str) -> Advice {
     == range_list(0, analysis.script.steps.size)
       .sum(id => work_saved(analysis, result.loop_sizes, result.suggestions, id))
 
+  // **None missed.** Alone or inside a larger one, each calculation goes as far out as it can.
+  claim every id in 0..analysis.script.steps.size {
+    if is_calculation(analysis, id) {
+      goes_far(analysis, result.loop_sizes, result.suggestions, id)
+    }
+  }
+
   // No expression is suggested twice.
   claim every at in 1..result.suggestions.size {
     result.suggestions[at - 1].root < result.suggestions[at].root
@@ -50,7 +57,24 @@ pub fn advise(analysis: Analysis, config: Config, file_name: Str) -> Advice {
   shares = savings.share(plan.operations, plan.choices.size)
   suggestions = worthwhile(analysis, plan.choices, shares)
   proof saves_the_same(analysis, loop_sizes, plan, shares, suggestions)
+  proof misses_none(analysis, loop_sizes, plan, shares, suggestions)
   Advice { suggestions, loop_sizes }
+}
+
+// An operator, an index or a declared call, if it costs anything.
+spec fn is_calculation(analysis: Analysis, id: Size) -> Bool {
+  cost_of(analysis, id) > 0 and analysis.script.steps[id].action is not :collect
+}
+
+// Whether the step is taken out of each loop short of its obstacle, except those of a single pass.
+spec fn goes_far(analysis: Analysis, sizes: [Estimate], followed: [Suggestion], id: Size) -> Bool {
+  any move: Move {
+    analysis.is_outermost(id, move) and every loop_id in analysis.loops_around(id) {
+      if leaves(analysis, id, move, loop_id) and size_of(sizes, loop_id) > 1 {
+        is_taken_out(analysis, followed, id, loop_id)
+      }
+    }
+  }
 }
 
 // What one step does as the script stands, less what it does once these suggestions are followed.
@@ -118,6 +142,7 @@ fn choose(analysis: Analysis, loop_sizes: [Estimate]) -> Plan {
   claim result.operations.size == analysis.script.steps.size
   claim every id, operation in result.operations {
     describes(analysis, loop_sizes, result.choices, id, operation)
+      and is_covered(analysis, id, operation)
   }
 
   var choices = List<Choice>()
@@ -137,6 +162,8 @@ fn choose(analysis: Analysis, loop_sizes: [Estimate]) -> Plan {
       describes(analysis, loop_sizes, choices, done, operations[done])
     }
 
+    invariant every done in id..operations.size { is_covered(analysis, done, operations[done]) }
+
     invariant every index in around { index < choices.size }
     invariant every index, choice in choices {
       if analysis.script.steps[choice.root].first < id { around.has(index) }
@@ -148,12 +175,11 @@ fn choose(analysis: Analysis, loop_sizes: [Estimate]) -> Plan {
 
     // A part is worth naming only if it leaves a loop that its expression doesn't. Adding an item
     // to a comprehension has a cost, but isn't an expression.
-    if analysis.script.steps[id].action is not :collect {
-      move = analysis.move(id)
-      if nest[..move.left].any(loop_id => left_by(analysis, choices, around, loop_id) is none) {
-        around.push(choices.size)
-        choices.push(Choice { root: id, move })
-      }
+    is_expression = analysis.script.steps[id].action is not :collect
+    move = if is_expression { analysis.move(id) } else { Move { left: 0, obstacle: none } }
+    if nest[..move.left].any(loop_id => left_by(analysis, choices, around, loop_id) is none) {
+      around.push(choices.size)
+      choices.push(Choice { root: id, move })
     }
 
     levels = nest.reversed().map(loop_id => Level {
@@ -161,6 +187,7 @@ fn choose(analysis: Analysis, loop_sizes: [Estimate]) -> Plan {
       left_by: left_by(analysis, choices, around, loop_id),
     })
 
+    prove if is_expression { is_covered_for(analysis, id, move, levels) }
     operations[id] = Operation { cost, levels }
   }
 

@@ -1,4 +1,5 @@
-// Why the savings that `advise` returns add up to the work that its suggestions take away.
+// Why the savings that `advise` returns add up to the work that its suggestions take away, and why
+// it misses no move.
 part of advice
 
 // Whether this is the step's operation. One that has no work to save may leave out its loops.
@@ -141,5 +142,60 @@ proof fn works_the_same(
       loops[..loops.size - 1],
       levels[..levels.size - 1],
     )
+  }
+}
+
+// Whether some choice takes the calculation out of each loop that it can leave.
+spec fn is_covered(analysis: Analysis, id: Size, operation: Operation) -> Bool {
+  if not is_calculation(analysis, id) or analysis.loops_around(id).is_empty() { return true }
+  any move: Move { is_covered_for(analysis, id, move, operation.levels) }
+}
+
+spec fn is_covered_for(analysis: Analysis, id: Size, move: Move, levels: [Level]) -> Bool {
+  loops = analysis.loops_around(id).reversed()
+  analysis.is_outermost(id, move) and levels.size == loops.size and every at, level in levels {
+    if leaves(analysis, id, move, loops[at]) { level.left_by is not none }
+  }
+}
+
+proof fn misses_none(
+  analysis: Analysis,
+  sizes: [Estimate],
+  plan: Plan,
+  shares: [Integer],
+  suggestions: [Suggestion],
+) {
+  require plan.operations.size == analysis.script.steps.size
+  require every id, operation in plan.operations {
+    describes(analysis, sizes, plan.choices, id, operation)
+      and is_covered(analysis, id, operation)
+      and savings.is_credited(shares, operation.cost, operation.levels)
+  }
+
+  require lists_what_saves(suggestions, plan.choices, shares)
+  claim every id in 0..analysis.script.steps.size {
+    if is_calculation(analysis, id) { goes_far(analysis, sizes, suggestions, id) }
+  } by {
+    misses_no_loop(analysis, sizes, plan.choices, shares, suggestions, id, plan.operations[id])
+  }
+}
+
+proof fn misses_no_loop(
+  analysis: Analysis,
+  sizes: [Estimate],
+  choices: [Choice],
+  shares: [Integer],
+  suggestions: [Suggestion],
+  id: Size,
+  op: Operation,
+) {
+  require is_calculation(analysis, id) and is_covered(analysis, id, op)
+  require describes(analysis, sizes, choices, id, op)
+  require savings.is_credited(shares, op.cost, op.levels)
+  require lists_what_saves(suggestions, choices, shares)
+  claim goes_far(analysis, sizes, suggestions, id)
+
+  if analysis.loops_around(id).is_empty() {
+    prove analysis.is_outermost(id, Move { left: 0, obstacle: none })
   }
 }

@@ -114,7 +114,11 @@ spec fn Analysis.rules_out(self, root: Size, obstacle: Obstacle) -> Bool {
     :side_effect(id) => @is_part(id, root) and has_side_effect(@script.steps[id].action)
     :altered_result(step) => step < @effects.size
       and any object in @effects[step].alters { @is_new_in_result(root, object) }
-    :exported_result(step) => @hands_on_result(step, root)
+    :exported_result(step) => step < @effects.size and any object in @effects[step].exports {
+      @is_new_in_result(root, object)
+        and @effects[root].value.has(object)
+        and object is :made(_, :container | :array)
+    }
     :iterator_result => any object: Object {
       object is :made(_, :iterator) and @is_new_in_result(root, object)
     }
