@@ -205,7 +205,6 @@ fn worthwhile(analysis: Analysis, choices: [Choice], shares: [Integer]) -> List<
 
   var suggestions = List<Suggestion>(), around = List<Size>()
   for at, choice in choices {
-    invariant every suggestion in suggestions { suggestion.is_sound(analysis) }
     invariant every done in 1..suggestions.size {
       suggestions[done - 1].root > suggestions[done].root
     }

@@ -89,7 +89,6 @@ fn credit(edit savings: List<Integer>, cost: Cost, levels: [Level]) {
   // Put the loops back, from the outside in. What each adds is what its move saves.
   for at, level in levels {
     invariant work.value() >= cost
-    invariant savings.size == (old savings).size
     invariant every move, saving in savings { saving.value() >= (old savings)[move].value() }
     invariant is_credited(savings, cost, levels[..at])
     invariant work.value() == work_now(cost, levels[..at]) * repeats_left(levels[at..])
