@@ -2,8 +2,12 @@ import ./python { Python }
 
 // The last call in the script, if just one name is declared pure.
 fn last_callee(source: Str, declared: Str) -> Callee {
+  last_callee_with(source, Config { pure: Map.of_pairs([(copy declared, Pure { cost: 5 })]) })
+}
+
+fn last_callee_with(source: Str, settings: Config) -> Callee {
   script = Python.lower(source)
-  calls = Calls.new(script, Config { pure: Map.of_pairs([(copy declared, Pure { cost: 5 })]) })
+  calls = Calls.new(script, settings)
   step = script.steps.find_last_where(step => step.action is :call(_)) else panic("no call")
   calls.callee(step)
 }
@@ -33,7 +37,15 @@ test "a declaration doesn't cover something else of the same name" {
 }
 
 test "a pure function isn't pure when it's told to write to an argument" {
-  arguments = each("a, out=b", "a, overwrite_input=True", "a, **b")
+  arguments = each(
+    "a, out=b",
+    "a, overwrite_input=True",
+    "a, **b",
+    "a, output=b",
+    "a, inplace=True",
+    "a, copy=False",
+    "a, key=b",
+  )
   callee = last_callee("import numpy\nnumpy.median({arguments})", "numpy.median")
   expect callee.cost is none and callee.result is none
 }
@@ -51,6 +63,20 @@ test "nor is it when NumPy is given `out` by position" {
   expect is_declared("{call}, order=c)", "numpy.{function}")
   expect last_callee("{call}, c)", "numpy.{function}").result is none
   expect not is_declared("{call}, c)", "numpy.{function}")
+}
+
+test "a function that does its work later can't be declared" {
+  function = each("map", "filter", "iter", "open", "itertools.starmap")
+  expect not is_declared("{function}(a)", function)
+}
+
+test "a declaration says what a function returns, unless that's known to be an iterator" {
+  (returns, expected) =
+    each((config.Returns.number, Result.number), (config.Returns.array, Result.array))
+  pure = Pure { cost: 5, returns }
+  settings = Config { pure: Map.of_pairs([("f", pure), ("zip", pure)]) }
+  expect last_callee_with("f(a)", settings).result == expected
+  expect last_callee_with("zip(a)", settings).result == :iterator
 }
 
 test "a well-known function changes nothing, but isn't declared by that" {

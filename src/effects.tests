@@ -41,6 +41,14 @@ test "a change is seen through another name" {
     ("a = [0]; add = a.append", "add(i)"),
     ("a = np.zeros(9); b = a[2:].T", "b[0] = i"),
     ("a = [[0]]\nfor k, b in enumerate(a): pass", "b[0] = i"),
+    ("a = [0]\nfor b in reversed([a]): pass", "b[0] = i"),
+    ("a = [0]; b = (c := a)", "b[0] = i"),
+    ("a = [0]; b = [a] * 2", "b[1][0] = i"),
+    ("a = [0]; b = \{**\{1: a}}", "b[1][0] = i"),
+    ("a = p * 2; b = a[0]", "b[0] = i"),
+    ("a = p; b = p.size", "b[0] = i"),
+    ("a = [0]\ntry: raise ValueError(a)\nexcept Exception as e: b = e.args[0]", "b[0] = i"),
+    ("a = [0]\ntry: assert p, a\nexcept Exception as e: b = e.args[0]", "b[0] = i"),
   )
   expect changes_a(setup, change)
 }
@@ -52,6 +60,9 @@ test "a name that only becomes another later in the loop, or on some paths, is s
     ("a = [0]; b = a; p and (b := [1])", "b[0] = i"),
     ("a = [0]\ntry:\n b = a\n b = [1 / p]\nexcept: pass", "b[0] = i"),
     ("a = [0]\nwhile p:\n b = a\n if q: break\n b = [1]", "b[0] = i"),
+    ("a = [0]; b = a\nwhile p: break\nelse: b = [1]", "b[0] = i"),
+    ("a = [0]; b = a\nfor j in p: break\nelse: b = [1]", "b[0] = i"),
+    ("a = [0]; b = [1]\ntry: pass\nfinally: b = a", "b[0] = i"),
   )
   expect changes_a(setup, change)
 }
@@ -71,8 +82,59 @@ test "other code may change whatever it can reach" {
     ("a = p; b = unknown()", "[*b]"),
     ("a = zip(p, q)", "pure(a)"),
     ("a = iter(p)", "1 in a"),
+    ("a = p", "import other"),
+    ("a = p", "class C: pass"),
+    ("a = p", "@q\ndef g(): pass"),
+    ("a = p; b = []", "b.sort(key=q)"),
+    ("a = b = p\ndef g():\n nonlocal b\n b = unknown()", "[*b]"),
   )
   expect changes_a(setup, change)
+}
+
+test "reading from an iterator changes it, however it was made and wherever it has been" {
+  setup = each(
+    "a = enumerate(p)",
+    "a = reversed(p)",
+    "a = itertools.chain(p)",
+    "a = itertools.cycle(p)",
+    "a = np.ndindex(p)",
+    "a = zip(p, q); unknown(a)",
+    "a = 0; a = zip(p, q); g = lambda: a",
+  )
+  change = each("pure(a)", "b = []; b += a", "b = []; b[:] = a", "0 < i in a", "b, c = a")
+  expect changes_a(setup, change)
+}
+
+test "a well-known function or method may give back a part of its arguments" {
+  part = each(
+    "max([a])",
+    "min(a, a)",
+    "sum([[a]], [])[0]",
+    "sorted([a])[0]",
+    "tuple([a])[0]",
+    "dict(k=a)['k']",
+    "[a].copy()[0]",
+    "[a].pop()",
+    "\{1: a}.get(1)",
+    "\{1: a}.popitem()[1]",
+    "[*\{1: a}.values()][0]",
+    "[*\{1: a}.items()][0][1]",
+    "np.asarray(a)",
+  )
+  expect changes_a("a = np.zeros(9); b = {part}", "b[0] = i")
+}
+
+test "or a new array, which can be changed" {
+  array = each("abs(p)", "pow(p, 2)", "math.prod(p)", "np.ones_like(p)", "np.arange(9)")
+  expect changes_a("a = b = {array}", "b[0] = i")
+  expect not changes_a("a = p; b = {array}", "b[0] = i")
+}
+
+test "a collection is changed by each of its methods that writes" {
+  adding = "append insert extend add update setdefault symmetric_difference_update"
+  others = "pop popitem remove discard clear sort reverse difference_update intersection_update"
+  method = each(adding.words().list() + others.words().list())
+  expect changes_a("a = []", "a.{method}(i)")
 }
 
 test "a change to something separate isn't a change to it" {

@@ -8,6 +8,7 @@ const declared: Config = Config {
     ("math.sqrt", Pure { cost: 1 }),
     ("numpy.zeros", Pure { cost: 1 }),
     ("numpy.load", Pure { cost: 1 }),
+    ("numpy.random.get_state", Pure { cost: 1 }),
     ("zip", Pure { cost: 1 }),
   ]),
   separate_arrays: ["f.out"],
@@ -68,6 +69,8 @@ test "a pure function's module and files are its inputs too" {
   expect move_of("calib.gain()", "v = calib.gain(); calib.warm_up()").left == 0
   expect move_of("calib.gain()", "v = calib.gain(); calib.scale = x").left == 0
   expect move_of("numpy.load('a')", "v = numpy.load('a'); numpy.save('a', x)").left == 0
+  expect move_of("numpy.random.get_state()", "v = numpy.random.get_state()").left == 2
+  expect move_of("numpy.random.get_state()", "v = numpy.random.get_state(); other()").left == 0
   expect move_of("math.sqrt(math.pi)", "v = math.sqrt(math.pi); other()").left == 2
   expect move_of("math.sqrt(math.pi)", "v = math.sqrt(math.pi); math.pi = x").left == 0
 }
@@ -82,6 +85,7 @@ test "a global number is safe from other code only if it's assigned once" {
   expect move_in(source, "K * 3").left == 1
   expect move_in(source + "def g():\n global K\n K = 4", "K * 3").left == 0
   expect move_in("K = 2\nfor x in range(9): v = K * 3; globals()['K'] = x", "K * 3").left == 0
+  expect move_in("K = 2\nfor x in range(9):\n v = K * 3\n from a import *", "K * 3").left == 0
 }
 
 test "a loop's header runs after the place where a calculation would go" {
@@ -120,6 +124,13 @@ test "a result that's filled in isn't shared between passes" {
   expect move_of("[0] * k", "rows.append([0] * k)").left == 2
   expect move_of("[0] * k", "rows.append([0] * k)", after: "rows[0][0] = 1").left == 0
   expect move_of("[0] * k", "rows.append([0] * k)", after: "return rows").obstacle
+    is some(:exported_result(_))
+}
+
+test "nor is a new list or array that other code will get" {
+  expect move_of("[0] * k", "p[x] = [0] * k").obstacle is some(:exported_result(_))
+  expect move_of("[0] * k", "global z; z = [0] * k").obstacle is some(:exported_result(_))
+  expect move_of("numpy.zeros(k)", "rows.append(numpy.zeros(k))", after: "return rows").obstacle
     is some(:exported_result(_))
 }
 
@@ -179,6 +190,8 @@ test "leaving a condition or a handler gets a caution" {
     "v = 0 < q < pure(p)",
     "v = [pure(p) for j in q if j]",
     "if not q: continue\n  v = pure(p)",
+    "if not q: return\n  v = pure(p)",
+    "if not q: raise q\n  v = pure(p)",
     "assert q\n  v = pure(p)",
     "try: v = pure(p)\n  except ValueError: pass",
   )

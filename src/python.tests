@@ -100,6 +100,17 @@ test "a variable is shared only if another function can see it" {
   expect sharing("k = 1\nvars(a)", "k") == [:local]
 }
 
+test "a variable can change at any time once the script reaches it without its name" {
+  way = each("locals()", "vars()", "exec(a)", "eval(a)", "sys.modules", "a.f_globals", "__main__")
+  expect sharing("k = 1\n{way}", "k") == [:changing]
+}
+
+test "a generator expression runs later, unless a builtin uses it up at once" {
+  expect sharing("k = 1; g = (k for j in p); k = 2", "k") == [:changing]
+  expect sharing("k = 1; g = sum(k for j in p); k = 2", "k") == [:local]
+  expect sharing("sum = f; k = 1; g = sum(k for j in p); k = 2", "k") == [:changing]
+}
+
 test "a method doesn't see its class's variables, and private names are mangled" {
   expect sharing("k = 1\nclass C:\n k = 2\n def f(self): return k", "k") == [:fixed, :changing]
   expect sharing("_C__k = 1\nclass C:\n def f(self): return __k", "_C__k") == [:fixed]
