@@ -82,11 +82,13 @@ class Builder:
         self.loops.append(None)
         self.loop, self.loop_depth = number, self.loop_depth + 1
         guard, loop_exits, function_exits = self.guard, self.loop_exits, self.function_exits
-        with self.block(header_start, Action.again):
+        with self.block(header_start, Action.again) as begin:
             yield
         self.loop_exits = loop_exits
         if self.function_exits == function_exits:
             self.guard = guard
+        elif self.guard == guard:
+            self.guard = begin  # What follows only runs if this loop has no passes.
         self.loop, self.loop_depth = parent, self.loop_depth - 1
         header = self.span(header_start, header_end)
         self.loops[number] = Loop(first, len(self.steps), parent, keyword, header, literal_size, names)

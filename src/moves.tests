@@ -192,10 +192,16 @@ test "leaving a condition or a handler gets a caution" {
     "if not q: continue\n  v = pure(p)",
     "if not q: return\n  v = pure(p)",
     "if not q: raise q\n  v = pure(p)",
+    "for y in q: return\n  v = pure(p)",
     "assert q\n  v = pure(p)",
     "try: v = pure(p)\n  except ValueError: pass",
   )
   expect cautions_in("for x in range(9):\n  {body}") == [("guarded", 4)]
+}
+
+test "so does a condition that can return from an earlier loop" {
+  body = "for x in range(9):\n  for y in q:\n   if y: return\n  v = pure(p)"
+  expect cautions_in(body) == [("guarded", 5)]
 }
 
 test "a condition that's finished with, or that it stays under, gets none" {
