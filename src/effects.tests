@@ -45,7 +45,7 @@ test "a change is seen through another name" {
     ("a = [0]; b = (c := a)", "b[0] = i"),
     ("a = [0]; b = [a] * 2", "b[1][0] = i"),
     ("a = [0]; b = \{**\{1: a}}", "b[1][0] = i"),
-    ("a = p * 2; b = a[0]", "b[0] = i"),
+    ("a = np.zeros(9) * [2]; b = a[0]", "b[0] = i"),
     ("a = p; b = p.size", "b[0] = i"),
     ("a = [0]\ntry: raise ValueError(a)\nexcept Exception as e: b = e.args[0]", "b[0] = i"),
     ("a = [0]\ntry: assert p, a\nexcept Exception as e: b = e.args[0]", "b[0] = i"),
