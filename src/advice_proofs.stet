@@ -2,6 +2,12 @@
 // it misses no move.
 part of advice
 
+// Each is a sound move, and they run from the end of the script to its start.
+spec fn are_sound(analysis: Analysis, choices: [Choice]) -> Bool {
+  (every choice in choices { is_sound_move(analysis, choice.root, choice.move) })
+    and every at in 1..choices.size { choices[at - 1].root > choices[at].root }
+}
+
 // Whether this is the step's operation. One that has no work to save may leave out its loops.
 spec fn describes(
   analysis: Analysis,
