@@ -4,6 +4,7 @@
 - **May two parameters be the same object?** The spec doesn't say who calls a script's functions, so they may. A loop that writes into one parameter keeps whatever reads another, until the settings promise that it's separate.
 - **May a calculation leave an `if`, a `try` or a `with`?** Its inputs allow it, but it could then raise an error that used to be prevented. It's suggested, with a caution that names the line, and its saving assumes that it ran on every pass.
 - **Should `len` or `math.sqrt` move without being declared?** They don't, since the spec says that undeclared calls stay put. But well-known functions (src/library.stet) are known to change nothing, or `range` would hold back everything around it.
+- **May the result of an undeclared call be a generator when a function is given it?** A loop over it is taken to run unknown code, but `sum(frames)` or `np.median(frames)` isn't, or nothing that's loaded from a file could move. So if it is a generator, such a call can be wrongly offered as a move.
 
 ## Rules that must always hold
 1. A calculation is never moved out of a loop that may change one of its inputs, under any name.
