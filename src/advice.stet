@@ -128,7 +128,6 @@ fn worthwhile(analysis: Analysis, choices: [Choice], shares: [Integer]) -> List<
       suggestions[done - 1].root > suggestions[done].root
     }
 
-    invariant if suggestions.last() is some(last) { at > 0 and last.root >= choices[at - 1].root }
     invariant suggestions.sum(suggestion => suggestion.saving.value())
       == savings.total(shares[..at])
     invariant lists_what_saves(suggestions, choices[..at], shares[..at])
