@@ -224,3 +224,8 @@ test "a list that's extended from a generator expression changes while that runs
   expect move_of("pure(rows)", "rows.extend(pure(rows) for j in p)").left == 0
   expect move_of("pure(rows)", "v = ''.join(pure(rows) + j for j in p)").left == 3
 }
+
+test "each pass reads the next array from a file that `with` opened" {
+  source = "import numpy\nwith open(name) as f:\n for x in range(9): v = numpy.load(f) * x"
+  expect move_in(source, "numpy.load(f)").left == 0
+}
