@@ -229,3 +229,37 @@ test "each pass reads the next array from a file that `with` opened" {
   source = "import numpy\nwith open(name) as f:\n for x in range(9): v = numpy.load(f) * x"
   expect move_in(source, "numpy.load(f)").left == 0
 }
+
+test "whatever reads from an iterator stays, however the iterator came to it" {
+  made = each("zip(p, q)", "iter(p)", "open(p)", "(j for j in p)")
+  route = each(
+    "it = IT",
+    "it = [IT][0]",
+    "it = IT if p else q",
+    "with IT as it: pass",
+    "it = [IT].pop()",
+    "it = \{1: IT}.get(1)",
+    "it = list([IT])[0]",
+    "it = max([IT])",
+    "it = pure(IT)",
+    "for it in \{1: IT}.values(): pass",
+    "for k, it in enumerate([IT]): pass",
+    "global it",
+  )
+  reader = each("pure(it)", "[j for j in it]", "1 in it")
+  source = """
+    def f(p, q):
+      {route.replace("IT", made)}
+      for x in range(9): v = {reader}
+    def set_up(p, q):
+      global it
+      it = {made}
+    """
+  expect move_in(source, reader).left == 0
+}
+
+test "what a well-known function takes from an iterator isn't an iterator" {
+  taken = each("list", "sorted", "sum", "max", "''.join")
+  made = each("zip(p, q)", "map(p, q)", "enumerate(map(p, q))")
+  expect move_of("pure(t)", "v = pure(t)", before: "t = {taken}({made})").left == 2
+}
