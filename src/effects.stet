@@ -56,29 +56,51 @@ pub fn trace(script: Script, config: Config, calls: Calls) -> List<Effect> {
     at: 0,
   }
 
+  // A function may read an iterator that a later one assigns, which takes another round to see.
+  loop {
+    known = tracer.shared_iterator_count()
+    tracer.follow_all()
+    if tracer.shared_iterator_count() == known { break }
+  }
+
+  take tracer.effects
+}
+
+fn Tracer.shared_iterator_count(self) -> Int {
+  @shared_values.count((_, value) => value.has(:generator))
+}
+
+fn Tracer.follow_all(edit self) {
+  claim @effects.size == (old @effects).size
+
+  @start_function()
+  @at = 0
   var open_blocks = List<Size>()
-  while tracer.at < script.steps.size {
-    match script.steps[tracer.at].action {
+  while @at < @script.steps.size {
+    match @script.steps[@at].action {
       :begin => {
-        open_blocks.push(tracer.at)
-        tracer.memory.begin_block()
+        open_blocks.push(@at)
+        @memory.begin_block()
       }
       :end | :again => {
         start = open_blocks.pop() else panic("each block is closed once")
 
         // Memory only grows from one pass to the next, so this comes to an end.
-        if tracer.memory.end_block() and script.steps[tracer.at].action is :again {
-          tracer.at = start
+        if @memory.end_block() and @script.steps[@at].action is :again {
+          @at = start
           continue
         }
       }
-      else => tracer.follow(script.steps[tracer.at])
+      else => @follow(@script.steps[@at])
     }
 
-    tracer.at += 1
+    @at += 1
   }
+}
 
-  take tracer.effects
+fn Tracer.start_function(edit self) {
+  @memory = Memory.new()
+  @separate_arrays = Set()
 }
 
 const nothing: Objects = Set()
@@ -105,10 +127,7 @@ fn Tracer.follow(edit self, step: Step) {
 fn Tracer.evaluate(edit self, step: Step) -> Objects {
   match step.action {
     :constant | :scalar | :test | :discard | :begin | :end | :again => {}
-    :enter => {
-      @memory = Memory.new()
-      @separate_arrays = Set()
-    }
+    :enter => @start_function()
     :foreign => return outside
     :parameter(name) => return @parameter(name)
     :read(id) => return @read_variable(id)
@@ -125,7 +144,11 @@ fn Tracer.evaluate(edit self, step: Step) -> Objects {
       return @memory.items(@operand(0))
     }
     :call(call) => return @call(call, @calls.callee(@at))
-    :unknown => return @run_unknown_code(@operands())
+    :unknown => {
+      // `with` may give back the file or the iterator that it's given.
+      value = @run_unknown_code(@operands())
+      return value.union(@operands())
+    }
     :pause => {
       @note_change(@separate_arrays)
       return @run_unknown_code(@operands())
@@ -308,13 +331,7 @@ fn Tracer.run_unknown_code(edit self, given: Objects) -> Objects {
 
 // Takes an item from these objects. That changes an iterator, and runs a generator's code.
 fn Tracer.advance(edit self, objects: Objects) {
-  var sources = copy objects, at = 0
-  while at < sources.size {
-    source = sources.key_at(at)
-    if source is :made(_, :iterator) { sources.add_all(@memory.get(:inside(source))) }
-    at += 1
-  }
-
+  sources = @memory.sources(objects)
   @effects[@at].loops_over.add_all(sources)
   @alter(sources.filter(source => source is :made(_, :iterator)))
   may_run_code = sources.has(:generator)
@@ -325,8 +342,10 @@ fn Tracer.advance(edit self, objects: Objects) {
 
 // Even a pure function, or `in`, empties an iterator that it's given.
 fn Tracer.use_up_iterators(edit self) {
-  @advance(@memory.reach(@operands()).filter(object => object is :generator | :made(_, :iterator)))
+  @advance(@memory.reach(@operands()).filter(object => is_iterator(object)))
 }
+
+fn is_iterator(object: Object) -> Bool { object is :generator | :made(_, :iterator) }
 
 fn Tracer.call(edit self, call: Call, callee: Callee) -> Objects {
   if callee.result is some(result) { return @harmless_call(result) }
@@ -334,7 +353,7 @@ fn Tracer.call(edit self, call: Call, callee: Callee) -> Objects {
   // A receiver that has no objects is a string or a number, whose methods change nothing.
   if call.method is some(name) and are_all(@operand(0), :container) and callee.name is not none {
     if @operand(0).is_empty() and not @calls.is_named(@script.steps[@at].operands[0]) {
-      return @harmless_call(:anything)
+      return @harmless_call(:selection)
     }
 
     if not @operand(0).is_empty() and library.container_method(name) is some(method) {
@@ -347,17 +366,30 @@ fn Tracer.call(edit self, call: Call, callee: Callee) -> Objects {
 }
 
 fn Tracer.harmless_call(edit self, result: Result) -> Objects {
-  parts = @memory.reach(@operands())
-    .filter(object => object is not :generator | :maybe_generator | :made(_, :iterator))
   match result {
     :number => nothing
     :positions => @make(:container, nothing)
     :array => @make(:array, nothing)
-    :container => @make(:container, parts)
+    :container => @make(:container, @parts(@used_up_operands()))
     :total => @total()
     :iterator => @make(:iterator, @operands())
-    :anything => @make(:other, parts).union(parts)
+    :selection => @new_or_part(@used_up_operands())
+    :anything => @new_or_part(@operands())
   }
+}
+
+// The operands, with each iterator replaced by what it reads from.
+fn Tracer.used_up_operands(self) -> Objects {
+  @memory.sources(@operands()).filter(object => not is_iterator(object))
+}
+
+fn Tracer.parts(self, objects: Objects) -> Objects {
+  @memory.reach(objects).filter(object => object is not :maybe_generator)
+}
+
+fn Tracer.new_or_part(edit self, objects: Objects) -> Objects {
+  parts = @parts(objects)
+  @make(:other, parts).union(parts)
 }
 
 fn Tracer.container_call(edit self, method: Method) -> Objects {

@@ -9,6 +9,7 @@ pub type Result =
   | container  // a new list, tuple, set or dict of parts of the arguments
   | total      // a new object that may hold parts of the arguments
   | iterator   // reads from the arguments later
+  | selection  // a new object, or any part of the arguments but an iterator that it has used up
   | anything   // a new object, or any part of the arguments
 
 // Returns none if the function may change something.
@@ -31,7 +32,8 @@ fn builtin_result(function: Str) -> Result? {
     "list" | "tuple" | "set" | "frozenset" | "dict" | "sorted" | "slice" => :container
     "abs" | "round" | "pow" | "divmod" => :total
     "enumerate" | "zip" | "reversed" => :iterator
-    "sum" | "min" | "max" | "Exception" => :anything
+    "sum" | "min" | "max" => :selection
+    "Exception" => :anything
     else => if function.ends_with("Error") { :anything } else { none }
   }
 }

@@ -81,6 +81,18 @@ pub fn Memory.reach(self, objects: Objects) -> Objects {
   found
 }
 
+// These objects, and those that the iterators among them read from.
+pub fn Memory.sources(self, objects: Objects) -> Objects {
+  var found = copy objects, at = 0
+  while at < found.size {
+    source = found.key_at(at)
+    if source is :made(_, :iterator) { found.add_all(@get(:inside(source))) }
+    at += 1
+  }
+
+  found
+}
+
 // What these objects hold directly.
 pub fn Memory.contents(self, objects: Objects) -> Objects {
   var found = Objects()
