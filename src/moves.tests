@@ -10,6 +10,7 @@ const declared: Config = Config {
     ("numpy.load", Pure { cost: 1 }),
     ("numpy.random.get_state", Pure { cost: 1 }),
     ("zip", Pure { cost: 1 }),
+    (".rows", Pure { cost: 1 }),
   ]),
   separate_arrays: ["f.out"],
 }
@@ -262,4 +263,14 @@ test "what a well-known function takes from an iterator isn't an iterator" {
   taken = each("list", "sorted", "sum", "max", "''.join")
   made = each("zip(p, q)", "map(p, q)", "enumerate(map(p, q))")
   expect move_of("pure(t)", "v = pure(t)", before: "t = {taken}({made})").left == 2
+}
+
+test "a declared generator method gives each pass a generator of its own" {
+  source = """
+    class C:
+      def rows(self): yield 1
+    def f(c):
+      for x in range(9): v = c.rows(); w = sum(v) * x
+    """
+  expect move_in(source, "c.rows()").left == 0
 }
