@@ -15,8 +15,8 @@ const declared: Config = Config {
   separate_arrays: ["f.out"],
 }
 
-fn move_in(source: Str, expression: Str) -> Move {
-  analysis = Analysis.new(Python.lower(source), declared)
+fn move_in(source: Str, expression: Str, settings: Config = declared) -> Move {
+  analysis = Analysis.new(Python.lower(source), settings)
   root = analysis.script.steps.find_last_where(step => {
     step.action is not :discard and analysis.script.quote(step.span) == expression
   })
@@ -263,6 +263,42 @@ test "what a well-known function takes from an iterator isn't an iterator" {
   taken = each("list", "sorted", "sum", "max", "''.join")
   made = each("zip(p, q)", "map(p, q)", "enumerate(map(p, q))")
   expect move_of("pure(t)", "v = pure(t)", before: "t = {taken}({made})").left == 2
+}
+
+const iterator_makers = """
+  import gzip, io
+  def ticks(p): yield p
+  def lazy(p): return (j for j in p)
+  def pairs(p):
+    if p: return zip(p, p)
+  class C:
+    def rows(self): yield 1
+    def cells(self): return iter(self.p)
+  """
+
+test "a call that plainly makes an iterator is known to, whether or not it's declared" {
+  made = each(
+    "ticks(p)",
+    "lazy(p)",
+    "pairs(p)",
+    "p.rows()",
+    "p.cells()",
+    "C.rows(p)",
+    "p.open()",
+    "gzip.open(p)",
+    "io.open(p)",
+  )
+  names: List<Text> = if each(false, true) {
+    ["pure", "ticks", "lazy", "pairs", ".rows", ".cells", "C.rows", ".open", "gzip.open", "io.open"]
+  } else {
+    ["pure"]
+  }
+
+  settings = Config { pure: Map.of(names, name => (name, Pure { cost: 1 })) }
+  start = "{iterator_makers}\ndef f(p):\n"
+  expect move_in("{start} it = {made}\n for x in range(9): v = pure(it)", "pure(it)", settings).left
+    == 0
+  expect move_in("{start} for x in range(9): v = {made}", made, settings).left == 0
 }
 
 test "a declared generator method gives each pass a generator of its own" {
