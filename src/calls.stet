@@ -101,8 +101,12 @@ fn Calls.identify(self, script: Script, config: Config, call: Call, operands: [S
     (none, none) => return Callee { name: none, cost: none, result: none, is_lazy: false }
   }
 
-  is_generator = call.method is none and defined_by(script, operands[0])?.is_generator == true
-  is_lazy = is_generator or library.is_lazy(name.full)
+  makes_iterator = match call.method {
+    some(called) => script.methods.any(method => method.name == called and method.makes_iterator)
+    none => defined_by(script, operands[0])?.makes_iterator == true
+  }
+
+  is_lazy = makes_iterator or library.is_lazy(name.full)
   if library.is_lazy(name.full)
       or call.keywords.any(keyword => library.is_unsafe_keyword(keyword))
       or library.is_given_output(name.full, operands.size - 1 - call.keywords.size)
@@ -111,7 +115,7 @@ fn Calls.identify(self, script: Script, config: Config, call: Call, operands: [S
   }
 
   pure = declaration(config, name)
-  known = if is_generator and pure is not none {
+  known = if makes_iterator and pure is not none {
     Result.iterator
   } else {
     library.result_of(name.full)

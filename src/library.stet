@@ -56,7 +56,8 @@ fn itertools_result(function: Str) -> Result? {
 
 // Whether the function returns something that does its work later, as it's read from.
 pub fn is_lazy(name: Str) -> Bool {
-  name is "builtins.map" | "builtins.filter" | "builtins.iter" | "builtins.open"
+  name is "builtins.map" | "builtins.filter" | "builtins.iter" | "builtins.open" | ".open"
+    or name is "io.open" | "codecs.open" | "gzip.open" | "bz2.open" | "lzma.open"
     or (name.starts_with("itertools.") and result_of(name) is none)
 }
 

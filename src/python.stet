@@ -10,6 +10,7 @@ pub data Script {
   loops: List<Loop>,
   variables: List<Variable>,
   has_generators: Bool,
+  methods: List<Method>,
 } where are_in_order(steps)
 
 // No expression starts after its own step.
@@ -105,7 +106,10 @@ pub type Origin =
   | defined(Function)  // only ever this def or class
 
 // `path` includes the functions and classes around it, as in Camera.gain.
-pub data Function { path: Text, is_generator: Bool }
+pub data Function { path: Text, makes_iterator: Bool }
+
+// A def in a class. Any object's attribute of that name may be it.
+pub data Method { name: Text, makes_iterator: Bool }
 
 pub type Sharing =
   | local     // only its own function can see it

@@ -121,5 +121,5 @@ test "a function's body comes after the code that defines it" {
     == "discard b release foreign f= c discard enter parameter(\"f.a\") a= a give_back"
 
   expect origin("def f():\n def g(): yield", "g")
-    == :defined(Function { path: "f.g", is_generator: true })
+    == :defined(Function { path: "f.g", makes_iterator: true })
 }

@@ -3,11 +3,26 @@ import ast
 
 from comprehensions import Comprehensions
 from expressions import parameters
-from stet import Action, Function, Origin, Script
+from loop_sizes import called_name
+from stet import Action, Function, Method, Origin, Script
+
+LAZY_BUILTINS = {"zip", "enumerate", "reversed", "map", "filter", "iter", "open"}
 
 
 def is_plain_tuple(node):
     return isinstance(node, (ast.Tuple, ast.List)) and not any(isinstance(e, ast.Starred) for e in node.elts)
+
+
+def makes_iterator(function):
+    """Says whether a function yields, or returns what's plainly an iterator."""
+    return isinstance(function, ast.AsyncFunctionDef) or any(
+        isinstance(node, (ast.Yield, ast.YieldFrom)) or (isinstance(node, ast.Return) and is_iterator(node.value))
+        for node in ast.walk(function)
+    )
+
+
+def is_iterator(node):
+    return isinstance(node, ast.GeneratorExp) or called_name(node) in LAZY_BUILTINS
 
 
 def captured_names(pattern):
@@ -20,7 +35,7 @@ class Statements(Comprehensions):
         self.run(tree.body)
         self.lower_deferred()
         variables = [slot.finish() for slot in self.scope.all_slots]
-        return Script(self.text, self.steps, self.loops, variables, self.has_generators)
+        return Script(self.text, self.steps, self.loops, variables, self.has_generators, self.methods)
 
     def run(self, statements):
         for statement in statements:
@@ -150,11 +165,11 @@ class Statements(Comprehensions):
         with self.unrepeated():
             self.apply(Action.discard, node, node.returns, *(each.annotation for each in parameters(node.args)))
         scope = self.scope.of_definition(node)
-        is_lazy = isinstance(node, ast.AsyncFunctionDef) or any(
-            isinstance(each, (ast.Yield, ast.YieldFrom)) for each in ast.walk(node)
-        )
         value = self.function(node, scope, lambda: self.run(node.body))
-        self.bind(self.scope.resolve(node.name), node, value, Origin.defined(Function(scope.path, is_lazy)))
+        function = Function(scope.path, makes_iterator(node))
+        self.bind(self.scope.resolve(node.name), node, value, Origin.defined(function))
+        if self.scope.is_class:
+            self.methods.append(Method(node.name, function.makes_iterator))
 
     lower_AsyncFunctionDef = lower_FunctionDef
 
