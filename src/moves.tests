@@ -310,3 +310,9 @@ test "a declared generator method gives each pass a generator of its own" {
     """
   expect move_in(source, "c.rows()").left == 0
 }
+
+test "a median along an axis is an array, which isn't shared if it's changed" {
+  settings = config.parse(`{"pure": {"numpy.median": {"cost": 9, "returns": "number"}}}`)
+  source = "import numpy\nfor x in range(9):\n sky = numpy.median(stack, axis=0)\n sky -= x"
+  expect move_in(source, "numpy.median(stack, axis=0)", settings).left == 0
+}
