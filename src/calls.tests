@@ -88,3 +88,28 @@ test "a well-known function changes nothing, but isn't declared by that" {
   expect last_callee("import numpy\nnumpy.empty(3, dtype=object)", "").result == :anything
   expect last_callee("def f(): yield\nf()", "f").result == :iterator
 }
+
+test "a reduction only gives a number if it's of the whole array" {
+  function = each("sum mean median std var min max nanmean nanmedian any all argmax".words().list())
+  (name, whole) = each(("numpy.{function}", "numpy.{function}(a"), (".{function}", "a.{function}("))
+  settings = Config { pure: Map.of_pairs([(name, Pure { cost: 5, returns: :number })]) }
+  start = "import numpy\ndef f(a): {whole}"
+  expect last_callee_with("{start})", settings).result == :number
+
+  comma = if whole.ends_with("(") { "" } else { ", " }
+  expect last_callee_with("{start}{comma}dtype=float)", settings).result == :number
+
+  part = each("0", "(1, 2)", "axis=0", "keepdims=True")
+  expect last_callee_with("{start}{comma}{part})", settings).result == :array
+}
+
+test "so does a percentile, or any other function that takes an axis" {
+  (name, whole, part) = each(
+    ("numpy.percentile", "a, 5", "0"),
+    ("stats.skew", "a", "axis=0"),
+    ("any", "a", "axis=0"),  // NumPy's, after `from numpy import *`
+  )
+  settings = Config { pure: Map.of_pairs([(copy name, Pure { cost: 5, returns: :number })]) }
+  expect last_callee_with("{name}({whole})", settings).result == :number
+  expect last_callee_with("{name}({whole}, {part})", settings).result == :array
+}
