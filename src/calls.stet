@@ -107,9 +107,10 @@ fn Calls.identify(self, script: Script, config: Config, call: Call, operands: [S
   }
 
   is_lazy = makes_iterator or library.is_lazy(name.full)
+  positional_count = operands.size - 1 - call.keywords.size
   if library.is_lazy(name.full)
       or call.keywords.any(keyword => library.is_unsafe_keyword(keyword))
-      or library.is_given_output(name.full, operands.size - 1 - call.keywords.size)
+      or library.is_given_output(name.full, positional_count)
       or operands[1..].any(operand => @is_undeclared_callback(script, config, operand)) {
     return Callee { name: none, cost: none, result: none, is_lazy }
   }
@@ -122,7 +123,7 @@ fn Calls.identify(self, script: Script, config: Config, call: Call, operands: [S
   }
 
   holds_objects = operands.any(operand => @names[operand]?.full == "builtins.object")
-  result = match (known, pure?.returns) {
+  usual = match (known, pure?.returns) {
     (some(:iterator), _) => known
     (_, some(:number)) => Result.number
     (some(:array), _) | (_, some(:array)) => if holds_objects {
@@ -134,6 +135,9 @@ fn Calls.identify(self, script: Script, config: Config, call: Call, operands: [S
     (none, none) => pure.map(_ => Result.anything)
   }
 
+  is_array =
+    usual is some(:number) and library.keeps_axes(name.full, positional_count, call.keywords)
+  result = if is_array { Result.array } else { usual }
   Callee { name: name.written, cost: pure?.cost, result, is_lazy }
 }
 

@@ -87,6 +87,25 @@ pub fn is_given_output(name: Str, positional_count: Int) -> Bool {
   positional_count > before_output
 }
 
+// Whether a call reduces an array along some axes only, and so gives an array and not a number.
+pub fn keeps_axes(name: Str, positional_count: Int, keywords: [Text]) -> Bool {
+  if keywords.any(keyword => keyword is "axis" | "keepdims") { return true }
+  (function, argument_count) = as_numpy_call(name, positional_count) else return false
+  match function.trim_prefix("nan") {
+    "sum" | "prod" | "mean" | "median" | "average" | "std" | "var" | "count_nonzero" | "ptp" =>
+      argument_count > 1
+    "min" | "max" | "amin" | "amax" | "argmin" | "argmax" | "any" | "all" => argument_count > 1
+    "percentile" | "quantile" => argument_count > 2
+    else => false
+  }
+}
+
+// The function's own name, and how many arguments it gets by position. a.mean(0) is np.mean(a, 0).
+fn as_numpy_call(name: Str, positional_count: Int) -> (Str, Int)? {
+  if name.strip_prefix(".") is some(method) { return (method, positional_count + 1) }
+  (try name.strip_prefix("numpy."), positional_count)
+}
+
 const stateless_modules: List<Text> = [
   "builtins", "math", "cmath", "statistics", "itertools", "numpy", "scipy",
 ]
