@@ -113,3 +113,7 @@ test "so does a percentile, or any other function that takes an axis" {
   expect last_callee_with("{name}({whole})", settings).result == :number
   expect last_callee_with("{name}({whole}, {part})", settings).result == :array
 }
+
+test "a lambda that has a name is still a lambda when it's given to a declared call" {
+  expect not is_declared("noisy = lambda x: x + random()\ndef f(): quad(noisy, 0, 1)", "quad")
+}
