@@ -117,3 +117,37 @@ test "so does a percentile, or any other function that takes an axis" {
 test "a lambda that has a name is still a lambda when it's given to a declared call" {
   expect not is_declared("noisy = lambda x: x + random()\ndef f(): quad(noisy, 0, 1)", "quad")
 }
+
+// Each way for the script to have a function `g`, and the name to declare that by.
+fn own_function() -> (Str, Str) {
+  each(
+    ("def g(x): pass", "g"),
+    ("g = lambda x: x", "g"),
+    ("def h(x): pass\ng = h", "h"),
+    ("h = lambda x: x\ng = k = h", "h"),
+    ("def h(x): pass\ng = h if a else None", "h"),
+    ("def h(x): pass\ndef set_up():\n global g, k\n g = k\n k = h", "h"),
+    ("class C:\n def step(self, x): pass\nc = C()\ng = c.step", ".step"),
+  )
+}
+
+test "a call that's given one of the script's functions is declared just if that one is too" {
+  (definition, name) = own_function()
+  source = "{definition}\ndef last(): {each("quad(g, 0)", "quad(func=g)", "quad(a or g)")}"
+  expect not is_declared(source, "quad")
+
+  both = Config { pure: Map.of(["quad", name], key => (copy key, Pure { cost: 5 })) }
+  expect last_callee_with(source, both).cost == 5
+}
+
+test "a lambda is declared by the name that it's assigned to" {
+  expect is_declared("gauss = lambda x: x\ngauss(a)", "gauss")
+  expect not is_declared("gauss = lambda x: x\ngauss = other\ngauss(a)", "gauss")
+  expect last_callee("each = lambda a: (x for x in a)\neach(a)", "each").result == :iterator
+}
+
+test "data isn't taken for a function" {
+  start = "class C:\n def size(self): pass\n @property\n def gain(self): pass\ndef f(c): "
+  expect is_declared("{start}quad(c.gain)", "quad")
+  expect is_declared("{start}abs(c.size)", "abs")
+}
