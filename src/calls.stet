@@ -28,11 +28,21 @@ pub type Calls {
 
   // The modules that the script passes around or assigns into, as in math.pi = 3.
   patched: Set<Text>,
+
+  // The steps whose value may be a function of the script's that isn't declared.
+  undeclared_functions: Set<Size>,
   callees: Map<Size, Callee>,
 }
 
 pub fn Calls.new(script: Script, config: Config) -> Calls {
-  var calls = Calls { names: [], prefixes: Map(), patched: Set(), callees: Map() }
+  var calls = Calls {
+    names: [],
+    prefixes: Map(),
+    patched: Set(),
+    undeclared_functions: Set(),
+    callees: Map(),
+  }
+
   for step in script.steps {
     calls.names.push(match step.action {
       :read(id) => name_of(script.variables[id])
@@ -47,6 +57,7 @@ pub fn Calls.new(script: Script, config: Config) -> Calls {
     }
   }
 
+  calls.undeclared_functions = calls.find_undeclared_functions(script, config)
   for id, step in script.steps {
     if calls.names[id] is some(name) and not calls.prefixes.has(id) { calls.patched.add(name.full) }
     if step.action is :call(call) {
@@ -108,10 +119,15 @@ fn Calls.identify(self, script: Script, config: Config, call: Call, operands: [S
 
   is_lazy = makes_iterator or library.is_lazy(name.full)
   positional_count = operands.size - 1 - call.keywords.size
+
+  // A function that's passed as an argument will probably be called, unless it's to len or the
+  // like.
+  may_call_back = library.result_of(name.full) is none
+    and operands[1..].any(operand => @undeclared_functions.has(operand))
   if library.is_lazy(name.full)
       or call.keywords.any(keyword => library.is_unsafe_keyword(keyword))
       or library.is_given_output(name.full, positional_count)
-      or operands[1..].any(operand => @is_undeclared_callback(script, config, operand)) {
+      or may_call_back {
     return Callee { name: none, cost: none, result: none, is_lazy }
   }
 
@@ -147,9 +163,31 @@ fn defined_by(script: Script, step: Size) -> python.Function? {
   function
 }
 
-// A function that's passed as an argument will probably be called.
-fn Calls.is_undeclared_callback(self, script: Script, config: Config, step: Size) -> Bool {
-  is_lambda = script.steps[step].action is :foreign
-  name = @names[step] else return is_lambda
-  defined_by(script, step) is not none and declaration(config, name) is none
+fn Calls.find_undeclared_functions(self, script: Script, config: Config) -> Set<Size> {
+  methods =
+    Set.of(script.methods.map(method => method.name)).filter(name => not config.pure.has(".{name}"))
+  var steps = Set<Size>(), variables = Set<Size>()
+
+  // A variable may be read before the step that assigns to it, which takes another round to see.
+  loop {
+    known = variables.size
+    for id, step in script.steps {
+      takes_one = step.operands.any(operand => steps.has(operand))
+      is_declared = @names[id] is some(name) and declaration(config, name) is not none
+      is_one = match step.action {
+        :foreign => not step.operands.is_empty()
+        :read(variable) => variables.has(variable) or defined_by(script, id) is not none
+        :attribute(attribute) => methods.has(attribute)
+        :choice | :may_bind(_) => takes_one
+        else => false
+      }
+
+      if is_one and not is_declared { steps.add(id) }
+      if takes_one and step.action is :bind(variable) | :may_bind(variable) {
+        variables.add(variable)
+      }
+    }
+
+    if variables.size == known { return steps }
+  }
 }

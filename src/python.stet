@@ -60,7 +60,7 @@ pub type Action =
   | generator  // a generator expression that runs later
   | next  // the next item of its operand
   | call(Call)  // its operands are the function or the receiver, and then the arguments
-  | foreign  // a value from elsewhere, such as a module
+  | foreign  // a value from elsewhere, such as a module, or with an operand a def or a lambda
   | parameter(Text)  // what a caller passes for FUNCTION.PARAMETER
   | unknown  // runs code that could do anything with its operands
   | pause  // the same, and lets the function's caller run, as yield and await do
@@ -103,12 +103,12 @@ pub type Origin =
   | assigned
   | builtin
   | imported(Text)     // only ever this import, or a global that the script never sets
-  | defined(Function)  // only ever this def or class
+  | defined(Function)  // only ever this def, class or lambda
 
 // `path` includes the functions and classes around it, as in Camera.gain.
 pub data Function { path: Text, makes_iterator: Bool }
 
-// A def in a class. Any object's attribute of that name may be it.
+// A function in a class, unless it's a property. Any object's attribute of that name may be it.
 pub data Method { name: Text, makes_iterator: Bool }
 
 pub type Sharing =

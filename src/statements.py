@@ -14,8 +14,10 @@ def is_plain_tuple(node):
 
 
 def makes_iterator(function):
-    """Says whether a function yields, or returns what's plainly an iterator."""
-    return isinstance(function, ast.AsyncFunctionDef) or any(
+    """Says whether a def or a lambda yields, or returns what's plainly an iterator."""
+    if isinstance(function, ast.AsyncFunctionDef) or is_iterator(function.body):
+        return True
+    return any(
         isinstance(node, (ast.Yield, ast.YieldFrom)) or (isinstance(node, ast.Return) and is_iterator(node.value))
         for node in ast.walk(function)
     )
@@ -23,6 +25,11 @@ def makes_iterator(function):
 
 def is_iterator(node):
     return isinstance(node, ast.GeneratorExp) or called_name(node) in LAZY_BUILTINS
+
+
+def is_property(function):
+    decorators = getattr(function, "decorator_list", [])
+    return any(ast.unparse(each).endswith(("property", ".setter", ".deleter")) for each in decorators)
 
 
 def captured_names(pattern):
@@ -76,6 +83,8 @@ class Statements(Comprehensions):
         elif is_plain_tuple(target) and is_plain_tuple(value) and len(target.elts) == len(value.elts):
             for part, part_value in zip(target.elts, self.values(*value.elts)):
                 self.assign(part, part_value)
+        elif isinstance(target, ast.Name) and isinstance(value, ast.Lambda):
+            self.define(target.id, value, self.dispatch(value))
         else:
             self.assign(target, self.dispatch(value))
 
@@ -165,13 +174,15 @@ class Statements(Comprehensions):
         with self.unrepeated():
             self.apply(Action.discard, node, node.returns, *(each.annotation for each in parameters(node.args)))
         scope = self.scope.of_definition(node)
-        value = self.function(node, scope, lambda: self.run(node.body))
-        function = Function(scope.path, makes_iterator(node))
-        self.bind(self.scope.resolve(node.name), node, value, Origin.defined(function))
-        if self.scope.is_class:
-            self.methods.append(Method(node.name, function.makes_iterator))
+        self.define(node.name, node, self.function(node, scope, lambda: self.run(node.body)))
 
     lower_AsyncFunctionDef = lower_FunctionDef
+
+    def define(self, name, node, value):
+        function = Function(self.scope.qualify(name), makes_iterator(node))
+        self.bind(self.scope.resolve(name), node, value, Origin.defined(function))
+        if self.scope.is_class and not is_property(node):
+            self.methods.append(Method(name, function.makes_iterator))
 
     def lower_ClassDef(self, node):
         keywords = (keyword.value for keyword in node.keywords)
