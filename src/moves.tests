@@ -316,3 +316,9 @@ test "a median along an axis is an array, which isn't shared if it's changed" {
   source = "import numpy\nfor x in range(9):\n sky = numpy.median(stack, axis=0)\n sky -= x"
   expect move_in(source, "numpy.median(stack, axis=0)", settings).left == 0
 }
+
+test "a declared eval stays in the loop that assigns to a variable in its formula" {
+  settings = config.parse(`{"pure": {"eval": {"cost": 9, "returns": "number"}}}`)
+  source = "def f():\n for x in range(9): v = eval('x * 2')"
+  expect move_in(source, "eval('x * 2')", settings).left == 0
+}
