@@ -322,3 +322,10 @@ test "a declared eval stays in the loop that assigns to a variable in its formul
   source = "def f():\n for x in range(9): v = eval('x * 2')"
   expect move_in(source, "eval('x * 2')", settings).left == 0
 }
+
+test "a builtin that reaches variables without naming them has those as its inputs" {
+  call = each("eval(p)", "exec(p)", "locals()", "globals()", "vars()")
+  settings = Config { pure: Map.of([call.cut('(').0], name => (copy name, Pure { cost: 1 })) }
+  source = each("for x in range(9): {call}", "def f(p):\n global x\n for x in range(9): {call}")
+  expect move_in(source, call, settings).left == 0
+}
