@@ -17,7 +17,7 @@
 ## Other rules
 - Any other undeclared call, and a `yield`, `await`, `with` or `import`, may change everything that the function didn't make and keep to itself.
 - A `yield` or an `await` may also change the function's separate arrays, since its caller runs meanwhile.
-- A pure function's inputs include the globals that it can see and its module's state. Those of the builtins, math, cmath, statistics, itertools, NumPy and SciPy have only their arguments, unless they read files or draw random numbers.
+- A pure function's inputs include the globals that it can see and its module's state. Those of the builtins, math, cmath, statistics, itertools, NumPy and SciPy have only their arguments, unless they read files, draw random numbers or see variables, as `eval` does.
 - A declared call counts as undeclared if it's given an undeclared function, lambda or method of the script's (under any variable's name), `**`, or a keyword such as `out`, `inplace` or `key`. So does a common NumPy function that's given `out` by position, as in `np.add(a, b, a)`. `map`, `filter`, `iter` and `open` can't be declared, nor can `.open` or `gzip.open` and its like.
 - A script's function that yields, or returns a generator expression or a call such as `zip(a, b)`, makes an iterator. So does any method that has the name of such a method of the script's.
 - Looping over the result of an undeclared call may run a generator, so it counts as an undeclared call on each pass.

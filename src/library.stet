@@ -112,11 +112,12 @@ const stateless_modules: List<Text> = [
 
 const stateful_prefixes: List<Text> = [
   "builtins.open", "builtins.input", "numpy.random", "numpy.load", "numpy.genfromtxt",
-  "numpy.fromfile", "numpy.memmap", "scipy.io",
+  "numpy.fromfile", "numpy.memmap", "scipy.io", "builtins.eval", "builtins.exec",
+  "builtins.locals", "builtins.globals", "builtins.vars",
 ]
 
-// Whether a function's answer depends on its arguments alone. Any other may read its module's state
-// or a file, which makes those its inputs.
+// Whether a function's answer depends on its arguments alone. Any other may read its module's
+// state, a file or the script's variables, which makes those its inputs.
 pub fn is_stateless(name: Str) -> Bool {
   stateless_modules.has(name.cut('.').0)
     and not stateful_prefixes.any(prefix => name.starts_with(prefix))
