@@ -151,3 +151,8 @@ test "data isn't taken for a function" {
   expect is_declared("{start}quad(c.gain)", "quad")
   expect is_declared("{start}abs(c.size)", "abs")
 }
+
+test "np.log1p(a, a) and a.clip(0, 1, a) write into a" {
+  expect not is_declared("import numpy as np\nnp.log1p(a, a)", "numpy.log1p")
+  expect not is_declared("def f(a): a.clip(0, 1, a)", ".clip")
+}
