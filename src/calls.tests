@@ -152,6 +152,47 @@ test "data isn't taken for a function" {
   expect is_declared("{start}abs(c.size)", "abs")
 }
 
+// NumPy's universal functions, by how many inputs come before `out`.
+const unary = """
+  negative positive absolute abs fabs rint sign conj conjugate exp exp2 log log2 log10 expm1 log1p
+  sqrt square cbrt reciprocal sin cos tan arcsin arccos arctan sinh cosh tanh arcsinh arccosh arctanh
+  asin acos atan asinh acosh atanh degrees radians deg2rad rad2deg invert bitwise_not bitwise_invert
+  bitwise_count logical_not isfinite isinf isnan isnat signbit spacing modf frexp floor ceil trunc
+  """
+
+const binary = """
+  add subtract multiply matmul divide logaddexp logaddexp2 true_divide floor_divide power pow
+  float_power remainder mod fmod divmod heaviside gcd lcm arctan2 atan2 hypot bitwise_and bitwise_or
+  bitwise_xor left_shift right_shift bitwise_left_shift bitwise_right_shift greater greater_equal
+  less less_equal not_equal equal logical_and logical_or logical_xor maximum minimum fmax fmin
+  copysign nextafter ldexp vecdot
+  """
+
+test "each of NumPy's universal functions writes into an argument that follows its inputs" {
+  (functions, inputs) = each((unary, "a"), (binary, "a, b"))
+  function = "numpy.{each(functions.words().list())}"
+  expect is_declared("{function}({inputs})", function)
+  expect not is_declared("{function}({inputs}, c)", function)
+}
+
+test "an array's method takes `out` where the function does" {
+  (method, inputs) = each(
+    ("clip", "0, 1"),
+    ("dot", "b"),
+    ("round", "2"),
+    ("max", "0"),
+    ("any", "0"),
+    ("argmax", "0"),
+    ("sum", "0, float"),
+    ("cumprod", "0, float"),
+    ("take", "b, 0"),
+  )
+  expect is_declared("def f(a): a.{method}({inputs})", ".{method}")
+  expect not is_declared("def f(a): a.{method}({inputs}, c)", ".{method}")
+  expect not is_declared("numpy.{method}(a, {inputs}, c)", "numpy.{method}")
+  expect is_declared("def f(a): a.power({inputs}, c)", ".power")
+}
+
 test "np.log1p(a, a) and a.clip(0, 1, a) write into a" {
   expect not is_declared("import numpy as np\nnp.log1p(a, a)", "numpy.log1p")
   expect not is_declared("def f(a): a.clip(0, 1, a)", ".clip")
