@@ -67,24 +67,39 @@ pub fn is_unsafe_keyword(keyword: Str) -> Bool {
     or keyword.starts_with("overwrite")
 }
 
-// NumPy's common functions also take `out` by position, as in np.multiply(a, gain, a).
+// NumPy also takes `out` by position, as in np.multiply(a, gain, a) or a.clip(0, 1, a).
 pub fn is_given_output(name: Str, positional_count: Int) -> Bool {
-  function = name.strip_prefix("numpy.") else return false
-  before_output = match function {
-    "sqrt" | "square" | "exp" | "log" | "log2" | "log10" | "abs" | "absolute" | "fabs" => 1
-    "sin" | "cos" | "tan" | "arcsin" | "arccos" | "arctan" | "sinh" | "cosh" | "tanh" => 1
-    "negative" | "reciprocal" | "sign" | "floor" | "ceil" | "rint" | "conj" | "conjugate" => 1
-    "radians" | "degrees" | "deg2rad" | "rad2deg" | "isnan" | "isfinite" | "logical_not" => 1
-    "add" | "subtract" | "multiply" | "divide" | "true_divide" | "floor_divide" | "mod" => 2
-    "power" | "hypot" | "arctan2" | "minimum" | "maximum" | "fmin" | "fmax" => 2
-    "less" | "greater" | "equal" | "logical_and" | "logical_or" | "dot" | "matmul" | "outer" => 2
-    "min" | "max" | "nanmin" | "nanmax" | "median" | "nanmedian" | "round" | "around" => 2
-    "sum" | "prod" | "mean" | "std" | "var" | "nansum" | "nanmean" | "nanstd" | "cumsum" => 3
+  (function, argument_count) = as_numpy_call(name, positional_count) else return false
+  before_output = match function.trim_prefix("nan") {
+    "min" | "max" | "amin" | "amax" | "argmin" | "argmax" | "any" | "all" | "median" => 2
+    "round" | "around" | "dot" | "outer" => 2
+    "sum" | "prod" | "mean" | "std" | "var" | "cumsum" | "cumprod" => 3
     "clip" | "take" | "percentile" | "quantile" => 3
-    else => return false
+    else => universal_input_count(name.trim_prefix("numpy.")) else return false
   }
 
-  positional_count > before_output
+  argument_count > before_output
+}
+
+// These work on each item of an array, and none of them is a method.
+fn universal_input_count(function: Str) -> Int? {
+  match function {
+    "sqrt" | "cbrt" | "square" | "exp" | "exp2" | "expm1" | "log" | "log2" | "log10" | "log1p" => 1
+    "sin" | "cos" | "tan" | "arcsin" | "arccos" | "arctan" | "asin" | "acos" | "atan" => 1
+    "sinh" | "cosh" | "tanh" | "arcsinh" | "arccosh" | "arctanh" | "asinh" | "acosh" | "atanh" => 1
+    "abs" | "absolute" | "fabs" | "negative" | "positive" | "reciprocal" | "sign" | "signbit" => 1
+    "floor" | "ceil" | "rint" | "trunc" | "modf" | "frexp" | "spacing" | "conj" | "conjugate" => 1
+    "radians" | "degrees" | "deg2rad" | "rad2deg" | "isnan" | "isinf" | "isfinite" | "isnat" => 1
+    "logical_not" | "invert" | "bitwise_not" | "bitwise_invert" | "bitwise_count" => 1
+    "add" | "subtract" | "multiply" | "divide" | "true_divide" | "floor_divide" | "divmod" => 2
+    "mod" | "fmod" | "remainder" | "power" | "pow" | "float_power" | "gcd" | "lcm" => 2
+    "hypot" | "arctan2" | "atan2" | "logaddexp" | "logaddexp2" | "matmul" | "vecdot" => 2
+    "minimum" | "maximum" | "fmin" | "fmax" | "copysign" | "nextafter" | "ldexp" | "heaviside" => 2
+    "less" | "less_equal" | "greater" | "greater_equal" | "equal" | "not_equal" => 2
+    "logical_and" | "logical_or" | "logical_xor" | "bitwise_and" | "bitwise_or" | "bitwise_xor" => 2
+    "left_shift" | "right_shift" | "bitwise_left_shift" | "bitwise_right_shift" => 2
+    else => none
+  }
 }
 
 // Whether a call reduces an array along some axes only, and so gives an array and not a number.
