@@ -154,3 +154,7 @@ test "a change to something separate isn't a change to it" {
   )
   expect not changes_a(setup, change)
 }
+
+test "a list that's put in an array of dtype 'object' is changed through it" {
+  expect changes_a("a = [0]; b = np.empty(2, dtype='object'); b[0] = a", "b[0][0] = i")
+}
