@@ -158,3 +158,20 @@ test "a change to something separate isn't a change to it" {
 test "a list that's put in an array of dtype 'object' is changed through it" {
   expect changes_a("a = [0]; b = np.empty(2, dtype='object'); b[0] = a", "b[0][0] = i")
 }
+
+test "an array holds objects, however its dtype is spelled" {
+  dtype = each("object", "np.object_", "'object'", `"object"`, "'O'", `"O"`)
+  made = each("np.empty(2, dtype={dtype})", "np.full(2, None, {dtype})", "np.array([0], {dtype})")
+  expect changes_a("a = [0]; b = {made}; b[0] = a", "b[0][0] = i")
+}
+
+test "a product has the items of a list that it repeats, or else its own rows" {
+  (setup, change) = each(
+    ("a = [0]; b = {each("[a] * 2", "2 * [a]", "math.prod([[a], 2])")}", "b[0][0] = i"),
+    (
+      "g = np.ones((2, 2)); a = {each("[2] * g", "g * [2]", "math.prod([g, 2])")}; b = a[0]",
+      "b[0] = i",
+    ),
+  )
+  expect changes_a(setup, change)
+}
