@@ -138,7 +138,7 @@ fn Calls.identify(self, script: Script, config: Config, call: Call, operands: [S
     library.result_of(name.full)
   }
 
-  holds_objects = operands.any(operand => @names[operand]?.full == "builtins.object")
+  holds_objects = operands.any(operand => @is_object_dtype(script, operand))
   usual = match (known, pure?.returns) {
     (some(:iterator), _) => known
     (_, some(:number)) => Result.number
@@ -155,6 +155,12 @@ fn Calls.identify(self, script: Script, config: Config, call: Call, operands: [S
     usual is some(:number) and library.keeps_axes(name.full, positional_count, call.keywords)
   result = if is_array { Result.array } else { usual }
   Callee { name: name.written, cost: pure?.cost, result, is_lazy }
+}
+
+fn Calls.is_object_dtype(self, script: Script, step: Size) -> Bool {
+  if @names[step] is some(name) { return name.full is "builtins.object" | "numpy.object_" }
+  script.steps[step].action is :constant
+    and script.quote(script.steps[step].span) is "'object'" | `"object"` | "'O'" | `"O"`
 }
 
 fn defined_by(script: Script, step: Size) -> python.Function? {

@@ -138,7 +138,7 @@ fn Tracer.evaluate(edit self, step: Step) -> Objects {
     :collect => _ = @memory.put(@operand(0), @operands(from: 1))
     :choice | :comprehension | :collected => return @operands()
     :collection => return @make(:container, @operands())
-    :repetition => return @make(:container, @memory.contents(@operand(0)))
+    :repetition => return @repetition()
     :next => {
       @advance(@operand(0))
       return @memory.items(@operand(0))
@@ -280,6 +280,12 @@ fn Tracer.total(edit self) -> Objects {
   @make(if are_all(operands, :array) { :array } else { :other }, @memory.contents(operands))
 }
 
+// [a] * n repeats the list, unless n is an array.
+fn Tracer.repetition(edit self) -> Objects {
+  if @operand(1).any(object => object is :made(_, :array)) { return @total() }
+  @make(:container, @memory.contents(@operand(0)))
+}
+
 fn Tracer.store(edit self, step: Step) {
   var stored = @operands(from: 1)
 
@@ -372,6 +378,8 @@ fn Tracer.harmless_call(edit self, result: Result) -> Objects {
     :array => @make(:array, nothing)
     :container => @make(:container, @parts(@used_up_operands()))
     :total => @total()
+    :product if @operands().is_empty() => nothing
+    :product => @make(:other, @parts(@used_up_operands()))
     :iterator => @make(:iterator, @operands())
     :selection => @new_or_part(@used_up_operands())
     :anything => @new_or_part(@operands())

@@ -7,7 +7,8 @@ pub type Result =
   | positions  // a range, which isn't a number when it's an index
   | array      // a new array of numbers
   | container  // a new list, tuple, set or dict of parts of the arguments
-  | total      // a new object that may hold parts of the arguments
+  | total      // a new object that may hold the arguments' items
+  | product    // a new object that may hold any part of the arguments
   | iterator   // reads from the arguments later
   | selection  // a new object, or any part of the arguments but an iterator that it has used up
   | anything   // a new object, or any part of the arguments
@@ -17,7 +18,7 @@ pub fn result_of(name: Str) -> Result? {
   (module, some(function)) = name.cut('.') else return none
   match module {
     "builtins" => builtin_result(function)
-    "math" | "cmath" => if function == "prod" { :total } else { :number }
+    "math" | "cmath" => if function == "prod" { :product } else { :number }
     "numpy" => numpy_result(function)
     "itertools" => itertools_result(function)
     else => none
