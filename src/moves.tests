@@ -329,3 +329,8 @@ test "a builtin that reaches variables without naming them has those as its inpu
   source = each("for x in range(9): {call}", "def f(p):\n global x\n for x in range(9): {call}")
   expect move_in(source, call, settings).left == 0
 }
+
+test "max runs its key between the items of a generator expression" {
+  body = "v = max((pure(rows) + j for j in p), key=rows.append)"
+  expect move_of("pure(rows)", body).left == 0
+}
