@@ -334,3 +334,17 @@ test "max runs its key between the items of a generator expression" {
   body = "v = max((pure(rows) + j for j in p), key=rows.append)"
   expect move_of("pure(rows)", body).left == 0
 }
+
+test "a generator expression sees whatever the rest of its call does before its last item" {
+  (rest, left) = each(
+    ("", 3),
+    (", default=0", 3),
+    (", key=q", 0),
+    (", **q", 0),
+    (", default=rows.pop()", 0),
+    (", default=(rows := q)", 0),
+  )
+  expect move_of("pure(rows)", "{each("min", "max")}((pure(rows) + j for j in p){rest})").left
+    == left
+  expect move_of("pure(p)", "sorted((pure(p) + j for j in p), key=lambda v: f(v))").left == 1
+}
