@@ -2,19 +2,31 @@
 import ast
 
 from expressions import Expressions
+from loop_sizes import called_name
 from stet import Action
 
 # These use up a generator expression at once, so it can be treated as a list.
 EAGER_BUILTINS = {"sum", "min", "max", "any", "all", "list", "tuple", "set", "frozenset", "dict", "sorted"}
 
 
+def runs_code_early(call, keyword):
+    """Says whether a keyword may run code before the generator expression beside it has given its last item."""
+    if keyword.arg in ("key", None) and called_name(call) != "sorted":
+        return True
+    effects = (ast.Call, ast.NamedExpr, ast.Await, ast.Yield, ast.YieldFrom)
+    return not isinstance(keyword.value, ast.Lambda) and any(isinstance(node, effects) for node in ast.walk(keyword))
+
+
 class Comprehensions(Expressions):
     def arguments(self, call):
-        if len(call.args) == 1 and isinstance(call.args[0], ast.GeneratorExp) and self.is_eager(call.func):
+        if len(call.args) == 1 and isinstance(call.args[0], ast.GeneratorExp) and self.is_eager(call):
             return [self.gather(call.args[0], Action.collected)]
         return super().arguments(call)
 
-    def is_eager(self, function):
+    def is_eager(self, call):
+        if any(runs_code_early(call, keyword) for keyword in call.keywords):
+            return False
+        function = call.func
         if isinstance(function, ast.Attribute):
             # Not extend, which changes its list between one item and the next.
             is_join = function.attr == "join" and isinstance(function.value, ast.Constant)
