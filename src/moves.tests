@@ -348,3 +348,8 @@ test "a generator expression sees whatever the rest of its call does before its 
     == left
   expect move_of("pure(p)", "sorted((pure(p) + j for j in p), key=lambda v: f(v))").left == 1
 }
+
+test "a function named top can assign to a nonlocal variable" {
+  source = "def f():\n k = 1\n def top():\n  nonlocal k\n  k += 1\n for x in range(9): top(k * 2)"
+  expect move_in(source, "k * 2").left == 0
+}
