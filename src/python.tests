@@ -123,3 +123,15 @@ test "a function's body comes after the code that defines it" {
   expect origin("def f():\n def g(): yield", "g")
     == :defined(Function { path: "f.g", makes_iterator: true })
 }
+
+test "a function's name has no bearing on its variables, even one that symtable gives a scope" {
+  name = each("g", "top", "listcomp", "genexpr", "setcomp", "dictcomp")
+  (body, expected): (Str, List<Sharing>) = each(
+    ("nonlocal k; k = 2", [:local, :changing]),
+    ("global k; k = 2", [:changing, :local]),
+    ("k = 2", [:local, :local, :local]),
+    ("return k", [:local, :fixed]),
+  )
+  source = "k = 0\ndef f():\n k = 1\n def {name}(a=[j for j in p], b=(j for j in p)): {body}"
+  expect sharing(source, "k") == expected
+}
