@@ -66,7 +66,8 @@ class Scope:
 
     def of_definition(self, node):
         table = self.children[node.name, node.lineno]
-        bound = [symbol.get_name() for symbol in table.get_symbols() if symbol.is_local()]
+        # In a function named top, symtable calls a nonlocal variable local too.
+        bound = [each.get_name() for each in table.get_symbols() if each.is_local() and not each.is_nonlocal()]
         return Scope(self, bound, table, node.name)
 
     def of_lambda(self, node):
