@@ -353,3 +353,8 @@ test "a function named top can assign to a nonlocal variable" {
   source = "def f():\n k = 1\n def top():\n  nonlocal k\n  k += 1\n for x in range(9): top(k * 2)"
   expect move_in(source, "k * 2").left == 0
 }
+
+test "a check that ends the program guards what follows it" {
+  body = "for x in range(9):\n  if not q: sys.exit('no frames')\n  v = pure(p)"
+  expect cautions_in(body) == [("guarded", 4)]
+}
