@@ -193,6 +193,8 @@ test "leaving a condition or a handler gets a caution" {
     "if not q: continue\n  v = pure(p)",
     "if not q: return\n  v = pure(p)",
     "if not q: raise q\n  v = pure(p)",
+    "if not q: {each("exit", "quit", "sys.exit", "os._exit", "os.abort")}()\n  v = pure(p)",
+    "q or sys.exit()\n  v = pure(p)",
     "for y in q: return\n  v = pure(p)",
     "assert q\n  v = pure(p)",
     "try: v = pure(p)\n  except ValueError: pass",
