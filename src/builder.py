@@ -18,7 +18,7 @@ class Builder:
         self.loop, self.loop_depth = None, 0
         self.statement_start = 0  # the nearest step that a moved calculation could be put before
         self.guard = None
-        self.loop_exits = self.function_exits = 0  # how many break, continue, return and raise were seen
+        self.loop_exits = self.function_exits = 0  # how many break, continue, return, raise and exit were seen
         self.has_generators = False
 
     def span(self, node, last=None):

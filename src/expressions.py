@@ -6,6 +6,9 @@ import loop_sizes
 from builder import Builder
 from stet import Action, Call
 
+# A call of one of these names, such as sys.exit, is taken to end the program.
+EXITS = {"exit", "quit", "_exit", "abort"}
+
 
 def is_single_item_list(node):
     return isinstance(node, ast.List) and len(node.elts) == 1 and not isinstance(node.elts[0], ast.Starred)
@@ -150,6 +153,8 @@ class Expressions(Builder):
         method = node.func.attr if isinstance(node.func, ast.Attribute) else None
         values = self.values(node.func.value if method else node.func) + self.arguments(node)
         values += self.values(*(keyword.value for keyword in node.keywords))
+        if (method or loop_sizes.called_name(node)) in EXITS:
+            self.function_exits += 1
         keywords = [keyword.arg or "**" for keyword in node.keywords]
         return self.emit(Action.call(Call(method, keywords)), node, *values)
 
