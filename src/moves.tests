@@ -360,3 +360,8 @@ test "a check that ends the program guards what follows it" {
   body = "for x in range(9):\n  if not q: sys.exit('no frames')\n  v = pure(p)"
   expect cautions_in(body) == [("guarded", 4)]
 }
+
+test "a result that the next pass loops over gets a caution" {
+  body = "for x in range(9):\n  for y in rows: pass\n  rows = pure(p)"
+  expect cautions_in(body) == [("looped over", 4)]
+}
