@@ -365,3 +365,13 @@ test "a result that the next pass loops over gets a caution" {
   body = "for x in range(9):\n  for y in rows: pass\n  rows = pure(p)"
   expect cautions_in(body) == [("looped over", 4)]
 }
+
+test "so does one that's looped over anywhere outside the expression" {
+  use = each("for y in v: pass", "w = [y for y in v]", "a, b = v", "print(*v)")
+  (line, body) = each(
+    (5, "for x in range(9):\n  v = pure(p)\n  {use}"),
+    (4, "for x in range(9):\n  {use}\n  v = pure(p)"),
+    (5, "for x in range(9):\n  v = pure(p)\n {use}"),
+  )
+  expect cautions_in(body) == [("looped over", line)]
+}
