@@ -232,9 +232,10 @@ pub fn Analysis.cautions(self, root: Size, destination: Size) -> List<Caution> {
   untyped = objects.filter(
     object => object is :made(step, :other) and @script.steps[step].action is :call(_)
   )
-  if untyped.filter_map(object => @looped_over_by.get(object)).max() is some(step) and step > root {
-    cautions.push(:looped_over(step))
-  }
+  users = untyped
+    .filter_map(object => @looped_over_by.get(object))
+    .filter(step => not @script.steps[root].first <= step <= root)
+  if users.max() is some(step) { cautions.push(:looped_over(step)) }
 
   cautions
 }
