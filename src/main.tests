@@ -161,3 +161,9 @@ test "a possible generator is given as the reason" with scenarios {
     )
   })
 }
+
+test "a script that's named in two ways is counted once" with scenarios {
+  with_tool(() => {
+    expect run_command("small.py ./small.py") == run_command("small.py")
+  })
+}
