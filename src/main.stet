@@ -44,6 +44,15 @@ fn examine(file: cli.File, settings: Config) -> Findings {
   Findings.new(path, script, settings)
 }
 
+// A file is the same whatever path leads to it. One that can't be found only has its path.
+type Identity = found(device: Int, inode: Int) | named(Text)
+
+fn identity(file: cli.File) -> Identity {
+  // If this fails, so will reading the file, which reports why.
+  stat = io.stat(file.path()) catch _ { none }
+  if stat is some(found) { :found(found.device, found.inode) } else { :named(file.text()) }
+}
+
 fn complain(code: u8, problem: Problem) -> u8 {
   io.report(code, "hoist: {system.unquoted_line(problem.message)}")
 }
@@ -54,9 +63,9 @@ fn main() -> u8 {
 
   // One unreadable script doesn't hide the advice for the others. A script that's named twice is
   // read once, or its savings would be too.
-  var found = List<Findings>(), code: u8 = 0, seen = Set<Text>()
+  var found = List<Findings>(), code: u8 = 0, seen = Set<Identity>()
   for file in options.scripts {
-    if not seen.add(file.text()) { continue }
+    if not seen.add(identity(file)) { continue }
     findings = examine(file, settings) catch problem {
       code = complain(1, problem)
       continue
