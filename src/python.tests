@@ -135,3 +135,9 @@ test "a function's name has no bearing on its variables, even one that symtable 
   source = "k = 0\ndef f():\n k = 1\n def {name}(a=[j for j in p], b=(j for j in p)): {body}"
   expect sharing(source, "k") == expected
 }
+
+test "a quote leaves out a comment" {
+  script = Python.lower("(a  # gain\n * b)")
+  step = script.steps.first_where(step => step.action is :arithmetic) else panic("no product")
+  expect script.quote(step.span) == "a * b"
+}
