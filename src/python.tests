@@ -141,3 +141,12 @@ test "a quote leaves out a comment" {
   step = script.steps.first_where(step => step.action is :arithmetic) else panic("no product")
   expect script.quote(step.span) == "a * b"
 }
+
+test "a quote is the same code, however its lines are broken" {
+  gap = each("\n", "\n\n", " # µ's \"\n", "\n # a\\\n", " \\\n", " #\r\n")
+  text =
+    each("c", `'#'`, `"it's # \\"`, `'\' # '`, `r'\' #'`, `"""a" # b"""`, `'''#'''`, `f'{c:#x}'`)
+  script = Python.lower("'''\n' # '''\nv = (f({text},{gap}b) *{gap}{text})  # '")
+  step = script.steps.first_where(step => step.action is :arithmetic) else panic("no product")
+  expect script.quote(step.span) == "f({text}, b) * {text}"
+}
