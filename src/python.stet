@@ -5,7 +5,7 @@ import ./savings { LoopSize }
 // Steps, loops and variables are named by their positions in these lists. The module's steps come
 // first, and each function's come after those of the code that defines it.
 pub data Script {
-  text: Text,
+  text: Text,  // with spaces for its comments, and for the backslashes that join its lines
   steps: List<Step>,
   loops: List<Loop>,
   variables: List<Variable>,
@@ -124,5 +124,8 @@ pub port Python {
 
 // A step's or a loop's source, on one line.
 pub fn Script.quote(self, span: Span) -> Text {
-  @text[span.start..span.end].lines().map(line => line.trim()).join(" ")
+  @text[span.start..span.end].lines()
+    .map(line => line.trim())
+    .filter(line => not line.is_empty())
+    .join(" ")
 }

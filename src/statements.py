@@ -1,6 +1,7 @@
 """Lowers statements."""
 import ast
 
+from builder import without_comments
 from comprehensions import Comprehensions
 from expressions import parameters
 from loop_sizes import called_name
@@ -42,7 +43,8 @@ class Statements(Comprehensions):
         self.run(tree.body)
         self.lower_deferred()
         variables = [slot.finish() for slot in self.scope.all_slots]
-        return Script(self.text, self.steps, self.loops, variables, self.has_generators, self.methods)
+        text = without_comments(self.source).decode()
+        return Script(text, self.steps, self.loops, variables, self.has_generators, self.methods)
 
     def run(self, statements):
         for statement in statements:
