@@ -150,3 +150,7 @@ test "a quote is the same code, however its lines are broken" {
   step = script.steps.first_where(step => step.action is :arithmetic) else panic("no product")
   expect script.quote(step.span) == "f({text}, b) * {text}"
 }
+
+test "enumerate has the size of what it counts, wherever it starts" {
+  expect Python.lower("for i, frame in enumerate(frames, 1): pass").loops[0].names.has("frames")
+}
