@@ -154,3 +154,18 @@ test "a quote is the same code, however its lines are broken" {
 test "enumerate has the size of what it counts, wherever it starts" {
   expect Python.lower("for i, frame in enumerate(frames, 1): pass").loops[0].names.has("frames")
 }
+
+test "each wrapper that keeps a loop's size leads to the name inside it" {
+  wrappers = [
+    "_",
+    "enumerate(_)",
+    "enumerate(_, 1)",
+    "enumerate(_, start=1)",
+    "reversed(_)",
+    "sorted(_, key=k)",
+    "zip(a, _)",
+    "range(len(_))",
+  ]
+  iterable = each(wrappers).replace("_", each(wrappers)).replace("_", "frames")
+  expect Python.lower("for i in {iterable}: pass").loops[0].names.has("frames")
+}
