@@ -13,7 +13,9 @@ def unwrap(iterable):
     if name == "zip":
         for argument in iterable.args:
             yield from unwrap(argument)
-    elif name in ("enumerate", "reversed", "sorted", "range", "len") and len(iterable.args) == 1:
+    elif name in ("enumerate", "reversed", "sorted", "len") and iterable.args:
+        yield from unwrap(iterable.args[0])
+    elif name == "range" and len(iterable.args) == 1:
         yield from unwrap(iterable.args[0])
 
 
