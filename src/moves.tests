@@ -375,3 +375,7 @@ test "so does one that's looped over anywhere outside the expression" {
   )
   expect cautions_in(body) == [("looped over", line)]
 }
+
+test "a copy of a list doesn't depend on the original" {
+  expect move_of("pure(b)", "rows.append(x); v = pure(b)", before: "b = list(rows)").left == 2
+}
