@@ -44,13 +44,13 @@ class Box:
 VARIABLES = {"n": "nm", "l": "abc", "v": "uvst", "o": "pq"}
 EXPRESSIONS = {
     "N": ["<n>", "GAIN", "i", "j", "k", "sum(<l>)", "sum(g[0])", "<l>[0]", "<v>.total()", "<O>.total()", "math.pi"],
-    "L": ["<l>", "<l>", "[1, 2]", "([1] * 2)", "<L>[:]", "[e + 1 for e in <L>]", "g[0]", "d['k']"],
+    "L": ["<l>", "<l>", "[1, 2]", "([1] * 2)", "<L>[:]", "list(<L>)", "sorted(<L>)", "[e + 1 for e in <L>]", "g[0]", "d['k']"],
     "V": ["<v>", "<v>", "<V>[:]", "<V>[::-1]", "<V>.T", "(<V> * 2)", "(<V> + <V>)", "<V>.copy()", "corrected(<V>)",
           "corrected(<O>)", "numpy.array(<O>)", "numpy.array(<L>[:2])"],
     "O": ["<o>", "<o>", "FLAT", "self.x"],
 }
 RENAMES = ["<l> = <L>", "<l> = <L>", "<v> = <V>", "<v> = <V>", "<l> = <l> = <L>", "a, b = b, a", "u, s = s, u", "g = [<L>]",
-           "g = g[:]", "d = {'k': <L>}", "<l>, = g", "n = m", "<o> = <O>", "poke(<n>, <O>)"]
+           "g = g[:]", "g = list(g)", "d = {'k': <L>}", "<l>, = g", "n = m", "<o> = <O>", "poke(<n>, <O>)"]
 CHANGES = ["<l>[0] += 1", "r = <l>; r[0] = r[0] + <l>[1]", "g[0][0] += 1", "d['k'][0] += 1", "<n> += 1", "<v>[0] += 1", "<v> += 1",
            "<v> *= 2", "<v> += <O>", "r = <v>; r[:] = r + <v>", "<O>[0] += 1", "<o> += 1", "poke()", "poke(<n>)", "self.poke()",
            "with self: pass"]
