@@ -376,7 +376,11 @@ fn Tracer.harmless_call(edit self, result: Result) -> Objects {
     :number => nothing
     :positions => @make(:container, nothing)
     :array => @make(:array, nothing)
-    :container => @make(:container, @parts(@used_up_operands()))
+
+    // An iterator's items may be tuples, for which its sources stand.
+    :items if not @operands().any(object => is_iterator(object)) =>
+      @make(:container, @memory.items(@operands()))
+    :items | :container => @make(:container, @parts(@used_up_operands()))
     :total => @total()
     :product if @operands().is_empty() => nothing
     :product => @make(:other, @parts(@used_up_operands()))

@@ -6,7 +6,8 @@ pub type Result =
   | number     // or anything else that can't be changed
   | positions  // a range, which isn't a number when it's an index
   | array      // a new array of numbers
-  | container  // a new list, tuple, set or dict of parts of the arguments
+  | items      // a new list, tuple or set of the argument's items
+  | container  // a new dict or slice of parts of the arguments
   | total      // a new object that may hold the arguments' items
   | product    // a new object that may hold any part of the arguments
   | iterator   // reads from the arguments later
@@ -30,7 +31,8 @@ fn builtin_result(function: Str) -> Result? {
     "range" => :positions
     "len" | "int" | "float" | "complex" | "bool" | "str" | "repr" | "format" => :number
     "print" | "isinstance" | "any" | "all" | "ord" | "chr" => :number
-    "list" | "tuple" | "set" | "frozenset" | "dict" | "sorted" | "slice" => :container
+    "list" | "tuple" | "set" | "frozenset" | "sorted" => :items
+    "dict" | "slice" => :container
     "abs" | "round" | "pow" | "divmod" => :total
     "enumerate" | "zip" | "reversed" => :iterator
     "sum" | "min" | "max" => :selection
