@@ -27,4 +27,4 @@
 - A `while` loop's key in the settings is its condition. Code in a key is spaced in the standard way, as in `range(n - 1)`.
 - Arithmetic on literals, a bare attribute, a value in a `return` or a `raise`, and a move that saves nothing aren't suggested.
 - Equal savings keep the order of the scripts and their code.
-- A script that can't be read doesn't stop the advice for the others.
+- A script that's named twice, by any path or link, is examined once. One that can't be read doesn't stop the advice for the others.

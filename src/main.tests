@@ -165,5 +165,8 @@ test "a possible generator is given as the reason" with scenarios {
 test "a script that's named in two ways is counted once" with scenarios {
   with_tool(() => {
     expect run_command("small.py ./small.py") == run_command("small.py")
+
+    write_file("copy.py", "for i in items:\n  v = a * b\n")
+    expect run_command("large.py copy.py").stdout.contains("#2 copy.py")
   })
 }
