@@ -170,3 +170,10 @@ test "a script that's named in two ways is counted once" with scenarios {
     expect run_command("large.py copy.py").stdout.contains("#2 copy.py")
   })
 }
+
+test "equal savings are in the order of the code" with scenarios {
+  with_tool(() => {
+    write_file("a.py", "def f(a, b):\n for i in range(3): v = a * b\nfor i in range(3): v = c * d")
+    expect run_command("a.py").stdout.starts_with("#1 a.py:2:25: a * b")
+  })
+}
