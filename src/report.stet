@@ -52,9 +52,22 @@ spec fn is_ranking(ranked: [Ranked], scripts: [Findings]) -> Bool {
     and (every script, findings in scripts {
       every suggestion in findings.advice.suggestions { ranked.has(Ranked { script, suggestion }) }
     })
-    and every at in 1..ranked.size {
-      ranked[at - 1].suggestion.saving.value() >= ranked[at].suggestion.saving.value()
-    }
+    and every at in 1..ranked.size { may_precede(ranked[at - 1], ranked[at], scripts) }
+}
+
+// Equal savings are in the order of the scripts, and then of their code.
+spec fn may_precede(a: Ranked, b: Ranked, scripts: [Findings]) -> Bool {
+  if a.suggestion.saving.value() != b.suggestion.saving.value() {
+    return a.suggestion.saving.value() > b.suggestion.saving.value()
+  }
+
+  if a.script != b.script { return a.script < b.script }
+  start_of(a, scripts) <= start_of(b, scripts)
+}
+
+spec fn start_of(entry: Ranked, scripts: [Findings]) -> Int {
+  findings = scripts.get(entry.script) else return 0
+  findings.analysis.script.steps.get(entry.suggestion.root)?.span.start else 0
 }
 
 spec fn is_from(entry: Ranked, scripts: [Findings]) -> Bool {
