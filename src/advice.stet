@@ -211,16 +211,20 @@ fn not_calculations(script: Script) -> Set<Size> {
   }))
 }
 
-// A suggestion, and which script it's for.
-pub data Ranked { script: Size, suggestion: Suggestion }
+// A suggestion, which script it's for, and where in that its expression starts.
+pub data Ranked { script: Size, start: Size, suggestion: Suggestion }
 
-// Puts the largest saving first. Equal ones stay in the order of the scripts and their code.
+// Puts the largest saving first. Equal ones go in the order of the scripts and their code.
 pub fn rank(take all: List<Ranked>) -> List<Ranked> {
   claim is_permutation(result, old all)
-  claim every at in 1..result.size {
-    result[at - 1].suggestion.saving.value() >= result[at].suggestion.saving.value()
-  }
+  claim every at in 1..result.size { not result[at].precedes(result[at - 1]) }
 
-  all.sort_with((a, b) => a.suggestion.saving.compare(b.suggestion.saving) > 0)
+  all.sort_with((a, b) => a.precedes(b))
   all
+}
+
+pub fn Ranked.precedes(self, other: Ranked) -> Bool {
+  order = @suggestion.saving.compare(other.suggestion.saving)
+  if order != 0 { return order > 0 }
+  if @script != other.script { @script < other.script } else { @start < other.start }
 }

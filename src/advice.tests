@@ -51,7 +51,7 @@ test "ranking is by saving, and keeps ties in order" {
     part_of: none,
   })
 
-  order = rank([0, 1, 2, 3].map(script => Ranked { script, suggestion: ranked[script] }))
+  order = rank([0, 1, 2, 3].map(script => Ranked { script, start: 0, suggestion: ranked[script] }))
   expect order.map(entry => entry.script) == [3, 1, 0, 2]
 }
 

@@ -50,7 +50,9 @@ spec fn is_ranking(ranked: [Ranked], scripts: [Findings]) -> Bool {
   ranked.size == scripts.sum(findings => findings.advice.suggestions.size)
     and (every entry in ranked { is_from(entry, scripts) })
     and (every script, findings in scripts {
-      every suggestion in findings.advice.suggestions { ranked.has(Ranked { script, suggestion }) }
+      every suggestion in findings.advice.suggestions {
+        any entry in ranked { entry.script == script and entry.suggestion == suggestion }
+      }
     })
     and every at in 1..ranked.size { may_precede(ranked[at - 1], ranked[at], scripts) }
 }
@@ -80,14 +82,22 @@ fn rank_all(scripts: [Findings]) -> List<Ranked> {
   var all = List<Ranked>()
   for script, findings in scripts {
     invariant all.size == scripts[..script].sum(done => done.advice.suggestions.size)
-    invariant every entry in all { is_from(entry, scripts) }
+    invariant every entry in all {
+      is_from(entry, scripts) and entry.start == start_of(entry, scripts)
+    }
+
     invariant every done in 0..script {
       every suggestion in scripts[done].advice.suggestions {
-        all.has(Ranked { script: done, suggestion })
+        any entry in all { entry.script == done and entry.suggestion == suggestion }
       }
     }
 
-    all.append(findings.advice.suggestions.map(suggestion => Ranked { script, suggestion }))
+    steps = findings.analysis.script.steps
+    all.append(findings.advice.suggestions.map(suggestion => Ranked {
+      script,
+      start: steps[suggestion.root].span.start,
+      suggestion,
+    }))
   }
 
   advice.rank(all)
