@@ -128,6 +128,7 @@ fn worthwhile(analysis: Analysis, choices: [Choice], shares: [Integer]) -> List<
       suggestions[done - 1].root > suggestions[done].root
     }
 
+    // Only shares of zero are skipped, so no saving is lost.
     invariant suggestions.sum(suggestion => suggestion.saving.value())
       == savings.total(shares[..at])
     invariant lists_what_saves(suggestions, choices[..at], shares[..at])
