@@ -4,7 +4,10 @@
 - **May two parameters be the same object?** The spec doesn't say who calls a script's functions, so they may. A loop that writes into one parameter keeps whatever reads another, until the settings promise that it's separate.
 - **May a calculation leave an `if`, a `try` or a `with`?** Its inputs allow it, but it could then raise an error that used to be prevented. It's suggested, with a caution that names the line, and its saving assumes that it ran on every pass.
 - **Should `len` or `math.sqrt` move without being declared?** They don't, since the spec says that undeclared calls stay put. But well-known functions (src/library.stet) are known to change nothing, or `range` would hold back everything around it.
-- **May the result of an undeclared call be a generator when a function is given it?** A loop over it is taken to run unknown code, but `sum(frames)` or `np.median(frames)` isn't, or nothing that's loaded from a file could move. So if it is a generator, such a call can be wrongly offered as a move.
+- **May a call's result be an iterator or an open file, when the script doesn't show that it is?** A loop over it is taken to run unknown code or gets a caution. But `sum(frames)` or `np.median(frames)` isn't, or nothing that's loaded from a file could move. So if `frames` is a library's generator, such a call can be wrongly offered as a move. So can `np.load(f)`, if the file `f` is a parameter or an attribute.
+- **May a declared call be given a function that has side effects, from outside the script?** `quad(random.expovariate, 0, 1)` is offered as a move if `quad` is declared, and so is `quad(f, 0, 1)` for a parameter or a list's item. Such an argument looks just like data, and holding those back would hold back nearly everything.
+- **Should a move be held back if its loop may have no passes?** It isn't, and gets no caution of its own, since that's true of nearly every loop. So `1 / len(xs)` may leave `for x in xs`, and then fail for an empty list.
+- **Should the settings tell apart scripts in different folders?** They don't. `run.py:14` sizes that line in both a/run.py and b/run.py, and `a/run.py:14` matches nothing. A pure function or a separate array is declared for all the scripts of a run.
 
 ## Rules that must always hold
 1. A calculation is never moved out of a loop that may change one of its inputs, under any name.
@@ -23,8 +26,9 @@
 - Looping over the result of an undeclared call may run a generator, so it counts as an undeclared call on each pass.
 - A lambda is declared by the name that it's assigned to. A script's function that has a builtin's name is declared as `__main__.NAME`. A method's declaration, such as `.copy`, doesn't cover a module's function of that name.
 - A calculation stays if its result may be changed in place, or is an iterator. If the result is handed to other code after the loop, it stays when it's surely a new list or array, and otherwise gets a caution.
+- A generator expression counts as a comprehension if a builtin such as `sum` uses it up at once, but not if a `key` or a call in another keyword runs before it's finished.
 - A single loop counts, as do `while` loops and comprehensions. A calculation never leaves its function.
 - A `while` loop's key in the settings is its condition. Code in a key is spaced in the standard way, as in `range(n - 1)`.
 - Arithmetic on literals, a bare attribute, a value in a `return` or a `raise`, and a move that saves nothing aren't suggested.
-- Equal savings keep the order of the scripts and their code.
+- A calculation is quoted on one line, without its comments. A line break inside a string is shown as a space.
 - A script that's named twice, by any path or link, is examined once. One that can't be read doesn't stop the advice for the others.
