@@ -177,3 +177,95 @@ test "equal savings are in the order of the code" with scenarios {
     expect run_command("a.py").stdout.starts_with("#1 a.py:2:25: a * b")
   })
 }
+
+test "a shuffle stays inside the declared call that runs it" with scenarios {
+  with_tool(() => {
+    write_file(
+      "s.json",
+      `
+        {
+          "loops": {"n": 100},
+          "pure": {
+            "numpy.apply_along_axis": {"cost": 5000, "returns": "array"},
+            "numpy.mean": {"cost": 1000, "returns": "number"}
+          }
+        }
+        `,
+    )
+    write_file(
+      "shuffle.py",
+      """
+        import numpy as np
+
+        def trial(cube, n):
+            t = 0
+            for i in range(n):
+                t += np.apply_along_axis(np.random.permutation, 0, cube)
+            return t
+
+        def average(cube, n):
+            t = 0
+            for i in range(n):
+                t += np.apply_along_axis(np.mean, 0, cube)
+            return t
+        """,
+    )
+    stdout = """
+      #1 shuffle.py:12:14: np.apply_along_axis(np.mean, 0, cube)
+         Saves about 495,000 operations.
+         Move it out of 1 loop, to just before `for i in range(n)` on line 11.
+
+      These look repeated, but have to stay:
+
+      shuffle.py:6:14: np.apply_along_axis(np.random.permutation, 0, cube)
+         It stays inside `for i in range(n)` on line 5, because `np.apply_along_axis(np.random.permutation, 0, cube)` may have side effects.
+
+      """
+    expect run_command("-s s.json --explain shuffle.py") == CommandResult { stdout }
+  })
+}
+
+test "quad stays if it's given an undeclared import or a parameter" with scenarios {
+  with_tool(() => {
+    write_file(
+      "s.json",
+      `
+        {
+          "loops": {"n": 100},
+          "pure": {
+            "scipy.integrate.quad": {"cost": 5000},
+            "noise.profile": {"cost": 10, "returns": "number"}
+          }
+        }
+        `,
+    )
+    write_file(
+      "area.py",
+      """
+        from scipy.integrate import quad
+        from noise import jitter, profile, LIMIT
+
+        def imported(n):
+            for i in range(n):
+                area = quad(func=jitter, a=0, b=1)
+
+        def parameter(f, n):
+            for i in range(n):
+                area = quad(f, 0, 1)
+
+        def declared(n):
+            for i in range(n):
+                area = quad(profile, 0, LIMIT)
+        """,
+    )
+    stdout = """
+      #1 area.py:14:16: quad(profile, 0, LIMIT)
+         Saves about 495,000 operations.
+         Move it out of 1 loop, to just before `for i in range(n)` on line 13.
+
+      2 calculations look repeated but can't move. Add --explain to see why.
+
+      """
+    expect run_command("-s s.json area.py") == CommandResult { stdout }
+  })
+}
