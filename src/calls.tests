@@ -1,3 +1,4 @@
+import ./import_styles { each_import, each_namesake }
 import ./python { Python }
 
 // The last call in the script, if just one name is declared pure.
@@ -196,4 +197,117 @@ test "an array's method takes `out` where the function does" {
 test "np.log1p(a, a) and a.clip(0, 1, a) write into a" {
   expect not is_declared("import numpy as np\nnp.log1p(a, a)", "numpy.log1p")
   expect not is_declared("def f(a): a.clip(0, 1, a)", ".clip")
+}
+
+fn is_declared_with(source: Str, declared: [Text]) -> Bool {
+  settings = Config { pure: Map.of(declared, name => (name, Pure { cost: 5 })) }
+  last_callee_with(source, settings).cost == 5
+}
+
+// Each function that runs its first argument, with its module and that argument's label.
+fn runner() -> (Str, Str, Str) {
+  each(
+    ("numpy", "apply_along_axis", "func1d="),
+    ("numpy", "apply_over_axes", "func="),
+    ("numpy", "fromfunction", "function="),
+    ("functools", "reduce", ""),
+    ("scipy.integrate", "quad", "func="),
+    ("scipy.integrate", "dblquad", "func="),
+    ("scipy.optimize", "curve_fit", "f="),
+    ("scipy.optimize", "brentq", "f="),
+    ("scipy.optimize", "minimize", "fun="),
+    ("scipy.optimize", "least_squares", "fun="),
+  )
+}
+
+test "a call that runs its first argument is declared just if both are, however it's imported" {
+  (module, function, label) = runner()
+  (start, name) = each_import(module, function)
+  arguments = if label != "" and each(false, true) { "x=a, {label}g, y=b" } else { "g, a, y=b" }
+  source = "{start}\nfrom noise import g, a, b\n{name}({arguments})"
+  expect is_declared_with(source, [name, ".{function}", "g"])
+  expect not is_declared_with(source, [name, ".{function}", "a", "b"])
+  expect not is_declared_with(source, ["g"])
+}
+
+test "that holds for the other modules that offer it too" {
+  name = each(
+    "pylab.fromfunction",
+    "numpy.lib.shape_base.apply_along_axis",
+    "numpy.core.numeric.fromfunction",
+    "scipy.integrate.quadpack.quad",
+    "scipy.optimize.minpack.curve_fit",
+    "scipy.optimize.zeros.brentq",
+  )
+  expect is_declared_with("{name}(g)", [copy name, "g"])
+  expect not is_declared("{name}(g)", name)
+}
+
+test "another function of the same name may be given anything" {
+  (module, function, _) = runner()
+  (start, name) = each_namesake(module, function)
+  expect is_declared_with("{start}\n{name}(frame)", [name, ".{function}"])
+}
+
+// Gives a declared quad this function, by each route.
+fn quad_of(function: Str) -> Callee {
+  route = each(
+    "def f(p): quad(IT, 0)",
+    "def f(p): quad(a=0, func=IT)",
+    "def f(p): quad(IT if p else steady)",
+    "def f(p): quad(steady or IT)",
+    "def f(p): g = k = IT; quad(g)",
+    "def f(p):\n g = steady\n for x in p: quad(g); g = g; g = IT",
+    "g = IT\ndef f(): quad(g)",
+  )
+  source = """
+    import math, noise
+    from scipy.integrate import quad
+    def steady(x): pass
+    def shaky(x): pass
+    flat = lambda x: 1
+    p = make()
+    {route.replace("IT", function)}
+    """
+  names = "quad steady flat noise.profile .level abs open".words().list()
+  last_callee_with(source, Config { pure: Map.of(names, name => (copy name, Pure { cost: 5 })) })
+}
+
+test "a declared function is known to be one by any route" {
+  expect quad_of(each("steady", "flat", "noise.profile", "p.level", "abs")).cost == 5
+}
+
+test "anything else is treated as an undeclared function of the script's is" {
+  function = each(
+    "shaky",
+    "noise.jitter",
+    "noise.level",
+    "math.sin",
+    "input",
+    "open",
+    "never_set",
+    "p",
+    "p.jitter",
+    "p[0]",
+    "steady(p)",
+    "(lambda x: x)",
+    "None",
+  )
+  expect quad_of(function) == Callee { name: none, cost: none, result: none, is_lazy: false }
+}
+
+test "so is a function that can't be seen, or that may have been swapped for another" {
+  code = each(
+    "quad()",
+    "quad(*p)",
+    "quad(*p, steady)",
+    "quad(f=steady)",
+    "def f(steady): quad(steady)",
+    "def f(g=steady): quad(g)",
+    "g = steady\nglobals()['g'] = p\nquad(g)",
+    "g = steady\nfrom noise import *\nquad(g)",
+    "if p: input = steady\nquad(input)",
+  )
+  source = "from scipy.integrate import quad\nfrom noise import steady\n{code}"
+  expect not is_declared_with(source, ["quad", "steady"])
 }
