@@ -5,7 +5,6 @@
 - **May a calculation leave an `if`, a `try` or a `with`?** Its inputs allow it, but it could then raise an error that used to be prevented. It's suggested, with a caution that names the line, and its saving assumes that it ran on every pass.
 - **Should `len` or `math.sqrt` move without being declared?** They don't, since the spec says that undeclared calls stay put. But well-known functions (src/library.stet) are known to change nothing, or `range` would hold back everything around it.
 - **May a call's result be an iterator or an open file, when the script doesn't show that it is?** A loop over it is taken to run unknown code or gets a caution. But `sum(frames)` or `np.median(frames)` isn't, or nothing that's loaded from a file could move. So if `frames` is a library's generator, such a call can be wrongly offered as a move. So can `np.load(f)`, if the file `f` is a parameter or an attribute.
-- **May a declared call be given a function that has side effects, from outside the script?** `quad(random.expovariate, 0, 1)` is offered as a move if `quad` is declared, and so is `quad(f, 0, 1)` for a parameter or a list's item. Such an argument looks just like data, and holding those back would hold back nearly everything.
 - **Should a move be held back if its loop may have no passes?** It isn't, and gets no caution of its own, since that's true of nearly every loop. So `1 / len(xs)` may leave `for x in xs`, and then fail for an empty list.
 - **Should the settings tell apart scripts in different folders?** They don't. `run.py:14` sizes that line in both a/run.py and b/run.py, and `a/run.py:14` matches nothing. A pure function or a separate array is declared for all the scripts of a run.
 
@@ -16,12 +15,15 @@
 4. A calculation goes as far out as these rules allow, and the largest saving comes first.
 5. A list or an array that my script fills in afresh on each pass is never shared between passes without a warning.
 6. My scripts are only read. They're never run or changed.
+7. A function that I haven't declared is never moved by way of a call that README.md lists as running its first argument.
 
 ## Other rules
 - Any other undeclared call, and a `yield`, `await`, `with` or `import`, may change everything that the function didn't make and keep to itself.
 - A `yield` or an `await` may also change the function's separate arrays, since its caller runs meanwhile.
 - A pure function's inputs include the globals that it can see and its module's state. Those of the builtins, math, cmath, statistics, itertools, NumPy and SciPy have only their arguments, unless they read files, draw random numbers or see variables, as `eval` does.
 - A declared call counts as undeclared if it's given an undeclared function, lambda or method of the script's (under any variable's name), `**`, or a keyword such as `out`, `inplace` or `key`. So does a NumPy function or array method that's given `out` by position, as in `np.add(a, b, a)`. `map`, `filter`, `iter` and `open` can't be declared, nor can `.open` or `gzip.open` and its like.
+- A first argument is known to be a declared function if it's a declared name or method, or a conditional or a variable that's only ever given those. A variable that several functions share has to be assigned just once.
+- README.md's listed calls are recognized under an alias, after their module's `import *`, from an inner module such as `numpy.lib`, and from pylab. If the script passes their module around, as in `xp = np`, any object's method of that name counts too.
 - A script's function that yields, or returns a generator expression or a call such as `zip(a, b)`, makes an iterator. So does any method that has the name of such a method of the script's.
 - Looping over the result of an undeclared call may run a generator, so it counts as an undeclared call on each pass.
 - A lambda is declared by the name that it's assigned to. A script's function that has a builtin's name is declared as `__main__.NAME`. A method's declaration, such as `.copy`, doesn't cover a module's function of that name.

@@ -45,7 +45,8 @@ class Builder:
         return self.emit(Action.read(slot.number), node)
 
     def bind(self, slot, node, value, origin=Origin.assigned, action=Action.bind):
-        slot.note_binding(origin, may_repeat=self.loop_depth > 0 or slot.scope.frame is not self.scope.frame)
+        may_repeat = self.loop_depth > 0 or slot.scope.frame is not self.scope.frame
+        slot.note_binding(origin, may_repeat, is_certain=not may_repeat and self.guard is None)
         return self.emit(action(slot.number), node, value)
 
     def hold(self, node, value):

@@ -1,6 +1,6 @@
 // Works out which function each call means, and whether it was declared free of side effects.
 import ./config { Config, Pure }
-import ./library { Result }
+import ./library { Result, Special }
 import ./python { Call, Script, Variable }
 import ./savings { Cost }
 
@@ -31,6 +31,9 @@ pub type Calls {
 
   // The steps whose value may be a function of the script's that isn't declared.
   undeclared_functions: Set<Size>,
+
+  // For each variable, the steps whose values are assigned to it.
+  assigned_values: List<List<Size>>,
   callees: Map<Size, Callee>,
 }
 
@@ -40,6 +43,7 @@ pub fn Calls.new(script: Script, config: Config) -> Calls {
     prefixes: Map(),
     patched: Set(),
     undeclared_functions: Set(),
+    assigned_values: List.filled(script.variables.size, List<Size>()),
     callees: Map(),
   }
 
@@ -53,13 +57,17 @@ pub fn Calls.new(script: Script, config: Config) -> Calls {
     match step.action {
       :attribute(attribute) => calls.prefixes[step.operands[0]] = attribute
       :call(call) => calls.prefixes[step.operands[0]] = call.method
+      :bind(id) | :may_bind(id) => calls.assigned_values[id].push(step.operands[0])
       else => {}
     }
   }
 
+  for id in 0..script.steps.size {
+    if calls.names[id] is some(name) and not calls.prefixes.has(id) { calls.patched.add(name.full) }
+  }
+
   calls.undeclared_functions = calls.find_undeclared_functions(script, config)
   for id, step in script.steps {
-    if calls.names[id] is some(name) and not calls.prefixes.has(id) { calls.patched.add(name.full) }
     if step.action is :call(call) {
       calls.callees[id] = calls.identify(script, config, call, step.operands)
     }
@@ -103,14 +111,20 @@ fn declaration(config: Config, name: Name) -> Pure? {
   config.pure.get(name.full) else config.pure.get(name.written)
 }
 
-fn Calls.identify(self, script: Script, config: Config, call: Call, operands: [Size]) -> Callee {
-  // A declaration of ".copy" is for objects, so it doesn't match a module's shutil.copy.
-  name = match (@names[operands[0]], call.method) {
+// The name to declare a step's value by, or else its method. A declaration of ".copy" is for
+// objects, so it doesn't match a module's shutil.copy.
+fn Calls.function_name(self, step: Size, method_name: Text?) -> Name? {
+  match (@names[step], method_name) {
     (some(base), some(method)) => base.dot(method)
     (some(base), none) => base
     (none, some(method)) => Name { full: ".{method}", written: ".{method}" }
-    (none, none) => return Callee { name: none, cost: none, result: none, is_lazy: false }
+    (none, none) => none
   }
+}
+
+fn Calls.identify(self, script: Script, config: Config, call: Call, operands: [Size]) -> Callee {
+  name = @function_name(operands[0], call.method)
+    else return Callee { name: none, cost: none, result: none, is_lazy: false }
 
   makes_iterator = match call.method {
     some(called) => script.methods.any(method => method.name == called and method.makes_iterator)
@@ -124,10 +138,14 @@ fn Calls.identify(self, script: Script, config: Config, call: Call, operands: [S
   // like.
   may_call_back = library.result_of(name.full) is none
     and operands[1..].any(operand => @undeclared_functions.has(operand))
+  runs_undeclared = @special(script, call, operands[0]) is some(special)
+    and not (first_argument(call, operands, special.keyword) is some(argument)
+      and @is_declared_function(script, config, argument))
   if library.is_lazy(name.full)
       or call.keywords.any(keyword => library.is_unsafe_keyword(keyword))
       or library.is_given_output(name.full, positional_count)
-      or may_call_back {
+      or may_call_back
+      or runs_undeclared {
     return Callee { name: none, cost: none, result: none, is_lazy }
   }
 
@@ -155,6 +173,72 @@ fn Calls.identify(self, script: Script, config: Config, call: Call, operands: [S
     usual is some(:number) and library.keeps_axes(name.full, positional_count, call.keywords)
   result = if is_array { Result.array } else { usual }
   Callee { name: name.written, cost: pure?.cost, result, is_lazy }
+}
+
+// The special function that a call may be of. `step` is the call's function or its receiver.
+fn Calls.special(self, script: Script, call: Call, step: Size) -> Special? {
+  method = call.method
+    else return @possible_names(script, step).filter_map(name => library.special(name)).first()
+  found = try Special.from_name(method)
+
+  // Once a module is passed around, as in xp = numpy, any object may be that module.
+  is_passed_around = @patched.has(found.module) or @patched.has(found.module.cut('.').0)
+  if is_passed_around and not @is_named(step) { return found }
+  @possible_names(script, step).filter_map(name => library.special("{name}.{method}")).first()
+}
+
+// The step's full name, and any others that its imports may give it.
+fn Calls.possible_names(self, script: Script, step: Size) -> List<Text> {
+  var names: List<Text> = match script.steps[step].action {
+    :read(id) => script.variables[id].imports
+    :attribute(attribute) =>
+      @possible_names(script, script.steps[step].operands[0]).map(base => "{base}.{attribute}")
+    else => []
+  }
+
+  if @names[step] is some(name) { names.push_unique(name.full) }
+  names
+}
+
+fn first_argument(call: Call, operands: [Size], keyword: Str?) -> Size? {
+  if operands.size > 1 + call.keywords.size { return operands[1] }
+  label = try keyword
+  call.keywords.find_where(given => given == label).map(at => operands[1 + at])
+}
+
+// Whether all that the step's value may be is a declared function.
+fn Calls.is_declared_function(self, script: Script, config: Config, step: Size) -> Bool {
+  @sources(script, step).all(id => {
+    found = match script.steps[id].action {
+      :attribute(attribute) => @function_name(script.steps[id].operands[0], attribute)
+      else => @names[id]
+    }
+
+    found is some(name) and declaration(config, name) is not none and not library.is_lazy(name.full)
+  })
+}
+
+// The steps that a value may come from, by way of variables and conditionals.
+fn Calls.sources(self, script: Script, step: Size) -> List<Size> {
+  var sources = List<Size>(), seen = Set<Size>(), waiting: List<Size> = [step]
+  while waiting.pop() is some(id) {
+    if not seen.add(id) { continue }
+    match script.steps[id].action {
+      :read(variable) if is_only_assigned(script.variables[variable]) =>
+        waiting.extend(@assigned_values[variable])
+      :choice => waiting.extend(script.steps[id].operands)
+      :test => {}
+      else => sources.push(id)
+    }
+  }
+
+  sources
+}
+
+// Whether its assignments show all that a variable may be. One that has a builtin's name may still
+// be the builtin.
+fn is_only_assigned(variable: Variable) -> Bool {
+  variable.origin is :assigned and variable.sharing is not :changing and not variable.is_misleading
 }
 
 fn Calls.is_object_dtype(self, script: Script, step: Size) -> Bool {

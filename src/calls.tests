@@ -257,7 +257,7 @@ fn quad_of(function: Str) -> Callee {
     "def f(p): quad(IT if p else steady)",
     "def f(p): quad(steady or IT)",
     "def f(p): g = k = IT; quad(g)",
-    "def f(p):\n g = steady\n for x in p: quad(g); g = g; g = IT",
+    "def f(p):\n g = steady\n for x in p: k = g; g = k; g = IT; quad(k)",
     "g = IT\ndef f(): quad(g)",
   )
   source = """

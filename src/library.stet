@@ -70,6 +70,37 @@ pub fn is_unsafe_keyword(keyword: Str) -> Bool {
     or keyword.starts_with("overwrite")
 }
 
+// These run their first argument, which `keyword` may give instead.
+pub table Special  | module: Str       | keyword: Str? {
+  apply_along_axis | "numpy"           | "func1d"
+  apply_over_axes  | "numpy"           | "func"
+  fromfunction     | "numpy"           | "function"
+  reduce           | "functools"       | none
+  quad             | "scipy.integrate" | "func"
+  dblquad          | "scipy.integrate" | "func"
+  curve_fit        | "scipy.optimize"  | "f"
+  brentq           | "scipy.optimize"  | "f"
+  minimize         | "scipy.optimize"  | "fun"
+  least_squares    | "scipy.optimize"  | "fun"
+}
+
+pub fn special(name: Str) -> Special? {
+  (module, some(function)) = name.cut_last('.') else return none
+  found = try Special.from_name(function)
+  if usual_module(module) == found.module { found } else { none }
+}
+
+// A function can also be imported from the inner module that defines it, and NumPy's from pylab.
+fn usual_module(module: Str) -> Text {
+  if module is "pylab" | "matplotlib.pylab" { return "numpy" }
+  module.split('.').filter(part => not is_inner_module(part)).join(".")
+}
+
+fn is_inner_module(name: Str) -> Bool {
+  name.starts_with("_")
+    or name is "core" | "lib" | "numeric" | "shape_base" | "quadpack" | "minpack" | "zeros"
+}
+
 // NumPy also takes `out` by position, as in np.multiply(a, gain, a) or a.clip(0, 1, a).
 pub fn is_given_output(name: Str, positional_count: Int) -> Bool {
   (function, argument_count) = as_numpy_call(name, positional_count) else return false

@@ -95,6 +95,7 @@ pub data Loop {
 pub data Variable {
   name: Text,
   origin: Origin,
+  imports: List<Text>,  // the full name of each import that it may be, even by way of a *
   sharing: Sharing,
   is_misleading: Bool,  // it has the name of a builtin or a standard module, but isn't that
 }

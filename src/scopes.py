@@ -13,12 +13,16 @@ class Slot:
     def __init__(self, number, name, scope):
         self.number, self.name, self.scope = number, name, scope
         self.origins = []  # one for each place that assigns to it
+        self.imports = []  # the full names of what's imported by this name
         self.is_captured = False
         self.is_reassigned = False
+        self.hidden_stars = 0  # how many imports of * came before it was last surely assigned
 
-    def note_binding(self, origin, may_repeat):
+    def note_binding(self, origin, may_repeat, is_certain):
         self.is_reassigned |= may_repeat or bool(self.origins)
         self.origins.append(origin)
+        if is_certain:
+            self.hidden_stars = len(self.scope.star_prefixes)
 
     def origin(self):
         if not self.origins:
@@ -41,7 +45,8 @@ class Slot:
         return is_import and self.name in sys.stdlib_module_names and origin != Origin.imported(self.name)
 
     def finish(self):
-        return Variable(self.name, self.origin(), self.sharing(), self.is_misleading())
+        imports = self.imports + [prefix + self.name for prefix in self.scope.star_prefixes[self.hidden_stars :]]
+        return Variable(self.name, self.origin(), imports, self.sharing(), self.is_misleading())
 
 
 class Scope:
@@ -60,6 +65,7 @@ class Scope:
         self.globals = {symbol.get_name() for symbol in symbols if symbol.is_declared_global()}
         self.children = {(child.get_name(), child.get_lineno()): child for child in table.get_children()} if table else {}
         self.slots = {}
+        self.star_prefixes = []  # "numpy." for `from numpy import *`
 
         # A class's variables are attributes that any code can set.
         self.is_exposed = self.is_class

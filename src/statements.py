@@ -62,6 +62,10 @@ class Statements(Comprehensions):
     def bind_foreign(self, name, node, origin=Origin.assigned):
         self.bind(self.scope.resolve(name), node, self.emit(Action.foreign, node), origin)
 
+    def bind_import(self, name, node, full_name):
+        self.scope.resolve(name).imports.append(full_name)
+        self.bind_foreign(name, node, Origin.imported(full_name))
+
     def lower_Expr(self, node):
         self.evaluate(node.value)
 
@@ -213,16 +217,17 @@ class Statements(Comprehensions):
         self.emit(Action.discard, node, self.emit(Action.unknown, node))
         for alias in node.names:
             module = alias.name if alias.asname else alias.name.partition(".")[0]
-            self.bind_foreign(alias.asname or module, node, Origin.imported(module))
+            self.bind_import(alias.asname or module, node, module)
 
     def lower_ImportFrom(self, node):
         self.emit(Action.discard, node, self.emit(Action.unknown, node))
         prefix = "." * node.level + (node.module + "." if node.module else "")
         for alias in node.names:
             if alias.name == "*":
+                self.scope.star_prefixes.append(prefix)
                 self.import_everything(node)
             else:
-                self.bind_foreign(alias.asname or alias.name, node, Origin.imported(prefix + alias.name))
+                self.bind_import(alias.asname or alias.name, node, prefix + alias.name)
 
     def import_everything(self, node):
         for symbol in self.scope.table.get_symbols():
