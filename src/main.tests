@@ -269,3 +269,85 @@ test "quad stays if it's given an undeclared import or a parameter" with scenari
     expect run_command("-s s.json area.py") == CommandResult { stdout }
   })
 }
+
+test "a read from a parameter gets a caution, since that may be an open file" with scenarios {
+  with_tool(() => {
+    write_file(
+      "s.json",
+      `
+        {
+          "loops": {"n": 100},
+          "pure": {
+            "numpy.fromfile": {"cost": 1000, "returns": "array"},
+            "numpy.mean": {"cost": 1000, "returns": "number"}
+          }
+        }
+        `,
+    )
+    write_file(
+      "read.py",
+      """
+        import numpy as np
+
+        def total(f, n):
+            t = 0
+            for i in range(n):
+                t += np.mean(np.fromfile(f, count=100))
+            return t
+        """,
+    )
+    stdout = """
+      #1 read.py:6:14: np.mean(np.fromfile(f, count=100))
+         Saves about 198,000 operations.
+         Move it out of 1 loop, to just before `for i in range(n)` on line 5.
+         Careful: line 6 reads a file. If that's an open file and not a path, each pass reads something new, so don't move it.
+
+      """
+    expect run_command("-s s.json read.py") == CommandResult { stdout }
+  })
+}
+
+test "that caution comes last, and a path that's written out needs none" with scenarios {
+  with_tool(() => {
+    write_file(
+      "s.json",
+      `
+        {
+          "loops": {"n": 100},
+          "pure": {
+            "numpy.load": {"cost": 3000, "returns": "array"},
+            "numpy.loadtxt": {"cost": 2000, "returns": "array"}
+          }
+        }
+        `,
+    )
+    write_file(
+      "load.py",
+      """
+        from numpy import load, loadtxt
+
+        def by_path(n):
+            for i in range(n):
+                dark = load("dark.npy")
+
+        def by_attribute(camera, n):
+            for i in range(n):
+                if i:
+                    row = loadtxt(camera.log, max_rows=1)
+        """,
+    )
+    stdout = """
+      #1 load.py:5:16: load("dark.npy")
+         Saves about 297,000 operations.
+         Move it out of 1 loop, to just before `for i in range(n)` on line 4.
+
+      #2 load.py:10:19: loadtxt(camera.log, max_rows=1)
+         Saves about 198,000 operations.
+         Move it out of 1 loop, to just before `for i in range(n)` on line 8.
+         Careful: line 9 guards it now. Once moved, it always runs, and could raise an error.
+         Careful: line 10 reads a file. If that's an open file and not a path, each pass reads something new, so don't move it.
+
+      """
+    expect run_command("-s s.json load.py") == CommandResult { stdout }
+  })
+}
