@@ -1,0 +1,85 @@
+import ./config { Pure }
+import ./import_styles { each_import, each_namesake }
+import ./python { Python }
+
+// The cautions for a script that has one suggestion.
+fn cautions_for(source: Str, declared: [Text]) -> List<Text> {
+  settings = Config { pure: Map.of(declared, name => (name, Pure { cost: 5 })) }
+  report = text([Findings.new("a.py", Python.lower(source), settings)], explains: false)
+  expect report.lines().count(line => line.starts_with("#")) == 1
+  report.lines().filter_map(line => line.strip_prefix("   Careful: ").map(rest => copy rest))
+}
+
+fn reads_file(line: Int) -> Text {
+  "line {line} reads a file. If that's an open file and not a path, each pass reads something new, so don't move it."
+}
+
+// Each of NumPy's functions that takes a path or an open file.
+fn reader() -> Str { each("load", "loadtxt", "genfromtxt", "fromfile") }
+
+test "each reader gets a caution, however it's imported" {
+  function = reader()
+  (start, name) = each_import("numpy", function)
+  source = "def f(p):\n for x in range(9): v = {name}(p)\n{start}"
+  expect cautions_for(source, [name, ".{function}"]) == [reads_file(2)]
+}
+
+test "another function of the same name gets none" {
+  function = reader()
+  (start, name) = each_namesake("numpy", function)
+  source = "def f(p):\n for x in range(9): v = {name}(p)\n{start}"
+  expect cautions_for(source, [name, ".{function}"]).is_empty()
+}
+
+// `body` begins on line 4, in a loop.
+fn cautions_in(body: Str) -> List<Text> {
+  names = ["load", "loadtxt", "genfromtxt", "fromfile", "lib.npyio.load"].map(name => "np.{name}")
+  cautions_for("import numpy as np\ndef f(p, q):\n for x in range(9):\n  {body}", names)
+}
+
+test "a read needs a caution unless its file is written in it as a string" {
+  (file, is_string) = each(
+    ("'a.npy'", true),
+    ("r'a' '.npy'", true),
+    ("b'a.npy'", true),
+    ("f'\{p}.npy'", true),
+    ("p", false),
+    ("p.log", false),
+    ("p['log']", false),
+    ("p + '.npy'", false),
+    ("p or 'a.npy'", false),
+    ("LOG", false),
+    ("0", false),
+  )
+  call = match each(0..3) {
+    0 => "{reader()}({file}, 'r')"
+    1 => "{reader()}({file}, q, dtype=q)"
+    else => "{each("loadtxt", "genfromtxt")}(dtype='f', like=q, fname={file})"
+  }
+
+  expected: List<Text> = if is_string { [] } else { [reads_file(4)] }
+  expect cautions_in("v = np.{call}") == expected
+}
+
+test "the caution is given once, with the line where the first read that needs it starts" {
+  (expression, line) = each(
+    ("np.load(*p)", 4),
+    ("np.lib.npyio.load(p)", 4),
+    ("[np.load(j) for j in p]", 4),
+    ("(q *\n np.load(\n p))[0]", 5),
+    ("(np.load(p) +\n np.loadtxt(q))", 4),
+    ("(np.load('a') +\n np.loadtxt(q))", 5),
+    ("np.fromfile(p, count=\n np.load(q))", 4),
+    ("(np.load(p) if\n np.load(q) else 0)", 4),
+  )
+  expect cautions_in("v = {expression}") == [reads_file(line)]
+}
+
+test "a read outside the suggestion gets no caution" {
+  expect cautions_in("np.load(x); np.load(p * 2, x)").is_empty()
+}
+
+test "the caution about a file comes after all the others" {
+  cautions = cautions_in("if q: v = np.load(p)\n for y in v: pass\n return v")
+  expect cautions.size == 4 and cautions[3] == reads_file(4)
+}
