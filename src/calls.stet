@@ -14,6 +14,7 @@ pub data Callee {
   // This is none if the call may change something.
   result: Result?,
   is_lazy: Bool,
+  may_read_open_file: Bool = false,
 }
 
 // A dotted name, in full and as the script writes it, such as numpy.median and np.median.
@@ -81,6 +82,11 @@ pub fn Calls.callee(self, step: Size) -> read Callee { @callees[step] }
 // The cost that the step's call was declared with.
 pub spec fn Calls.declared_cost(self, step: Size) -> Cost? { @callees.get(step)?.cost }
 
+// Whether the step is a call that reads a file, which the script doesn't show to be a path.
+pub fn Calls.may_read_open_file(self, step: Size) -> Bool {
+  @callees.get(step)?.may_read_open_file == true
+}
+
 // Whether the step is an import, a function or a class, or something in one.
 pub fn Calls.is_named(self, step: Size) -> Bool { @names[step] is not none }
 
@@ -138,9 +144,11 @@ fn Calls.identify(self, script: Script, config: Config, call: Call, operands: [S
   // like.
   may_call_back = library.result_of(name.full) is none
     and operands[1..].any(operand => @undeclared_functions.has(operand))
-  runs_undeclared = @special(script, call, operands[0]) is some(special)
-    and not (first_argument(call, operands, special.keyword) is some(argument)
-      and @is_declared_function(script, config, argument))
+
+  special = @special(script, call, operands[0])
+  first = first_argument(call, operands, special?.keyword)
+  runs_undeclared = special?.first == :function
+    and not (first is some(function) and @is_declared_function(script, config, function))
   if library.is_lazy(name.full)
       or call.keywords.any(keyword => library.is_unsafe_keyword(keyword))
       or library.is_given_output(name.full, positional_count)
@@ -172,7 +180,9 @@ fn Calls.identify(self, script: Script, config: Config, call: Call, operands: [S
   is_array =
     usual is some(:number) and library.keeps_axes(name.full, positional_count, call.keywords)
   result = if is_array { Result.array } else { usual }
-  Callee { name: name.written, cost: pure?.cost, result, is_lazy }
+  may_read_open_file =
+    special?.first == :file and not (first is some(file) and call.strings.has(file))
+  Callee { name: name.written, cost: pure?.cost, result, is_lazy, may_read_open_file }
 }
 
 // The special function that a call may be of. `step` is the call's function or its receiver.

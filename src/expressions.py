@@ -14,6 +14,10 @@ def is_single_item_list(node):
     return isinstance(node, ast.List) and len(node.elts) == 1 and not isinstance(node.elts[0], ast.Starred)
 
 
+def is_string(node):
+    return isinstance(node, ast.JoinedStr) or (isinstance(node, ast.Constant) and isinstance(node.value, (str, bytes)))
+
+
 def parameters(arguments):
     every = [*arguments.posonlyargs, *arguments.args, arguments.vararg, *arguments.kwonlyargs, arguments.kwarg]
     return [parameter for parameter in every if parameter]
@@ -152,11 +156,13 @@ class Expressions(Builder):
     def lower_Call(self, node):
         method = node.func.attr if isinstance(node.func, ast.Attribute) else None
         values = self.values(node.func.value if method else node.func) + self.arguments(node)
-        values += self.values(*(keyword.value for keyword in node.keywords))
+        by_keyword = [keyword.value for keyword in node.keywords]
+        values += self.values(*by_keyword)
         if (method or loop_sizes.called_name(node)) in EXITS:
             self.function_exits += 1
         keywords = [keyword.arg or "**" for keyword in node.keywords]
-        return self.emit(Action.call(Call(method, keywords)), node, *values)
+        strings = [value for value, argument in zip(values[1:], node.args + by_keyword) if is_string(argument)]
+        return self.emit(Action.call(Call(method, keywords, strings)), node, *values)
 
     def arguments(self, call):
         return self.values(*call.args)

@@ -70,18 +70,26 @@ pub fn is_unsafe_keyword(keyword: Str) -> Bool {
     or keyword.starts_with("overwrite")
 }
 
-// These run their first argument, which `keyword` may give instead.
-pub table Special  | module: Str       | keyword: Str? {
-  apply_along_axis | "numpy"           | "func1d"
-  apply_over_axes  | "numpy"           | "func"
-  fromfunction     | "numpy"           | "function"
-  reduce           | "functools"       | none
-  quad             | "scipy.integrate" | "func"
-  dblquad          | "scipy.integrate" | "func"
-  curve_fit        | "scipy.optimize"  | "f"
-  brentq           | "scipy.optimize"  | "f"
-  minimize         | "scipy.optimize"  | "fun"
-  least_squares    | "scipy.optimize"  | "fun"
+pub type Argument =
+  | function  // the call runs it
+  | file      // a path, or an open file that the call reads on from
+
+// The functions whose first argument needs a closer look. `keyword` may give it instead.
+pub table Special  | module: Str       | keyword: Str? | first: Argument {
+  apply_along_axis | "numpy"           | "func1d"      | :function
+  apply_over_axes  | "numpy"           | "func"        | :function
+  fromfunction     | "numpy"           | "function"    | :function
+  reduce           | "functools"       | none          | :function
+  quad             | "scipy.integrate" | "func"        | :function
+  dblquad          | "scipy.integrate" | "func"        | :function
+  curve_fit        | "scipy.optimize"  | "f"           | :function
+  brentq           | "scipy.optimize"  | "f"           | :function
+  minimize         | "scipy.optimize"  | "fun"         | :function
+  least_squares    | "scipy.optimize"  | "fun"         | :function
+  load             | "numpy"           | "file"        | :file
+  loadtxt          | "numpy"           | "fname"       | :file
+  genfromtxt       | "numpy"           | "fname"       | :file
+  fromfile         | "numpy"           | "file"        | :file
 }
 
 pub fn special(name: Str) -> Special? {
@@ -98,7 +106,8 @@ fn usual_module(module: Str) -> Text {
 
 fn is_inner_module(name: Str) -> Bool {
   name.starts_with("_")
-    or name is "core" | "lib" | "numeric" | "shape_base" | "quadpack" | "minpack" | "zeros"
+    or name is "core" | "lib" | "numeric" | "shape_base" | "npyio"
+    or name is "quadpack" | "minpack" | "zeros"
 }
 
 // NumPy also takes `out` by position, as in np.multiply(a, gain, a) or a.clip(0, 1, a).

@@ -139,3 +139,28 @@ pub spec fn Analysis.warns_of_sharing(self, root: Size, cautions: [Caution]) -> 
     }
   }
 }
+
+// A part of the expression that may read an open file.
+spec fn Analysis.is_file_read(self, id: Size, root: Size) -> Bool {
+  @is_part(id, root) and @calls.may_read_open_file(id)
+}
+
+spec fn Analysis.has_file_read(self, root: Size) -> Bool {
+  any id in 0..@script.steps.size { @is_file_read(id, root) }
+}
+
+spec fn Analysis.is_first_file_read(self, id: Size, root: Size) -> Bool {
+  @is_file_read(id, root) and every other, step in @script.steps {
+    if @is_file_read(other, root) { @script.steps[id].span.start <= step.span.start }
+  }
+}
+
+// If the expression may read an open file, the last caution names the first part that may.
+// Otherwise no caution is about a file.
+pub spec fn Analysis.warns_of_reading(self, root: Size, cautions: [Caution]) -> Bool {
+  if @has_file_read(root) {
+    cautions.last() is some(:reads_file(id)) and @is_first_file_read(id, root)
+  } else {
+    every caution in cautions { caution is not :reads_file(_) }
+  }
+}

@@ -214,10 +214,12 @@ pub type Caution =
   | guarded(Size)      // it would no longer be under this condition or handler
   | shared(Size)       // other functions get its result, which may be a list or an array
   | looped_over(Size)  // its result may be an iterator
+  | reads_file(Size)   // if the file is an open one, each pass reads something new
 
 // `destination` is the outermost loop that the expression leaves.
 pub fn Analysis.cautions(self, root: Size, destination: Size) -> List<Caution> {
   claim @warns_of_sharing(root, result)
+  claim @warns_of_reading(root, result)
 
   var cautions = List<Caution>()
   if @script.steps[root].guard is some(guard) and guard >= @script.loops[destination].first {
@@ -236,6 +238,24 @@ pub fn Analysis.cautions(self, root: Size, destination: Size) -> List<Caution> {
     .filter_map(object => @looped_over_by.get(object))
     .filter(step => not @script.steps[root].first <= step <= root)
   if users.max() is some(step) { cautions.push(:looped_over(step)) }
+  if @first_file_read(root) is some(step) { cautions.push(:reads_file(step)) }
 
   cautions
+}
+
+// This goes by the code and not the steps, in which a call comes after its arguments.
+fn Analysis.first_file_read(self, root: Size) -> Size? {
+  claim if result is some(id) { @is_first_file_read(id, root) } else { not @has_file_read(root) }
+
+  var reads = List<Size>()
+  for id in @script.steps[root].first..root + 1 {
+    invariant every found in reads { @is_file_read(found, root) }
+    invariant every done in 0..id {
+      if @is_file_read(done, root) { reads.has(done) }
+    }
+
+    if @calls.may_read_open_file(id) { reads.push(id) }
+  }
+
+  reads.min_by(id => @script.steps[id].span.start)
 }

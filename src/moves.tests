@@ -177,6 +177,7 @@ fn cautions_in(body: Str) -> List<(Text, Int)> {
       :guarded(step) => ("guarded", step)
       :shared(step) => ("shared", step)
       :looped_over(step) => ("looped over", step)
+      :reads_file(step) => ("reads a file", step)
     }
 
     (copy name, Int(analysis.script.steps[step].span.line))

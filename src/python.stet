@@ -78,7 +78,8 @@ pub type Action =
   | end  // closes a block
   | again  // closes a block that may run again
 
-pub data Call { method: Text?, keywords: List<Text> }
+// `strings` has the steps of the arguments that are written as a string or an f-string.
+pub data Call { method: Text?, keywords: List<Text>, strings: List<Size> }
 
 // A loop's steps include all that runs after the place where a moved calculation would go, such as
 // the expression that it loops over.

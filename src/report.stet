@@ -193,6 +193,7 @@ fn Findings.warning(self, caution: Caution) -> Text {
     :shared(step) => "{@line(step)} hands its result to other code. If that's a list or array, copy it on each pass"
     :looped_over(step) =>
       "{@line(step)} loops over its result. If that's an iterator, make it a list"
+    :reads_file(step) => "{@line(step)} reads a file. If that's an open file and not a path, each pass reads something new, so don't move it"
   }
 }
 
