@@ -351,3 +351,51 @@ test "that caution comes last, and a path that's written out needs none" with sc
     expect run_command("-s s.json load.py") == CommandResult { stdout }
   })
 }
+
+const one_loop = "def f(a, b, xs):\n    for x in xs:\n        t = x + a * b\n"
+
+test "a loop's key may name a folder" with scenarios {
+  with_tool(() => {
+    for path in ["a/run.py", "data/run.py"] { write_file(path, one_loop) }
+    write_file("s.json", `{"loops": {"a/run.py:2": 1000}}`)
+    stdout = """
+      #1 a/run.py:3:17: a * b
+         Saves about 999 operations.
+         Move it out of 1 loop, to just before `for x in xs` on line 2.
+
+      #2 data/run.py:3:17: a * b
+         Saves about 9 operations.
+         Move it out of 1 loop, to just before `for x in xs` on line 2.
+
+      The settings give no size for these loops, so 10 passes were assumed:
+         data/run.py:2: for x in xs
+
+      """
+    expect run_command("-s s.json a/run.py data/run.py") == CommandResult { stdout }
+  })
+}
+
+test "the key with the most folders wins" with scenarios {
+  with_tool(() => {
+    for path in ["b/run.py", "old/a/run.py", "new/a/run.py"] { write_file(path, one_loop) }
+    write_file(
+      "s.json",
+      `{"loops": {"run.py:2": 50, "./new/a/run.py:2": 7000, "a/run.py:2": 1000}}`,
+    )
+    stdout = """
+      #1 new/a/run.py:3:17: a * b
+         Saves about 6,999 operations.
+         Move it out of 1 loop, to just before `for x in xs` on line 2.
+
+      #2 ./old/a/run.py:3:17: a * b
+         Saves about 999 operations.
+         Move it out of 1 loop, to just before `for x in xs` on line 2.
+
+      #3 b/run.py:3:17: a * b
+         Saves about 49 operations.
+         Move it out of 1 loop, to just before `for x in xs` on line 2.
+
+      """
+    expect run_command("-s s.json b/run.py ./old/a/run.py new/a/run.py") == CommandResult { stdout }
+  })
+}
