@@ -1,4 +1,5 @@
 // These tests run the real main, and the real Python, on a simulated disk.
+import json
 import server/scenarios { CommandResult, run_command, write_file }
 
 const example_script: [u8] = embed "../example/calibrate.py"
@@ -397,5 +398,24 @@ test "the key with the most folders wins" with scenarios {
 
       """
     expect run_command("-s s.json b/run.py ./old/a/run.py new/a/run.py") == CommandResult { stdout }
+  })
+}
+
+test "any loop's place that the report prints works as a key" with scenarios {
+  name = each("run.py", "sun 12:30.py", "µ.py", "tab\t.py")
+  folder = each("", "./", "a/", "./a/./", "a//", "a/b/../", "/data/")
+  with_tool(() => {
+    for place in ["", "a/", "a/b/", "/data/"] {
+      write_file("{place}{name}", "for (\n  i) in items:\n while i: v = [a * b\n  for j in i]")
+    }
+
+    command = "'{folder}{name}'"
+    listed = run_command(command).stdout.cut_text("were assumed:\n").1 else panic("no guesses")
+    keys = listed.lines().map(line => json.encode(copy line.trim().cut_text(": ").0))
+    expect keys.size == 3
+
+    write_file("s.json", "\{\"loops\": \{{keys.map(key => "{key}: 2").join(", ")}}}")
+    sized = run_command("-s s.json {command}").stdout
+    expect sized.contains("Saves about 7 operations.") and not sized.contains("assumed")
   })
 }
