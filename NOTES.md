@@ -6,7 +6,6 @@
 - **Should `len` or `math.sqrt` move without being declared?** They don't, since the spec says that undeclared calls stay put. But well-known functions (src/library.stet) are known to change nothing, or `range` would hold back everything around it.
 - **May a call's result be an iterator or an open file, when the script doesn't show that it is?** A loop over it is taken to run unknown code or gets a caution. But `sum(frames)` or `np.median(frames)` isn't, or nothing that's loaded from a file could move. So if `frames` is a library's generator, such a call can be wrongly offered as a move. So can `np.load(f)`, if the file `f` is a parameter or an attribute.
 - **Should a move be held back if its loop may have no passes?** It isn't, and gets no caution of its own, since that's true of nearly every loop. So `1 / len(xs)` may leave `for x in xs`, and then fail for an empty list.
-- **Should the settings tell apart scripts in different folders?** They don't. `run.py:14` sizes that line in both a/run.py and b/run.py, and `a/run.py:14` matches nothing. A pure function or a separate array is declared for all the scripts of a run.
 
 ## Rules that must always hold
 1. A calculation is never moved out of a loop that may change one of its inputs, under any name.
@@ -16,6 +15,7 @@
 5. A list or an array that my script fills in afresh on each pass is never shared between passes without a warning.
 6. My scripts are only read. They're never run or changed.
 7. A function that I haven't declared is never moved by way of a call that README.md lists as running its first argument.
+8. Any loop's place that the report prints works as a key in the settings.
 
 ## Other rules
 - Any other undeclared call, and a `yield`, `await`, `with` or `import`, may change everything that the function didn't make and keep to itself.
@@ -31,6 +31,7 @@
 - A generator expression counts as a comprehension if a builtin such as `sum` uses it up at once, but not if a `key` or a call in another keyword runs before it's finished.
 - A single loop counts, as do `while` loops and comprehensions. A calculation never leaves its function.
 - A `while` loop's key in the settings is its condition. Code in a key is spaced in the standard way, as in `range(n - 1)`.
-- Arithmetic on literals, a bare attribute, a value in a `return` or a `raise`, and a move that saves nothing aren't suggested.
+- A loop's key that starts with `/` only matches that whole path, and the root counts as one of its folders. A doubled `/` counts as one, and `..` is a name like any other.
+, a bare attribute, a value in a `return` or a `raise`, and a move that saves nothing aren't suggested.
 - A calculation is quoted on one line, without its comments. A line break inside a string is shown as a space.
 - A script that's named twice, by any path or link, is examined once. One that can't be read doesn't stop the advice for the others.

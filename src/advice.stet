@@ -18,8 +18,8 @@ pub data Suggestion {
 
 pub data Advice { suggestions: List<Suggestion>, loop_sizes: List<Estimate> }
 
-// `file_name` is what the settings call the script, in a key such as calibrate.py:12.
-pub fn advise(analysis: Analysis, config: Config, file_name: Str) -> Advice {
+// `path` is the script's, for the settings' keys such as night/calibrate.py:12.
+pub fn advise(analysis: Analysis, config: Config, path: Str) -> Advice {
   claim every suggestion in result.suggestions { suggestion.is_sound(analysis) }
 
   // **Counted once.** The savings add up to exactly the work that the script would no longer do.
@@ -40,7 +40,7 @@ pub fn advise(analysis: Analysis, config: Config, file_name: Str) -> Advice {
   }
 
   loop_sizes = analysis.script.loops.map(each_loop => {
-    config.loop_size("{file_name}:{each_loop.header.line}", each_loop.literal_size, each_loop.names)
+    config.loop_size("{path}:{each_loop.header.line}", each_loop.literal_size, each_loop.names)
   })
 
   plan = choose(analysis, loop_sizes)

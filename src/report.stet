@@ -11,9 +11,8 @@ pub type Findings { path: Text, analysis: Analysis, advice: Advice }
   claim every suggestion in @advice.suggestions { suggestion.is_sound(@analysis) }
 
 pub fn Findings.new(path: Str, take script: Script, settings: Config) -> Findings {
-  file_name = path.cut_last('/').1 else path
   analysis = Analysis.new(script, settings)
-  Findings { path, advice: advice.advise(analysis, settings, file_name), analysis }
+  Findings { path, advice: advice.advise(analysis, settings, path), analysis }
 }
 
 pub fn text(scripts: [Findings], explains: Bool) -> Text {
