@@ -1,11 +1,7 @@
 # Notes
 
 ## Open questions about the spec
-- **May two parameters be the same object?** The spec doesn't say who calls a script's functions, so they may. A loop that writes into one parameter keeps whatever reads another, until the settings promise that it's separate.
-- **May a calculation leave an `if`, a `try` or a `with`?** Its inputs allow it, but it could then raise an error that used to be prevented. It's suggested, with a caution that names the line, and its saving assumes that it ran on every pass.
-- **Should `len` or `math.sqrt` move without being declared?** They don't, since the spec says that undeclared calls stay put. But well-known functions (src/library.stet) are known to change nothing, or `range` would hold back everything around it.
-- **May a call's result be an iterator or an open file, when the script doesn't show that it is?** A loop over it is taken to run unknown code or gets a caution. But `sum(frames)` or `np.median(frames)` isn't, or nothing that's loaded from a file could move. So if `frames` is a library's generator, such a call can be wrongly offered as a move. So can `np.load(f)`, if the file `f` is a parameter or an attribute.
-- **Should a move be held back if its loop may have no passes?** It isn't, and gets no caution of its own, since that's true of nearly every loop. So `1 / len(xs)` may leave `for x in xs`, and then fail for an empty list.
+- **Should a listed call be recognized when it comes through a module of your own?** It isn't, since imported modules aren't read, and `from pipeline import reduce` may well be another function. So after `from common import quad`, a declared `quad(jitter, 0, 1)` can still be offered as a move, and NumPy's `load` by that route gets no caution.
 
 ## Rules that must always hold
 1. A calculation is never moved out of a loop that may change one of its inputs, under any name.
@@ -18,6 +14,12 @@
 8. Any loop's place that the report prints works as a key in the settings.
 
 ## Other rules
+- Two parameters may be one object. A loop that writes into one keeps whatever reads another, until the settings promise that it's separate.
+- A move out of an `if`, a `try` or a `with` is suggested, with a caution that names the line. Its saving assumes that it ran on every pass.
+- `len` stays put unless it's declared. But well-known functions (src/library.stet) are known to change nothing, so they hold nothing else back.
+- A call's result that's given to a pure function, as in `sum(frames)`, is trusted not to be an iterator.
+- A loop that may have no passes gets no caution.
+- Pure functions and separate arrays are declared for the whole run.
 - Any other undeclared call, and a `yield`, `await`, `with` or `import`, may change everything that the function didn't make and keep to itself.
 - A `yield` or an `await` may also change the function's separate arrays, since its caller runs meanwhile.
 - A pure function's inputs include the globals that it can see and its module's state. Those of the builtins, math, cmath, statistics, itertools, NumPy and SciPy have only their arguments, unless they read files, draw random numbers or see variables, as `eval` does.
