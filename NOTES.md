@@ -24,7 +24,7 @@
 - A `yield` or an `await` may also change the function's separate arrays, since its caller runs meanwhile.
 - A pure function's inputs include the globals that it can see and its module's state. Those of the builtins, math, cmath, statistics, itertools, NumPy and SciPy have only their arguments, unless they read files, draw random numbers or see variables, as `eval` does.
 - A declared call counts as undeclared if it's given an undeclared function, lambda or method of the script's (under any variable's name), `**`, or a keyword such as `out`, `inplace` or `key`. So does a NumPy function or array method that's given `out` by position, as in `np.add(a, b, a)`. `map`, `filter`, `iter` and `open` can't be declared, nor can `.open` or `gzip.open` and its like.
-- A first argument is known to be a declared function if it's a declared name or method, or a conditional or a variable that's only ever given those. A variable that several functions share has to be assigned just once.
+- A first argument is known to be a declared function if it's a declared name or method, or a conditional or a variable that's only ever given those. A variable that several functions share has to be assigned just once, and one that has a builtin's name isn't followed.
 - README.md's listed calls are recognized under an alias, after their module's `import *`, from an inner module such as `numpy.lib`, and from pylab. If the script passes their module around, as in `xp = np`, any object's method of that name counts too.
 - A script's function that yields, or returns a generator expression or a call such as `zip(a, b)`, makes an iterator. So does any method that has the name of such a method of the script's.
 - Looping over the result of an undeclared call may run a generator, so it counts as an undeclared call on each pass.
@@ -34,6 +34,6 @@
 - A single loop counts, as do `while` loops and comprehensions. A calculation never leaves its function.
 - A `while` loop's key in the settings is its condition. Code in a key is spaced in the standard way, as in `range(n - 1)`.
 - A loop's key that starts with `/` only matches that whole path, and the root counts as one of its folders. A doubled `/` counts as one, and `..` is a name like any other.
-, a bare attribute, a value in a `return` or a `raise`, and a move that saves nothing aren't suggested.
+- Arithmetic on literals, a bare attribute, a value in a `return` or a `raise`, and a move that saves nothing aren't suggested.
 - A calculation is quoted on one line, without its comments. A line break inside a string is shown as a space.
 - A script that's named twice, by any path or link, is examined once. One that can't be read doesn't stop the advice for the others.
