@@ -1,7 +1,8 @@
 # Notes
 
 ## Open questions about the spec
-- **Should a listed call be recognized when it comes through a module of your own?** It isn't, since imported modules aren't read, and `from pipeline import reduce` may well be another function. So after `from common import quad`, a declared `quad(jitter, 0, 1)` can still be offered as a move, and NumPy's `load` by that route gets no caution.
+- **Should a top-level step move whatever its annotation is?** Python runs an annotation there, so moving `q: tick() = 95` would break rule 2, and moving `q: kinds[i] = 95` would break rule 9. So such a step stays if its annotation has an undeclared call or a side effect, or reads a name that the loop assigns. In a function, the annotation never keeps its step.
+- **Should a global be followed if only one function uses it, or if a class merely has an attribute of the same name?** Neither is. Both already count as variables that other code can see, and changing that would change the report for scripts that have no chain.
 
 ## Rules that must always hold
 1. A calculation is never moved out of a loop that may change one of its inputs, under any name.
@@ -12,6 +13,8 @@
 6. My scripts are only read. They're never run or changed.
 7. A function that I haven't declared is never moved by way of a call that README.md lists as running its first argument.
 8. Any loop's place that the report prints works as a key in the settings.
+9. If I carry out an entry with just the steps that it lists, and heed its cautions, each read of a name still gets the value that it got before.
+10. A named step's saving is counted once, however many entries need it.
 
 ## Other rules
 - Two parameters may be one object. A loop that writes into one keeps whatever reads another, until the settings promise that it's separate.
@@ -25,7 +28,7 @@
 - A pure function's inputs include the globals that it can see and its module's state. Those of the builtins, math, cmath, statistics, itertools, NumPy and SciPy have only their arguments, unless they read files, draw random numbers or see variables, as `eval` does.
 - A declared call counts as undeclared if it's given an undeclared function, lambda or method of the script's (under any variable's name), `**`, or a keyword such as `out`, `inplace` or `key`. So does a NumPy function or array method that's given `out` by position, as in `np.add(a, b, a)`. `map`, `filter`, `iter` and `open` can't be declared, nor can `.open` or `gzip.open` and its like.
 - A first argument is known to be a declared function if it's a declared name or method, or a conditional or a variable that's only ever given those. A variable that several functions share has to be assigned just once, and one that has a builtin's name isn't followed.
-- README.md's listed calls are recognized under an alias, after their module's `import *`, from an inner module such as `numpy.lib`, and from pylab. If the script passes their module around, as in `xp = np`, any object's method of that name counts too.
+- README.md's listed calls are recognized under an alias, after their module's `import *`, from an inner module such as `numpy.lib`, and from pylab. If the script passes their module around, as in `xp = np`, any object's method of that name counts too. One that comes through a module of my own isn't recognized.
 - A script's function that yields, or returns a generator expression or a call such as `zip(a, b)`, makes an iterator. So does any method that has the name of such a method of the script's.
 - Looping over the result of an undeclared call may run a generator, so it counts as an undeclared call on each pass.
 - A lambda is declared by the name that it's assigned to. A script's function that has a builtin's name is declared as `__main__.NAME`. A method's declaration, such as `.copy`, doesn't cover a module's function of that name.
@@ -35,5 +38,9 @@
 - A `while` loop's key in the settings is its condition. Code in a key is spaced in the standard way, as in `range(n - 1)`.
 - A loop's key that starts with `/` only matches that whole path, and the root counts as one of its folders. A doubled `/` counts as one, and `..` is a name like any other.
 - Arithmetic on literals, a bare attribute, a value in a `return` or a `raise`, and a move that saves nothing aren't suggested.
+- A `try`'s body and its `else` are separate blocks, so a step in one doesn't reach the other.
+- A name in a `case` pattern, as in `case ref.kind`, or in an annotation counts as a read. A step that nothing reads doesn't stop its name from being followed, even if the name is assigned again in its reach.
+- A step that can leave the innermost loop doesn't stop a calculation from looking repeated, so `--explain` gives the calculation's other reason for staying.
+- Two cautions of an entry are the same if they have the same words and line.
 - A calculation is quoted on one line, without its comments. A line break inside a string is shown as a space.
 - A script that's named twice, by any path or link, is examined once. One that can't be read doesn't stop the advice for the others.
