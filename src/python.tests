@@ -56,6 +56,15 @@ test "statements are lowered in the order that Python runs them" {
     == "begin a discard end begin b discard foreign c= release end"
 }
 
+test "a pattern reads names too, and so does a target that's only annotated" {
+  expect outline("match a:\n case b.c | d(e=\{f.g: 1}): pass")
+    == "a release begin b .c discard d discard f .g discard end"
+  expect outline("a[i]: b") == "a i discard b discard"
+  expect outline("a.c: b") == "a discard b discard"
+  expect outline("a: b") == "b discard"
+  expect sharing("k = a\ndef f(p):\n match p:\n  case k.kind: pass", "k") == [:fixed]
+}
+
 test "a loop's header gives its size, or the names to look it up by" {
   loops = Python.lower("""
     for i, frame in enumerate(frames):

@@ -38,6 +38,15 @@ def captured_names(pattern):
     return [name for name in names if name]
 
 
+def pattern_values(pattern):
+    """Returns the dotted names and the classes that a pattern looks up."""
+    values = []
+    for node in ast.walk(pattern):
+        if isinstance(node, ast.pattern):
+            values += [child for child in ast.iter_child_nodes(node) if isinstance(child, (ast.Name, ast.Attribute))]
+    return values
+
+
 class Statements(Comprehensions):
     def script(self, tree):
         self.run(tree.body)
@@ -98,6 +107,8 @@ class Statements(Comprehensions):
         if node.value:
             self.assign(node.target, self.dispatch(node.value))
         with self.unrepeated():
+            if not node.value and not isinstance(node.target, ast.Name):
+                self.apply(Action.discard, node, node.target.value, getattr(node.target, "slice", None))
             self.evaluate(node.annotation)
 
     def lower_AugAssign(self, node):
@@ -168,6 +179,8 @@ class Statements(Comprehensions):
         self.apply(Action.release, node.subject, node.subject)
         for case in node.cases:
             with self.guarded_block(case.pattern):
+                for value in pattern_values(case.pattern):
+                    self.evaluate(value)
                 for name in captured_names(case.pattern):
                     self.bind_foreign(name, case.pattern)
                 if case.guard:
