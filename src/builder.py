@@ -20,7 +20,7 @@ class Builder:
     def __init__(self, text, table):
         self.source = text.encode()
         self.line_starts = [0, *itertools.accumulate(len(line) + 1 for line in self.source.split(b"\n"))]
-        self.steps, self.loops, self.methods = [], [], []
+        self.steps, self.loops, self.methods, self.named_steps = [], [], [], []
         self.scope = Scope(None, [], table)
         self.deferred = deque()  # bodies that run later, each with its scope
         self.loop, self.loop_depth = None, 0

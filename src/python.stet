@@ -11,6 +11,7 @@ pub data Script {
   variables: List<Variable>,
   has_generators: Bool,
   methods: List<Method>,
+  named_steps: List<NamedStep>,  // in the order of their steps
 } where are_in_order(steps)
 
 // No expression starts after its own step.
@@ -92,6 +93,19 @@ pub data Loop {
   literal_size: LoopSize?,
   names: List<Text>,  // the keys that the settings may give its size by, best first
 }
+
+// A statement `name = value` in a loop, annotated or not. It's made of several steps.
+pub data NamedStep {
+  variable: Size,
+  value: Size,
+  bind: Size,
+  annotation: Size?,  // only if Python evaluates it, which it doesn't in a function
+  span: Span,
+  reach: Reach,
+}
+
+// The steps of the rest of a statement's block, from `first` up to but not including `end`.
+pub data Reach { first: Size, end: Size }
 
 pub data Variable {
   name: Text,

@@ -178,3 +178,43 @@ test "each wrapper that keeps a loop's size leads to the name inside it" {
   iterable = each(wrappers).replace("_", each(wrappers)).replace("_", "frames")
   expect Python.lower("for i in {iterable}: pass").loops[0].names.has("frames")
 }
+
+// Each named step, and the names that are read in its reach.
+fn named_steps(source: Str) -> List<(Text, Text)> {
+  script = Python.lower(source)
+  script.named_steps.map(named => {
+    bind = script.steps[named.bind]
+    expect bind.action == :bind(named.variable) and bind.operands == [named.value]
+
+    reads = script.steps[named.reach.first..named.reach.end].filter_map(step => {
+      :read(id) = step.action else return none
+      script.variables[id].name
+    })
+
+    (script.quote(named.span), reads.join(""))
+  })
+}
+
+test "a named step assigns to one plain name, in a loop" {
+  statement = each("k = a", "k: list[a] = (a + b)", "k: [j for j in a] = a, b", "k = lambda: a")
+  expect named_steps("{each("for i in p", "while p")}: {statement}; c") == [(statement, "c")]
+  expect named_steps(each("", "for i in p: pass\nelse: ", "for i in p:\n def f(): ") + statement)
+    .is_empty()
+}
+
+test "no other assignment is one" {
+  statement = each("k, = a", "k, j = a, b", "k = j = 0", "k += 1", "(k := 1)", "k: int", "k.j = 1")
+  expect named_steps("for i in p: {statement}").is_empty()
+}
+
+test "a step's reach is the rest of its own block, at any depth" {
+  block = "a; k = b; c\n   if d:\n    while e: f"
+  (start, end) = each(
+    ("if p:", "else: z"),
+    ("while p:", "else: z"),
+    ("with p:", "z"),
+    ("try:", "except z: z\n else: z\n finally: z"),
+    ("match p:\n  case 1:", " case z.z: z"),
+  )
+  expect named_steps("for i in p:\n {start}\n   {block}\n {end}\n z") == [("k = b", "cdef")]
+}

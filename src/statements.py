@@ -5,13 +5,21 @@ from builder import without_comments
 from comprehensions import Comprehensions
 from expressions import parameters
 from loop_sizes import called_name
-from stet import Action, Function, Method, Origin, Script
+from stet import Action, Function, Method, NamedStep, Origin, Reach, Script
 
 LAZY_BUILTINS = {"zip", "enumerate", "reversed", "map", "filter", "iter", "open"}
 
 
 def is_plain_tuple(node):
     return isinstance(node, (ast.Tuple, ast.List)) and not any(isinstance(e, ast.Starred) for e in node.elts)
+
+
+def assigned_name(statement):
+    """Returns the name in `name = value`, annotated or not, and none for any other statement."""
+    match statement:
+        case ast.Assign(targets=[ast.Name(id=name)]) | ast.AnnAssign(target=ast.Name(id=name), value=ast.expr()):
+            return name
+    return None
 
 
 def makes_iterator(function):
@@ -53,12 +61,31 @@ class Statements(Comprehensions):
         self.lower_deferred()
         variables = [slot.finish() for slot in self.scope.all_slots]
         text = without_comments(self.source).decode()
-        return Script(text, self.steps, self.loops, variables, self.has_generators, self.methods)
+        return Script(text, self.steps, self.loops, variables, self.has_generators, self.methods, self.named_steps)
 
     def run(self, statements):
+        own_named_steps = []
         for statement in statements:
             self.statement_start = len(self.steps)
             self.dispatch(statement)
+            if self.loop is not None and assigned_name(statement):
+                own_named_steps.append(len(self.named_steps))
+                self.named_steps.append(self.named_step(statement))
+        for number in own_named_steps:
+            named = self.named_steps[number]
+            self.named_steps[number] = named._replace(reach=Reach(named.reach.first, len(self.steps)))
+
+    def named_step(self, statement):
+        """Describes the assignment that has just been lowered. Its reach is empty until its block ends."""
+        end = len(self.steps)
+        bind, annotation = end - 1, None
+        if isinstance(statement, ast.AnnAssign):
+            bind = self.steps[-1].first - 1  # The annotation's steps come last.
+            if self.scope.table.get_type() != "function":
+                [annotation] = self.steps[-1].operands
+        [value] = self.steps[bind].operands
+        variable = self.scope.resolve(assigned_name(statement)).number
+        return NamedStep(variable, value, bind, annotation, self.span(statement), Reach(end, end))
 
     def maybe_run(self, node, statements):
         if statements:
@@ -147,7 +174,9 @@ class Statements(Comprehensions):
         self.maybe_run(node, node.orelse)
 
     def lower_Try(self, node):
-        self.maybe_run(node, node.body + node.orelse)
+        with self.guarded_block(node):
+            self.run(node.body)
+            self.run(node.orelse)
         for handler in node.handlers:
             with self.guarded_block(handler):
                 if handler.type:
