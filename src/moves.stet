@@ -106,7 +106,7 @@ pub fn Analysis.move(self, root: Size) -> Move {
 
   // Every pass will share one result, so a loop mustn't change that either.
   inputs = @inputs(root) + @new_objects(root).map(object => Thing.object(object))
-  place = @changes.place(inputs, @nest(root))
+  place = @changes.place(inputs, @nest(root), (_, _) => false)
   Move {
     left: place.left,
     obstacle: place.conflict.map(conflict => Obstacle.changed_input(conflict.step, conflict.input)),
@@ -116,7 +116,7 @@ pub fn Analysis.move(self, root: Size) -> Move {
 // Whether the innermost loop leaves an expression's variables alone, so that it looks repeated.
 pub fn Analysis.looks_repeated(self, root: Size) -> Bool {
   variables = @inputs(root).filter(input => input is :variable(_))
-  @changes.place(variables, @nest(root)).left > 0
+  @changes.place(variables, @nest(root), (_, _) => false).left > 0
 }
 
 fn Analysis.impure_step(self, root: Size) -> Obstacle? {

@@ -3,11 +3,14 @@
 // The steps of one loop, from `first` up to but not including `end`.
 pub data Steps { first: Size, end: Size }
 
+// The first and the last step of a loop that may change something.
+data Extent { first: Size, last: Size }
+
 // What each step may change, with a summary for each loop so that a question needn't search it.
 pub type Changes<T: Key + Plain> {
   pub readonly by_step: List<Set<T>>,
   pub readonly loops: List<Steps>,
-  by_loop: List<Map<T, Size>>,
+  by_loop: List<Map<T, Extent>>,
 }
   claim @by_loop.size == @loops.size
   claim every id, steps in @loops { summarizes(@by_loop[id], @by_step, steps) }
@@ -16,22 +19,28 @@ spec fn changes_at<T: Key + Plain>(by_step: [Set<T>], steps: Steps, step: Int, t
   steps.first <= step < steps.end and 0 <= step < by_step.size and by_step[step].has(thing)
 }
 
-// A summary has all that the loop changes and no more, each with a step that changes it.
-spec fn summarizes<T: Key + Plain>(summary: Map<T, Size>, by_step: [Set<T>], steps: Steps) -> Bool {
-  (every thing, step in summary { changes_at(by_step, steps, step, thing) })
+// A summary has all that the loop changes and no more, each with the extent of its changes.
+spec fn summarizes<T: Key + Plain>(
+  summary: Map<T, Extent>,
+  by_step: [Set<T>],
+  steps: Steps,
+) -> Bool {
+  (every thing, extent in summary { changes_at(by_step, steps, extent.first, thing) })
     and every step in steps.first..min(steps.end, by_step.size) {
-      every thing in by_step[step] { summary.has(thing) }
+      every thing in by_step[step] {
+        summary.get(thing) is some(extent) and extent.first <= step <= extent.last
+      }
     }
 }
 
-fn summarize<T: Key + Plain>(by_step: [Set<T>], steps: Steps) -> Map<T, Size> {
+fn summarize<T: Key + Plain>(by_step: [Set<T>], steps: Steps) -> Map<T, Extent> {
   require steps.end <= by_step.size
   claim summarizes(result, by_step, steps)
 
-  var summary = Map<T, Size>()
+  var summary = Map<T, Extent>()
   for step in steps.first..steps.end {
     for thing in by_step[step] {
-      if not summary.has(thing) { summary[thing] = step }
+      summary.get_or_insert(thing, Extent { first: step, last: step }).last = step
     }
   }
 
@@ -48,21 +57,34 @@ pub fn Changes.new<T: Key + Plain>(
   Changes { by_step, loops, by_loop }
 }
 
+// Whether this step of the loop may change the thing, and no other may.
+pub fn Changes.is_only_change(self, id: Size, step: Size, thing: T) -> Bool {
+  @by_loop[id].get(thing) == Extent { first: step, last: step }
+}
+
 // Why a calculation can't leave a loop: this step of the loop may change this input.
 pub data Conflict<T> { step: Size, input: T }
 
 // A calculation leaves its `left` innermost loops. If that isn't all of them, `conflict` says why.
 pub data Placement<T> { left: Size, conflict: Conflict<T>? }
 
-// `nest` has the loops around the calculation, innermost first.
-pub fn Changes.place(self, inputs: [T], nest: [Size]) -> Placement<T> {
+// `nest` has the loops around the calculation, innermost first. `is_excused` says whether what
+// changes an input will leave that loop too.
+pub fn Changes.place(
+  self,
+  inputs: [T],
+  nest: [Size],
+  is_excused: fn(Size, T) -> Bool,
+) -> Placement<T> {
   require every id in nest { id < @loops.size }
   claim result.left <= nest.size
 
-  // **Safe.** No step of any loop that it leaves may change any of its inputs.
+  // **Safe.** No step of any loop that it leaves may change an input that isn't excused.
   claim every id in nest[..result.left] {
     every step in 0..@by_step.size {
-      every input in inputs { not changes_at(@by_step, @loops[id], step, input) }
+      every input in inputs {
+        is_excused(id, input) or not changes_at(@by_step, @loops[id], step, input)
+      }
     }
   }
 
@@ -70,13 +92,14 @@ pub fn Changes.place(self, inputs: [T], nest: [Size]) -> Placement<T> {
   claim (result.conflict is none) == (result.left == nest.size)
   claim if result.conflict is some(conflict) {
     inputs.has(conflict.input)
+      and not is_excused(nest[result.left], conflict.input)
       and changes_at(@by_step, @loops[nest[result.left]], conflict.step, conflict.input)
   }
 
   for left, id in nest {
     for input in inputs {
-      if @by_loop[id].get(input) is some(step) {
-        return Placement { left, conflict: Conflict { step, input } }
+      if @by_loop[id].get(input) is some(extent) and not is_excused(id, input) {
+        return Placement { left, conflict: Conflict { step: extent.first, input } }
       }
     }
   }
