@@ -1,12 +1,13 @@
 // Says how far out one expression can go, and what stops it there.
-part move_rules
+part chains, move_rules
 
 import ./calls { Calls }
 import ./config { Config }
 import ./effects { Effect, Thing }
 import ./memory { Object, Objects }
-import ./placement { Changes, Steps }
-import ./python { Action, Loop, Script }
+import ./names
+import ./placement { Changes, Placement, Steps }
+import ./python { Action, Loop, NamedStep, Script }
 
 // Each case holds the step that's responsible.
 pub type Obstacle =
@@ -31,6 +32,9 @@ pub type Analysis {
   altered_by: Map<Object, Size>,
   exported_by: Map<Object, Size>,
   looped_over_by: Map<Object, Size>,
+
+  // The named steps that can leave a loop, by that loop and the variable that they assign to.
+  departures: Map<(Size, Thing), NamedStep>,
 }
   claim @changes.by_step.size == @effects.size and @changes.loops.size == @script.loops.size
   claim @effects.size == @script.steps.size
@@ -50,7 +54,7 @@ pub fn Analysis.new(take script: Script, config: Config) -> Analysis {
     script.loops.map(each_loop => Steps { first: each_loop.first, end: each_loop.end }),
   )
 
-  Analysis {
+  var analysis = Analysis {
     script,
     calls: found_calls,
     changes,
@@ -58,7 +62,17 @@ pub fn Analysis.new(take script: Script, config: Config) -> Analysis {
     exported_by: first_steps(traced, effect => effect.exports),
     looped_over_by: first_steps(traced, effect => effect.loops_over),
     effects: traced,
+    departures: Map(),
   }
+
+  // A step only reads earlier ones, so one pass finds a whole chain.
+  for named in names.followed_steps(analysis.script) {
+    for loop_id in analysis.loops_left_by(named) {
+      analysis.departures[(loop_id, :variable(named.variable))] = named
+    }
+  }
+
+  analysis
 }
 
 // Whether `index` has all the objects of all the steps and no others, each with a step that has it.
@@ -106,7 +120,7 @@ pub fn Analysis.move(self, root: Size) -> Move {
 
   // Every pass will share one result, so a loop mustn't change that either.
   inputs = @inputs(root) + @new_objects(root).map(object => Thing.object(object))
-  place = @changes.place(inputs, @nest(root), (_, _) => false)
+  place = @place(root, inputs)
   Move {
     left: place.left,
     obstacle: place.conflict.map(conflict => Obstacle.changed_input(conflict.step, conflict.input)),
@@ -114,9 +128,19 @@ pub fn Analysis.move(self, root: Size) -> Move {
 }
 
 // Whether the innermost loop leaves an expression's variables alone, so that it looks repeated.
-pub fn Analysis.looks_repeated(self, root: Size) -> Bool {
-  variables = @inputs(root).filter(input => input is :variable(_))
-  @changes.place(variables, @nest(root), (_, _) => false).left > 0
+pub fn Analysis.looks_repeated(self, root: Size) -> Bool { @place(root, @variables(root)).left > 0 }
+
+// The assignment of a named step that can leave a loop doesn't keep anything in it.
+fn Analysis.place(self, root: Size, inputs: [Thing]) -> Placement<Thing> {
+  @changes.place(
+    inputs,
+    @nest(root),
+    (loop_id, input) => @step_ahead(root, loop_id, input) is not none,
+  )
+}
+
+fn Analysis.variables(self, root: Size) -> List<Thing> {
+  @inputs(root).filter(input => input is :variable(_))
 }
 
 fn Analysis.impure_step(self, root: Size) -> Obstacle? {

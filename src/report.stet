@@ -4,7 +4,7 @@ import ./advice { Advice, Ranked, Suggestion }
 import ./effects { Thing }
 import ./moves { Analysis, Caution, Obstacle }
 import ./config { Config }
-import ./python { Script }
+import ./python { NamedStep, Script }
 
 // One script, and all that was found in it.
 pub type Findings { path: Text, analysis: Analysis, advice: Advice }
@@ -157,14 +157,13 @@ fn Findings.describe(self, rank: Int, suggestion: Suggestion, part_ranks: [Int])
     @instruction(left, nest[left - 1]),
   ]
 
+  needs = @analysis.needs(suggestion.root, nest[left - 1])
+  lines.append(needs.map(named => @need(named)))
   if suggestion.move.obstacle is some(obstacle) {
     lines.push(@stays(suggestion.root, nest[left], obstacle))
   }
 
-  for caution in @analysis.cautions(suggestion.root, nest[left - 1]) {
-    lines.push("   Careful: {@warning(caution)}.")
-  }
-
+  lines.append(@caution_lines(needs.map(named => named.value) + [suggestion.root], nest[left - 1]))
   lines
 }
 
@@ -172,6 +171,17 @@ fn Findings.title(self, rank: Int, root: Size) -> Text { "#{rank} {@heading(root
 
 fn Findings.instruction(self, left: Size, destination: Size) -> Text {
   "   Move it out of {left.with_noun("loop", "loops")}, to just before {@loop_name(destination)}."
+}
+
+fn Findings.need(self, named: NamedStep) -> Text {
+  statement = shorten(@analysis.script.quote(named.span))
+  "   It needs `{statement}` on line {named.span.line} moved ahead of it."
+}
+
+// The cautions for moving each of these expressions to one place, with none said twice.
+fn Findings.caution_lines(self, roots: [Size], destination: Size) -> List<Text> {
+  cautions = roots.flat_map(root => @analysis.cautions(root, destination))
+  Set.of(cautions.map(caution => "   Careful: {@warning(caution)}.")).keys()
 }
 
 fn Findings.explanations(self) -> List<List<Text>> {

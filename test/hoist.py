@@ -26,6 +26,11 @@ class Suggestion(NamedTuple):
     def cautions(self):
         return "\n".join(re.findall("Careful.*", self.notes))
 
+    def needs(self):
+        """Returns each listed step's code, as far as it's quoted, and its line."""
+        found = re.findall(r"It needs `(.*)` on line (\d+) moved", self.notes)
+        return [(code.removesuffix("..."), int(line)) for code, line in found]
+
 
 def suggestions(sources, settings):
     """`sources` has each script's text by its file's name."""

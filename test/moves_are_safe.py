@@ -28,10 +28,12 @@ class TooLarge(BaseException):
 class Moved:
     """A calculation that's been done before its loop. If it raised an error, that waits until its old place."""
 
-    def __init__(self, history, calculate, is_sure_to_run):
+    def __init__(self, history, calculate, is_sure_to_run, after=None):
         self.history, self.is_sure_to_run = history, is_sure_to_run
-        self.error = self.was = None
+        self.value = self.error = self.was = None
         try:
+            if after:
+                after.shared()  # Nothing runs after a step that raised an error.
             self.value = calculate()
             self.was = repr(self.value)
         except ArithmeticError as error:
@@ -55,6 +57,11 @@ class Moved:
             self.history.append("it raises an error that the loop avoided, and had no caution")
 
 
+class MovedStep(Moved):
+    def __enter__(self):
+        return self, self.value
+
+
 def parse(source):
     """Leaves out the helpers, which every script begins with."""
     return ast.parse("\n" * random_scripts.HELPERS.count("\n") + source.removeprefix(random_scripts.HELPERS))
@@ -69,16 +76,33 @@ def add_records(node):
             parts[:] = [each for statement in parts for each in (statement, RECORD)]
 
 
-def run(tree):
-    """Returns all that the script's variables held along the way, and how it ended."""
+def record_reads(node, names, moved):
+    """Records each read of these names, apart from those in the code that's moved."""
+    for child in list(ast.iter_child_nodes(node)):
+        if isinstance(child, ast.Name) and child.id in names and isinstance(child.ctx, ast.Load):
+            rewriting.replace(node, child, rewriting.parse_expression(f"_read({child.id})"))
+        elif child not in moved:
+            record_reads(child, names, moved)
+
+
+def run(tree, assigned_early=()):
+    """Returns all that the script's variables held along the way, and how it ended.
+
+    A moved step assigns to its name early, so that name is judged only by what its reads get.
+    """
     history = []
 
     def record(variables):
-        history.append(repr([variables.get(name) for name in WATCHED]))
+        history.append(repr([variables.get(name) for name in WATCHED if name not in assigned_early]))
         if len(history[-1]) > 3000 or len(history) > 500:
             raise TooLarge
 
-    variables = {"_record": record, "_move": functools.partial(Moved, history)}
+    def read(value):
+        history.append(repr(value))
+        return value
+
+    variables = {"_record": record, "_read": read}
+    variables |= {"_move": functools.partial(Moved, history), "_move_step": functools.partial(MovedStep, history)}
     exec(HELPERS, variables)
     try:
         exec(compile(tree, "script", "exec"), variables)
@@ -106,8 +130,6 @@ def fault_in(suggestion, source):
     path = rewriting.path_to(tree, suggestion)
     if not path:
         return "it isn't at that place"
-    if not all(is_declared(node) for node in ast.walk(path[-1]) if isinstance(node, ast.Call)):
-        return "it has a call that isn't declared"
 
     loops, left = rewriting.loops_around(path), suggestion.left
     if not 1 <= left <= len(loops) or not rewriting.is_named_by(loops[left - 1], suggestion, source):
@@ -115,11 +137,33 @@ def fault_in(suggestion, source):
     if ("It stays inside" in suggestion.notes) != (left < len(loops)):
         return "it has the wrong loops around it"
 
+    step_paths = [rewriting.path_to_step(loops[left - 1], *need, source) for need in suggestion.needs()]
+    if not all(step_paths):
+        return "it needs a step that isn't in those loops"
+    steps = [step_path[-1] for step_path in step_paths]
+    moved = [*steps, path[-1]]
+    if not all(is_declared(node) for code in moved for node in ast.walk(code) if isinstance(node, ast.Call)):
+        return "it has a call that isn't declared"
+
+    names = [rewriting.name_of(step) for step in steps]
+    if steps:
+        record_reads(tree, names, moved)
+    expected = run(tree, names) if steps else run_unchanged(source)
+
     # With a caution about the result, only the value has to stay the same. Otherwise it's shared too.
-    use = f"_moved.check({suggestion.text})" if "its result" in suggestion.cautions() else "_moved.shared()"
+    is_shared = "its result" not in suggestion.cautions()
     is_sure_to_run = "guards it" not in suggestion.cautions() and not any(map(rewriting.may_have_no_passes, loops[:left]))
-    rewriting.carry_out(path, left, f"_move(lambda: ({suggestion.text}), {is_sure_to_run})", use)
-    return None if run(tree) == run_unchanged(source) else "the script behaves differently"
+    ahead, latest = [], None
+    for name, (*_, block, step) in zip(names, step_paths):
+        value = ast.unparse(step.value)
+        ahead.append(f"_move_step(lambda: ({value}), {is_sure_to_run}, {latest}) as (_step_{name}, {name})")
+        latest = f"_step_{name}"
+        remnant = f"{latest}.shared()" if is_shared else f"{name} = {latest}.check({value})"
+        rewriting.replace(block, step, ast.parse(remnant).body[0])
+
+    use = "_moved.shared()" if is_shared else f"_moved.check({suggestion.text})"
+    rewriting.carry_out(path, left, f"_move(lambda: ({suggestion.text}), {is_sure_to_run}, {latest})", use, ahead)
+    return None if run(tree, names) == expected else "the script behaves differently"
 
 
 def main(first=0, count=1200):

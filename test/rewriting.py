@@ -40,6 +40,22 @@ def is_named_by(loop, suggestion, source):
     return start.lineno == suggestion.destination and f"{keyword} {code}".startswith(suggestion.header.removesuffix("..."))
 
 
+def path_to_step(node, code, line, source):
+    """Returns the nodes from this one down to a listed step, or none if it isn't there."""
+    if isinstance(node, (ast.Assign, ast.AnnAssign)):
+        is_it = node.lineno == line and source.splitlines()[line - 1][node.col_offset :].startswith(code)
+        return [node] if is_it else None
+    for child in ast.iter_child_nodes(node):
+        if path := path_to_step(child, code, line, source):
+            return [node, *path]
+    return None
+
+
+def name_of(step):
+    [target] = step.targets if isinstance(step, ast.Assign) else [step.target]
+    return target.id
+
+
 def may_have_no_passes(loop):
     """The made-up scripts' lists are never empty, but their iterators run out."""
     return not isinstance(loop, ast.While) and bool(re.search(r"\b(it|stream)\b", ast.unparse(loop.iter)))
@@ -57,8 +73,11 @@ def replace(parent, old, new):
             value[:] = [new if item is old else item for item in value]
 
 
-def carry_out(path, left, move, use):
-    """Puts the code `use` in place of the path's expression, and sets `_moved` to `move` outside its `left` loops."""
+def carry_out(path, left, move, use, ahead):
+    """Puts the code `use` in place of the path's expression, and sets `_moved` to `move` outside its `left` loops.
+
+    `ahead` has an item of a with statement for each step that goes before it.
+    """
     loops = loops_around(path)
     destination, outer = loops[left - 1], loops[left] if left < len(loops) else None
     replace(path[-2], path[-1], parse_expression(use))
@@ -73,6 +92,6 @@ def carry_out(path, left, move, use):
         condition.values[1], outer.test = outer.test, condition
     else:
         statement = destination if isinstance(destination, ast.stmt) else [node for node in path if isinstance(node, ast.stmt)][-1]
-        block = ast.parse(f"with {move} as _moved: pass").body[0]
+        block = ast.parse(f"with {', '.join([*ahead, move])} as _moved: pass").body[0]
         block.body = [statement]
         replace(path[path.index(statement) - 1], statement, block)
