@@ -83,3 +83,42 @@ test "the caution about a file comes after all the others" {
   cautions = cautions_in("if q: v = np.load(p)\n for y in v: pass\n return v")
   expect cautions.size == 4 and cautions[3] == reads_file(4)
 }
+
+// What follows the "Move it" line of `slow`'s entry. `body` begins on line 4, in a loop.
+fn notes_in(body: Str) -> List<Text> {
+  settings = config.parse(`{"pure": {"slow": {"cost": 99}, "np.load": {"cost": 1}}}`)
+  source = "import numpy as np\ndef f(p, q):\n for x in range(9):\n  {body}"
+  report = text([Findings.new("a.py", Python.lower(source), settings)], explains: false)
+  entry = report.cut_text("\n\n").0.lines()
+  expect entry[0].contains(": slow(")
+  entry[3..].map(line => copy line.trim())
+}
+
+test "a needed step is quoted on one line, shortened, with the line where it starts" {
+  expect notes_in("k = (  # gain\n p)\n  j = k{" + k".repeat(20)}\n  v = slow(j)") == [
+    "It needs `k = ( p)` on line 4 moved ahead of it.",
+    "It needs `j = k{" + k".repeat(13)}...` on line 6 moved ahead of it.",
+  ]
+}
+
+test "the steps' cautions come in their order, and then the entry's own" {
+  notes =
+    notes_in("a = np.load(p)\n  z = np.load(p)\n  b = np.load(q)\n  v = q and slow(b, a, x=1) + x")
+  expect notes[2..] == [
+    "Careful: {reads_file(4)}",
+    "Careful: {reads_file(6)}",
+    "Careful: line 7 guards it now. Once moved, it always runs, and could raise an error.",
+  ]
+}
+
+test "a caution isn't repeated for another step on the same line" {
+  notes = notes_in("a = np.load(p); b = np.load(q); v = slow(a, b, np.load(p))")
+  expect notes[2..] == ["Careful: {reads_file(4)}"]
+}
+
+test "an entry warns if a step's result is handed on, even by a step that it doesn't need" {
+  notes = notes_in("a = p * 2\n  b = a is None\n  v = slow(b) * x\n  last = a\n return last")
+  expect notes[2..] == [
+    "Careful: line 8 hands its result to other code. If that's a list or array, copy it on each pass.",
+  ]
+}
