@@ -11,6 +11,7 @@ from concurrent.futures import ProcessPoolExecutor
 sys.dont_write_bytecode = True
 import hoist
 import numpy_stand_in
+import random_chains
 import random_scripts
 import rewriting
 
@@ -168,6 +169,7 @@ def fault_in(suggestion, source):
 
 def main(first=0, count=1200):
     sources = {f"s{seed}.py": random_scripts.script(seed) for seed in range(first, first + count)}
+    sources |= {f"chain{seed}.py": random_chains.script(seed) for seed in range(first, first + count // 2)}
     found = sorted(hoist.suggestions(sources, random_scripts.SETTINGS))
     with ProcessPoolExecutor(4) as pool:
         faults = list(pool.map(fault_in, found, [sources[suggestion.script] for suggestion in found], chunksize=200))
@@ -176,10 +178,23 @@ def main(first=0, count=1200):
             sys.exit(f"{hoist.numbered(sources[suggestion.script])}\n{suggestion} is wrong: {fault}.")
 
     print(f"{len(found)} suggestions were carried out")
+    check_variety([each for each in found if not each.script.startswith("chain")], count)
+    check_chain_variety([each for each in found if each.needs()], count)
+
+
+def check_variety(found, count):
     assert len(found) > count, "advice that moves nothing would pass"
     for code in ("/", ".level()", "corrected(", "v * 2", "s.total()"):
         assert sum(code in suggestion.text for suggestion in found) > count / 40, f"too few of them have {code}"
     assert sum(suggestion.header.startswith("while") for suggestion in found) > count / 4, "too few leave a while loop"
+
+
+def check_chain_variety(found, count):
+    print(f"{len(found)} of them needed steps")
+    assert sum(len(suggestion.needs()) > 2 for suggestion in found) > count / 10, "too few need a long chain"
+    assert sum(not suggestion.cautions() for suggestion in found) > count / 4, "too few chains have no caution"
+    for note in ("guards it", "hands its result", "It stays inside"):
+        assert sum(note in suggestion.notes for suggestion in found) > count / 100, f"too few chains say {note}"
 
 
 if __name__ == "__main__":
