@@ -141,6 +141,8 @@ fn expect_as_modeled(lines: [Line]) {
     left: suggestion.move.left,
     saving: suggestion.saving.to_int() else panic("too large"),
     whole: suggestion.part_of.map(root => script.quote(script.steps[root].span)),
+    needs: analysis.needs(suggestion.root, analysis.nest(suggestion.root)[suggestion.move.left - 1])
+      .map(named => script.variables[named.variable].name),
   })
 
   expect found == model.suggestions()
@@ -170,4 +172,19 @@ test "so is each of a chain of parts, whatever the loops' sizes and the parts' c
   }
 
   expect_as_modeled(passes.map(size => Line.open_loop(size)) + [Line.calculate(formula)])
+}
+
+test "a named step's saving is counted once, however many suggestions need it" {
+  latest = advice_model.Formula.name(0)
+  var lines: List<Line> = [:open_loop(2), :open_loop(3), :step(:slow(:variable(each(0, 1, 2))))]
+  for _ in 0..2 {
+    lines.push(each(Line.open_loop(4), Line.calculate(:slow(latest))))
+    lines.push(:step(match each(0..3) {
+      0 => latest
+      1 => :product(latest, :name(1))
+      else => :comprehension(:product(:slow(latest), :variable(2)), 2)
+    }))
+  }
+
+  expect_as_modeled(lines + [Line.calculate(:slow(latest))])
 }

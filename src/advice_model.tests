@@ -1,5 +1,5 @@
-// A plain model of the advice for drawn scripts, in which only the loops' variables ever change. It
-// finds a move's saving by adding up all of the script's work with that move, and without it.
+// A plain model of the advice for drawn scripts, in which nothing is changed in place. It finds a
+// move's saving by adding up all of the script's work with that move, and without it.
 
 pub type Passes = Int where 1 <= it <= 5
 
@@ -8,29 +8,45 @@ pub type Reach = Int where 0 <= it <= 4
 
 pub type Formula =
   | variable(Reach)
+  | name(Reach)  // counts back through the named steps that reach it
   | slow(Formula)
   | free(Formula)
   | undeclared(Formula)
   | product(Formula, Formula)
   | comprehension(Formula, Passes)
 
-pub type Line = open_loop(Passes) | close_loop | calculate(Formula)
+pub type Line = open_loop(Passes) | close_loop | calculate(Formula) | step(Formula)
 
 pub const settings = `
   {"pure": {"slow": {"cost": 1000, "returns": "number"}, "free": {"cost": 0, "returns": "number"}}}
   `
 
 // `whole` is the smallest other suggestion that contains this one.
-pub data Expected { code: Text, left: Int, saving: Int, whole: Text? }
+pub data Expected { code: Text, left: Int, saving: Int, whole: Text?, needs: List<Text> }
 
 // One operation. Its `path` begins with that of each expression that contains it.
-data Part { path: Text, code: Text, cost: Int, loops: List<Int>, loops_needed: Int }
+data Part {
+  path: Text,
+  code: Text,
+  cost: Int,
+  loops: List<Int>,
+  loops_needed: Int,
+  steps: List<Int>,
+}
 
 fn Part.contains(self, other: Part) -> Bool { other.path.starts_with(@path) }
 
 fn Part.can_leave(self, depth: Int) -> Bool { @loops_needed <= depth < @loops.size }
 
-pub type Model { pub readonly source: Text = "", parts: List<Part> = [] }
+// A named step, which has `depth` loops around it. Its name is s and its number.
+data Step { number: Int, depth: Int, value: Written }
+
+pub type Model {
+  pub readonly source: Text = "",
+  parts: List<Part> = [],
+  steps: List<Step> = [],
+  in_reach: List<Step> = [],
+}
 
 pub fn Model.new(lines: [Line]) -> Model {
   var model = Model {}, loops = List<Int>()
@@ -41,7 +57,16 @@ pub fn Model.new(lines: [Line]) -> Model {
         model.source.add("{indent}for x{loops.size} in range({passes}):\n{indent} pass\n")
         loops.push(passes)
       }
-      :close_loop => _ = loops.pop()
+      :close_loop => {
+        _ = loops.pop()
+        model.in_reach.retain(step => step.depth <= loops.size)
+      }
+      :step(formula) => {
+        step = Step { number: at, depth: loops.size, value: model.write(formula, "{at}:", loops) }
+        model.source.add("{indent}s{at} = {step.value.code}\n")
+        model.steps.push(step)
+        model.in_reach.push(step)
+      }
       :calculate(formula) => {
         written = model.write(formula, "{at}:", loops)
         model.source.add("{indent}v = {written.code}\n")
@@ -52,8 +77,9 @@ pub fn Model.new(lines: [Line]) -> Model {
   model
 }
 
-// `depths` has the loops that a formula has to stay in, where the outermost is 0.
-data Written { code: Text, depths: List<Int> }
+// `depths` has the loops that a formula has to stay in, where the outermost is 0. `steps` has the
+// named steps that it reads, directly or not.
+data Written { code: Text, depths: List<Int>, steps: List<Int> = [] }
 
 // Adds a formula's operations to the model, in the order that Python does them.
 fn Model.write(edit self, formula: Formula, path: Str, loops: [Int]) -> Written {
@@ -62,6 +88,14 @@ fn Model.write(edit self, formula: Formula, path: Str, loops: [Int]) -> Written 
       depth = loops.size - 1 - reach
       if depth < 0 { return Written { code: "a", depths: [] } }
       return Written { code: "x{depth}", depths: [depth] }
+    }
+    :name(back) => {
+      step = @in_reach.get(@in_reach.size - 1 - back) else return Written { code: "a", depths: [] }
+      return Written {
+        ..step.value,
+        code: "s{step.number}",
+        steps: step.value.steps + [step.number],
+      }
     }
     :slow(inner) => (@call("slow", inner, path, loops), 1000)
     :free(inner) => (@call("free", inner, path, loops), 0)
@@ -72,7 +106,8 @@ fn Model.write(edit self, formula: Formula, path: Str, loops: [Int]) -> Written 
     :product(left, right) => {
       a = @write(left, "{path}a", loops)
       b = @write(right, "{path}b", loops)
-      (Written { code: "({a.code}) * ({b.code})", depths: a.depths + b.depths }, 1)
+      code = "({a.code}) * ({b.code})"
+      (Written { code, depths: a.depths + b.depths, steps: a.steps + b.steps }, 1)
     }
     :comprehension(inner, passes) => {
       inside = loops + [Int(passes)]
@@ -85,15 +120,16 @@ fn Model.write(edit self, formula: Formula, path: Str, loops: [Int]) -> Written 
         cost: 1,
         loops: inside,
         loops_needed: inside.size,
+        steps: [],
       })
 
       code = "[{item.code} for x{loops.size} in ({"0, ".repeat(passes)})]"
-      (Written { code, depths: item.depths.filter(depth => depth < loops.size) }, 0)
+      (Written { ..item, code, depths: item.depths.filter(depth => depth < loops.size) }, 0)
     }
   }
 
   loops_needed = (written.depths.max() else -1) + 1
-  @parts.push(Part { path, code: written.code, cost, loops, loops_needed })
+  @parts.push(Part { path, code: written.code, cost, loops, loops_needed, steps: written.steps })
   written
 }
 
@@ -142,5 +178,8 @@ pub fn Model.suggestions(self) -> List<Expected> {
     left: move.loops.size - move.loops_needed,
     saving: @saving(move, moves),
     whole: listed.first_where(other => other != move and other.contains(move))?.code,
+    needs: @steps
+      .filter(step => move.steps.has(step.number) and step.depth > move.loops_needed)
+      .map(step => "s{step.number}"),
   })
 }
