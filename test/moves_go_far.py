@@ -61,15 +61,22 @@ HARMLESS = ["r = len(<l>) + abs(<n>) + max(<l>)", "r = '{}'.format(<v>)", "r = m
             "r = <n>; r += 1", "r = list(zip(<l>, <O>))", "if i: r = <l>", "r = d.get('k')", "r = sorted(<l>); r.reverse()"]
 CALCULATIONS = ["<N> * 2", "<N> * 2", "<N> + <N>", "math.hypot(0, <n> + <l>[0])", "<v> * 2", "<v> + <O>", "corrected(<v>)",
                 "sum(e * <N> for e in <l>)", "[e + 1 for e in <l>]"]
+# Each is the value of a chain's first step, and a number that depends on that step, whose name is %. A number goes
+# through hypot, since the result of a `sum` that's declared without `returns` may hold its list.
+CHAIN_STARTS = [("<n>", "%"), ("math.hypot(0, <N>)", "%"), ("<l>", "sum(%)"), ("[<n>, 1]", "%[0]"), ("<v>", "%.total()"),
+                ("<v> + corrected(<O>)", "%.total()"), ("<O>", "%.total()")]
+LINKS = ["% * 2", "% + <N>", "sum(e * % for e in <l>)"]
 LOOPS = ["for {} in range(2):", "for {} in (0, 1):", "for {}, _ in enumerate('ab'):", "while 1 > {}:"]
 
 
 class Writer(Templates):
-    def __init__(self, seed):
+    def __init__(self, seed, has_chains=False):
         super().__init__(seed, VARIABLES, EXPRESSIONS)
+        self.has_chains = has_chains
         self.calculations = {}  # each one's code and its loops' variables, by its line
 
-    def loop(self, indent, counters):
+    def loop(self, indent, counters, in_reach=()):
+        """`in_reach` has a number that depends on each named step that reaches the loop."""
         counter, header = counters[-1], self.random.choice(LOOPS)
         self.add(indent, f"{counter} = -1")
         self.add(indent, header.format(counter))
@@ -77,18 +84,34 @@ class Writer(Templates):
 
         parts = ["calculation"] * 3 + ["harmless", self.random.choice(["harmless", "change", "change"])]
         parts += ["loop"] * self.random.choice([0, 1, 1, 1, 2]) * (len(counters) < 3)
+        parts += ["step"] * 3 * self.has_chains
         for part in self.random.sample(parts, len(parts)):
             if part == "loop":
-                self.loop(indent + 1, "ijk"[: len(counters) + 1])
+                self.loop(indent + 1, "ijk"[: len(counters) + 1], in_reach)
             elif part == "calculation":
-                self.calculate(indent + 1, counters)
+                self.calculate(indent + 1, counters, in_reach)
+            elif part == "step":
+                in_reach = [*in_reach, self.step(indent + 1, counters, in_reach)]
             else:
                 self.add(indent + 1, *(CHANGES if part == "change" else HARMLESS))
 
-    def calculate(self, indent, counters):
+    def code(self, template, counters):
         # An inner loop's variable ends each pass with the same value, which hoist can't be expected to know.
         self.expressions = EXPRESSIONS | {"N": [each for each in EXPRESSIONS["N"] if each not in set("ijk") - set(counters)]}
-        code = self.fill(self.random.choice(CALCULATIONS))
+        return self.fill(template)
+
+    def link(self, in_reach):
+        return self.random.choice(LINKS).replace("%", self.random.choice(in_reach))
+
+    def step(self, indent, counters, in_reach):
+        is_link = in_reach and self.random.random() < 0.6
+        value, number = (f"math.hypot(0, {self.link(in_reach)})", "%") if is_link else self.random.choice(CHAIN_STARTS)
+        name = f"step{len(self.lines)}"
+        self.add(indent, f"{name} = {self.code(value, counters)}")
+        return number.replace("%", name)
+
+    def calculate(self, indent, counters, in_reach):
+        code = self.code(self.link(in_reach) if in_reach else self.random.choice(CALCULATIONS), counters)
         self.add(indent, f"r = {code}")
         self.calculations[len(self.lines)] = code, counters
 
@@ -127,6 +150,7 @@ class Writer(Templates):
 
 def main(first=0, count=600):
     writers = {f"s{seed}.py": Writer(seed) for seed in range(first, first + count)}
+    writers |= {f"chain{seed}.py": Writer(seed, has_chains=True) for seed in range(first, first + count)}
     sources = {name: writer.script() for name, writer in writers.items()}
     advised = {(each.script, each.line, each.text): each.left for each in hoist.suggestions(sources, SETTINGS)}
 
@@ -136,10 +160,11 @@ def main(first=0, count=600):
             left = advised.get((name, line, writer.calculations[line][0]), 0)
             if left != distance:
                 sys.exit(f"{hoist.numbered(sources[name])}\nLine {line} of {name} can leave {distance} loops, not {left}.")
-            tally[distance] += 1
+            tally[writer.has_chains, distance] += 1
 
     print(f"{tally.total()} calculations went as far as they could")
-    assert all(tally[distance] > count / 2 for distance in range(4)), f"some distances are too rare: {tally}"
+    for has_chains in (False, True):
+        assert all(tally[has_chains, distance] > count / 2 for distance in range(4)), f"some distances are too rare: {tally}"
 
 
 main(*map(int, sys.argv[1:]))
