@@ -25,11 +25,13 @@ pub spec fn Analysis.is_safe(self, root: Size, left: Size) -> Bool {
 }
 
 // **Inputs.** No step of the loop may change anything that any part of the expression reads, or
-// its result, which every pass will share.
+// its result, which every pass will share. A named step that can leave the loop doesn't count.
 pub spec fn Analysis.leaves_alone(self, loop_id: Size, root: Size) -> Bool {
   every step, effect in @effects {
     if @is_in_loop(step, loop_id) {
-      every thing in effect.changes { not @depends_on(root, thing) }
+      every thing in effect.changes {
+        not @depends_on(root, thing) or @step_ahead(root, loop_id, thing) is not none
+      }
     }
   }
 }
@@ -93,6 +95,59 @@ pub spec fn Analysis.is_shareable(self, root: Size) -> Bool {
   }
 }
 
+// **Named steps.** Each one that's taken to leave a loop really can.
+pub spec fn Analysis.has_sound_departures(self) -> Bool {
+  opaque
+  every key, named in @departures {
+    key.1 == :variable(named.variable) and @can_leave(named, key.0)
+  }
+}
+
+spec fn Analysis.can_leave(self, named: NamedStep, loop_id: Size) -> Bool {
+  names.is_followed(@script, named.variable)
+    and @is_only_assignment(named, loop_id)
+    and @leaves_alone(loop_id, named.value)
+    and @has_no_effects(named.value)
+    and @is_shareable(named.value)
+}
+
+// The named step is in the loop, and nothing else there assigns to its name.
+spec fn Analysis.is_only_assignment(self, named: NamedStep, loop_id: Size) -> Bool {
+  named.bind < @effects.size
+    and @is_in_loop(named.bind, loop_id)
+    and every step, effect in @effects {
+      if @is_in_loop(step, loop_id) {
+        effect.changes.has(:variable(named.variable)) == (step == named.bind)
+      }
+    }
+}
+
+// Each of these steps can leave the loop, and they're all that has to go with the expression.
+pub spec fn Analysis.are_enough(self, needs: [NamedStep], root: Size, loop_id: Size) -> Bool {
+  opaque
+  @leaves_nothing_behind(needs, root, loop_id)
+    and (every named in needs {
+      @can_leave(named, loop_id) and @leaves_nothing_behind(needs, named.value, loop_id)
+    })
+    and every at in 1..needs.size { needs[at - 1].bind <= needs[at].bind }
+}
+
+// Whatever changes one of the expression's inputs in the loop is an earlier step that's moved too.
+spec fn Analysis.leaves_nothing_behind(
+  self,
+  moved: [NamedStep],
+  root: Size,
+  loop_id: Size,
+) -> Bool {
+  every step, effect in @effects {
+    every thing in effect.changes {
+      if @is_in_loop(step, loop_id) and @depends_on(root, thing) {
+        step < root and any named in moved { named.bind == step }
+      }
+    }
+  }
+}
+
 // **Outermost.** It leaves every loop, or else it names an obstacle that's really there.
 pub spec fn Analysis.is_outermost(self, root: Size, move: Move) -> Bool {
   loops = @loops_around(root)
@@ -103,6 +158,7 @@ pub spec fn Analysis.is_outermost(self, root: Size, move: Move) -> Bool {
       and step < @effects.size
       and @effects[step].changes.has(input)
       and @depends_on(root, input)
+      and @step_ahead(root, loops[move.left], input) is none
     some(obstacle) => move.left == 0 and @rules_out(root, obstacle)
   }
 }

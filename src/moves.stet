@@ -47,6 +47,8 @@ pub type Analysis {
   claim indexes(@exported_by, @effects.map(effect => effect.exports))
 
 pub fn Analysis.new(take script: Script, config: Config) -> Analysis {
+  claim result.has_sound_departures()
+
   found_calls = Calls.new(script, config)
   traced = effects.trace(script, config, found_calls)
   changes = Changes.new(
@@ -65,13 +67,7 @@ pub fn Analysis.new(take script: Script, config: Config) -> Analysis {
     departures: Map(),
   }
 
-  // A step only reads earlier ones, so one pass finds a whole chain.
-  for named in names.followed_steps(analysis.script) {
-    for loop_id in analysis.loops_left_by(named) {
-      analysis.departures[(loop_id, :variable(named.variable))] = named
-    }
-  }
-
+  analysis.find_departures()
   analysis
 }
 

@@ -59,6 +59,13 @@ pub fn Changes.new<T: Key + Plain>(
 
 // Whether this step of the loop may change the thing, and no other may.
 pub fn Changes.is_only_change(self, id: Size, step: Size, thing: T) -> Bool {
+  require id < @loops.size
+  claim if result {
+    every other: Int {
+      changes_at(@by_step, @loops[id], other, thing) == (other == step)
+    }
+  }
+
   @by_loop[id].get(thing) == Extent { first: step, last: step }
 }
 

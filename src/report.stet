@@ -8,6 +8,7 @@ import ./python { NamedStep, Script }
 
 // One script, and all that was found in it.
 pub type Findings { path: Text, analysis: Analysis, advice: Advice }
+  claim @analysis.has_sound_departures()
   claim every suggestion in @advice.suggestions { suggestion.is_sound(@analysis) }
 
 pub fn Findings.new(path: Str, take script: Script, settings: Config) -> Findings {
@@ -127,7 +128,8 @@ fn describe_all(scripts: [Findings], ranked: [Ranked]) -> List<List<Text>> {
   paragraphs
 }
 
-// Whether the lines name the suggestion's own expression, and the last loop that it may leave.
+// Whether the lines name the suggestion's own expression, the last loop that it may leave, and
+// then all the named steps that have to go with it.
 spec fn Findings.presents(self, lines: [Text], rank: Int, suggestion: Suggestion) -> Bool {
   loops = @analysis.loops_around(suggestion.root)
   left = suggestion.move.left
@@ -135,6 +137,13 @@ spec fn Findings.presents(self, lines: [Text], rank: Int, suggestion: Suggestion
     and 1 <= left <= loops.size
     and lines[0] == @title(rank, suggestion.root)
     and lines[2] == @instruction(left, loops[left - 1])
+    and any needs: List<NamedStep> {
+      @lists(lines, needs) and @analysis.are_enough(needs, suggestion.root, loops[left - 1])
+    }
+}
+
+spec fn Findings.lists(self, lines: [Text], needs: [NamedStep]) -> Bool {
+  lines.size >= 3 + needs.size and every at, named in needs { lines[3 + at] == @need(named) }
 }
 
 fn Findings.describe(self, rank: Int, suggestion: Suggestion, part_ranks: [Int]) -> List<Text> {
