@@ -6,17 +6,8 @@ fn Analysis.find_departures(edit self) {
   proved require @has_sound_departures()
   claim @has_sound_departures()
 
-  followed = names.followed_steps(@script)
-  for named in followed {
-    invariant @has_sound_departures() and identical(@script, old @script)
-
-    loops = @loops_left_by(named)
-    for loop_id in loops {
-      invariant @has_sound_departures() and identical(@script, old @script)
-      invariant every id in loops { @can_leave(named, id) }
-
-      @add_departure(named, loop_id)
-    }
+  for named in names.followed_steps(@script) {
+    for loop_id in @loops_left_by(named) { @add_departure(named, loop_id) }
   }
 }
 
@@ -76,7 +67,6 @@ pub fn Analysis.needs(self, root: Size, destination: Size) -> List<NamedStep> {
 
   var found = Set.of(@direct_needs(root, destination)), at = 0
   while at < found.size {
-    invariant at <= found.size
     invariant every named in found { @can_leave(named, destination) }
     invariant @leaves_nothing_behind(found.keys(), root, destination)
     invariant every done in 0..at {
