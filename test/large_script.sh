@@ -12,3 +12,17 @@ timeout 120 "$PROGRAM" large.py > report.txt
 
 # In the long loop, each n has p[i] * q[n], its part q[n], and p[n]. Each short function has p[i].
 test "$(grep -c '^#' report.txt)" -eq 6000
+
+# The last link of a long chain needs each earlier one once, though every link reads the one before it twice.
+python3 - > chain.py <<'PY'
+print("def chain(a0):\n for i in range(9):")
+for n in range(500):
+    print(f"  a{n + 1} = a{n} + a{n}")
+print("def renames(a0):\n for i in range(9):")
+for n in range(20000):
+    print(f"  a{n + 1} = a{n}")
+print("  r = a20000 * 2")
+PY
+timeout 120 "$PROGRAM" chain.py > report.txt
+test "$(grep -c '^#' report.txt)" -eq 501
+test "$(grep -c 'It needs' report.txt)" -eq $((499 * 500 / 2 + 20000))
