@@ -1,8 +1,7 @@
 # Notes
 
 ## Open questions about the spec
-- **Should a top-level step move whatever its annotation is?** Python runs an annotation there, so moving `q: tick() = 95` would break rule 2, and moving `q: kinds[i] = 95` would break rule 9. So such a step stays if its annotation has an undeclared call or a side effect, or reads a name that the loop assigns. In a function, the annotation never keeps its step.
-- **Should a global be followed if only one function uses it, or if a class merely has an attribute of the same name?** Neither is. Both already count as variables that other code can see, and changing that would change the report for scripts that have no chain.
+There are none.
 
 ## Rules that must always hold
 1. A calculation is never moved out of a loop that may change one of its inputs, under any name.
@@ -15,6 +14,8 @@
 8. Any loop's place that the report prints works as a key in the settings.
 9. If I carry out an entry with just the steps that it lists, and heed its cautions, each read of a name still gets the value that it got before.
 10. A named step's saving is counted once, however many entries need it.
+11. The report never tells me to move code that I've kept, as an entry or as a step that an entry needs.
+12. A script with no `hoist: keep` comment has nothing kept, and its report loses nothing.
 
 ## Other rules
 - Two parameters may be one object. A loop that writes into one keeps whatever reads another, until the settings promise that it's separate.
@@ -39,8 +40,12 @@
 - A loop's key that starts with `/` only matches that whole path, and the root counts as one of its folders. A doubled `/` counts as one, and `..` is a name like any other.
 - Arithmetic on literals, a bare attribute, a value in a `return` or a `raise`, and a move that saves nothing aren't suggested.
 - A `try`'s body and its `else` are separate blocks, so a step in one doesn't reach the other.
+- A top-level step stays if its annotation has an undeclared call or a side effect, or reads a name that the loop assigns, since Python runs the annotation there. In a function, an annotation never holds its step back.
 - A name in a `case` pattern, as in `case ref.kind`, or in an annotation counts as a read. A step that nothing reads doesn't stop its name from being followed, even if the name is assigned again in its reach.
 - A step that can leave the innermost loop doesn't stop a calculation from looking repeated, so `--explain` gives the calculation's other reason for staying.
+- A kept step is an assignment that stays. So a calculation that reads it in the same innermost loop doesn't look repeated, and is neither counted nor explained.
+- Kept code may still be named in another calculation's caution, or as the reason that it stays.
+- `hoist: keep` may be any part of a comment, so `# hoist: keeping this` counts.
 - Two cautions of an entry are the same if they have the same words and line.
 - A calculation is quoted on one line, without its comments. A line break inside a string is shown as a space.
 - A script that's named twice, by any path or link, is examined once. One that can't be read doesn't stop the advice for the others.
