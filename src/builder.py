@@ -1,19 +1,10 @@
 """Collects the steps, loops and variables of python.stet's Script."""
 import itertools
-import re
 from collections import deque
 from contextlib import contextmanager
 
 from scopes import Scope
 from stet import Action, Loop, Origin, Span, Step, Unreadable
-
-# A string, which is matched only to pass over it, or else a comment or a backslash that joins lines.
-STRING_OR_FILLER = re.compile(rb"""('{3}|"{3}|'|")(?:\\.|[^\\])*?\1|(#[^\n]*|\\(?=\n))""", re.DOTALL)
-
-
-def without_comments(source):
-    """Puts spaces in their place, so that a span of several lines can be quoted on one."""
-    return STRING_OR_FILLER.sub(lambda found: b" " * len(found[2]) if found[2] else found[0], source)
 
 
 class Builder:

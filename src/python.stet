@@ -6,6 +6,7 @@ import ./savings { LoopSize }
 // first, and each function's come after those of the code that defines it.
 pub data Script {
   text: Text,  // with spaces for its comments, and for the backslashes that join its lines
+  kept_lines: Set<Size>,  // each has a `hoist: keep` comment, or is joined to a line that does
   steps: List<Step>,
   loops: List<Loop>,
   variables: List<Variable>,
@@ -137,6 +138,10 @@ pub data Unreadable { line: Int?, reason: Text }
 pub port Python {
   lower(source: [u8]) readonly -> Script fails Unreadable
 }
+
+// Whether a comment keeps an expression or a simple statement. Its lines are all joined, so the
+// first one decides.
+pub fn Script.is_kept(self, span: Span) -> Bool { @kept_lines.has(span.line) }
 
 // A step's or a loop's source, on one line.
 pub fn Script.quote(self, span: Span) -> Text {

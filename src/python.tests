@@ -218,3 +218,74 @@ test "a step's reach is the rest of its own block, at any depth" {
   )
   expect named_steps("for i in p:\n {start}\n   {block}\n {end}\n z") == [("k = b", "cdef")]
 }
+
+// The names that are read in kept code, in order. A % in the source stands for the comment.
+fn kept_reads(source: Str) -> Text {
+  script = Python.lower(source.replace("%", "# hoist: keep"))
+  reads = script.steps.filter(step => script.is_kept(step.span)).filter_map(step => {
+    :read(id) = step.action else return none
+    script.variables[id].name
+  })
+
+  reads.sorted().join("")
+}
+
+test "a comment keeps its line if it has the words, spelled just so" {
+  (comment, expected) = each(
+    ("%", "bc"),
+    ("#hoist: keep, it's (open", "bc"),
+    ("# noqa: µ  % this", "bc"),
+    ("# hoist: keeping this", "bc"),
+    ("# Hoist: Keep", ""),
+    ("# hoist:keep", ""),
+    ("# hoist:  keep", ""),
+    ("# hoist:\n# keep", ""),
+  )
+  expect kept_reads("a\nb; c  {comment}\nd") == expected
+}
+
+test "in a string, the words mean nothing" {
+  text = each(`'%'`, `"it's %"`, `'\' %'`, `r'\' %'`, `f'{b} %'`, "'''\n%\n'''", `"""a" %"""`)
+  expect kept_reads("a; {text}  # another comment").is_empty()
+}
+
+test "joined lines are kept together, whichever has the comment" {
+  joined = each(
+    "b(  %\n c)",
+    "b[\n %\n\n c]",
+    "\{b:\n (c)}  %",
+    "b; (\n); (  %\n); c",
+    "b + \\\n c  %",
+    "b + c \\\n  %",
+    "b; '''\n\n'''; c  %",
+    "b; 'µ\\\n'; c  %",
+    "f'''\{b}\n\n\{c}'''  %",
+    "(lambda: b,\n (0 for _ in c))  %",
+  )
+  expect kept_reads("a\n{joined}\nd".replace("\n", each("\n", "\r\n", "\r"))) == "bc"
+}
+
+test "a bracket, a backslash or a quote joins nothing from inside a string or a comment" {
+  other = each("'('", "')'", `'\\'`, `"'''"`, "0 # (", "0 # ]", `0 # \`, "0 # '''")
+  expect kept_reads("a; {other}\nb; {other} %\nc; {other}") == "b"
+}
+
+test "a header's comment keeps its own line, and not the block below" {
+  (header, expected) = each(
+    ("if a:", "a"),
+    ("while (a,\n b):", "ab"),
+    ("for _ in a:", "a"),
+    ("with a:", "a"),
+    ("@a\ndef f(p=b):", "b"),
+    ("class C(a):", "a"),
+    ("if a: b\nelif c:", "c"),
+    ("if a: b\nelse:", ""),
+    ("try: a\nexcept b:", "b"),
+  )
+  expect kept_reads("{header}  %\n z") == expected
+  expect kept_reads("{header} z  %") == "{expected}z"
+}
+
+test "a comment on a line of its own keeps nothing" {
+  expect kept_reads(each("%", "%\na", "a\n%", "a\n  %\nb", "if a:\n %\n b")).is_empty()
+}

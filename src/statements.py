@@ -1,7 +1,7 @@
 """Lowers statements."""
 import ast
 
-from builder import without_comments
+from comments import kept_lines, without_comments
 from comprehensions import Comprehensions
 from expressions import parameters
 from loop_sizes import called_name
@@ -60,8 +60,8 @@ class Statements(Comprehensions):
         self.run(tree.body)
         self.lower_deferred()
         variables = [slot.finish() for slot in self.scope.all_slots]
-        text = without_comments(self.source).decode()
-        return Script(text, self.steps, self.loops, variables, self.has_generators, self.methods, self.named_steps)
+        text, kept = without_comments(self.source).decode(), kept_lines(self.source)
+        return Script(text, kept, self.steps, self.loops, variables, self.has_generators, self.methods, self.named_steps)
 
     def run(self, statements):
         own_named_steps = []
