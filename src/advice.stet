@@ -94,8 +94,9 @@ fn choose(analysis: Analysis, loop_sizes: [Estimate]) -> Plan {
 
     // A part is worth naming only if it leaves a loop that its expression doesn't. Adding an item
     // to a comprehension has a cost, but isn't an expression.
-    is_expression = analysis.script.steps[id].action is not :collect
-    move = if is_expression { analysis.move(id) } else { Move { left: 0, obstacle: none } }
+    step = analysis.script.steps[id]
+    may_suggest = step.action is not :collect and not analysis.script.is_kept(step.span)
+    move = if may_suggest { analysis.move(id) } else { Move { left: 0, obstacle: none } }
     if nest[..move.left].any(loop_id => left_by(analysis, choices, around, loop_id) is none) {
       around.push(choices.size)
       choices.push(Choice { root: id, move })
@@ -106,7 +107,7 @@ fn choose(analysis: Analysis, loop_sizes: [Estimate]) -> Plan {
       left_by: left_by(analysis, choices, around, loop_id),
     })
 
-    prove if is_expression { is_covered_for(analysis, id, move, levels) }
+    prove if may_suggest { is_covered_for(analysis, id, move, levels) }
     operations[id] = Operation { cost, levels }
   }
 
@@ -185,14 +186,15 @@ fn left_by(analysis: Analysis, choices: [Choice], around: [Size], loop_id: Size)
 
 pub data HeldBack { root: Size, obstacle: Obstacle }
 
-// The largest expressions that look repeated, but can't leave even their innermost loop.
+// The largest expressions that look repeated, but can't leave even their innermost loop. Kept code
+// is left out.
 pub fn held_back(analysis: Analysis) -> List<HeldBack> {
   var found = List<HeldBack>(), covered_from = analysis.script.steps.size
   skipped = not_calculations(analysis.script)
   for id, step in reverse analysis.script.steps {
     if id >= covered_from or skipped.has(id) or step.action is :collect { continue }
     if own_cost(analysis, id) is none and step.action is not :call(_) { continue }
-    if not analysis.looks_repeated(id) { continue }
+    if analysis.script.is_kept(step.span) or not analysis.looks_repeated(id) { continue }
 
     covered_from = step.first
     if analysis.move(id) is Move { left: 0, obstacle: some(obstacle) } {

@@ -60,9 +60,11 @@ spec fn leaves(analysis: Analysis, root: Size, move: Move, loop_id: Size) -> Boo
   loops[..min(move.left, loops.size)].has(loop_id)
 }
 
-// An operator, an index or a declared call, if it costs anything.
+// An operator, an index or a declared call, if it costs anything and isn't kept.
 spec fn is_calculation(analysis: Analysis, id: Size) -> Bool {
-  cost_of(analysis, id) > 0 and analysis.script.steps[id].action is not :collect
+  cost_of(analysis, id) > 0
+    and analysis.script.steps[id].action is not :collect
+    and not analysis.script.kept_lines.has(analysis.script.steps[id].span.line)
 }
 
 // Whether the step is taken out of each loop short of its obstacle, except those of a single pass.

@@ -711,3 +711,221 @@ test "an entry gets the cautions of the steps that it needs" with scenarios {
     expect run_command("-s s.json careful.py") == CommandResult { stdout }
   })
 }
+
+const median_and_loadtxt = `
+  {
+    "pure": {
+      "numpy.median": {"cost": 5000, "returns": "number"},
+      "numpy.loadtxt": {"cost": 9000, "returns": "array"}
+    }
+  }
+  `
+
+test "a kept line gets no entry, and the rest are numbered from 1" with scenarios {
+  with_tool(() => {
+    write_file("s.json", median_and_loadtxt)
+    write_file(
+      "night.py",
+      """
+        import numpy as np
+
+        def stack(source, dark, gain):
+            total = 0
+            for f in range(20):
+                total = total + np.loadtxt(source)  # hoist: keep, it's an open file
+                total = total - np.median(dark)
+                total = total / (gain * 2)
+            return total
+        """,
+    )
+    stdout = """
+      #1 night.py:7:25: np.median(dark)
+         Saves about 95,000 operations.
+         Move it out of 1 loop, to just before `for f in range(20)` on line 5.
+
+      #2 night.py:8:26: gain * 2
+         Saves about 19 operations.
+         Move it out of 1 loop, to just before `for f in range(20)` on line 5.
+
+      """
+    expect run_command("-s s.json night.py") == CommandResult { stdout }
+  })
+}
+
+test "a comment keeps all the lines and statements that are joined to its own" with scenarios {
+  with_tool(() => {
+    write_file("s.json", median_and_loadtxt)
+    write_file(
+      "joined.py",
+      """
+        import numpy as np
+
+        def level(dark, exposures, a, b):
+            total = 0
+            for f in range(20):
+                for y in range(100):
+                    total = total + (  # hoist: keep
+                        np.median(dark) * exposures[f])
+                    total = total + (a * b
+                                     # hoist: keep
+                                     + a / b)
+                    total = total + (a - b) * \\
+                        y  # hoist: keep
+                    total = total + a * 3; total = total + b * 3  # hoist: keep
+                    total = total + a * 4
+            return total
+        """,
+    )
+    stdout = """
+      #1 joined.py:15:29: a * 4
+         Saves about 1,999 operations.
+         Move it out of 2 loops, to just before `for f in range(20)` on line 5.
+
+      """
+    expect run_command("-s s.json joined.py") == CommandResult { stdout }
+  })
+}
+
+test "a kept header doesn't keep the block below" with scenarios {
+  with_tool(() => {
+    write_file(
+      "headers.py",
+      """
+        def disk(r, a, b):  # hoist: keep
+            total = 0
+            for y in range(100):  # hoist: keep
+                if y < r * r:  # hoist: keep
+                    total = total + a * b
+                if y > r + 1: total = total + a / b  # hoist: keep
+                if y > r - 1:
+                    total = total + b * 2  # hoist: keep
+            return total
+        """,
+    )
+    stdout = """
+      #1 headers.py:5:29: a * b
+         Saves about 99 operations.
+         Move it out of 1 loop, to just before `for y in range(100)` on line 3.
+         Careful: line 4 guards it now. Once moved, it always runs, and could raise an error.
+
+      #2 headers.py:7:16: r - 1
+         Saves about 99 operations.
+         Move it out of 1 loop, to just before `for y in range(100)` on line 3.
+
+      """
+    expect run_command("headers.py") == CommandResult { stdout }
+  })
+}
+
+test "only those exact words keep code, in a comment beside it" with scenarios {
+  with_tool(() => {
+    write_file(
+      "words.py",
+      """
+        def scale(a):
+            total = 0
+            for y in range(100):
+                # hoist: keep
+                total = total + a * 2
+                total = total + a * 3; note = "# hoist: keep"
+                total = total + a * 4  # Hoist: Keep
+                total = total + a * 5  # noqa: E501  # hoist: keep (as in the paper)
+            return total
+        """,
+    )
+    stdout = """
+      #1 words.py:5:25: a * 2
+         Saves about 99 operations.
+         Move it out of 1 loop, to just before `for y in range(100)` on line 3.
+
+      #2 words.py:6:25: a * 3
+         Saves about 99 operations.
+         Move it out of 1 loop, to just before `for y in range(100)` on line 3.
+
+      #3 words.py:7:25: a * 4
+         Saves about 99 operations.
+         Move it out of 1 loop, to just before `for y in range(100)` on line 3.
+
+      """
+    expect run_command("words.py") == CommandResult { stdout }
+  })
+}
+
+test "kept code is neither counted nor explained" with scenarios {
+  with_tool(() => {
+    write_file(
+      "held.py",
+      """
+        def count(dark, flat):
+            total = 0
+            for y in range(100):
+                total = total + len(dark)  # hoist: keep
+                total = total + len(flat)
+                total = total + dark[0]  # hoist: keep
+            return total
+        """,
+    )
+    stdout = """
+      No repeated work was found that's safe to move.
+
+      1 calculation looks repeated but can't move. Add --explain to see why.
+
+      """
+    expect run_command("held.py") == CommandResult { stdout }
+    explained = """
+      No repeated work was found that's safe to move.
+
+      These look repeated, but have to stay:
+
+      held.py:5:25: len(flat)
+         It stays inside `for y in range(100)` on line 3, because `len` isn't declared pure.
+
+      """
+    expect run_command("--explain held.py") == CommandResult { stdout: explained }
+  })
+}
+
+test "a loop's size isn't listed for kept code, and each script keeps its own lines"
+    with scenarios {
+  with_tool(() => {
+    write_file(
+      "one.py",
+      """
+        def sums(n, m, a):
+            total = 0
+            for i in range(n):
+                total = total + a * 2  # hoist: keep
+            for j in range(m):
+                total = total + a * 3
+            return total
+        """,
+    )
+    write_file(
+      "two.py",
+      """
+        def sums(n, m, a):
+            total = 0
+            for i in range(n):
+                total = total + a * 2
+            for j in range(m):
+                total = total + a * 3  # hoist: keep
+            return total
+        """,
+    )
+    stdout = """
+      #1 one.py:6:25: a * 3
+         Saves about 9 operations.
+         Move it out of 1 loop, to just before `for j in range(m)` on line 5.
+
+      #2 two.py:4:25: a * 2
+         Saves about 9 operations.
+         Move it out of 1 loop, to just before `for i in range(n)` on line 3.
+
+      The settings give no size for these loops, so 10 passes were assumed:
+         one.py:5: for j in range(m)
+         two.py:3: for i in range(n)
+
+      """
+    expect run_command("one.py two.py") == CommandResult { stdout }
+  })
+}
