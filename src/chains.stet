@@ -39,6 +39,7 @@ fn Analysis.loops_left_by(self, named: NamedStep) -> List<Size> {
   proved require names.is_followed(@script, named.variable)
   claim every loop_id in result { @can_leave(named, loop_id) }
 
+  if @script.is_kept(named.span) { return [] }
   @nest(named.value)[..@move(named.value).left].filter(loop_id => {
     @changes.is_only_change(loop_id, named.bind, :variable(named.variable))
       and @can_annotation_leave(named, loop_id)

@@ -78,3 +78,15 @@ test "an annotation keeps its step only if Python evaluates it, and it can't mov
   expect chain_in(code).0 == if can_move { 1 } else { 0 }
   expect chain_in("def f(p):\n {code}") == (1, step)
 }
+
+test "a kept step holds the rest of its chain in the loops around it, and in no others" {
+  keep = "# hoist: keep"
+  expect chain_of("k = b", before: "a = {each("1", "p", "p[0]")} {keep}\n    b = a") == (1, "k = b")
+  expect chain_of("k = b", before: "a = 1\n    b: int = (\na) {keep}") == (1, "k = b")
+  expect chain_in("def f():\n for x in range(9):\n  k = 1 {keep}\n  v = pure(k)") == (0, "")
+}
+
+test "kept code doesn't hold back a step that it only reads" {
+  expect chain_of("k = a", before: "a = p[0]", after: "b = a * 2  # hoist: keep")
+    == (2, "a = p[0]; k = a")
+}

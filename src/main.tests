@@ -929,3 +929,39 @@ test "a loop's size isn't listed for kept code, and each script keeps its own li
     expect run_command("one.py two.py") == CommandResult { stdout }
   })
 }
+
+test "no entry needs a kept step moved" with scenarios {
+  with_tool(() => {
+    write_file("s.json", median_and_loadtxt)
+    write_file(
+      "blocks.py",
+      """
+        import numpy as np
+
+        def stack(source, gain):
+            total = 0
+            for f in range(20):
+                block = np.loadtxt(source)  # hoist: keep, it's an open file
+                total = total + np.median(block) + len(block)
+                for y in range(100):
+                    scaled = block * gain
+                    total = total + np.median(scaled)
+            return total
+        """,
+    )
+    stdout = """
+      #1 blocks.py:10:29: np.median(scaled)
+         Saves about 9,900,000 operations.
+         Move it out of 1 loop, to just before `for y in range(100)` on line 8.
+         It needs `scaled = block * gain` on line 9 moved ahead of it.
+         It stays inside `for f in range(20)` on line 5, because line 9 assigns to `scaled`.
+
+      #2 blocks.py:9:22: block * gain
+         Saves about 1,980 operations.
+         Move it out of 1 loop, to just before `for y in range(100)` on line 8.
+         It stays inside `for f in range(20)` on line 5, because line 6 assigns to `block`.
+
+      """
+    expect run_command("-s s.json --explain blocks.py") == CommandResult { stdout }
+  })
+}
