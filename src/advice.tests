@@ -188,3 +188,14 @@ test "a named step's saving is counted once, however many suggestions need it" {
 
   expect_as_modeled(lines + [Line.calculate(:slow(latest))])
 }
+
+test "a chain goes as far as its kept steps allow, whichever they are" {
+  var lines: List<Line> = [:open_loop(2)]
+  for _ in 0..3 {
+    value = advice_model.Formula.product(:slow(:name(0)), :slow(:variable(4)))
+    lines.push(each(Line.step(value), Line.kept_step(value)))
+    lines.push(each(Line.open_loop(3), Line.calculate(value)))
+  }
+
+  expect_as_modeled(lines + [Line.calculate(:comprehension(:slow(:name(0)), 2))])
+}

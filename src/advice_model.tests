@@ -15,7 +15,12 @@ pub type Formula =
   | product(Formula, Formula)
   | comprehension(Formula, Passes)
 
-pub type Line = open_loop(Passes) | close_loop | calculate(Formula) | step(Formula)
+pub type Line =
+  | open_loop(Passes)
+  | close_loop
+  | calculate(Formula)
+  | step(Formula)
+  | kept_step(Formula)
 
 pub const settings = `
   {"pure": {"slow": {"cost": 1000, "returns": "number"}, "free": {"cost": 0, "returns": "number"}}}
@@ -66,6 +71,15 @@ pub fn Model.new(lines: [Line]) -> Model {
         model.source.add("{indent}s{at} = {step.value.code}\n")
         model.steps.push(step)
         model.in_reach.push(step)
+      }
+      :kept_step(formula) => {
+        // None of its operations can save anything, and its name stays in every loop around it.
+        earlier_parts = model.parts.size
+        code = model.write(formula, "{at}:", loops).code
+        model.parts.truncate(earlier_parts)
+        model.source.add("{indent}s{at} = {code}  # hoist: keep\n")
+        value = Written { code, depths: List.filled_by(loops.size, depth => depth) }
+        model.in_reach.push(Step { number: at, depth: loops.size, value })
       }
       :calculate(formula) => {
         written = model.write(formula, "{at}:", loops)
