@@ -189,6 +189,8 @@ pub data HeldBack { root: Size, obstacle: Obstacle }
 // The largest expressions that look repeated, but can't leave even their innermost loop. Kept code
 // is left out.
 pub fn held_back(analysis: Analysis) -> List<HeldBack> {
+  claim every held in result { not starts_on_kept_line(analysis.script, held.root) }
+
   var found = List<HeldBack>(), covered_from = analysis.script.steps.size
   skipped = not_calculations(analysis.script)
   for id, step in reverse analysis.script.steps {

@@ -1,14 +1,21 @@
 // The terms of the claims about the advice.
 part of advice
 
-// It leaves at least one loop, safely, goes as far as it can, and saves something.
+// It isn't kept. It leaves at least one loop, safely, goes as far as it can, and saves something.
 pub spec fn Suggestion.is_sound(self, analysis: Analysis) -> Bool {
   is_sound_move(analysis, @root, @move) and @saving.value() > 0
 }
 
 spec fn is_sound_move(analysis: Analysis, root: Size, move: Move) -> Bool {
   opaque
-  move.left > 0 and analysis.is_safe(root, move.left) and analysis.is_outermost(root, move)
+  move.left > 0
+    and analysis.is_safe(root, move.left)
+    and analysis.is_outermost(root, move)
+    and not starts_on_kept_line(analysis.script, root)
+}
+
+spec fn starts_on_kept_line(script: Script, id: Size) -> Bool {
+  script.steps.get(id) is some(step) and script.kept_lines.has(step.span.line)
 }
 
 // What one step does as the script stands, less what it does once these suggestions are followed.
@@ -64,7 +71,7 @@ spec fn leaves(analysis: Analysis, root: Size, move: Move, loop_id: Size) -> Boo
 spec fn is_calculation(analysis: Analysis, id: Size) -> Bool {
   cost_of(analysis, id) > 0
     and analysis.script.steps[id].action is not :collect
-    and not analysis.script.kept_lines.has(analysis.script.steps[id].span.line)
+    and not starts_on_kept_line(analysis.script, id)
 }
 
 // Whether the step is taken out of each loop short of its obstacle, except those of a single pass.

@@ -105,6 +105,7 @@ pub spec fn Analysis.has_sound_departures(self) -> Bool {
 
 spec fn Analysis.can_leave(self, named: NamedStep, loop_id: Size) -> Bool {
   names.is_followed(@script, named.variable)
+    and not @script.kept_lines.has(named.span.line)
     and @is_only_assignment(named, loop_id)
     and @leaves_alone(loop_id, named.value)
     and @has_no_effects(named.value)
