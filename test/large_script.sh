@@ -26,3 +26,8 @@ PY
 timeout 120 "$PROGRAM" chain.py > report.txt
 test "$(grep -c '^#' report.txt)" -eq 501
 test "$(grep -c 'It needs' report.txt)" -eq $((499 * 500 / 2 + 20000))
+
+# With a comment on each of its sums and each short function's append, the first script only has p[n] left.
+sed '/p\[i\]/s/$/  # hoist: keep/' large.py > kept.py
+timeout 120 "$PROGRAM" kept.py > report.txt
+test "$(grep -c '^#' report.txt)" -eq 1000
