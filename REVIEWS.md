@@ -109,3 +109,116 @@ The documents name or allow each of these, but each could hurt. Every move here 
 - **Should a list of percentiles count as an array?** Declared a `"number"`, `np.percentile(stack, [5, 95])` is moved, though each pass changes its result with `-=`.
 - **Should `out` by position be noticed for SciPy's universal functions?** `scipy.special.erf(a, a)` is moved.
 - **Should these moves warn that they can raise a new error?** `1 / len(xs)` leaves `for x in xs`, and then fails on an empty list. `1 / n` moves ahead of `check(n)`.
+
+## 2027-01-07, at e487994
+
+A second review of the same code, so the bugs above still stand. I ran the built program on:
+- Settings that are empty or malformed, or have a BOM, a repeated key, a fraction or the largest numbers. All were right.
+- Pipes as scripts, odd file names, 3,000 scripts at once, a full disk, and a folder with its own ast.py. All were right.
+- The line, column and quote of 1,569 calculations in 596 modules of Python's library. All matched Python's parser.
+- Changes through `match`, `except*` and `async for`, and long sums, strings and `elif` chains. I found nothing wrong.
+- Iterators by other routes, random draws, scopes, several guards, spellings in the settings, and large tables. These found the bugs below.
+
+Each report below was seen. NumPy, SciPy, OpenCV and xarray weren't run.
+
+### Bugs, worst first
+Each script's first line gives the `pure` of its settings. No move in 1 to 4 had a caution.
+
+**1. A read from an open file is moved, if the file is in a global dict.**
+```python
+# {"list": {"cost": 5}, "itertools.islice": {"cost": 1}}
+from itertools import islice
+logs = {"red": open("red.txt")}
+def show():
+    for i in range(3):
+        print(list(islice(logs["red"], 2)))
+```
+- Right: it stays, since each pass reads the next two lines (NOTES.md rule 1). It does stay if the dict is local, or if the file itself is the global. README.md says that `open` is recognized, and doesn't take a global's item on trust.
+- Seen: the `list(...)` is to move to before the loop, so every pass would get the first two lines. With nothing declared, `[line for line in logs["red"]]` moves too. So does a read from a `zip` in such a dict.
+
+**2. An iterator is shared between passes, if the script's function returns `itertools.product`.**
+```python
+# {"pixels": {"cost": 50}}
+import itertools
+def pixels(h, w):
+    return itertools.product(range(h), range(w))
+for frame in range(3):
+    print(frame, list(pixels(2, 2)))
+```
+- Right: it stays, as it does after `return zip(...)`. NOTES.md says that a function that returns "a call such as `zip(a, b)`" makes an iterator.
+- Seen: `pixels(2, 2)` is to move. I made that move, and frames 1 and 2 got no pixels. It also moves after `return np.ndindex(h, w)`, and after `pairs = zip(...)` and `return pairs`.
+
+**3. A random draw of SciPy's is moved out of the loop that seeds it.**
+```python
+# {"scipy.stats.norm.rvs": {"cost": 50}}
+import numpy as np
+from scipy import stats
+for seed in range(5):
+    np.random.seed(seed)
+    print(stats.norm.rvs(0, 1))
+```
+- Right: it stays, as a declared `np.random.normal(0, 1)` does. NOTES.md says that SciPy's functions have only their arguments as inputs unless they "draw random numbers". Bug 2 of the first review breaks that rule for files.
+- Seen: the draw is to move to before the loop, so all five seeds would give one unseeded number.
+
+**4. A calculation is moved to where its name means something else.**
+```python
+# {}
+gain = 2
+class Camera:
+    gain = 100
+    levels = [v * (gain + 1) for v in range(3)]
+```
+- Right: it stays or gets a caution (NOTES.md rule 9). The comprehension reads the global, and `levels` is `[0, 3, 6]`.
+- Seen: `gain + 1` is to move to just before `for v in range(3)`. There it's 101, and a name that's given to it raises a NameError in the comprehension. Likewise, at the top level, `k + 1` is to leave `g = (v * (k + 1) for v in range(5))`, though `k` is first assigned on the next line.
+
+**5. A table of 5,000 spectral lines, with one short loop, takes three minutes and 9 GB.** Give it no settings, and the script that this prints:
+```python
+print("LINES = [")
+for i in range(5000):
+    print(f"    {{'w': {i}.5, 'range': [1, {i}]}},")
+print("""]
+z = 0.01
+for i, line in enumerate(LINES):
+    line['id'] = i
+    line['rest'] = line['w']
+    line['w'] *= 1 + z
+    lo, hi = line['range']
+    line['width'] = (hi - lo) * (1 + z)""")
+```
+- Right: seconds. With `def first(): return LINES[0]` added at the end, the same report takes 0.3 s and 31 MB.
+- Seen: 169 s and 9.0 GB. Twice the rows take about four times the time and memory. A plain loop with just the `*=` takes 2.3 GB.
+
+**6. A function that's declared as the script writes it isn't matched.**
+```python
+# {"signal.convolve": {"cost": 50}}
+from scipy import signal
+def blur(flat, psf):
+    for i in range(5):
+        print(signal.convolve(flat, psf))
+```
+- Right: it moves, as `ndimage.convolve` does when it's declared in that way. README.md says to name a function "in full or as the script writes it".
+- Seen: "No repeated work was found that's safe to move", and `--explain` says that `scipy.signal.convolve` isn't declared. The same happens to `datetime.strptime` after `from datetime import datetime`, and to `array` after `from numpy import array`.
+
+**7. A loop's size is ignored if its key has double quotes.** Here the settings are `{"loops": {"data[\"frames\"]": 500}}`.
+```python
+def f(data, a, b):
+    for frame in data["frames"]:
+        print(a * b)
+```
+- Right: it saves 499. The key is what the loop is over, just as the script and the report write it, and NOTES.md only asks for standard spacing.
+- Seen: it saves 9, and "The settings give no size" for `for frame in data["frames"]`. The key `data['frames']` works. A name with a micro sign, such as `µs`, is ignored too.
+
+**8. A valid script is refused, if a lambda's f-string has a no-break space in a field.** Give it no settings, and the script that this prints:
+```python
+print("show = lambda words: f\"{'\u00a0'.join(words)}\"")
+```
+- Right: a report. Python runs the script, and hoist reads the same code as a `def`.
+- Seen: it exits with 1, and says "Unable to avoid backslash in f-string expression part", with no line. The script has no backslash.
+
+### For the owner to decide
+The documents name or allow each of these, but each could hurt.
+- **Should a caution name every guard that a move leaves?** It only names the last. After `if n == 0: continue` and `if v < 0: continue`, the caution for `1 / n` only names the test of `v`, which a reader would check and find harmless.
+- **Should a top-level list count as handed to other code?** In a module that has just `n = 4` and `GRID = [[0] * n for _ in range(4)]`, `[0] * n` is to move with no caution. A script that imports `GRID` and fills it in would then have one row four times.
+- **Should indexing a `defaultdict` count as a change?** A declared `len(seen)` leaves a loop whose `seen[k]` adds a key on each pass, with no caution.
+- **Should `dst` count as `out` does, and `dim` as `axis` does?** A declared `cv2.blur(a, (3, 3), dst=a)` is moved. So is xarray's `cube.mean(dim="time")`, with README.md's `.mean` as a `"number"`, though each pass changes its result. Neither gets a caution.
+- **Should more sizes count as spelled out?** `range(10**6)` is guessed to have 10 passes, and takes 200 without a word if the settings give `i` that size. `zip(range(4), frames)` takes the 200 of `frames`, and a `zip` of two sized names takes the first size and not the smaller. Each can change the ranking.
