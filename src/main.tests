@@ -965,3 +965,77 @@ test "no entry needs a kept step moved" with scenarios {
     expect run_command("-s s.json --explain blocks.py") == CommandResult { stdout }
   })
 }
+
+test "a call that writes into its last argument stays after NumPy's import *" with scenarios {
+  with_tool(() => {
+    write_file(
+      "s.json",
+      `{"pure": {"multiply": {"cost": 100}, "median": {"cost": 5000, "returns": "number"}}}`,
+    )
+    write_file(
+      "fade.py",
+      """
+        from numpy import *
+        def fade(a, gain):
+            for i in range(5):
+                multiply(a, gain, a)
+                print(median(a))
+        def show(a, gain):
+            for i in range(5):
+                print(multiply(a, gain))
+        """,
+    )
+    stdout = """
+      #1 fade.py:8:15: multiply(a, gain)
+         Saves about 400 operations.
+         Move it out of 1 loop, to just before `for i in range(5)` on line 7.
+
+      1 calculation looks repeated but can't move. Add --explain to see why.
+
+      """
+    expect run_command("-s s.json fade.py") == CommandResult { stdout }
+  })
+}
+
+test "a median that's given an axis by position isn't shared if it's changed" with scenarios {
+  with_tool(() => {
+    write_file(
+      "s.json",
+      """
+        \{"pure": \{
+          "numpy.ma.median": \{"cost": 5000, "returns": "number"},
+          "median": \{"cost": 5000, "returns": "number"}
+        }}
+        """,
+    )
+    write_file(
+      "sky.py",
+      """
+        import numpy as np
+        from numpy import *
+        def masked(stack):
+            for i in range(5):
+                sky = np.ma.median(stack, 0)
+                sky[i] = 0
+                print(sky)
+        def plain(stack):
+            for i in range(5):
+                sky = median(stack, 0)
+                sky[i] = 0
+                print(sky)
+        def level(stack):
+            for i in range(5):
+                print(np.ma.median(stack))
+        """,
+    )
+    stdout = """
+      #1 sky.py:15:15: np.ma.median(stack)
+         Saves about 20,000 operations.
+         Move it out of 1 loop, to just before `for i in range(5)` on line 14.
+
+      2 calculations look repeated but can't move. Add --explain to see why.
+
+      """
+    expect run_command("-s s.json sky.py") == CommandResult { stdout }
+  })
+}
