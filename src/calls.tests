@@ -1,4 +1,4 @@
-import ./import_styles { each_import, each_namesake }
+import ./import_styles { each_import, each_namesake, each_numpy_import }
 import ./python { Python }
 
 // The last call in the script, if just one name is declared pure.
@@ -310,4 +310,33 @@ test "so is a function that can't be seen, or that may have been swapped for ano
   )
   source = "from scipy.integrate import quad\nfrom noise import steady\n{code}"
   expect not is_declared_with(source, ["quad", "steady"])
+}
+
+// What the last call gives, if this name is declared a number. It's none if the call may write.
+fn result_as_number(source: Str, name: Str) -> Result? {
+  settings = Config { pure: Map.of_pairs([(copy name, Pure { cost: 5, returns: :number })]) }
+  last_callee_with(source, settings).result
+}
+
+test "NumPy's arguments mean the same, however its function is imported" {
+  function = each("sqrt multiply median nanmean sum max clip percentile".words().list())
+  (start, name) = each_numpy_import(function)
+
+  // A name that may have several values can't be declared at all.
+  can_declare = is_declared("{start}\n{name}(a)", name)
+  for arguments in ["a", "a, b", "a, b, c", "a, b, c, d"] {
+    plain = result_as_number("import numpy\nnumpy.{function}({arguments})", "numpy.{function}")
+    expect result_as_number("{start}\n{name}({arguments})", name)
+      == if can_declare { plain } else { none }
+  }
+}
+
+test "another function of the same name takes no output or axis by position" {
+  (start, name) = each_namesake(each("numpy", "numpy.ma", "pylab"), each("multiply", "median"))
+  if name.starts_with("camera.") { return }  // It may be an array, whose methods take them too.
+  expect result_as_number("{start}\n{name}({each("a, b", "a, b, c")})", name) == :number
+}
+
+test "nor does one that may come from the script's own package" {
+  expect result_as_number("from . import *\nmax(a, b)", "max") == :number
 }

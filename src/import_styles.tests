@@ -31,3 +31,18 @@ pub fn each_namesake(module: Str, function: Str) -> (Text, Text) {
   )
   (start, "{prefix}{function}")
 }
+
+// The same for each module that offers one of NumPy's functions, or its version for masked arrays.
+pub fn each_numpy_import(function: Str) -> (Text, Text) {
+  module = each(
+    "numpy",
+    "numpy.ma",
+    "numpy.ma.extras",
+    "numpy.core.fromnumeric",
+    "pylab",
+    "pylab.ma",
+    "pylab.np",
+    "matplotlib.pylab",
+  )
+  each_import(module, function)
+}
