@@ -28,6 +28,7 @@ There are none.
 - A `yield` or an `await` may also change the function's separate arrays, since its caller runs meanwhile.
 - A pure function's inputs include the globals that it can see and its module's state. Those of the builtins, math, cmath, statistics, itertools, NumPy and SciPy have only their arguments, unless they read files, draw random numbers or see variables, as `eval` does.
 - A declared call counts as undeclared if it's given an undeclared function, lambda or method of the script's (under any variable's name), `**`, or a keyword such as `out`, `inplace` or `key`. So does a NumPy function or array method that's given `out` by position, as in `np.add(a, b, a)`. `map`, `filter`, `iter` and `open` can't be declared, nor can `.open` or `gzip.open` and its like.
+- An output or an axis that's given by position is noticed in `numpy.ma` wherever it is for NumPy's function of that name. It's also noticed after `import *`, from an inner module and from pylab. After NumPy's or pylab's `import *`, a builtin such as `sum` or `max` may be NumPy's.
 - A first argument is known to be a declared function if it's a declared name or method, or a conditional or a variable that's only ever given those. A variable that several functions share has to be assigned just once, and one that has a builtin's name isn't followed.
 - README.md's listed calls are recognized under an alias, after their module's `import *`, from an inner module such as `numpy.lib`, and from pylab. If the script passes their module around, as in `xp = np`, any object's method of that name counts too. One that comes through a module of my own isn't recognized.
 - A script's function that yields, or returns a generator expression or a call such as `zip(a, b)`, makes an iterator. So does any method that has the name of such a method of the script's.

@@ -139,6 +139,7 @@ fn Calls.identify(self, script: Script, config: Config, call: Call, operands: [S
 
   is_lazy = makes_iterator or library.is_lazy(name.full)
   positional_count = operands.size - 1 - call.keywords.size
+  candidates = @possible_functions(script, call, operands[0]) + [name.full]
 
   // A function that's passed as an argument will probably be called, unless it's to len or the
   // like.
@@ -151,7 +152,7 @@ fn Calls.identify(self, script: Script, config: Config, call: Call, operands: [S
     and not (first is some(function) and @is_declared_function(script, config, function))
   if library.is_lazy(name.full)
       or call.keywords.any(keyword => library.is_unsafe_keyword(keyword))
-      or library.is_given_output(name.full, positional_count)
+      or candidates.any(full => library.is_given_output(full, positional_count))
       or may_call_back
       or runs_undeclared {
     return Callee { name: none, cost: none, result: none, is_lazy }
@@ -177,8 +178,8 @@ fn Calls.identify(self, script: Script, config: Config, call: Call, operands: [S
     (none, none) => pure.map(_ => Result.anything)
   }
 
-  is_array =
-    usual is some(:number) and library.keeps_axes(name.full, positional_count, call.keywords)
+  is_array = usual is some(:number)
+    and candidates.any(full => library.keeps_axes(full, positional_count, call.keywords))
   result = if is_array { Result.array } else { usual }
   may_read_open_file =
     special?.first == :file and not (first is some(file) and call.strings.has(file))
@@ -187,14 +188,19 @@ fn Calls.identify(self, script: Script, config: Config, call: Call, operands: [S
 
 // The special function that a call may be of. `step` is the call's function or its receiver.
 fn Calls.special(self, script: Script, call: Call, step: Size) -> Special? {
-  method = call.method
-    else return @possible_names(script, step).filter_map(name => library.special(name)).first()
-  found = try Special.from_name(method)
+  if call.method is some(method) and Special.from_name(method) is some(found) {
+    // Once a module is passed around, as in xp = numpy, any object may be that module.
+    is_passed_around = @patched.has(found.module) or @patched.has(found.module.cut('.').0)
+    if is_passed_around and not @is_named(step) { return found }
+  }
 
-  // Once a module is passed around, as in xp = numpy, any object may be that module.
-  is_passed_around = @patched.has(found.module) or @patched.has(found.module.cut('.').0)
-  if is_passed_around and not @is_named(step) { return found }
-  @possible_names(script, step).filter_map(name => library.special("{name}.{method}")).first()
+  @possible_functions(script, call, step).filter_map(name => library.special(name)).first()
+}
+
+// The full name of each library function that a call may be of. A relative import is never one.
+fn Calls.possible_functions(self, script: Script, call: Call, step: Size) -> List<Text> {
+  suffix = call.method.map(method => ".{method}") else ""
+  @possible_names(script, step).filter(name => not name.starts_with(".")).map(name => name + suffix)
 }
 
 // The step's full name, and any others that its imports may give it.

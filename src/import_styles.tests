@@ -1,7 +1,7 @@
 // Each way for a script to get at a module's function, as its first lines and the name that it then
 // calls.
 pub fn each_import(module: Str, function: Str) -> (Text, Text) {
-  (package, inner) = module.cut('.')
+  (package, inner) = module.cut_last('.')
   plain = "import {module}"
   (start, prefix) = each(
     (plain, "{module}."),

@@ -98,15 +98,23 @@ pub fn special(name: Str) -> Special? {
   if usual_module(module) == found.module { found } else { none }
 }
 
-// A function can also be imported from the inner module that defines it, and NumPy's from pylab.
+// A function can also be imported from the inner module that defines it. pylab has all of NumPy's
+// names, and NumPy itself.
 fn usual_module(module: Str) -> Text {
-  if module is "pylab" | "matplotlib.pylab" { return "numpy" }
-  module.split('.').filter(part => not is_inner_module(part)).join(".")
+  parts = module.split('.').filter(part => not is_inner_module(part))
+  in_pylab = match parts {
+    ["pylab", ..] => parts[1..]
+    ["matplotlib", "pylab", ..] => parts[2..]
+    else => return parts.join(".")
+  }
+
+  "numpy" + in_pylab.filter(part => part is not "np" | "numpy").map(part => ".{part}").join("")
 }
 
 fn is_inner_module(name: Str) -> Bool {
   name.starts_with("_")
-    or name is "core" | "lib" | "numeric" | "shape_base" | "npyio"
+    or name is "core" | "lib" | "numeric" | "shape_base" | "npyio" | "extras"
+    or name is "umath" | "multiarray" | "fromnumeric" | "function_base" | "nanfunctions"
     or name is "quadpack" | "minpack" | "zeros"
 }
 
@@ -118,7 +126,8 @@ pub fn is_given_output(name: Str, positional_count: Int) -> Bool {
     "round" | "around" | "dot" | "outer" => 2
     "sum" | "prod" | "mean" | "std" | "var" | "cumsum" | "cumprod" => 3
     "clip" | "take" | "percentile" | "quantile" => 3
-    else => universal_input_count(name.trim_prefix("numpy.")) else return false
+    _ if name.starts_with(".") => return false
+    else => universal_input_count(function) else return false
   }
 
   argument_count > before_output
@@ -161,7 +170,8 @@ pub fn keeps_axes(name: Str, positional_count: Int, keywords: [Text]) -> Bool {
 // The function's own name, and how many arguments it gets by position. a.mean(0) is np.mean(a, 0).
 fn as_numpy_call(name: Str, positional_count: Int) -> (Str, Int)? {
   if name.strip_prefix(".") is some(method) { return (method, positional_count + 1) }
-  (try name.strip_prefix("numpy."), positional_count)
+  (module, some(function)) = name.cut_last('.') else return none
+  if usual_module(module) is "numpy" | "numpy.ma" { (function, positional_count) } else { none }
 }
 
 const stateless_modules: List<Text> = [
