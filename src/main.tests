@@ -1039,3 +1039,75 @@ test "a median that's given an axis by position isn't shared if it's changed" wi
     expect run_command("-s s.json sky.py") == CommandResult { stdout }
   })
 }
+
+test "a function that returns an iterator stays" with scenarios {
+  with_tool(() => {
+    write_file(
+      "s.json",
+      """
+        \{"pure": \{
+          "pixels": \{"cost": 50},
+          "cells": \{"cost": 50},
+          "diagonal": \{"cost": 50},
+          "square": \{"cost": 50}
+        }}
+        """,
+    )
+    write_file(
+      "pixels.py",
+      """
+        import itertools
+        import numpy as np
+        def pixels(h, w):
+            return itertools.product(range(h), range(w))
+        def cells(h, w):
+            return np.ndindex(h, w)
+        def diagonal(h, w):
+            pairs = zip(range(h), range(w))
+            return pairs
+        def square(n):
+            return pixels(n, n)
+        def show():
+            for frame in range(3):
+                print(list(pixels(2, 2)))
+            for frame in range(3):
+                print(list(cells(2, 2)))
+            for frame in range(3):
+                print(list(diagonal(2, 2)))
+            for frame in range(3):
+                print(list(square(2)))
+        """,
+    )
+    stdout = """
+      No repeated work was found that's safe to move.
+
+      4 calculations look repeated but can't move. Add --explain to see why.
+
+      """
+    expect run_command("-s s.json pixels.py") == CommandResult { stdout }
+  })
+}
+
+test "one that returns a list of its items moves" with scenarios {
+  with_tool(() => {
+    write_file("s.json", `{"pure": {"pixels": {"cost": 50}}}`)
+    write_file(
+      "listed.py",
+      """
+        import itertools
+        def pixels(h, w):
+            return list(itertools.product(range(h), range(w)))
+        def show():
+            for frame in range(3):
+                print(frame, pixels(2, 2))
+        """,
+    )
+    stdout = """
+      #1 listed.py:6:22: pixels(2, 2)
+         Saves about 100 operations.
+         Move it out of 1 loop, to just before `for frame in range(3)` on line 5.
+
+      """
+    expect run_command("-s s.json listed.py") == CommandResult { stdout }
+  })
+}
