@@ -1,4 +1,5 @@
 import ./config { Pure }
+import ./import_styles { each_import }
 import ./python { Python }
 
 const declared: Config = Config {
@@ -379,4 +380,137 @@ test "so does one that's looped over anywhere outside the expression" {
 
 test "a copy of a list doesn't depend on the original" {
   expect move_of("pure(b)", "rows.append(x); v = pure(b)", before: "b = list(rows)").left == 2
+}
+
+const iterator_helpers = """
+  import gzip, itertools, numpy as np
+  from itertools import product as pairs
+  def ticks(p): yield p
+  def same(x): return x
+  class Camera:
+    def rows(self): yield 1
+  """
+
+fn each_iterator() -> Str {
+  each(
+    "zip(p, p)",
+    "reversed(p)",
+    "map(abs, p)",
+    "open(p)",
+    "p.open()",
+    "gzip.open(p)",
+    "itertools.product(p, p)",
+    "itertools.chain.from_iterable(p)",
+    "pairs(p, p)",
+    "np.ndindex(p)",
+    "(j for j in p)",
+    "ticks(p)",
+    "p.rows()",
+  )
+}
+
+// Whether an expression can leave a function's loop, after these definitions.
+fn leaves_loop(
+  definitions: Str,
+  expression: Str,
+  declared_names: Str,
+  helpers: Str = iterator_helpers,
+) -> Bool {
+  pure = Map.of(declared_names.words().list(), name => (copy name, Pure { cost: 1 }))
+  source = "{helpers}\n{definitions}\ndef last(p):\n for x in range(9): v = {expression}"
+  move_in(source, expression, Config { pure }).left > 0
+}
+
+// Each way to write a function `make` that may return IT.
+fn each_maker() -> Str {
+  each(
+    "def make(p): return IT",
+    "make = lambda p: IT",
+    "def make(p): a = IT; b = c = a; return c",
+    "def make(p): (a := IT); return a",
+    "def make(p): a, b = t = IT, 0; return a",
+    "def make(p): return [] if p else IT",
+    "def make(p): return p or IT",
+    "def make(p):\n if p: return []\n return IT",
+    "def make(p):\n a = IT\n if p: a = []\n return a",
+    "def make(p):\n try: a = IT; a = [1 / p]\n except: pass\n return a",
+    "def make(p):\n a = b = []\n for j in p:\n  if j: return b\n  b = a; a = IT",
+    "def make(p):\n with IT as a: return a",
+    "def make(p):\n for k, a in enumerate([IT]): return a",
+    "def make(p): return \{1: [IT]}[1][0]",
+    "def make(p): return ([] + [IT] * 2)[1:].pop()",
+    "def make(p): return pure(IT)",
+    "def make(p): return same(IT)",
+    "def make(p): return a(p)\ndef a(p): return b(p)\ndef b(p): return IT",
+    "def make(p): return make(p - 1) if p else IT",
+    "def make(p):\n def inner(): return IT\n return inner()",
+    "def make(p):\n a = IT\n def inner(): return a\n return inner()",
+    "def a(p): return IT\nb = a\ndef make(p): return b(p)",
+    "def a(p): return IT\ndef make(p, b=a): return b(p)",
+    "if p:\n def a(p): return IT\nelse:\n def a(p): return []\ndef make(p): return a(p)",
+    "class C:\n def cells(self, p): return IT\ndef make(p): return C().cells(p)",
+  )
+}
+
+test "a function makes an iterator if it may return one, by any route" {
+  maker = each_maker().replace("IT", each_iterator())
+  expect not leaves_loop(maker, "make(p)", "make pure")
+  expect not leaves_loop("{maker}\nit = make(p)", "pure(it)", each("make pure", "pure"))
+}
+
+test "it doesn't if it returns a list of the iterator's items" {
+  maker = each_maker().replace("IT", "list({each_iterator()})")
+  expect leaves_loop(maker, "make(p)", "make pure")
+  expect leaves_loop("{maker}\nit = make(p)", "pure(it)", "pure")
+}
+
+test "nor if it only uses an iterator along the way" {
+  body = each(
+    "a = IT; a = list(a); return a",
+    "a = IT; a = list(a)\n if p: return a",
+    "a = []\n if p: b = a; a = IT; return b",
+    "for k, a in enumerate(IT): return k",
+    "return [(k, a) for k, a in enumerate(IT)]",
+    "def inner(): return IT\n return sorted(inner())",
+    "with IT as a: return a.read()",
+    "return dict(zip(p, IT))",
+    "return 1 if IT else 0",
+  )
+  expect leaves_loop("def make(p):\n {body.replace("IT", each_iterator())}", "make(p)", "make")
+}
+
+test "a result that holds an iterator isn't shared either" {
+  held = each("IT, 0", "[IT]", "\{0: IT}", "[IT for j in p]").replace("IT", each_iterator())
+  maker = "def make(p): return {held}"
+  expect not leaves_loop(maker, "make(p)", "make")
+  expect not leaves_loop("{maker}\nit = make(p)[0]", "pure(it)", each("make pure", "pure"))
+}
+
+test "a new iterator may move with what uses it up, but one that a function only hands on may not" {
+  expect leaves_loop(
+    "def make(p): return numpy.ndindex(p)",
+    "list(make(p))",
+    "make list",
+    helpers: "",
+  )
+
+  maker = "log = open(p)\ndef make(p): return {each("log", "zip(log, p)", "iter(log)")}"
+  expect not leaves_loop(maker, "list(make(p))", "make list", helpers: "")
+}
+
+test "an iterator is known to be one, however its function is imported" {
+  (module, function) = each(
+    ("itertools", "product"),
+    ("itertools", "cycle"),
+    ("numpy", "ndindex"),
+    ("pylab", "ndindex"),
+  )
+  (start, name) = each_import(module, function)
+  if start.ends_with("m = {module}") { return }  // A variable's method isn't matched to a library.
+  expect not leaves_loop(start, "{name}(p)", name)
+  expect not leaves_loop("{start}\ndef make(p): return {name}(p)", "make(p)", "make")
+}
+
+test "a function that returns an imported stand-in for zip makes one too" {
+  expect not leaves_loop("from six.moves import zip\ndef make(p): return zip(p)", "make(p)", "make")
 }
