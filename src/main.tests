@@ -1111,3 +1111,48 @@ test "one that returns a list of its items moves" with scenarios {
     expect run_command("-s s.json listed.py") == CommandResult { stdout }
   })
 }
+
+test "a read from an open file in a global dict stays" with scenarios {
+  with_tool(() => {
+    write_file("s.json", `{"pure": {"list": {"cost": 5}, "itertools.islice": {"cost": 1}}}`)
+    write_file(
+      "logs.py",
+      """
+        from itertools import islice
+        logs = \{"red": open("red.txt")}
+        def show():
+            for i in range(3):
+                print(list(islice(logs["red"], 2)))
+        """,
+    )
+    stdout = """
+      No repeated work was found that's safe to move.
+
+      1 calculation looks repeated but can't move. Add --explain to see why.
+
+      """
+    expect run_command("-s s.json logs.py") == CommandResult { stdout }
+  })
+}
+
+test "a read of a global dict of plain lists moves" with scenarios {
+  with_tool(() => {
+    write_file("s.json", `{"pure": {"sum": {"cost": 5, "returns": "number"}}}`)
+    write_file(
+      "gains.py",
+      """
+        gains = \{"red": [1, 2, 3]}
+        def show():
+            for i in range(3):
+                print(sum(gains["red"]))
+        """,
+    )
+    stdout = """
+      #1 gains.py:4:15: sum(gains["red"])
+         Saves about 12 operations.
+         Move it out of 1 loop, to just before `for i in range(3)` on line 3.
+
+      """
+    expect run_command("-s s.json gains.py") == CommandResult { stdout }
+  })
+}
