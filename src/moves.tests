@@ -514,3 +514,113 @@ test "an iterator is known to be one, however its function is imported" {
 test "a function that returns an imported stand-in for zip makes one too" {
   expect not leaves_loop("from six.moves import zip\ndef make(p): return zip(p)", "make(p)", "make")
 }
+
+// Each way to make a global collection that holds IT, and an expression that finds it there.
+fn each_global_collection() -> (Str, Str) {
+  each(
+    ("logs = \{0: IT}", "logs[0]"),
+    ("logs = [IT]", "logs[:1][0]"),
+    ("logs = 0, IT", "logs[1]"),
+    ("logs = \{j: IT for j in p}", "logs.get(0)"),
+    ("logs = dict(red=IT)", "logs['red']"),
+    ("logs = dict(zip(p, [IT]))", "list(logs.values())[0]"),
+    ("logs = collections.OrderedDict([(0, IT)])", "list(logs.items())[0][1]"),
+    ("logs = tuple(IT for j in p)", "logs[0]"),
+    ("logs = \{0: [(IT,)]}", "logs[0][0][0]"),
+    ("logs = [[[[[[[IT]]]]]]]", "logs[0][0][0][0][0][0][0]"),
+    ("a = [IT]; logs = [] + a * 2", "logs[0]"),
+    ("a = \{0: IT}; logs = \{**a}.copy()", "logs[0]"),
+    ("with IT as a: logs = [a]", "logs[0]"),
+    ("def set_up():\n global logs\n logs = [IT]", "logs[0]"),
+    ("def make(): return [IT]\nlogs = make()", "logs[0]"),
+    ("def box(a): return [a]\nlogs = box(IT)", "logs[0]"),
+    ("def make(): yield IT\nlogs = list(make())", "logs[0]"),
+    ("def make(): yield from [IT]\nlogs = [*make()]", "logs[0]"),
+    ("logs = [IT]\ndef log(k): return logs[k]", "log(0)"),
+  )
+}
+
+// A reader has to stay if the collection has an iterator, and move if it has a list instead.
+fn check_readers(setup: Str, item: Str) {
+  reader = each("pure({item})", "[j for j in {item}]")
+  names = "pure log list .get .values .items"
+  made = each("open(p)", "zip(p, p)", "(j for j in p)")
+  expect not leaves_loop(setup.replace("IT", made), reader, names, helpers: "")
+
+  plain = "others = [{made}]\n{setup.replace("IT", "list({made})")}"
+  expect leaves_loop(plain, "pure({item})", names, helpers: "")
+}
+
+test "a reader of a global collection's item stays just if that may be an iterator" {
+  (setup, item) = each_global_collection()
+  check_readers(setup, item)
+}
+
+test "that holds for every kind of iterator, and for a reader of the whole collection" {
+  reader = each("pure(logs[0])", "1 in logs[0]", "pure(logs)", "pure([logs])")
+  expect not leaves_loop("logs = [{each_iterator()}]", reader, "pure")
+  expect leaves_loop("logs = [[1]]", reader, "pure")
+}
+
+test "it also holds for an item that's added later, under any name" {
+  adding = each(
+    "logs[0] = IT",
+    "logs[:] = [IT]",
+    "logs.append(IT)",
+    "logs.insert(0, IT)",
+    "logs.setdefault(0, IT)",
+    "logs.extend(IT for k in p)",
+    "logs.update(red=IT)",
+    "logs.update(\{0: IT})",
+    "logs.update(zip(p, [IT]))",
+    "a = logs; a += [IT]",
+    "a = [logs]; a[0][0] = IT",
+    "(logs if p else []).append(IT)",
+    "get_logs().append(IT)",
+    "put(logs, IT)",
+    "put(item=IT, into=logs)",
+    "Keeper(0, IT)",
+    "p.keep(0, IT)",
+  )
+  setup = """
+    logs = {each("[]", "unknown()")}
+    def get_logs(): return logs
+    def put(into, item): into.append(item)
+    class Keeper:
+      def __init__(self, k, item): logs[k] = item
+      def keep(self, *items): logs.extend(items)
+    {each("", "def set_up(p): ")}{adding}
+    """
+  check_readers(setup, "logs[0]")
+}
+
+test "a collection that only uses up an iterator, or is used beside one, doesn't hold it" {
+  code = each(
+    "gains.extend(IT)",
+    "gains.update(IT)",
+    "gains += IT",
+    "dump(gains, IT)",
+    "for k, a in enumerate(IT): gains[k] = a",
+    "a = IT\nfor a in p: gains.append(a)",
+    "a = gains; a = []; a.append(IT)",
+    "a = list(gains); a.append(IT)",
+    "a = [gains]; a.append([IT])",
+    "logs = gains = None\ndef set_up(): logs[0] = IT",
+    "class C:\n def keep(self, a, b): gains.append(a)\np.keep([], IT)",
+  )
+  expect leaves_loop(
+    "gains = [[1]]\n{code.replace("IT", each_iterator())}",
+    "pure(gains[0])",
+    "pure",
+  )
+}
+
+test "a collection still holds its iterator once other code has seen it" {
+  source = "logs = [open(p)]\nother(logs)\nfor f in logs:\n for x in range(9): v = pure(f)"
+  expect move_in(source, "pure(f)").left == 0
+}
+
+test "a loop over a global collection of files doesn't read from them" {
+  source = "logs = [open(p)]\ndef f(p):\n for log in logs: v = pure(p)"
+  expect move_in(source, "pure(p)").left == 1
+}
