@@ -12,6 +12,7 @@ class Builder:
         self.source = text.encode()
         self.line_starts = [0, *itertools.accumulate(len(line) + 1 for line in self.source.split(b"\n"))]
         self.steps, self.loops, self.methods, self.named_steps = [], [], [], []
+        self.bodies = {}  # by their scopes
         self.scope = Scope(None, [], table)
         self.deferred = deque()  # bodies that run later, each with its scope
         self.loop, self.loop_depth = None, 0

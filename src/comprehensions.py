@@ -3,7 +3,7 @@ import ast
 
 from expressions import Expressions
 from loop_sizes import called_name
-from stet import Action
+from stet import Action, Body
 
 # These use up a generator expression at once, so it can be treated as a list.
 EAGER_BUILTINS = {"sum", "min", "max", "any", "all", "list", "tuple", "set", "frozenset", "dict", "sorted"}
@@ -76,8 +76,13 @@ class Comprehensions(Expressions):
             self.nest(node.generators, self.emit(Action.foreign, node), lower_element)
 
         def lower_element():
-            self.emit(Action.discard, node, self.apply(Action.unknown, node, node.elt))
+            element = self.dispatch(node.elt)
+            self.bodies[scope].yields.append(element)
+            self.emit(Action.discard, node, self.emit(Action.unknown, node, element))
 
         self.has_generators = True
-        self.defer(node, self.scope.of_comprehension(node, is_lazy=True), lower_body)
-        return self.emit(Action.generator, node, self.apply(Action.release, node, node.generators[0].iter))
+        scope = self.scope.of_comprehension(node, is_lazy=True)
+        self.defer(node, scope, lower_body)
+        generator = self.emit(Action.generator, node, self.apply(Action.release, node, node.generators[0].iter))
+        self.bodies[scope] = Body(generator, [], [], [], [], False)
+        return generator

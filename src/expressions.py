@@ -4,7 +4,7 @@ from contextlib import contextmanager
 
 import loop_sizes
 from builder import Builder
-from stet import Action, Call
+from stet import Action, Body, Call, Parameter
 
 # A call of one of these names, such as sys.exit, is taken to end the program.
 EXITS = {"exit", "quit", "_exit", "abort"}
@@ -21,6 +21,16 @@ def is_string(node):
 def parameters(arguments):
     every = [*arguments.posonlyargs, *arguments.args, arguments.vararg, *arguments.kwonlyargs, arguments.kwarg]
     return [parameter for parameter in every if parameter]
+
+
+def is_lazy(function):
+    return isinstance(function, ast.AsyncFunctionDef) or any(
+        isinstance(node, (ast.Yield, ast.YieldFrom)) for node in ast.walk(function)
+    )
+
+
+def is_static(function):
+    return any(ast.unparse(each) == "staticmethod" for each in getattr(function, "decorator_list", []))
 
 
 def reaches_variables(node):
@@ -174,23 +184,41 @@ class Expressions(Builder):
     def lower_Yield(self, node):
         # Any code may run before the function is resumed.
         self.has_generators = True
-        return self.apply(Action.pause, node, node.value)
+        values = self.values(node.value)
+        if body := self.bodies.get(self.scope.frame):
+            (body.yields if isinstance(node, ast.Yield) else body.returns).extend(values)
+        return self.emit(Action.pause, node, *values)
 
     lower_YieldFrom = lower_Yield
 
     def lower_Await(self, node):
         return self.apply(Action.pause, node, node.value)
 
-    def lower_Lambda(self, node):
-        return self.function(node, self.scope.of_lambda(node), lambda: self.apply(Action.give_back, node, node.body))
+    def give_back(self, node, value):
+        values = self.values(value)
+        if body := self.bodies.get(self.scope.frame):
+            body.returns.extend(values)
+        self.emit(Action.give_back, node, *values)
 
-    def function(self, node, scope, lower_body):
+    def lower_Lambda(self, node, name=None):
+        return self.function(node, name, self.scope.of_lambda(node), lambda: self.give_back(node, node.body))
+
+    def function(self, node, name, scope, lower_body):
         def bind_and_lower():
-            for parameter in parameters(node.args):
-                value = self.emit(Action.parameter(scope.qualify(parameter.arg)), parameter)
-                self.bind(scope.resolve(parameter.arg), parameter, value)
+            for each in parameters(node.args):
+                value = self.emit(Action.parameter(scope.qualify(each.arg)), each)
+                self.bind(scope.resolve(each.arg), each, value)
+                is_variadic = each in (node.args.vararg, node.args.kwarg)
+                body.parameters.append(Parameter(each.arg, value, positions.get(each), defaults.get(each), is_variadic))
             lower_body()
 
         self.defer(node, scope, bind_and_lower)
-        defaults = self.apply(Action.release, node, *node.args.defaults, *node.args.kw_defaults)
-        return self.emit(Action.foreign, node, defaults)
+        positional = node.args.posonlyargs + node.args.args
+        has_self = self.scope.is_class and not is_static(node)
+        positions = {each: at for at, each in enumerate(positional[1:] if has_self else positional)}
+        optional = positional[len(positional) - len(node.args.defaults) :] + node.args.kwonlyargs
+        given = zip(optional, node.args.defaults + node.args.kw_defaults)
+        defaults = {each: self.dispatch(default) for each, default in given if default}
+        function = self.emit(Action.foreign, node, self.emit(Action.release, node, *defaults.values()))
+        body = self.bodies[scope] = Body(function, self.scope.called_names(name) if name else [], [], [], [], is_lazy(node))
+        return function

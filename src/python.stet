@@ -11,6 +11,7 @@ pub data Script {
   loops: List<Loop>,
   variables: List<Variable>,
   has_generators: Bool,
+  bodies: List<Body>,
   methods: List<Method>,
   named_steps: List<NamedStep>,  // in the order of their steps
 } where are_in_order(steps)
@@ -107,6 +108,25 @@ pub data NamedStep {
 
 // The steps of the rest of a statement's block, from `first` up to but not including `end`.
 pub data Reach { first: Size, end: Size }
+
+// What goes into and comes out of a def, a lambda or a generator expression, as steps.
+pub data Body {
+  value: Size,  // the function or the generator itself
+  // what a call may name it by: its own name, .NAME for a method, or its class's
+  names: List<Text>,
+  parameters: List<Parameter>,
+  returns: List<Size>,  // with what it yields from, whose items are its own
+  yields: List<Size>,
+  is_lazy: Bool,  // it's async, or has a yield at any depth
+}
+
+pub data Parameter {
+  name: Text,
+  value: Size,
+  position: Size?,  // among a call's arguments, which don't include a method's self
+  default_value: Size?,
+  is_variadic: Bool,
+}
 
 pub data Variable {
   name: Text,

@@ -289,3 +289,30 @@ test "a header's comment keeps its own line, and not the block below" {
 test "a comment on a line of its own keeps nothing" {
   expect kept_reads(each("%", "%\na", "a\n%", "a\n  %\nb", "if a:\n %\n b")).is_empty()
 }
+
+// Each body's names and parameters, and then what it returns and yields.
+fn bodies(source: Str) -> List<Text> {
+  script = Python.lower(source)
+  script.bodies.map(body => {
+    parameters = body.parameters.map(parameter => {
+      position = parameter.position.map(at => "@{at}") else ""
+      default_value =
+        parameter.default_value.map(id => "={script.quote(script.steps[id].span)}") else ""
+      "{if parameter.is_variadic { "*" } else { "" }}{parameter.name}{position}{default_value}"
+    })
+
+    returns = body.returns.map(id => "returns {script.quote(script.steps[id].span)}")
+    yields = body.yields.map(id => "yields {script.quote(script.steps[id].span)}")
+    (body.names + parameters + returns + yields).join(" ")
+  })
+}
+
+test bodies {
+  "def f(a, /, b=x, *c, d, e=y, **g): return b"        => ["f a@0 b@1=x *c d e=y *g returns b"]
+  "f = lambda a: a"                                    => ["f a@0 returns a"]
+  "def f():\n def g(): yield a; yield from b\n return" => ["f", "g returns b yields a"]
+  "(a for b in c)"                                     => ["yields a"]
+  "class C:\n def __init__(self, a): pass"             => [".__init__ C self a@0"]
+  "class C:\n @staticmethod\n def f(a): pass"          => [".f a@0"]
+  "return a; yield b"                                  => []
+}

@@ -92,6 +92,12 @@ class Scope:
     def qualify(self, name):
         return f"{self.path}.{name}" if self.path else name
 
+    def called_names(self, name):
+        """Returns the names that a call may give a function which is defined here."""
+        if not self.is_class:
+            return [name]
+        return [f".{name}", self.class_name] if name == "__init__" else [f".{name}"]
+
     def mangle(self, name):
         prefix = (self.class_name or "").lstrip("_")
         return f"_{prefix}{name}" if prefix and name.startswith("__") and not name.endswith("__") else name

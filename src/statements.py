@@ -61,7 +61,8 @@ class Statements(Comprehensions):
         self.lower_deferred()
         variables = [slot.finish() for slot in self.scope.all_slots]
         text, kept = without_comments(self.source).decode(), kept_lines(self.source)
-        return Script(text, kept, self.steps, self.loops, variables, self.has_generators, self.methods, self.named_steps)
+        bodies = list(self.bodies.values())
+        return Script(text, kept, self.steps, self.loops, variables, self.has_generators, bodies, self.methods, self.named_steps)
 
     def run(self, statements):
         own_named_steps = []
@@ -126,7 +127,7 @@ class Statements(Comprehensions):
             for part, part_value in zip(target.elts, self.values(*value.elts)):
                 self.assign(part, part_value)
         elif isinstance(target, ast.Name) and isinstance(value, ast.Lambda):
-            self.define(target.id, value, self.dispatch(value))
+            self.define(target.id, value, self.lower_Lambda(value, target.id))
         else:
             self.assign(target, self.dispatch(value))
 
@@ -222,7 +223,7 @@ class Statements(Comprehensions):
         with self.unrepeated():
             self.apply(Action.discard, node, node.returns, *(each.annotation for each in parameters(node.args)))
         scope = self.scope.of_definition(node)
-        self.define(node.name, node, self.function(node, scope, lambda: self.run(node.body)))
+        self.define(node.name, node, self.function(node, node.name, scope, lambda: self.run(node.body)))
 
     lower_AsyncFunctionDef = lower_FunctionDef
 
@@ -242,7 +243,7 @@ class Statements(Comprehensions):
     def lower_Return(self, node):
         self.function_exits += 1
         with self.unrepeated():
-            self.apply(Action.give_back, node, node.value)
+            self.give_back(node, node.value)
 
     def lower_Raise(self, node):
         self.function_exits += 1
