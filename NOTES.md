@@ -16,6 +16,8 @@ There are none.
 10. A named step's saving is counted once, however many entries need it.
 11. The report never tells me to move code that I've kept, as an entry or as a step that an entry needs.
 12. A script with no `hoist: keep` comment has nothing kept, and its report loses nothing.
+13. An iterator or an open file that the script visibly makes is never shared between passes, or read fewer times, because a function returned it or a global collection held it.
+14. An output or an axis that's noticed in a NumPy call is noticed after `import *`, from pylab and in `numpy.ma` too.
 
 ## Other rules
 - Two parameters may be one object. A loop that writes into one keeps whatever reads another, until the settings promise that it's separate.
@@ -28,10 +30,11 @@ There are none.
 - A `yield` or an `await` may also change the function's separate arrays, since its caller runs meanwhile.
 - A pure function's inputs include the globals that it can see and its module's state. Those of the builtins, math, cmath, statistics, itertools, NumPy and SciPy have only their arguments, unless they read files, draw random numbers or see variables, as `eval` does.
 - A declared call counts as undeclared if it's given an undeclared function, lambda or method of the script's (under any variable's name), `**`, or a keyword such as `out`, `inplace` or `key`. So does a NumPy function or array method that's given `out` by position, as in `np.add(a, b, a)`. `map`, `filter`, `iter` and `open` can't be declared, nor can `.open` or `gzip.open` and its like.
-- An output or an axis that's given by position is noticed in `numpy.ma` wherever it is for NumPy's function of that name. It's also noticed after `import *`, from an inner module and from pylab. After NumPy's or pylab's `import *`, a builtin such as `sum` or `max` may be NumPy's.
+- After NumPy's or pylab's `import *`, a builtin such as `sum` or `max` may be NumPy's. So `max(a, b)` counts as giving an axis, and `max(a, b, c)` an output.
 - A first argument is known to be a declared function if it's a declared name or method, or a conditional or a variable that's only ever given those. A variable that several functions share has to be assigned just once, and one that has a builtin's name isn't followed.
 - README.md's listed calls are recognized under an alias, after their module's `import *`, from an inner module such as `numpy.lib`, and from pylab. If the script passes their module around, as in `xp = np`, any object's method of that name counts too. One that comes through a module of my own isn't recognized.
-- A script's function that yields, or returns a generator expression or a call such as `zip(a, b)`, makes an iterator. So does any method that has the name of such a method of the script's.
+- A script's function makes an iterator if it yields, or may return anything that's recognized as one when written in place, or a collection that holds one. That may be by way of variables, conditionals, collections or the script's other functions. So does any method that has the name of such a method of the script's.
+- A call that makes an iterator, such as `itertools.product`, is recognized under an alias and after its module's `import *`.
 - Looping over the result of an undeclared call may run a generator, so it counts as an undeclared call on each pass.
 - A lambda is declared by the name that it's assigned to. A script's function that has a builtin's name is declared as `__main__.NAME`. A method's declaration, such as `.copy`, doesn't cover a module's function of that name.
 - A calculation stays if its result may be changed in place, or is an iterator. If the result is handed to other code after the loop, it stays when it's surely a new list or array, and otherwise gets a caution.

@@ -1,5 +1,6 @@
 // Works out which function each call means, and whether it was declared free of side effects.
 import ./config { Config, Pure }
+import ./iterators { Iterators }
 import ./library { Result, Special }
 import ./python { Call, Script, Variable }
 import ./savings { Cost }
@@ -13,7 +14,7 @@ pub data Callee {
 
   // This is none if the call may change something.
   result: Result?,
-  is_lazy: Bool,
+  is_lazy: Bool,  // it may be a library's function that makes an iterator
   may_read_open_file: Bool = false,
 }
 
@@ -35,7 +36,8 @@ pub type Calls {
 
   // For each variable, the steps whose values are assigned to it.
   assigned_values: List<List<Size>>,
-  callees: Map<Size, Callee>,
+  pub readonly callees: Map<Size, Callee>,
+  pub readonly iterators: Iterators,
 }
 
 pub fn Calls.new(script: Script, config: Config) -> Calls {
@@ -46,6 +48,7 @@ pub fn Calls.new(script: Script, config: Config) -> Calls {
     undeclared_functions: Set(),
     assigned_values: List.filled(script.variables.size, List<Size>()),
     callees: Map(),
+    iterators: Iterators.empty(),
   }
 
   for step in script.steps {
@@ -72,6 +75,11 @@ pub fn Calls.new(script: Script, config: Config) -> Calls {
     if step.action is :call(call) {
       calls.callees[id] = calls.identify(script, config, call, step.operands)
     }
+  }
+
+  calls.iterators = Iterators.new(script, calls)
+  for id, edit callee in calls.callees {
+    if callee.cost is not none and calls.iterators.is_returned_to(id) { callee.result = :iterator }
   }
 
   calls
@@ -107,7 +115,7 @@ fn name_of(variable: Variable) -> Name? {
     :assigned => return none
     :builtin => ("builtins.{variable.name}", variable.name)
     :imported(module) => (module, variable.name)
-    :defined(function) => ("__main__.{function.path}", function.path)
+    :defined(path) => ("__main__.{path}", path)
   }
 
   Name { full, written: if variable.is_misleading { full } else { written } }
@@ -128,18 +136,19 @@ fn Calls.function_name(self, step: Size, method_name: Text?) -> Name? {
   }
 }
 
+// The full name of a call's function, or .NAME for a method. `step` is its function or its
+// receiver.
+pub fn Calls.full_name(self, call: Call, step: Size) -> Text? {
+  @function_name(step, call.method)?.full
+}
+
 fn Calls.identify(self, script: Script, config: Config, call: Call, operands: [Size]) -> Callee {
   name = @function_name(operands[0], call.method)
     else return Callee { name: none, cost: none, result: none, is_lazy: false }
 
-  makes_iterator = match call.method {
-    some(called) => script.methods.any(method => method.name == called and method.makes_iterator)
-    none => defined_by(script, operands[0])?.makes_iterator == true
-  }
-
-  is_lazy = makes_iterator or library.is_lazy(name.full)
   positional_count = operands.size - 1 - call.keywords.size
   candidates = @possible_functions(script, call, operands[0]) + [name.full]
+  is_lazy = candidates.any(full => library.makes_iterator(full))
 
   // A function that's passed as an argument will probably be called, unless it's to len or the
   // like.
@@ -159,11 +168,7 @@ fn Calls.identify(self, script: Script, config: Config, call: Call, operands: [S
   }
 
   pure = declaration(config, name)
-  known = if makes_iterator and pure is not none {
-    Result.iterator
-  } else {
-    library.result_of(name.full)
-  }
+  known = if is_lazy and pure is not none { Result.iterator } else { library.result_of(name.full) }
 
   holds_objects = operands.any(operand => @is_object_dtype(script, operand))
   usual = match (known, pure?.returns) {
@@ -263,12 +268,6 @@ fn Calls.is_object_dtype(self, script: Script, step: Size) -> Bool {
     and script.quote(script.steps[step].span) is "'object'" | `"object"` | "'O'" | `"O"`
 }
 
-fn defined_by(script: Script, step: Size) -> python.Function? {
-  :read(id) = script.steps[step].action else return none
-  :defined(function) = script.variables[id].origin else return none
-  function
-}
-
 fn Calls.find_undeclared_functions(self, script: Script, config: Config) -> Set<Size> {
   methods =
     Set.of(script.methods.map(method => method.name)).filter(name => not config.pure.has(".{name}"))
@@ -282,7 +281,8 @@ fn Calls.find_undeclared_functions(self, script: Script, config: Config) -> Set<
       is_declared = @names[id] is some(name) and declaration(config, name) is not none
       is_one = match step.action {
         :foreign => not step.operands.is_empty()
-        :read(variable) => variables.has(variable) or defined_by(script, id) is not none
+        :read(variable) =>
+          variables.has(variable) or script.variables[variable].origin is :defined(_)
         :attribute(attribute) => methods.has(attribute)
         :choice | :may_bind(_) => takes_one
         else => false

@@ -1,6 +1,7 @@
 // Follows each function's steps to find what every one of them may read and change.
 import ./calls { Callee, Calls }
 import ./config { Config }
+import ./flows { Route }
 import ./library { Method, Result }
 import ./memory { Memory, Object, Objects, Shape }
 import ./python { Call, Script, Step }
@@ -105,6 +106,7 @@ fn Tracer.start_function(edit self) {
 
 const nothing: Objects = Set()
 const outside: Objects = Set.of([Object.outside])
+const outside_iterator: Objects = Set.of([Object.outside, Object.generator])
 const unknown_result: Objects = Set.of([Object.outside, Object.maybe_generator])
 
 fn Tracer.follow(edit self, step: Step) {
@@ -113,7 +115,11 @@ fn Tracer.follow(edit self, step: Step) {
     @use_up_iterators()
   }
 
-  value = @evaluate(step)
+  var value = @evaluate(step)
+  if has_lost_iterator(value, route => @calls.iterators.may_be_one(@at, route)) {
+    value.add_all(outside_iterator)
+  }
+
   for operand in step.operands { @memory.forget(:value(operand)) }
   @memory.set(:value(@at), value)
   if step.repeated_by is none { return }
@@ -134,7 +140,7 @@ fn Tracer.evaluate(edit self, step: Step) -> Objects {
     :attribute(name) => return @attribute(name)
     :item => return @item()
     :arithmetic => return @total()
-    :generator => return Set.of([Object.outside, Object.generator])
+    :generator => return outside_iterator
     :collect => _ = @memory.put(@operand(0), @operands(from: 1))
     :choice | :comprehension | :collected => return @operands()
     :collection => return @make(:container, @operands())
@@ -348,7 +354,23 @@ fn Tracer.advance(edit self, objects: Objects) {
 
 // Even a pure function, or `in`, empties an iterator that it's given.
 fn Tracer.use_up_iterators(edit self) {
-  @advance(@memory.reach(@operands()).filter(object => is_iterator(object)))
+  var given = @memory.reach(@operands())
+  operands = @script.steps[@at].operands
+  if has_lost_iterator(
+    given,
+    route => operands.any(id => @calls.iterators.may_have_one(id, route)),
+  ) {
+    given.add_all(outside_iterator)
+  }
+
+  @advance(given.filter(object => is_iterator(object)))
+}
+
+// Whether these objects leave out an iterator that was followed here, since `outside` stands for
+// it. A parameter is trusted not to have one.
+fn has_lost_iterator(objects: Objects, came_by: fn(Route) -> Bool) -> Bool {
+  if came_by(:shared) { return not objects.is_empty() }
+  came_by(:direct) and objects.has(:outside) and not objects.any(object => is_iterator(object))
 }
 
 fn is_iterator(object: Object) -> Bool { object is :generator | :made(_, :iterator) }
@@ -367,8 +389,7 @@ fn Tracer.call(edit self, call: Call, callee: Callee) -> Objects {
     }
   }
 
-  value = @run_unknown_code(@operands())
-  if callee.is_lazy { value.union(Set.of([Object.generator])) } else { value }
+  @run_unknown_code(@operands())
 }
 
 fn Tracer.harmless_call(edit self, result: Result) -> Objects {

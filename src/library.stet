@@ -26,6 +26,16 @@ pub fn result_of(name: Str) -> Result? {
   }
 }
 
+// How a function's result has parts of its arguments, even if the function may change something.
+pub fn handing_on(name: Str) -> Result? {
+  match name {
+    "collections.OrderedDict" | "collections.defaultdict" => :container
+    "collections.deque" | "copy.copy" => :items
+    "builtins.next" => :selection
+    else => result_of(name)
+  }
+}
+
 fn builtin_result(function: Str) -> Result? {
   match function {
     "range" => :positions
@@ -62,6 +72,21 @@ pub fn is_lazy(name: Str) -> Bool {
   name is "builtins.map" | "builtins.filter" | "builtins.iter" | "builtins.open" | ".open"
     or name is "io.open" | "codecs.open" | "gzip.open" | "bz2.open" | "lzma.open"
     or (name.starts_with("itertools.") and result_of(name) is none)
+}
+
+// Whether the function is known to return an iterator or an open file.
+pub fn makes_iterator(name: Str) -> Bool {
+  (module, some(function)) = name.cut_last('.') else return false
+  match usual_module(module) {
+    // After `from itertools import *`, any name may come here, so it takes a list to tell.
+    "itertools" => itertools_result(function) is not none
+      or function is "accumulate" | "batched" | "combinations_with_replacement" | "compress"
+      or function is "cycle" | "dropwhile" | "filterfalse" | "groupby" | "pairwise" | "repeat"
+      or function is "starmap" | "takewhile" | "tee" | "zip_longest"
+      or function is "ifilter" | "ifilterfalse" | "imap" | "izip" | "izip_longest"
+    "numpy" => numpy_result(function) == :iterator
+    else => is_lazy(name) or result_of(name) == :iterator
+  }
 }
 
 // With one of these keywords, even a pure function may write to an argument, share one or call one.

@@ -385,6 +385,7 @@ test "a copy of a list doesn't depend on the original" {
 const iterator_helpers = """
   import gzip, itertools, numpy as np
   from itertools import product as pairs
+  p = unknown()
   def ticks(p): yield p
   def same(x): return x
   class Camera:

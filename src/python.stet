@@ -139,14 +139,11 @@ pub data Variable {
 pub type Origin =
   | assigned
   | builtin
-  | imported(Text)     // only ever this import, or a global that the script never sets
-  | defined(Function)  // only ever this def, class or lambda
-
-// `path` includes the functions and classes around it, as in Camera.gain.
-pub data Function { path: Text, makes_iterator: Bool }
+  | imported(Text)  // only ever this import, or a global that the script never sets
+  | defined(Text)   // only ever this def, class or lambda, with those around it, as in Camera.gain
 
 // A function in a class, unless it's a property. Any object's attribute of that name may be it.
-pub data Method { name: Text, makes_iterator: Bool }
+pub data Method { name: Text, value: Size }
 
 pub type Sharing =
   | local     // only its own function can see it

@@ -129,8 +129,8 @@ test "a function's body comes after the code that defines it" {
   expect outline("def f(a=b): return a\nc")
     == "discard b release foreign f= c discard enter parameter(\"f.a\") a= a give_back"
 
-  expect origin("def f():\n def g(): yield", "g")
-    == :defined(Function { path: "f.g", makes_iterator: true })
+  expect origin("def f():\n def g(): yield", "g") == :defined("f.g")
+  expect Python.lower("def f():\n def g(): yield").bodies[1].is_lazy
 }
 
 test "a function's name has no bearing on its variables, even one that symtable gives a scope" {

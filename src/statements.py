@@ -4,10 +4,7 @@ import ast
 from comments import kept_lines, without_comments
 from comprehensions import Comprehensions
 from expressions import parameters
-from loop_sizes import called_name
-from stet import Action, Function, Method, NamedStep, Origin, Reach, Script
-
-LAZY_BUILTINS = {"zip", "enumerate", "reversed", "map", "filter", "iter", "open"}
+from stet import Action, Method, NamedStep, Origin, Reach, Script
 
 
 def is_plain_tuple(node):
@@ -20,20 +17,6 @@ def assigned_name(statement):
         case ast.Assign(targets=[ast.Name(id=name)]) | ast.AnnAssign(target=ast.Name(id=name), value=ast.expr()):
             return name
     return None
-
-
-def makes_iterator(function):
-    """Says whether a def or a lambda yields, or returns what's plainly an iterator."""
-    if isinstance(function, ast.AsyncFunctionDef) or is_iterator(function.body):
-        return True
-    return any(
-        isinstance(node, (ast.Yield, ast.YieldFrom)) or (isinstance(node, ast.Return) and is_iterator(node.value))
-        for node in ast.walk(function)
-    )
-
-
-def is_iterator(node):
-    return isinstance(node, ast.GeneratorExp) or called_name(node) in LAZY_BUILTINS
 
 
 def is_property(function):
@@ -228,17 +211,16 @@ class Statements(Comprehensions):
     lower_AsyncFunctionDef = lower_FunctionDef
 
     def define(self, name, node, value):
-        function = Function(self.scope.qualify(name), makes_iterator(node))
-        self.bind(self.scope.resolve(name), node, value, Origin.defined(function))
+        self.bind(self.scope.resolve(name), node, value, Origin.defined(self.scope.qualify(name)))
         if self.scope.is_class and not is_property(node):
-            self.methods.append(Method(name, function.makes_iterator))
+            self.methods.append(Method(name, value))
 
     def lower_ClassDef(self, node):
         keywords = (keyword.value for keyword in node.keywords)
         value = self.apply(Action.unknown, node, *node.decorator_list, *node.bases, *keywords)
         scope = self.scope.of_definition(node)
         self.defer(node, scope, lambda: self.run(node.body))
-        self.bind(self.scope.resolve(node.name), node, value, Origin.defined(Function(scope.path, False)))
+        self.bind(self.scope.resolve(node.name), node, value, Origin.defined(scope.path))
 
     def lower_Return(self, node):
         self.function_exits += 1

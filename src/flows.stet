@@ -1,0 +1,276 @@
+// Follows chosen values all through a script, by way of its variables, collections and functions.
+// `effects` looks at one function at a time, and forgets what an object is once others can reach
+// it.
+import ./calls { Calls }
+import ./library { Result }
+import ./python { Body, Call, Script, Step }
+
+// How to get from a value to a part of it: [] for an item, and () for what calling it returns. So
+// "()[]" is an item of a function's result. A final * stands for any more of those, or none.
+pub type Trail = Text
+
+// A loop may nest a value without end, so a trail longer than this is cut short with a *.
+const longest_trail = 8
+
+// Somewhere that a value can be.
+pub type Place =
+  | step(Size)
+  | variable(Size)                       // one that several functions can see
+  | merged(block: Size, variable: Size)  // all that a local variable is before or during a block
+  | method(Text)                         // the script's methods of this name
+  | argument(function: Text, key: Text)  // the key is a position, a keyword, or * for any
+  | result(Size)                         // what this call gets from one of the script's functions
+
+pub type Route =
+  | direct
+  | passed  // it's here as part of a parameter
+  | shared  // it has been where other functions see it, so it may be the same one on each call
+
+// A followed value may be at the end of this trail from a place.
+pub data Sighting { trail: Trail, route: Route = :direct }
+
+// Whether getting at the value takes a call.
+pub fn Sighting.needs_call(self) -> Bool { @trail.contains("()") }
+
+// Whether the place's own value may be the followed one.
+pub fn Sighting.is_whole(self) -> Bool { @trail is "" | "*" }
+
+// Whatever is at `from_trail` in `from` may also be at `to_trail` in `to`.
+data Link { from: Place, from_trail: Trail, to: Place, to_trail: Trail }
+
+pub type Flows {
+  script: read Script,
+  calls: read Calls,
+  links: Map<Place, List<Link>>,  // by where they start
+}
+
+pub fn Flows.new(script: Script, calls: Calls) -> Flows {
+  var flows = Flows { script, calls, links: Map() }
+  flows.link_variables()
+  for id, step in script.steps { flows.link_step(id, step) }
+  for body in script.bodies { flows.link_body(body) }
+  for method in script.methods { flows.join(:step(method.value), :method(method.name)) }
+  flows
+}
+
+pub fn Flows.join(edit self, from: Place, to: Place) { @link(from, "", to, "") }
+
+fn Flows.link(edit self, from: Place, from_trail: Str, to: Place, to_trail: Str) {
+  @links.get_or_insert(from, []).push(Link { from, from_trail, to, to_trail })
+}
+
+// Links each of these steps to another.
+pub fn Flows.pass(edit self, steps: [Size], from_trail: Str, to: Size, to_trail: Str) {
+  for from in steps { @link(:step(from), from_trail, :step(to), to_trail) }
+}
+
+// Everywhere that the values may be, given the places and trails where they start.
+pub fn Flows.follow(self, starts: [(Place, Trail)]) -> Map<Place, Set<Sighting>> {
+  var found = Map<Place, Set<Sighting>>()
+  var waiting = starts.map(((place, trail)) => (place, Sighting { trail }))
+  while waiting.pop() is some((place, sighting)) {
+    if not found.get_or_insert(place, Set()).add(sighting) { continue }
+    links = @links.get(place) else continue
+    for link in links {
+      trail = reroot(sighting.trail, link.from_trail, link.to_trail) else continue
+      route = @route_at(link.to, Sighting { trail, route: sighting.route }) else continue
+      waiting.push((link.to, Sighting { trail, route }))
+    }
+  }
+
+  found
+}
+
+// The trail with `to` in place of its start. It's none unless that start may be `from`.
+fn reroot(trail: Str, from: Str, to: Str) -> Trail? {
+  is_cut_short = trail.strip_suffix("*") is some(start) and from.starts_with(start)
+  rerooted = to + if is_cut_short { "*" } else { try trail.strip_prefix(from) }
+  if rerooted.size > longest_trail { "{rerooted[..longest_trail]}*" } else { rerooted }
+}
+
+test reroot {
+  "()[]", "()", ""     => "[]"
+  "", "[]", "[]"       => none
+  "[][][][]", "", "()" => "()[][][]*"
+  "[]*", "[][]", ""    => "*"
+}
+
+// A sighting's route once it reaches this place, or none if it stops there.
+fn Flows.route_at(self, place: Place, sighting: Sighting) -> Route? {
+  if sighting.needs_call() { return sighting.route }
+  match place {
+    :variable(_) => Route.shared
+    :step(id) if @script.steps[id].action is :parameter(_) => Route.passed
+
+    // It may be another call's argument. A declaration says whether this call gives back its own.
+    :result(id) if sighting.route is :passed => if @calls.callee(id).cost is not none
+        and sighting.trail == "" {
+      none
+    } else {
+      Route.shared
+    }
+    else => sighting.route
+  }
+}
+
+// Where each local variable's value is at one point, and the blocks that are open there.
+type Locals { places: Map<Size, Place> = Map(), blocks: List<Block> = [] }
+type Block { start: Size, assigned: Set<Size> = Set() }
+
+// A read of a local variable only gets the assignments that can reach it, so that after
+// a = list(a), it's just a list.
+fn Flows.link_variables(edit self) {
+  loop_ends = loop_ends_by_start(@script)
+  var locals = Locals {}
+  for id, step in @script.steps {
+    match step.action {
+      :read(variable) => @join(locals.places.get(variable) else :variable(variable), :step(id))
+      :bind(variable) => @assign(edit locals, variable, :step(id))
+      :may_bind(variable) => {
+        locals.blocks.push(Block { start: id })
+        @assign(edit locals, variable, :step(id))
+        @end_block(edit locals)
+      }
+      :begin => {
+        locals.blocks.push(Block { start: id })
+
+        // A pass of a loop may start with anything that an earlier one assigned.
+        end = loop_ends.get(id) else continue
+        for inner in @script.steps[id..end] {
+          if inner.action is :bind(variable) | :may_bind(variable) {
+            @assign(edit locals, variable, :merged(id, variable))
+          }
+        }
+      }
+      :end | :again => @end_block(edit locals)
+      else => {}
+    }
+  }
+}
+
+fn loop_ends_by_start(script: Script) -> Map<Size, Size> {
+  var ends = Map<Size, Size>(), starts = List<Size>()
+  for id, step in script.steps {
+    if step.action is :begin { starts.push(id) }
+    if step.action is :end | :again {
+      start = starts.pop() else panic("each block is closed once")
+      if step.action is :again { ends[start] = id }
+    }
+  }
+
+  ends
+}
+
+fn Flows.assign(edit self, edit locals: Locals, variable: Size, value: Place) {
+  if @script.variables[variable].sharing is not :local { return @join(value, :variable(variable)) }
+  if not locals.blocks.is_empty() {
+    edit block = locals.blocks[locals.blocks.size - 1]
+    merged = Place.merged(block.start, variable)
+    if block.assigned.add(variable) and locals.places.get(variable) is some(earlier) {
+      @join(earlier, merged)
+    }
+
+    if value != merged { @join(value, merged) }
+  }
+
+  locals.places[variable] = value
+}
+
+// A block may be skipped or left at any step, so afterward a variable may be anything that it was.
+fn Flows.end_block(edit self, edit locals: Locals) {
+  block = locals.blocks.pop() else panic("each block is closed once")
+  for variable in block.assigned {
+    @assign(edit locals, variable, :merged(block.start, variable))
+  }
+}
+
+fn Flows.link_step(edit self, id: Size, step: Step) {
+  operands = step.operands
+  match step.action {
+    // `with` may give back what it's given.
+    :bind(_) | :may_bind(_) | :choice | :comprehension | :collected | :unknown =>
+      @pass(operands, "", id, "")
+    :collection => @pass(operands, "", id, "[]")
+    :arithmetic | :repetition | :update | :scale | :release | :generator =>
+      @pass(operands, "[]", id, "[]")
+    :next => @pass(operands, "[]", id, "")
+    :item => {
+      @pass(operands[..1], "[]", id, "")
+      if @may_be_slice(operands[1]) { @pass(operands[..1], "[]", id, "[]") }
+    }
+    :attribute(name) => @join(:method(name), :step(id))
+    :call(call) => @link_call(id, call, operands)
+    else => {}
+  }
+}
+
+fn Flows.may_be_slice(self, index: Size) -> Bool { @script.steps[index].action is :collection }
+
+fn Flows.link_call(edit self, id: Size, call: Call, operands: [Size]) {
+  callee = @calls.callee(id)
+  name = @calls.full_name(call, operands[0]) else ""
+  first_keyword = operands.size - call.keywords.size
+  (by_position, by_keyword) = (operands[1..first_keyword], operands[first_keyword..])
+  match if callee.is_lazy { Result.iterator } else { library.handing_on(name) } {
+    some(:items) => @pass(by_position, "[]", id, "[]")
+    some(:selection) => @pass(by_position, "[]", id, "")
+    some(:container) => {
+      @pass(by_position, "[]", id, "[]")
+      @pass(by_position, "[][]", id, "[]")
+      @pass(by_keyword, "", id, "[]")
+    }
+    some(:iterator) => @link_view(by_position, id)
+    else => {}
+  }
+
+  match call.method {
+    some("get" | "pop" | "setdefault") => {
+      @pass(operands[..1], "[]", id, "")
+      if by_position is [_, default_value] { @pass([default_value], "", id, "") }
+    }
+    some("copy" | "keys" | "values" | "popitem") => @pass(operands[..1], "[]", id, "[]")
+    some("items") => @link_view(operands[..1], id)
+    else => {}
+  }
+
+  if not library.is_stateless(name) { @link_own_call(id, call, operands) }
+}
+
+// The step gives the items of these, alone or in tuples.
+fn Flows.link_view(edit self, sources: [Size], id: Size) {
+  @pass(sources, "[]", id, "[]")
+  @pass(sources, "[]", id, "[][]")
+}
+
+// Links a call to any of the script's functions that it may be of.
+fn Flows.link_own_call(edit self, id: Size, call: Call, operands: [Size]) {
+  @link(call.method.map(name => Place.method(name)) else :step(operands[0]), "()", :result(id), "")
+  @join(:result(id), :step(id))
+
+  name: Text = match (call.method, @script.steps[operands[0]].action) {
+    (some(method), _) => ".{method}"
+    (none, :read(variable)) => @script.variables[variable].name
+    else => return
+  }
+
+  positions = List.filled_by(operands.size - 1 - call.keywords.size, at => "{at}")
+  for at, key in positions + call.keywords {
+    @join(:step(operands[1 + at]), :argument(name, key))
+    @join(:step(operands[1 + at]), :argument(name, "*"))
+  }
+}
+
+fn Flows.link_body(edit self, body: Body) {
+  given = if @script.steps[body.value].action is :generator { "" } else { "()" }
+  @pass(body.returns, "", body.value, given)
+  @pass(body.yields, "", body.value, "{given}[]")
+  for parameter in body.parameters {
+    place = Place.step(parameter.value)
+    if parameter.default_value is some(value) { @join(:step(value), place) }
+    for name in body.names {
+      if parameter.is_variadic { @link(:argument(name, "*"), "", place, "[]") }
+      if parameter.position is some(at) { @join(:argument(name, "{at}"), place) }
+      @join(:argument(name, parameter.name), place)
+    }
+  }
+}
