@@ -35,6 +35,7 @@ There are none.
 - README.md's listed calls are recognized under an alias, after their module's `import *`, from an inner module such as `numpy.lib`, and from pylab. If the script passes their module around, as in `xp = np`, any object's method of that name counts too. One that comes through a module of my own isn't recognized.
 - A script's function makes an iterator if it yields, or may return anything that's recognized as one when written in place, or a collection that holds one. That may be by way of variables, conditionals, collections or the script's other functions. So does any method that has the name of such a method of the script's.
 - A call that makes an iterator, such as `itertools.product`, is recognized under an alias and after its module's `import *`.
+- Once the script puts a recognized file or iterator in a global dict, list or tuple, anywhere and under any name, any of its items or keys may be that one. A declared call that's given the whole collection stays too.
 - Looping over the result of an undeclared call may run a generator, so it counts as an undeclared call on each pass.
 - A lambda is declared by the name that it's assigned to. A script's function that has a builtin's name is declared as `__main__.NAME`. A method's declaration, such as `.copy`, doesn't cover a module's function of that name.
 - A calculation stays if its result may be changed in place, or is an iterator. If the result is handed to other code after the loop, it stays when it's surely a new list or array, and otherwise gets a caution.

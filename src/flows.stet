@@ -35,17 +35,22 @@ pub fn Sighting.needs_call(self) -> Bool { @trail.contains("()") }
 // Whether the place's own value may be the followed one.
 pub fn Sighting.is_whole(self) -> Bool { @trail is "" | "*" }
 
-// Whatever is at `from_trail` in `from` may also be at `to_trail` in `to`.
-data Link { from: Place, from_trail: Trail, to: Place, to_trail: Trail }
+// Whatever is at `from_trail` in `from` may also be at `to_trail` in `to`. An addition changes
+// `to` in place.
+data Link { from: Place, from_trail: Trail, to: Place, to_trail: Trail, is_addition: Bool }
 
 pub type Flows {
   script: read Script,
   calls: read Calls,
-  links: Map<Place, List<Link>>,  // by where they start
+  links: List<Link> = [],
+
+  // The positions of the links that start and end at each place.
+  links_from: Map<Place, List<Size>> = Map(),
+  links_to: Map<Place, List<Size>> = Map(),
 }
 
 pub fn Flows.new(script: Script, calls: Calls) -> Flows {
-  var flows = Flows { script, calls, links: Map() }
+  var flows = Flows { script, calls }
   flows.link_variables()
   for id, step in script.steps { flows.link_step(id, step) }
   for body in script.bodies { flows.link_body(body) }
@@ -55,8 +60,17 @@ pub fn Flows.new(script: Script, calls: Calls) -> Flows {
 
 pub fn Flows.join(edit self, from: Place, to: Place) { @link(from, "", to, "") }
 
-fn Flows.link(edit self, from: Place, from_trail: Str, to: Place, to_trail: Str) {
-  @links.get_or_insert(from, []).push(Link { from, from_trail, to, to_trail })
+fn Flows.link(
+  edit self,
+  from: Place,
+  from_trail: Str,
+  to: Place,
+  to_trail: Str,
+  is_addition: Bool = false,
+) {
+  @links_from.get_or_insert(from, []).push(@links.size)
+  @links_to.get_or_insert(to, []).push(@links.size)
+  @links.push(Link { from, from_trail, to, to_trail, is_addition })
 }
 
 // Links each of these steps to another.
@@ -64,21 +78,61 @@ pub fn Flows.pass(edit self, steps: [Size], from_trail: Str, to: Size, to_trail:
   for from in steps { @link(:step(from), from_trail, :step(to), to_trail) }
 }
 
+// Puts a part of each of these steps in a collection that already exists.
+fn Flows.put(edit self, steps: [Size], from_trail: Str, collection: Size) {
+  for from in steps {
+    @link(:step(from), from_trail, :step(collection), "[]", is_addition: true)
+  }
+}
+
+// A sighting at a place. If `added_to` is set, the value was put in the collection at that trail,
+// and is being followed back to where the collection came from, to reach its other names.
+data Lead { place: Place, sighting: Sighting, added_to: Trail? = none }
+
 // Everywhere that the values may be, given the places and trails where they start.
 pub fn Flows.follow(self, starts: [(Place, Trail)]) -> Map<Place, Set<Sighting>> {
-  var found = Map<Place, Set<Sighting>>()
-  var waiting = starts.map(((place, trail)) => (place, Sighting { trail }))
-  while waiting.pop() is some((place, sighting)) {
-    if not found.get_or_insert(place, Set()).add(sighting) { continue }
-    links = @links.get(place) else continue
-    for link in links {
-      trail = reroot(sighting.trail, link.from_trail, link.to_trail) else continue
-      route = @route_at(link.to, Sighting { trail, route: sighting.route }) else continue
-      waiting.push((link.to, Sighting { trail, route }))
+  var leads = Set.of(starts.map(((place, trail)) => Lead { place, sighting: Sighting { trail } }))
+  var found = Map<Place, Set<Sighting>>(), at = 0
+  while at < leads.size {
+    lead = leads.key_at(at)
+    if lead.added_to is some(collection) {
+      leads.extend(@follow_back(lead, collection))
+    } else {
+      found.get_or_insert(lead.place, Set()).add(lead.sighting)
+      leads.extend(@follow_on(lead))
     }
+
+    at += 1
   }
 
   found
+}
+
+fn Flows.follow_on(self, lead: Lead) -> List<Lead> {
+  ids = @links_from.get(lead.place) else return []
+  ids.filter_map(id => {
+    link = @links[id]
+    trail = try reroot(lead.sighting.trail, link.from_trail, link.to_trail)
+    route = try @route_at(link.to, Sighting { trail, route: lead.sighting.route })
+    added_to: Trail? = if link.is_addition { "" } else { none }
+    Lead { place: link.to, sighting: Sighting { trail, route }, added_to }
+  })
+}
+
+fn Flows.follow_back(self, lead: Lead, collection: Str) -> List<Lead> {
+  var leads: List<Lead> = [Lead { ..lead, added_to: none }]
+  ids = @links_to.get(lead.place) else return leads
+
+  // Back in the caller, it's no longer a parameter.
+  route = if lead.place is :argument(_, _) { Route.shared } else { lead.sighting.route }
+  for id in ids {
+    link = @links[id]
+    added_to = reroot(collection, link.to_trail, link.from_trail) else continue
+    trail = reroot(lead.sighting.trail, link.to_trail, link.from_trail) else continue
+    leads.push(Lead { place: link.from, sighting: Sighting { trail, route }, added_to })
+  }
+
+  leads
 }
 
 // The trail with `to` in place of its start. It's none unless that start may be `from`.
@@ -191,8 +245,16 @@ fn Flows.link_step(edit self, id: Size, step: Step) {
     :bind(_) | :may_bind(_) | :choice | :comprehension | :collected | :unknown =>
       @pass(operands, "", id, "")
     :collection => @pass(operands, "", id, "[]")
-    :arithmetic | :repetition | :update | :scale | :release | :generator =>
-      @pass(operands, "[]", id, "[]")
+    :arithmetic | :repetition | :release | :generator => @pass(operands, "[]", id, "[]")
+    :collect => @put(operands[1..], "", operands[0])
+    :update | :scale => {
+      @put(operands[1..], "[]", operands[0])
+      @pass(operands[..1], "", id, "")
+    }
+    :store => if operands is [collection, value, index] {
+      @put([value], "", collection)
+      if @may_be_slice(index) { @put([value], "[]", collection) }
+    }
     :next => @pass(operands, "[]", id, "")
     :item => {
       @pass(operands[..1], "[]", id, "")
@@ -223,17 +285,42 @@ fn Flows.link_call(edit self, id: Size, call: Call, operands: [Size]) {
     else => {}
   }
 
-  match call.method {
-    some("get" | "pop" | "setdefault") => {
-      @pass(operands[..1], "[]", id, "")
+  if library.is_stateless(name) { return }  // np.append isn't a list's method, or the script's.
+  if call.method is some(method) {
+    @link_method(id, method, operands[0], by_position, by_keyword)
+  }
+
+  @link_own_call(id, call, operands)
+}
+
+// Any object may be a list or a dict, if it has one of their methods.
+fn Flows.link_method(
+  edit self,
+  id: Size,
+  method: Str,
+  receiver: Size,
+  by_position: [Size],
+  by_keyword: [Size],
+) {
+  match method {
+    "get" | "pop" | "setdefault" => {
+      @pass([receiver], "[]", id, "")
       if by_position is [_, default_value] { @pass([default_value], "", id, "") }
     }
-    some("copy" | "keys" | "values" | "popitem") => @pass(operands[..1], "[]", id, "[]")
-    some("items") => @link_view(operands[..1], id)
+    "copy" | "keys" | "values" | "popitem" => @pass([receiver], "[]", id, "[]")
+    "items" => @link_view([receiver], id)
     else => {}
   }
 
-  if not library.is_stateless(name) { @link_own_call(id, call, operands) }
+  match library.container_method(method) {
+    some(:adds_arguments | :adds_default) => @put(by_position.last_items(1), "", receiver)
+    some(:adds_their_parts) => {
+      @put(by_position, "[]", receiver)
+      @put(by_keyword, "", receiver)
+      if method == "update" { @put(by_position, "[][]", receiver) }
+    }
+    else => {}
+  }
 }
 
 // The step gives the items of these, alone or in tuples.

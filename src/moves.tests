@@ -601,6 +601,7 @@ test "a collection that only uses up an iterator, or is used beside one, doesn't
     "gains.update(IT)",
     "gains += IT",
     "dump(gains, IT)",
+    "np.append(p, IT); gains.append(np.copy(p))",
     "for k, a in enumerate(IT): gains[k] = a",
     "a = IT\nfor a in p: gains.append(a)",
     "a = gains; a = []; a.append(IT)",

@@ -102,7 +102,11 @@ class Statements(Comprehensions):
 
     def lower_Assign(self, node):
         target, value = node.targets[0], node.value
-        if len(node.targets) > 1:
+        if isinstance(value, ast.Constant):
+            # A constant can't change, so a = b = None doesn't make two names for one object.
+            for target in node.targets:
+                self.assign(target, self.dispatch(value))
+        elif len(node.targets) > 1:
             held = self.hold(node, self.dispatch(value))
             for target in node.targets:
                 self.assign(target, self.read(held, node))
