@@ -1156,3 +1156,62 @@ test "a read of a global dict of plain lists moves" with scenarios {
     expect run_command("-s s.json gains.py") == CommandResult { stdout }
   })
 }
+
+test "a method's declaration doesn't move an imported function" with scenarios {
+  with_tool(() => {
+    write_file("s.json", `{"pure": {".get": {"cost": 2}, ".copy": {"cost": 9}}}`)
+    write_file(
+      "poll.py",
+      """
+        try:
+            import requests
+        except ImportError:
+            requests = None
+        from . import copy
+        def poll(url):
+            for i in range(5):
+                print(requests.get(url))
+        def back_up(a, b):
+            for i in range(5):
+                copy(a, b)
+        def look_up(header):
+            for i in range(5):
+                print(header.get("GAIN"))
+        """,
+    )
+    stdout = """
+      #1 poll.py:14:15: header.get("GAIN")
+         Saves about 8 operations.
+         Move it out of 1 loop, to just before `for i in range(5)` on line 13.
+
+      1 calculation looks repeated but can't move. Add --explain to see why.
+
+      """
+    expect run_command("-s s.json poll.py") == CommandResult { stdout }
+  })
+}
+
+test "an optional import's functions are declared as a plain one's are" with scenarios {
+  with_tool(() => {
+    write_file("s.json", `{"pure": {"numpy.median": {"cost": 5000, "returns": "number"}}}`)
+    write_file(
+      "optional.py",
+      """
+        try:
+            import numpy as np
+        except ImportError:
+            np = None
+        def level(dark):
+            for i in range(5):
+                print(np.median(dark))
+        """,
+    )
+    stdout = """
+      #1 optional.py:7:15: np.median(dark)
+         Saves about 20,000 operations.
+         Move it out of 1 loop, to just before `for i in range(5)` on line 6.
+
+      """
+    expect run_command("-s s.json optional.py") == CommandResult { stdout }
+  })
+}
