@@ -626,3 +626,11 @@ test "a loop over a global collection of files doesn't read from them" {
   source = "logs = [open(p)]\ndef f(p):\n for log in logs: v = pure(p)"
   expect move_in(source, "pure(p)").left == 1
 }
+
+test "an optional import's function stays in a loop that may be the one to import it" {
+  looping = "def f():\n for x in range(9): load(); v = math.sqrt(2)"
+  expect move_in("try: import math\nexcept: math = None\n{looping}", "math.sqrt(2)").left == 1
+
+  start = "math = None\ndef load():\n global math\n import math"
+  expect move_in("{start}\n{looping}", "math.sqrt(2)").left == 0
+}
