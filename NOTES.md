@@ -37,6 +37,7 @@ There are none.
 - A call that makes an iterator, such as `itertools.product`, is recognized under an alias and after its module's `import *`.
 - Once the script puts a recognized file or iterator in a global dict, list or tuple, anywhere and under any name, any of its items or keys may be that one. A declared call that's given the whole collection stays too.
 - Looping over the result of an undeclared call may run a generator, so it counts as an undeclared call on each pass.
+- If a name's only values are one import and `None`, its functions are declared as after a plain import. After `from . import copy`, the function's full name is `__package__.copy`.
 - A lambda is declared by the name that it's assigned to. A script's function that has a builtin's name is declared as `__main__.NAME`. A method's declaration, such as `.copy`, doesn't cover a module's function of that name.
 - A calculation stays if its result may be changed in place, or is an iterator. If the result is handed to other code after the loop, it stays when it's surely a new list or array, and otherwise gets a caution.
 - A generator expression counts as a comprehension if a builtin such as `sum` uses it up at once, but not if a `key` or a call in another keyword runs before it's finished.

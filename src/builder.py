@@ -13,6 +13,7 @@ class Builder:
         self.line_starts = [0, *itertools.accumulate(len(line) + 1 for line in self.source.split(b"\n"))]
         self.steps, self.loops, self.methods, self.named_steps = [], [], [], []
         self.bodies = {}  # by their scopes
+        self.nones = set()  # the steps that are the literal None
         self.scope = Scope(None, [], table)
         self.deferred = deque()  # bodies that run later, each with its scope
         self.loop, self.loop_depth = None, 0
@@ -37,7 +38,10 @@ class Builder:
         return self.emit(Action.read(slot.number), node)
 
     def bind(self, slot, node, value, origin=Origin.assigned, action=Action.bind):
-        may_repeat = self.loop_depth > 0 or slot.scope.frame is not self.scope.frame
+        is_elsewhere = slot.scope.frame is not self.scope.frame
+        slot.is_set_elsewhere |= is_elsewhere
+        may_repeat = self.loop_depth > 0 or is_elsewhere
+        origin = None if value in self.nones else origin
         slot.note_binding(origin, may_repeat, is_certain=not may_repeat and self.guard is None)
         return self.emit(action(slot.number), node, value)
 

@@ -28,7 +28,8 @@ pub type Calls {
   // the name that comes next.
   prefixes: Map<Size, Text?>,
 
-  // The modules that the script passes around or assigns into, as in math.pi = 3.
+  // The modules that the script passes around or assigns into, as in math.pi = 3, or whose name a
+  // call may assign to.
   patched: Set<Text>,
 
   // The steps whose value may be a function of the script's that isn't declared.
@@ -68,6 +69,12 @@ pub fn Calls.new(script: Script, config: Config) -> Calls {
 
   for id in 0..script.steps.size {
     if calls.names[id] is some(name) and not calls.prefixes.has(id) { calls.patched.add(name.full) }
+  }
+
+  for variable in script.variables {
+    if variable.is_set_elsewhere and variable.origin is :imported(module) {
+      calls.patched.add(module.cut('.').0)
+    }
   }
 
   calls.undeclared_functions = calls.find_undeclared_functions(script, config)
@@ -130,10 +137,18 @@ fn declaration(config: Config, name: Name) -> Pure? {
 fn Calls.function_name(self, step: Size, method_name: Text?) -> Name? {
   match (@names[step], method_name) {
     (some(base), some(method)) => base.dot(method)
-    (some(base), none) => base
+    (some(base), none) => Name {
+      full: unlike_method(base.full),
+      written: unlike_method(base.written),
+    }
     (none, some(method)) => Name { full: ".{method}", written: ".{method}" }
     (none, none) => none
   }
+}
+
+// After `from . import copy`, the function's full name would be the method's.
+fn unlike_method(name: Str) -> Text {
+  if name.cut_last('.').0.is_empty() { "__package__{name}" } else { name }
 }
 
 // The full name of a call's function, or .NAME for a method. `step` is its function or its

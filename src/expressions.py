@@ -86,6 +86,8 @@ class Expressions(Builder):
             yield
 
     def lower_Constant(self, node):
+        if node.value is None:
+            self.nones.add(len(self.steps))
         return self.emit(Action.constant, node)
 
     def lower_Name(self, node):

@@ -133,13 +133,14 @@ pub data Variable {
   origin: Origin,
   imports: List<Text>,  // the full name of each import that it may be, even by way of a *
   sharing: Sharing,
-  is_misleading: Bool,  // it has the name of a builtin or a standard module, but isn't that
+  is_set_elsewhere: Bool,  // a function assigns to it as global or nonlocal
+  is_misleading: Bool,     // it has the name of a builtin or a standard module, but isn't that
 }
 
 pub type Origin =
   | assigned
   | builtin
-  | imported(Text)  // only ever this import, or a global that the script never sets
+  | imported(Text)  // only ever this import or None, or else a global that the script never sets
   | defined(Text)   // only ever this def, class or lambda, with those around it, as in Camera.gain
 
 // A function in a class, unless it's a property. Any object's attribute of that name may be it.

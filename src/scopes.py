@@ -12,10 +12,11 @@ class Slot:
 
     def __init__(self, number, name, scope):
         self.number, self.name, self.scope = number, name, scope
-        self.origins = []  # one for each place that assigns to it
+        self.origins = []  # one for each place that assigns to it, which is None where it's given None
         self.imports = []  # the full names of what's imported by this name
         self.is_captured = False
         self.is_reassigned = False
+        self.is_set_elsewhere = False
         self.hidden_stars = 0  # how many imports of * came before it was last surely assigned
 
     def note_binding(self, origin, may_repeat, is_certain):
@@ -27,8 +28,9 @@ class Slot:
     def origin(self):
         if not self.origins:
             return Origin.builtin if hasattr(builtins, self.name) else Origin.imported(self.name)
-        first = self.origins[0]
-        return first if all(origin == first for origin in self.origins) else Origin.assigned
+        first = next((origin for origin in self.origins if origin is not None), Origin.assigned)
+        allowed = [first, None] if isinstance(first, Origin.imported) else [first]
+        return first if all(origin in allowed for origin in self.origins) else Origin.assigned
 
     def sharing(self):
         if self.name and self.scope.is_exposed:
@@ -46,7 +48,7 @@ class Slot:
 
     def finish(self):
         imports = self.imports + [prefix + self.name for prefix in self.scope.star_prefixes[self.hidden_stars :]]
-        return Variable(self.name, self.origin(), imports, self.sharing(), self.is_misleading())
+        return Variable(self.name, self.origin(), imports, self.sharing(), self.is_set_elsewhere, self.is_misleading())
 
 
 class Scope:
