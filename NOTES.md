@@ -18,6 +18,7 @@ There are none.
 12. A script with no `hoist: keep` comment has nothing kept, and its report loses nothing.
 13. An iterator or an open file that the script visibly makes is never shared between passes, or read fewer times, because a function returned it or a global collection held it.
 14. An output or an axis that's noticed in a NumPy call is noticed after `import *`, from pylab and in `numpy.ma` too.
+15. Declaring a method never moves an imported function.
 
 ## Other rules
 - Two parameters may be one object. A loop that writes into one keeps whatever reads another, until the settings promise that it's separate.
@@ -38,7 +39,8 @@ There are none.
 - Once the script puts a recognized file or iterator in a global dict, list or tuple, anywhere and under any name, any of its items or keys may be that one. A declared call that's given the whole collection stays too.
 - Looping over the result of an undeclared call may run a generator, so it counts as an undeclared call on each pass.
 - If a name's only values are one import and `None`, its functions are declared as after a plain import. After `from . import copy`, the function's full name is `__package__.copy`.
-- A lambda is declared by the name that it's assigned to. A script's function that has a builtin's name is declared as `__main__.NAME`. A method's declaration, such as `.copy`, doesn't cover a module's function of that name.
+- A lambda is declared by the name that it's assigned to. A script's function that has a builtin's name is declared as `__main__.NAME`.
+- A method's declaration, such as `.copy`, doesn't cover a call on anything that the script shows may be an import: by way of a variable, a conditional, a collection, an attribute, or an argument or result of its own functions. Such a call can't be declared at all. Along those routes, a name in capitals such as `calib.DARK` is taken to be data, as is anything of NumPy's but its modules.
 - A calculation stays if its result may be changed in place, or is an iterator. If the result is handed to other code after the loop, it stays when it's surely a new list or array, and otherwise gets a caution.
 - A generator expression counts as a comprehension if a builtin such as `sum` uses it up at once, but not if a `key` or a call in another keyword runs before it's finished.
 - A single loop counts, as do `while` loops and comprehensions. A calculation never leaves its function.

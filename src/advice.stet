@@ -210,7 +210,7 @@ pub fn held_back(analysis: Analysis) -> List<HeldBack> {
 // Nobody expects to move a call that's a statement, a loop's range, or the a[y] of a[y][x] = 0.
 fn not_calculations(script: Script) -> Set<Size> {
   Set.of(script.steps.filter_map(step => match step.action {
-    :discard | :store => step.operands.first()
+    :discard | :store(_) => step.operands.first()
     :bind(id) if script.variables[id].name.is_empty() => step.operands.first()
     else => none
   }))

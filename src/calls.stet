@@ -1,5 +1,6 @@
 // Works out which function each call means, and whether it was declared free of side effects.
 import ./config { Config, Pure }
+import ./imports
 import ./iterators { Iterators }
 import ./library { Result, Special }
 import ./python { Call, Script, Variable }
@@ -26,7 +27,7 @@ pub type Calls {
 
   // The steps that only lead to a longer name or a call, as `np` does in np.median(a), each with
   // the name that comes next.
-  prefixes: Map<Size, Text?>,
+  pub readonly prefixes: Map<Size, Text?>,
 
   // The modules that the script passes around or assigns into, as in math.pi = 3, or whose name a
   // call may assign to.
@@ -34,6 +35,9 @@ pub type Calls {
 
   // The steps whose value may be a function of the script's that isn't declared.
   undeclared_functions: Set<Size>,
+
+  // The steps whose method may be an imported function, which its declaration doesn't cover.
+  import_receivers: Set<Size>,
 
   // For each variable, the steps whose values are assigned to it.
   assigned_values: List<List<Size>>,
@@ -47,6 +51,7 @@ pub fn Calls.new(script: Script, config: Config) -> Calls {
     prefixes: Map(),
     patched: Set(),
     undeclared_functions: Set(),
+    import_receivers: Set(),
     assigned_values: List.filled(script.variables.size, List<Size>()),
     callees: Map(),
     iterators: Iterators.empty(),
@@ -77,6 +82,7 @@ pub fn Calls.new(script: Script, config: Config) -> Calls {
     }
   }
 
+  calls.import_receivers = imports.find_receivers(script, calls)
   calls.undeclared_functions = calls.find_undeclared_functions(script, config)
   for id, step in script.steps {
     if step.action is :call(call) {
@@ -151,10 +157,10 @@ fn unlike_method(name: Str) -> Text {
   if name.cut_last('.').0.is_empty() { "__package__{name}" } else { name }
 }
 
-// The full name of a call's function, or .NAME for a method. `step` is its function or its
-// receiver.
-pub fn Calls.full_name(self, call: Call, step: Size) -> Text? {
-  @function_name(step, call.method)?.full
+// The full name of the function that the step calls, or .NAME for a method.
+pub fn Calls.full_name(self, script: Script, step: Size) -> Text? {
+  :call(call) = script.steps[step].action else return none
+  @function_name(script.steps[step].operands[0], call.method)?.full
 }
 
 fn Calls.identify(self, script: Script, config: Config, call: Call, operands: [Size]) -> Callee {
@@ -177,6 +183,7 @@ fn Calls.identify(self, script: Script, config: Config, call: Call, operands: [S
   if library.is_lazy(name.full)
       or call.keywords.any(keyword => library.is_unsafe_keyword(keyword))
       or candidates.any(full => library.is_given_output(full, positional_count))
+      or @import_receivers.has(operands[0])
       or may_call_back
       or runs_undeclared {
     return Callee { name: none, cost: none, result: none, is_lazy }
@@ -224,7 +231,7 @@ fn Calls.possible_functions(self, script: Script, call: Call, step: Size) -> Lis
 }
 
 // The step's full name, and any others that its imports may give it.
-fn Calls.possible_names(self, script: Script, step: Size) -> List<Text> {
+pub fn Calls.possible_names(self, script: Script, step: Size) -> List<Text> {
   var names: List<Text> = match script.steps[step].action {
     :read(id) => script.variables[id].imports
     :attribute(attribute) =>
@@ -246,6 +253,7 @@ fn first_argument(call: Call, operands: [Size], keyword: Str?) -> Size? {
 fn Calls.is_declared_function(self, script: Script, config: Config, step: Size) -> Bool {
   @sources(script, step).all(id => {
     found = match script.steps[id].action {
+      :attribute(_) if @import_receivers.has(script.steps[id].operands[0]) => none
       :attribute(attribute) => @function_name(script.steps[id].operands[0], attribute)
       else => @names[id]
     }

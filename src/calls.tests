@@ -1,4 +1,4 @@
-import ./import_styles { each_import, each_namesake, each_numpy_import }
+import ./import_styles { each_import, each_namesake, each_numpy_import, is_in_variable }
 import ./python { Python }
 
 // The last call in the script, if just one name is declared pure.
@@ -225,7 +225,7 @@ test "a call that runs its first argument is declared just if both are, however 
   (start, name) = each_import(module, function)
   arguments = if label != "" and each(false, true) { "x=a, {label}g, y=b" } else { "g, a, y=b" }
   source = "{start}\nfrom noise import g, a, b\n{name}({arguments})"
-  expect is_declared_with(source, [name, ".{function}", "g"])
+  expect is_declared_with(source, [name, ".{function}", "g"]) == not is_in_variable(start, module)
   expect not is_declared_with(source, [name, ".{function}", "a", "b"])
   expect not is_declared_with(source, ["g"])
 }
@@ -366,6 +366,7 @@ test "nor one that a name may have among other values" {
     "m = \{}\ndef load():\n global m\n import m",
   )
   expect not is_declared("{start}\ndef f(): {each("m", "m.inner")}.get(a)", ".get")
+  expect not is_declared("class C:\n import m\n def f(self): self.m.get(a)", ".get")
 }
 
 // Whether .get covers a call on this value, by each route.
@@ -413,7 +414,7 @@ test "or that only has an import beside it, or once had the name of one" {
     "\{RED: \{}, 0: np.float32}[RED].get()",
     "f(np, \{})\ndef f(p, m): m.get()",
   )
-  expect is_declared("import numpy as np\nfrom bands import *\n{code}", ".get")
+  expect is_declared("from bands import *\nimport numpy as np\n{code}", ".get")
 }
 
 test "a name whose only values are one import and None is that import" {

@@ -111,7 +111,7 @@ const unknown_result: Objects = Set.of([Object.outside, Object.maybe_generator])
 
 fn Tracer.follow(edit self, step: Step) {
   // These may release operands, so they come before anything looks at one.
-  if step.action is :arithmetic | :scalar | :update | :scale | :store | :call(_) {
+  if step.action is :arithmetic | :scalar | :update | :scale | :store(_) | :call(_) {
     @use_up_iterators()
   }
 
@@ -164,7 +164,7 @@ fn Tracer.evaluate(edit self, step: Step) -> Objects {
       @bind(id, is_certain: false)
       return @operand(0)
     }
-    :store => @store(step)
+    :store(_) => @store(step)
     :update => return @update(may_repeat: false)
     :scale => return @update(may_repeat: true)
     :give_back => {

@@ -66,9 +66,9 @@ class Expressions(Builder):
         if isinstance(target, ast.Name):
             self.bind(self.scope.resolve(target.id), target, value)
         elif isinstance(target, ast.Attribute):
-            self.emit(Action.store, target, self.dispatch(target.value), value)
+            self.emit(Action.store(target.attr), target, self.dispatch(target.value), value)
         elif isinstance(target, ast.Subscript):
-            self.emit(Action.store, target, self.dispatch(target.value), value, self.dispatch(target.slice))
+            self.emit(Action.store(None), target, self.dispatch(target.value), value, self.dispatch(target.slice))
         elif isinstance(target, ast.Starred):
             self.assign(target.value, self.emit(Action.collection, target, value))
         else:

@@ -2,7 +2,7 @@
 // `effects` looks at one function at a time, and forgets what an object is once others can reach
 // it.
 import ./calls { Calls }
-import ./library { Result }
+import ./library
 import ./python { Body, Call, Script, Step }
 
 // How to get from a value to a part of it: [] for an item, and () for what calling it returns. So
@@ -18,6 +18,7 @@ pub type Place =
   | variable(Size)                       // one that several functions can see
   | merged(block: Size, variable: Size)  // all that a local variable is before or during a block
   | method(Text)                         // the script's methods of this name
+  | attribute(Text)                      // any object's attribute of this name
   | argument(function: Text, key: Text)  // the key is a position, a keyword, or * for any
   | result(Size)                         // what this call gets from one of the script's functions
 
@@ -35,6 +36,14 @@ pub fn Sighting.needs_call(self) -> Bool { @trail.contains("()") }
 // Whether the place's own value may be the followed one.
 pub fn Sighting.is_whole(self) -> Bool { @trail is "" | "*" }
 
+pub type Sightings { by_place: Map<Place, Set<Sighting>> }
+
+pub fn Sightings.empty() -> Sightings { Sightings { by_place: Map() } }
+
+pub fn Sightings.any_at(self, place: Place, matches: fn(Sighting) -> Bool) -> Bool {
+  @by_place.get(place) is some(found) and found.any(matches)
+}
+
 // Whatever is at `from_trail` in `from` may also be at `to_trail` in `to`. An addition changes
 // `to` in place.
 data Link { from: Place, from_trail: Trail, to: Place, to_trail: Trail, is_addition: Bool }
@@ -42,6 +51,7 @@ data Link { from: Place, from_trail: Trail, to: Place, to_trail: Trail, is_addit
 pub type Flows {
   script: read Script,
   calls: read Calls,
+  declared: Set<Size>,
   links: List<Link> = [],
 
   // The positions of the links that start and end at each place.
@@ -49,8 +59,10 @@ pub type Flows {
   links_to: Map<Place, List<Size>> = Map(),
 }
 
-pub fn Flows.new(script: Script, calls: Calls) -> Flows {
-  var flows = Flows { script, calls }
+// A `declared` call isn't taken to give back its argument, since its declaration says whether it
+// may.
+pub fn Flows.new(script: Script, calls: Calls, take declared: Set<Size>) -> Flows {
+  var flows = Flows { script, calls, declared }
   flows.link_variables()
   for id, step in script.steps { flows.link_step(id, step) }
   for body in script.bodies { flows.link_body(body) }
@@ -90,7 +102,7 @@ fn Flows.put(edit self, steps: [Size], from_trail: Str, collection: Size) {
 data Lead { place: Place, sighting: Sighting, added_to: Trail? = none }
 
 // Everywhere that the values may be, given the places and trails where they start.
-pub fn Flows.follow(self, starts: [(Place, Trail)]) -> Map<Place, Set<Sighting>> {
+pub fn Flows.follow(self, starts: [(Place, Trail)]) -> Sightings {
   var leads = Set.of(starts.map(((place, trail)) => Lead { place, sighting: Sighting { trail } }))
   var found = Map<Place, Set<Sighting>>(), at = 0
   while at < leads.size {
@@ -105,7 +117,7 @@ pub fn Flows.follow(self, starts: [(Place, Trail)]) -> Map<Place, Set<Sighting>>
     at += 1
   }
 
-  found
+  Sightings { by_place: found }
 }
 
 fn Flows.follow_on(self, lead: Lead) -> List<Lead> {
@@ -156,9 +168,8 @@ fn Flows.route_at(self, place: Place, sighting: Sighting) -> Route? {
     :variable(_) => Route.shared
     :step(id) if @script.steps[id].action is :parameter(_) => Route.passed
 
-    // It may be another call's argument. A declaration says whether this call gives back its own.
-    :result(id) if sighting.route is :passed => if @calls.callee(id).cost is not none
-        and sighting.trail == "" {
+    // It may be any call's argument.
+    :result(id) if sighting.route is :passed => if @declared.has(id) and sighting.trail == "" {
       none
     } else {
       Route.shared
@@ -251,7 +262,7 @@ fn Flows.link_step(edit self, id: Size, step: Step) {
       @put(operands[1..], "[]", operands[0])
       @pass(operands[..1], "", id, "")
     }
-    :store => if operands is [collection, value, index] {
+    :store(_) => if operands is [collection, value, index] {
       @put([value], "", collection)
       if @may_be_slice(index) { @put([value], "[]", collection) }
     }
@@ -269,11 +280,10 @@ fn Flows.link_step(edit self, id: Size, step: Step) {
 fn Flows.may_be_slice(self, index: Size) -> Bool { @script.steps[index].action is :collection }
 
 fn Flows.link_call(edit self, id: Size, call: Call, operands: [Size]) {
-  callee = @calls.callee(id)
-  name = @calls.full_name(call, operands[0]) else ""
+  name = @calls.full_name(@script, id) else ""
   first_keyword = operands.size - call.keywords.size
   (by_position, by_keyword) = (operands[1..first_keyword], operands[first_keyword..])
-  match if callee.is_lazy { Result.iterator } else { library.handing_on(name) } {
+  match library.handing_on(name) {
     some(:items) => @pass(by_position, "[]", id, "[]")
     some(:selection) => @pass(by_position, "[]", id, "")
     some(:container) => {
@@ -324,7 +334,7 @@ fn Flows.link_method(
 }
 
 // The step gives the items of these, alone or in tuples.
-fn Flows.link_view(edit self, sources: [Size], id: Size) {
+pub fn Flows.link_view(edit self, sources: [Size], id: Size) {
   @pass(sources, "[]", id, "[]")
   @pass(sources, "[]", id, "[][]")
 }

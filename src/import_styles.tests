@@ -20,7 +20,10 @@ pub fn each_import(module: Str, function: Str) -> (Text, Text) {
   (start, "{prefix}{function}")
 }
 
-// The same for a function that only has the name of the module's.
+// Whether those first lines put the module in a variable, through which no call can be declared.
+pub fn is_in_variable(start: Str, module: Str) -> Bool { start.ends_with("m = {module}") }
+
+// Each way to get at a function that only has the name of the module's.
 pub fn each_namesake(module: Str, function: Str) -> (Text, Text) {
   (start, prefix) = each(
     ("import {module}, other", "other."),
@@ -32,7 +35,7 @@ pub fn each_namesake(module: Str, function: Str) -> (Text, Text) {
   (start, "{prefix}{function}")
 }
 
-// The same for each module that offers one of NumPy's functions, or its version for masked arrays.
+// Each way to import one of NumPy's functions, or its version for masked arrays, from any module.
 pub fn each_numpy_import(function: Str) -> (Text, Text) {
   module = each(
     "numpy",

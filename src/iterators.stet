@@ -1,23 +1,27 @@
 // Finds where the iterators and open files that a script makes may turn up, in any of its
 // functions.
 import ./calls { Calls }
-import ./flows { Flows, Place, Route, Sighting, Trail }
+import ./flows { Flows, Place, Route, Sightings, Trail }
 import ./library
 import ./python { Script }
 
-pub type Iterators { sightings: Map<Place, Set<Sighting>> }
+pub type Iterators { sightings: Sightings }
 
-pub fn Iterators.empty() -> Iterators { Iterators { sightings: Map() } }
+pub fn Iterators.empty() -> Iterators { Iterators { sightings: Sightings.empty() } }
 
 pub fn Iterators.new(script: Script, calls: Calls) -> Iterators {
-  var found = Flows.new(script, calls), starts = List<(Place, Trail)>()
+  declared = Set.of(calls.callees.keys().filter(id => calls.callee(id).cost is not none))
+  var found = Flows.new(script, calls, declared), starts = List<(Place, Trail)>()
   for id, callee in calls.callees {
     arguments = script.steps[id].operands[1..]
-    if callee.is_lazy { starts.push((:step(id), "")) }
-
-    // Reading from an iterator reads from those that it was given.
-    if callee.is_lazy or callee.result is some(:anything) { found.pass(arguments, "", id, "") }
-    if callee.result is some(:anything) { found.pass(arguments, "[]", id, "") }
+    if callee.is_lazy {
+      starts.push((:step(id), ""))
+      found.link_view(arguments, id)
+      found.pass(arguments, "", id, "")  // Reading from it reads from those that it was given.
+    } else if callee.result is some(:anything) {
+      found.pass(arguments, "", id, "")
+      found.pass(arguments, "[]", id, "")
+    }
   }
 
   for body in script.bodies {
@@ -42,19 +46,15 @@ fn calls_stand_in(script: Script, id: Size) -> Bool {
 
 // Whether the step's value may be an iterator that came by this route.
 pub fn Iterators.may_be_one(self, step: Size, route: Route) -> Bool {
-  @any_at(:step(step), sighting => sighting.route == route and sighting.is_whole())
+  @sightings.any_at(:step(step), sighting => sighting.route == route and sighting.is_whole())
 }
 
 // The same, or a collection that holds one at any depth.
 pub fn Iterators.may_have_one(self, step: Size, route: Route) -> Bool {
-  @any_at(:step(step), sighting => sighting.route == route and not sighting.needs_call())
+  @sightings.any_at(:step(step), sighting => sighting.route == route and not sighting.needs_call())
 }
 
 // Whether the step calls a function of the script's whose result may be or hold an iterator.
 pub fn Iterators.is_returned_to(self, step: Size) -> Bool {
-  @any_at(:result(step), sighting => not sighting.needs_call())
-}
-
-fn Iterators.any_at(self, place: Place, matches: fn(Sighting) -> Bool) -> Bool {
-  @sightings.get(place) is some(found) and found.any(matches)
+  @sightings.any_at(:result(step), sighting => not sighting.needs_call())
 }

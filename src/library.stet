@@ -221,6 +221,20 @@ pub fn is_constant(name: Str) -> Bool {
     or name is "numpy.pi" | "numpy.e" | "numpy.inf" | "numpy.nan" | "numpy.newaxis"
 }
 
+// Whether an import may have functions of its own. One that's in capitals is taken to be data.
+pub fn may_be_module(name: Str) -> Bool {
+  (module, member) = name.cut_last('.')
+  last = member else name
+  if last == last.upper_ascii() or is_constant(name) { return false }
+  usual_module(module) != "numpy"
+    or is_inner_module(last)
+    or last is "char" | "ctypeslib" | "emath" | "fft" | "linalg" | "ma" | "math" | "matlib"
+    or last is "polynomial" | "random" | "rec" | "strings" | "testing"
+    // pylab adds these.
+    or last is "cbook" | "cm" | "datetime" | "matplotlib" | "mlab" | "mpl" | "np" | "numpy"
+    or last is "plt" | "pyplot"
+}
+
 // What a method of a list, tuple, set or dict does.
 pub type Method = reads | rearranges | adds_arguments | adds_their_parts | adds_default
 

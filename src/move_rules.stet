@@ -81,7 +81,7 @@ spec fn Analysis.is_undeclared_call(self, id: Size) -> Bool {
 }
 
 spec fn has_side_effect(action: Action) -> Bool {
-  action is :unknown | :pause | :may_bind(_) | :store | :update | :scale | :release | :give_back
+  action is :unknown | :pause | :may_bind(_) | :store(_) | :update | :scale | :release | :give_back
     or action is :foreign | :generator | :parameter(_) | :enter
 }
 

@@ -146,7 +146,8 @@ fn Analysis.impure_step(self, root: Size) -> Obstacle? {
     match @script.steps[id].action {
       :call(_) => if @calls.callee(id).cost is none { return :undeclared_call(id) }
       :foreign | :generator | :parameter(_) | :unknown | :may_bind(_) => return :side_effect(id)
-      :pause | :store | :update | :scale | :release | :give_back | :enter => return :side_effect(id)
+      :pause | :store(_) | :update | :scale | :release | :give_back | :enter =>
+        return :side_effect(id)
       :constant | :read(_) | :attribute(_) | :item | :arithmetic | :scalar | :choice => {}
       :collection | :repetition | :next | :test | :discard | :begin | :end | :again => {}
 

@@ -1,5 +1,5 @@
 import ./config { Pure }
-import ./import_styles { each_import }
+import ./import_styles { each_import, is_in_variable }
 import ./python { Python }
 
 const declared: Config = Config {
@@ -507,7 +507,7 @@ test "an iterator is known to be one, however its function is imported" {
     ("pylab", "ndindex"),
   )
   (start, name) = each_import(module, function)
-  if start.ends_with("m = {module}") { return }  // A variable's method isn't matched to a library.
+  if is_in_variable(start, module) { return }
   expect not leaves_loop(start, "{name}(p)", name)
   expect not leaves_loop("{start}\ndef make(p): return {name}(p)", "make(p)", "make")
 }

@@ -69,7 +69,7 @@ pub type Action =
   | pause  // the same, and lets the function's caller run, as yield and await do
   | bind(Size)  // assigns to a variable
   | may_bind(Size)  // the same, but it may be skipped, and gives the value back
-  | store  // a.name = b, or with a third operand a[c] = b
+  | store(Text?)  // a.name = b, or with a third operand a[c] = b
   | update  // a += b, which may change a in place
   | scale  // the same for a *= b, which repeats b if that's a list and a is a number
   | release  // puts its operands where other code can reach them
@@ -132,10 +132,18 @@ pub data Variable {
   name: Text,
   origin: Origin,
   imports: List<Text>,  // the full name of each import that it may be, even by way of a *
+  importing: Importing,
   sharing: Sharing,
+  is_attribute: Bool,      // it belongs to a class
   is_set_elsewhere: Bool,  // a function assigns to it as global or nonlocal
   is_misleading: Bool,     // it has the name of a builtin or a standard module, but isn't that
 }
+
+// What the script imports by a name, whatever other values it has.
+pub type Importing =
+  | nothing
+  | member  // by `from`, which counts a * only if the name has no other value but None
+  | module  // by a plain `import`
 
 pub type Origin =
   | assigned

@@ -7,6 +7,7 @@ fn outline(source: Str) -> Text {
     :may_bind(id) => "{script.variables[id].name}:="
     :call(call) => "call{call.method.map(name => ".{name}") else ""}{call.keywords.join(",")}"
     :attribute(name) => ".{name}"
+    :store(attribute) => "store{attribute.map(name => ".{name}") else ""}"
     else => "{step.action}"
   })
 
@@ -45,6 +46,7 @@ test "a long sum that Python can parse is read" {
 test "statements are lowered in the order that Python runs them" {
   expect outline("a, b = b, a") == "b a a= b="
   expect outline("a[i] = b") == "b a i store"
+  expect outline("a.c = b") == "b a store.c"
   expect outline("a += b") == "a b update a="
   expect outline("del a") == "constant a="
   expect outline("if a: b\nelse: c") == "a test begin b discard end begin c discard end"

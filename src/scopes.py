@@ -4,7 +4,7 @@ import builtins
 import symtable
 import sys
 
-from stet import Origin, Sharing, Variable
+from stet import Importing, Origin, Sharing, Variable
 
 
 class Slot:
@@ -14,6 +14,7 @@ class Slot:
         self.number, self.name, self.scope = number, name, scope
         self.origins = []  # one for each place that assigns to it, which is None where it's given None
         self.imports = []  # the full names of what's imported by this name
+        self.is_module = False
         self.is_captured = False
         self.is_reassigned = False
         self.is_set_elsewhere = False
@@ -46,9 +47,25 @@ class Slot:
         is_import = isinstance(origin, Origin.imported)
         return is_import and self.name in sys.stdlib_module_names and origin != Origin.imported(self.name)
 
+    def importing(self):
+        if self.is_module:
+            return Importing.module
+        has_other_value = hasattr(builtins, self.name) or any(origin is not None for origin in self.origins)
+        is_member = self.imports or (self.scope.star_prefixes and not has_other_value)
+        return Importing.member if is_member else Importing.nothing
+
     def finish(self):
         imports = self.imports + [prefix + self.name for prefix in self.scope.star_prefixes[self.hidden_stars :]]
-        return Variable(self.name, self.origin(), imports, self.sharing(), self.is_set_elsewhere, self.is_misleading())
+        return Variable(
+            self.name,
+            self.origin(),
+            imports,
+            self.importing(),
+            self.sharing(),
+            self.scope.is_class,
+            self.is_set_elsewhere,
+            self.is_misleading(),
+        )
 
 
 class Scope:

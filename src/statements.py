@@ -83,7 +83,9 @@ class Statements(Comprehensions):
         self.bind(self.scope.resolve(name), node, self.emit(Action.foreign, node), origin)
 
     def bind_import(self, name, node, full_name):
-        self.scope.resolve(name).imports.append(full_name)
+        slot = self.scope.resolve(name)
+        slot.imports.append(full_name)
+        slot.is_module |= isinstance(node, ast.Import)
         self.bind_foreign(name, node, Origin.imported(full_name))
 
     def lower_Expr(self, node):
@@ -137,7 +139,7 @@ class Statements(Comprehensions):
         current = self.emit(lookup, target, *(self.read(slot, node) for slot in held))
         updated = self.emit(action, node, current, self.dispatch(node.value))
         base, *index = (self.read(slot, node) for slot in held)
-        self.emit(Action.store, target, base, updated, *index)
+        self.emit(Action.store(None if is_item else target.attr), target, base, updated, *index)
 
     def lower_Delete(self, node):
         for target in node.targets:
