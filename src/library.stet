@@ -71,22 +71,22 @@ fn itertools_result(function: Str) -> Result? {
 pub fn is_lazy(name: Str) -> Bool {
   name is "builtins.map" | "builtins.filter" | "builtins.iter" | "builtins.open" | ".open"
     or name is "io.open" | "codecs.open" | "gzip.open" | "bz2.open" | "lzma.open"
-    or (name.starts_with("itertools.") and result_of(name) is none)
+    or (name.strip_prefix("itertools.") is some(function) and is_lazy_itertool(function))
+}
+
+// The rest of itertools. It takes a list, since after an import * any name may be one of them.
+fn is_lazy_itertool(function: Str) -> Bool {
+  function is "accumulate" | "batched" | "chain.from_iterable" | "combinations_with_replacement"
+    or function is "compress" | "cycle" | "dropwhile" | "filterfalse" | "groupby" | "pairwise"
+    or function is "repeat" | "starmap" | "takewhile" | "tee" | "zip_longest"
+    or function is "ifilter" | "ifilterfalse" | "imap" | "izip" | "izip_longest"
 }
 
 // Whether the function is known to return an iterator or an open file.
 pub fn makes_iterator(name: Str) -> Bool {
   (module, some(function)) = name.cut_last('.') else return false
-  match usual_module(module) {
-    // After `from itertools import *`, any name may come here, so it takes a list to tell.
-    "itertools" => itertools_result(function) is not none
-      or function is "accumulate" | "batched" | "combinations_with_replacement" | "compress"
-      or function is "cycle" | "dropwhile" | "filterfalse" | "groupby" | "pairwise" | "repeat"
-      or function is "starmap" | "takewhile" | "tee" | "zip_longest"
-      or function is "ifilter" | "ifilterfalse" | "imap" | "izip" | "izip_longest"
-    "numpy" => numpy_result(function) == :iterator
-    else => is_lazy(name) or result_of(name) == :iterator
-  }
+  usual_name = "{usual_module(module)}.{function}"
+  is_lazy(usual_name) or result_of(usual_name) == :iterator
 }
 
 // With one of these keywords, even a pure function may write to an argument, share one or call one.

@@ -634,3 +634,9 @@ test "an optional import's function stays in a loop that may be the one to impor
   start = "math = None\ndef load():\n global math\n import math"
   expect move_in("{start}\n{looping}", "math.sqrt(2)").left == 0
 }
+
+test "after an import * of itertools, other calls don't make iterators" {
+  start = "import numpy as np\nfrom itertools import *\nfor header in p: pass"
+  call = each("np.median(p)", "header.get(p)", "pure(p)")
+  expect leaves_loop(start, call, "numpy.median .get pure")
+}
