@@ -31,3 +31,18 @@ test "$(grep -c 'It needs' report.txt)" -eq $((499 * 500 / 2 + 20000))
 sed '/p\[i\]/s/$/  # hoist: keep/' large.py > kept.py
 timeout 120 "$PROGRAM" kept.py > report.txt
 test "$(grep -c '^#' report.txt)" -eq 1000
+
+# An iterator, a file and a module are each followed through 3,000 functions, whichever is defined first.
+python3 - > routes.py <<'PY'
+print("import requests\nlogs = []\ngains = [[1]]")
+for n in range(3000):
+    print(f"def make{n}(p): return make{n + 1}(p)")
+    print(f"def give{n + 1}(log, http): give{n}(log, http)")
+print("def make3000(p): return zip(p, p)\ngive3000(open('red.txt'), requests)")
+print("def give0(log, http):\n logs.append(log)\n for i in range(9): print(http.get(0))")
+for call in ("make0(p)", "sum(logs[0])", "sum(gains[0])"):
+    print(f"def show(p):\n for i in range(9): print({call})")
+PY
+echo '{"pure": {"make0": {"cost": 5}, "sum": {"cost": 5}, ".get": {"cost": 5}}}' > routes.json
+timeout 120 "$PROGRAM" -s routes.json routes.py > report.txt
+test "$(grep '^#' report.txt | cut -d ' ' -f 3)" = 'sum(gains[0])'
