@@ -22,6 +22,16 @@ pub fn Iterators.new(script: Script, calls: Calls) -> Iterators {
       found.pass(arguments, "", id, "")
       found.pass(arguments, "[]", id, "")
     }
+
+    if calls.full_name(script, id) == "builtins.map" { found.pass(arguments, "()", id, "[]") }
+  }
+
+  // A library's function may be passed around too, as in map(open, names).
+  for id in 0..script.steps.size {
+    if calls.prefixes.has(id) { continue }
+    if calls.possible_names(script, id).any(name => library.makes_iterator(name)) {
+      starts.push((:step(id), "()"))
+    }
   }
 
   for body in script.bodies {

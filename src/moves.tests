@@ -527,6 +527,7 @@ fn each_global_collection() -> (Str, Str) {
     ("logs = dict(zip(p, [IT]))", "list(logs.values())[0]"),
     ("logs = collections.OrderedDict([(0, IT)])", "list(logs.items())[0][1]"),
     ("logs = tuple(IT for j in p)", "logs[0]"),
+    ("logs = list(map(lambda j: IT, p))", "logs[0]"),
     ("logs = \{0: [(IT,)]}", "logs[0][0][0]"),
     ("logs = [[[[[[[IT]]]]]]]", "logs[0][0][0][0][0][0][0]"),
     ("a = [IT]; logs = [] + a * 2", "logs[0]"),
@@ -561,6 +562,11 @@ test "that holds for every kind of iterator, and for a reader of the whole colle
   reader = each("pure(logs[0])", "1 in logs[0]", "pure(logs)", "pure([logs])")
   expect not leaves_loop("logs = [{each_iterator()}]", reader, "pure")
   expect leaves_loop("logs = [[1]]", reader, "pure")
+}
+
+test "and for files that are opened by way of another name" {
+  setup = each("logs = list(map(open, p))", "opener = gzip.open if p else open; logs = [opener(p)]")
+  expect not leaves_loop(setup, "pure(logs[0])", "pure")
 }
 
 test "it also holds for an item that's added later, under any name" {
