@@ -1,18 +1,19 @@
 # Notes
 
 ## Open questions about the spec
-There are none.
+- Should `numpy.median` cover `xp.median(a)` after `xp = np`? `.median` mustn't, so today that call can't be declared. Nor can `dark.mean()` on a parameter that's given an import such as `calib.dark`, which hoist can't tell from a module.
 
 ## Rules that must always hold
-1. A calculation is never moved out of a loop that may change one of its inputs, under any name.
-2. A call that I haven't declared free of side effects stays put, and so does whatever contains it.
+The known limits are numbered in README.md, which also lists what's taken on trust.
+1. A calculation is never moved out of a loop that may change one of its inputs, under any name. Known limits 1 and 2 are exceptions, for some files and random draws.
+2. A call that I haven't declared free of side effects stays put, and so does whatever contains it. Known limit 3 is an exception, for a function that's passed to a declared call.
 3. Savings from an expression and its own parts are never counted twice.
-4. A calculation goes as far out as these rules allow, and the largest saving comes first.
+4. A calculation goes as far out as these rules allow, and the largest saving comes first. That goes by the settings that were matched (known limits 6 and 7).
 5. A list or an array that my script fills in afresh on each pass is never shared between passes without a warning.
 6. My scripts are only read. They're never run or changed.
 7. A function that I haven't declared is never moved by way of a call that README.md lists as running its first argument.
 8. Any loop's place that the report prints works as a key in the settings.
-9. If I carry out an entry with just the steps that it lists, and heed its cautions, each read of a name still gets the value that it got before.
+9. If I carry out an entry with just the steps that it lists, and heed its cautions, each read of a name still gets the value that it got before, apart from known limit 4.
 10. A named step's saving is counted once, however many entries need it.
 11. The report never tells me to move code that I've kept, as an entry or as a step that an entry needs.
 12. A script with no `hoist: keep` comment has nothing kept, and its report loses nothing.
@@ -22,15 +23,15 @@ There are none.
 
 ## Other rules
 - Two parameters may be one object. A loop that writes into one keeps whatever reads another, until the settings promise that it's separate.
-- A move out of an `if`, a `try` or a `with` is suggested, with a caution that names the line. Its saving assumes that it ran on every pass.
+- A move out of an `if`, a `try` or a `with` is suggested, with a caution that names the line of the last one, apart from known limit 5. Its saving assumes that it ran on every pass.
 - `len` stays put unless it's declared. But well-known functions (src/library.stet) are known to change nothing, so they hold nothing else back.
-- A call's result that's given to a pure function, as in `sum(frames)`, is trusted not to be an iterator.
+- A call's result that's given to a pure function, as in `sum(frames)`, is trusted not to be an iterator, unless the call is recognized to make one.
 - A loop that may have no passes gets no caution.
 - Pure functions and separate arrays are declared for the whole run.
 - Any other undeclared call, and a `yield`, `await`, `with` or `import`, may change everything that the function didn't make and keep to itself.
 - A `yield` or an `await` may also change the function's separate arrays, since its caller runs meanwhile.
-- A pure function's inputs include the globals that it can see and its module's state. Those of the builtins, math, cmath, statistics, itertools, NumPy and SciPy have only their arguments, unless they read files, draw random numbers or see variables, as `eval` does.
-- A declared call counts as undeclared if it's given an undeclared function, lambda or method of the script's (under any variable's name), `**`, or a keyword such as `out`, `inplace` or `key`. So does a NumPy function or array method that's given `out` by position, as in `np.add(a, b, a)`. `map`, `filter`, `iter` and `open` can't be declared, nor can `.open` or `gzip.open` and its like.
+- A pure function's inputs include the globals that it can see and its module's state. Those of the builtins, math, cmath, statistics, itertools, NumPy and SciPy have only their arguments, apart from `open`, `input`, `numpy.random`, `scipy.io`, `numpy.memmap`, README.md's four readers of NumPy's, and those that see variables, as `eval` does.
+- A declared call counts as undeclared if it's given an undeclared function, lambda or method of the script's (directly, or by way of variables and conditionals), `**`, or a keyword such as `out`, `inplace` or `key`. So does a NumPy function or array method that's given `out` by position, as in `np.add(a, b, a)`. `map`, `filter`, `iter` and `open` can't be declared, nor can `.open` or `gzip.open` and its like.
 - After NumPy's or pylab's `import *`, a builtin such as `sum` or `max` may be NumPy's. So `max(a, b)` counts as giving an axis, and `max(a, b, c)` an output.
 - A first argument is known to be a declared function if it's a declared name or method, or a conditional or a variable that's only ever given those. A variable that several functions share has to be assigned just once, and one that has a builtin's name isn't followed.
 - README.md's listed calls are recognized under an alias, after their module's `import *`, from an inner module such as `numpy.lib`, and from pylab. If the script passes their module around, as in `xp = np`, any object's method of that name counts too. One that comes through a module of my own isn't recognized.
@@ -44,7 +45,7 @@ There are none.
 - A calculation stays if its result may be changed in place, or is an iterator. If the result is handed to other code after the loop, it stays when it's surely a new list or array, and otherwise gets a caution.
 - A generator expression counts as a comprehension if a builtin such as `sum` uses it up at once, but not if a `key` or a call in another keyword runs before it's finished.
 - A single loop counts, as do `while` loops and comprehensions. A calculation never leaves its function.
-- A `while` loop's key in the settings is its condition. Code in a key is spaced in the standard way, as in `range(n - 1)`.
+- A `while` loop's key in the settings is its condition. Code in a key is spaced in the standard way, as in `range(n - 1)`, and its strings have single quotes.
 - A loop's key that starts with `/` only matches that whole path, and the root counts as one of its folders. A doubled `/` counts as one, and `..` is a name like any other.
 - Arithmetic on literals, a bare attribute, a value in a `return` or a `raise`, and a move that saves nothing aren't suggested.
 - A `try`'s body and its `else` are separate blocks, so a step in one doesn't reach the other.

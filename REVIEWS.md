@@ -1,5 +1,7 @@
 # Reviews
 
+Bugs 1, 3 and 5 of the first review are fixed, and so are 1 and 2 of the second. The other ten are README.md's known limits. The owner has answered all eleven questions: the behavior stays as it is.
+
 ## 2027-01-07, at 60e9573
 
 I read the code, and ran the built program on:
