@@ -1,35 +1,24 @@
 # Notes
 
-## Open questions about the spec
-- Should `numpy.median` cover `xp.median(a)` after `xp = np`? `.median` mustn't, so today that call can't be declared. Nor can `dark.mean()` on a parameter that's given an import such as `calib.dark`, which hoist can't tell from a module.
-
 ## Rules that must always hold
 The known limits are numbered in README.md, which also lists what's taken on trust.
 1. A calculation is never moved out of a loop that may change one of its inputs, under any name. Known limits 1 and 2 are exceptions, for some files and random draws.
-2. A call that I haven't declared free of side effects stays put, and so does whatever contains it. Known limit 3 is an exception, for a function that's passed to a declared call.
-3. Savings from an expression and its own parts are never counted twice.
+2. A function that I haven't declared free of side effects is never moved: not with what contains its call, not by way of a call that README.md lists as running its first argument, and not because a method of its name is declared. Known limit 3 is an exception, for a function that's passed to any other declared call.
+3. No saving is counted twice, whether it's from a part of a larger expression or from a named step that several entries need.
 4. A calculation goes as far out as these rules allow, and the largest saving comes first. That goes by the settings that were matched (known limits 6 and 7).
 5. A list or an array that my script fills in afresh on each pass is never shared between passes without a warning.
-6. My scripts are only read. They're never run or changed.
-7. A function that I haven't declared is never moved by way of a call that README.md lists as running its first argument.
-8. Any loop's place that the report prints works as a key in the settings.
-9. If I carry out an entry with just the steps that it lists, and heed its cautions, each read of a name still gets the value that it got before, apart from known limit 4.
-10. A named step's saving is counted once, however many entries need it.
-11. The report never tells me to move code that I've kept, as an entry or as a step that an entry needs.
-12. A script with no `hoist: keep` comment has nothing kept, and its report loses nothing.
-13. An iterator or an open file that the script visibly makes is never shared between passes, or read fewer times, because a function returned it or a global collection held it.
-14. An output or an axis that's noticed in a NumPy call is noticed after `import *`, from pylab and in `numpy.ma` too.
-15. Declaring a method never moves an imported function.
+6. An iterator or an open file that the script visibly makes is never shared between passes, or read fewer times, because a function returned it or a global collection held it.
+7. An output or an axis that's noticed in a NumPy call is noticed after `import *`, from pylab and in `numpy.ma` too.
+8. If I carry out an entry with just the steps that it lists, and heed its cautions, each read of a name still gets the value that it got before, apart from known limit 4.
+9. The report never tells me to move code that I've kept, as an entry or as a step that an entry needs.
+10. Any loop's place that the report prints works as a key in the settings.
+11. My scripts are only read. They're never run or changed.
 
 ## Other rules
-- Two parameters may be one object. A loop that writes into one keeps whatever reads another, until the settings promise that it's separate.
-- A move out of an `if`, a `try` or a `with` is suggested, with a caution that names the line of the last one, apart from known limit 5. Its saving assumes that it ran on every pass.
-- `len` stays put unless it's declared. But well-known functions (src/library.stet) are known to change nothing, so they hold nothing else back.
-- A call's result that's given to a pure function, as in `sum(frames)`, is trusted not to be an iterator, unless the call is recognized to make one.
-- A loop that may have no passes gets no caution.
 - Pure functions and separate arrays are declared for the whole run.
-- Any other undeclared call, and a `yield`, `await`, `with` or `import`, may change everything that the function didn't make and keep to itself.
-- A `yield` or an `await` may also change the function's separate arrays, since its caller runs meanwhile.
+- A move out of an `if`, a `try` or a `with` is suggested, with a caution that names the line of the last one, apart from known limit 5. Its saving assumes that it ran on every pass.
+- Well-known functions such as `len` and `range` (src/library.stet) are known to change nothing, so they hold nothing else back, even if they aren't declared.
+- Any other undeclared call, and a `yield`, `await`, `with` or `import`, may change everything that the function didn't make and keep to itself. A `yield` or an `await` may also change its separate arrays, since its caller runs meanwhile.
 - A pure function's inputs include the globals that it can see and its module's state. Those of the builtins, math, cmath, statistics, itertools, NumPy and SciPy have only their arguments, apart from `open`, `input`, `numpy.random`, `scipy.io`, `numpy.memmap`, README.md's four readers of NumPy's, and those that see variables, as `eval` does.
 - A declared call counts as undeclared if it's given an undeclared function, lambda or method of the script's (directly, or by way of variables and conditionals), `**`, or a keyword such as `out`, `inplace` or `key`. So does a NumPy function or array method that's given `out` by position, as in `np.add(a, b, a)`. `map`, `filter`, `iter` and `open` can't be declared, nor can `.open` or `gzip.open` and its like.
 - After NumPy's or pylab's `import *`, a builtin such as `sum` or `max` may be NumPy's. So `max(a, b)` counts as giving an axis, and `max(a, b, c)` an output.
@@ -39,22 +28,21 @@ The known limits are numbered in README.md, which also lists what's taken on tru
 - A call that makes an iterator, such as `itertools.product`, is recognized under an alias and after its module's `import *`.
 - Once the script puts a recognized file or iterator in a global dict, list or tuple, anywhere and under any name, any of its items or keys may be that one. A declared call that's given the whole collection stays too.
 - Looping over the result of an undeclared call may run a generator, so it counts as an undeclared call on each pass.
-- If a name's only values are one import and `None`, its functions are declared as after a plain import. After `from . import copy`, the function's full name is `__package__.copy`.
+- After `from . import copy`, the function's full name is `__package__.copy`.
 - A lambda is declared by the name that it's assigned to. A script's function that has a builtin's name is declared as `__main__.NAME`.
-- A method's declaration, such as `.copy`, doesn't cover a call on anything that the script shows may be an import: by way of a variable, a conditional, a collection, an attribute, or an argument or result of its own functions. Such a call can't be declared at all. Along those routes, a name in capitals such as `calib.DARK` is taken to be data, as is anything of NumPy's but its modules.
-- A calculation stays if its result may be changed in place, or is an iterator. If the result is handed to other code after the loop, it stays when it's surely a new list or array, and otherwise gets a caution.
+- A method's declaration, such as `.copy`, doesn't cover a call on anything that the script shows may be an import: by way of a variable, a conditional, a collection, an attribute, or an argument or result of its own functions. Along those routes, anything of NumPy's but its modules is taken to be data.
+- If a calculation's result is handed to other code after the loop, it stays when that's surely a new list or array, and otherwise gets a caution.
 - A generator expression counts as a comprehension if a builtin such as `sum` uses it up at once, but not if a `key` or a call in another keyword runs before it's finished.
-- A single loop counts, as do `while` loops and comprehensions. A calculation never leaves its function.
-- A `while` loop's key in the settings is its condition. Code in a key is spaced in the standard way, as in `range(n - 1)`, and its strings have single quotes.
+- A single loop counts, as do `while` loops and comprehensions.
+- A `while` loop's key in the settings is its condition. Code in a key is spaced in the standard way, as in `range(n - 1)`.
 - A loop's key that starts with `/` only matches that whole path, and the root counts as one of its folders. A doubled `/` counts as one, and `..` is a name like any other.
-- Arithmetic on literals, a bare attribute, a value in a `return` or a `raise`, and a move that saves nothing aren't suggested.
+- A bare attribute isn't suggested.
 - A `try`'s body and its `else` are separate blocks, so a step in one doesn't reach the other.
 - A top-level step stays if its annotation has an undeclared call or a side effect, or reads a name that the loop assigns, since Python runs the annotation there. In a function, an annotation never holds its step back.
 - A name in a `case` pattern, as in `case ref.kind`, or in an annotation counts as a read. A step that nothing reads doesn't stop its name from being followed, even if the name is assigned again in its reach.
 - A step that can leave the innermost loop doesn't stop a calculation from looking repeated, so `--explain` gives the calculation's other reason for staying.
 - A kept step is an assignment that stays. So a calculation that reads it in the same innermost loop doesn't look repeated, and is neither counted nor explained.
 - Kept code may still be named in another calculation's caution, or as the reason that it stays.
-- `hoist: keep` may be any part of a comment, so `# hoist: keeping this` counts.
 - Two cautions of an entry are the same if they have the same words and line.
 - A calculation is quoted on one line, without its comments. A line break inside a string is shown as a space.
 - A script that's named twice, by any path or link, is examined once. One that can't be read doesn't stop the advice for the others.
