@@ -249,6 +249,16 @@ test "another function of the same name may be given anything" {
   expect is_declared_with("{start}\n{name}(frame)", [name, ".{function}"])
 }
 
+test "once a module is passed around, any object's method may be its call that runs an argument" {
+  (module, function, _) = runner()
+  call = "def f(camera, p): camera.{function}"
+  expect is_declared("import {module}\n{call}(p)", ".{function}")
+
+  start = "import {module}\n{each("xp = ", "print")}({each(module, module.cut('.').0)})"
+  expect not is_declared("{start}\n{call}(p)", ".{function}")
+  expect is_declared_with("{start}\n{call}(abs)", [".{function}", "abs"])
+}
+
 // Gives a declared quad this function, by each route.
 fn quad_of(function: Str) -> Callee {
   route = each(

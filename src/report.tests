@@ -39,6 +39,13 @@ test "another function of the same name gets none" {
   expect cautions_for(source, [name, ".{function}"]).is_empty()
 }
 
+test "once NumPy is passed around, any object's method of a reader's name gets a caution" {
+  function = reader()
+  source = "import numpy as np\ndef f(camera, p):\n for x in range(9): v = camera.{function}(p)"
+  expect cautions_for(source, [".{function}"]).is_empty()
+  expect cautions_for("{source}\nxp = np", [".{function}"]) == [reads_file(3)]
+}
+
 // `body` begins on line 4, in a loop.
 fn cautions_in(body: Str) -> List<Text> {
   names = ["load", "loadtxt", "genfromtxt", "fromfile", "lib.npyio.load"].map(name => "np.{name}")
