@@ -1,19 +1,16 @@
+import ./declarations { declaring }
 import ./import_styles { each_import, each_namesake, each_numpy_import, is_in_variable }
 import ./python { Python }
 
-// The last call in the script, if just one name is declared pure.
-fn last_callee(source: Str, declared: Str) -> Callee {
-  last_callee_with(source, Config { pure: Map.of_pairs([(copy declared, Pure { cost: 5 })]) })
-}
-
-fn last_callee_with(source: Str, settings: Config) -> Callee {
+// The last call in the script.
+fn last_callee(source: Str, settings: Config) -> Callee {
   script = Python.lower(source)
   calls = Calls.new(script, settings)
   step = script.steps.find_last_where(step => step.action is :call(_)) else panic("no call")
   calls.callee(step)
 }
 
-fn is_declared(source: Str, declared: Str) -> Bool { last_callee(source, declared).cost == 5 }
+fn is_declared(source: Str, names: Str) -> Bool { last_callee(source, declaring(names)).cost == 5 }
 
 test is_declared {
   "import numpy as np\nnp.median(a)", "numpy.median"    => true
@@ -47,7 +44,7 @@ test "a pure function isn't pure when it's told to write to an argument" {
     "a, copy=False",
     "a, key=b",
   )
-  callee = last_callee("import numpy\nnumpy.median({arguments})", "numpy.median")
+  callee = last_callee("import numpy\nnumpy.median({arguments})", declaring("numpy.median"))
   expect callee.cost is none and callee.result is none
 }
 
@@ -62,7 +59,7 @@ test "nor is it when NumPy is given `out` by position" {
   call = "import numpy as np\nnp.{function}({inputs}"
   expect is_declared("{call})", "numpy.{function}")
   expect is_declared("{call}, order=c)", "numpy.{function}")
-  expect last_callee("{call}, c)", "numpy.{function}").result is none
+  expect last_callee("{call}, c)", declaring("numpy.{function}")).result is none
   expect not is_declared("{call}, c)", "numpy.{function}")
 }
 
@@ -74,34 +71,33 @@ test "a function that does its work later can't be declared" {
 test "a declaration says what a function returns, unless that's known to be an iterator" {
   (returns, expected) =
     each((config.Returns.number, Result.number), (config.Returns.array, Result.array))
-  pure = Pure { cost: 5, returns }
-  settings = Config { pure: Map.of_pairs([("f", pure), ("zip", pure)]) }
-  expect last_callee_with("f(a)", settings).result == expected
-  expect last_callee_with("zip(a)", settings).result == :iterator
+  settings = declaring("f zip", returns)
+  expect last_callee("f(a)", settings).result == expected
+  expect last_callee("zip(a)", settings).result == :iterator
 }
 
 test "a well-known function changes nothing, but isn't declared by that" {
-  expect last_callee("range(n)", "")
+  expect last_callee("range(n)", Config {})
     == Callee { name: "range", cost: none, result: :positions, is_lazy: false }
 
-  expect last_callee("print(a, file=b)", "").result is none
-  expect last_callee("import numpy\nnumpy.empty(3)", "").result == :array
-  expect last_callee("import numpy\nnumpy.empty(3, dtype=object)", "").result == :anything
-  expect last_callee("def f(): yield\nf()", "f").result == :iterator
+  expect last_callee("print(a, file=b)", Config {}).result is none
+  expect last_callee("import numpy\nnumpy.empty(3)", Config {}).result == :array
+  expect last_callee("import numpy\nnumpy.empty(3, dtype=object)", Config {}).result == :anything
+  expect last_callee("def f(): yield\nf()", declaring("f")).result == :iterator
 }
 
 test "a reduction only gives a number if it's of the whole array" {
   function = each("sum mean median std var min max nanmean nanmedian any all argmax".words().list())
   (name, whole) = each(("numpy.{function}", "numpy.{function}(a"), (".{function}", "a.{function}("))
-  settings = Config { pure: Map.of_pairs([(name, Pure { cost: 5, returns: :number })]) }
+  settings = declaring(name, returns: :number)
   start = "import numpy\ndef f(a): {whole}"
-  expect last_callee_with("{start})", settings).result == :number
+  expect last_callee("{start})", settings).result == :number
 
   comma = if whole.ends_with("(") { "" } else { ", " }
-  expect last_callee_with("{start}{comma}dtype=float)", settings).result == :number
+  expect last_callee("{start}{comma}dtype=float)", settings).result == :number
 
   part = each("0", "(1, 2)", "axis=0", "keepdims=True")
-  expect last_callee_with("{start}{comma}{part})", settings).result == :array
+  expect last_callee("{start}{comma}{part})", settings).result == :array
 }
 
 test "so does a percentile, or any other function that takes an axis" {
@@ -110,9 +106,9 @@ test "so does a percentile, or any other function that takes an axis" {
     ("stats.skew", "a", "axis=0"),
     ("any", "a", "axis=0"),  // NumPy's, after `from numpy import *`
   )
-  settings = Config { pure: Map.of_pairs([(copy name, Pure { cost: 5, returns: :number })]) }
-  expect last_callee_with("{name}({whole})", settings).result == :number
-  expect last_callee_with("{name}({whole}, {part})", settings).result == :array
+  settings = declaring(name, returns: :number)
+  expect last_callee("{name}({whole})", settings).result == :number
+  expect last_callee("{name}({whole}, {part})", settings).result == :array
 }
 
 test "a lambda that has a name is still a lambda when it's given to a declared call" {
@@ -136,15 +132,14 @@ test "a call that's given one of the script's functions is declared just if that
   (definition, name) = own_function()
   source = "{definition}\ndef last(): {each("quad(g, 0)", "quad(func=g)", "quad(a or g)")}"
   expect not is_declared(source, "quad")
-
-  both = Config { pure: Map.of(["quad", name], key => (copy key, Pure { cost: 5 })) }
-  expect last_callee_with(source, both).cost == 5
+  expect is_declared(source, "quad {name}")
 }
 
 test "a lambda is declared by the name that it's assigned to" {
   expect is_declared("gauss = lambda x: x\ngauss(a)", "gauss")
   expect not is_declared("gauss = lambda x: x\ngauss = other\ngauss(a)", "gauss")
-  expect last_callee("each = lambda a: (x for x in a)\neach(a)", "each").result == :iterator
+  expect last_callee("each = lambda a: (x for x in a)\neach(a)", declaring("each")).result
+    == :iterator
 }
 
 test "data isn't taken for a function" {
@@ -199,11 +194,6 @@ test "np.log1p(a, a) and a.clip(0, 1, a) write into a" {
   expect not is_declared("def f(a): a.clip(0, 1, a)", ".clip")
 }
 
-fn is_declared_with(source: Str, declared: [Text]) -> Bool {
-  settings = Config { pure: Map.of(declared, name => (name, Pure { cost: 5 })) }
-  last_callee_with(source, settings).cost == 5
-}
-
 // Each function that runs its first argument, with its module and that argument's label.
 fn runner() -> (Str, Str, Str) {
   each(
@@ -225,9 +215,9 @@ test "a call that runs its first argument is declared just if both are, however 
   (start, name) = each_import(module, function)
   arguments = if label != "" and each(false, true) { "x=a, {label}g, y=b" } else { "g, a, y=b" }
   source = "{start}\nfrom noise import g, a, b\n{name}({arguments})"
-  expect is_declared_with(source, [name, ".{function}", "g"]) == not is_in_variable(start, module)
-  expect not is_declared_with(source, [name, ".{function}", "a", "b"])
-  expect not is_declared_with(source, ["g"])
+  expect is_declared(source, "{name} .{function} g") == not is_in_variable(start, module)
+  expect not is_declared(source, "{name} .{function} a b")
+  expect not is_declared(source, "g")
 }
 
 test "that holds for the other modules that offer it too" {
@@ -239,14 +229,14 @@ test "that holds for the other modules that offer it too" {
     "scipy.optimize.minpack.curve_fit",
     "scipy.optimize.zeros.brentq",
   )
-  expect is_declared_with("{name}(g)", [copy name, "g"])
+  expect is_declared("{name}(g)", "{name} g")
   expect not is_declared("{name}(g)", name)
 }
 
 test "another function of the same name may be given anything" {
   (module, function, _) = runner()
   (start, name) = each_namesake(module, function)
-  expect is_declared_with("{start}\n{name}(frame)", [name, ".{function}"])
+  expect is_declared("{start}\n{name}(frame)", "{name} .{function}")
 }
 
 test "once a module is passed around, any object's method may be its call that runs an argument" {
@@ -256,7 +246,7 @@ test "once a module is passed around, any object's method may be its call that r
 
   start = "import {module}\n{each("xp = ", "print")}({each(module, module.cut('.').0)})"
   expect not is_declared("{start}\n{call}(p)", ".{function}")
-  expect is_declared_with("{start}\n{call}(abs)", [".{function}", "abs"])
+  expect is_declared("{start}\n{call}(abs)", ".{function} abs")
 }
 
 // Gives a declared quad this function, by each route.
@@ -279,8 +269,7 @@ fn quad_of(function: Str) -> Callee {
     p = make()
     {route.replace("IT", function)}
     """
-  names = "quad steady flat noise.profile .level abs open".words().list()
-  last_callee_with(source, Config { pure: Map.of(names, name => (copy name, Pure { cost: 5 })) })
+  last_callee(source, declaring("quad steady flat noise.profile .level abs open"))
 }
 
 test "a declared function is known to be one by any route" {
@@ -319,13 +308,12 @@ test "so is a function that can't be seen, or that may have been swapped for ano
     "if p: input = steady\nquad(input)",
   )
   source = "from scipy.integrate import quad\nfrom noise import steady\n{code}"
-  expect not is_declared_with(source, ["quad", "steady"])
+  expect not is_declared(source, "quad steady")
 }
 
 // What the last call gives, if this name is declared a number. It's none if the call may write.
 fn result_as_number(source: Str, name: Str) -> Result? {
-  settings = Config { pure: Map.of_pairs([(copy name, Pure { cost: 5, returns: :number })]) }
-  last_callee_with(source, settings).result
+  last_callee(source, declaring(name, returns: :number)).result
 }
 
 test "NumPy's arguments mean the same, however its function is imported" {
@@ -354,9 +342,7 @@ test "nor does one that may come from the script's own package" {
 test "a method's declaration doesn't cover a function, however it's imported" {
   (start, name) = each_import(each("shutil", "numpy", "numpy.ma"), "copy")
   expect not is_declared("{start}\n{each("", "def f(): ")}{name}(a)", ".copy")
-  expect not is_declared_with("{start}\nscipy.integrate.quad({name})", [
-    "scipy.integrate.quad", ".copy",
-  ])
+  expect not is_declared("{start}\nscipy.integrate.quad({name})", "scipy.integrate.quad .copy")
 }
 
 test "nor one of the script's own package, which has a name to declare it by" {
@@ -364,7 +350,7 @@ test "nor one of the script's own package, which has a name to declare it by" {
   source = "from {each(".", "..", ".tools")} import {each(function, "{function} as {function}")}\n{function}(a)"
   expect not is_declared(source, ".{function}")
 
-  name = last_callee(source, "").name else panic("--explain names it")
+  name = last_callee(source, Config {}).name else panic("--explain names it")
   expect is_declared(source, name)
 }
 

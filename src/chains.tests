@@ -1,10 +1,9 @@
-import ./config { Pure }
+import ./declarations { declaring }
 import ./python { Python }
 
 // How many loops `pure(k)` leaves, and the steps that it needs.
 fn chain_in(source: Str) -> (Int, Text) {
-  settings = Config { pure: Map.of(["pure", "zip"], name => (copy name, Pure { cost: 1 })) }
-  analysis = Analysis.new(Python.lower(source), settings)
+  analysis = Analysis.new(Python.lower(source), declaring("pure zip"))
   script = analysis.script
   root = script.steps.find_where(step => script.quote(step.span) == "pure(k)") else panic("no call")
   left = analysis.move(root).left

@@ -1,4 +1,4 @@
-import ./config { Pure }
+import ./declarations { declaring }
 import ./python { Python }
 
 // Whether running `change` in a loop may alter what the variable `a` holds. `p` and `q` are
@@ -6,7 +6,7 @@ import ./python { Python }
 fn changes_a(setup: Str, change: Str) -> Bool {
   body = "{setup}\nfor i in range(9):\n {change.replace("\n", "\n ")}\n a"
   script = Python.lower("import numpy as np\ndef f(p, q):\n {body.replace("\n", "\n ")}")
-  config = Config { pure: Map.of_pairs([("pure", Pure { cost: 1 })]) }
+  config = declaring("pure")
   effects = trace(script, config, Calls.new(script, config))
   steps = script.loops.last() else panic("there's a loop")
   reads = effects[steps.end - 3].reads

@@ -1,20 +1,15 @@
-import ./config { Pure }
+import ./declarations { declaring }
 import ./import_styles { each_import, is_in_variable }
 import ./python { Python }
 
-const declared: Config = Config {
-  pure: Map.of_pairs([
-    ("pure", Pure { cost: 1 }),
-    ("calib.gain", Pure { cost: 1, returns: :number }),
-    ("math.sqrt", Pure { cost: 1 }),
-    ("numpy.zeros", Pure { cost: 1 }),
-    ("numpy.load", Pure { cost: 1 }),
-    ("numpy.random.get_state", Pure { cost: 1 }),
-    ("zip", Pure { cost: 1 }),
-    (".rows", Pure { cost: 1 }),
-  ]),
-  separate_arrays: ["f.out"],
+fn usual_settings() -> Config {
+  var settings = declaring("pure math.sqrt numpy.zeros numpy.load numpy.random.get_state zip .rows")
+  settings.pure["calib.gain"] = config.Pure { cost: 5, returns: :number }
+  settings.separate_arrays.push("f.out")
+  settings
 }
+
+const declared: Config = usual_settings()
 
 fn move_in(source: Str, expression: Str, settings: Config = declared) -> Move {
   analysis = Analysis.new(Python.lower(source), settings)
@@ -292,13 +287,8 @@ test "a call that plainly makes an iterator is known to, whether or not it's dec
     "gzip.open(p)",
     "io.open(p)",
   )
-  names: List<Text> = if each(false, true) {
-    ["pure", "ticks", "lazy", "pairs", ".rows", ".cells", "C.rows", ".open", "gzip.open", "io.open"]
-  } else {
-    ["pure"]
-  }
-
-  settings = Config { pure: Map.of(names, name => (name, Pure { cost: 1 })) }
+  makers = "ticks lazy pairs .rows .cells C.rows .open gzip.open io.open"
+  settings = declaring("pure {each("", makers)}")
   start = "{iterator_makers}\ndef f(p):\n"
   expect move_in("{start} it = {made}\n for x in range(9): v = pure(it)", "pure(it)", settings).left
     == 0
@@ -316,20 +306,20 @@ test "a declared generator method gives each pass a generator of its own" {
 }
 
 test "a median along an axis is an array, which isn't shared if it's changed" {
-  settings = config.parse(`{"pure": {"numpy.median": {"cost": 9, "returns": "number"}}}`)
+  settings = declaring("numpy.median", returns: :number)
   source = "import numpy\nfor x in range(9):\n sky = numpy.median(stack, axis=0)\n sky -= x"
   expect move_in(source, "numpy.median(stack, axis=0)", settings).left == 0
 }
 
 test "a declared eval stays in the loop that assigns to a variable in its formula" {
-  settings = config.parse(`{"pure": {"eval": {"cost": 9, "returns": "number"}}}`)
+  settings = declaring("eval", returns: :number)
   source = "def f():\n for x in range(9): v = eval('x * 2')"
   expect move_in(source, "eval('x * 2')", settings).left == 0
 }
 
 test "a builtin that reaches variables without naming them has those as its inputs" {
   call = each("eval(p)", "exec(p)", "locals()", "globals()", "vars()")
-  settings = Config { pure: Map.of([call.cut('(').0], name => (copy name, Pure { cost: 1 })) }
+  settings = declaring(call.cut('(').0)
   source = each("for x in range(9): {call}", "def f(p):\n global x\n for x in range(9): {call}")
   expect move_in(source, call, settings).left == 0
 }
@@ -417,9 +407,8 @@ fn leaves_loop(
   declared_names: Str,
   helpers: Str = iterator_helpers,
 ) -> Bool {
-  pure = Map.of(declared_names.words().list(), name => (copy name, Pure { cost: 1 }))
   source = "{helpers}\n{definitions}\ndef last(p):\n for x in range(9): v = {expression}"
-  move_in(source, expression, Config { pure }).left > 0
+  move_in(source, expression, declaring(declared_names)).left > 0
 }
 
 // Each way to write a function `make` that may return IT.

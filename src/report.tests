@@ -1,14 +1,13 @@
-import ./config { Pure }
+import ./declarations { declaring }
 import ./import_styles { each_import, each_namesake, is_in_variable }
 import ./python { Python }
 
-fn report_for(source: Str, declared: [Text]) -> Text {
-  settings = Config { pure: Map.of(declared, name => (name, Pure { cost: 5 })) }
-  text([Findings.new("a.py", Python.lower(source), settings)], explains: false)
+fn report_for(source: Str, declared: Str) -> Text {
+  text([Findings.new("a.py", Python.lower(source), declaring(declared))], explains: false)
 }
 
 // The cautions for a script that has one suggestion.
-fn cautions_for(source: Str, declared: [Text]) -> List<Text> {
+fn cautions_for(source: Str, declared: Str) -> List<Text> {
   report = report_for(source, declared)
   expect report.lines().count(line => line.starts_with("#")) == 1
   report.lines().filter_map(line => line.strip_prefix("   Careful: ").map(rest => copy rest))
@@ -26,9 +25,9 @@ test "each reader gets a caution, however it's imported" {
   (start, name) = each_import("numpy", function)
   source = "def f(p):\n for x in range(9): v = {name}(p)\n{start}"
   if is_in_variable(start, "numpy") {
-    expect report_for(source, [name, ".{function}"]).starts_with("No repeated work")
+    expect report_for(source, "{name} .{function}").starts_with("No repeated work")
   } else {
-    expect cautions_for(source, [name, ".{function}"]) == [reads_file(2)]
+    expect cautions_for(source, "{name} .{function}") == [reads_file(2)]
   }
 }
 
@@ -36,19 +35,19 @@ test "another function of the same name gets none" {
   function = reader()
   (start, name) = each_namesake("numpy", function)
   source = "def f(p):\n for x in range(9): v = {name}(p)\n{start}"
-  expect cautions_for(source, [name, ".{function}"]).is_empty()
+  expect cautions_for(source, "{name} .{function}").is_empty()
 }
 
 test "once NumPy is passed around, any object's method of a reader's name gets a caution" {
   function = reader()
   source = "import numpy as np\ndef f(camera, p):\n for x in range(9): v = camera.{function}(p)"
-  expect cautions_for(source, [".{function}"]).is_empty()
-  expect cautions_for("{source}\nxp = np", [".{function}"]) == [reads_file(3)]
+  expect cautions_for(source, ".{function}").is_empty()
+  expect cautions_for("{source}\nxp = np", ".{function}") == [reads_file(3)]
 }
 
 // `body` begins on line 4, in a loop.
 fn cautions_in(body: Str) -> List<Text> {
-  names = ["load", "loadtxt", "genfromtxt", "fromfile", "lib.npyio.load"].map(name => "np.{name}")
+  names = "np.load np.loadtxt np.genfromtxt np.fromfile np.lib.npyio.load"
   cautions_for("import numpy as np\ndef f(p, q):\n for x in range(9):\n  {body}", names)
 }
 
