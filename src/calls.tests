@@ -1,5 +1,5 @@
 import ./declarations { declaring }
-import ./import_styles { each_import, each_namesake, each_numpy_import, is_in_variable }
+import ./import_styles { ImportStyle, each_import, each_namesake, each_numpy_import }
 import ./python { Python }
 
 // The last call in the script.
@@ -212,10 +212,10 @@ fn runner() -> (Str, Str, Str) {
 
 test "a call that runs its first argument is declared just if both are, however it's imported" {
   (module, function, label) = runner()
-  (start, name) = each_import(module, function)
+  ImportStyle { start, name, is_in_variable } = each_import(module, function)
   arguments = if label != "" and each(false, true) { "x=a, {label}g, y=b" } else { "g, a, y=b" }
   source = "{start}\nfrom noise import g, a, b\n{name}({arguments})"
-  expect is_declared(source, "{name} .{function} g") == not is_in_variable(start, module)
+  expect is_declared(source, "{name} .{function} g") == not is_in_variable
   expect not is_declared(source, "{name} .{function} a b")
   expect not is_declared(source, "g")
 }
@@ -235,7 +235,7 @@ test "that holds for the other modules that offer it too" {
 
 test "another function of the same name may be given anything" {
   (module, function, _) = runner()
-  (start, name) = each_namesake(module, function)
+  ImportStyle { start, name, .. } = each_namesake(module, function)
   expect is_declared("{start}\n{name}(frame)", "{name} .{function}")
 }
 
@@ -318,7 +318,7 @@ fn result_as_number(source: Str, name: Str) -> Result? {
 
 test "NumPy's arguments mean the same, however its function is imported" {
   function = each("sqrt multiply median nanmean sum max clip percentile".words().list())
-  (start, name) = each_numpy_import(function)
+  ImportStyle { start, name, .. } = each_numpy_import(function)
 
   // A name that may have several values can't be declared at all.
   can_declare = is_declared("{start}\n{name}(a)", name)
@@ -330,7 +330,8 @@ test "NumPy's arguments mean the same, however its function is imported" {
 }
 
 test "another function of the same name takes no output or axis by position" {
-  (start, name) = each_namesake(each("numpy", "numpy.ma", "pylab"), each("multiply", "median"))
+  ImportStyle { start, name, .. } =
+    each_namesake(each("numpy", "numpy.ma", "pylab"), each("multiply", "median"))
   if name.starts_with("camera.") { return }  // It may be an array, whose methods take them too.
   expect result_as_number("{start}\n{name}({each("a, b", "a, b, c")})", name) == :number
 }
@@ -340,7 +341,7 @@ test "nor does one that may come from the script's own package" {
 }
 
 test "a method's declaration doesn't cover a function, however it's imported" {
-  (start, name) = each_import(each("shutil", "numpy", "numpy.ma"), "copy")
+  ImportStyle { start, name, .. } = each_import(each("shutil", "numpy", "numpy.ma"), "copy")
   expect not is_declared("{start}\n{each("", "def f(): ")}{name}(a)", ".copy")
   expect not is_declared("{start}\nscipy.integrate.quad({name})", "scipy.integrate.quad .copy")
 }

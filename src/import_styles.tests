@@ -1,6 +1,18 @@
-// Each way for a script to get at a module's function, as its first lines and the name that it then
-// calls.
-pub fn each_import(module: Str, function: Str) -> (Text, Text) {
+// A way for a script to get at a module's function.
+pub data ImportStyle {
+  start: Text,  // the script's first lines
+  name: Text,   // what it then calls
+
+  // The module is put in a variable, through which no call can be declared.
+  is_in_variable: Bool = false,
+}
+
+pub fn each_import(module: Str, function: Str) -> ImportStyle {
+  if each(false, true) {
+    start = "import {module}\nm = {module}"
+    return ImportStyle { start, name: "m.{function}", is_in_variable: true }
+  }
+
   (package, inner) = module.cut_last('.')
   plain = "import {module}"
   (start, prefix) = each(
@@ -15,16 +27,12 @@ pub fn each_import(module: Str, function: Str) -> (Text, Text) {
     (inner.map(name => "from {package} import {name}") else plain, "{inner else module}."),
     (inner.map(_ => "from {package} import *") else plain, "{inner else module}."),
     ("try: import {module} as m\nexcept ImportError: m = None", "m."),
-    ("import {module}\nm = {module}", "m."),
   )
-  (start, "{prefix}{function}")
+  ImportStyle { start, name: "{prefix}{function}" }
 }
 
-// Whether those first lines put the module in a variable, through which no call can be declared.
-pub fn is_in_variable(start: Str, module: Str) -> Bool { start.ends_with("m = {module}") }
-
 // Each way to get at a function that only has the name of the module's.
-pub fn each_namesake(module: Str, function: Str) -> (Text, Text) {
+pub fn each_namesake(module: Str, function: Str) -> ImportStyle {
   (start, prefix) = each(
     ("import {module}, other", "other."),
     ("import {module}\nfrom other import *", ""),
@@ -32,11 +40,11 @@ pub fn each_namesake(module: Str, function: Str) -> (Text, Text) {
     ("from {module} import *\ndef {function}(a): pass", ""),
     ("import {module}\ncamera = make()", "camera."),
   )
-  (start, "{prefix}{function}")
+  ImportStyle { start, name: "{prefix}{function}" }
 }
 
 // Each way to import one of NumPy's functions, or its version for masked arrays, from any module.
-pub fn each_numpy_import(function: Str) -> (Text, Text) {
+pub fn each_numpy_import(function: Str) -> ImportStyle {
   module = each(
     "numpy",
     "numpy.ma",

@@ -1,5 +1,5 @@
 import ./declarations { declaring }
-import ./import_styles { each_import, is_in_variable }
+import ./import_styles { ImportStyle, each_import }
 import ./python { Python }
 
 fn usual_settings() -> Config {
@@ -495,8 +495,8 @@ test "an iterator is known to be one, however its function is imported" {
     ("numpy", "ndindex"),
     ("pylab", "ndindex"),
   )
-  (start, name) = each_import(module, function)
-  if is_in_variable(start, module) { return }
+  ImportStyle { start, name, is_in_variable } = each_import(module, function)
+  if is_in_variable { return }
   expect not leaves_loop(start, "{name}(p)", name)
   expect not leaves_loop("{start}\ndef make(p): return {name}(p)", "make(p)", "make")
 }

@@ -1,5 +1,5 @@
 import ./declarations { declaring }
-import ./import_styles { each_import, each_namesake, is_in_variable }
+import ./import_styles { ImportStyle, each_import, each_namesake }
 import ./python { Python }
 
 fn report_for(source: Str, declared: Str) -> Text {
@@ -22,9 +22,9 @@ fn reader() -> Str { each("load", "loadtxt", "genfromtxt", "fromfile") }
 
 test "each reader gets a caution, however it's imported" {
   function = reader()
-  (start, name) = each_import("numpy", function)
+  ImportStyle { start, name, is_in_variable } = each_import("numpy", function)
   source = "def f(p):\n for x in range(9): v = {name}(p)\n{start}"
-  if is_in_variable(start, "numpy") {
+  if is_in_variable {
     expect report_for(source, "{name} .{function}").starts_with("No repeated work")
   } else {
     expect cautions_for(source, "{name} .{function}") == [reads_file(2)]
@@ -33,7 +33,7 @@ test "each reader gets a caution, however it's imported" {
 
 test "another function of the same name gets none" {
   function = reader()
-  (start, name) = each_namesake("numpy", function)
+  ImportStyle { start, name, .. } = each_namesake("numpy", function)
   source = "def f(p):\n for x in range(9): v = {name}(p)\n{start}"
   expect cautions_for(source, "{name} .{function}").is_empty()
 }
