@@ -4,6 +4,7 @@ import ./imports
 import ./iterators { Iterators }
 import ./library { Result, Special }
 import ./python { Call, Script, Variable }
+import ./references { Name, References }
 import ./savings { Cost }
 
 pub data Callee {
@@ -19,15 +20,8 @@ pub data Callee {
   may_read_open_file: Bool = false,
 }
 
-// A dotted name, in full and as the script writes it, such as numpy.median and np.median.
-type Name { full: Text, written: Text }
-
 pub type Calls {
-  names: List<Name?>,  // for each step
-
-  // The steps that only lead to a longer name or a call, as `np` does in np.median(a), each with
-  // the name that comes next.
-  pub readonly prefixes: Map<Size, Text?>,
+  pub readonly references: References,
 
   // The modules that the script passes around or assigns into, as in math.pi = 3, or whose name a
   // call may assign to.
@@ -47,8 +41,7 @@ pub type Calls {
 
 pub fn Calls.new(script: Script, config: Config) -> Calls {
   var calls = Calls {
-    names: [],
-    prefixes: Map(),
+    references: References.new(script),
     patched: Set(),
     undeclared_functions: Set(),
     import_receivers: Set(),
@@ -58,22 +51,13 @@ pub fn Calls.new(script: Script, config: Config) -> Calls {
   }
 
   for step in script.steps {
-    calls.names.push(match step.action {
-      :read(id) => name_of(script.variables[id])
-      :attribute(attribute) => calls.names[step.operands[0]]?.dot(attribute)
-      else => none
-    })
-
-    match step.action {
-      :attribute(attribute) => calls.prefixes[step.operands[0]] = attribute
-      :call(call) => calls.prefixes[step.operands[0]] = call.method
-      :bind(id) | :may_bind(id) => calls.assigned_values[id].push(step.operands[0])
-      else => {}
-    }
+    if step.action is :bind(id) | :may_bind(id) { calls.assigned_values[id].push(step.operands[0]) }
   }
 
   for id in 0..script.steps.size {
-    if calls.names[id] is some(name) and not calls.prefixes.has(id) { calls.patched.add(name.full) }
+    if calls.references.names[id] is some(name) and calls.references.is_passed_on(id) {
+      calls.patched.add(name.full)
+    }
   }
 
   for variable in script.variables {
@@ -82,7 +66,7 @@ pub fn Calls.new(script: Script, config: Config) -> Calls {
     }
   }
 
-  calls.import_receivers = imports.find_receivers(script, calls)
+  calls.import_receivers = imports.find_receivers(script, calls.references)
   calls.undeclared_functions = calls.find_undeclared_functions(script, config)
   for id, step in script.steps {
     if step.action is :call(call) {
@@ -109,66 +93,26 @@ pub fn Calls.may_read_open_file(self, step: Size) -> Bool {
 }
 
 // Whether the step is an import, a function or a class, or something in one.
-pub fn Calls.is_named(self, step: Size) -> Bool { @names[step] is not none }
+pub fn Calls.is_named(self, step: Size) -> Bool { @references.is_named(step) }
 
 // Whether the step names a constant or leads to a function that nothing can alter, as math.pi does.
 pub fn Calls.is_unalterable(self, step: Size) -> Bool {
-  name = @names[step] else return false
+  name = @references.names[step] else return false
   if @patched.has(name.full.cut('.').0) { return false }
-  next = @prefixes.get(step) else return library.is_constant(name.full)
+  next = @references.prefixes.get(step) else return library.is_constant(name.full)
   library.is_stateless(if next is some(last) { name.dot(last).full } else { name.full })
-}
-
-fn Name.dot(self, attribute: Str) -> Name {
-  Name { full: "{@full}.{attribute}", written: "{@written}.{attribute}" }
-}
-
-fn name_of(variable: Variable) -> Name? {
-  (full, written) = match variable.origin {
-    :assigned => return none
-    :builtin => ("builtins.{variable.name}", variable.name)
-    :imported(module) => (module, variable.name)
-    :defined(path) => ("__main__.{path}", path)
-  }
-
-  Name { full, written: if variable.is_misleading { full } else { written } }
 }
 
 fn declaration(config: Config, name: Name) -> Pure? {
   config.pure.get(name.full) else config.pure.get(name.written)
 }
 
-// The name to declare a step's value by, or else its method. A declaration of ".copy" is for
-// objects, so it doesn't match a module's shutil.copy.
-fn Calls.function_name(self, step: Size, method_name: Text?) -> Name? {
-  match (@names[step], method_name) {
-    (some(base), some(method)) => base.dot(method)
-    (some(base), none) => Name {
-      full: unlike_method(base.full),
-      written: unlike_method(base.written),
-    }
-    (none, some(method)) => Name { full: ".{method}", written: ".{method}" }
-    (none, none) => none
-  }
-}
-
-// After `from . import copy`, the function's full name would be the method's.
-fn unlike_method(name: Str) -> Text {
-  if name.cut_last('.').0.is_empty() { "__package__{name}" } else { name }
-}
-
-// The full name of the function that the step calls, or .NAME for a method.
-pub fn Calls.full_name(self, script: Script, step: Size) -> Text? {
-  :call(call) = script.steps[step].action else return none
-  @function_name(script.steps[step].operands[0], call.method)?.full
-}
-
 fn Calls.identify(self, script: Script, config: Config, call: Call, operands: [Size]) -> Callee {
-  name = @function_name(operands[0], call.method)
+  name = @references.function_name(operands[0], call.method)
     else return Callee { name: none, cost: none, result: none, is_lazy: false }
 
   positional_count = operands.size - 1 - call.keywords.size
-  candidates = @possible_functions(script, call, operands[0]) + [name.full]
+  candidates = @references.possible_functions(script, call, operands[0]) + [name.full]
   is_lazy = candidates.any(full => library.makes_iterator(full))
 
   // A function that's passed as an argument will probably be called, unless it's to len or the
@@ -221,26 +165,9 @@ fn Calls.special(self, script: Script, call: Call, step: Size) -> Special? {
     if is_passed_around and not @is_named(step) { return found }
   }
 
-  @possible_functions(script, call, step).filter_map(name => library.special(name)).first()
-}
-
-// The full name of each library function that a call may be of. A relative import is never one.
-fn Calls.possible_functions(self, script: Script, call: Call, step: Size) -> List<Text> {
-  suffix = call.method.map(method => ".{method}") else ""
-  @possible_names(script, step).filter(name => not name.starts_with(".")).map(name => name + suffix)
-}
-
-// The step's full name, and any others that its imports may give it.
-pub fn Calls.possible_names(self, script: Script, step: Size) -> List<Text> {
-  var names: List<Text> = match script.steps[step].action {
-    :read(id) => script.variables[id].imports
-    :attribute(attribute) =>
-      @possible_names(script, script.steps[step].operands[0]).map(base => "{base}.{attribute}")
-    else => []
-  }
-
-  if @names[step] is some(name) { names.push_unique(name.full) }
-  names
+  @references.possible_functions(script, call, step)
+    .filter_map(name => library.special(name))
+    .first()
 }
 
 fn first_argument(call: Call, operands: [Size], keyword: Str?) -> Size? {
@@ -254,8 +181,8 @@ fn Calls.is_declared_function(self, script: Script, config: Config, step: Size) 
   @sources(script, step).all(id => {
     found = match script.steps[id].action {
       :attribute(_) if @import_receivers.has(script.steps[id].operands[0]) => none
-      :attribute(attribute) => @function_name(script.steps[id].operands[0], attribute)
-      else => @names[id]
+      :attribute(attribute) => @references.function_name(script.steps[id].operands[0], attribute)
+      else => @references.names[id]
     }
 
     found is some(name) and declaration(config, name) is not none and not library.is_lazy(name.full)
@@ -286,7 +213,10 @@ fn is_only_assigned(variable: Variable) -> Bool {
 }
 
 fn Calls.is_object_dtype(self, script: Script, step: Size) -> Bool {
-  if @names[step] is some(name) { return name.full is "builtins.object" | "numpy.object_" }
+  if @references.names[step] is some(name) {
+    return name.full is "builtins.object" | "numpy.object_"
+  }
+
   script.steps[step].action is :constant
     and script.quote(script.steps[step].span) is "'object'" | `"object"` | "'O'" | `"O"`
 }
@@ -301,7 +231,7 @@ fn Calls.find_undeclared_functions(self, script: Script, config: Config) -> Set<
     known = variables.size
     for id, step in script.steps {
       takes_one = step.operands.any(operand => steps.has(operand))
-      is_declared = @names[id] is some(name) and declaration(config, name) is not none
+      is_declared = @references.names[id] is some(name) and declaration(config, name) is not none
       is_one = match step.action {
         :foreign => not step.operands.is_empty()
         :read(variable) =>

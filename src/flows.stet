@@ -1,9 +1,9 @@
 // Follows chosen values all through a script, by way of its variables, collections and functions.
 // `effects` looks at one function at a time, and forgets what an object is once others can reach
 // it.
-import ./calls { Calls }
 import ./library
 import ./python { Body, Call, Script, Step }
+import ./references { References }
 
 // How to get from a value to a part of it: [] for an item, and () for what calling it returns. So
 // "()[]" is an item of a function's result. A final * stands for any more of those, or none.
@@ -50,7 +50,7 @@ data Link { from: Place, from_trail: Trail, to: Place, to_trail: Trail, is_addit
 
 pub type Flows {
   script: read Script,
-  calls: read Calls,
+  references: read References,
   declared: Set<Size>,
   links: List<Link> = [],
 
@@ -61,8 +61,8 @@ pub type Flows {
 
 // A `declared` call isn't taken to give back its argument, since its declaration says whether it
 // may.
-pub fn Flows.new(script: Script, calls: Calls, take declared: Set<Size>) -> Flows {
-  var flows = Flows { script, calls, declared }
+pub fn Flows.new(script: Script, references: References, take declared: Set<Size>) -> Flows {
+  var flows = Flows { script, references, declared }
   flows.link_variables()
   for id, step in script.steps { flows.link_step(id, step) }
   for body in script.bodies { flows.link_body(body) }
@@ -280,7 +280,7 @@ fn Flows.link_step(edit self, id: Size, step: Step) {
 fn Flows.may_be_slice(self, index: Size) -> Bool { @script.steps[index].action is :collection }
 
 fn Flows.link_call(edit self, id: Size, call: Call, operands: [Size]) {
-  name = @calls.full_name(@script, id) else ""
+  name = @references.full_name(@script, id) else ""
   first_keyword = operands.size - call.keywords.size
   (by_position, by_keyword) = (operands[1..first_keyword], operands[first_keyword..])
   match library.handing_on(name) {

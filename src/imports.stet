@@ -1,23 +1,23 @@
 // Finds what looks like an object's method but may be an imported function, as xp.copy is after
 // xp = numpy.
-import ./calls { Calls }
 import ./flows { Flows, Place, Trail }
 import ./library
 import ./python { Script, Variable }
+import ./references { References }
 
 // The steps whose method or attribute may be an imported function.
-pub fn find_receivers(script: Script, calls: Calls) -> Set<Size> {
+pub fn find_receivers(script: Script, references: References) -> Set<Size> {
   var imports = List<(Place, Trail)>(), modules = List<(Place, Trail)>()
   for id in 0..script.steps.size {
-    if calls.full_name(script, id) is some("importlib.import_module" | "builtins.__import__") {
+    if references.full_name(script, id) is some("importlib.import_module" | "builtins.__import__") {
       modules.push((:step(id), ""))
     }
 
-    if calls.prefixes.has(id) { continue }
+    if not references.is_passed_on(id) { continue }
     variable = leading_import(script, id) else continue
     imports.push((:step(id), ""))
     is_module = variable.importing is :module and script.steps[id].action is :read(_)
-    if is_module or calls.possible_names(script, id).any(name => library.may_be_module(name)) {
+    if is_module or references.possible_names(script, id).any(name => library.may_be_module(name)) {
       modules.push((:step(id), ""))
     }
   }
@@ -28,13 +28,13 @@ pub fn find_receivers(script: Script, calls: Calls) -> Set<Size> {
     }
   }
 
-  found = flows_with_attributes(script, calls)
+  found = flows_with_attributes(script, references)
   (with_import, with_module) = (found.follow(imports + modules), found.follow(modules))
-  Set.of(calls.prefixes.filter_map((receiver, method) => {
+  Set.of(references.prefixes.filter_map((receiver, method) => {
     is_one = leading_import(script, receiver) is not none
       or with_module.any_at(:step(receiver), sighting => sighting.is_whole())
       or with_import.any_at(:attribute(try method), sighting => sighting.is_whole())
-    if is_one and not calls.is_named(receiver) { receiver } else { none }
+    if is_one and not references.is_named(receiver) { receiver } else { none }
   }))
 }
 
@@ -50,8 +50,8 @@ fn leading_import(script: Script, id: Size) -> read Variable? {
 
 // An attribute may have whatever any object's attribute of that name was given. And what's in a
 // module may be another module.
-fn flows_with_attributes(script: Script, calls: Calls) -> Flows {
-  var found = Flows.new(script, calls, declared: Set())
+fn flows_with_attributes(script: Script, references: References) -> Flows {
+  var found = Flows.new(script, references, declared: Set())
   for id, variable in script.variables {
     if variable.is_attribute { found.join(:variable(id), :attribute(variable.name)) }
   }
@@ -64,7 +64,7 @@ fn flows_with_attributes(script: Script, calls: Calls) -> Flows {
         found.pass(step.operands, "", id, "")
       }
       :call(_)
-        if calls.full_name(script, id) is some("builtins.getattr" | "builtins.staticmethod") =>
+        if references.full_name(script, id) is some("builtins.getattr" | "builtins.staticmethod") =>
           found.pass(step.operands[1..], "", id, "")
       else => {}
     }

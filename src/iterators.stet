@@ -11,7 +11,7 @@ pub fn Iterators.empty() -> Iterators { Iterators { sightings: Sightings.empty()
 
 pub fn Iterators.new(script: Script, calls: Calls) -> Iterators {
   declared = Set.of(calls.callees.keys().filter(id => calls.callee(id).cost is not none))
-  var found = Flows.new(script, calls, declared), starts = List<(Place, Trail)>()
+  var found = Flows.new(script, calls.references, declared), starts = List<(Place, Trail)>()
   for id, callee in calls.callees {
     arguments = script.steps[id].operands[1..]
     if callee.is_lazy {
@@ -23,13 +23,15 @@ pub fn Iterators.new(script: Script, calls: Calls) -> Iterators {
       found.pass(arguments, "[]", id, "")
     }
 
-    if calls.full_name(script, id) == "builtins.map" { found.pass(arguments, "()", id, "[]") }
+    if calls.references.full_name(script, id) == "builtins.map" {
+      found.pass(arguments, "()", id, "[]")
+    }
   }
 
   // A library's function may be passed around too, as in map(open, names).
   for id in 0..script.steps.size {
-    if calls.prefixes.has(id) { continue }
-    if calls.possible_names(script, id).any(name => library.makes_iterator(name)) {
+    if not calls.references.is_passed_on(id) { continue }
+    if calls.references.possible_names(script, id).any(name => library.makes_iterator(name)) {
       starts.push((:step(id), "()"))
     }
   }
