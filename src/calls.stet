@@ -1,6 +1,6 @@
 // Works out which function each call means, and whether it was declared free of side effects.
 import ./config { Config, Pure }
-import ./imports
+import ./imports { Imports }
 import ./iterators { Iterators }
 import ./library { Result, Special }
 import ./python { Call, Script, Variable }
@@ -22,16 +22,10 @@ pub data Callee {
 
 pub type Calls {
   pub readonly references: References,
-
-  // The modules that the script passes around or assigns into, as in math.pi = 3, or whose name a
-  // call may assign to.
-  patched: Set<Text>,
+  imports: Imports,
 
   // The steps whose value may be a function of the script's that isn't declared.
   undeclared_functions: Set<Size>,
-
-  // The steps whose method may be an imported function, which its declaration doesn't cover.
-  import_receivers: Set<Size>,
 
   // For each variable, the steps whose values are assigned to it.
   assigned_values: List<List<Size>>,
@@ -40,11 +34,11 @@ pub type Calls {
 }
 
 pub fn Calls.new(script: Script, config: Config) -> Calls {
+  found_references = References.new(script)
   var calls = Calls {
-    references: References.new(script),
-    patched: Set(),
+    imports: Imports.new(script, found_references),
+    references: found_references,
     undeclared_functions: Set(),
-    import_receivers: Set(),
     assigned_values: List.filled(script.variables.size, List<Size>()),
     callees: Map(),
     iterators: Iterators.empty(),
@@ -54,19 +48,6 @@ pub fn Calls.new(script: Script, config: Config) -> Calls {
     if step.action is :bind(id) | :may_bind(id) { calls.assigned_values[id].push(step.operands[0]) }
   }
 
-  for id in 0..script.steps.size {
-    if calls.references.names[id] is some(name) and calls.references.is_passed_on(id) {
-      calls.patched.add(name.full)
-    }
-  }
-
-  for variable in script.variables {
-    if variable.is_set_elsewhere and variable.origin is :imported(module) {
-      calls.patched.add(module.cut('.').0)
-    }
-  }
-
-  calls.import_receivers = imports.find_receivers(script, calls.references)
   calls.undeclared_functions = calls.find_undeclared_functions(script, config)
   for id, step in script.steps {
     if step.action is :call(call) {
@@ -98,7 +79,7 @@ pub fn Calls.is_named(self, step: Size) -> Bool { @references.is_named(step) }
 // Whether the step names a constant or leads to a function that nothing can alter, as math.pi does.
 pub fn Calls.is_unalterable(self, step: Size) -> Bool {
   name = @references.names[step] else return false
-  if @patched.has(name.full.cut('.').0) { return false }
+  if @imports.has_escaped(name.full.cut('.').0) { return false }
   next = @references.prefixes.get(step) else return library.is_constant(name.full)
   library.is_stateless(if next is some(last) { name.dot(last).full } else { name.full })
 }
@@ -127,7 +108,7 @@ fn Calls.identify(self, script: Script, config: Config, call: Call, operands: [S
   if library.is_lazy(name.full)
       or call.keywords.any(keyword => library.is_unsafe_keyword(keyword))
       or candidates.any(full => library.is_given_output(full, positional_count))
-      or @import_receivers.has(operands[0])
+      or @imports.may_be_receiver(operands[0])
       or may_call_back
       or runs_undeclared {
     return Callee { name: none, cost: none, result: none, is_lazy }
@@ -161,8 +142,7 @@ fn Calls.identify(self, script: Script, config: Config, call: Call, operands: [S
 fn Calls.special(self, script: Script, call: Call, step: Size) -> Special? {
   if call.method is some(method) and Special.from_name(method) is some(found) {
     // Once a module is passed around, as in xp = numpy, any object may be that module.
-    is_passed_around = @patched.has(found.module) or @patched.has(found.module.cut('.').0)
-    if is_passed_around and not @is_named(step) { return found }
+    if @imports.has_escaped(found.module) and not @is_named(step) { return found }
   }
 
   @references.possible_functions(script, call, step)
@@ -180,7 +160,7 @@ fn first_argument(call: Call, operands: [Size], keyword: Str?) -> Size? {
 fn Calls.is_declared_function(self, script: Script, config: Config, step: Size) -> Bool {
   @sources(script, step).all(id => {
     found = match script.steps[id].action {
-      :attribute(_) if @import_receivers.has(script.steps[id].operands[0]) => none
+      :attribute(_) if @imports.may_be_receiver(script.steps[id].operands[0]) => none
       :attribute(attribute) => @references.function_name(script.steps[id].operands[0], attribute)
       else => @references.names[id]
     }

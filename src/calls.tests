@@ -3,14 +3,21 @@ import ./import_styles { ImportStyle, each_import, each_namesake, each_numpy_imp
 import ./python { Python }
 
 // The last call in the script.
-fn last_callee(source: Str, settings: Config) -> Callee {
+pub fn last_callee(source: Str, settings: Config) -> Callee {
   script = Python.lower(source)
   calls = Calls.new(script, settings)
   step = script.steps.find_last_where(step => step.action is :call(_)) else panic("no call")
   calls.callee(step)
 }
 
-fn is_declared(source: Str, names: Str) -> Bool { last_callee(source, declaring(names)).cost == 5 }
+pub fn is_declared(source: Str, names: Str) -> Bool {
+  last_callee(source, declaring(names)).cost == 5
+}
+
+// What the last call gives, if this name is declared a number. It's none if the call may write.
+pub fn result_as_number(source: Str, name: Str) -> Result? {
+  last_callee(source, declaring(name, returns: :number)).result
+}
 
 test is_declared {
   "import numpy as np\nnp.median(a)", "numpy.median"    => true
@@ -311,11 +318,6 @@ test "so is a function that can't be seen, or that may have been swapped for ano
   expect not is_declared(source, "quad steady")
 }
 
-// What the last call gives, if this name is declared a number. It's none if the call may write.
-fn result_as_number(source: Str, name: Str) -> Result? {
-  last_callee(source, declaring(name, returns: :number)).result
-}
-
 test "NumPy's arguments mean the same, however its function is imported" {
   function = each("sqrt multiply median nanmean sum max clip percentile".words().list())
   ImportStyle { start, name, .. } = each_numpy_import(function)
@@ -338,98 +340,4 @@ test "another function of the same name takes no output or axis by position" {
 
 test "nor does one that may come from the script's own package" {
   expect result_as_number("from . import *\nmax(a, b)", "max") == :number
-}
-
-test "a method's declaration doesn't cover a function, however it's imported" {
-  ImportStyle { start, name, .. } = each_import(each("shutil", "numpy", "numpy.ma"), "copy")
-  expect not is_declared("{start}\n{each("", "def f(): ")}{name}(a)", ".copy")
-  expect not is_declared("{start}\nscipy.integrate.quad({name})", "scipy.integrate.quad .copy")
-}
-
-test "nor one of the script's own package, which has a name to declare it by" {
-  function = each("copy", "get", "sum")
-  source = "from {each(".", "..", ".tools")} import {each(function, "{function} as {function}")}\n{function}(a)"
-  expect not is_declared(source, ".{function}")
-
-  name = last_callee(source, Config {}).name else panic("--explain names it")
-  expect is_declared(source, name)
-}
-
-test "nor one that a name may have among other values" {
-  start = each(
-    "try: import cupy as m\nexcept ImportError: import numpy as m",
-    "try: from a import m\nexcept ImportError: m = Stub()",
-    "try: from a import *\nexcept ImportError: m = None",
-    "m = \{}\ndef load():\n global m\n import m",
-  )
-  expect not is_declared("{start}\ndef f(): {each("m", "m.inner")}.get(a)", ".get")
-  expect not is_declared("class C:\n import m\n def f(self): self.m.get(a)", ".get")
-}
-
-// Whether .get covers a call on this value, by each route.
-fn covers_get(start: Str, value: Str) -> Bool {
-  route = each(
-    "m = IT\ndef f(): m.get()",
-    "def f(): k = m = IT; m.inner.get()",
-    "def f(p): (p or IT).get()",
-    "def f(p):\n if p is None: p = IT\n p.get()",
-    "def f(m=IT): m.get()",
-    "f(0, IT)\ndef f(p, m): m.get()",
-    "def pick(): return IT\ndef f(): pick().get()",
-    "for m in (IT, 0): m.get()",
-    "ways = \{}; ways[0] = IT\ndef f(): ways[0].get()",
-    "class C:\n m = IT\n def f(self): self.m.get()",
-    "C(IT)\nclass C:\n def __init__(self, m): self.m = m\n def f(self): self.m.get()",
-    "def f(p): p.get = IT.get; p.get()",
-    "class C:\n get = staticmethod(IT.get)\n def f(self): self.get()",
-  )
-  is_declared("{start}\n{route.replace("IT", value)}", ".get")
-}
-
-test "nor one whose module is passed around, by any route" {
-  (start, module) = each(
-    ("import requests", "requests"),
-    ("import numpy", "numpy.random"),
-    ("import RPi.GPIO as GPIO", "GPIO"),
-    ("from . import client", "client"),
-    ("from tools import *", "client"),
-    ("import importlib", "importlib.import_module(name)"),
-    ("try: import a as http\nexcept ImportError: import b as http", "http"),
-  )
-  expect not covers_get(start, module)
-}
-
-test "it still covers an object that comes by those routes" {
-  expect covers_get("import fits\nfrom tools import *", each("\{}", "fits.header(fits)"))
-}
-
-test "or that only has an import beside it, or once had the name of one" {
-  code = each(
-    "for m in headers: m.get()",
-    "m = np; m = \{}; m.get()",
-    "m = np.nan if p else \{}; m.get()",
-    "\{RED: \{}, 0: np.float32}[RED].get()",
-    "f(np, \{})\ndef f(p, m): m.get()",
-  )
-  expect is_declared("from bands import *\nimport numpy as np\n{code}", ".get")
-}
-
-test "a name whose only values are one import and None is that import" {
-  (plain, variable, name) = each(
-    ("import numpy as np", "np", "np.median"),
-    ("import numpy", "numpy", "numpy.median"),
-    ("from numpy import median", "median", "median"),
-  )
-  start = each(
-    "try: {plain}\nexcept ImportError: {variable} = None",
-    "try: {plain}\nexcept ImportError: other = {variable} = None",
-    "try: {plain}\nexcept ImportError: {variable}, other = None, False",
-    "{variable}: object = None\nif p: {plain}",
-    "{variable} = None\ndef load():\n global {variable}\n {plain}",
-  )
-  call = "def f(): {name}({each("a", "a, 0", "a, 0, b")})"
-  declared = each("numpy.median", name, ".median")
-  expect result_as_number("{start}\n{call}", declared)
-    == result_as_number("{plain}\n{call}", declared)
-  expect not is_declared("{start}\n{variable} = 0\n{call}", declared)
 }

@@ -1,12 +1,53 @@
-// Finds what looks like an object's method but may be an imported function, as xp.copy is after
-// xp = numpy.
+// Finds the imports that a script passes around, as in xp = numpy, and where they may turn up.
 import ./flows { Flows, Place, Trail }
 import ./library
 import ./python { Script, Variable }
 import ./references { References }
 
-// The steps whose method or attribute may be an imported function.
-pub fn find_receivers(script: Script, references: References) -> Set<Size> {
+// These start from the same steps, but one can't stand for the other. A module that has escaped may
+// be anywhere, even in code that can't be seen, so `escaped` doesn't ask where it went. `receivers`
+// has to ask, or one xp = numpy would keep every method in the script from being declared.
+pub type Imports {
+  // The full names of what the script passes around or assigns into, as in math.pi = 3, and of each
+  // module whose variable a call may assign to.
+  escaped: Set<Text>,
+
+  // The steps that look like an object but may be an import, as `xp` does in xp.copy(a).
+  receivers: Set<Size>,
+}
+
+pub fn Imports.new(script: Script, references: References) -> Imports {
+  Imports {
+    escaped: find_escaped(script, references),
+    receivers: find_receivers(script, references),
+  }
+}
+
+// Whether any object may be this module, or its package, and any code may change it.
+pub fn Imports.has_escaped(self, module: Str) -> Bool {
+  @escaped.has(module) or @escaped.has(module.cut('.').0)
+}
+
+// Whether the step's method or attribute may be an imported function, which a method's declaration
+// doesn't cover.
+pub fn Imports.may_be_receiver(self, step: Size) -> Bool { @receivers.has(step) }
+
+fn find_escaped(script: Script, references: References) -> Set<Text> {
+  var escaped = Set<Text>()
+  for id in 0..script.steps.size {
+    if references.names[id] is some(name) and references.is_passed_on(id) { escaped.add(name.full) }
+  }
+
+  for variable in script.variables {
+    if variable.is_set_elsewhere and variable.origin is :imported(module) {
+      escaped.add(module.cut('.').0)
+    }
+  }
+
+  escaped
+}
+
+fn find_receivers(script: Script, references: References) -> Set<Size> {
   var imports = List<(Place, Trail)>(), modules = List<(Place, Trail)>()
   for id in 0..script.steps.size {
     if references.full_name(script, id) is some("importlib.import_module" | "builtins.__import__") {
