@@ -1,10 +1,11 @@
 // Works out which function each call means, and whether it was declared free of side effects.
-import ./config { Config, Pure }
+import ./callbacks { Callbacks }
+import ./config { Config }
 import ./imports { Imports }
 import ./iterators { Iterators }
 import ./library { Result, Special }
-import ./python { Call, Script, Variable }
-import ./references { Name, References }
+import ./python { Call, Script }
+import ./references { References }
 import ./savings { Cost }
 
 pub data Callee {
@@ -23,32 +24,22 @@ pub data Callee {
 pub type Calls {
   pub readonly references: References,
   imports: Imports,
-
-  // The steps whose value may be a function of the script's that isn't declared.
-  undeclared_functions: Set<Size>,
-
-  // For each variable, the steps whose values are assigned to it.
-  assigned_values: List<List<Size>>,
+  callbacks: Callbacks,
   pub readonly callees: Map<Size, Callee>,
   pub readonly iterators: Iterators,
 }
 
 pub fn Calls.new(script: Script, config: Config) -> Calls {
   found_references = References.new(script)
+  found_imports = Imports.new(script, found_references)
   var calls = Calls {
-    imports: Imports.new(script, found_references),
+    callbacks: Callbacks.new(script, config, found_references, found_imports),
+    imports: found_imports,
     references: found_references,
-    undeclared_functions: Set(),
-    assigned_values: List.filled(script.variables.size, List<Size>()),
     callees: Map(),
     iterators: Iterators.empty(),
   }
 
-  for step in script.steps {
-    if step.action is :bind(id) | :may_bind(id) { calls.assigned_values[id].push(step.operands[0]) }
-  }
-
-  calls.undeclared_functions = calls.find_undeclared_functions(script, config)
   for id, step in script.steps {
     if step.action is :call(call) {
       calls.callees[id] = calls.identify(script, config, call, step.operands)
@@ -84,10 +75,6 @@ pub fn Calls.is_unalterable(self, step: Size) -> Bool {
   library.is_stateless(if next is some(last) { name.dot(last).full } else { name.full })
 }
 
-fn declaration(config: Config, name: Name) -> Pure? {
-  config.pure.get(name.full) else config.pure.get(name.written)
-}
-
 fn Calls.identify(self, script: Script, config: Config, call: Call, operands: [Size]) -> Callee {
   name = @references.function_name(operands[0], call.method)
     else return Callee { name: none, cost: none, result: none, is_lazy: false }
@@ -99,12 +86,12 @@ fn Calls.identify(self, script: Script, config: Config, call: Call, operands: [S
   // A function that's passed as an argument will probably be called, unless it's to len or the
   // like.
   may_call_back = library.result_of(name.full) is none
-    and operands[1..].any(operand => @undeclared_functions.has(operand))
+    and operands[1..].any(operand => @callbacks.may_be_own_undeclared(operand))
 
   special = @special(script, call, operands[0])
   first = first_argument(call, operands, special?.keyword)
   runs_undeclared = special?.first == :function
-    and not (first is some(function) and @is_declared_function(script, config, function))
+    and not (first is some(function) and @callbacks.is_declared_function(function))
   if library.is_lazy(name.full)
       or call.keywords.any(keyword => library.is_unsafe_keyword(keyword))
       or candidates.any(full => library.is_given_output(full, positional_count))
@@ -114,7 +101,7 @@ fn Calls.identify(self, script: Script, config: Config, call: Call, operands: [S
     return Callee { name: none, cost: none, result: none, is_lazy }
   }
 
-  pure = declaration(config, name)
+  pure = config.declaration(name)
   known = if is_lazy and pure is not none { Result.iterator } else { library.result_of(name.full) }
 
   holds_objects = operands.any(operand => @is_object_dtype(script, operand))
@@ -156,42 +143,6 @@ fn first_argument(call: Call, operands: [Size], keyword: Str?) -> Size? {
   call.keywords.find_where(given => given == label).map(at => operands[1 + at])
 }
 
-// Whether all that the step's value may be is a declared function.
-fn Calls.is_declared_function(self, script: Script, config: Config, step: Size) -> Bool {
-  @sources(script, step).all(id => {
-    found = match script.steps[id].action {
-      :attribute(_) if @imports.may_be_receiver(script.steps[id].operands[0]) => none
-      :attribute(attribute) => @references.function_name(script.steps[id].operands[0], attribute)
-      else => @references.names[id]
-    }
-
-    found is some(name) and declaration(config, name) is not none and not library.is_lazy(name.full)
-  })
-}
-
-// The steps that a value may come from, by way of variables and conditionals.
-fn Calls.sources(self, script: Script, step: Size) -> List<Size> {
-  var sources = List<Size>(), seen = Set<Size>(), waiting: List<Size> = [step]
-  while waiting.pop() is some(id) {
-    if not seen.add(id) { continue }
-    match script.steps[id].action {
-      :read(variable) if is_only_assigned(script.variables[variable]) =>
-        waiting.extend(@assigned_values[variable])
-      :choice => waiting.extend(script.steps[id].operands)
-      :test => {}
-      else => sources.push(id)
-    }
-  }
-
-  sources
-}
-
-// Whether its assignments show all that a variable may be. One that has a builtin's name may still
-// be the builtin.
-fn is_only_assigned(variable: Variable) -> Bool {
-  variable.origin is :assigned and variable.sharing is not :changing and not variable.is_misleading
-}
-
 fn Calls.is_object_dtype(self, script: Script, step: Size) -> Bool {
   if @references.names[step] is some(name) {
     return name.full is "builtins.object" | "numpy.object_"
@@ -199,34 +150,4 @@ fn Calls.is_object_dtype(self, script: Script, step: Size) -> Bool {
 
   script.steps[step].action is :constant
     and script.quote(script.steps[step].span) is "'object'" | `"object"` | "'O'" | `"O"`
-}
-
-fn Calls.find_undeclared_functions(self, script: Script, config: Config) -> Set<Size> {
-  methods =
-    Set.of(script.methods.map(method => method.name)).filter(name => not config.pure.has(".{name}"))
-  var steps = Set<Size>(), variables = Set<Size>()
-
-  // A variable may be read before the step that assigns to it, which takes another round to see.
-  loop {
-    known = variables.size
-    for id, step in script.steps {
-      takes_one = step.operands.any(operand => steps.has(operand))
-      is_declared = @references.names[id] is some(name) and declaration(config, name) is not none
-      is_one = match step.action {
-        :foreign => not step.operands.is_empty()
-        :read(variable) =>
-          variables.has(variable) or script.variables[variable].origin is :defined(_)
-        :attribute(attribute) => methods.has(attribute)
-        :choice | :may_bind(_) => takes_one
-        else => false
-      }
-
-      if is_one and not is_declared { steps.add(id) }
-      if takes_one and step.action is :bind(variable) | :may_bind(variable) {
-        variables.add(variable)
-      }
-    }
-
-    if variables.size == known { return steps }
-  }
 }

@@ -1,6 +1,7 @@
 // What the astronomers know and the scripts don't say: loop sizes, and which functions are pure.
 import json { Json }
 import printf
+import ./references { Name }
 import ./savings { Cost, LoopSize }
 
 // What a pure function gives back. An `array` is a new array of numbers that shares no memory.
@@ -48,6 +49,10 @@ fn parts_of(place: Str) -> List<Text> {
     .map(part => printf.replace_control_chars(part))
   if place.starts_with("/") { parts.insert(0, "") }
   parts
+}
+
+pub fn Config.declaration(self, name: Name) -> Pure? {
+  @pure.get(name.full) else @pure.get(name.written)
 }
 
 pub const guessed_size = 10
