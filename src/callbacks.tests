@@ -1,4 +1,4 @@
-import ./calls { Callee, is_declared, last_callee }
+import ./calls { CallFacts, is_declared, last_call }
 import ./declarations { declaring }
 import ./import_styles { ImportStyle, each_import, each_namesake }
 
@@ -88,7 +88,7 @@ test "once a module is passed around, any object's method may be its call that r
 }
 
 // Gives a declared quad this function, by each route.
-fn quad_of(function: Str) -> Callee {
+fn quad_of(function: Str) -> CallFacts {
   route = each(
     "def f(p): quad(IT, 0)",
     "def f(p): quad(a=0, func=IT)",
@@ -107,7 +107,7 @@ fn quad_of(function: Str) -> Callee {
     p = make()
     {route.replace("IT", function)}
     """
-  last_callee(source, declaring("quad steady flat noise.profile .level abs open"))
+  last_call(source, declaring("quad steady flat noise.profile .level abs open"))
 }
 
 test "a declared function is known to be one by any route" {
@@ -130,7 +130,7 @@ test "quad can't be declared if it's given anything but a declared function" {
     "(lambda x: x)",
     "None",
   )
-  expect quad_of(function) == Callee { name: none, cost: none, result: none, is_lazy: false }
+  expect quad_of(function) == CallFacts {}
 }
 
 test "quad can't be declared if its function can't be seen, or may have been swapped" {

@@ -2,21 +2,36 @@ import ./declarations { declaring }
 import ./import_styles { ImportStyle, each_namesake, each_numpy_import }
 import ./python { Python }
 
-// The last call in the script.
-pub fn last_callee(source: Str, settings: Config) -> Callee {
+// All that's found out about one call.
+pub data CallFacts {
+  name: Text? = none,
+  cost: Cost? = none,
+  result: Result? = none,
+  makes_iterator: Bool = false,
+  may_read_open_file: Bool = false,
+}
+
+pub fn last_call(source: Str, settings: Config) -> CallFacts {
   script = Python.lower(source)
   calls = Calls.new(script, settings)
   step = script.steps.find_last_where(step => step.action is :call(_)) else panic("no call")
-  calls.callee(step)
+  callee = calls.callee(step)
+  CallFacts {
+    name: callee.name,
+    cost: callee.cost,
+    result: calls.result_of(step),
+    makes_iterator: calls.iterators.is_made_by(step),
+    may_read_open_file: callee.may_read_open_file,
+  }
 }
 
 pub fn is_declared(source: Str, names: Str) -> Bool {
-  last_callee(source, declaring(names)).cost == 5
+  last_call(source, declaring(names)).cost == 5
 }
 
 // What the last call gives, if this name is declared a number. It's none if the call may write.
 pub fn result_as_number(source: Str, name: Str) -> Result? {
-  last_callee(source, declaring(name, returns: :number)).result
+  last_call(source, declaring(name, returns: :number)).result
 }
 
 test is_declared {
@@ -51,7 +66,7 @@ test "a pure function isn't pure when it's told to write to an argument" {
     "a, copy=False",
     "a, key=b",
   )
-  callee = last_callee("import numpy\nnumpy.median({arguments})", declaring("numpy.median"))
+  callee = last_call("import numpy\nnumpy.median({arguments})", declaring("numpy.median"))
   expect callee.cost is none and callee.result is none
 }
 
@@ -66,7 +81,7 @@ test "nor is it when NumPy is given `out` by position" {
   call = "import numpy as np\nnp.{function}({inputs}"
   expect is_declared("{call})", "numpy.{function}")
   expect is_declared("{call}, order=c)", "numpy.{function}")
-  expect last_callee("{call}, c)", declaring("numpy.{function}")).result is none
+  expect last_call("{call}, c)", declaring("numpy.{function}")).result is none
   expect not is_declared("{call}, c)", "numpy.{function}")
 }
 
@@ -79,18 +94,17 @@ test "a declaration says what a function returns, unless that's known to be an i
   (returns, expected) =
     each((config.Returns.number, Result.number), (config.Returns.array, Result.array))
   settings = declaring("f zip", returns)
-  expect last_callee("f(a)", settings).result == expected
-  expect last_callee("zip(a)", settings).result == :iterator
+  expect last_call("f(a)", settings).result == expected
+  expect last_call("zip(a)", settings).result == :iterator
 }
 
 test "a well-known function changes nothing, but isn't declared by that" {
-  expect last_callee("range(n)", Config {})
-    == Callee { name: "range", cost: none, result: :positions, is_lazy: false }
+  expect last_call("range(n)", Config {}) == CallFacts { name: "range", result: :positions }
 
-  expect last_callee("print(a, file=b)", Config {}).result is none
-  expect last_callee("import numpy\nnumpy.empty(3)", Config {}).result == :array
-  expect last_callee("import numpy\nnumpy.empty(3, dtype=object)", Config {}).result == :anything
-  expect last_callee("def f(): yield\nf()", declaring("f")).result == :iterator
+  expect last_call("print(a, file=b)", Config {}).result is none
+  expect last_call("import numpy\nnumpy.empty(3)", Config {}).result == :array
+  expect last_call("import numpy\nnumpy.empty(3, dtype=object)", Config {}).result == :anything
+  expect last_call("def f(): yield\nf()", declaring("f")).result == :iterator
 }
 
 test "a reduction only gives a number if it's of the whole array" {
@@ -98,13 +112,13 @@ test "a reduction only gives a number if it's of the whole array" {
   (name, whole) = each(("numpy.{function}", "numpy.{function}(a"), (".{function}", "a.{function}("))
   settings = declaring(name, returns: :number)
   start = "import numpy\ndef f(a): {whole}"
-  expect last_callee("{start})", settings).result == :number
+  expect last_call("{start})", settings).result == :number
 
   comma = if whole.ends_with("(") { "" } else { ", " }
-  expect last_callee("{start}{comma}dtype=float)", settings).result == :number
+  expect last_call("{start}{comma}dtype=float)", settings).result == :number
 
   part = each("0", "(1, 2)", "axis=0", "keepdims=True")
-  expect last_callee("{start}{comma}{part})", settings).result == :array
+  expect last_call("{start}{comma}{part})", settings).result == :array
 }
 
 test "so does a percentile, or any other function that takes an axis" {
@@ -114,14 +128,14 @@ test "so does a percentile, or any other function that takes an axis" {
     ("any", "a", "axis=0"),  // NumPy's, after `from numpy import *`
   )
   settings = declaring(name, returns: :number)
-  expect last_callee("{name}({whole})", settings).result == :number
-  expect last_callee("{name}({whole}, {part})", settings).result == :array
+  expect last_call("{name}({whole})", settings).result == :number
+  expect last_call("{name}({whole}, {part})", settings).result == :array
 }
 
 test "a lambda is declared by the name that it's assigned to" {
   expect is_declared("gauss = lambda x: x\ngauss(a)", "gauss")
   expect not is_declared("gauss = lambda x: x\ngauss = other\ngauss(a)", "gauss")
-  expect last_callee("each = lambda a: (x for x in a)\neach(a)", declaring("each")).result
+  expect last_call("each = lambda a: (x for x in a)\neach(a)", declaring("each")).result
     == :iterator
 }
 

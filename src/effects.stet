@@ -1,5 +1,6 @@
 // Follows each function's steps to find what every one of them may read and change.
-import ./calls { Callee, Calls }
+import ./callees { Callee }
+import ./calls { Calls }
 import ./config { Config }
 import ./flows { Route }
 import ./library { Method, Result }
@@ -376,7 +377,7 @@ fn has_lost_iterator(objects: Objects, came_by: fn(Route) -> Bool) -> Bool {
 fn is_iterator(object: Object) -> Bool { object is :generator | :made(_, :iterator) }
 
 fn Tracer.call(edit self, call: Call, callee: Callee) -> Objects {
-  if callee.result is some(result) { return @harmless_call(result) }
+  if @calls.result_of(@at) is some(result) { return @harmless_call(result) }
 
   // A receiver that has no objects is a string or a number, whose methods change nothing.
   if call.method is some(name) and are_all(@operand(0), :container) and callee.name is not none {

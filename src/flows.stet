@@ -38,8 +38,6 @@ pub fn Sighting.is_whole(self) -> Bool { @trail is "" | "*" }
 
 pub type Sightings { by_place: Map<Place, Set<Sighting>> }
 
-pub fn Sightings.empty() -> Sightings { Sightings { by_place: Map() } }
-
 pub fn Sightings.any_at(self, place: Place, matches: fn(Sighting) -> Bool) -> Bool {
   @by_place.get(place) is some(found) and found.any(matches)
 }

@@ -1,4 +1,4 @@
-import ./calls { is_declared, last_callee, result_as_number }
+import ./calls { is_declared, last_call, result_as_number }
 import ./config { Config }
 import ./import_styles { ImportStyle, each_import }
 
@@ -13,7 +13,7 @@ test "a function of the script's own package is declared by its name, and not as
   source = "from {each(".", "..", ".tools")} import {each(function, "{function} as {function}")}\n{function}(a)"
   expect not is_declared(source, ".{function}")
 
-  name = last_callee(source, Config {}).name else panic("--explain names it")
+  name = last_call(source, Config {}).name else panic("--explain names it")
   expect is_declared(source, name)
 }
 

@@ -1,37 +1,45 @@
 // Finds where the iterators and open files that a script makes may turn up, in any of its
 // functions.
-import ./calls { Calls }
+import ./callees { Callee }
 import ./flows { Flows, Place, Route, Sightings, Trail }
 import ./library
 import ./python { Script }
+import ./references { References }
 
-pub type Iterators { sightings: Sightings }
+pub type Iterators {
+  library_makers: Set<Size>,  // the calls that may be of a library's function that makes one
+  sightings: Sightings,
+}
 
-pub fn Iterators.empty() -> Iterators { Iterators { sightings: Sightings.empty() } }
+pub fn Iterators.new(
+  script: Script,
+  references: References,
+  callees: Map<Size, Callee>,
+) -> Iterators {
+  library_makers = Set.of(callees.keys().filter(id => {
+    references.possible_functions(script, id).any(name => library.makes_iterator(name))
+  }))
 
-pub fn Iterators.new(script: Script, calls: Calls) -> Iterators {
-  declared = Set.of(calls.callees.keys().filter(id => calls.callee(id).cost is not none))
-  var found = Flows.new(script, calls.references, declared), starts = List<(Place, Trail)>()
-  for id, callee in calls.callees {
+  declared = Set.of(callees.keys().filter(id => callees[id].cost is not none))
+  var found = Flows.new(script, references, declared), starts = List<(Place, Trail)>()
+  for id, callee in callees {
     arguments = script.steps[id].operands[1..]
-    if callee.is_lazy {
+    if library_makers.has(id) {
       starts.push((:step(id), ""))
       found.link_view(arguments, id)
       found.pass(arguments, "", id, "")  // Reading from it reads from those that it was given.
-    } else if callee.result is some(:anything) {
+    } else if callee.stated_result is some(:anything) {
       found.pass(arguments, "", id, "")
       found.pass(arguments, "[]", id, "")
     }
 
-    if calls.references.full_name(script, id) == "builtins.map" {
-      found.pass(arguments, "()", id, "[]")
-    }
+    if references.full_name(script, id) == "builtins.map" { found.pass(arguments, "()", id, "[]") }
   }
 
   // A library's function may be passed around too, as in map(open, names).
   for id in 0..script.steps.size {
-    if not calls.references.is_passed_on(id) { continue }
-    if calls.references.possible_names(script, id).any(name => library.makes_iterator(name)) {
+    if not references.is_passed_on(id) { continue }
+    if references.possible_names(script, id).any(name => library.makes_iterator(name)) {
       starts.push((:step(id), "()"))
     }
   }
@@ -43,7 +51,7 @@ pub fn Iterators.new(script: Script, calls: Calls) -> Iterators {
     }
   }
 
-  Iterators { sightings: found.follow(starts) }
+  Iterators { library_makers, sightings: found.follow(starts) }
 }
 
 // Whether the step calls an import that has taken the name of a builtin such as zip or open.
@@ -66,7 +74,9 @@ pub fn Iterators.may_have_one(self, step: Size, route: Route) -> Bool {
   @sightings.any_at(:step(step), sighting => sighting.route == route and not sighting.needs_call())
 }
 
-// Whether the step calls a function of the script's whose result may be or hold an iterator.
-pub fn Iterators.is_returned_to(self, step: Size) -> Bool {
-  @sightings.any_at(:result(step), sighting => not sighting.needs_call())
+// Whether the step calls a library's function that makes an iterator, or a function of the script's
+// whose result may be or hold one.
+pub fn Iterators.is_made_by(self, step: Size) -> Bool {
+  @library_makers.has(step)
+    or @sightings.any_at(:result(step), sighting => not sighting.needs_call())
 }

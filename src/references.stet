@@ -78,10 +78,17 @@ pub fn References.full_name(self, script: Script, step: Size) -> Text? {
   @function_name(script.steps[step].operands[0], call.method)?.full
 }
 
-// The full name of each library function that a call may be of. A relative import is never one.
-pub fn References.possible_functions(self, script: Script, call: Call, step: Size) -> List<Text> {
+// The full name of the function that the step calls, and of each other that its imports may make
+// it. A relative import isn't among the others, since it's never a library's function.
+pub fn References.possible_functions(self, script: Script, step: Size) -> List<Text> {
+  :call(call) = script.steps[step].action else return []
+  own = @full_name(script, step) else return []
   suffix = call.method.map(method => ".{method}") else ""
-  @possible_names(script, step).filter(name => not name.starts_with(".")).map(name => name + suffix)
+  var functions = @possible_names(script, script.steps[step].operands[0])
+    .filter(name => not name.starts_with("."))
+    .map(name => name + suffix)
+  functions.push_unique(own)
+  functions
 }
 
 // The step's full name, and any others that its imports may give it.
