@@ -78,7 +78,7 @@ fn is_doubtful(
   }
 
   found = name else return :yes
-  if config.declaration(found) is none or library.is_lazy(found.full) { :yes } else { :no }
+  if config.declaration(found) is none or library.is_undeclarable(found.full) { :yes } else { :no }
 }
 
 // Whether its assignments show all that a variable may be. One that has a builtin's name may still

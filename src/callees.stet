@@ -91,7 +91,7 @@ fn Context.special(self, call: Call, step: Size, possible_functions: [Text]) -> 
 
 // Some calls may have side effects whatever the settings say.
 fn Context.can_be_declared(self, site: Site) -> Bool {
-  not library.is_lazy(site.name.full)
+  not library.is_undeclarable(site.name.full)
     and not site.may_write_to_argument()
     and not @imports.may_be_receiver(site.operands[0])
     and not @is_given_undeclared_function(site)

@@ -48,7 +48,7 @@ class Comprehensions(Expressions):
 
         # The first iterable belongs to the enclosing scope.
         iterable = self.dispatch(node.generators[0].iter)
-        self.scope = outer_scope.of_comprehension(node, is_lazy=False)
+        self.scope = outer_scope.of_comprehension(node, runs_later=False)
         self.nest(
             node.generators,
             iterable,
@@ -81,7 +81,7 @@ class Comprehensions(Expressions):
             self.emit(Action.discard, node, self.emit(Action.unknown, node, element))
 
         self.has_generators = True
-        scope = self.scope.of_comprehension(node, is_lazy=True)
+        scope = self.scope.of_comprehension(node, runs_later=True)
         self.defer(node, scope, lower_body)
         generator = self.emit(Action.generator, node, self.apply(Action.release, node, node.generators[0].iter))
         self.bodies[scope] = Body(generator, [], [], [], [], False)

@@ -23,7 +23,7 @@ def parameters(arguments):
     return [parameter for parameter in every if parameter]
 
 
-def is_lazy(function):
+def can_pause(function):
     return isinstance(function, ast.AsyncFunctionDef) or any(
         isinstance(node, (ast.Yield, ast.YieldFrom)) for node in ast.walk(function)
     )
@@ -222,5 +222,5 @@ class Expressions(Builder):
         given = zip(optional, node.args.defaults + node.args.kw_defaults)
         defaults = {each: self.dispatch(default) for each, default in given if default}
         function = self.emit(Action.foreign, node, self.emit(Action.release, node, *defaults.values()))
-        body = self.bodies[scope] = Body(function, self.scope.called_names(name) if name else [], [], [], [], is_lazy(node))
+        body = self.bodies[scope] = Body(function, self.scope.called_names(name) if name else [], [], [], [], can_pause(node))
         return function

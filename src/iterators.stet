@@ -3,7 +3,7 @@
 import ./callees { Callee }
 import ./flows { Flows, Place, Route, Sightings, Trail }
 import ./library
-import ./python { Script }
+import ./python { Body, Script }
 import ./references { References }
 
 pub type Iterators {
@@ -20,21 +20,18 @@ pub fn Iterators.new(
     references.possible_functions(script, id).any(name => library.makes_iterator(name))
   }))
 
-  declared = Set.of(callees.keys().filter(id => callees[id].cost is not none))
-  var found = Flows.new(script, references, declared), starts = List<(Place, Trail)>()
-  for id, callee in callees {
-    arguments = script.steps[id].operands[1..]
-    if library_makers.has(id) {
-      starts.push((:step(id), ""))
-      found.link_view(arguments, id)
-      found.pass(arguments, "", id, "")  // Reading from it reads from those that it was given.
-    } else if callee.stated_result is some(:anything) {
-      found.pass(arguments, "", id, "")
-      found.pass(arguments, "[]", id, "")
-    }
+  found = flows_through_calls(script, references, callees, library_makers)
+  Iterators { sightings: found.follow(origins(script, references, library_makers)), library_makers }
+}
 
-    if references.full_name(script, id) == "builtins.map" { found.pass(arguments, "()", id, "[]") }
-  }
+// Each iterator that the script makes, and each function whose calls make one.
+fn origins(
+  script: Script,
+  references: References,
+  library_makers: Set<Size>,
+) -> List<(Place, Trail)> {
+  var starts = List<(Place, Trail)>()
+  for id in library_makers { starts.push((:step(id), "")) }
 
   // A library's function may be passed around too, as in map(open, names).
   for id in 0..script.steps.size {
@@ -46,22 +43,52 @@ pub fn Iterators.new(
 
   for body in script.bodies {
     if script.steps[body.value].action is :generator { starts.push((:step(body.value), "")) }
-    if body.is_lazy or body.returns.any(value => calls_stand_in(script, value)) {
-      starts.push((:step(body.value), "()"))
-    }
+    if is_own_maker(script, body) { starts.push((:step(body.value), "()")) }
   }
 
-  Iterators { library_makers, sightings: found.follow(starts) }
+  starts
 }
 
-// Whether the step calls an import that has taken the name of a builtin such as zip or open.
-fn calls_stand_in(script: Script, id: Size) -> Bool {
+// Whether a function of the script's is where an iterator starts, and doesn't only hand one on.
+fn is_own_maker(script: Script, body: Body) -> Bool {
+  body.can_pause or body.returns.any(value => {
+    imported_builtin_called(script, value) is some(name) and library.makes_iterator(name)
+  })
+}
+
+// The builtin whose name the step calls, if an import may have taken that name, as in
+// `from six.moves import zip`. Only a `return` goes by this. Elsewhere it's a plain import.
+fn imported_builtin_called(script: Script, id: Size) -> Text? {
   step = script.steps[id]
-  step.action is :call(call)
-    and call.method is none
-    and script.steps[step.operands[0]].action is :read(variable)
-    and not script.variables[variable].imports.is_empty()
-    and library.makes_iterator("builtins.{script.variables[variable].name}")
+  :call(call) = step.action else return none
+  :read(variable) = script.steps[step.operands[0]].action else return none
+  if call.method is not none or script.variables[variable].imports.is_empty() { return none }
+  "builtins.{script.variables[variable].name}"
+}
+
+// Adds the ways that an iterator gets from a call's arguments to its result.
+fn flows_through_calls(
+  script: Script,
+  references: References,
+  callees: Map<Size, Callee>,
+  library_makers: Set<Size>,
+) -> Flows {
+  declared = Set.of(callees.keys().filter(id => callees[id].cost is not none))
+  var found = Flows.new(script, references, declared)
+  for id, callee in callees {
+    arguments = script.steps[id].operands[1..]
+    if library_makers.has(id) {
+      found.link_view(arguments, id)
+      found.pass(arguments, "", id, "")  // Reading from it reads from those that it was given.
+    } else if callee.stated_result is some(:anything) {
+      found.pass(arguments, "", id, "")
+      found.pass(arguments, "[]", id, "")
+    }
+
+    if references.full_name(script, id) == "builtins.map" { found.pass(arguments, "()", id, "[]") }
+  }
+
+  found
 }
 
 // Whether the step's value may be an iterator that came by this route.

@@ -16,12 +16,12 @@ pub type Result =
 
 // Returns none if the function may change something.
 pub fn result_of(name: Str) -> Result? {
+  if iterator_maker(name) == :harmless { return :iterator }
   (module, some(function)) = name.cut('.') else return none
   match module {
     "builtins" => builtin_result(function)
     "math" | "cmath" => if function == "prod" { :product } else { :number }
     "numpy" => numpy_result(function)
-    "itertools" => itertools_result(function)
     else => none
   }
 }
@@ -44,7 +44,6 @@ fn builtin_result(function: Str) -> Result? {
     "list" | "tuple" | "set" | "frozenset" | "sorted" => :items
     "dict" | "slice" => :container
     "abs" | "round" | "pow" | "divmod" => :total
-    "enumerate" | "zip" | "reversed" => :iterator
     "sum" | "min" | "max" => :selection
     "Exception" => :anything
     else => if function.ends_with("Error") { :anything } else { none }
@@ -55,39 +54,48 @@ fn numpy_result(function: Str) -> Result? {
   match function {
     "zeros" | "ones" | "empty" | "full" | "arange" | "linspace" | "eye" | "array" | "copy" => :array
     "zeros_like" | "ones_like" | "empty_like" | "full_like" => :array
-    "ndindex" | "ndenumerate" => :iterator
     else => none
   }
 }
 
-fn itertools_result(function: Str) -> Result? {
-  match function {
-    "product" | "combinations" | "permutations" | "chain" | "count" | "islice" => :iterator
+// The kinds of function that return an iterator or an open file.
+type IteratorMaker =
+  | harmless      // it's known to change nothing
+  | undeclarable  // its result may do any work as it's read from, which no declaration covers
+
+// Even itertools takes a list, since after its import * any name may be one of its functions.
+fn iterator_maker(name: Str) -> IteratorMaker? {
+  (module, some(function)) = name.cut('.') else return none
+  match module {
+    "builtins" => match function {
+      "enumerate" | "zip" | "reversed" => :harmless
+      "map" | "filter" | "iter" | "open" => :undeclarable
+      else => none
+    }
+    "itertools" => match function {
+      "product" | "combinations" | "permutations" | "chain" | "count" | "islice" => :harmless
+      "accumulate" | "batched" | "chain.from_iterable" | "compress" | "cycle" => :undeclarable
+      "combinations_with_replacement" | "dropwhile" | "filterfalse" | "groupby" => :undeclarable
+      "pairwise" | "repeat" | "starmap" | "takewhile" | "tee" | "zip_longest" => :undeclarable
+      "ifilter" | "ifilterfalse" | "imap" | "izip" | "izip_longest" => :undeclarable
+      else => none
+    }
+    "numpy" if function is "ndindex" | "ndenumerate" => :harmless
+
+    // A method has no module.
+    "" | "io" | "codecs" | "gzip" | "bz2" | "lzma" if function == "open" => :undeclarable
     else => none
   }
 }
 
-// Whether the function returns something that does its work later, as it's read from.
-pub fn is_lazy(name: Str) -> Bool {
-  name is "builtins.map" | "builtins.filter" | "builtins.iter" | "builtins.open" | ".open"
-    or name is "io.open" | "codecs.open" | "gzip.open" | "bz2.open" | "lzma.open"
-    or (name.strip_prefix("itertools.") is some(function) and is_lazy_itertool(function))
-}
-
-// The rest of itertools. It takes a list, since after an import * any name may be one of them.
-fn is_lazy_itertool(function: Str) -> Bool {
-  function is "accumulate" | "batched" | "chain.from_iterable" | "combinations_with_replacement"
-    or function is "compress" | "cycle" | "dropwhile" | "filterfalse" | "groupby" | "pairwise"
-    or function is "repeat" | "starmap" | "takewhile" | "tee" | "zip_longest"
-    or function is "ifilter" | "ifilterfalse" | "imap" | "izip" | "izip_longest"
-}
-
-// Whether the function is known to return an iterator or an open file.
+// Whether the function is known to return an iterator or an open file, wherever it's imported from.
 pub fn makes_iterator(name: Str) -> Bool {
   (module, some(function)) = name.cut_last('.') else return false
-  usual_name = "{usual_module(module)}.{function}"
-  is_lazy(usual_name) or result_of(usual_name) == :iterator
+  iterator_maker("{usual_module(module)}.{function}") is not none
 }
+
+// Whether the function does its work later, so that declaring it has no effect.
+pub fn is_undeclarable(name: Str) -> Bool { iterator_maker(name) == :undeclarable }
 
 // With one of these keywords, even a pure function may write to an argument, share one or call one.
 pub fn is_unsafe_keyword(keyword: Str) -> Bool {

@@ -117,7 +117,7 @@ pub data Body {
   parameters: List<Parameter>,
   returns: List<Size>,  // with what it yields from, whose items are its own
   yields: List<Size>,
-  is_lazy: Bool,  // it's async, or has a yield at any depth
+  can_pause: Bool,  // it's async, or has a yield at any depth
 }
 
 pub data Parameter {

@@ -132,7 +132,7 @@ test "a function's body comes after the code that defines it" {
     == "discard b release foreign f= c discard enter parameter(\"f.a\") a= a give_back"
 
   expect origin("def f():\n def g(): yield", "g") == :defined("f.g")
-  expect Python.lower("def f():\n def g(): yield").bodies[1].is_lazy
+  expect Python.lower("def f():\n def g(): yield").bodies[1].can_pause
 }
 
 test "a function's name has no bearing on its variables, even one that symtable gives a scope" {

@@ -100,11 +100,11 @@ class Scope:
         table = symtable.symtable(ast.unparse(node), "script", "eval").get_children()[-1]
         return Scope(self, table.get_locals(), name="<lambda>")
 
-    def of_comprehension(self, node, is_lazy):
+    def of_comprehension(self, node, runs_later):
         targets = [each for generator in node.generators for each in ast.walk(generator.target)]
         bound = [each.id for each in targets if isinstance(each, ast.Name) and isinstance(each.ctx, ast.Store)]
         scope = Scope(self, bound, name="<comprehension>")
-        if not is_lazy:
+        if not runs_later:
             scope.frame = self.frame
         return scope
 
