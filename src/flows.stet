@@ -4,13 +4,7 @@
 import ./library
 import ./python { Body, Call, Script, Step }
 import ./references { References }
-
-// How to get from a value to a part of it: [] for an item, and () for what calling it returns. So
-// "()[]" is an item of a function's result. A final * stands for any more of those, or none.
-pub type Trail = Text
-
-// A loop may nest a value without end, so a trail longer than this is cut short with a *.
-const longest_trail = 8
+import ./trails { Part, Trail }
 
 // Somewhere that a value can be.
 pub type Place =
@@ -19,8 +13,10 @@ pub type Place =
   | merged(block: Size, variable: Size)  // all that a local variable is before or during a block
   | method(Text)                         // the script's methods of this name
   | attribute(Text)                      // any object's attribute of this name
-  | argument(function: Text, key: Text)  // the key is a position, a keyword, or * for any
+  | argument(function: Text, key: Key)   // what calls give to any function of this name
   | result(Size)                         // what this call gets from one of the script's functions
+
+pub type Key = position(Size) | keyword(Text) | any_argument
 
 pub type Route =
   | direct
@@ -30,21 +26,15 @@ pub type Route =
 // A followed value may be at the end of this trail from a place.
 pub data Sighting { trail: Trail, route: Route = :direct }
 
-// Whether getting at the value takes a call.
-pub fn Sighting.needs_call(self) -> Bool { @trail.contains("()") }
-
-// Whether the place's own value may be the followed one.
-pub fn Sighting.is_whole(self) -> Bool { @trail is "" | "*" }
-
 pub type Sightings { by_place: Map<Place, Set<Sighting>> }
 
 pub fn Sightings.any_at(self, place: Place, matches: fn(Sighting) -> Bool) -> Bool {
   @by_place.get(place) is some(found) and found.any(matches)
 }
 
-// Whatever is at `from_trail` in `from` may also be at `to_trail` in `to`. An addition changes
-// `to` in place.
-data Link { from: Place, from_trail: Trail, to: Place, to_trail: Trail, is_addition: Bool }
+// The part `from_part` of what's in `from` may become the part `to_part` of what's in `to`. An
+// addition changes `to` in place.
+data Link { from: Place, from_part: Part, to: Place, to_part: Part, is_addition: Bool }
 
 pub type Flows {
   script: read Script,
@@ -68,30 +58,30 @@ pub fn Flows.new(script: Script, references: References, take declared: Set<Size
   flows
 }
 
-pub fn Flows.join(edit self, from: Place, to: Place) { @link(from, "", to, "") }
+pub fn Flows.join(edit self, from: Place, to: Place) { @link(from, :whole, to, :whole) }
 
 fn Flows.link(
   edit self,
   from: Place,
-  from_trail: Str,
+  from_part: Part,
   to: Place,
-  to_trail: Str,
+  to_part: Part,
   is_addition: Bool = false,
 ) {
   @links_from.get_or_insert(from, []).push(@links.size)
   @links_to.get_or_insert(to, []).push(@links.size)
-  @links.push(Link { from, from_trail, to, to_trail, is_addition })
+  @links.push(Link { from, from_part, to, to_part, is_addition })
 }
 
-// Links each of these steps to another.
-pub fn Flows.pass(edit self, steps: [Size], from_trail: Str, to: Size, to_trail: Str) {
-  for from in steps { @link(:step(from), from_trail, :step(to), to_trail) }
+// A part of each of these steps may become a part of the step `to`.
+pub fn Flows.pass(edit self, steps: [Size], from_part: Part, to: Size, to_part: Part) {
+  for from in steps { @link(:step(from), from_part, :step(to), to_part) }
 }
 
 // Puts a part of each of these steps in a collection that already exists.
-fn Flows.put(edit self, steps: [Size], from_trail: Str, collection: Size) {
+fn Flows.put(edit self, steps: [Size], from_part: Part, collection: Size) {
   for from in steps {
-    @link(:step(from), from_trail, :step(collection), "[]", is_addition: true)
+    @link(:step(from), from_part, :step(collection), :item, is_addition: true)
   }
 }
 
@@ -99,9 +89,13 @@ fn Flows.put(edit self, steps: [Size], from_trail: Str, collection: Size) {
 // and is being followed back to where the collection came from, to reach its other names.
 data Lead { place: Place, sighting: Sighting, added_to: Trail? = none }
 
-// Everywhere that the values may be, given the places and trails where they start.
-pub fn Flows.follow(self, starts: [(Place, Trail)]) -> Sightings {
-  var leads = Set.of(starts.map(((place, trail)) => Lead { place, sighting: Sighting { trail } }))
+// Everywhere that the values may be, given the places where they start, and as which part.
+pub fn Flows.follow(self, starts: [(Place, Part)]) -> Sightings {
+  var leads = Set.of(starts.map(((place, part)) => Lead {
+    place,
+    sighting: Sighting { trail: Trail.to(part) },
+  }))
+
   var found = Map<Place, Set<Sighting>>(), at = 0
   while at < leads.size {
     lead = leads.key_at(at)
@@ -122,14 +116,14 @@ fn Flows.follow_on(self, lead: Lead) -> List<Lead> {
   ids = @links_from.get(lead.place) else return []
   ids.filter_map(id => {
     link = @links[id]
-    trail = try reroot(lead.sighting.trail, link.from_trail, link.to_trail)
+    trail = try lead.sighting.trail.reroot(link.from_part, link.to_part)
     route = try @route_at(link.to, Sighting { trail, route: lead.sighting.route })
-    added_to: Trail? = if link.is_addition { "" } else { none }
+    added_to: Trail? = if link.is_addition { Trail.to(:whole) } else { none }
     Lead { place: link.to, sighting: Sighting { trail, route }, added_to }
   })
 }
 
-fn Flows.follow_back(self, lead: Lead, collection: Str) -> List<Lead> {
+fn Flows.follow_back(self, lead: Lead, collection: Trail) -> List<Lead> {
   var leads: List<Lead> = [Lead { ..lead, added_to: none }]
   ids = @links_to.get(lead.place) else return leads
 
@@ -137,40 +131,25 @@ fn Flows.follow_back(self, lead: Lead, collection: Str) -> List<Lead> {
   route = if lead.place is :argument(_, _) { Route.shared } else { lead.sighting.route }
   for id in ids {
     link = @links[id]
-    added_to = reroot(collection, link.to_trail, link.from_trail) else continue
-    trail = reroot(lead.sighting.trail, link.to_trail, link.from_trail) else continue
+    added_to = collection.reroot(link.to_part, link.from_part) else continue
+    trail = lead.sighting.trail.reroot(link.to_part, link.from_part) else continue
     leads.push(Lead { place: link.from, sighting: Sighting { trail, route }, added_to })
   }
 
   leads
 }
 
-// The trail with `to` in place of its start. It's none unless that start may be `from`.
-fn reroot(trail: Str, from: Str, to: Str) -> Trail? {
-  is_cut_short = trail.strip_suffix("*") is some(start) and from.starts_with(start)
-  rerooted = to + if is_cut_short { "*" } else { try trail.strip_prefix(from) }
-  if rerooted.size > longest_trail { "{rerooted[..longest_trail]}*" } else { rerooted }
-}
-
-test reroot {
-  "()[]", "()", ""     => "[]"
-  "", "[]", "[]"       => none
-  "[][][][]", "", "()" => "()[][][]*"
-  "[]*", "[][]", ""    => "*"
-}
-
 // A sighting's route once it reaches this place, or none if it stops there.
 fn Flows.route_at(self, place: Place, sighting: Sighting) -> Route? {
-  if sighting.needs_call() { return sighting.route }
+  if sighting.trail.needs_call() { return sighting.route }
   match place {
     :variable(_) => Route.shared
     :step(id) if @script.steps[id].action is :parameter(_) => Route.passed
 
     // It may be any call's argument.
-    :result(id) if sighting.route is :passed => if @declared.has(id) and sighting.trail == "" {
-      none
-    } else {
-      Route.shared
+    :result(id) if sighting.route is :passed => {
+      is_argument_itself = sighting.trail == Trail.to(:whole)
+      if is_argument_itself and @declared.has(id) { none } else { Route.shared }
     }
     else => sighting.route
   }
@@ -252,22 +231,22 @@ fn Flows.link_step(edit self, id: Size, step: Step) {
   match step.action {
     // `with` may give back what it's given.
     :bind(_) | :may_bind(_) | :choice | :comprehension | :collected | :unknown =>
-      @pass(operands, "", id, "")
-    :collection => @pass(operands, "", id, "[]")
-    :arithmetic | :repetition | :release | :generator => @pass(operands, "[]", id, "[]")
-    :collect => @put(operands[1..], "", operands[0])
+      @pass(operands, :whole, id, :whole)
+    :collection => @pass(operands, :whole, id, :item)
+    :arithmetic | :repetition | :release | :generator => @pass(operands, :item, id, :item)
+    :collect => @put(operands[1..], :whole, operands[0])
     :update | :scale => {
-      @put(operands[1..], "[]", operands[0])
-      @pass(operands[..1], "", id, "")
+      @put(operands[1..], :item, operands[0])
+      @pass(operands[..1], :whole, id, :whole)
     }
     :store(_) => if operands is [collection, value, index] {
-      @put([value], "", collection)
-      if @may_be_slice(index) { @put([value], "[]", collection) }
+      @put([value], :whole, collection)
+      if @may_be_slice(index) { @put([value], :item, collection) }
     }
-    :next => @pass(operands, "[]", id, "")
+    :next => @pass(operands, :item, id, :whole)
     :item => {
-      @pass(operands[..1], "[]", id, "")
-      if @may_be_slice(operands[1]) { @pass(operands[..1], "[]", id, "[]") }
+      @pass(operands[..1], :item, id, :whole)
+      if @may_be_slice(operands[1]) { @pass(operands[..1], :item, id, :item) }
     }
     :attribute(name) => @join(:method(name), :step(id))
     :call(call) => @link_call(id, call, operands)
@@ -282,12 +261,12 @@ fn Flows.link_call(edit self, id: Size, call: Call, operands: [Size]) {
   first_keyword = operands.size - call.keywords.size
   (by_position, by_keyword) = (operands[1..first_keyword], operands[first_keyword..])
   match library.handing_on(name) {
-    some(:items) => @pass(by_position, "[]", id, "[]")
-    some(:selection) => @pass(by_position, "[]", id, "")
+    some(:items) => @pass(by_position, :item, id, :item)
+    some(:selection) => @pass(by_position, :item, id, :whole)
     some(:container) => {
-      @pass(by_position, "[]", id, "[]")
-      @pass(by_position, "[][]", id, "[]")
-      @pass(by_keyword, "", id, "[]")
+      @pass(by_position, :item, id, :item)
+      @pass(by_position, :item_of_item, id, :item)
+      @pass(by_keyword, :whole, id, :item)
     }
     some(:iterator) => @link_view(by_position, id)
     else => {}
@@ -312,20 +291,20 @@ fn Flows.link_method(
 ) {
   match method {
     "get" | "pop" | "setdefault" => {
-      @pass([receiver], "[]", id, "")
-      if by_position is [_, default_value] { @pass([default_value], "", id, "") }
+      @pass([receiver], :item, id, :whole)
+      if by_position is [_, default_value] { @pass([default_value], :whole, id, :whole) }
     }
-    "copy" | "keys" | "values" | "popitem" => @pass([receiver], "[]", id, "[]")
+    "copy" | "keys" | "values" | "popitem" => @pass([receiver], :item, id, :item)
     "items" => @link_view([receiver], id)
     else => {}
   }
 
   match library.container_method(method) {
-    some(:adds_arguments | :adds_default) => @put(by_position.last_items(1), "", receiver)
+    some(:adds_arguments | :adds_default) => @put(by_position.last_items(1), :whole, receiver)
     some(:adds_their_parts) => {
-      @put(by_position, "[]", receiver)
-      @put(by_keyword, "", receiver)
-      if method == "update" { @put(by_position, "[][]", receiver) }
+      @put(by_position, :item, receiver)
+      @put(by_keyword, :whole, receiver)
+      if method == "update" { @put(by_position, :item_of_item, receiver) }
     }
     else => {}
   }
@@ -333,13 +312,14 @@ fn Flows.link_method(
 
 // The step gives the items of these, alone or in tuples.
 pub fn Flows.link_view(edit self, sources: [Size], id: Size) {
-  @pass(sources, "[]", id, "[]")
-  @pass(sources, "[]", id, "[][]")
+  @pass(sources, :item, id, :item)
+  @pass(sources, :item, id, :item_of_item)
 }
 
 // Links a call to any of the script's functions that it may be of.
 fn Flows.link_own_call(edit self, id: Size, call: Call, operands: [Size]) {
-  @link(call.method.map(name => Place.method(name)) else :step(operands[0]), "()", :result(id), "")
+  function = call.method.map(name => Place.method(name)) else :step(operands[0])
+  @link(function, :result, :result(id), :whole)
   @join(:result(id), :step(id))
 
   name: Text = match (call.method, @script.steps[operands[0]].action) {
@@ -348,24 +328,25 @@ fn Flows.link_own_call(edit self, id: Size, call: Call, operands: [Size]) {
     else => return
   }
 
-  positions = List.filled_by(operands.size - 1 - call.keywords.size, at => "{at}")
-  for at, key in positions + call.keywords {
+  positions = List.filled_by(operands.size - 1 - call.keywords.size, at => Key.position(at))
+  for at, key in positions + call.keywords.map(keyword => Key.keyword(keyword)) {
     @join(:step(operands[1 + at]), :argument(name, key))
-    @join(:step(operands[1 + at]), :argument(name, "*"))
+    @join(:step(operands[1 + at]), :argument(name, :any_argument))
   }
 }
 
 fn Flows.link_body(edit self, body: Body) {
-  given = if @script.steps[body.value].action is :generator { "" } else { "()" }
-  @pass(body.returns, "", body.value, given)
-  @pass(body.yields, "", body.value, "{given}[]")
+  // A generator expression gives its items without being called.
+  is_function = @script.steps[body.value].action is not :generator
+  @pass(body.returns, :whole, body.value, if is_function { :result } else { :whole })
+  @pass(body.yields, :whole, body.value, if is_function { :item_of_result } else { :item })
   for parameter in body.parameters {
     place = Place.step(parameter.value)
     if parameter.default_value is some(value) { @join(:step(value), place) }
     for name in body.names {
-      if parameter.is_variadic { @link(:argument(name, "*"), "", place, "[]") }
-      if parameter.position is some(at) { @join(:argument(name, "{at}"), place) }
-      @join(:argument(name, parameter.name), place)
+      if parameter.is_variadic { @link(:argument(name, :any_argument), :whole, place, :item) }
+      if parameter.position is some(at) { @join(:argument(name, :position(at)), place) }
+      @join(:argument(name, :keyword(parameter.name)), place)
     }
   }
 }

@@ -1,8 +1,9 @@
 // Finds the imports that a script passes around, as in xp = numpy, and where they may turn up.
-import ./flows { Flows, Place, Trail }
+import ./flows { Flows, Place }
 import ./library
 import ./python { Script, Variable }
 import ./references { References }
+import ./trails { Part }
 
 // These start from the same steps, but one can't stand for the other. A module that has escaped may
 // be anywhere, even in code that can't be seen, so `escaped` doesn't ask where it went. `receivers`
@@ -48,24 +49,24 @@ fn find_escaped(script: Script, references: References) -> Set<Text> {
 }
 
 fn find_receivers(script: Script, references: References) -> Set<Size> {
-  var imports = List<(Place, Trail)>(), modules = List<(Place, Trail)>()
+  var imports = List<(Place, Part)>(), modules = List<(Place, Part)>()
   for id in 0..script.steps.size {
     if references.full_name(script, id) is some("importlib.import_module" | "builtins.__import__") {
-      modules.push((:step(id), ""))
+      modules.push((:step(id), :whole))
     }
 
     if not references.is_passed_on(id) { continue }
     variable = leading_import(script, id) else continue
-    imports.push((:step(id), ""))
+    imports.push((:step(id), :whole))
     is_module = variable.importing is :module and script.steps[id].action is :read(_)
     if is_module or references.possible_names(script, id).any(name => library.may_be_module(name)) {
-      modules.push((:step(id), ""))
+      modules.push((:step(id), :whole))
     }
   }
 
   for id, variable in script.variables {
     if variable.is_attribute and variable.importing is not :nothing {
-      modules.push((:variable(id), ""))
+      modules.push((:variable(id), :whole))
     }
   }
 
@@ -73,8 +74,8 @@ fn find_receivers(script: Script, references: References) -> Set<Size> {
   (with_import, with_module) = (found.follow(imports + modules), found.follow(modules))
   Set.of(references.prefixes.filter_map((receiver, method) => {
     is_one = leading_import(script, receiver) is not none
-      or with_module.any_at(:step(receiver), sighting => sighting.is_whole())
-      or with_import.any_at(:attribute(try method), sighting => sighting.is_whole())
+      or with_module.any_at(:step(receiver), sighting => sighting.trail.may_be_whole())
+      or with_import.any_at(:attribute(try method), sighting => sighting.trail.may_be_whole())
     if is_one and not references.is_named(receiver) { receiver } else { none }
   }))
 }
@@ -102,11 +103,11 @@ fn flows_with_attributes(script: Script, references: References) -> Flows {
       :store(some(name)) => found.join(:step(step.operands[1]), :attribute(name))
       :attribute(name) => {
         found.join(:attribute(name), :step(id))
-        found.pass(step.operands, "", id, "")
+        found.pass(step.operands, :whole, id, :whole)
       }
       :call(_)
         if references.full_name(script, id) is some("builtins.getattr" | "builtins.staticmethod") =>
-          found.pass(step.operands[1..], "", id, "")
+          found.pass(step.operands[1..], :whole, id, :whole)
       else => {}
     }
   }

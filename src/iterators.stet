@@ -1,10 +1,11 @@
 // Finds where the iterators and open files that a script makes may turn up, in any of its
 // functions.
 import ./callees { Callee }
-import ./flows { Flows, Place, Route, Sightings, Trail }
+import ./flows { Flows, Place, Route, Sightings }
 import ./library
 import ./python { Body, Script }
 import ./references { References }
+import ./trails { Part }
 
 pub type Iterators {
   library_makers: Set<Size>,  // the calls that may be of a library's function that makes one
@@ -29,21 +30,21 @@ fn origins(
   script: Script,
   references: References,
   library_makers: Set<Size>,
-) -> List<(Place, Trail)> {
-  var starts = List<(Place, Trail)>()
-  for id in library_makers { starts.push((:step(id), "")) }
+) -> List<(Place, Part)> {
+  var starts = List<(Place, Part)>()
+  for id in library_makers { starts.push((:step(id), :whole)) }
 
   // A library's function may be passed around too, as in map(open, names).
   for id in 0..script.steps.size {
     if not references.is_passed_on(id) { continue }
     if references.possible_names(script, id).any(name => library.makes_iterator(name)) {
-      starts.push((:step(id), "()"))
+      starts.push((:step(id), :result))
     }
   }
 
   for body in script.bodies {
-    if script.steps[body.value].action is :generator { starts.push((:step(body.value), "")) }
-    if is_own_maker(script, body) { starts.push((:step(body.value), "()")) }
+    if script.steps[body.value].action is :generator { starts.push((:step(body.value), :whole)) }
+    if is_own_maker(script, body) { starts.push((:step(body.value), :result)) }
   }
 
   starts
@@ -79,13 +80,17 @@ fn flows_through_calls(
     arguments = script.steps[id].operands[1..]
     if library_makers.has(id) {
       found.link_view(arguments, id)
-      found.pass(arguments, "", id, "")  // Reading from it reads from those that it was given.
+
+      // Reading from it reads from those that it was given.
+      found.pass(arguments, :whole, id, :whole)
     } else if callee.stated_result is some(:anything) {
-      found.pass(arguments, "", id, "")
-      found.pass(arguments, "[]", id, "")
+      found.pass(arguments, :whole, id, :whole)
+      found.pass(arguments, :item, id, :whole)
     }
 
-    if references.full_name(script, id) == "builtins.map" { found.pass(arguments, "()", id, "[]") }
+    if references.full_name(script, id) == "builtins.map" {
+      found.pass(arguments, :result, id, :item)
+    }
   }
 
   found
@@ -93,17 +98,23 @@ fn flows_through_calls(
 
 // Whether the step's value may be an iterator that came by this route.
 pub fn Iterators.may_be_one(self, step: Size, route: Route) -> Bool {
-  @sightings.any_at(:step(step), sighting => sighting.route == route and sighting.is_whole())
+  @sightings.any_at(
+    :step(step),
+    sighting => sighting.route == route and sighting.trail.may_be_whole(),
+  )
 }
 
 // The same, or a collection that holds one at any depth.
 pub fn Iterators.may_have_one(self, step: Size, route: Route) -> Bool {
-  @sightings.any_at(:step(step), sighting => sighting.route == route and not sighting.needs_call())
+  @sightings.any_at(
+    :step(step),
+    sighting => sighting.route == route and not sighting.trail.needs_call(),
+  )
 }
 
 // Whether the step calls a library's function that makes an iterator, or a function of the script's
 // whose result may be or hold one.
 pub fn Iterators.is_made_by(self, step: Size) -> Bool {
   @library_makers.has(step)
-    or @sightings.any_at(:result(step), sighting => not sighting.needs_call())
+    or @sightings.any_at(:result(step), sighting => not sighting.trail.needs_call())
 }
