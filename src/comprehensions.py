@@ -2,8 +2,8 @@
 import ast
 
 from expressions import Expressions
-from loop_sizes import called_name
 from stet import Action, Body
+from syntax import called_name
 
 # These use up a generator expression at once, so it can be treated as a list.
 EAGER_BUILTINS = {"sum", "min", "max", "any", "all", "list", "tuple", "set", "frozenset", "dict", "sorted"}

@@ -5,6 +5,7 @@ from contextlib import contextmanager
 import loop_sizes
 from builder import Builder
 from stet import Action, Body, Call, Parameter
+from syntax import called_name, parameters
 
 # A call of one of these names, such as sys.exit, is taken to end the program.
 EXITS = {"exit", "quit", "_exit", "abort"}
@@ -16,11 +17,6 @@ def is_single_item_list(node):
 
 def is_string(node):
     return isinstance(node, ast.JoinedStr) or (isinstance(node, ast.Constant) and isinstance(node.value, (str, bytes)))
-
-
-def parameters(arguments):
-    every = [*arguments.posonlyargs, *arguments.args, arguments.vararg, *arguments.kwonlyargs, arguments.kwarg]
-    return [parameter for parameter in every if parameter]
 
 
 def can_pause(function):
@@ -39,7 +35,7 @@ def reaches_variables(node):
         return node.id in ("globals", "locals", "exec", "eval", "__main__")
     if isinstance(node, ast.Attribute):
         return node.attr in ("modules", "f_globals", "f_locals", "__globals__")
-    return loop_sizes.called_name(node) == "vars" and not node.args
+    return called_name(node) == "vars" and not node.args
 
 
 class Expressions(Builder):
@@ -170,7 +166,7 @@ class Expressions(Builder):
         values = self.values(node.func.value if method else node.func) + self.arguments(node)
         by_keyword = [keyword.value for keyword in node.keywords]
         values += self.values(*by_keyword)
-        if (method or loop_sizes.called_name(node)) in EXITS:
+        if (method or called_name(node)) in EXITS:
             self.function_exits += 1
         keywords = [keyword.arg or "**" for keyword in node.keywords]
         strings = [value for value, argument in zip(values[1:], node.args + by_keyword) if is_string(argument)]

@@ -1,9 +1,7 @@
 """Finds what a for loop's header says about its size."""
 import ast
 
-
-def called_name(node):
-    return node.func.id if isinstance(node, ast.Call) and isinstance(node.func, ast.Name) else None
+from syntax import called_name
 
 
 def unwrap(iterable):

@@ -3,8 +3,8 @@ import ast
 
 from comments import kept_lines, without_comments
 from comprehensions import Comprehensions
-from expressions import parameters
 from stet import Action, Method, NamedStep, Origin, Reach, Script
+from syntax import parameters
 
 
 def is_plain_tuple(node):
