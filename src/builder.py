@@ -1,4 +1,5 @@
 """Collects the steps, loops and variables of python.stet's Script."""
+import ast
 import itertools
 from collections import deque
 from contextlib import contextmanager
@@ -14,6 +15,7 @@ class Builder:
         self.steps, self.loops, self.methods, self.named_steps = [], [], [], []
         self.bodies = {}  # by their scopes
         self.nones = set()  # the steps that are the literal None
+        self.misplaced = set()  # the nodes whose place in the source isn't known
         self.scope = Scope(None, [], table)
         self.deferred = deque()  # bodies that run later, each with its scope
         self.loop, self.loop_depth = None, 0
@@ -27,10 +29,24 @@ class Builder:
         start = self.line_starts[node.lineno - 1] + node.col_offset
         return Span(node.lineno, start, self.line_starts[last.end_lineno - 1] + last.end_col_offset)
 
+    def is_well_placed(self, node):
+        try:
+            span = self.span(node)
+            found = ast.parse(self.source[span.start : span.end].decode(), mode="eval").body
+        except (IndexError, SyntaxError, ValueError):
+            return False
+        return span.start >= 0 and ast.dump(found) == ast.dump(node)
+
+    def note_misplaced(self, node, enclosing):
+        """The node and its parts take the enclosing one's place. They can't be quoted, so aren't offered as moves."""
+        for part in ast.walk(node):
+            ast.copy_location(part, enclosing)
+            self.misplaced.add(part)
+
     def emit(self, action, node, *operands):
         number = len(self.steps)
         first = min((self.steps[operand].first for operand in operands), default=number)
-        loop = None if hasattr(node, "is_misplaced") else self.loop
+        loop = None if node in self.misplaced else self.loop
         self.steps.append(Step(action, list(operands), first, self.span(node), loop, self.guard))
         return number
 

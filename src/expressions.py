@@ -130,21 +130,11 @@ class Expressions(Builder):
         return self.emit(Action.choice, node, test, *branches)
 
     def lower_JoinedStr(self, node):
-        # Python 3.11 may misplace an f-string's fields. Those take the string's position instead, and
-        # aren't offered as moves, since they couldn't be quoted.
+        # Python 3.11 may misplace an f-string's fields.
         for field in ast.walk(node):
             if isinstance(field, ast.FormattedValue) and not self.is_well_placed(field.value):
-                for part in ast.walk(field):
-                    ast.copy_location(part, node).is_misplaced = True
+                self.note_misplaced(field, enclosing=node)
         return self.apply(Action.scalar, node, *node.values)
-
-    def is_well_placed(self, node):
-        try:
-            span = self.span(node)
-            found = ast.parse(self.source[span.start : span.end].decode(), mode="eval").body
-        except (IndexError, SyntaxError, ValueError):
-            return False
-        return span.start >= 0 and ast.dump(found) == ast.dump(node)
 
     def lower_FormattedValue(self, node):
         fields = node.format_spec.values if node.format_spec else []
