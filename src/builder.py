@@ -5,7 +5,7 @@ from collections import deque
 from contextlib import contextmanager
 
 from scopes import Scope
-from stet import Action, Loop, Origin, Span, Step, Unreadable
+from stet import Action, Body, Loop, Origin, Span, Step, Unreadable
 
 
 class Builder:
@@ -67,8 +67,14 @@ class Builder:
         self.bind(slot, node, value)
         return slot
 
-    def defer(self, node, scope, lower_body):
-        self.deferred.append((node, scope, lower_body))
+    def add_body(self, scope, value, names, can_pause):
+        """Its parameters, returns and yields are added as its code is lowered."""
+        self.bodies[scope] = Body(value, names, parameters=[], returns=[], yields=[], can_pause=can_pause)
+        return self.bodies[scope]
+
+    def defer(self, node, scope, lower_body, turn=None):
+        """`turn` is its position among the bodies that are waiting, if that isn't last."""
+        self.deferred.insert(len(self.deferred) if turn is None else turn, (node, scope, lower_body))
 
     def lower_deferred(self):
         while self.deferred:

@@ -2,7 +2,7 @@
 import ast
 
 from expressions import Expressions
-from stet import Action, Body
+from stet import Action
 from syntax import called_name
 
 # These use up a generator expression at once, so it can be treated as a list.
@@ -72,6 +72,9 @@ class Comprehensions(Expressions):
                 lower_element()
 
     def lower_GeneratorExp(self, node):
+        self.has_generators = True
+        scope = self.scope.of_comprehension(node, runs_later=True)
+
         def lower_body():
             self.nest(node.generators, self.emit(Action.foreign, node), lower_element)
 
@@ -80,9 +83,7 @@ class Comprehensions(Expressions):
             self.bodies[scope].yields.append(element)
             self.emit(Action.discard, node, self.emit(Action.unknown, node, element))
 
-        self.has_generators = True
-        scope = self.scope.of_comprehension(node, runs_later=True)
         self.defer(node, scope, lower_body)
         generator = self.emit(Action.generator, node, self.apply(Action.release, node, node.generators[0].iter))
-        self.bodies[scope] = Body(generator, [], [], [], [], False)
+        self.add_body(scope, generator, names=[], can_pause=False)
         return generator

@@ -4,7 +4,7 @@ from contextlib import contextmanager
 
 import loop_sizes
 from builder import Builder
-from stet import Action, Body, Call, Parameter
+from stet import Action, Call, Parameter
 from syntax import called_name, parameters
 
 # A call of one of these names, such as sys.exit, is taken to end the program.
@@ -17,6 +17,19 @@ def is_single_item_list(node):
 
 def is_string(node):
     return isinstance(node, ast.JoinedStr) or (isinstance(node, ast.Constant) and isinstance(node.value, (str, bytes)))
+
+
+def defaults_of(arguments):
+    """Returns each parameter that has a default, along with that expression."""
+    positional = arguments.posonlyargs + arguments.args
+    optional = positional[len(positional) - len(arguments.defaults) :] + arguments.kwonlyargs
+    return [(each, default) for each, default in zip(optional, arguments.defaults + arguments.kw_defaults) if default]
+
+
+def positions_of(arguments, has_self):
+    """Returns where a call puts each parameter that it may give by position."""
+    positional = arguments.posonlyargs + arguments.args
+    return {each: at for at, each in enumerate(positional[1:] if has_self else positional)}
 
 
 def can_pause(function):
@@ -191,22 +204,25 @@ class Expressions(Builder):
     def lower_Lambda(self, node, name=None):
         return self.function(node, name, self.scope.of_lambda(node), lambda: self.give_back(node, node.body))
 
-    def function(self, node, name, scope, lower_body):
-        def bind_and_lower():
-            for each in parameters(node.args):
-                value = self.emit(Action.parameter(scope.qualify(each.arg)), each)
-                self.bind(scope.resolve(each.arg), each, value)
-                is_variadic = each in (node.args.vararg, node.args.kwarg)
-                body.parameters.append(Parameter(each.arg, value, positions.get(each), defaults.get(each), is_variadic))
-            lower_body()
-
-        self.defer(node, scope, bind_and_lower)
-        positional = node.args.posonlyargs + node.args.args
-        has_self = self.scope.is_class and not is_static(node)
-        positions = {each: at for at, each in enumerate(positional[1:] if has_self else positional)}
-        optional = positional[len(positional) - len(node.args.defaults) :] + node.args.kwonlyargs
-        given = zip(optional, node.args.defaults + node.args.kw_defaults)
-        defaults = {each: self.dispatch(default) for each, default in given if default}
+    def function(self, node, name, scope, lower_code):
+        """Lowers the making of a def or a lambda, which runs its defaults. Its parameters and code come later."""
+        turn = len(self.deferred)  # They still come before those of any lambda in the defaults.
+        defaults = {each: self.dispatch(default) for each, default in defaults_of(node.args)}
         function = self.emit(Action.foreign, node, self.emit(Action.release, node, *defaults.values()))
-        body = self.bodies[scope] = Body(function, self.scope.called_names(name) if name else [], [], [], [], can_pause(node))
+        names = self.scope.called_names(name) if name else []
+        body = self.add_body(scope, function, names, can_pause(node))
+        positions = positions_of(node.args, has_self=self.scope.is_class and not is_static(node))
+
+        def lower_body():
+            self.bind_parameters(body, node.args, positions, defaults)
+            lower_code()
+
+        self.defer(node, scope, lower_body, turn)
         return function
+
+    def bind_parameters(self, body, arguments, positions, defaults):
+        for each in parameters(arguments):
+            value = self.emit(Action.parameter(self.scope.qualify(each.arg)), each)
+            self.bind(self.scope.resolve(each.arg), each, value)
+            is_variadic = each in (arguments.vararg, arguments.kwarg)
+            body.parameters.append(Parameter(each.arg, value, positions.get(each), defaults.get(each), is_variadic))
