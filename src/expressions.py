@@ -71,9 +71,12 @@ class Expressions(Builder):
         is_folded = all(self.steps[value].action == Action.constant for value in values)
         return self.emit(Action.constant if is_folded else action, node, *values)
 
+    def bind_name(self, target, value):
+        return self.bind(self.scope.resolve(target.id), target, value)
+
     def assign(self, target, value):
         if isinstance(target, ast.Name):
-            self.bind(self.scope.resolve(target.id), target, value)
+            self.bind_name(target, value)
         elif isinstance(target, ast.Attribute):
             self.emit(Action.store(target.attr), target, self.dispatch(target.value), value)
         elif isinstance(target, ast.Subscript):

@@ -1,4 +1,4 @@
-"""Lowers statements."""
+"""Lowers statements. A statement's method returns a NamedStep if the statement is one, and otherwise None."""
 import ast
 
 from comments import kept_lines, without_comments
@@ -9,14 +9,6 @@ from syntax import parameters
 
 def is_plain_tuple(node):
     return isinstance(node, (ast.Tuple, ast.List)) and not any(isinstance(e, ast.Starred) for e in node.elts)
-
-
-def assigned_name(statement):
-    """Returns the name in `name = value`, annotated or not, and none for any other statement."""
-    match statement:
-        case ast.Assign(targets=[ast.Name(id=name)]) | ast.AnnAssign(target=ast.Name(id=name), value=ast.expr()):
-            return name
-    return None
 
 
 def is_property(function):
@@ -51,24 +43,18 @@ class Statements(Comprehensions):
         own_named_steps = []
         for statement in statements:
             self.statement_start = len(self.steps)
-            self.dispatch(statement)
-            if self.loop is not None and assigned_name(statement):
+            if named := self.dispatch(statement):
                 own_named_steps.append(len(self.named_steps))
-                self.named_steps.append(self.named_step(statement))
+                self.named_steps.append(named)
         for number in own_named_steps:
             named = self.named_steps[number]
             self.named_steps[number] = named._replace(reach=Reach(named.reach.first, len(self.steps)))
 
-    def named_step(self, statement):
-        """Describes the assignment that has just been lowered. Its reach is empty until its block ends."""
-        end = len(self.steps)
-        bind, annotation = end - 1, None
-        if isinstance(statement, ast.AnnAssign):
-            bind = self.steps[-1].first - 1  # The annotation's steps come last.
-            if self.scope.table.get_type() != "function":
-                [annotation] = self.steps[-1].operands
-        [value] = self.steps[bind].operands
-        variable = self.scope.resolve(assigned_name(statement)).number
+    def named_step(self, statement, target, value, bind, annotation=None):
+        """Describes a finished `name = value`, if it's in a loop. Its reach is empty until its block ends."""
+        if self.loop is None:
+            return None
+        variable, end = self.scope.resolve(target.id).number, len(self.steps)
         return NamedStep(variable, value, bind, annotation, self.span(statement), Reach(end, end))
 
     def maybe_run(self, node, statements):
@@ -104,6 +90,8 @@ class Statements(Comprehensions):
 
     def lower_Assign(self, node):
         target, value = node.targets[0], node.value
+        if len(node.targets) == 1 and isinstance(target, ast.Name):
+            return self.assign_one_name(node, target)
         if isinstance(value, ast.Constant):
             # A constant can't change, so a = b = None doesn't make two names for one object.
             for target in node.targets:
@@ -115,18 +103,40 @@ class Statements(Comprehensions):
         elif is_plain_tuple(target) and is_plain_tuple(value) and len(target.elts) == len(value.elts):
             for part, part_value in zip(target.elts, self.values(*value.elts)):
                 self.assign(part, part_value)
-        elif isinstance(target, ast.Name) and isinstance(value, ast.Lambda):
-            self.define(target.id, value, self.lower_Lambda(value, target.id))
         else:
             self.assign(target, self.dispatch(value))
+        return None
+
+    def assign_one_name(self, node, target):
+        if isinstance(node.value, ast.Lambda):
+            value = self.lower_Lambda(node.value, target.id)
+            bind = self.define(target.id, node.value, value)
+        else:
+            value = self.dispatch(node.value)
+            bind = self.bind_name(target, value)
+        return self.named_step(node, target, value, bind)
 
     def lower_AnnAssign(self, node):
+        target = node.target
+        if node.value and isinstance(target, ast.Name):
+            value = self.dispatch(node.value)
+            bind = self.bind_name(target, value)
+            annotation = self.annotation(node.annotation)
+            is_evaluated = self.scope.table.get_type() != "function"
+            return self.named_step(node, target, value, bind, annotation if is_evaluated else None)
         if node.value:
-            self.assign(node.target, self.dispatch(node.value))
+            self.assign(target, self.dispatch(node.value))
+        elif not isinstance(target, ast.Name):
+            with self.unrepeated():
+                self.apply(Action.discard, node, target.value, getattr(target, "slice", None))
+        self.annotation(node.annotation)
+        return None
+
+    def annotation(self, node):
         with self.unrepeated():
-            if not node.value and not isinstance(node.target, ast.Name):
-                self.apply(Action.discard, node, node.target.value, getattr(node.target, "slice", None))
-            self.evaluate(node.annotation)
+            value = self.dispatch(node)
+            self.emit(Action.discard, node, value)
+        return value
 
     def lower_AugAssign(self, node):
         target, action = node.target, Action.scale if isinstance(node.op, ast.Mult) else Action.update
@@ -217,9 +227,9 @@ class Statements(Comprehensions):
     lower_AsyncFunctionDef = lower_FunctionDef
 
     def define(self, name, node, value):
-        self.bind(self.scope.resolve(name), node, value, Origin.defined(self.scope.qualify(name)))
         if self.scope.is_class and not is_property(node):
             self.methods.append(Method(name, value))
+        return self.bind(self.scope.resolve(name), node, value, Origin.defined(self.scope.qualify(name)))
 
     def lower_ClassDef(self, node):
         keywords = (keyword.value for keyword in node.keywords)
