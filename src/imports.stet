@@ -40,8 +40,8 @@ fn find_escaped(script: Script, references: References) -> Set<Text> {
   }
 
   for variable in script.variables {
-    if variable.is_set_elsewhere and variable.origin is :imported(module) {
-      escaped.add(module.cut('.').0)
+    if variable.is_set_elsewhere and variable.origin is :imported {
+      escaped.add(variable.imports.full_names[0].cut('.').0)
     }
   }
 
@@ -58,14 +58,14 @@ fn find_receivers(script: Script, references: References) -> Set<Size> {
     if not references.is_passed_on(id) { continue }
     variable = leading_import(script, id) else continue
     imports.push((:step(id), :whole))
-    is_module = variable.importing is :module and script.steps[id].action is :read(_)
+    is_module = variable.imports.kind is :module and script.steps[id].action is :read(_)
     if is_module or references.possible_names(script, id).any(name => library.may_be_module(name)) {
       modules.push((:step(id), :whole))
     }
   }
 
   for id, variable in script.variables {
-    if variable.is_attribute and variable.importing is not :nothing {
+    if variable.is_attribute and variable.imports.kind is not :nothing {
       modules.push((:variable(id), :whole))
     }
   }
@@ -83,7 +83,7 @@ fn find_receivers(script: Script, references: References) -> Set<Size> {
 // The variable that a dotted name starts with, if that may be an import.
 fn leading_import(script: Script, id: Size) -> read Variable? {
   match script.steps[id].action {
-    :read(variable) if script.variables[variable].importing is not :nothing =>
+    :read(variable) if script.variables[variable].imports.kind is not :nothing =>
       script.variables[variable]
     :attribute(_) => leading_import(script, script.steps[id].operands[0])
     else => none

@@ -62,9 +62,10 @@ fn is_own_maker(script: Script, body: Body) -> Bool {
 fn imported_builtin_called(script: Script, id: Size) -> Text? {
   step = script.steps[id]
   :call(call) = step.action else return none
-  :read(variable) = script.steps[step.operands[0]].action else return none
-  if call.method is not none or script.variables[variable].imports.is_empty() { return none }
-  "builtins.{script.variables[variable].name}"
+  :read(called) = script.steps[step.operands[0]].action else return none
+  variable = script.variables[called]
+  if call.method is not none or variable.imports.full_names.is_empty() { return none }
+  "builtins.{variable.name}"
 }
 
 // Adds the ways that an iterator gets from a call's arguments to its result.

@@ -131,25 +131,31 @@ pub data Parameter {
 pub data Variable {
   name: Text,
   origin: Origin,
-  imports: List<Text>,  // the full name of each import that it may be, even by way of a *
-  importing: Importing,
+  imports: VariableImports,
   sharing: Sharing,
   is_attribute: Bool,      // it belongs to a class
   is_set_elsewhere: Bool,  // a function assigns to it as global or nonlocal
   is_misleading: Bool,     // it has the name of a builtin or a standard module, but isn't that
+} where origin is not :imported or not imports.full_names.is_empty()
+
+// What the script imports by a variable's name, whatever other values it has.
+pub data VariableImports {
+  full_names: List<Text>,  // the imports that name it, and then those that a * may give it
+  kind: ImportKind,
 }
 
-// What the script imports by a name, whatever other values it has.
-pub type Importing =
+pub type ImportKind =
   | nothing
   | member  // by `from`, which counts a * only if the name has no other value but None
   | module  // by a plain `import`
 
+// Where all of a variable's values come from, leaving aside any import of *.
 pub type Origin =
   | assigned
   | builtin
-  | imported(Text)  // only ever this import or None, or else a global that the script never sets
-  | defined(Text)   // only ever this def, class or lambda, with those around it, as in Camera.gain
+  | unset          // any other global that the script never sets
+  | imported       // only ever the first of its imports, or None
+  | defined(Text)  // only ever this def, class or lambda, with those around it, as in Camera.gain
 
 // A function in a class, unless it's a property. Any object's attribute of that name may be it.
 pub data Method { name: Text, value: Size }

@@ -84,10 +84,19 @@ fn origin(source: Str, name: Str) -> Origin? {
   Python.lower(source).variables.first_where(variable => variable.name == name)?.origin
 }
 
+// The full name of the import that a name stands for.
+fn only_import(source: Str, name: Str) -> Text? {
+  variables = Python.lower(source).variables
+  found = try variables.first_where(variable => variable.name == name)
+  if found.origin is :imported { found.imports.full_names[0] } else { none }
+}
+
 test "a name stands for an import only if nothing else assigns to it" {
-  expect origin("import numpy as np", "np") == :imported("numpy")
-  expect origin("from a.b import c as d", "d") == :imported("a.b.c")
-  expect origin("import os.path\nimport os", "os") == :imported("os")
+  expect only_import("import numpy as np", "np") == "numpy"
+  expect only_import("from a.b import c as d", "d") == "a.b.c"
+  expect only_import("import os.path\nimport os", "os") == "os"
+  expect origin("import cupy as np\nimport numpy as np", "np") == :assigned
+  expect origin("np.pi", "np") == :unset
   expect origin("import math\nmath = 1", "math") == :assigned
   expect origin("len(a)", "len") == :builtin
   expect origin("len = a", "len") == :assigned

@@ -40,7 +40,8 @@ fn name_of(variable: Variable) -> Name? {
   (full, written) = match variable.origin {
     :assigned => return none
     :builtin => ("builtins.{variable.name}", variable.name)
-    :imported(module) => (module, variable.name)
+    :unset => (variable.name, variable.name)
+    :imported => (variable.imports.full_names[0], variable.name)
     :defined(path) => ("__main__.{path}", path)
   }
 
@@ -94,7 +95,7 @@ pub fn References.possible_functions(self, script: Script, step: Size) -> List<T
 // The step's full name, and any others that its imports may give it.
 pub fn References.possible_names(self, script: Script, step: Size) -> List<Text> {
   var names: List<Text> = match script.steps[step].action {
-    :read(id) => script.variables[id].imports
+    :read(id) => script.variables[id].imports.full_names
     :attribute(attribute) =>
       @possible_names(script, script.steps[step].operands[0]).map(base => "{base}.{attribute}")
     else => []

@@ -4,7 +4,7 @@ import builtins
 import symtable
 import sys
 
-from stet import Importing, Origin, Sharing, Variable
+from stet import ImportKind, Origin, Sharing, Variable, VariableImports
 
 
 class Slot:
@@ -13,7 +13,7 @@ class Slot:
     def __init__(self, number, name, scope):
         self.number, self.name, self.scope = number, name, scope
         self.origins = []  # one for each place that assigns to it, which is None where it's given None
-        self.imports = []  # the full names of what's imported by this name
+        self.imported_names = []  # the full names of what's imported by this name
         self.is_module = False
         self.is_captured = False
         self.is_reassigned = False
@@ -26,12 +26,30 @@ class Slot:
         if is_certain:
             self.hidden_stars = len(self.scope.star_prefixes)
 
+    def note_import(self, full_name, is_module):
+        self.imported_names.append(full_name)
+        self.is_module |= is_module
+
+    def imports(self):
+        starred = [prefix + self.name for prefix in self.scope.star_prefixes[self.hidden_stars :]]
+        return VariableImports(self.imported_names + starred, self.import_kind())
+
+    def import_kind(self):
+        if self.imported_names:
+            return ImportKind.module if self.is_module else ImportKind.member
+        if not self.scope.star_prefixes:
+            return ImportKind.nothing
+        has_other_value = hasattr(builtins, self.name) or any(origin is not None for origin in self.origins)
+        return ImportKind.nothing if has_other_value else ImportKind.member
+
     def origin(self):
         if not self.origins:
-            return Origin.builtin if hasattr(builtins, self.name) else Origin.imported(self.name)
-        first = next((origin for origin in self.origins if origin is not None), Origin.assigned)
-        allowed = [first, None] if isinstance(first, Origin.imported) else [first]
-        return first if all(origin in allowed for origin in self.origins) else Origin.assigned
+            return Origin.builtin if hasattr(builtins, self.name) else Origin.unset
+        if self.imported_names:
+            is_only_imported = all(origin in (Origin.imported, None) for origin in self.origins)
+            return Origin.imported if is_only_imported and len(set(self.imported_names)) == 1 else Origin.assigned
+        first = self.origins[0]
+        return first if first is not None and all(origin == first for origin in self.origins) else Origin.assigned
 
     def sharing(self):
         if self.name and self.scope.is_exposed:
@@ -44,23 +62,13 @@ class Slot:
         origin = self.origin()
         if hasattr(builtins, self.name):
             return origin != Origin.builtin
-        is_import = isinstance(origin, Origin.imported)
-        return is_import and self.name in sys.stdlib_module_names and origin != Origin.imported(self.name)
-
-    def importing(self):
-        if self.is_module:
-            return Importing.module
-        has_other_value = hasattr(builtins, self.name) or any(origin is not None for origin in self.origins)
-        is_member = self.imports or (self.scope.star_prefixes and not has_other_value)
-        return Importing.member if is_member else Importing.nothing
+        return origin == Origin.imported and self.name in sys.stdlib_module_names and self.imported_names[0] != self.name
 
     def finish(self):
-        imports = self.imports + [prefix + self.name for prefix in self.scope.star_prefixes[self.hidden_stars :]]
         return Variable(
             self.name,
             self.origin(),
-            imports,
-            self.importing(),
+            self.imports(),
             self.sharing(),
             self.scope.is_class,
             self.is_set_elsewhere,

@@ -69,10 +69,8 @@ class Statements(Comprehensions):
         self.bind(self.scope.resolve(name), node, self.emit(Action.foreign, node), origin)
 
     def bind_import(self, name, node, full_name):
-        slot = self.scope.resolve(name)
-        slot.imports.append(full_name)
-        slot.is_module |= isinstance(node, ast.Import)
-        self.bind_foreign(name, node, Origin.imported(full_name))
+        self.scope.resolve(name).note_import(full_name, is_module=isinstance(node, ast.Import))
+        self.bind_foreign(name, node, Origin.imported)
 
     def lower_Expr(self, node):
         self.evaluate(node.value)
