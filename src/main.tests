@@ -20,6 +20,48 @@ fn with_tool(scene: fn()) {
   )
 }
 
+// What a run prints for these scripts, each with its path. It has to succeed with no complaint.
+fn report_on_all(scripts: [(Str, Str)], settings: Str? = none, explains: Bool = false) -> Text {
+  var printed = ""
+  with_tool(() => {
+    var command = if explains { "--explain" } else { "" }
+    if settings is some(text) {
+      write_file("s.json", text)
+      command += " -s s.json"
+    }
+
+    for (path, script) in scripts {
+      write_file(path, script)
+      command += " {path}"
+    }
+
+    result = run_command(command)
+    expect result.exit_code == 0 and result.stderr == ""
+    printed = result.stdout
+  })
+
+  printed
+}
+
+fn report_on(path: Str, script: Str, settings: Str? = none, explains: Bool = false) -> Text {
+  report_on_all([(path, script)], settings, explains)
+}
+
+const numpy_settings = `
+  {
+    "loops": {"n": 100},
+    "pure": {
+      "numpy.median": {"cost": 5000, "returns": "number"},
+      "numpy.mean": {"cost": 1000, "returns": "number"},
+      "numpy.percentile": {"cost": 2000, "returns": "number"},
+      "numpy.apply_along_axis": {"cost": 5000, "returns": "array"},
+      "numpy.fromfile": {"cost": 1000, "returns": "array"},
+      "numpy.load": {"cost": 3000, "returns": "array"},
+      "numpy.loadtxt": {"cost": 2000, "returns": "array"}
+    }
+  }
+  `
+
 test "the example in the README" with scenarios {
   with_tool(() => {
     result = run_command("--settings example/settings.json example/calibrate.py")
@@ -46,30 +88,21 @@ test "several scripts are ranked together, each once, and guesses are listed" wi
 }
 
 test "a loop is sized by its file's name and its line" with scenarios {
-  with_tool(() => {
-    write_file("example/large.py", "for i in items:\n  'µ'; v = a * b\n")
-    write_file("s.json", `{"loops": {"large.py:1": 1001}}`)
-    expect run_command("-s s.json example/large.py").stdout
-      .starts_with("#1 example/large.py:2:12: a * b\n   Saves about 1,000 operations.")
-  })
+  settings = `{"loops": {"large.py:1": 1001}}`
+  expect report_on("example/large.py", "for i in items:\n  'µ'; v = a * b\n", settings)
+    .starts_with("#1 example/large.py:2:12: a * b\n   Saves about 1,000 operations.")
 }
 
 test "a part is named by its expression, even if what lies between them saves nothing"
     with scenarios {
-  with_tool(() => {
-    write_file("s.json", `{"pure": {"free": {"cost": 0, "returns": "number"}}}`)
-    write_file("a.py", "for f in a:\n for y in b:\n  for x in c: v = free(k * 2, f) * y")
-    expect run_command("-s s.json a.py").stdout
-      .contains("free(k * 2, f) * y\n   Saves about 900 operations, on top of #1.")
-  })
+  settings = `{"pure": {"free": {"cost": 0, "returns": "number"}}}`
+  script = "for f in a:\n for y in b:\n  for x in c: v = free(k * 2, f) * y"
+  expect report_on("a.py", script, settings)
+    .contains("free(k * 2, f) * y\n   Saves about 900 operations, on top of #1.")
 }
 
 test "a script with nothing to move says so" with scenarios {
-  with_tool(() => {
-    write_file("empty.py", "")
-    expect run_command("empty.py")
-      == CommandResult { stdout: "No repeated work was found that's safe to move.\n" }
-  })
+  expect report_on("empty.py", "") == "No repeated work was found that's safe to move.\n"
 }
 
 test "a script's text can't send codes to the terminal" with scenarios {
@@ -102,65 +135,50 @@ test "wrong settings or options stop it before any advice" with scenarios {
 }
 
 test "cautions are printed with their suggestion" with scenarios {
-  with_tool(() => {
-    write_file(
-      "a.py",
-      "def f(n):\n r = []\n for i in range(3):\n  if n: r.append(1 / n)\n return r",
-    )
-    expect run_command("a.py").stdout == """
-      #1 a.py:4:18: 1 / n
-         Saves about 2 operations.
-         Move it out of 1 loop, to just before `for i in range(3)` on line 3.
-         Careful: line 4 guards it now. Once moved, it always runs, and could raise an error.
-         Careful: line 5 hands its result to other code. If that's a list or array, copy it on each pass.
+  script = "def f(n):\n r = []\n for i in range(3):\n  if n: r.append(1 / n)\n return r"
+  expect report_on("a.py", script) == """
+    #1 a.py:4:18: 1 / n
+       Saves about 2 operations.
+       Move it out of 1 loop, to just before `for i in range(3)` on line 3.
+       Careful: line 4 guards it now. Once moved, it always runs, and could raise an error.
+       Careful: line 5 hands its result to other code. If that's a list or array, copy it on each pass.
 
-      """
-  })
+    """
 }
 
 test "--explain says what holds each of the other calculations back" with scenarios {
-  with_tool(() => {
-    write_file(
-      "a.py",
-      """
-        def f(dark, out):
-          for x in range(9):
-            out[0][x] = dark * 2 + 1
-            print("done")
-            row = [0] * 3
-            row[0] = len(dark)
-        """,
-    )
-    expect run_command("a.py").stdout
-      .ends_with("3 calculations look repeated but can't move. Add --explain to see why.\n")
-    expect run_command("--explain a.py").stdout == """
-      No repeated work was found that's safe to move.
+  script = """
+    def f(dark, out):
+      for x in range(9):
+        out[0][x] = dark * 2 + 1
+        print("done")
+        row = [0] * 3
+        row[0] = len(dark)
+    """
+  expect report_on("a.py", script)
+    .ends_with("3 calculations look repeated but can't move. Add --explain to see why.\n")
+  expect report_on("a.py", script, explains: true) == """
+    No repeated work was found that's safe to move.
 
-      These look repeated, but have to stay:
+    These look repeated, but have to stay:
 
-      a.py:3:17: dark * 2 + 1
-         It stays inside `for x in range(9)` on line 2, because `out[0][x]` on line 3 may change `dark`.
+    a.py:3:17: dark * 2 + 1
+       It stays inside `for x in range(9)` on line 2, because `out[0][x]` on line 3 may change `dark`.
 
-      a.py:5:11: [0] * 3
-         It stays inside `for x in range(9)` on line 2, because `row[0]` on line 6 may change its result.
+    a.py:5:11: [0] * 3
+       It stays inside `for x in range(9)` on line 2, because `row[0]` on line 6 may change its result.
 
-      a.py:6:14: len(dark)
-         It stays inside `for x in range(9)` on line 2, because `len` isn't declared pure.
+    a.py:6:14: len(dark)
+       It stays inside `for x in range(9)` on line 2, because `len` isn't declared pure.
 
-      """
-  })
+    """
 }
 
 test "a possible generator is given as the reason" with scenarios {
-  with_tool(() => {
-    write_file(
-      "a.py",
-      "frames = load(); dark = load()\nfor f in frames:\n for x in range(9): v = dark * 2",
-    )
-    expect run_command("a.py").stdout.contains(
-      "because `frames` on line 2 may be an iterator or a generator, whose next item changes `dark`."
-    )
-  })
+  script = "frames = load(); dark = load()\nfor f in frames:\n for x in range(9): v = dark * 2"
+  expect report_on("a.py", script).contains(
+    "because `frames` on line 2 may be an iterator or a generator, whose next item changes `dark`."
+  )
 }
 
 test "a script that's named in two ways is counted once" with scenarios {
@@ -173,232 +191,157 @@ test "a script that's named in two ways is counted once" with scenarios {
 }
 
 test "equal savings are in the order of the code" with scenarios {
-  with_tool(() => {
-    write_file("a.py", "def f(a, b):\n for i in range(3): v = a * b\nfor i in range(3): v = c * d")
-    expect run_command("a.py").stdout.starts_with("#1 a.py:2:25: a * b")
-  })
+  script = "def f(a, b):\n for i in range(3): v = a * b\nfor i in range(3): v = c * d"
+  expect report_on("a.py", script).starts_with("#1 a.py:2:25: a * b")
 }
 
 test "a shuffle stays inside the declared call that runs it" with scenarios {
-  with_tool(() => {
-    write_file(
-      "s.json",
-      `
-        {
-          "loops": {"n": 100},
-          "pure": {
-            "numpy.apply_along_axis": {"cost": 5000, "returns": "array"},
-            "numpy.mean": {"cost": 1000, "returns": "number"}
-          }
-        }
-        `,
-    )
-    write_file(
-      "shuffle.py",
-      """
-        import numpy as np
+  script = """
+    import numpy as np
 
-        def trial(cube, n):
-            t = 0
-            for i in range(n):
-                t += np.apply_along_axis(np.random.permutation, 0, cube)
-            return t
+    def trial(cube, n):
+        t = 0
+        for i in range(n):
+            t += np.apply_along_axis(np.random.permutation, 0, cube)
+        return t
 
-        def average(cube, n):
-            t = 0
-            for i in range(n):
-                t += np.apply_along_axis(np.mean, 0, cube)
-            return t
-        """,
-    )
-    stdout = """
-      #1 shuffle.py:12:14: np.apply_along_axis(np.mean, 0, cube)
-         Saves about 495,000 operations.
-         Move it out of 1 loop, to just before `for i in range(n)` on line 11.
+    def average(cube, n):
+        t = 0
+        for i in range(n):
+            t += np.apply_along_axis(np.mean, 0, cube)
+        return t
+    """
+  expect report_on("shuffle.py", script, numpy_settings, explains: true) == """
+    #1 shuffle.py:12:14: np.apply_along_axis(np.mean, 0, cube)
+       Saves about 495,000 operations.
+       Move it out of 1 loop, to just before `for i in range(n)` on line 11.
 
-      These look repeated, but have to stay:
+    These look repeated, but have to stay:
 
-      shuffle.py:6:14: np.apply_along_axis(np.random.permutation, 0, cube)
-         It stays inside `for i in range(n)` on line 5, because `np.apply_along_axis(np.random.permutation, 0, cube)` may have side effects.
+    shuffle.py:6:14: np.apply_along_axis(np.random.permutation, 0, cube)
+       It stays inside `for i in range(n)` on line 5, because `np.apply_along_axis(np.random.permutation, 0, cube)` may have side effects.
 
-      """
-    expect run_command("-s s.json --explain shuffle.py") == CommandResult { stdout }
-  })
+    """
 }
 
 test "quad stays if it's given an undeclared import or a parameter" with scenarios {
-  with_tool(() => {
-    write_file(
-      "s.json",
-      `
-        {
-          "loops": {"n": 100},
-          "pure": {
-            "scipy.integrate.quad": {"cost": 5000},
-            "noise.profile": {"cost": 10, "returns": "number"}
-          }
-        }
-        `,
-    )
-    write_file(
-      "area.py",
-      """
-        from scipy.integrate import quad
-        from noise import jitter, profile, LIMIT
+  settings = `
+    {
+      "loops": {"n": 100},
+      "pure": {
+        "scipy.integrate.quad": {"cost": 5000},
+        "noise.profile": {"cost": 10, "returns": "number"}
+      }
+    }
+    `
+  script = """
+    from scipy.integrate import quad
+    from noise import jitter, profile, LIMIT
 
-        def imported(n):
-            for i in range(n):
-                area = quad(func=jitter, a=0, b=1)
+    def imported(n):
+        for i in range(n):
+            area = quad(func=jitter, a=0, b=1)
 
-        def parameter(f, n):
-            for i in range(n):
-                area = quad(f, 0, 1)
+    def parameter(f, n):
+        for i in range(n):
+            area = quad(f, 0, 1)
 
-        def declared(n):
-            for i in range(n):
-                area = quad(profile, 0, LIMIT)
-        """,
-    )
-    stdout = """
-      #1 area.py:14:16: quad(profile, 0, LIMIT)
-         Saves about 495,000 operations.
-         Move it out of 1 loop, to just before `for i in range(n)` on line 13.
+    def declared(n):
+        for i in range(n):
+            area = quad(profile, 0, LIMIT)
+    """
+  expect report_on("area.py", script, settings) == """
+    #1 area.py:14:16: quad(profile, 0, LIMIT)
+       Saves about 495,000 operations.
+       Move it out of 1 loop, to just before `for i in range(n)` on line 13.
 
-      2 calculations look repeated but can't move. Add --explain to see why.
+    2 calculations look repeated but can't move. Add --explain to see why.
 
-      """
-    expect run_command("-s s.json area.py") == CommandResult { stdout }
-  })
+    """
 }
 
 test "a read from a parameter gets a caution, since that may be an open file" with scenarios {
-  with_tool(() => {
-    write_file(
-      "s.json",
-      `
-        {
-          "loops": {"n": 100},
-          "pure": {
-            "numpy.fromfile": {"cost": 1000, "returns": "array"},
-            "numpy.mean": {"cost": 1000, "returns": "number"}
-          }
-        }
-        `,
-    )
-    write_file(
-      "read.py",
-      """
-        import numpy as np
+  script = """
+    import numpy as np
 
-        def total(f, n):
-            t = 0
-            for i in range(n):
-                t += np.mean(np.fromfile(f, count=100))
-            return t
-        """,
-    )
-    stdout = """
-      #1 read.py:6:14: np.mean(np.fromfile(f, count=100))
-         Saves about 198,000 operations.
-         Move it out of 1 loop, to just before `for i in range(n)` on line 5.
-         Careful: line 6 reads a file. If that's an open file and not a path, each pass reads something new, so don't move it.
+    def total(f, n):
+        t = 0
+        for i in range(n):
+            t += np.mean(np.fromfile(f, count=100))
+        return t
+    """
+  expect report_on("read.py", script, numpy_settings) == """
+    #1 read.py:6:14: np.mean(np.fromfile(f, count=100))
+       Saves about 198,000 operations.
+       Move it out of 1 loop, to just before `for i in range(n)` on line 5.
+       Careful: line 6 reads a file. If that's an open file and not a path, each pass reads something new, so don't move it.
 
-      """
-    expect run_command("-s s.json read.py") == CommandResult { stdout }
-  })
+    """
 }
 
 test "that caution comes last, and a path that's written out needs none" with scenarios {
-  with_tool(() => {
-    write_file(
-      "s.json",
-      `
-        {
-          "loops": {"n": 100},
-          "pure": {
-            "numpy.load": {"cost": 3000, "returns": "array"},
-            "numpy.loadtxt": {"cost": 2000, "returns": "array"}
-          }
-        }
-        `,
-    )
-    write_file(
-      "load.py",
-      """
-        from numpy import load, loadtxt
+  script = """
+    from numpy import load, loadtxt
 
-        def by_path(n):
-            for i in range(n):
-                dark = load("dark.npy")
+    def by_path(n):
+        for i in range(n):
+            dark = load("dark.npy")
 
-        def by_attribute(camera, n):
-            for i in range(n):
-                if i:
-                    row = loadtxt(camera.log, max_rows=1)
-        """,
-    )
-    stdout = """
-      #1 load.py:5:16: load("dark.npy")
-         Saves about 297,000 operations.
-         Move it out of 1 loop, to just before `for i in range(n)` on line 4.
+    def by_attribute(camera, n):
+        for i in range(n):
+            if i:
+                row = loadtxt(camera.log, max_rows=1)
+    """
+  expect report_on("load.py", script, numpy_settings) == """
+    #1 load.py:5:16: load("dark.npy")
+       Saves about 297,000 operations.
+       Move it out of 1 loop, to just before `for i in range(n)` on line 4.
 
-      #2 load.py:10:19: loadtxt(camera.log, max_rows=1)
-         Saves about 198,000 operations.
-         Move it out of 1 loop, to just before `for i in range(n)` on line 8.
-         Careful: line 9 guards it now. Once moved, it always runs, and could raise an error.
-         Careful: line 10 reads a file. If that's an open file and not a path, each pass reads something new, so don't move it.
+    #2 load.py:10:19: loadtxt(camera.log, max_rows=1)
+       Saves about 198,000 operations.
+       Move it out of 1 loop, to just before `for i in range(n)` on line 8.
+       Careful: line 9 guards it now. Once moved, it always runs, and could raise an error.
+       Careful: line 10 reads a file. If that's an open file and not a path, each pass reads something new, so don't move it.
 
-      """
-    expect run_command("-s s.json load.py") == CommandResult { stdout }
-  })
+    """
 }
 
 const one_loop = "def f(a, b, xs):\n    for x in xs:\n        t = x + a * b\n"
 
 test "a loop's key may name a folder" with scenarios {
-  with_tool(() => {
-    for path in ["a/run.py", "data/run.py"] { write_file(path, one_loop) }
-    write_file("s.json", `{"loops": {"a/run.py:2": 1000}}`)
-    stdout = """
-      #1 a/run.py:3:17: a * b
-         Saves about 999 operations.
-         Move it out of 1 loop, to just before `for x in xs` on line 2.
+  settings = `{"loops": {"a/run.py:2": 1000}}`
+  expect report_on_all([("a/run.py", one_loop), ("data/run.py", one_loop)], settings) == """
+    #1 a/run.py:3:17: a * b
+       Saves about 999 operations.
+       Move it out of 1 loop, to just before `for x in xs` on line 2.
 
-      #2 data/run.py:3:17: a * b
-         Saves about 9 operations.
-         Move it out of 1 loop, to just before `for x in xs` on line 2.
+    #2 data/run.py:3:17: a * b
+       Saves about 9 operations.
+       Move it out of 1 loop, to just before `for x in xs` on line 2.
 
-      The settings give no size for these loops, so 10 passes were assumed:
-         data/run.py:2: for x in xs
+    The settings give no size for these loops, so 10 passes were assumed:
+       data/run.py:2: for x in xs
 
-      """
-    expect run_command("-s s.json a/run.py data/run.py") == CommandResult { stdout }
-  })
+    """
 }
 
 test "the key with the most folders wins" with scenarios {
-  with_tool(() => {
-    for path in ["b/run.py", "old/a/run.py", "new/a/run.py"] { write_file(path, one_loop) }
-    write_file(
-      "s.json",
-      `{"loops": {"run.py:2": 50, "./new/a/run.py:2": 7000, "a/run.py:2": 1000}}`,
-    )
-    stdout = """
-      #1 new/a/run.py:3:17: a * b
-         Saves about 6,999 operations.
-         Move it out of 1 loop, to just before `for x in xs` on line 2.
+  settings = `{"loops": {"run.py:2": 50, "./new/a/run.py:2": 7000, "a/run.py:2": 1000}}`
+  scripts = [("b/run.py", one_loop), ("./old/a/run.py", one_loop), ("new/a/run.py", one_loop)]
+  expect report_on_all(scripts, settings) == """
+    #1 new/a/run.py:3:17: a * b
+       Saves about 6,999 operations.
+       Move it out of 1 loop, to just before `for x in xs` on line 2.
 
-      #2 ./old/a/run.py:3:17: a * b
-         Saves about 999 operations.
-         Move it out of 1 loop, to just before `for x in xs` on line 2.
+    #2 ./old/a/run.py:3:17: a * b
+       Saves about 999 operations.
+       Move it out of 1 loop, to just before `for x in xs` on line 2.
 
-      #3 b/run.py:3:17: a * b
-         Saves about 49 operations.
-         Move it out of 1 loop, to just before `for x in xs` on line 2.
+    #3 b/run.py:3:17: a * b
+       Saves about 49 operations.
+       Move it out of 1 loop, to just before `for x in xs` on line 2.
 
-      """
-    expect run_command("-s s.json b/run.py ./old/a/run.py new/a/run.py") == CommandResult { stdout }
-  })
+    """
 }
 
 test "any loop's place that the report prints works as a key" with scenarios {
@@ -421,295 +364,244 @@ test "any loop's place that the report prints works as a key" with scenarios {
 }
 
 test "one run finds a whole chain of named steps" with scenarios {
-  with_tool(() => {
-    write_file("s.json", `{"pure": {"numpy.median": {"cost": 5000, "returns": "number"}}}`)
-    write_file(
-      "chain.py",
-      """
-        import numpy as np
+  script = """
+    import numpy as np
 
-        def calibrate(frames, dark, exposures):
-            total = 0
-            for f in range(20):
-                for y in range(100):
-                    t = exposures[f]
-                    for x in range(100):
-                        scaled = dark * t
-                        level = np.median(scaled)
-                        total += frames[f, y, x] - level
-            return total
-        """,
-    )
-    stdout = """
-      #1 chain.py:10:25: np.median(scaled)
-         Saves about 999,900,000 operations.
-         Move it out of 2 loops, to just before `for y in range(100)` on line 6.
-         It needs `t = exposures[f]` on line 7 moved ahead of it.
-         It needs `scaled = dark * t` on line 9 moved ahead of it.
-         It stays inside `for f in range(20)` on line 5, because line 9 assigns to `scaled`.
+    def calibrate(frames, dark, exposures):
+        total = 0
+        for f in range(20):
+            for y in range(100):
+                t = exposures[f]
+                for x in range(100):
+                    scaled = dark * t
+                    level = np.median(scaled)
+                    total += frames[f, y, x] - level
+        return total
+    """
+  expect report_on("chain.py", script, numpy_settings) == """
+    #1 chain.py:10:25: np.median(scaled)
+       Saves about 999,900,000 operations.
+       Move it out of 2 loops, to just before `for y in range(100)` on line 6.
+       It needs `t = exposures[f]` on line 7 moved ahead of it.
+       It needs `scaled = dark * t` on line 9 moved ahead of it.
+       It stays inside `for f in range(20)` on line 5, because line 9 assigns to `scaled`.
 
-      #2 chain.py:9:26: dark * t
-         Saves about 199,980 operations.
-         Move it out of 2 loops, to just before `for y in range(100)` on line 6.
-         It needs `t = exposures[f]` on line 7 moved ahead of it.
-         It stays inside `for f in range(20)` on line 5, because line 7 assigns to `t`.
+    #2 chain.py:9:26: dark * t
+       Saves about 199,980 operations.
+       Move it out of 2 loops, to just before `for y in range(100)` on line 6.
+       It needs `t = exposures[f]` on line 7 moved ahead of it.
+       It stays inside `for f in range(20)` on line 5, because line 7 assigns to `t`.
 
-      #3 chain.py:7:17: exposures[f]
-         Saves about 1,980 operations.
-         Move it out of 1 loop, to just before `for y in range(100)` on line 6.
-         It stays inside `for f in range(20)` on line 5, because line 5 assigns to `f`.
+    #3 chain.py:7:17: exposures[f]
+       Saves about 1,980 operations.
+       Move it out of 1 loop, to just before `for y in range(100)` on line 6.
+       It stays inside `for f in range(20)` on line 5, because line 5 assigns to `f`.
 
-      """
-    expect run_command("-s s.json chain.py") == CommandResult { stdout }
-  })
+    """
 }
 
 test "a step that costs nothing is listed wherever it's needed" with scenarios {
-  with_tool(() => {
-    write_file("s.json", `{"pure": {"numpy.percentile": {"cost": 2000, "returns": "number"}}}`)
-    write_file(
-      "free.py",
-      """
-        import numpy as np
+  script = """
+    import numpy as np
 
-        def spread(camera, rows):
-            total = 0
-            for y in range(100):
-                q: int = 95
-                ref = camera.dark
-                top = np.percentile(ref, q)
-                total += rows[y] / (top * top)
-                cut = [y + x * (top - 1) for x in range(4)]
-            return total
-        """,
-    )
-    stdout = """
-      #1 free.py:8:15: np.percentile(ref, q)
-         Saves about 198,000 operations.
-         Move it out of 1 loop, to just before `for y in range(100)` on line 5.
-         It needs `q: int = 95` on line 6 moved ahead of it.
-         It needs `ref = camera.dark` on line 7 moved ahead of it.
+    def spread(camera, rows):
+        total = 0
+        for y in range(100):
+            q: int = 95
+            ref = camera.dark
+            top = np.percentile(ref, q)
+            total += rows[y] / (top * top)
+            cut = [y + x * (top - 1) for x in range(4)]
+        return total
+    """
+  expect report_on("free.py", script, numpy_settings) == """
+    #1 free.py:8:15: np.percentile(ref, q)
+       Saves about 198,000 operations.
+       Move it out of 1 loop, to just before `for y in range(100)` on line 5.
+       It needs `q: int = 95` on line 6 moved ahead of it.
+       It needs `ref = camera.dark` on line 7 moved ahead of it.
 
-      #2 free.py:10:25: top - 1
-         Saves about 399 operations.
-         Move it out of 2 loops, to just before `for y in range(100)` on line 5.
-         It needs `q: int = 95` on line 6 moved ahead of it.
-         It needs `ref = camera.dark` on line 7 moved ahead of it.
-         It needs `top = np.percentile(ref, q)` on line 8 moved ahead of it.
+    #2 free.py:10:25: top - 1
+       Saves about 399 operations.
+       Move it out of 2 loops, to just before `for y in range(100)` on line 5.
+       It needs `q: int = 95` on line 6 moved ahead of it.
+       It needs `ref = camera.dark` on line 7 moved ahead of it.
+       It needs `top = np.percentile(ref, q)` on line 8 moved ahead of it.
 
-      #3 free.py:9:29: top * top
-         Saves about 99 operations.
-         Move it out of 1 loop, to just before `for y in range(100)` on line 5.
-         It needs `q: int = 95` on line 6 moved ahead of it.
-         It needs `ref = camera.dark` on line 7 moved ahead of it.
-         It needs `top = np.percentile(ref, q)` on line 8 moved ahead of it.
+    #3 free.py:9:29: top * top
+       Saves about 99 operations.
+       Move it out of 1 loop, to just before `for y in range(100)` on line 5.
+       It needs `q: int = 95` on line 6 moved ahead of it.
+       It needs `ref = camera.dark` on line 7 moved ahead of it.
+       It needs `top = np.percentile(ref, q)` on line 8 moved ahead of it.
 
-      """
-    expect run_command("-s s.json free.py") == CommandResult { stdout }
-  })
+    """
 }
 
 test "separate loops may use the same name" with scenarios {
-  with_tool(() => {
-    write_file("s.json", `{"pure": {"numpy.median": {"cost": 5000, "returns": "number"}}}`)
-    write_file(
-      "top.py",
-      """
-        import numpy as np
-        from camera import dark, flat, gain
+  script = """
+    import numpy as np
+    from camera import dark, flat, gain
 
-        for f in range(20):
-            for x in range(100):
-                level = np.median(dark)
-                a = x + level * 2
-            for x in range(50):
-                level = np.median(flat)
-                b = x + level * (gain + 1)
-        """,
-    )
-    stdout = """
-      #1 top.py:6:17: np.median(dark)
-         Saves about 9,995,000 operations.
-         Move it out of 2 loops, to just before `for f in range(20)` on line 4.
+    for f in range(20):
+        for x in range(100):
+            level = np.median(dark)
+            a = x + level * 2
+        for x in range(50):
+            level = np.median(flat)
+            b = x + level * (gain + 1)
+    """
+  expect report_on("top.py", script, numpy_settings) == """
+    #1 top.py:6:17: np.median(dark)
+       Saves about 9,995,000 operations.
+       Move it out of 2 loops, to just before `for f in range(20)` on line 4.
 
-      #2 top.py:9:17: np.median(flat)
-         Saves about 4,995,000 operations.
-         Move it out of 2 loops, to just before `for f in range(20)` on line 4.
+    #2 top.py:9:17: np.median(flat)
+       Saves about 4,995,000 operations.
+       Move it out of 2 loops, to just before `for f in range(20)` on line 4.
 
-      #3 top.py:7:17: level * 2
-         Saves about 1,980 operations.
-         Move it out of 1 loop, to just before `for x in range(100)` on line 5.
-         It needs `level = np.median(dark)` on line 6 moved ahead of it.
-         It stays inside `for f in range(20)` on line 4, because line 6 assigns to `level`.
+    #3 top.py:7:17: level * 2
+       Saves about 1,980 operations.
+       Move it out of 1 loop, to just before `for x in range(100)` on line 5.
+       It needs `level = np.median(dark)` on line 6 moved ahead of it.
+       It stays inside `for f in range(20)` on line 4, because line 6 assigns to `level`.
 
-      #4 top.py:10:26: gain + 1
-         Saves about 999 operations.
-         Move it out of 2 loops, to just before `for f in range(20)` on line 4.
+    #4 top.py:10:26: gain + 1
+       Saves about 999 operations.
+       Move it out of 2 loops, to just before `for f in range(20)` on line 4.
 
-      #5 top.py:10:17: level * (gain + 1)
-         Saves about 980 operations, on top of #4.
-         Move it out of 1 loop, to just before `for x in range(50)` on line 8.
-         It needs `level = np.median(flat)` on line 9 moved ahead of it.
-         It stays inside `for f in range(20)` on line 4, because line 6 assigns to `level`.
+    #5 top.py:10:17: level * (gain + 1)
+       Saves about 980 operations, on top of #4.
+       Move it out of 1 loop, to just before `for x in range(50)` on line 8.
+       It needs `level = np.median(flat)` on line 9 moved ahead of it.
+       It stays inside `for f in range(20)` on line 4, because line 6 assigns to `level`.
 
-      """
-    expect run_command("-s s.json top.py") == CommandResult { stdout }
-  })
+    """
 }
 
 test "a name isn't followed if a read could get another value" with scenarios {
-  with_tool(() => {
-    write_file("s.json", `{"pure": {}}`)
-    write_file(
-      "names.py",
-      """
-        def read_first(a, b):
-            k = 0
-            for i in range(50):
-                r = i + k * 2
+  settings = `{"pure": {}}`
+  script = """
+    def read_first(a, b):
+        k = 0
+        for i in range(50):
+            r = i + k * 2
+            k = a + b
+
+    def read_outside(a, b):
+        k = 0
+        for i in range(40):
+            if i > 5:
                 k = a + b
+            r = i + k * 2
 
-        def read_outside(a, b):
-            k = 0
-            for i in range(40):
-                if i > 5:
-                    k = a + b
-                r = i + k * 2
+    def assigned_again(a, b):
+        for i in range(30):
+            k = a + b
+            if i > 5:
+                k = 0
+            r = i + k * 2
 
-        def assigned_again(a, b):
-            for i in range(30):
-                k = a + b
-                if i > 5:
-                    k = 0
-                r = i + k * 2
+    def read_after(a, b):
+        for i in range(20):
+            k = a + b
+            r = i + k * 2
+        last = k
+    """
+  expect report_on("names.py", script, settings) == """
+    #1 names.py:5:13: a + b
+       Saves about 49 operations.
+       Move it out of 1 loop, to just before `for i in range(50)` on line 3.
 
-        def read_after(a, b):
-            for i in range(20):
-                k = a + b
-                r = i + k * 2
-            last = k
-        """,
-    )
-    stdout = """
-      #1 names.py:5:13: a + b
-         Saves about 49 operations.
-         Move it out of 1 loop, to just before `for i in range(50)` on line 3.
+    #2 names.py:11:17: a + b
+       Saves about 39 operations.
+       Move it out of 1 loop, to just before `for i in range(40)` on line 9.
+       Careful: line 10 guards it now. Once moved, it always runs, and could raise an error.
 
-      #2 names.py:11:17: a + b
-         Saves about 39 operations.
-         Move it out of 1 loop, to just before `for i in range(40)` on line 9.
-         Careful: line 10 guards it now. Once moved, it always runs, and could raise an error.
+    #3 names.py:16:13: a + b
+       Saves about 29 operations.
+       Move it out of 1 loop, to just before `for i in range(30)` on line 15.
 
-      #3 names.py:16:13: a + b
-         Saves about 29 operations.
-         Move it out of 1 loop, to just before `for i in range(30)` on line 15.
+    #4 names.py:23:13: a + b
+       Saves about 19 operations.
+       Move it out of 1 loop, to just before `for i in range(20)` on line 22.
 
-      #4 names.py:23:13: a + b
-         Saves about 19 operations.
-         Move it out of 1 loop, to just before `for i in range(20)` on line 22.
-
-      """
-    expect run_command("-s s.json names.py") == CommandResult { stdout }
-  })
+    """
 }
 
 test "a step that can't leave holds back its readers" with scenarios {
-  with_tool(() => {
-    write_file("s.json", `{"pure": {"numpy.median": {"cost": 5000, "returns": "number"}}}`)
-    write_file(
-      "stay.py",
-      """
-        import numpy as np
+  script = """
+    import numpy as np
 
-        def masked(dark, t):
-            for i in range(100):
-                scaled = dark * t
-                view = scaled
-                view[i] = 0
-                level = np.median(scaled)
+    def masked(dark, t):
+        for i in range(100):
+            scaled = dark * t
+            view = scaled
+            view[i] = 0
+            level = np.median(scaled)
 
-        def drifting():
-            weights = [1, 2, 3]
-            for f in range(20):
-                weights.append(f)
-                for x in range(100):
-                    w = weights
-                    r = x - np.median(w)
+    def drifting():
+        weights = [1, 2, 3]
+        for f in range(20):
+            weights.append(f)
+            for x in range(100):
+                w = weights
+                r = x - np.median(w)
 
-        def counted(dark, t):
-            for i in range(100):
-                scaled = dark * t
-                r = i / len(scaled)
-        """,
-    )
-    stdout = """
-      #1 stay.py:16:21: np.median(w)
-         Saves about 9,900,000 operations.
-         Move it out of 1 loop, to just before `for x in range(100)` on line 14.
-         It needs `w = weights` on line 15 moved ahead of it.
-         It stays inside `for f in range(20)` on line 12, because line 15 assigns to `w`.
+    def counted(dark, t):
+        for i in range(100):
+            scaled = dark * t
+            r = i / len(scaled)
+    """
+  expect report_on("stay.py", script, numpy_settings, explains: true) == """
+    #1 stay.py:16:21: np.median(w)
+       Saves about 9,900,000 operations.
+       Move it out of 1 loop, to just before `for x in range(100)` on line 14.
+       It needs `w = weights` on line 15 moved ahead of it.
+       It stays inside `for f in range(20)` on line 12, because line 15 assigns to `w`.
 
-      #2 stay.py:20:18: dark * t
-         Saves about 99 operations.
-         Move it out of 1 loop, to just before `for i in range(100)` on line 19.
+    #2 stay.py:20:18: dark * t
+       Saves about 99 operations.
+       Move it out of 1 loop, to just before `for i in range(100)` on line 19.
 
-      These look repeated, but have to stay:
+    These look repeated, but have to stay:
 
-      stay.py:5:18: dark * t
-         It stays inside `for i in range(100)` on line 4, because `view[i]` on line 7 may change its result.
+    stay.py:5:18: dark * t
+       It stays inside `for i in range(100)` on line 4, because `view[i]` on line 7 may change its result.
 
-      stay.py:21:17: len(scaled)
-         It stays inside `for i in range(100)` on line 19, because `len` isn't declared pure.
+    stay.py:21:17: len(scaled)
+       It stays inside `for i in range(100)` on line 19, because `len` isn't declared pure.
 
-      """
-    expect run_command("-s s.json --explain stay.py") == CommandResult { stdout }
-  })
+    """
 }
 
 test "an entry gets the cautions of the steps that it needs" with scenarios {
-  with_tool(() => {
-    write_file(
-      "s.json",
-      `
-          {
-            "pure": {
-              "numpy.median": {"cost": 5000, "returns": "number"},
-              "numpy.fromfile": {"cost": 1000, "returns": "array"}
-            }
-          }
-          `,
-    )
-    write_file(
-      "careful.py",
-      """
-        import numpy as np
+  script = """
+    import numpy as np
 
-        def total(source, mask):
-            t = 0
-            for i in range(100):
-                if mask[i]:
-                    raw = np.fromfile(source, count=100)
-                    t += np.median(raw)
-            return t
-        """,
-    )
-    stdout = """
-      #1 careful.py:8:18: np.median(raw)
-         Saves about 495,000 operations.
-         Move it out of 1 loop, to just before `for i in range(100)` on line 5.
-         It needs `raw = np.fromfile(source, count=100)` on line 7 moved ahead of it.
-         Careful: line 6 guards it now. Once moved, it always runs, and could raise an error.
-         Careful: line 7 reads a file. If that's an open file and not a path, each pass reads something new, so don't move it.
+    def total(source, mask):
+        t = 0
+        for i in range(100):
+            if mask[i]:
+                raw = np.fromfile(source, count=100)
+                t += np.median(raw)
+        return t
+    """
+  expect report_on("careful.py", script, numpy_settings) == """
+    #1 careful.py:8:18: np.median(raw)
+       Saves about 495,000 operations.
+       Move it out of 1 loop, to just before `for i in range(100)` on line 5.
+       It needs `raw = np.fromfile(source, count=100)` on line 7 moved ahead of it.
+       Careful: line 6 guards it now. Once moved, it always runs, and could raise an error.
+       Careful: line 7 reads a file. If that's an open file and not a path, each pass reads something new, so don't move it.
 
-      #2 careful.py:7:19: np.fromfile(source, count=100)
-         Saves about 99,000 operations.
-         Move it out of 1 loop, to just before `for i in range(100)` on line 5.
-         Careful: line 6 guards it now. Once moved, it always runs, and could raise an error.
-         Careful: line 7 reads a file. If that's an open file and not a path, each pass reads something new, so don't move it.
+    #2 careful.py:7:19: np.fromfile(source, count=100)
+       Saves about 99,000 operations.
+       Move it out of 1 loop, to just before `for i in range(100)` on line 5.
+       Careful: line 6 guards it now. Once moved, it always runs, and could raise an error.
+       Careful: line 7 reads a file. If that's an open file and not a path, each pass reads something new, so don't move it.
 
-      """
-    expect run_command("-s s.json careful.py") == CommandResult { stdout }
-  })
+    """
 }
 
 const median_and_loadtxt = `
@@ -722,496 +614,393 @@ const median_and_loadtxt = `
   `
 
 test "a kept line gets no entry, and the rest are numbered from 1" with scenarios {
-  with_tool(() => {
-    write_file("s.json", median_and_loadtxt)
-    write_file(
-      "night.py",
-      """
-        import numpy as np
+  script = """
+    import numpy as np
 
-        def stack(source, dark, gain):
-            total = 0
-            for f in range(20):
-                total = total + np.loadtxt(source)  # hoist: keep, it's an open file
-                total = total - np.median(dark)
-                total = total / (gain * 2)
-            return total
-        """,
-    )
-    stdout = """
-      #1 night.py:7:25: np.median(dark)
-         Saves about 95,000 operations.
-         Move it out of 1 loop, to just before `for f in range(20)` on line 5.
+    def stack(source, dark, gain):
+        total = 0
+        for f in range(20):
+            total = total + np.loadtxt(source)  # hoist: keep, it's an open file
+            total = total - np.median(dark)
+            total = total / (gain * 2)
+        return total
+    """
+  expect report_on("night.py", script, median_and_loadtxt) == """
+    #1 night.py:7:25: np.median(dark)
+       Saves about 95,000 operations.
+       Move it out of 1 loop, to just before `for f in range(20)` on line 5.
 
-      #2 night.py:8:26: gain * 2
-         Saves about 19 operations.
-         Move it out of 1 loop, to just before `for f in range(20)` on line 5.
+    #2 night.py:8:26: gain * 2
+       Saves about 19 operations.
+       Move it out of 1 loop, to just before `for f in range(20)` on line 5.
 
-      """
-    expect run_command("-s s.json night.py") == CommandResult { stdout }
-  })
+    """
 }
 
 test "a comment keeps all the lines and statements that are joined to its own" with scenarios {
-  with_tool(() => {
-    write_file("s.json", median_and_loadtxt)
-    write_file(
-      "joined.py",
-      """
-        import numpy as np
+  script = """
+    import numpy as np
 
-        def level(dark, exposures, a, b):
-            total = 0
-            for f in range(20):
-                for y in range(100):
-                    total = total + (  # hoist: keep
-                        np.median(dark) * exposures[f])
-                    total = total + (a * b
-                                     # hoist: keep
-                                     + a / b)
-                    total = total + (a - b) * \\
-                        y  # hoist: keep
-                    total = total + a * 3; total = total + b * 3  # hoist: keep
-                    total = total + a * 4
-            return total
-        """,
-    )
-    stdout = """
-      #1 joined.py:15:29: a * 4
-         Saves about 1,999 operations.
-         Move it out of 2 loops, to just before `for f in range(20)` on line 5.
+    def level(dark, exposures, a, b):
+        total = 0
+        for f in range(20):
+            for y in range(100):
+                total = total + (  # hoist: keep
+                    np.median(dark) * exposures[f])
+                total = total + (a * b
+                                 # hoist: keep
+                                 + a / b)
+                total = total + (a - b) * \\
+                    y  # hoist: keep
+                total = total + a * 3; total = total + b * 3  # hoist: keep
+                total = total + a * 4
+        return total
+    """
+  expect report_on("joined.py", script, median_and_loadtxt) == """
+    #1 joined.py:15:29: a * 4
+       Saves about 1,999 operations.
+       Move it out of 2 loops, to just before `for f in range(20)` on line 5.
 
-      """
-    expect run_command("-s s.json joined.py") == CommandResult { stdout }
-  })
+    """
 }
 
 test "a kept header doesn't keep the block below" with scenarios {
-  with_tool(() => {
-    write_file(
-      "headers.py",
-      """
-        def disk(r, a, b):  # hoist: keep
-            total = 0
-            for y in range(100):  # hoist: keep
-                if y < r * r:  # hoist: keep
-                    total = total + a * b
-                if y > r + 1: total = total + a / b  # hoist: keep
-                if y > r - 1:
-                    total = total + b * 2  # hoist: keep
-            return total
-        """,
-    )
-    stdout = """
-      #1 headers.py:5:29: a * b
-         Saves about 99 operations.
-         Move it out of 1 loop, to just before `for y in range(100)` on line 3.
-         Careful: line 4 guards it now. Once moved, it always runs, and could raise an error.
+  script = """
+    def disk(r, a, b):  # hoist: keep
+        total = 0
+        for y in range(100):  # hoist: keep
+            if y < r * r:  # hoist: keep
+                total = total + a * b
+            if y > r + 1: total = total + a / b  # hoist: keep
+            if y > r - 1:
+                total = total + b * 2  # hoist: keep
+        return total
+    """
+  expect report_on("headers.py", script) == """
+    #1 headers.py:5:29: a * b
+       Saves about 99 operations.
+       Move it out of 1 loop, to just before `for y in range(100)` on line 3.
+       Careful: line 4 guards it now. Once moved, it always runs, and could raise an error.
 
-      #2 headers.py:7:16: r - 1
-         Saves about 99 operations.
-         Move it out of 1 loop, to just before `for y in range(100)` on line 3.
+    #2 headers.py:7:16: r - 1
+       Saves about 99 operations.
+       Move it out of 1 loop, to just before `for y in range(100)` on line 3.
 
-      """
-    expect run_command("headers.py") == CommandResult { stdout }
-  })
+    """
 }
 
 test "only those exact words keep code, in a comment beside it" with scenarios {
-  with_tool(() => {
-    write_file(
-      "words.py",
-      """
-        def scale(a):
-            total = 0
-            for y in range(100):
-                # hoist: keep
-                total = total + a * 2
-                total = total + a * 3; note = "# hoist: keep"
-                total = total + a * 4  # Hoist: Keep
-                total = total + a * 5  # noqa: E501  # hoist: keep (as in the paper)
-            return total
-        """,
-    )
-    stdout = """
-      #1 words.py:5:25: a * 2
-         Saves about 99 operations.
-         Move it out of 1 loop, to just before `for y in range(100)` on line 3.
+  script = """
+    def scale(a):
+        total = 0
+        for y in range(100):
+            # hoist: keep
+            total = total + a * 2
+            total = total + a * 3; note = "# hoist: keep"
+            total = total + a * 4  # Hoist: Keep
+            total = total + a * 5  # noqa: E501  # hoist: keep (as in the paper)
+        return total
+    """
+  expect report_on("words.py", script) == """
+    #1 words.py:5:25: a * 2
+       Saves about 99 operations.
+       Move it out of 1 loop, to just before `for y in range(100)` on line 3.
 
-      #2 words.py:6:25: a * 3
-         Saves about 99 operations.
-         Move it out of 1 loop, to just before `for y in range(100)` on line 3.
+    #2 words.py:6:25: a * 3
+       Saves about 99 operations.
+       Move it out of 1 loop, to just before `for y in range(100)` on line 3.
 
-      #3 words.py:7:25: a * 4
-         Saves about 99 operations.
-         Move it out of 1 loop, to just before `for y in range(100)` on line 3.
+    #3 words.py:7:25: a * 4
+       Saves about 99 operations.
+       Move it out of 1 loop, to just before `for y in range(100)` on line 3.
 
-      """
-    expect run_command("words.py") == CommandResult { stdout }
-  })
+    """
 }
 
 test "kept code is neither counted nor explained" with scenarios {
-  with_tool(() => {
-    write_file(
-      "held.py",
-      """
-        def count(dark, flat):
-            total = 0
-            for y in range(100):
-                total = total + len(dark)  # hoist: keep
-                total = total + len(flat)
-                total = total + dark[0]  # hoist: keep
-            return total
-        """,
-    )
-    stdout = """
-      No repeated work was found that's safe to move.
+  script = """
+    def count(dark, flat):
+        total = 0
+        for y in range(100):
+            total = total + len(dark)  # hoist: keep
+            total = total + len(flat)
+            total = total + dark[0]  # hoist: keep
+        return total
+    """
+  expect report_on("held.py", script) == """
+    No repeated work was found that's safe to move.
 
-      1 calculation looks repeated but can't move. Add --explain to see why.
+    1 calculation looks repeated but can't move. Add --explain to see why.
 
-      """
-    expect run_command("held.py") == CommandResult { stdout }
-    explained = """
-      No repeated work was found that's safe to move.
+    """
+  expect report_on("held.py", script, explains: true) == """
+    No repeated work was found that's safe to move.
 
-      These look repeated, but have to stay:
+    These look repeated, but have to stay:
 
-      held.py:5:25: len(flat)
-         It stays inside `for y in range(100)` on line 3, because `len` isn't declared pure.
+    held.py:5:25: len(flat)
+       It stays inside `for y in range(100)` on line 3, because `len` isn't declared pure.
 
-      """
-    expect run_command("--explain held.py") == CommandResult { stdout: explained }
-  })
+    """
 }
 
 test "a loop's size isn't listed for kept code, and each script keeps its own lines"
     with scenarios {
-  with_tool(() => {
-    write_file(
-      "one.py",
-      """
-        def sums(n, m, a):
-            total = 0
-            for i in range(n):
-                total = total + a * 2  # hoist: keep
-            for j in range(m):
-                total = total + a * 3
-            return total
-        """,
-    )
-    write_file(
-      "two.py",
-      """
-        def sums(n, m, a):
-            total = 0
-            for i in range(n):
-                total = total + a * 2
-            for j in range(m):
-                total = total + a * 3  # hoist: keep
-            return total
-        """,
-    )
-    stdout = """
-      #1 one.py:6:25: a * 3
-         Saves about 9 operations.
-         Move it out of 1 loop, to just before `for j in range(m)` on line 5.
+  one = """
+    def sums(n, m, a):
+        total = 0
+        for i in range(n):
+            total = total + a * 2  # hoist: keep
+        for j in range(m):
+            total = total + a * 3
+        return total
+    """
+  two = """
+    def sums(n, m, a):
+        total = 0
+        for i in range(n):
+            total = total + a * 2
+        for j in range(m):
+            total = total + a * 3  # hoist: keep
+        return total
+    """
+  expect report_on_all([("one.py", one), ("two.py", two)]) == """
+    #1 one.py:6:25: a * 3
+       Saves about 9 operations.
+       Move it out of 1 loop, to just before `for j in range(m)` on line 5.
 
-      #2 two.py:4:25: a * 2
-         Saves about 9 operations.
-         Move it out of 1 loop, to just before `for i in range(n)` on line 3.
+    #2 two.py:4:25: a * 2
+       Saves about 9 operations.
+       Move it out of 1 loop, to just before `for i in range(n)` on line 3.
 
-      The settings give no size for these loops, so 10 passes were assumed:
-         one.py:5: for j in range(m)
-         two.py:3: for i in range(n)
+    The settings give no size for these loops, so 10 passes were assumed:
+       one.py:5: for j in range(m)
+       two.py:3: for i in range(n)
 
-      """
-    expect run_command("one.py two.py") == CommandResult { stdout }
-  })
+    """
 }
 
 test "no entry needs a kept step moved" with scenarios {
-  with_tool(() => {
-    write_file("s.json", median_and_loadtxt)
-    write_file(
-      "blocks.py",
-      """
-        import numpy as np
+  script = """
+    import numpy as np
 
-        def stack(source, gain):
-            total = 0
-            for f in range(20):
-                block = np.loadtxt(source)  # hoist: keep, it's an open file
-                total = total + np.median(block) + len(block)
-                for y in range(100):
-                    scaled = block * gain
-                    total = total + np.median(scaled)
-            return total
-        """,
-    )
-    stdout = """
-      #1 blocks.py:10:29: np.median(scaled)
-         Saves about 9,900,000 operations.
-         Move it out of 1 loop, to just before `for y in range(100)` on line 8.
-         It needs `scaled = block * gain` on line 9 moved ahead of it.
-         It stays inside `for f in range(20)` on line 5, because line 9 assigns to `scaled`.
+    def stack(source, gain):
+        total = 0
+        for f in range(20):
+            block = np.loadtxt(source)  # hoist: keep, it's an open file
+            total = total + np.median(block) + len(block)
+            for y in range(100):
+                scaled = block * gain
+                total = total + np.median(scaled)
+        return total
+    """
+  expect report_on("blocks.py", script, median_and_loadtxt, explains: true) == """
+    #1 blocks.py:10:29: np.median(scaled)
+       Saves about 9,900,000 operations.
+       Move it out of 1 loop, to just before `for y in range(100)` on line 8.
+       It needs `scaled = block * gain` on line 9 moved ahead of it.
+       It stays inside `for f in range(20)` on line 5, because line 9 assigns to `scaled`.
 
-      #2 blocks.py:9:22: block * gain
-         Saves about 1,980 operations.
-         Move it out of 1 loop, to just before `for y in range(100)` on line 8.
-         It stays inside `for f in range(20)` on line 5, because line 6 assigns to `block`.
+    #2 blocks.py:9:22: block * gain
+       Saves about 1,980 operations.
+       Move it out of 1 loop, to just before `for y in range(100)` on line 8.
+       It stays inside `for f in range(20)` on line 5, because line 6 assigns to `block`.
 
-      """
-    expect run_command("-s s.json --explain blocks.py") == CommandResult { stdout }
-  })
+    """
 }
 
 test "a call that writes into its last argument stays after NumPy's import *" with scenarios {
-  with_tool(() => {
-    write_file(
-      "s.json",
-      `{"pure": {"multiply": {"cost": 100}, "median": {"cost": 5000, "returns": "number"}}}`,
-    )
-    write_file(
-      "fade.py",
-      """
-        from numpy import *
-        def fade(a, gain):
-            for i in range(5):
-                multiply(a, gain, a)
-                print(median(a))
-        def show(a, gain):
-            for i in range(5):
-                print(multiply(a, gain))
-        """,
-    )
-    stdout = """
-      #1 fade.py:8:15: multiply(a, gain)
-         Saves about 400 operations.
-         Move it out of 1 loop, to just before `for i in range(5)` on line 7.
+  settings = `{"pure": {"multiply": {"cost": 100}, "median": {"cost": 5000, "returns": "number"}}}`
+  script = """
+    from numpy import *
+    def fade(a, gain):
+        for i in range(5):
+            multiply(a, gain, a)
+            print(median(a))
+    def show(a, gain):
+        for i in range(5):
+            print(multiply(a, gain))
+    """
+  expect report_on("fade.py", script, settings) == """
+    #1 fade.py:8:15: multiply(a, gain)
+       Saves about 400 operations.
+       Move it out of 1 loop, to just before `for i in range(5)` on line 7.
 
-      1 calculation looks repeated but can't move. Add --explain to see why.
+    1 calculation looks repeated but can't move. Add --explain to see why.
 
-      """
-    expect run_command("-s s.json fade.py") == CommandResult { stdout }
-  })
+    """
 }
 
 test "a median that's given an axis by position isn't shared if it's changed" with scenarios {
-  with_tool(() => {
-    write_file(
-      "s.json",
-      """
-        \{"pure": \{
-          "numpy.ma.median": \{"cost": 5000, "returns": "number"},
-          "median": \{"cost": 5000, "returns": "number"}
-        }}
-        """,
-    )
-    write_file(
-      "sky.py",
-      """
-        import numpy as np
-        from numpy import *
-        def masked(stack):
-            for i in range(5):
-                sky = np.ma.median(stack, 0)
-                sky[i] = 0
-                print(sky)
-        def plain(stack):
-            for i in range(5):
-                sky = median(stack, 0)
-                sky[i] = 0
-                print(sky)
-        def level(stack):
-            for i in range(5):
-                print(np.ma.median(stack))
-        """,
-    )
-    stdout = """
-      #1 sky.py:15:15: np.ma.median(stack)
-         Saves about 20,000 operations.
-         Move it out of 1 loop, to just before `for i in range(5)` on line 14.
+  settings = `
+    {
+      "pure": {
+        "numpy.ma.median": {"cost": 5000, "returns": "number"},
+        "median": {"cost": 5000, "returns": "number"}
+      }
+    }
+    `
+  script = """
+    import numpy as np
+    from numpy import *
+    def masked(stack):
+        for i in range(5):
+            sky = np.ma.median(stack, 0)
+            sky[i] = 0
+            print(sky)
+    def plain(stack):
+        for i in range(5):
+            sky = median(stack, 0)
+            sky[i] = 0
+            print(sky)
+    def level(stack):
+        for i in range(5):
+            print(np.ma.median(stack))
+    """
+  expect report_on("sky.py", script, settings) == """
+    #1 sky.py:15:15: np.ma.median(stack)
+       Saves about 20,000 operations.
+       Move it out of 1 loop, to just before `for i in range(5)` on line 14.
 
-      2 calculations look repeated but can't move. Add --explain to see why.
+    2 calculations look repeated but can't move. Add --explain to see why.
 
-      """
-    expect run_command("-s s.json sky.py") == CommandResult { stdout }
-  })
+    """
 }
 
 test "a function that returns an iterator stays" with scenarios {
-  with_tool(() => {
-    write_file(
-      "s.json",
-      """
-        \{"pure": \{
-          "pixels": \{"cost": 50},
-          "cells": \{"cost": 50},
-          "diagonal": \{"cost": 50},
-          "square": \{"cost": 50}
-        }}
-        """,
-    )
-    write_file(
-      "pixels.py",
-      """
-        import itertools
-        import numpy as np
-        def pixels(h, w):
-            return itertools.product(range(h), range(w))
-        def cells(h, w):
-            return np.ndindex(h, w)
-        def diagonal(h, w):
-            pairs = zip(range(h), range(w))
-            return pairs
-        def square(n):
-            return pixels(n, n)
-        def show():
-            for frame in range(3):
-                print(list(pixels(2, 2)))
-            for frame in range(3):
-                print(list(cells(2, 2)))
-            for frame in range(3):
-                print(list(diagonal(2, 2)))
-            for frame in range(3):
-                print(list(square(2)))
-        """,
-    )
-    stdout = """
-      No repeated work was found that's safe to move.
+  settings = `
+    {
+      "pure": {
+        "pixels": {"cost": 50},
+        "cells": {"cost": 50},
+        "diagonal": {"cost": 50},
+        "square": {"cost": 50}
+      }
+    }
+    `
+  script = """
+    import itertools
+    import numpy as np
+    def pixels(h, w):
+        return itertools.product(range(h), range(w))
+    def cells(h, w):
+        return np.ndindex(h, w)
+    def diagonal(h, w):
+        pairs = zip(range(h), range(w))
+        return pairs
+    def square(n):
+        return pixels(n, n)
+    def show():
+        for frame in range(3):
+            print(list(pixels(2, 2)))
+        for frame in range(3):
+            print(list(cells(2, 2)))
+        for frame in range(3):
+            print(list(diagonal(2, 2)))
+        for frame in range(3):
+            print(list(square(2)))
+    """
+  expect report_on("pixels.py", script, settings) == """
+    No repeated work was found that's safe to move.
 
-      4 calculations look repeated but can't move. Add --explain to see why.
+    4 calculations look repeated but can't move. Add --explain to see why.
 
-      """
-    expect run_command("-s s.json pixels.py") == CommandResult { stdout }
-  })
+    """
 }
 
 test "one that returns a list of its items moves" with scenarios {
-  with_tool(() => {
-    write_file("s.json", `{"pure": {"pixels": {"cost": 50}}}`)
-    write_file(
-      "listed.py",
-      """
-        import itertools
-        def pixels(h, w):
-            return list(itertools.product(range(h), range(w)))
-        def show():
-            for frame in range(3):
-                print(frame, pixels(2, 2))
-        """,
-    )
-    stdout = """
-      #1 listed.py:6:22: pixels(2, 2)
-         Saves about 100 operations.
-         Move it out of 1 loop, to just before `for frame in range(3)` on line 5.
+  settings = `{"pure": {"pixels": {"cost": 50}}}`
+  script = """
+    import itertools
+    def pixels(h, w):
+        return list(itertools.product(range(h), range(w)))
+    def show():
+        for frame in range(3):
+            print(frame, pixels(2, 2))
+    """
+  expect report_on("listed.py", script, settings) == """
+    #1 listed.py:6:22: pixels(2, 2)
+       Saves about 100 operations.
+       Move it out of 1 loop, to just before `for frame in range(3)` on line 5.
 
-      """
-    expect run_command("-s s.json listed.py") == CommandResult { stdout }
-  })
+    """
 }
 
 test "a read from an open file in a global dict stays" with scenarios {
-  with_tool(() => {
-    write_file("s.json", `{"pure": {"list": {"cost": 5}, "itertools.islice": {"cost": 1}}}`)
-    write_file(
-      "logs.py",
-      """
-        from itertools import islice
-        logs = \{"red": open("red.txt")}
-        def show():
-            for i in range(3):
-                print(list(islice(logs["red"], 2)))
-        """,
-    )
-    stdout = """
-      No repeated work was found that's safe to move.
+  settings = `{"pure": {"list": {"cost": 5}, "itertools.islice": {"cost": 1}}}`
+  script = """
+    from itertools import islice
+    logs = \{"red": open("red.txt")}
+    def show():
+        for i in range(3):
+            print(list(islice(logs["red"], 2)))
+    """
+  expect report_on("logs.py", script, settings) == """
+    No repeated work was found that's safe to move.
 
-      1 calculation looks repeated but can't move. Add --explain to see why.
+    1 calculation looks repeated but can't move. Add --explain to see why.
 
-      """
-    expect run_command("-s s.json logs.py") == CommandResult { stdout }
-  })
+    """
 }
 
 test "a read of a global dict of plain lists moves" with scenarios {
-  with_tool(() => {
-    write_file("s.json", `{"pure": {"sum": {"cost": 5, "returns": "number"}}}`)
-    write_file(
-      "gains.py",
-      """
-        gains = \{"red": [1, 2, 3]}
-        def show():
-            for i in range(3):
-                print(sum(gains["red"]))
-        """,
-    )
-    stdout = """
-      #1 gains.py:4:15: sum(gains["red"])
-         Saves about 12 operations.
-         Move it out of 1 loop, to just before `for i in range(3)` on line 3.
+  settings = `{"pure": {"sum": {"cost": 5, "returns": "number"}}}`
+  script = """
+    gains = \{"red": [1, 2, 3]}
+    def show():
+        for i in range(3):
+            print(sum(gains["red"]))
+    """
+  expect report_on("gains.py", script, settings) == """
+    #1 gains.py:4:15: sum(gains["red"])
+       Saves about 12 operations.
+       Move it out of 1 loop, to just before `for i in range(3)` on line 3.
 
-      """
-    expect run_command("-s s.json gains.py") == CommandResult { stdout }
-  })
+    """
 }
 
 test "a method's declaration doesn't move an imported function" with scenarios {
-  with_tool(() => {
-    write_file("s.json", `{"pure": {".get": {"cost": 2}, ".copy": {"cost": 9}}}`)
-    write_file(
-      "poll.py",
-      """
-        try:
-            import requests
-        except ImportError:
-            requests = None
-        from . import copy
-        def poll(url):
-            for i in range(5):
-                print(requests.get(url))
-        def back_up(a, b):
-            for i in range(5):
-                copy(a, b)
-        def look_up(header):
-            for i in range(5):
-                print(header.get("GAIN"))
-        """,
-    )
-    stdout = """
-      #1 poll.py:14:15: header.get("GAIN")
-         Saves about 8 operations.
-         Move it out of 1 loop, to just before `for i in range(5)` on line 13.
+  settings = `{"pure": {".get": {"cost": 2}, ".copy": {"cost": 9}}}`
+  script = """
+    try:
+        import requests
+    except ImportError:
+        requests = None
+    from . import copy
+    def poll(url):
+        for i in range(5):
+            print(requests.get(url))
+    def back_up(a, b):
+        for i in range(5):
+            copy(a, b)
+    def look_up(header):
+        for i in range(5):
+            print(header.get("GAIN"))
+    """
+  expect report_on("poll.py", script, settings) == """
+    #1 poll.py:14:15: header.get("GAIN")
+       Saves about 8 operations.
+       Move it out of 1 loop, to just before `for i in range(5)` on line 13.
 
-      1 calculation looks repeated but can't move. Add --explain to see why.
+    1 calculation looks repeated but can't move. Add --explain to see why.
 
-      """
-    expect run_command("-s s.json poll.py") == CommandResult { stdout }
-  })
+    """
 }
 
 test "an optional import's functions are declared as a plain one's are" with scenarios {
-  with_tool(() => {
-    write_file("s.json", `{"pure": {"numpy.median": {"cost": 5000, "returns": "number"}}}`)
-    write_file(
-      "optional.py",
-      """
-        try:
-            import numpy as np
-        except ImportError:
-            np = None
-        def level(dark):
-            for i in range(5):
-                print(np.median(dark))
-        """,
-    )
-    stdout = """
-      #1 optional.py:7:15: np.median(dark)
-         Saves about 20,000 operations.
-         Move it out of 1 loop, to just before `for i in range(5)` on line 6.
+  script = """
+    try:
+        import numpy as np
+    except ImportError:
+        np = None
+    def level(dark):
+        for i in range(5):
+            print(np.median(dark))
+    """
+  expect report_on("optional.py", script, numpy_settings) == """
+    #1 optional.py:7:15: np.median(dark)
+       Saves about 20,000 operations.
+       Move it out of 1 loop, to just before `for i in range(5)` on line 6.
 
-      """
-    expect run_command("-s s.json optional.py") == CommandResult { stdout }
-  })
+    """
 }
