@@ -1,4 +1,5 @@
-// These tests run the real main, and the real Python, on a simulated disk.
+// These tests run the real main, and the real Python, on a simulated disk. This file covers the
+// command line, and end_to_end/ has a file for each kind of advice.
 import json
 import server/scenarios { CommandResult, run_command, write_file }
 
@@ -6,7 +7,7 @@ const example_script: [u8] = embed "../example/calibrate.py"
 const example_settings: [u8] = embed "../example/settings.json"
 const example_report: [u8] = embed "../example/report.txt"
 
-fn with_tool(scene: fn()) {
+pub fn with_tool(scene: fn()) {
   scenarios.run(
     main,
     autostart: false,
@@ -21,7 +22,7 @@ fn with_tool(scene: fn()) {
 }
 
 // What a run prints for these scripts, each with its path. It has to succeed with no complaint.
-fn report_on_all(scripts: [(Str, Str)], settings: Str? = none, explains: Bool = false) -> Text {
+pub fn report_on_all(scripts: [(Str, Str)], settings: Str? = none, explains: Bool = false) -> Text {
   var printed = ""
   with_tool(() => {
     var command = if explains { "--explain" } else { "" }
@@ -43,11 +44,11 @@ fn report_on_all(scripts: [(Str, Str)], settings: Str? = none, explains: Bool = 
   printed
 }
 
-fn report_on(path: Str, script: Str, settings: Str? = none, explains: Bool = false) -> Text {
+pub fn report_on(path: Str, script: Str, settings: Str? = none, explains: Bool = false) -> Text {
   report_on_all([(path, script)], settings, explains)
 }
 
-const numpy_settings = `
+pub const numpy_settings = `
   {
     "loops": {"n": 100},
     "pure": {
@@ -361,452 +362,6 @@ test "any loop's place that the report prints works as a key" with scenarios {
     sized = run_command("-s s.json {command}").stdout
     expect sized.contains("Saves about 7 operations.") and not sized.contains("assumed")
   })
-}
-
-test "one run finds a whole chain of named steps" with scenarios {
-  script = """
-    import numpy as np
-
-    def calibrate(frames, dark, exposures):
-        total = 0
-        for f in range(20):
-            for y in range(100):
-                t = exposures[f]
-                for x in range(100):
-                    scaled = dark * t
-                    level = np.median(scaled)
-                    total += frames[f, y, x] - level
-        return total
-    """
-  expect report_on("chain.py", script, numpy_settings) == """
-    #1 chain.py:10:25: np.median(scaled)
-       Saves about 999,900,000 operations.
-       Move it out of 2 loops, to just before `for y in range(100)` on line 6.
-       It needs `t = exposures[f]` on line 7 moved ahead of it.
-       It needs `scaled = dark * t` on line 9 moved ahead of it.
-       It stays inside `for f in range(20)` on line 5, because line 9 assigns to `scaled`.
-
-    #2 chain.py:9:26: dark * t
-       Saves about 199,980 operations.
-       Move it out of 2 loops, to just before `for y in range(100)` on line 6.
-       It needs `t = exposures[f]` on line 7 moved ahead of it.
-       It stays inside `for f in range(20)` on line 5, because line 7 assigns to `t`.
-
-    #3 chain.py:7:17: exposures[f]
-       Saves about 1,980 operations.
-       Move it out of 1 loop, to just before `for y in range(100)` on line 6.
-       It stays inside `for f in range(20)` on line 5, because line 5 assigns to `f`.
-
-    """
-}
-
-test "a step that costs nothing is listed wherever it's needed" with scenarios {
-  script = """
-    import numpy as np
-
-    def spread(camera, rows):
-        total = 0
-        for y in range(100):
-            q: int = 95
-            ref = camera.dark
-            top = np.percentile(ref, q)
-            total += rows[y] / (top * top)
-            cut = [y + x * (top - 1) for x in range(4)]
-        return total
-    """
-  expect report_on("free.py", script, numpy_settings) == """
-    #1 free.py:8:15: np.percentile(ref, q)
-       Saves about 198,000 operations.
-       Move it out of 1 loop, to just before `for y in range(100)` on line 5.
-       It needs `q: int = 95` on line 6 moved ahead of it.
-       It needs `ref = camera.dark` on line 7 moved ahead of it.
-
-    #2 free.py:10:25: top - 1
-       Saves about 399 operations.
-       Move it out of 2 loops, to just before `for y in range(100)` on line 5.
-       It needs `q: int = 95` on line 6 moved ahead of it.
-       It needs `ref = camera.dark` on line 7 moved ahead of it.
-       It needs `top = np.percentile(ref, q)` on line 8 moved ahead of it.
-
-    #3 free.py:9:29: top * top
-       Saves about 99 operations.
-       Move it out of 1 loop, to just before `for y in range(100)` on line 5.
-       It needs `q: int = 95` on line 6 moved ahead of it.
-       It needs `ref = camera.dark` on line 7 moved ahead of it.
-       It needs `top = np.percentile(ref, q)` on line 8 moved ahead of it.
-
-    """
-}
-
-test "separate loops may use the same name" with scenarios {
-  script = """
-    import numpy as np
-    from camera import dark, flat, gain
-
-    for f in range(20):
-        for x in range(100):
-            level = np.median(dark)
-            a = x + level * 2
-        for x in range(50):
-            level = np.median(flat)
-            b = x + level * (gain + 1)
-    """
-  expect report_on("top.py", script, numpy_settings) == """
-    #1 top.py:6:17: np.median(dark)
-       Saves about 9,995,000 operations.
-       Move it out of 2 loops, to just before `for f in range(20)` on line 4.
-
-    #2 top.py:9:17: np.median(flat)
-       Saves about 4,995,000 operations.
-       Move it out of 2 loops, to just before `for f in range(20)` on line 4.
-
-    #3 top.py:7:17: level * 2
-       Saves about 1,980 operations.
-       Move it out of 1 loop, to just before `for x in range(100)` on line 5.
-       It needs `level = np.median(dark)` on line 6 moved ahead of it.
-       It stays inside `for f in range(20)` on line 4, because line 6 assigns to `level`.
-
-    #4 top.py:10:26: gain + 1
-       Saves about 999 operations.
-       Move it out of 2 loops, to just before `for f in range(20)` on line 4.
-
-    #5 top.py:10:17: level * (gain + 1)
-       Saves about 980 operations, on top of #4.
-       Move it out of 1 loop, to just before `for x in range(50)` on line 8.
-       It needs `level = np.median(flat)` on line 9 moved ahead of it.
-       It stays inside `for f in range(20)` on line 4, because line 6 assigns to `level`.
-
-    """
-}
-
-test "a name isn't followed if a read could get another value" with scenarios {
-  settings = `{"pure": {}}`
-  script = """
-    def read_first(a, b):
-        k = 0
-        for i in range(50):
-            r = i + k * 2
-            k = a + b
-
-    def read_outside(a, b):
-        k = 0
-        for i in range(40):
-            if i > 5:
-                k = a + b
-            r = i + k * 2
-
-    def assigned_again(a, b):
-        for i in range(30):
-            k = a + b
-            if i > 5:
-                k = 0
-            r = i + k * 2
-
-    def read_after(a, b):
-        for i in range(20):
-            k = a + b
-            r = i + k * 2
-        last = k
-    """
-  expect report_on("names.py", script, settings) == """
-    #1 names.py:5:13: a + b
-       Saves about 49 operations.
-       Move it out of 1 loop, to just before `for i in range(50)` on line 3.
-
-    #2 names.py:11:17: a + b
-       Saves about 39 operations.
-       Move it out of 1 loop, to just before `for i in range(40)` on line 9.
-       Careful: line 10 guards it now. Once moved, it always runs, and could raise an error.
-
-    #3 names.py:16:13: a + b
-       Saves about 29 operations.
-       Move it out of 1 loop, to just before `for i in range(30)` on line 15.
-
-    #4 names.py:23:13: a + b
-       Saves about 19 operations.
-       Move it out of 1 loop, to just before `for i in range(20)` on line 22.
-
-    """
-}
-
-test "a step that can't leave holds back its readers" with scenarios {
-  script = """
-    import numpy as np
-
-    def masked(dark, t):
-        for i in range(100):
-            scaled = dark * t
-            view = scaled
-            view[i] = 0
-            level = np.median(scaled)
-
-    def drifting():
-        weights = [1, 2, 3]
-        for f in range(20):
-            weights.append(f)
-            for x in range(100):
-                w = weights
-                r = x - np.median(w)
-
-    def counted(dark, t):
-        for i in range(100):
-            scaled = dark * t
-            r = i / len(scaled)
-    """
-  expect report_on("stay.py", script, numpy_settings, explains: true) == """
-    #1 stay.py:16:21: np.median(w)
-       Saves about 9,900,000 operations.
-       Move it out of 1 loop, to just before `for x in range(100)` on line 14.
-       It needs `w = weights` on line 15 moved ahead of it.
-       It stays inside `for f in range(20)` on line 12, because line 15 assigns to `w`.
-
-    #2 stay.py:20:18: dark * t
-       Saves about 99 operations.
-       Move it out of 1 loop, to just before `for i in range(100)` on line 19.
-
-    These look repeated, but have to stay:
-
-    stay.py:5:18: dark * t
-       It stays inside `for i in range(100)` on line 4, because `view[i]` on line 7 may change its result.
-
-    stay.py:21:17: len(scaled)
-       It stays inside `for i in range(100)` on line 19, because `len` isn't declared pure.
-
-    """
-}
-
-test "an entry gets the cautions of the steps that it needs" with scenarios {
-  script = """
-    import numpy as np
-
-    def total(source, mask):
-        t = 0
-        for i in range(100):
-            if mask[i]:
-                raw = np.fromfile(source, count=100)
-                t += np.median(raw)
-        return t
-    """
-  expect report_on("careful.py", script, numpy_settings) == """
-    #1 careful.py:8:18: np.median(raw)
-       Saves about 495,000 operations.
-       Move it out of 1 loop, to just before `for i in range(100)` on line 5.
-       It needs `raw = np.fromfile(source, count=100)` on line 7 moved ahead of it.
-       Careful: line 6 guards it now. Once moved, it always runs, and could raise an error.
-       Careful: line 7 reads a file. If that's an open file and not a path, each pass reads something new, so don't move it.
-
-    #2 careful.py:7:19: np.fromfile(source, count=100)
-       Saves about 99,000 operations.
-       Move it out of 1 loop, to just before `for i in range(100)` on line 5.
-       Careful: line 6 guards it now. Once moved, it always runs, and could raise an error.
-       Careful: line 7 reads a file. If that's an open file and not a path, each pass reads something new, so don't move it.
-
-    """
-}
-
-const median_and_loadtxt = `
-  {
-    "pure": {
-      "numpy.median": {"cost": 5000, "returns": "number"},
-      "numpy.loadtxt": {"cost": 9000, "returns": "array"}
-    }
-  }
-  `
-
-test "a kept line gets no entry, and the rest are numbered from 1" with scenarios {
-  script = """
-    import numpy as np
-
-    def stack(source, dark, gain):
-        total = 0
-        for f in range(20):
-            total = total + np.loadtxt(source)  # hoist: keep, it's an open file
-            total = total - np.median(dark)
-            total = total / (gain * 2)
-        return total
-    """
-  expect report_on("night.py", script, median_and_loadtxt) == """
-    #1 night.py:7:25: np.median(dark)
-       Saves about 95,000 operations.
-       Move it out of 1 loop, to just before `for f in range(20)` on line 5.
-
-    #2 night.py:8:26: gain * 2
-       Saves about 19 operations.
-       Move it out of 1 loop, to just before `for f in range(20)` on line 5.
-
-    """
-}
-
-test "a comment keeps all the lines and statements that are joined to its own" with scenarios {
-  script = """
-    import numpy as np
-
-    def level(dark, exposures, a, b):
-        total = 0
-        for f in range(20):
-            for y in range(100):
-                total = total + (  # hoist: keep
-                    np.median(dark) * exposures[f])
-                total = total + (a * b
-                                 # hoist: keep
-                                 + a / b)
-                total = total + (a - b) * \\
-                    y  # hoist: keep
-                total = total + a * 3; total = total + b * 3  # hoist: keep
-                total = total + a * 4
-        return total
-    """
-  expect report_on("joined.py", script, median_and_loadtxt) == """
-    #1 joined.py:15:29: a * 4
-       Saves about 1,999 operations.
-       Move it out of 2 loops, to just before `for f in range(20)` on line 5.
-
-    """
-}
-
-test "a kept header doesn't keep the block below" with scenarios {
-  script = """
-    def disk(r, a, b):  # hoist: keep
-        total = 0
-        for y in range(100):  # hoist: keep
-            if y < r * r:  # hoist: keep
-                total = total + a * b
-            if y > r + 1: total = total + a / b  # hoist: keep
-            if y > r - 1:
-                total = total + b * 2  # hoist: keep
-        return total
-    """
-  expect report_on("headers.py", script) == """
-    #1 headers.py:5:29: a * b
-       Saves about 99 operations.
-       Move it out of 1 loop, to just before `for y in range(100)` on line 3.
-       Careful: line 4 guards it now. Once moved, it always runs, and could raise an error.
-
-    #2 headers.py:7:16: r - 1
-       Saves about 99 operations.
-       Move it out of 1 loop, to just before `for y in range(100)` on line 3.
-
-    """
-}
-
-test "only those exact words keep code, in a comment beside it" with scenarios {
-  script = """
-    def scale(a):
-        total = 0
-        for y in range(100):
-            # hoist: keep
-            total = total + a * 2
-            total = total + a * 3; note = "# hoist: keep"
-            total = total + a * 4  # Hoist: Keep
-            total = total + a * 5  # noqa: E501  # hoist: keep (as in the paper)
-        return total
-    """
-  expect report_on("words.py", script) == """
-    #1 words.py:5:25: a * 2
-       Saves about 99 operations.
-       Move it out of 1 loop, to just before `for y in range(100)` on line 3.
-
-    #2 words.py:6:25: a * 3
-       Saves about 99 operations.
-       Move it out of 1 loop, to just before `for y in range(100)` on line 3.
-
-    #3 words.py:7:25: a * 4
-       Saves about 99 operations.
-       Move it out of 1 loop, to just before `for y in range(100)` on line 3.
-
-    """
-}
-
-test "kept code is neither counted nor explained" with scenarios {
-  script = """
-    def count(dark, flat):
-        total = 0
-        for y in range(100):
-            total = total + len(dark)  # hoist: keep
-            total = total + len(flat)
-            total = total + dark[0]  # hoist: keep
-        return total
-    """
-  expect report_on("held.py", script) == """
-    No repeated work was found that's safe to move.
-
-    1 calculation looks repeated but can't move. Add --explain to see why.
-
-    """
-  expect report_on("held.py", script, explains: true) == """
-    No repeated work was found that's safe to move.
-
-    These look repeated, but have to stay:
-
-    held.py:5:25: len(flat)
-       It stays inside `for y in range(100)` on line 3, because `len` isn't declared pure.
-
-    """
-}
-
-test "a loop's size isn't listed for kept code, and each script keeps its own lines"
-    with scenarios {
-  one = """
-    def sums(n, m, a):
-        total = 0
-        for i in range(n):
-            total = total + a * 2  # hoist: keep
-        for j in range(m):
-            total = total + a * 3
-        return total
-    """
-  two = """
-    def sums(n, m, a):
-        total = 0
-        for i in range(n):
-            total = total + a * 2
-        for j in range(m):
-            total = total + a * 3  # hoist: keep
-        return total
-    """
-  expect report_on_all([("one.py", one), ("two.py", two)]) == """
-    #1 one.py:6:25: a * 3
-       Saves about 9 operations.
-       Move it out of 1 loop, to just before `for j in range(m)` on line 5.
-
-    #2 two.py:4:25: a * 2
-       Saves about 9 operations.
-       Move it out of 1 loop, to just before `for i in range(n)` on line 3.
-
-    The settings give no size for these loops, so 10 passes were assumed:
-       one.py:5: for j in range(m)
-       two.py:3: for i in range(n)
-
-    """
-}
-
-test "no entry needs a kept step moved" with scenarios {
-  script = """
-    import numpy as np
-
-    def stack(source, gain):
-        total = 0
-        for f in range(20):
-            block = np.loadtxt(source)  # hoist: keep, it's an open file
-            total = total + np.median(block) + len(block)
-            for y in range(100):
-                scaled = block * gain
-                total = total + np.median(scaled)
-        return total
-    """
-  expect report_on("blocks.py", script, median_and_loadtxt, explains: true) == """
-    #1 blocks.py:10:29: np.median(scaled)
-       Saves about 9,900,000 operations.
-       Move it out of 1 loop, to just before `for y in range(100)` on line 8.
-       It needs `scaled = block * gain` on line 9 moved ahead of it.
-       It stays inside `for f in range(20)` on line 5, because line 9 assigns to `scaled`.
-
-    #2 blocks.py:9:22: block * gain
-       Saves about 1,980 operations.
-       Move it out of 1 loop, to just before `for y in range(100)` on line 8.
-       It stays inside `for f in range(20)` on line 5, because line 6 assigns to `block`.
-
-    """
 }
 
 test "a call that writes into its last argument stays after NumPy's import *" with scenarios {
