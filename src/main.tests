@@ -116,3 +116,18 @@ test "a script that's named in two ways is counted once" with scenarios {
     expect run_command("large.py copy.py").stdout.contains("#2 copy.py")
   })
 }
+
+test "a script that can't be read changes nothing in the others' report" with scenarios {
+  with_tool(() => {
+    write_file("old.py", "x = 1\nprint 'done'\n")
+    write_file("good.py", "def scale(a):\n    for i in range(3):\n        print(i, a * 2)\n")
+    result = run_command("old.py good.py ./good.py")
+    expect result.exit_code == 1 and result.stderr.contains("old.py:2")
+    expect result.stdout == """
+      #1 good.py:3:18: a * 2
+         Saves about 2 operations.
+         Move it out of 1 loop, to just before `for i in range(3)` on line 2.
+
+      """
+  })
+}

@@ -1,5 +1,5 @@
 import server/scenarios
-import ../main { numpy_settings, report_on }
+import ../main { numpy_settings, report_on, report_on_all }
 
 test "a shuffle stays inside the declared call that runs it" with scenarios {
   script = """
@@ -166,6 +166,102 @@ test "an optional import's functions are declared as a plain one's are" with sce
     #1 optional.py:7:15: np.median(dark)
        Saves about 20,000 operations.
        Move it out of 1 loop, to just before `for i in range(5)` on line 6.
+
+    """
+}
+
+test "after xp = np, any object's load or fromfunction counts as NumPy's" with scenarios {
+  settings = `{"pure": {".load": {"cost": 100}, ".fromfunction": {"cost": 10}}}`
+  passed = """
+    import numpy as np
+    xp = np
+    def read(camera, log):
+        for i in range(5):
+            print(camera.load(log))
+    def draw(camera, f):
+        for i in range(5):
+            print(camera.fromfunction(f))
+    """
+  plain = """
+    import numpy as np
+    def read(camera, log):
+        for i in range(5):
+            print(camera.load(log))
+    def draw(camera, f):
+        for i in range(5):
+            print(camera.fromfunction(f))
+    """
+  expect report_on_all([("passed.py", passed), ("plain.py", plain)], settings) == """
+    #1 passed.py:5:15: camera.load(log)
+       Saves about 400 operations.
+       Move it out of 1 loop, to just before `for i in range(5)` on line 4.
+       Careful: line 5 reads a file. If that's an open file and not a path, each pass reads something new, so don't move it.
+
+    #2 plain.py:4:15: camera.load(log)
+       Saves about 400 operations.
+       Move it out of 1 loop, to just before `for i in range(5)` on line 3.
+
+    #3 plain.py:7:15: camera.fromfunction(f)
+       Saves about 40 operations.
+       Move it out of 1 loop, to just before `for i in range(5)` on line 6.
+
+    1 calculation looks repeated but can't move. Add --explain to see why.
+
+    """
+}
+
+test "after xp = np, xp.median can't be declared" with scenarios {
+  settings = `
+    {
+      "pure": {
+        "numpy.median": {"cost": 5000, "returns": "number"},
+        ".median": {"cost": 5000, "returns": "number"}
+      }
+    }
+    `
+  script = """
+    import numpy as np
+    xp = np
+    def level(dark):
+        for i in range(5):
+            print(xp.median(dark))
+    """
+  expect report_on("alias.py", script, settings, explains: true) == """
+    No repeated work was found that's safe to move.
+
+    These look repeated, but have to stay:
+
+    alias.py:5:15: xp.median(dark)
+       It stays inside `for i in range(5)` on line 4, because `xp.median(dark)` may have side effects.
+
+    """
+}
+
+test "a declared call on one parameter only passes writes to a separate one" with scenarios {
+  settings = `
+    {
+      "pure": {".mean": {"cost": 1000, "returns": "number"}},
+      "separate_arrays": ["clean.image"]
+    }
+    `
+  script = """
+    def clean(image, dark):
+        for y in range(100):
+            image[y] = y - dark.mean()
+
+    def subtract(image, dark):
+        for y in range(100):
+            image[y] = y - dark.mean()
+    """
+  expect report_on("streaks.py", script, settings, explains: true) == """
+    #1 streaks.py:3:24: dark.mean()
+       Saves about 99,000 operations.
+       Move it out of 1 loop, to just before `for y in range(100)` on line 2.
+
+    These look repeated, but have to stay:
+
+    streaks.py:7:24: dark.mean()
+       It stays inside `for y in range(100)` on line 6, because `image[y]` on line 7 may change `dark`.
 
     """
 }

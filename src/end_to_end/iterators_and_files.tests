@@ -145,3 +145,30 @@ test "a file's caution comes last, and a path that's written out needs none" wit
 
     """
 }
+
+test "a read stays if another function puts an open file in its global list" with scenarios {
+  settings = `{"pure": {"sorted": {"cost": 50}}}`
+  script = """
+    logs = []
+    gains = []
+    def put(into, item):
+        into.append(item)
+    def set_up():
+        put(logs, open("red.txt"))
+        gains.append([3, 1, 2])
+    def show_log():
+        for i in range(3):
+            print(sorted(logs[0]))
+    def show_gains():
+        for i in range(3):
+            print(sorted(gains[0]))
+    """
+  expect report_on("later.py", script, settings) == """
+    #1 later.py:13:15: sorted(gains[0])
+       Saves about 102 operations.
+       Move it out of 1 loop, to just before `for i in range(3)` on line 12.
+
+    1 calculation looks repeated but can't move. Add --explain to see why.
+
+    """
+}

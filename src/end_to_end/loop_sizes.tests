@@ -64,3 +64,41 @@ test "any loop's place that the report prints works as a key" with scenarios {
     expect sized.contains("Saves about 7 operations.") and not sized.contains("assumed")
   })
 }
+
+test "a loop is sized by its condition, its literal size or what it loops over" with scenarios {
+  settings = `{"loops": {"error > limit": 40, "rows": 500, "i": 900, "frames": 200, "frame": 7}}`
+  script = """
+    def settle(error, limit, step):
+        while error > limit:
+            error = error - step / 2
+
+    def scale(rows, gain):
+        print([v * (gain + 1) for v in rows])
+
+    def corners(a):
+        for i in range(4):
+            print(i, a * 3)
+
+    def label(frames, a):
+        for f, frame in enumerate(frames):
+            print(f, a * 4)
+    """
+  expect report_on("sizes.py", script, settings) == """
+    #1 sizes.py:6:17: gain + 1
+       Saves about 499 operations.
+       Move it out of 1 loop, to just before `for v in rows` on line 6.
+
+    #2 sizes.py:14:18: a * 4
+       Saves about 199 operations.
+       Move it out of 1 loop, to just before `for f, frame in enumerate(frames)` on line 13.
+
+    #3 sizes.py:3:25: step / 2
+       Saves about 39 operations.
+       Move it out of 1 loop, to just before `while error > limit` on line 2.
+
+    #4 sizes.py:10:18: a * 3
+       Saves about 3 operations.
+       Move it out of 1 loop, to just before `for i in range(4)` on line 9.
+
+    """
+}

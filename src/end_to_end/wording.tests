@@ -65,3 +65,33 @@ test "a script's text can't send codes to the terminal" with scenarios {
     expect output.contains("[2J") and not output.has(27)
   })
 }
+
+test "a result that's handed on or looped over gets a caution that says what to do" with scenarios {
+  settings = `{"pure": {"optics.psf": {"cost": 100}}}`
+  script = """
+    from optics import psf
+
+    def table(width):
+        rows = []
+        for i in range(5):
+            rows.append(psf(width))
+        return rows
+
+    def show(width):
+        for i in range(3):
+            for v in psf(width):
+                print(v)
+    """
+  expect report_on("results.py", script, settings) == """
+    #1 results.py:6:21: psf(width)
+       Saves about 400 operations.
+       Move it out of 1 loop, to just before `for i in range(5)` on line 5.
+       Careful: line 7 hands its result to other code. If that's a list or array, copy it on each pass.
+
+    #2 results.py:11:18: psf(width)
+       Saves about 200 operations.
+       Move it out of 1 loop, to just before `for i in range(3)` on line 10.
+       Careful: line 11 loops over its result. If that's an iterator, make it a list.
+
+    """
+}
