@@ -9,9 +9,9 @@ fn usual_settings() -> Config {
   settings
 }
 
-const declared: Config = usual_settings()
+pub const declared: Config = usual_settings()
 
-fn move_in(source: Str, expression: Str, settings: Config = declared) -> Move {
+pub fn move_in(source: Str, expression: Str, settings: Config = declared) -> Move {
   analysis = Analysis.new(Python.lower(source), settings)
   root = analysis.script.steps.find_last_where(step => {
     step.action is not :discard and analysis.script.quote(step.span) == expression
@@ -21,7 +21,7 @@ fn move_in(source: Str, expression: Str, settings: Config = declared) -> Move {
 }
 
 // Puts `body` in a loop over x, in one over y, in a function.
-fn move_of(expression: Str, body: Str, before: Str = "pass", after: Str = "pass") -> Move {
+pub fn move_of(expression: Str, body: Str, before: Str = "pass", after: Str = "pass") -> Move {
   source = """
     import calib, math, numpy
     def f(p, q, out):
@@ -164,62 +164,6 @@ test "a generator expression that's kept runs its code later" {
   expect move_of("pure(g)", "v = pure(g)", before: setup).left == 0
 }
 
-// The cautions about taking `pure(p)` out of the first loop, as their names and lines.
-fn cautions_in(body: Str) -> List<(Text, Int)> {
-  analysis = Analysis.new(Python.lower("def f(p, q):\n rows = []\n {body}"), declared)
-  root = analysis.script.steps.find_where(step => analysis.script.quote(step.span) == "pure(p)")
-  analysis.cautions(root else panic("no call"), 0).map(caution => {
-    (name, step) = match caution {
-      :guarded(step) => ("guarded", step)
-      :shared(step) => ("shared", step)
-      :looped_over(step) => ("looped over", step)
-      :reads_file(step) => ("reads a file", step)
-    }
-
-    (copy name, Int(analysis.script.steps[step].span.line))
-  })
-}
-
-test "leaving a condition or a handler gets a caution" {
-  body = each(
-    "if q: v = pure(p)",
-    "v = q and pure(p)",
-    "v = pure(p) if q else 0",
-    "v = 0 < q < pure(p)",
-    "v = [pure(p) for j in q if j]",
-    "if not q: continue\n  v = pure(p)",
-    "if not q: return\n  v = pure(p)",
-    "if not q: raise q\n  v = pure(p)",
-    "if not q: {each("exit", "quit", "sys.exit", "os._exit", "os.abort")}()\n  v = pure(p)",
-    "q or sys.exit()\n  v = pure(p)",
-    "for y in q: return\n  v = pure(p)",
-    "assert q\n  v = pure(p)",
-    "try: v = pure(p)\n  except ValueError: pass",
-  )
-  expect cautions_in("for x in range(9):\n  {body}") == [("guarded", 4)]
-}
-
-test "so does a condition that can return from an earlier loop" {
-  body = "for x in range(9):\n  for y in q:\n   if y: return\n  v = pure(p)"
-  expect cautions_in(body) == [("guarded", 5)]
-}
-
-test "a condition that's finished with, or that it stays under, gets none" {
-  body = each(
-    "for x in range(9):\n  if q: v = 0\n  v = pure(p)",
-    "for x in range(9):\n  if pure(p): break",
-    "for x in range(9):\n  for y in q:\n   if y: break\n  v = pure(p)",
-    "if q:\n  for x in range(9): v = pure(p)",
-    "for x in range(9): rows.append(pure(p) * x)\n return rows",
-  )
-  expect cautions_in(body).is_empty()
-}
-
-test "a result of unknown type gets a caution if it's handed on or looped over" {
-  expect cautions_in("for x in range(9): rows.append(pure(p))\n return rows") == [("shared", 4)]
-  expect cautions_in("for x in range(9):\n  for y in pure(p): pass") == [("looped over", 4)]
-}
-
 test "a list that's extended from a generator expression changes while that runs" {
   expect move_of("pure(rows)", "rows.extend(pure(rows) for j in p)").left == 0
   expect move_of("pure(rows)", "v = ''.join(pure(rows) + j for j in p)").left == 3
@@ -346,26 +290,6 @@ test "a generator expression sees whatever the rest of its call does before its 
 test "a function named top can assign to a nonlocal variable" {
   source = "def f():\n k = 1\n def top():\n  nonlocal k\n  k += 1\n for x in range(9): top(k * 2)"
   expect move_in(source, "k * 2").left == 0
-}
-
-test "a check that ends the program guards what follows it" {
-  body = "for x in range(9):\n  if not q: sys.exit('no frames')\n  v = pure(p)"
-  expect cautions_in(body) == [("guarded", 4)]
-}
-
-test "a result that the next pass loops over gets a caution" {
-  body = "for x in range(9):\n  for y in rows: pass\n  rows = pure(p)"
-  expect cautions_in(body) == [("looped over", 4)]
-}
-
-test "so does one that's looped over anywhere outside the expression" {
-  use = each("for y in v: pass", "w = [y for y in v]", "a, b = v", "print(*v)")
-  (line, body) = each(
-    (5, "for x in range(9):\n  v = pure(p)\n  {use}"),
-    (4, "for x in range(9):\n  {use}\n  v = pure(p)"),
-    (5, "for x in range(9):\n  v = pure(p)\n {use}"),
-  )
-  expect cautions_in(body) == [("looped over", line)]
 }
 
 test "a copy of a list doesn't depend on the original" {

@@ -31,7 +31,7 @@ test "each reader gets a caution, however it's imported" {
   }
 }
 
-test "another function of the same name gets none" {
+test "a function that only has a reader's name gets no caution" {
   function = reader()
   ImportStyle { start, name, .. } = each_namesake("numpy", function)
   source = "def f(p):\n for x in range(9): v = {name}(p)\n{start}"
@@ -46,7 +46,7 @@ test "once NumPy is passed around, any object's method of a reader's name gets a
 }
 
 // `body` begins on line 4, in a loop.
-fn cautions_in(body: Str) -> List<Text> {
+fn cautions_for_reads(body: Str) -> List<Text> {
   names = "np.load np.loadtxt np.genfromtxt np.fromfile np.lib.npyio.load"
   cautions_for("import numpy as np\ndef f(p, q):\n for x in range(9):\n  {body}", names)
 }
@@ -72,10 +72,10 @@ test "a read needs a caution unless its file is written in it as a string" {
   }
 
   expected: List<Text> = if is_string { [] } else { [reads_file(4)] }
-  expect cautions_in("v = np.{call}") == expected
+  expect cautions_for_reads("v = np.{call}") == expected
 }
 
-test "the caution is given once, with the line where the first read that needs it starts" {
+test "a file's caution is given once, with the line where the first read that needs it starts" {
   (expression, line) = each(
     ("np.load(*p)", 4),
     ("np.lib.npyio.load(p)", 4),
@@ -86,15 +86,15 @@ test "the caution is given once, with the line where the first read that needs i
     ("np.fromfile(p, count=\n np.load(q))", 4),
     ("(np.load(p) if\n np.load(q) else 0)", 4),
   )
-  expect cautions_in("v = {expression}") == [reads_file(line)]
+  expect cautions_for_reads("v = {expression}") == [reads_file(line)]
 }
 
 test "a read outside the suggestion gets no caution" {
-  expect cautions_in("np.load(x); np.load(p * 2, x)").is_empty()
+  expect cautions_for_reads("np.load(x); np.load(p * 2, x)").is_empty()
 }
 
 test "the caution about a file comes after all the others" {
-  cautions = cautions_in("if q: v = np.load(p)\n for y in v: pass\n return v")
+  cautions = cautions_for_reads("if q: v = np.load(p)\n for y in v: pass\n return v")
   expect cautions.size == 4 and cautions[3] == reads_file(4)
 }
 
