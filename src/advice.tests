@@ -159,7 +159,7 @@ test "in any nest, each suggestion is credited with what it saves on top of its 
 }
 
 // Drawn formulas are seldom this deep with each part in a loop of its own.
-test "so is each of a chain of parts, whatever the loops' sizes and the parts' costs" {
+test "each of a chain of parts gets its own saving, whatever the loops' sizes and the costs" {
   passes: List<Passes> = [each(1, 2), each(1, 3), each(1, 4), 5]
   var formula = advice_model.Formula.variable(4)
   for reach in reverse 1..4 {

@@ -70,7 +70,7 @@ test "a pure function isn't pure when it's told to write to an argument" {
   expect callee.cost is none and callee.result is none
 }
 
-test "nor is it when NumPy is given `out` by position" {
+test "a pure function of NumPy's isn't pure when it's given `out` by position" {
   (function, inputs) = each(
     ("sqrt", "a"),
     ("multiply", "a, b"),
@@ -121,7 +121,7 @@ test "a reduction only gives a number if it's of the whole array" {
   expect last_call("{start}{comma}{part})", settings).result == :array
 }
 
-test "so does a percentile, or any other function that takes an axis" {
+test "a percentile, or any other function, gives an array if it's given an axis" {
   (name, whole, part) = each(
     ("numpy.percentile", "a, 5", "0"),
     ("stats.skew", "a", "axis=0"),
@@ -198,13 +198,13 @@ test "NumPy's arguments mean the same, however its function is imported" {
   }
 }
 
-test "another function of the same name takes no output or axis by position" {
+test "a function that only has the name of NumPy's takes no output or axis by position" {
   ImportStyle { start, name, .. } =
     each_namesake(each("numpy", "numpy.ma", "pylab"), each("multiply", "median"))
   if name.starts_with("camera.") { return }  // It may be an array, whose methods take them too.
   expect result_as_number("{start}\n{name}({each("a, b", "a, b, c")})", name) == :number
 }
 
-test "nor does one that may come from the script's own package" {
+test "a function that may come from the script's own package takes no axis by position" {
   expect result_as_number("from . import *\nmax(a, b)", "max") == :number
 }

@@ -58,7 +58,7 @@ test "a step stays in a loop in which anything else assigns to its name" {
   expect chain_of("k = 1", after: other) == (1, "k = 1")
 }
 
-test "that includes the loop's own header, and an import of *" {
+test "a step stays in a loop whose header, or whose import of *, assigns to its name" {
   start = each("for k in p:", "for x in (k := p):", "while (k := p):", "while p: from a import *;")
   expect chain_in("def pure(a): pass\n{start} k = 1; v = pure(k)") == (0, "")
 }

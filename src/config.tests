@@ -1,6 +1,6 @@
 import json
 
-test "every part of the file is optional" {
+test "every part of the settings file is optional" {
   expect parse("\{}") == Config {}
 
   config = parse(`{"pure": {"numpy.median": {"cost": 900, "returns": "number"}, "f": {"cost": 0}}}`)
@@ -8,7 +8,7 @@ test "every part of the file is optional" {
   expect config.pure["f"] == Pure { cost: 0 }
 }
 
-test "a mistake in the file is refused" {
+test "a mistake in the settings file is refused" {
   source = each(
     `{"loop": {}}`,
     `{"loops": {"x": 0}}`,

@@ -124,7 +124,7 @@ test "a well-known function or method may give back a part of its arguments" {
   expect changes_a("a = np.zeros(9); b = {part}", "b[0] = i")
 }
 
-test "or a new array, which can be changed" {
+test "a well-known function may give back a new array, which can be changed" {
   array = each("abs(p)", "pow(p, 2)", "math.prod(p)", "np.ones_like(p)", "np.arange(9)")
   expect changes_a("a = b = {array}", "b[0] = i")
   expect not changes_a("a = p; b = {array}", "b[0] = i")
@@ -137,7 +137,7 @@ test "a collection is changed by each of its methods that writes" {
   expect changes_a("a = []", "a.{method}(i)")
 }
 
-test "a change to something separate isn't a change to it" {
+test "a change to a separate object leaves a variable's value alone" {
   (setup, change) = each(
     ("a = [0]; b = [0]", "b[0] = i"),
     ("a = [0]; b = a; b = [1]", "b[0] = i"),

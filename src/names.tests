@@ -27,7 +27,7 @@ test "a name is followed if each read is in the reach of one of its steps" {
   expect follows_k(each_scope(code))
 }
 
-test "it isn't if any read is elsewhere" {
+test "a name isn't followed if any read is outside the reach of its steps" {
   read = each("v = k", "k += 1", "k[0] = 1", "v = f'\{k}'", "v = [k for j in p]", "k.j: int")
   code = each(
     "{read}\n{chain}",
@@ -51,7 +51,7 @@ test "a step's own value, a loop's condition and a later pattern are outside its
   expect not follows_k(each_scope(code))
 }
 
-test "it isn't followed if the reach assigns to it again, before or after the read" {
+test "a name isn't followed if a step's reach assigns to it again, before or after the read" {
   again = each(
     "if b: k = 0",
     "k += 1",
@@ -71,7 +71,7 @@ test "it isn't followed if the reach assigns to it again, before or after the re
   expect not follows_k(each_scope("for i in p:\n k = a\n {rest}"))
 }
 
-test "nor if other code uses the variable" {
+test "a name isn't followed if other code uses the variable" {
   use = each(
     "def g(): return k",
     "g = lambda: k",

@@ -213,7 +213,7 @@ test "a named step assigns to one plain name, in a loop" {
     .is_empty()
 }
 
-test "no other assignment is one" {
+test "an assignment isn't a named step unless it gives a value to one plain name" {
   statement = each("k, = a", "k, j = a, b", "k = j = 0", "k += 1", "(k := 1)", "k: int", "k.j = 1")
   expect named_steps("for i in p: {statement}").is_empty()
 }
@@ -241,7 +241,7 @@ fn kept_reads(source: Str) -> Text {
   reads.sorted().join("")
 }
 
-test "a comment keeps its line if it has the words, spelled just so" {
+test "a comment keeps its line if it has `hoist: keep`, spelled just so" {
   (comment, expected) = each(
     ("%", "bc"),
     ("#hoist: keep, it's (open", "bc"),
@@ -255,7 +255,7 @@ test "a comment keeps its line if it has the words, spelled just so" {
   expect kept_reads("a\nb; c  {comment}\nd") == expected
 }
 
-test "in a string, the words mean nothing" {
+test "in a string, `hoist: keep` means nothing" {
   text = each(`'%'`, `"it's %"`, `'\' %'`, `r'\' %'`, `f'{b} %'`, "'''\n%\n'''", `"""a" %"""`)
   expect kept_reads("a; {text}  # another comment").is_empty()
 }

@@ -237,7 +237,8 @@ test "after xp = np, xp.median can't be declared" with scenarios {
     """
 }
 
-test "a declared call on one parameter only passes writes to a separate one" with scenarios {
+test "a call on one parameter stays in a loop that writes into another, unless that's separate"
+    with scenarios {
   settings = `
     {
       "pure": {".mean": {"cost": 1000, "returns": "number"}},
