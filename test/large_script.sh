@@ -1,6 +1,12 @@
 #!/bin/sh
-# A script of 21,000 lines, with 3,000 in one loop, gets all of its advice in reasonable time.
+# The built program gives the right advice in reasonable time on four large inputs: a long script, the same script
+# with kept lines, long chains of named steps, and values that pass through thousands of functions.
 set -e
+
+advise() { timeout 120 "$PROGRAM" "$@" > report.txt; }
+expect_entries() { test "$(grep -c '^#' report.txt)" -eq "$1"; }
+
+# 1. A script of 21,000 lines, with 3,000 in one loop, gets all of its advice.
 python3 - > large.py <<'PY'
 print("def long(p, q):\n out = []\n t = 0\n for i in range(9):\n  for j in range(9):")
 for n in range(1000):
@@ -8,12 +14,17 @@ for n in range(1000):
 for n in range(3000):
     print(f"def f{n}(p, q):\n out = []\n for i in range(9):\n  for j in q:\n   out.append(p[i] * j)\n return out")
 PY
-timeout 120 "$PROGRAM" large.py > report.txt
+advise large.py
 
 # In the long loop, each n has p[i] * q[n], its part q[n], and p[n]. Each short function has p[i].
-test "$(grep -c '^#' report.txt)" -eq 6000
+expect_entries 6000
 
-# The last link of a long chain needs each earlier one once, though every link reads the one before it twice.
+# 2. With a comment on each of its sums and each short function's append, the first script only has p[n] left.
+sed '/p\[i\]/s/$/  # hoist: keep/' large.py > kept.py
+advise kept.py
+expect_entries 1000
+
+# 3. The last link of a long chain needs each earlier one once, though every link reads the one before it twice.
 python3 - > chain.py <<'PY'
 print("def chain(a0):\n for i in range(9):")
 for n in range(500):
@@ -23,16 +34,11 @@ for n in range(20000):
     print(f"  a{n + 1} = a{n}")
 print("  r = a20000 * 2")
 PY
-timeout 120 "$PROGRAM" chain.py > report.txt
-test "$(grep -c '^#' report.txt)" -eq 501
+advise chain.py
+expect_entries 501
 test "$(grep -c 'It needs' report.txt)" -eq $((499 * 500 / 2 + 20000))
 
-# With a comment on each of its sums and each short function's append, the first script only has p[n] left.
-sed '/p\[i\]/s/$/  # hoist: keep/' large.py > kept.py
-timeout 120 "$PROGRAM" kept.py > report.txt
-test "$(grep -c '^#' report.txt)" -eq 1000
-
-# An iterator, a file and a module are each followed through 3,000 functions, whichever is defined first.
+# 4. An iterator, a file and a module are each followed through 3,000 functions, whichever is defined first.
 python3 - > routes.py <<'PY'
 print("import requests\nlogs = []\ngains = [[1]]")
 for n in range(3000):
@@ -44,5 +50,5 @@ for call in ("make0(p)", "sum(logs[0])", "sum(gains[0])"):
     print(f"def show(p):\n for i in range(9): print({call})")
 PY
 echo '{"pure": {"make0": {"cost": 5}, "sum": {"cost": 5}, ".get": {"cost": 5}}}' > routes.json
-timeout 120 "$PROGRAM" -s routes.json routes.py > report.txt
+advise -s routes.json routes.py
 test "$(grep '^#' report.txt | cut -d ' ' -f 3)" = 'sum(gains[0])'
