@@ -62,7 +62,7 @@ pub const numpy_settings = `
   }
   `
 
-test "the example in the README" with scenarios {
+test "the README's first example prints example/report.txt" with scenarios {
   with_tool(() => {
     result = run_command("--settings example/settings.json example/calibrate.py")
     expect result.exit_code == 0 and result.stdout.bytes == example_report

@@ -1,36 +1,36 @@
 import server/scenarios
 import ../main { numpy_settings, report_on }
 
-test "one run finds a whole chain of named steps" with scenarios {
-  script = """
-    import numpy as np
+const chain_script: Str = embed "../../example/chain.py"
+const chain_settings: Str = embed "../../example/chain.json"
 
-    def calibrate(frames, dark, exposures):
-        total = 0
-        for f in range(20):
-            for y in range(100):
-                t = exposures[f]
-                for x in range(100):
-                    scaled = dark * t
-                    level = np.median(scaled)
-                    total += frames[f, y, x] - level
-        return total
-    """
-  expect report_on("chain.py", script, numpy_settings) == """
-    #1 chain.py:10:25: np.median(scaled)
+test "one run finds the README's whole chain of named steps" with scenarios {
+  expect report_on("example/chain.py", chain_script, chain_settings) == """
+    #1 example/chain.py:10:25: np.median(scaled)
        Saves about 999,900,000 operations.
        Move it out of 2 loops, to just before `for y in range(100)` on line 6.
        It needs `t = exposures[f]` on line 7 moved ahead of it.
        It needs `scaled = dark * t` on line 9 moved ahead of it.
        It stays inside `for f in range(20)` on line 5, because line 9 assigns to `scaled`.
 
-    #2 chain.py:9:26: dark * t
+    #2 example/chain.py:9:26: dark * t
        Saves about 199,980 operations.
        Move it out of 2 loops, to just before `for y in range(100)` on line 6.
        It needs `t = exposures[f]` on line 7 moved ahead of it.
        It stays inside `for f in range(20)` on line 5, because line 7 assigns to `t`.
 
-    #3 chain.py:7:17: exposures[f]
+    #3 example/chain.py:7:17: exposures[f]
+       Saves about 1,980 operations.
+       Move it out of 1 loop, to just before `for y in range(100)` on line 6.
+       It stays inside `for f in range(20)` on line 5, because line 5 assigns to `f`.
+
+    """
+}
+
+test "keeping the middle step of the README's chain leaves only the first" with scenarios {
+  script = chain_script.replace("dark * t", "dark * t  # hoist: keep, as in the paper")
+  expect report_on("example/chain.py", script, chain_settings) == """
+    #1 example/chain.py:7:17: exposures[f]
        Saves about 1,980 operations.
        Move it out of 1 loop, to just before `for y in range(100)` on line 6.
        It stays inside `for f in range(20)` on line 5, because line 5 assigns to `f`.

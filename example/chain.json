@@ -1,0 +1,1 @@
+{"pure": {"numpy.median": {"cost": 5000, "returns": "number"}}}
